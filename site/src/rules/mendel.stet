@@ -1,0 +1,51 @@
+// How one gene passes from two parents to a seedling. A plant has two copies of the gene and hands
+// on one of them at random. The hidden form shows only in a plant that has two copies of it.
+
+pub type Makeup = pure_dominant | carrier | pure_hidden
+
+// A chance out of four, as in the cells of a Punnett square.
+pub type Quarters = Int where 0 <= it <= 4
+
+pub fn Makeup.hidden_copies(self) -> Int {
+  match self {
+    :pure_dominant => 0
+    :carrier => 1
+    :pure_hidden => 2
+  }
+}
+
+// The chance that a seedling of these parents has the makeup `child`.
+pub fn quarters(mother: Makeup, father: Makeup, child: Makeup) -> Quarters {
+  (from_mother, from_father) = (mother.hidden_copies(), father.hidden_copies())
+  match child {
+    :pure_dominant => (2 - from_mother) * (2 - from_father)
+    :carrier => from_mother * (2 - from_father) + (2 - from_mother) * from_father
+    :pure_hidden => from_mother * from_father
+  }
+}
+
+// The chance that a seedling of these parents shows the hidden form, or else the dominant one.
+pub fn quarters_showing(mother: Makeup, father: Makeup, is_hidden: Bool) -> Quarters {
+  if is_hidden { return quarters(mother, father, :pure_hidden) }
+  quarters(mother, father, :pure_dominant) + quarters(mother, father, :carrier)
+}
+
+// The same chance a generation later, out of sixteen, when the seedling is self-pollinated.
+pub fn sixteenths_after_selfing(mother: Makeup, father: Makeup, is_hidden: Bool) -> Int {
+  Makeup.all.sum(
+    child => quarters(mother, father, child) * quarters_showing(child, child, is_hidden)
+  )
+}
+
+pub proof fn a_punnett_square_is_whole(mother: Makeup, father: Makeup) {
+  claim quarters(mother, father, :pure_dominant)
+      + quarters(mother, father, :carrier)
+      + quarters(mother, father, :pure_hidden)
+    == 4
+  claim quarters_showing(mother, father, true) + quarters_showing(mother, father, false) == 4
+}
+
+pub proof fn a_hidden_form_needs_both_parents(mother: Makeup, father: Makeup) {
+  claim (quarters_showing(mother, father, true) > 0)
+    == (mother != :pure_dominant and father != :pure_dominant)
+}
