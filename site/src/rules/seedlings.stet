@@ -1,0 +1,150 @@
+// How many seedlings it takes to find one that's on target.
+//
+// All the seedlings of a pairing share the same two parents, so if a parent lacks a gene then they
+// all miss together. Averaging the odds first would hide that, and advise too few. So each case for
+// the parents' makeups is kept apart, and the chances are averaged last.
+import big { Nat, power }
+import ./chance { Chance, nat, ratio }
+
+pub const max_room = 2000
+
+// How sure the breeder wants to be, in percent.
+pub type Confidence = Int where 50 <= it <= 99
+
+// The most seedlings that she can raise.
+pub type Room = Int where 1 <= it <= max_room, "Enter a whole number from 1 to 2,000."
+
+// One way that the parents might be, in which `hits` seedlings in every `out_of` are on target.
+pub data Case { weight: Nat, hits: Size }
+
+pub data Prospect { cases: List<Case>, out_of: Size }
+  where out_of > 0 and cases.all(case => case.hits <= out_of),
+    cases.any(case => not case.weight.is_zero())
+
+spec fn total_weight(cases: [Case]) -> Int { cases.sum(case => case.weight.value()) }
+
+// The chance that every one of `count` seedlings misses is `all_miss` out of `all_ways`.
+spec fn all_miss(cases: [Case], out_of: Int, count: Int) -> Int {
+  cases.sum(case => case.weight.value() * power(out_of - case.hits, count))
+}
+
+spec fn all_ways(cases: [Case], out_of: Int, count: Int) -> Int {
+  total_weight(cases) * power(out_of, count)
+}
+
+// Whether `count` seedlings have at least the chosen chance of including one that's on target.
+pub spec fn is_enough(prospect: Prospect, count: Int, confidence: Int) -> Bool {
+  100 * all_miss(prospect.cases, prospect.out_of, count)
+    <= (100 - confidence) * all_ways(prospect.cases, prospect.out_of, count)
+}
+
+// Returns none if even a full bed isn't enough.
+pub fn Prospect.smallest_count(self, confidence: Confidence, room: Room) -> Room? {
+  claim if result is some(count) { count <= room and is_enough(self, count, confidence) }
+  claim every fewer in 0..(result else room + 1) { not is_enough(self, fewer, confidence) }
+
+  // The estimate is nearly always right, which saves most of the exact search. Any would be safe.
+  estimate = @estimate_count(confidence, room)
+  var too_few = 0, enough = room + 1
+  while too_few + 1 < enough {
+    invariant 0 <= too_few < enough <= room + 1
+    invariant not is_enough(self, too_few, confidence)
+    invariant enough > room or is_enough(self, enough, confidence)
+
+    count = next_count_to_try(too_few, enough, estimate)
+    if @chance_with(count).is_at_least(confidence) { enough = count } else { too_few = count }
+  }
+
+  prove every fewer in 0..enough { not is_enough(self, fewer, confidence) } by {
+    more_is_never_worse(self, fewer, too_few, confidence)
+  }
+
+  if enough <= room { enough } else { none }
+}
+
+fn next_count_to_try(too_few: Int, enough: Int, estimate: Int) -> Int {
+  if too_few < estimate < enough { return estimate }
+  if enough == estimate { return enough - 1 }
+  (too_few + enough) / 2
+}
+
+// The chance that at least one of `count` seedlings is on target.
+pub fn Prospect.chance_with(self, count: Size) -> Chance {
+  claim result.whole.value() == all_ways(@cases, @out_of, count)
+  claim result.part.value() == result.whole.value() - all_miss(@cases, @out_of, count)
+
+  var misses = Nat.zero()
+  for case in @cases {
+    misses = misses.add(case.weight.mul(nat(@out_of - case.hits).pow(count)))
+  }
+
+  ways = weight_of(@cases).mul(nat(@out_of).pow(count))
+  Chance(ways.checked_sub(misses) else panic("misses are among the ways"), ways)
+}
+
+// The chance that the parents can give the target at all. No number of seedlings does better.
+pub fn Prospect.ceiling(self) -> Chance { Chance(weight_of(@hopeful_cases()), weight_of(@cases)) }
+
+// The prospect as it would be if the parents were known to have all that the target needs.
+pub fn Prospect.if_possible(self) -> Prospect? {
+  cases = @hopeful_cases()
+  if cases.is_empty() { none } else { Prospect { cases, out_of: @out_of } }
+}
+
+fn Prospect.hopeful_cases(self) -> List<Case> {
+  @cases.filter(case => case.hits > 0 and not case.weight.is_zero())
+}
+
+fn weight_of(cases: [Case]) -> Nat {
+  claim result.value() == total_weight(cases)
+
+  var total = Nat.zero()
+  for case in cases { total = total.add(case.weight) }
+  total
+}
+
+// Rounded chances with 0, 1, 2 and so on up to `most` seedlings, for a chart or a first estimate.
+pub fn Prospect.rough_chances(self, most: Size) -> List<F64> {
+  total = weight_of(@cases)
+  var chances = List.filled(most + 1, 0.0)
+  for case in @cases {
+    share = ratio(case.weight, total)
+    miss = 1.0 - F64(case.hits) / F64(@out_of)
+    var all_missed = 1.0
+    for edit chance in chances {
+      chance += share * (1.0 - all_missed)
+      all_missed *= miss
+    }
+  }
+
+  chances
+}
+
+fn Prospect.estimate_count(self, confidence: Confidence, room: Room) -> Int {
+  @rough_chances(room).find_where(chance => chance * 100.0 >= F64(confidence)) else room + 1
+}
+
+proof fn more_is_never_worse(prospect: Prospect, fewer: Int, more: Int, confidence: Confidence) {
+  require 0 <= fewer <= more
+  claim if is_enough(prospect, fewer, confidence) { is_enough(prospect, more, confidence) }
+  decreases more
+
+  if fewer == more { return }
+  more_is_never_worse(prospect, fewer, more - 1, confidence)
+  (cases, out_of) = (prospect.cases, prospect.out_of)
+  one_more_seedling(cases, out_of, more - 1)
+  scaling_keeps_order(
+    100 * all_miss(cases, out_of, more - 1),
+    (100 - confidence) * all_ways(cases, out_of, more - 1),
+    out_of,
+  )
+}
+
+proof fn one_more_seedling(cases: [Case], out_of: Int, count: Int) {
+  require count >= 0, every case in cases { case.hits <= out_of }
+  claim all_miss(cases, out_of, count + 1) <= out_of * all_miss(cases, out_of, count)
+
+  last = cases.last() else return
+  one_more_seedling(cases[..cases.size - 1], out_of, count)
+  big.power_is_nonnegative(out_of - last.hits, count)
+}
