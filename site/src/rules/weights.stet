@@ -1,0 +1,179 @@
+// Weights that depend on the makeups of a few plants, for one gene.
+//
+// Twenty plants have over three billion worlds, where a world gives a makeup to each plant. But
+// each record is about three plants at most, so its weights fit in a small decision tree, and a
+// plant can be summed out by multiplying just the trees that mention it. That's called variable
+// elimination.
+import big { Nat }
+import ./chance { nat }
+import ./mendel { Makeup }
+
+pub const max_plants = 20
+
+// A plant's position in the notebook.
+pub type Place = Int where 0 <= it < max_plants
+
+pub spec data World { makeups: List<Makeup> } where makeups.size == max_plants
+
+pub spec fn World.of(self, plant: Place) -> Makeup { @makeups[plant] }
+
+pub spec fn World.but(self, plant: Place, makeup: Makeup) -> World {
+  World { makeups: @makeups.with_item_at(plant, makeup) }
+}
+
+pub type Tree = leaf(Frozen<Nat>) | fork(Frozen<Fork>)
+
+pub data Fork { plant: Place, pure_dominant: Tree, carrier: Tree, pure_hidden: Tree }
+
+// The weight that a tree gives to a world.
+pub spec fn Tree.at(self, world: World) -> Int {
+  claim result >= 0
+
+  match self {
+    :leaf(weight) => weight.value.value()
+    :fork(fork) => match world.of(fork.plant) {
+      :pure_dominant => fork.pure_dominant.at(world)
+      :carrier => fork.carrier.at(world)
+      :pure_hidden => fork.pure_hidden.at(world)
+    }
+  }
+}
+
+pub fn leaf(take weight: Nat) -> Tree {
+  claim every world: World { result.at(world) == weight.value() }
+
+  :leaf(Frozen.of(weight))
+}
+
+pub fn fork(plant: Place, branch: fn(Makeup) -> Tree) -> Tree {
+  :fork(Frozen.of(Fork {
+    plant,
+    pure_dominant: branch(:pure_dominant),
+    carrier: branch(:carrier),
+    pure_hidden: branch(:pure_hidden),
+  }))
+}
+
+fn Fork.branch(self, makeup: Makeup) -> read Tree {
+  match makeup {
+    :pure_dominant => @pure_dominant
+    :carrier => @carrier
+    :pure_hidden => @pure_hidden
+  }
+}
+
+// The tree that's left once one plant's makeup is known.
+pub fn Tree.given(self, plant: Place, makeup: Makeup) -> Tree {
+  claim every world: World { result.at(world) == @at(world.but(plant, makeup)) }
+
+  :fork(top) = self else return self
+  if top.plant == plant { return top.branch(makeup).given(plant, makeup) }
+  fork(top.plant, each => top.branch(each).given(plant, makeup))
+}
+
+fn Tree.times(self, other: Tree) -> Tree {
+  claim every world: World { result.at(world) == @at(world) * other.at(world) }
+
+  match (self, other) {
+    (:leaf(weight), _) if weight.is_zero() => self
+    (_, :leaf(weight)) if weight.is_zero() => other
+    (:leaf(a), :leaf(b)) => leaf(a.mul(b))
+    (:fork(top), _) => fork(top.plant, each => top.branch(each).times(other.given(top.plant, each)))
+    (_, :fork(_)) => other.times(self)
+  }
+}
+
+fn Tree.plus(self, other: Tree) -> Tree {
+  claim every world: World { result.at(world) == @at(world) + other.at(world) }
+
+  match (self, other) {
+    (:leaf(a), :leaf(b)) => leaf(a.add(b))
+    (:fork(top), _) => fork(top.plant, each => top.branch(each).plus(other.given(top.plant, each)))
+    (_, :fork(_)) => other.plus(self)
+  }
+}
+
+fn Tree.mentions(self, plant: Place) -> Bool {
+  claim if not result {
+    every world: World, makeup: Makeup { @at(world.but(plant, makeup)) == @at(world) }
+  }
+
+  :fork(top) = self else return false
+  top.plant == plant
+    or top.pure_dominant.mentions(plant)
+    or top.carrier.mentions(plant)
+    or top.pure_hidden.mentions(plant)
+}
+
+// The weight that several trees give to a world together.
+pub spec fn product_at(trees: [Tree], world: World) -> Int {
+  claim result >= 0
+
+  last = trees.last() else return 1
+  product_at(trees[..trees.size - 1], world) * last.at(world)
+}
+
+// The total weight of the worlds that differ from `world` only in the makeups of `plants`.
+pub spec fn total_over(trees: [Tree], plants: [Place], world: World) -> Int {
+  last = plants.last() else return product_at(trees, world)
+  rest = plants[..plants.size - 1]
+  total_over(trees, rest, world.but(last, :pure_dominant))
+    + total_over(trees, rest, world.but(last, :carrier))
+    + total_over(trees, rest, world.but(last, :pure_hidden))
+}
+
+// Multiplies the trees, and adds up over every makeup of `plants`. Their order affects only speed.
+pub fn sum_out(trees: [Tree], plants: [Place]) -> Tree {
+  claim every world: World { result.at(world) == total_over(trees, plants, world) }
+
+  var left: List<Tree> = trees
+  for done, plant in plants {
+    invariant every world: World {
+      product_at(left, world) == total_over(trees, plants[..done], world)
+    }
+
+    left = sum_out_one(left, plant)
+  }
+
+  product(left)
+}
+
+fn sum_out_one(trees: [Tree], plant: Place) -> List<Tree> {
+  claim every world: World {
+    product_at(result, world)
+      == product_at(trees, world.but(plant, :pure_dominant))
+        + product_at(trees, world.but(plant, :carrier))
+        + product_at(trees, world.but(plant, :pure_hidden))
+  }
+
+  var others = List<Tree>(), joined = leaf(nat(1))
+  for done, tree in trees {
+    invariant every world: World, makeup: Makeup {
+      product_at(trees[..done], world.but(plant, makeup))
+        == product_at(others, world) * joined.at(world.but(plant, makeup))
+    }
+
+    if tree.mentions(plant) { joined = joined.times(tree) } else { others.push(tree) }
+  }
+
+  others.push(
+    joined.given(plant, :pure_dominant)
+      .plus(joined.given(plant, :carrier))
+      .plus(joined.given(plant, :pure_hidden))
+  )
+
+  others
+}
+
+fn product(trees: [Tree]) -> Tree {
+  claim every world: World { result.at(world) == product_at(trees, world) }
+
+  var joined = leaf(nat(1))
+  for done, tree in trees {
+    invariant every world: World { joined.at(world) == product_at(trees[..done], world) }
+
+    joined = joined.times(tree)
+  }
+
+  joined
+}
