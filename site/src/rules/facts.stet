@@ -1,0 +1,83 @@
+// What the records say about one gene, and how well each world of makeups explains them.
+import big { power }
+import ./chance { nat }
+import ./mendel { Makeup, quarters, quarters_showing }
+import ./weights { Place, Tree, World, fork, leaf }
+
+// A parent that isn't known is none. It hands on either form with even odds, just as a carrier
+// does.
+pub data Sources { mother: Place?, father: Place? }
+
+pub type Fact =
+  | shows(plant: Place, is_hidden: Bool)
+  | pure_line(plant: Place)
+  | born(plant: Place, sources: Sources)
+  | family(sources: Sources, dominant: Size, hidden: Size)
+
+spec fn makeup_in(world: World, parent: Place?) -> Makeup {
+  if parent is some(plant) { world.of(plant) } else { :carrier }
+}
+
+// Whether Mendel's rules allow a fact in this world, however unlikely it would be.
+pub spec fn Fact.fits(self, world: World) -> Bool {
+  match self {
+    :shows(plant, is_hidden) => (world.of(plant) == :pure_hidden) == is_hidden
+    :pure_line(plant) => world.of(plant) != :carrier
+    :born(plant, from) =>
+      quarters(makeup_in(world, from.mother), makeup_in(world, from.father), world.of(plant)) > 0
+    :family(from, dominant, hidden) => {
+      (mother, father) = (makeup_in(world, from.mother), makeup_in(world, from.father))
+      (hidden == 0 or (mother != :pure_dominant and father != :pure_dominant))
+        and (dominant == 0 or mother != :pure_hidden or father != :pure_hidden)
+    }
+  }
+}
+
+// How likely the fact is in each world, up to a factor that all worlds share.
+pub fn Fact.likelihood(self) -> Tree {
+  claim every world: World { (result.at(world) > 0) == @fits(world) }
+
+  match self {
+    :shows(plant, is_hidden) => fork(plant, makeup => one_if((makeup == :pure_hidden) == is_hidden))
+    :pure_line(plant) => fork(plant, makeup => one_if(makeup != :carrier))
+    :born(plant, from) => by_parents(from, (mother, father) => {
+      fork(plant, child => leaf(nat(quarters(mother, father, child))))
+    })
+    :family(from, dominant, hidden) =>
+      by_parents(from, (mother, father) => { family_weight(mother, father, dominant, hidden) })
+  }
+}
+
+fn one_if(is_possible: Bool) -> Tree {
+  leaf(nat(if is_possible { 1 } else { 0 }))
+}
+
+fn by_parents(from: Sources, branch: fn(Makeup, Makeup) -> Tree) -> Tree {
+  by_parent(from.mother, mother => by_parent(from.father, father => branch(mother, father)))
+}
+
+fn by_parent(parent: Place?, branch: fn(Makeup) -> Tree) -> Tree {
+  if parent is some(plant) { fork(plant, branch) } else { branch(:carrier) }
+}
+
+fn family_weight(mother: Makeup, father: Makeup, dominant: Size, hidden: Size) -> Tree {
+  claim every world: World {
+    result.at(world)
+      == power(quarters_showing(mother, father, false), dominant)
+        * power(quarters_showing(mother, father, true), hidden)
+  }
+
+  all_dominant = nat(quarters_showing(mother, father, false)).pow(dominant)
+  all_hidden = nat(quarters_showing(mother, father, true)).pow(hidden)
+  leaf(all_dominant.mul(all_hidden))
+}
+
+pub fn Fact.plants(self) -> List<Place> {
+  match self {
+    :shows(plant, _) | :pure_line(plant) => [plant]
+    :born(plant, from) => from.plants() + [plant]
+    :family(from, _, _) => from.plants()
+  }
+}
+
+fn Sources.plants(self) -> List<Place> { [@mother, @father].filter_map(parent => parent) }
