@@ -1,0 +1,90 @@
+// Everything that's saved: the records, and the goal. A change that would leave the records
+// ill-formed is refused, and so is a saved notebook that has been damaged.
+import json { Json }
+import ./records { Family, Id, Plant, Records }
+import ./seedlings { Confidence, Room }
+import ./traits { Looks }
+
+pub data Goal { target: Looks, confidence: Confidence = 95, room: Room = 200 }
+
+pub type Notebook { pub readonly records: Records, pub goal: Goal, next_id: Id }
+  where records.problem() is none, records.ids().all(id => id < next_id)
+
+pub Notebook is Json
+
+pub fn Notebook.new() -> Notebook {
+  Notebook {
+    records: Records { genes: Looks([:short, :early, :smooth]) },
+    goal: Goal { target: Looks([:short, :early, :bristled]) },
+    next_id: 1,
+  }
+}
+
+// The id of a plant or a family that hasn't been saved yet.
+pub const unsaved: Id = 0
+
+// Adds a plant, or replaces the one that has its id. Returns its id.
+pub fn Notebook.save_plant(edit self, take plant: Plant) -> ignorable Id {
+  claim if fails { identical(self, old self) }
+
+  var records = @records
+  if records.place_of(plant.id) is some(place) {
+    id = plant.id
+    records.plants[place] = plant
+    @replace_records(records)
+    return id
+  }
+
+  id = @next_id
+  records.plants.push(Plant { ..plant, id })
+  @replace_records(records)
+  id
+}
+
+// Adds a family, or replaces the one that has its id. Returns its id.
+pub fn Notebook.save_family(edit self, take family: Family) -> ignorable Id {
+  claim if fails { identical(self, old self) }
+
+  var records = @records
+  if records.families.find_where(it => it.id == family.id) is some(position) {
+    id = family.id
+    records.families[position] = family
+    @replace_records(records)
+    return id
+  }
+
+  id = @next_id
+  records.families.push(Family { ..family, id })
+  @replace_records(records)
+  id
+}
+
+pub fn Notebook.remove_plant(edit self, id: Id) {
+  var records = @records
+  records.remove_plant(id)
+  @replace_records(records) catch _ { panic("removing a plant broke the records") }
+}
+
+pub fn Notebook.remove_family(edit self, id: Id) {
+  var records = @records
+  records.remove_family(id)
+  @replace_records(records) catch _ { panic("removing a family broke the records") }
+}
+
+// What was noted about a trait is kept while it isn't followed.
+pub fn Notebook.follow(edit self, take genes: Looks) {
+  @replace_records(Records { ..@records, genes })
+}
+
+fn Notebook.replace_records(edit self, take records: Records) {
+  claim if fails { identical(self, old self) }
+
+  if records.problem() is some(problem) { fail problem }
+  next_id = max(@next_id, (records.ids().max() else 0) + 1)
+  self = Notebook { records, goal: @goal, next_id }
+}
+
+// The goal, without the traits that aren't followed.
+pub fn Notebook.current_goal(self) -> Goal {
+  Goal { ..@goal, target: @goal.target.within(@records.genes) }
+}

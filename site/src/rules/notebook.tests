@@ -1,0 +1,103 @@
+import ./records { Count, Origin, Parents, Problem }
+import ./traits { Look }
+
+fn plant(name: Str, origin: Origin = :unknown, looks: [Look] = []) -> Plant {
+  Plant { id: unsaved, name, origin, looks: Looks(looks) }
+}
+
+fn family(mother: Id, father: Id?, counts: [(Look, Count)]) -> Family {
+  Family { id: unsaved, parents: Parents { mother, father }, counts: Map.of(counts, it => it) }
+}
+
+test "a plant needs a name of its own" {
+  var notebook = Notebook()
+  notebook.save_plant(plant("Kano"))
+  expect notebook.save_plant(plant("KANO")) fails Problem.name_taken("KANO")
+  expect notebook.save_plant(plant(" ")) fails Problem.bad_name
+  expect notebook.records.plants.size == 1
+}
+
+test "a plant can't be its own ancestor, even by way of a counted family" {
+  var notebook = Notebook()
+  first = notebook.save_plant(plant("First"))
+  second = notebook.save_plant(plant("Second", :offspring(Parents { mother: first, father: none })))
+  counted = notebook.save_family(family(second, second, [(:tall, 3)]))
+  expect notebook.records.generations() == [0, 1]
+  expect notebook.save_plant(Plant {
+    ..plant("First", :kept(counted)),
+    id: first,
+  }) fails Problem.own_ancestor
+}
+
+test "no more seedlings can be kept than were counted" {
+  var notebook = Notebook()
+  parent = notebook.save_plant(plant("Parent"))
+  counted = notebook.save_family(family(parent, parent, [(:tall, 3), (:short, 1)]))
+  notebook.save_plant(plant("A", :kept(counted), [:short, :early]))
+  expect notebook.save_plant(plant("B", :kept(counted), [:short])) fails Problem.kept_too_many(
+    :short
+  )
+  expect notebook.save_family(Family {
+    ..family(parent, parent, [(:tall, 3)]),
+    id: counted,
+  }) fails Problem.kept_too_many(:short)
+}
+
+test "a removed plant takes its families, and its offspring keep their other parent" {
+  var notebook = Notebook()
+  mother = notebook.save_plant(plant("Mother"))
+  father = notebook.save_plant(plant("Father"))
+  counted = notebook.save_family(family(mother, father, [(:tall, 3)]))
+  child = notebook.save_plant(plant("Child", :kept(counted)))
+  notebook.remove_plant(mother)
+  expect notebook.records.families.is_empty()
+  expect notebook.records.plant(child)?.origin
+    == Origin.offspring(Parents { mother: father, father: none })
+}
+
+test "the notebook holds twenty plants" {
+  var notebook = Notebook()
+  for number in 1..=20 { notebook.save_plant(plant("P{number}")) }
+  expect notebook.save_plant(plant("P21")) fails Problem.too_many_plants
+}
+
+test "a saved notebook that names a missing parent isn't read" {
+  var notebook = Notebook()
+  notebook.save_family(family(notebook.save_plant(plant("Parent")), none, [(:tall, 3)]))
+  saved = json.encode(notebook)
+  expect json.try_decode<Notebook>(saved) == notebook
+  expect json.try_decode<Notebook>(saved.replace(`"mother":1`, `"mother":9`)) is none
+}
+
+type Few = Int where 0 <= it <= 5
+
+type Step =
+  | save_offspring(id: Few, mother: Few, father: Few?)
+  | save_kept(id: Few, family: Few, look: Look)
+  | save_founder(id: Few)
+  | save_family(id: Few, mother: Few, father: Few?, look: Look)
+  | remove_plant(Few)
+  | remove_family(Few)
+
+fn Notebook.apply(edit self, step: Step, name: Str) {
+  match step {
+    :save_founder(id) => @save_plant(Plant { ..plant(name), id })
+    :save_offspring(id, mother, father) =>
+      @save_plant(Plant { ..plant(name, :offspring(Parents { mother, father })), id })
+    :save_kept(id, from, look) => @save_plant(Plant { ..plant(name, :kept(from), [look]), id })
+    :save_family(id, mother, father, look) =>
+      @save_family(Family { ..family(mother, father, [(look, 1)]), id })
+    :remove_plant(id) => @remove_plant(id)
+    :remove_family(id) => @remove_family(id)
+  }
+}
+
+test "after any changes, anything can be removed and the notebook reads back" (steps: List<Step>) {
+  var notebook = Notebook()
+  notebook.save_plant(plant("First"))
+  for number, step in steps {
+    notebook.apply(step, "P{number}") catch _ {}
+  }
+
+  expect json.try_decode<Notebook>(json.encode(notebook)) == notebook
+}

@@ -1,0 +1,166 @@
+// What the breeder has written down: her plants, and the seedlings that she has counted.
+import json { Json }
+import unicode
+import ./traits { Look, Looks, Trait }
+import ./weights { Place, max_plants }
+
+pub const max_families = 20
+pub const max_name_length = 24
+
+pub type Id = Size
+pub type Count = Int where 0 <= it <= 500, "Enter a whole number from 0 to 500."
+
+// With no father, the pollen came from the open field. In a selfing, he's the mother.
+pub data Parents { mother: Id, father: Id? }
+
+pub type Origin =
+  | unknown
+  | pure_line
+  | offspring(Parents)
+  | kept(family: Id)  // It's one of the seedlings that were counted in this family.
+
+pub data Plant {
+  key id: Id,
+  name: Text,
+  looks: Looks = Looks {},
+  origin: Origin = :unknown,
+  is_available: Bool = true,
+}
+
+// Each trait is counted by itself, which loses nothing since the genes are independent.
+pub data Family { key id: Id, parents: Parents, counts: Map<Look, Count> = Map() }
+
+// `genes` has the hidden look of each trait that's followed.
+pub data Records { genes: Looks, plants: List<Plant> = [], families: List<Family> = [] }
+pub Records is Json
+
+pub type Problem =
+  | no_genes
+  | too_many_plants
+  | too_many_families
+  | bad_name
+  | name_taken(name: Text)
+  | broken_link
+  | own_ancestor
+  | nothing_counted
+  | kept_too_many(look: Look)
+
+pub fn Parents.has(self, id: Id) -> Bool { @mother == id or @father == id }
+
+pub fn Parents.ids(self) -> List<Id> {
+  if @father is some(father) and father != @mother { [@mother, father] } else { [@mother] }
+}
+
+pub fn Family.count(self, look: Look) -> Count { @counts.get(look) else 0 }
+
+pub fn Family.scored(self, trait: Trait) -> Int { trait.both_looks().sum(look => @count(look)) }
+
+pub fn Records.place_of(self, id: Id) -> Size? { @plants.find_where(plant => plant.id == id) }
+
+pub fn Records.plant(self, id: Id) -> Plant? { @plants.first_where(plant => plant.id == id) }
+
+pub fn Records.family(self, id: Id) -> Family? { @families.first_where(family => family.id == id) }
+
+pub fn Records.parents_of(self, plant: Plant) -> Parents? {
+  match plant.origin {
+    :unknown | :pure_line => none
+    :offspring(parents) => parents
+    :kept(family) => @family(family)?.parents
+  }
+}
+
+// How many of a family's seedlings with this look were kept, and are listed as plants.
+pub fn Records.kept_count(self, family: Family, look: Look) -> Size {
+  @plants.count(plant => plant.origin == :kept(family.id) and plant.looks.has(look))
+}
+
+// Each plant's generation, from 0 for one with no known parent. Returns none if there's a cycle.
+pub fn Records.generations(self) -> List<Size>? {
+  var depths = List.filled(@plants.size, Size(0))
+  for _ in 0..=@plants.size {
+    next = @plants.map(plant => @generation_after(plant, depths))
+    if next == depths { return depths }
+    depths = next
+  }
+
+  none
+}
+
+fn Records.generation_after(self, plant: Plant, depths: [Size]) -> Size {
+  parents = @parents_of(plant) else return 0
+  parents.ids().filter_map(id => depths[try @place_of(id)] + 1).max() else 0
+}
+
+// What makes these records ill-formed, if anything. Whether the genetics add up is another matter.
+pub fn Records.problem(self) -> Problem? {
+  if @genes.all.is_empty() { return :no_genes }
+  if @plants.size > max_plants { return :too_many_plants }
+  if @families.size > max_families { return :too_many_families }
+  if @naming_problem() is some(problem) { return problem }
+  if not @are_links_whole() { return :broken_link }
+  if @generations() is none { return :own_ancestor }
+  @families.filter_map(family => @counting_problem(family)).first()
+}
+
+fn Records.naming_problem(self) -> Problem? {
+  var taken = Set<Text>()
+  for plant in @plants {
+    if plant.name.is_blank() or plant.name.char_count() > max_name_length { return :bad_name }
+    name_key = unicode.name_key(plant.name)
+    if taken.has(name_key) { return :name_taken(plant.name) }
+    taken.add(name_key)
+  }
+
+  none
+}
+
+pub fn Records.ids(self) -> List<Id> { @plants.map(it => it.id) + @families.map(it => it.id) }
+
+fn Records.are_links_whole(self) -> Bool {
+  Set.of(@ids()).size == @ids().size
+    and @families.all(family => @are_listed(family.parents))
+    and @plants.all(plant => match plant.origin {
+      :unknown | :pure_line => true
+      :offspring(parents) => @are_listed(parents)
+      :kept(family) => @family(family) is not none
+    })
+}
+
+fn Records.are_listed(self, parents: Parents) -> Bool {
+  parents.ids().all(id => @place_of(id) is not none)
+}
+
+fn Records.counting_problem(self, family: Family) -> Problem? {
+  if Trait.all.all(trait => family.scored(trait) == 0) { return :nothing_counted }
+  look = try Look.all.first_where(look => {
+    family.scored(look.trait()) > 0 and @kept_count(family, look) > family.count(look)
+  })
+
+  :kept_too_many(look)
+}
+
+// The seedlings that were kept from it stay, as offspring of the same parents.
+pub fn Records.remove_family(edit self, id: Id) {
+  family = @family(id) else return
+  for edit plant in @plants {
+    if plant.origin == :kept(id) { plant.origin = :offspring(family.parents) }
+  }
+
+  @families.retain(it => it.id != id)
+}
+
+// Its counted families go with it, and its offspring keep their other parent.
+pub fn Records.remove_plant(edit self, id: Id) {
+  for family in @families.filter(it => it.parents.has(id)) { @remove_family(family.id) }
+  @plants.retain(plant => plant.id != id)
+  for edit plant in @plants {
+    if plant.origin is :offspring(parents) and parents.has(id) {
+      other = parents.ids().first_where(it => it != id)
+      plant.origin = if other is some(mother) {
+        :offspring(Parents { mother, father: none })
+      } else {
+        :unknown
+      }
+    }
+  }
+}
