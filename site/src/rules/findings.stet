@@ -1,0 +1,160 @@
+// Turns the records into facts about each gene, and those into what's known of every plant.
+import ./chance { Chance }
+import ./facts { Fact, Sources }
+import ./inference { Pair, chance_of, pairs_for }
+import ./mendel { Makeup }
+import ./records { Family, Id, Parents, Plant, Records }
+import ./traits { Look }
+import ./weights { Place }
+
+// What's known of one plant's gene, which is named by its hidden look.
+pub data Reading { hidden: Look, pure_dominant: Chance, carrier: Chance, pure_hidden: Chance }
+
+// What's known of one gene in two plants together.
+pub data Belief { hidden: Look, pairs: List<Pair> }
+
+// Two plants that could be paired next season. For a selfing, they're the same.
+pub data Pairing { mother: Id, father: Id, beliefs: List<Belief> }
+
+// One entry in the records that could be wrong.
+pub type Entry = look(plant: Id) | origin(plant: Id) | counts(family: Id)
+
+// The records about a gene can't all be true. They would be without any one of the suspects.
+pub data Conflict { hidden: Look, suspects: List<Entry> }
+
+// While there's a conflict, its gene has no readings and there are no pairings.
+pub data Findings {
+  readings: Map<Id, List<Reading>>,
+  pairings: List<Pairing>,
+  conflicts: List<Conflict>,
+}
+
+data Evidence { hidden: Look, facts: List<Fact> }
+
+pub fn infer(records: Records) -> Findings {
+  var genes = List<Evidence>(), conflicts = List<Conflict>()
+  for hidden in records.genes.all {
+    if is_consistent(records, hidden) {
+      genes.push(Evidence { hidden, facts: facts_about(records, hidden) })
+    } else {
+      conflicts.push(Conflict { hidden, suspects: suspects(records, hidden) })
+    }
+  }
+
+  Findings {
+    readings: Map.of(records.plants, plant => {
+      (plant.id, genes.map(gene => reading(gene, place(records, plant.id))))
+    }),
+    pairings: if conflicts.is_empty() { pairings(records, genes) } else { [] },
+    conflicts,
+  }
+}
+
+pub fn Findings.reading(self, plant: Id, hidden: Look) -> Reading? {
+  (try @readings.get(plant)).first_where(it => it.hidden == hidden)
+}
+
+pub fn Findings.pairing(self, mother: Id, father: Id) -> Pairing? {
+  @pairings.first_where(it => it.mother == mother and it.father == father)
+}
+
+pub fn Reading.chance(self, makeup: Makeup) -> read Chance {
+  match makeup {
+    :pure_dominant => @pure_dominant
+    :carrier => @carrier
+    :pure_hidden => @pure_hidden
+  }
+}
+
+// Whether the plant is known to have no copy of the gene for this look of the trait.
+pub fn Reading.lacks(self, look: Look) -> Bool {
+  @chance(if look == @hidden { :pure_dominant } else { :pure_hidden }).is_certain()
+}
+
+fn reading(gene: Evidence, plant: Place) -> Reading {
+  pairs = pairs_for(gene.facts, plant, plant)
+  Reading {
+    hidden: gene.hidden,
+    pure_dominant: chance_of(pairs, :pure_dominant).reduced(),
+    carrier: chance_of(pairs, :carrier).reduced(),
+    pure_hidden: chance_of(pairs, :pure_hidden).reduced(),
+  }
+}
+
+fn pairings(records: Records, genes: [Evidence]) -> List<Pairing> {
+  available = records.plants.filter(plant => plant.is_available).map(plant => plant.id)
+  var found = List<Pairing>()
+  for position, mother in available {
+    for father in available[position..] {
+      beliefs = genes.map(gene => Belief {
+        hidden: gene.hidden,
+        pairs: pairs_for(gene.facts, place(records, mother), place(records, father)),
+      })
+
+      found.push(Pairing { mother, father, beliefs })
+    }
+  }
+
+  found
+}
+
+fn facts_about(records: Records, hidden: Look) -> List<Fact> {
+  records.plants.flat_map(plant => plant_facts(records, plant, hidden))
+    + records.families.filter_map(family => family_fact(records, family, hidden))
+}
+
+fn plant_facts(records: Records, plant: Plant, hidden: Look) -> List<Fact> {
+  at = place(records, plant.id)
+  var found: List<Fact> = if plant.origin == :pure_line {
+    [:pure_line(at)]
+  } else {
+    [:born(at, sources(records, records.parents_of(plant)))]
+  }
+
+  if plant.looks.of(hidden.trait()) is some(look) { found.push(:shows(at, look == hidden)) }
+  found
+}
+
+// A kept seedling has facts of its own, so it's taken out of the count, or it would weigh double.
+fn family_fact(records: Records, family: Family, hidden: Look) -> Fact? {
+  if family.scored(hidden.trait()) == 0 { return none }
+  dominant = hidden.other()
+  :family(
+    sources(records, family.parents),
+    dominant: family.count(dominant) - records.kept_count(family, dominant),
+    hidden: family.count(hidden) - records.kept_count(family, hidden),
+  )
+}
+
+fn sources(records: Records, parents: Parents?) -> Sources {
+  Sources {
+    mother: parents.map(it => place(records, it.mother)),
+    father: parents?.father.map(id => place(records, id)),
+  }
+}
+
+fn place(records: Records, id: Id) -> Place {
+  Place(records.place_of(id) else panic("a notebook lists every plant that it names"))
+}
+
+fn is_consistent(records: Records, hidden: Look) -> Bool {
+  records.plants.is_empty() or not pairs_for(facts_about(records, hidden), 0, 0).is_empty()
+}
+
+fn suspects(records: Records, hidden: Look) -> List<Entry> {
+  entries = records.families.map(family => Entry.counts(family.id))
+    + records.plants.flat_map(plant => [Entry.look(plant.id), :origin(plant.id)])
+
+  entries.filter(entry => is_consistent(without(records, entry, hidden), hidden))
+}
+
+fn without(take records: Records, entry: Entry, hidden: Look) -> Records {
+  var rest = records
+  match entry {
+    :look(id) => rest.plants[place(rest, id)].looks.set(hidden.trait(), none)
+    :origin(id) => rest.plants[place(rest, id)].origin = :unknown
+    :counts(id) => rest.remove_family(id)
+  }
+
+  rest
+}

@@ -1,0 +1,21 @@
+// Short ways to fill a notebook in a test.
+import ./notebook { Notebook, unsaved }
+import ./records { Count, Family, Id, Origin, Parents, Plant }
+import ./traits { Look, Looks }
+
+pub fn add_plant(edit book: Notebook, looks: [Look], origin: Origin = :unknown) -> ignorable Id {
+  name = "P{book.records.plants.size + 1}"
+  book.save_plant(Plant { id: unsaved, name, origin, looks: Looks(looks) })
+}
+
+pub fn add_family(
+  edit book: Notebook,
+  mother: Id,
+  father: Id?,
+  counts: [(Look, Count)],
+) -> ignorable Id {
+  parents = Parents { mother, father }
+  book.save_family(Family { id: unsaved, parents, counts: Map.of(counts, it => it) })
+}
+
+pub fn offspring(mother: Id, father: Id?) -> Origin { :offspring(Parents { mother, father }) }
