@@ -30,11 +30,9 @@ pub fn quarters_showing(mother: Makeup, father: Makeup, is_hidden: Bool) -> Quar
   quarters(mother, father, :pure_dominant) + quarters(mother, father, :carrier)
 }
 
-// The same chance a generation later, out of sixteen, when the seedling is self-pollinated.
-pub fn sixteenths_after_selfing(mother: Makeup, father: Makeup, is_hidden: Bool) -> Int {
-  Makeup.all.sum(
-    child => quarters(mother, father, child) * quarters_showing(child, child, is_hidden)
-  )
+// The chance of a makeup a generation later, out of sixteen, when the seedling is self-pollinated.
+pub fn sixteenths_after_selfing(mother: Makeup, father: Makeup, grandchild: Makeup) -> Size {
+  Makeup.all.sum(child => quarters(mother, father, child) * quarters(child, child, grandchild))
 }
 
 pub proof fn a_punnett_square_is_whole(mother: Makeup, father: Makeup) {

@@ -81,6 +81,7 @@ fn Notebook.replace_records(edit self, take records: Records) {
 
   if records.problem() is some(problem) { fail problem }
   next_id = max(@next_id, (records.ids().max() else 0) + 1)
+
   // allow(slow-guard): A notebook has forty ids at most.
   self = Notebook { records, goal: @goal, next_id }
 }

@@ -1,0 +1,110 @@
+// What a pairing's seedlings will be like, given what's believed about the parents.
+import big { Nat }
+import ./chance { Chance, nat }
+import ./findings { Belief, Pairing }
+import ./inference { Pair }
+import ./mendel { Makeup, quarters, sixteenths_after_selfing }
+import ./odds { Odds }
+import ./seedlings { Case, Prospect }
+import ./traits { Look, Looks }
+
+// The target is sought among the pairing's own seedlings, or else a season later, by selfing each
+// of them and raising one seed from each. Breeders call that single-seed descent.
+pub table Route | seasons: Int | out_of: Size {
+  direct        | 1            | 4
+  then_self     | 2            | 16
+}
+
+// How many seedlings in `out_of` have this makeup.
+pub fn Route.share(self, pair: Pair, makeup: Makeup) -> Size {
+  match self {
+    :direct => quarters(pair.mother, pair.father, makeup)
+    :then_self => sixteenths_after_selfing(pair.mother, pair.father, makeup)
+  }
+}
+
+fn Route.share_showing(self, pair: Pair, is_hidden: Bool) -> Size {
+  if is_hidden { return @share(pair, :pure_hidden) }
+  @share(pair, :pure_dominant) + @share(pair, :carrier)
+}
+
+fn weighted(belief: Belief, share: fn(Pair) -> Size) -> Nat {
+  var total = Nat.zero()
+  for pair in belief.pairs { total = total.add(pair.weight.mul(nat(share(pair)))) }
+  total
+}
+
+// The odds for any one seedling.
+pub fn odds_of(pairing: Pairing, route: Route) -> Odds {
+  var odds = Odds()
+  for belief in pairing.beliefs {
+    look = belief.hidden.trait().looks.0
+    showing = weighted(belief, pair => route.share_showing(pair, look == belief.hidden))
+    odds = odds.split(look, Chance(showing, weighted(belief, _ => route.out_of)).reduced())
+  }
+
+  odds
+}
+
+// Every case for the parents, with the share of its seedlings that show all of `target`.
+pub fn prospect_of(pairing: Pairing, route: Route, target: Looks) -> Prospect {
+  var weights = Map<Size, Nat>(), out_of: Size = 1
+  weights[1] = nat(1)
+  for belief in pairing.beliefs {
+    look = target.of(belief.hidden.trait()) else continue
+    weights = combined(weights, weights_by_hits(belief, route, look))
+    out_of *= route.out_of
+  }
+
+  // allow(slow-guard): Cases with equal hits are merged, which leaves a few dozen.
+  Prospect { cases: weights.map((hits, weight) => Case { weight, hits }), out_of }
+}
+
+fn weights_by_hits(belief: Belief, route: Route, look: Look) -> Map<Size, Nat> {
+  var weights = Map<Size, Nat>()
+  for pair in belief.pairs {
+    add_weight(edit weights, route.share_showing(pair, look == belief.hidden), pair.weight)
+  }
+
+  weights
+}
+
+// The genes are independent, so both the hits and the weights multiply.
+fn combined(first: Map<Size, Nat>, second: Map<Size, Nat>) -> Map<Size, Nat> {
+  var weights = Map<Size, Nat>()
+  for first_hits, first_weight in first {
+    for second_hits, second_weight in second {
+      add_weight(edit weights, first_hits * second_hits, first_weight.mul(second_weight))
+    }
+  }
+
+  weights
+}
+
+fn add_weight(edit weights: Map<Size, Nat>, hits: Size, weight: Nat) {
+  edit total = weights.get_or_insert(hits, Nat.zero())
+  total = total.add(weight)
+}
+
+// The chance that a seedling which shows `target` has no other form of those genes, and so breeds
+// true. Returns none if no seedling can show it.
+pub fn true_breeding(pairing: Pairing, route: Route, target: Looks) -> Chance? {
+  var part = nat(1), whole = nat(1)
+  for belief in pairing.beliefs {
+    look = target.of(belief.hidden.trait()) else continue
+    is_hidden = look == belief.hidden
+    pure: Makeup = if is_hidden { :pure_hidden } else { :pure_dominant }
+    part = part.mul(weighted(belief, pair => route.share(pair, pure)))
+    whole = whole.mul(weighted(belief, pair => route.share_showing(pair, is_hidden)))
+  }
+
+  if whole.is_zero() { none } else { Chance(part, whole) }
+}
+
+// Whether all of the pairing's own seedlings are sure to be alike in the genes for `target`.
+pub fn is_uniform(pairing: Pairing, target: Looks) -> Bool {
+  pairing.beliefs.all(belief => {
+    target.of(belief.hidden.trait()) is none
+      or belief.pairs.all(pair => pair.mother != :carrier and pair.father != :carrier)
+  })
+}

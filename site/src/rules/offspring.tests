@@ -1,0 +1,80 @@
+import ./findings { infer }
+import ./helpers { add_family, add_plant, offspring }
+import ./notebook { Notebook }
+
+fn pairing(book: Notebook, mother: Size, father: Size) -> Pairing {
+  infer(book.records).pairing(mother, father) else panic("they can't be paired")
+}
+
+fn table_of(odds: Odds) -> List<Text> {
+  odds.outcomes.map(it => "{Looks(it.looks).text()} {odds.chance_of(it).fraction_text()}")
+}
+
+// Plants 1 and 2 are pure lines, and plant 3 is their hybrid.
+fn dihybrid() -> Notebook {
+  var book = Notebook()
+  book.follow(Looks([:short, :smooth]))
+  dwarf = add_plant(edit book, [:short, :smooth], :pure_line)
+  bristly = add_plant(edit book, [:tall, :bristled], :pure_line)
+  add_plant(edit book, [], offspring(dwarf, bristly))
+  book
+}
+
+test "a selfed hybrid gives 9 to 3 to 3 to 1, as do its parents in two seasons" {
+  expected: List<Text> = [
+    "short and bristled 3/16",
+    "short and smooth 1/16",
+    "tall and bristled 9/16",
+    "tall and smooth 3/16",
+  ]
+
+  expect table_of(odds_of(pairing(dihybrid(), 3, 3), :direct)) == expected
+  expect table_of(odds_of(pairing(dihybrid(), 1, 2), :then_self)) == expected
+  expect table_of(odds_of(pairing(dihybrid(), 1, 2), :direct)) == ["tall and bristled 1"]
+}
+
+test "a third of the short, bristled seedlings of a selfed hybrid breed true" {
+  target = Looks([:short, :bristled])
+  expect true_breeding(pairing(dihybrid(), 3, 3), :direct, target)?.reduced().fraction_text()
+    == "1/3"
+  expect true_breeding(pairing(dihybrid(), 1, 2), :direct, target) is none
+  expect is_uniform(pairing(dihybrid(), 1, 2), target)
+  expect not is_uniform(pairing(dihybrid(), 1, 3), target)
+}
+
+test "selfing a doubtful plant isn't the same as crossing two of them" {
+  var book = Notebook()
+  book.follow(Looks([:short]))
+  for _ in 0..2 { add_plant(edit book, [:tall]) }
+  expect table_of(odds_of(pairing(book, 1, 1), :direct)) == ["short 1/6", "tall 5/6"]
+  expect table_of(odds_of(pairing(book, 1, 2), :direct)) == ["short 1/9", "tall 8/9"]
+}
+
+test "parents that have had a family are weighed together" {
+  var book = Notebook()
+  book.follow(Looks([:short]))
+  for _ in 0..2 { add_plant(edit book, [:tall]) }
+  add_family(edit book, 1, 2, [(:tall, 2)])
+
+  // Both are carriers with a weight of 4 x (3/4)^2, and the other cases weigh 5 in all.
+  expect prospect_of(pairing(book, 1, 2), :direct, Looks([:short]))
+      .ceiling()
+      .reduced()
+      .fraction_text()
+    == "9/29"
+}
+
+test "one seedling's chance is the same by the odds and by the prospect" (
+  mother: Looks,
+  father: Looks,
+  target: Looks,
+  route: Route,
+) {
+  var book = Notebook()
+  book.follow(Looks([:short, :early, :smooth, :gray]))
+  add_plant(edit book, mother.all)
+  add_plant(edit book, father.all, offspring(1, none))
+  by_odds = odds_of(pairing(book, 1, 2), route).chance_of_all(target.all)
+  by_prospect = prospect_of(pairing(book, 1, 2), route, target).chance_with(1)
+  expect by_odds.reduced() == by_prospect.reduced()
+}
