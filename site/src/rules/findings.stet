@@ -148,8 +148,8 @@ fn suspects(records: Records, hidden: Look) -> List<Entry> {
   entries.filter(entry => is_consistent(without(records, entry, hidden), hidden))
 }
 
-fn without(take records: Records, entry: Entry, hidden: Look) -> Records {
-  var rest = records
+fn without(records: Records, entry: Entry, hidden: Look) -> Records {
+  var rest = copy records
   match entry {
     :look(id) => rest.plants[place(rest, id)].looks.set(hidden.trait(), none)
     :origin(id) => rest.plants[place(rest, id)].origin = :unknown
