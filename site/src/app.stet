@@ -1,3 +1,21 @@
+// The page's frame. The rules are in rules/, the state is in state.stet, and the parts are in
+// views/.
+import widgets/tooltips
+import ./views/plants { Plants }
+
 view Page() {
-  <main class="flow"><h1>"Which Cross Comes Next"</h1></main>
+  <div class="page">
+    <header class="masthead">
+      <hgroup>
+        <h1>"Which Cross Comes Next"</h1>
+        <p>
+          "A plant's looks can hide what it carries. Say what you've seen, and plan next season's millet."
+        </p>
+      </hgroup>
+    </header>
+    <main>
+      <div class="notebook"><Plants/></div>
+    </main>
+    <tooltips.Tooltips/>
+  </div>
 }

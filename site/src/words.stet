@@ -1,0 +1,63 @@
+// Puts the records and the findings into words.
+import ./rules/chance { Chance, nat }
+import ./rules/findings { Reading }
+import ./rules/mendel { Makeup }
+import ./rules/records { Id, Parents, Plant, Records }
+import ./rules/traits { Trait }
+
+pub fn name_of(records: Records, id: Id) -> Text { records.plant(id)?.name else "a removed plant" }
+
+pub fn parents_text(records: Records, parents: Parents) -> Text {
+  mother = name_of(records, parents.mother)
+  father = parents.father else return "{mother}, open-pollinated"
+  if father == parents.mother { "{mother} selfed" } else { "{mother} × {name_of(records, father)}" }
+}
+
+pub fn origin_text(records: Records, plant: Plant) -> Text {
+  if records.parents_of(plant) is some(parents) { return "From {parents_text(records, parents)}" }
+  if plant.origin == :pure_line { "Pure line" } else { "Background unknown" }
+}
+
+// A fraction, or a percentage where the fraction would be too long to take in.
+pub fn brief(chance: Chance) -> Text {
+  if chance.whole.compare(nat(10_000)) < 0 { chance.fraction_text() } else { chance.percent_text() }
+}
+
+// Such as "Hh". A capital is the dominant form.
+pub fn letters(trait: Trait, makeup: Makeup) -> Text {
+  copies = makeup.hidden_copies()
+  trait.letter.repeat(2 - copies) + trait.letter.lower_ascii().repeat(copies)
+}
+
+// The same for what's known, with a question mark for each copy that's in doubt.
+pub fn known_letters(reading: Reading) -> Text {
+  trait = reading.hidden.trait()
+  if certain_makeup(reading) is some(makeup) { return letters(trait, makeup) }
+  if reading.pure_hidden.is_impossible() { return "{trait.letter}?" }
+  if reading.pure_dominant.is_impossible() { "?{trait.letter.lower_ascii()}" } else { "??" }
+}
+
+fn certain_makeup(reading: Reading) -> Makeup? {
+  Makeup.all.first_where(makeup => reading.chance(makeup).is_certain())
+}
+
+pub fn reading_text(reading: Reading) -> Text {
+  (hidden, dominant) = (reading.hidden.name, reading.hidden.other().name)
+  match certain_makeup(reading) {
+    some(:pure_dominant) => "{dominant}, breeds true"
+    some(:carrier) => "{dominant}, carries {hidden}"
+    some(:pure_hidden) => "{hidden}, breeds true"
+    none => {
+      if reading.pure_hidden.is_impossible() {
+        return "{dominant}, may carry {hidden} ({brief(reading.carrier)})"
+      }
+
+      may_be = "may be {hidden} ({brief(reading.pure_hidden)})"
+      if reading.carrier.is_impossible() {
+        may_be
+      } else {
+        "{may_be} or carry it ({brief(reading.carrier)})"
+      }
+    }
+  }
+}
