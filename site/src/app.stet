@@ -1,7 +1,10 @@
 // The page's frame. The rules are in rules/, the state is in state.stet, and the parts are in
 // views/.
 import widgets/tooltips
+import ./state
+import ./views/goal { GoalBar }
 import ./views/plants { Plants }
+import ./views/verdict { MissingGenes, NoVerdict, Verdict }
 
 view Page() {
   <div class="page">
@@ -14,8 +17,15 @@ view Page() {
       </hgroup>
     </header>
     <main>
+      <GoalBar/>
+      <div class="counsel"><Counsel/></div>
       <div class="notebook"><Plants/></div>
     </main>
     <tooltips.Tooltips/>
   </div>
+}
+
+view Counsel() {
+  <MissingGenes/>
+  if state.shown is some(outlook) { <Verdict outlook={outlook}/> } else { <NoVerdict/> }
 }

@@ -2,6 +2,7 @@
 import ./rules/chance { Chance, nat }
 import ./rules/findings { Reading }
 import ./rules/mendel { Makeup }
+import ./rules/plans { Choice }
 import ./rules/records { Id, Parents, Plant, Records }
 import ./rules/traits { Trait }
 
@@ -11,6 +12,11 @@ pub fn parents_text(records: Records, parents: Parents) -> Text {
   mother = name_of(records, parents.mother)
   father = parents.father else return "{mother}, open-pollinated"
   if father == parents.mother { "{mother} selfed" } else { "{mother} × {name_of(records, father)}" }
+}
+
+pub fn choice_text(records: Records, choice: Choice) -> Text {
+  (mother, father) = (name_of(records, choice.mother), name_of(records, choice.father))
+  if choice.is_selfing() { "Self {mother}" } else { "Cross {mother} × {father}" }
 }
 
 pub fn origin_text(records: Records, plant: Plant) -> Text {

@@ -1,0 +1,80 @@
+// What the breeder is after, how sure she wants to be, and how much room she has.
+import ../rules/seedlings { Confidence, Room }
+import ../rules/traits { Look, Trait }
+import ../state
+import ./millet { Millet }
+
+pub view GoalBar() {
+  <section class="panel goal" aria-label="Your goal">
+    <Millet looks={state.goal.target}/>
+    <div class="wishes">
+      <h2>"The millet you want"</h2>
+      <div class="row">
+        for hidden in state.records.genes.all {
+          trait = hidden.trait()
+          <LookPicker
+            trait={trait}
+            look={state.goal.target.of(trait)}
+            neither="either"
+            on.pick={want(trait, value)}
+          />
+        }
+      </div>
+    </div>
+    <div class="limits">
+      <label>
+        <span>"How sure? " <output>"{state.goal.confidence}%"</output></span>
+        <input
+          type="range"
+          aria-label="Confidence"
+          min="50"
+          max="99"
+          value={state.goal.confidence}
+          on.input={set_confidence(value)}
+        />
+      </label>
+      <label class="room">
+        "Room for"
+        <span class="input">
+          <input
+            aria-label="Room for seedlings"
+            inputmode="numeric"
+            value={state.goal.room}
+            on.change={set_room(value)}
+          />
+          "seedlings"
+        </span>
+      </label>
+    </div>
+  </section>
+}
+
+fn want(trait: Trait, look: Look?) { state.change(book => book.goal.target.set(trait, look)) }
+
+fn set_confidence(confidence: Confidence) {
+  state.change(book => book.goal.confidence = confidence)
+}
+
+fn set_room(room: Room) { state.change(book => book.goal.room = room) }
+
+// A choice between a trait's two looks. `neither` names the choice of none.
+pub view LookPicker(trait: Trait, look: Look?, neither: Str, on.pick: Look?) {
+  <div class="picker">
+    <span aria-hidden="true">{trait.label}</span>
+    <div class="segmented" role="group" aria-label={trait.label}>
+      for choice in trait.both_looks() {
+        <button type="button" aria-pressed={look == choice} on.click={on.pick(choice)}>
+          {choice.name}
+        </button>
+      }
+      <button
+        type="button"
+        aria-label="{trait.label}: {neither}"
+        aria-pressed={look is none}
+        on.click={on.pick(none)}
+      >
+        {neither}
+      </button>
+    </div>
+  </div>
+}

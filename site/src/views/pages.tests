@@ -1,0 +1,20 @@
+// Helpers that the page tests share.
+import json
+import test_tabs { BrowserTab, css, open_tab }
+import ../rules/notebook { Notebook }
+
+with test_tabs
+
+pub fn open_with(book: Notebook) -> BrowserTab {
+  tab = open_tab("/")
+  tab.store(:local, "notebook", json.encode(book))
+  tab.reload()
+  tab
+}
+
+// The advice's heading, its count and its promise.
+pub fn verdict(tab: BrowserTab) -> List<Text> {
+  tab.texts(css(".verdict h2, .verdict .count, .verdict .promise"))
+}
+
+pub fn remarks(tab: BrowserTab) -> List<Text> { tab.texts(css(".remarks li")) }

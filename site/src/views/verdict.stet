@@ -1,0 +1,184 @@
+// The advice itself: which plants to pair, and how many seedlings to raise.
+import ../rules/outlook { Outlook }
+import ../rules/plans { Choice }
+import ../rules/records { Id }
+import ../rules/traits { Looks, listed }
+import ../state
+import ../words
+import ./millet { Millet }
+
+pub view Verdict(outlook: Outlook) {
+  choice = outlook.choice
+
+  <section
+    class="panel verdict"
+    class.short-of-it={outlook.sowing is not :enough(_)}
+    aria-label="Advice"
+  >
+    <div class="lead">
+      <div class="said">
+        <p class="kicker">{kicker(choice)}</p>
+        <h2 aria-live="polite">{words.choice_text(state.records, choice)}</h2>
+        <Count outlook={outlook}/>
+      </div>
+      <div class="scene" aria-hidden="true">
+        <Parent id={choice.mother}/>
+        if choice.is_selfing() { <b>"⊗"</b> } else { <b>"×"</b><Parent id={choice.father}/> }
+        <b>"→"</b>
+        <figure class="aim">
+          <Millet looks={choice.target}/><figcaption>"Target"</figcaption>
+        </figure>
+      </div>
+    </div>
+    if outlook.sowing != :hopeless and choice.route == :then_self {
+      <TwoSeasons outlook={outlook}/>
+    }
+    <ul class="remarks">
+      for remark in remarks(outlook) { <li>{remark}</li> }
+    </ul>
+  </section>
+}
+
+fn kicker(choice: Choice) -> Str {
+  pick = state.counsel.pick else return "For comparison"
+  if pick.choice != choice { return "For comparison" }
+  match pick.kind {
+    :reaches => "Next season"
+    :stepping_stone => "Next season, as a first step"
+    :long_shot => "Next season, your best try"
+  }
+}
+
+view Parent(id: Id) {
+  plant = state.records.plant(id) else return
+
+  <figure>
+    <Millet looks={plant.looks.within(state.records.genes)}/>
+    <figcaption>{plant.name}</figcaption>
+  </figure>
+}
+
+view Count(outlook: Outlook) {
+  target = outlook.choice.target.text()
+
+  if outlook.sowing == :hopeless {
+    <p class="promise">"No seedling can be {target} this way."</p>
+    return
+  }
+
+  <p class="count">
+    "Raise " <strong>{outlook.count.with_commas()}</strong>
+    if outlook.count == 1 { " seedling" } else { " seedlings" }
+    if outlook.sowing is :test(_) { " as a test" }
+    if outlook.choice.route == :then_self { " in the second season" }
+  </p>
+  <p class="promise">
+    "The chance that at least one is {target} is " <b>{outlook.chance.percent_text()}</b>
+    if outlook.sowing is :enough(_) {
+      "."
+    } else {
+      ", which is short of your {state.goal.confidence}%."
+    }
+  </p>
+}
+
+view TwoSeasons(outlook: Outlook) {
+  seedlings = outlook.count.with_noun("seedling", "seedlings")
+
+  <ol class="seasons">
+    if outlook.is_uniform {
+      <li>
+        <b>"Next season. "</b>"Raise one seedling. They'd all have the same genes for your target."
+      </li>
+      <li><b>"The season after. "</b>"Self it, and raise {seedlings}."</li>
+    } else {
+      <li><b>"Next season. "</b>"Raise {seedlings}, and keep them whatever their looks."</li>
+      <li><b>"The season after. "</b>"Self each, and raise one seedling from each."</li>
+    }
+  </ol>
+}
+
+fn remarks(outlook: Outlook) -> List<Text> {
+  [
+    stepping_stone_remark(outlook.choice),
+    count_remark(outlook),
+    doubt_remark(outlook),
+    true_breeding_remark(outlook),
+    already_there_remark(),
+  ].filter_map(remark => remark)
+}
+
+fn stepping_stone_remark(choice: Choice) -> Text? {
+  left_out = Looks(state.goal.target.all.filter(look => not choice.target.has(look)))
+  if left_out.all.is_empty() { return none }
+  "Even with a full bed, no pairing has a fifty-fifty chance of your whole target, so this one leaves {left_out.text()} for a later cross."
+}
+
+fn count_remark(outlook: Outlook) -> Text? {
+  confidence = state.goal.confidence
+  match outlook.sowing {
+    :enough(1) | :hopeless => none
+    :enough(count) => "That's the fewest that reach {confidence}%. With {(count - 1).with_commas()} it's {outlook.with_one_fewer.percent_text()}."
+    :cramped(needed) =>
+      "That's all you have room for. It would take {needed.with_commas()} to reach {confidence}%."
+    :test(1) => "If the genes are there, one is enough to reach {confidence}%."
+    :test(count) => "If the genes are there, {count.with_commas()} is the fewest that reach {confidence}%. Finding none would make that less likely, but wouldn't rule it out."
+    :thin => "That's all you have room for, and even 2,000 wouldn't reach {confidence}%."
+  }
+}
+
+fn doubt_remark(outlook: Outlook) -> Text? {
+  if outlook.ceiling.is_certain() or outlook.ceiling.is_impossible() { return none }
+  whose = if outlook.choice.is_selfing() { "This plant" } else { "These plants" }
+  "{whose} may not have all the genes needed, so no number of seedlings gives more than {words.brief(outlook.ceiling)}."
+}
+
+fn true_breeding_remark(outlook: Outlook) -> Text? {
+  chance = try outlook.true_breeding
+  if chance.is_certain() { return "A seedling that's on target will breed true." }
+  if chance.is_impossible() {
+    return "A seedling that's on target won't breed true yet, since it also carries a hidden form."
+  }
+
+  "A seedling that's on target has a {chance.percent_text()} chance of breeding true."
+}
+
+fn already_there_remark() -> Text? {
+  names = state.records.plants
+    .filter(plant => plant.is_available and plant.looks.includes(state.goal.target))
+    .map(plant => plant.name)
+
+  if names.is_empty() { return none }
+  "{listed(names)} already {if names.size == 1 { "looks" } else { "look" }} like your target."
+}
+
+// What's shown in place of advice when there's none to give.
+pub view NoVerdict() {
+  (title, help) = if state.records.plants.is_empty() {
+    (
+      "Start with your plants",
+      "Add each plant that you could use as a parent. Its relatives and any seedlings that you've counted will sharpen the advice.",
+    )
+  } else if state.goal.target.all.is_empty() {
+    ("Choose a target", "Pick at least one look that you want, above.")
+  } else if state.findings.pairings.is_empty() {
+    ("No plant is available", "Edit a plant, and tick that it can be a parent next season.")
+  } else {
+    (
+      "These plants can't give your target",
+      "No pairing can give {state.goal.target.text()} millet within two seasons.",
+    )
+  }
+
+  <section class="panel verdict short-of-it" aria-label="Advice">
+    <h2>{title}</h2>
+    <p class="promise">{help}</p>
+  </section>
+}
+
+pub view MissingGenes() {
+  if state.counsel.missing.is_empty() { return }
+  <p class="alert warning missing">
+    "No available plant carries {listed(state.counsel.missing.map(look => Text(look.name)), "or")}. You'll need to bring in one that does."
+  </p>
+}

@@ -1,0 +1,95 @@
+import test_tabs { css, open_tab }
+import ../rules/examples { Example }
+import ../rules/notebook { Notebook }
+import ./pages { open_with, verdict }
+
+with test_tabs
+
+test "the trial plot's best cross is on target one time in eight" {
+  tab = open_tab("/")
+
+  // 1 - (7/8)^23 is 0.9536, and 1 - (7/8)^22 is 0.9470.
+  expect verdict(tab) == [
+    "Cross Amber × Pip",
+    "Raise 23 seedlings",
+    "The chance that at least one is short, early and bristled is 95.3%.",
+  ]
+  expect pages.remarks(tab) == [
+    "That's the fewest that reach 95%. With 22 it's 94.7%.",
+    "A seedling that's on target won't breed true yet, since it also carries a hidden form.",
+  ]
+  expect tab.texts(css(".scene figcaption")) == ["Amber", "Pip", "Target"]
+}
+
+test "the count follows the confidence and the target, which last after a reload" {
+  tab = open_tab("/")
+  tab.type("Confidence", "99")
+  expect verdict(tab)[1] == "Raise 35 seedlings"
+  tab.click("Bristles: either")
+  tab.reload()
+  expect verdict(tab)
+    == ["Self Pip", "Raise 1 seedling", "The chance that at least one is short and early is 100%."]
+  expect pages.remarks(tab)
+    == ["A seedling that's on target will breed true.", "Pip already looks like your target."]
+}
+
+test "two pure lines get a plan for two seasons" {
+  tab = open_with(Example.two_lines.notebook())
+  expect verdict(tab)[..2]
+    == ["Cross Dwarf 23 × Awned Giant", "Raise 63 seedlings in the second season"]
+  expect tab.texts(css(".seasons li")) == [
+    "Next season. Raise one seedling. They'd all have the same genes for your target.",
+    "The season after. Self it, and raise 63 seedlings.",
+  ]
+  expect pages.remarks(tab)[1] == "A seedling that's on target has a 33.3% chance of breeding true."
+}
+
+test "a small bed is said to fall short, and a room that isn't a count is turned down" {
+  tab = open_with(Example.two_lines.notebook())
+  for room in ["40", "0", "2001", "lots", ""] {
+    tab.type("Room for seedlings", room)
+    tab.press("enter")
+    expect verdict(tab)[1..] == [
+      "Raise 40 seedlings in the second season",
+      "The chance that at least one is short, early and bristled is 85.3%, which is short of your 95%.",
+    ]
+  }
+
+  expect pages.remarks(tab)[0] == "That's all you have room for. It would take 63 to reach 95%."
+}
+
+test "a plant that may lack the gene gets a test, and no promise" {
+  tab = open_with(Example.doubtful_plant.notebook())
+  tab.click("Bristles: either")
+
+  // Three tall seedlings leave 27/59 for a carrier, and 11 more show it with 1 - (3/4)^11.
+  expect verdict(tab) == [
+    "Self Kano",
+    "Raise 11 seedlings as a test",
+    "The chance that at least one is short and early is 43.8%, which is short of your 95%.",
+  ]
+  expect pages.remarks(tab)[1]
+    == "This plant may not have all the genes needed, so no number of seedlings gives more than 27/59."
+}
+
+test "three lines get a first step" {
+  tab = open_with(Example.three_lines.notebook())
+  expect tab.texts(css(".kicker")) == ["Next season, as a first step"]
+  expect verdict(tab)[2] == "The chance that at least one is short and bristled is 95.5%."
+  expect pages.remarks(tab)[0]
+    == "Even with a full bed, no pairing has a fifty-fifty chance of your whole target, so this one leaves early for a later cross."
+}
+
+test "the page says why it has no advice" {
+  expect verdict(open_with(Notebook()))[0] == "Start with your plants"
+
+  var book = Example.two_lines.notebook()
+  book.remove_plant(2)
+  tab = open_with(book)
+  expect verdict(tab)[0] == "These plants can't give your target"
+  expect tab.is_visible(
+    "No available plant carries bristled. You'll need to bring in one that does."
+  )
+  for trait in ["Height", "Flowering", "Bristles"] { tab.click("{trait}: either") }
+  expect verdict(tab)[0] == "Choose a target"
+}
