@@ -15,7 +15,8 @@
 }
 
 body { background: var(--paper); }
-h1, h2, h3 { font-family: var(--font-heading); overflow-wrap: anywhere; }
+p { margin: 0; }
+h1, h2, h3 { margin: 0; font-family: var(--font-heading); overflow-wrap: anywhere; }
 
 .page { max-width: 78rem; margin-inline: auto; padding: 1.25rem clamp(0.75rem, 3vw, 2rem) 3rem; }
 .masthead { display: flex; flex-wrap: wrap; gap: 0.5rem 1rem; justify-content: space-between; align-items: center; margin-bottom: 1rem; }

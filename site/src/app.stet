@@ -2,6 +2,7 @@
 // views/.
 import widgets/tooltips
 import ./state
+import ./views/comparison { Comparison }
 import ./views/goal { GoalBar }
 import ./views/plants { Plants }
 import ./views/verdict { MissingGenes, NoVerdict, Verdict }
@@ -28,4 +29,5 @@ view Page() {
 view Counsel() {
   <MissingGenes/>
   if state.shown is some(outlook) { <Verdict outlook={outlook}/> } else { <NoVerdict/> }
+  if not state.counsel.plans.is_empty() { <Comparison/> }
 }

@@ -5,7 +5,8 @@ import ./rules/examples { Example }
 import ./rules/findings { infer }
 import ./rules/notebook { Notebook }
 import ./rules/outlook { outlook_for }
-import ./rules/records { Problem }
+import ./rules/plans { Choice }
+import ./rules/records { Id }
 
 live store = storage.slot("notebook", Example.trial_plot.notebook())
 
@@ -14,6 +15,29 @@ pub live records = @book.records
 pub live goal = @book.current_goal()
 pub live findings = infer(@records)
 pub live counsel = advise(@records, @findings, @goal)
-pub live shown = @counsel.pick.map(pick => outlook_for(@findings, pick.choice, @goal)) else none
+
+// A pairing that's being looked at in place of the advised one.
+var compared: (Id, Id)? = none
+
+live compared_plan =
+  @counsel.plans.first_where(plan => { (plan.choice.mother, plan.choice.father) == @compared })
+
+live shown_choice: Choice? = if @compared_plan is some(plan) {
+  plan.choice
+} else {
+  @counsel.pick?.choice
+}
+
+pub live shown = if @shown_choice is some(choice) {
+  outlook_for(@findings, choice, @goal)
+} else {
+  none
+}
+
+pub fn compare(choice: Choice) {
+  @compared = if choice == @counsel.pick?.choice { none } else { (choice.mother, choice.father) }
+}
+
+pub fn return_to_advice() { @compared = none }
 
 pub fn change<E>(make_change: pure fn(edit Notebook) fails E) fails E { @store.change(make_change) }

@@ -2,9 +2,9 @@
 .wishes { flex: 1 1 14rem; display: grid; gap: 0.4rem; }
 .limits { display: flex; gap: 1.25rem; align-items: end; }
 .limits label, .picker { display: grid; gap: 0.2rem; font-size: 0.85rem; font-weight: 500; }
-.limits input[type="range"] { width: 9rem; height: 2.25rem; }
+.limits input[type="range"] { width: 9rem; height: 2.1rem; margin: 0; }
 .limits output { font-weight: 700; color: var(--primary-text); }
-.room .input { width: 9rem; font-weight: 400; }
+.room .input { width: 9rem; padding-inline-end: 0.6rem; font-weight: 400; }
 .picker { justify-items: start; }
 .picker button[aria-pressed="true"] { background: var(--primary); color: var(--primary-foreground); }
 

@@ -13,6 +13,8 @@ pub view Verdict(outlook: Outlook) {
   <section
     class="panel verdict"
     class.short-of-it={outlook.sowing is not :enough(_)}
+    id="advice"
+    tabindex="-1"
     aria-label="Advice"
   >
     <div class="lead">
@@ -36,6 +38,11 @@ pub view Verdict(outlook: Outlook) {
     <ul class="remarks">
       for remark in remarks(outlook) { <li>{remark}</li> }
     </ul>
+    <div class="row">
+      if state.counsel.pick is some(pick) and pick.choice != choice {
+        <button on.click={state.return_to_advice()}>"Back to the advice"</button>
+      }
+    </div>
   </section>
 }
 

@@ -1,0 +1,115 @@
+// Every pairing side by side, with the best cross set against the best selfing.
+import fields
+import extra/data_table { Query, column }
+import ../rules/plans { Choice, Plan }
+import ../rules/records { Parents }
+import ../state
+import ../words
+
+// The numbers here are only for sorting. Each cell's words come from the plan, which is exact.
+data Row { rank: Size, pairing: Text, seasons: Int, odds: F64, count: Int?, chance: F64 }
+Row is fields.Fields
+
+const columns = [
+  column("rank", "#", numeric: true, searchable: false),
+  column("pairing", "Pairing"),
+  column("seasons", "Seasons", numeric: true, searchable: false),
+  column("odds", "Odds for each", numeric: true, searchable: false),
+  column("count", "Seedlings", numeric: true, searchable: false),
+  column("chance", "Chance", numeric: true, searchable: false),
+]
+
+pub view Comparison() {
+  var query = Query { page_size: 10 }
+  live plans = state.counsel.plans
+  live rows = List.filled_by(@plans.size, position => row_for(position, @plans[position]))
+  live table = data_table.table(
+    @rows,
+    row => row.pairing,
+    columns,
+    @query,
+    default_sort: "rank",
+    on.query: @query = value,
+  )
+
+  <section class="panel comparison" aria-label="Cross or self?">
+    <header>
+      <h2>"Cross or self?"</h2>
+      <data_table.Search table={@table} label="Find a plant"/>
+    </header>
+    <div class="rivals">
+      <Rival title="Best cross" plan={@plans.first_where(plan => not plan.choice.is_selfing())}/>
+      <Rival title="Best selfing" plan={@plans.first_where(plan => plan.choice.is_selfing())}/>
+    </div>
+    <data_table.Table table={@table} label="Pairings">
+      view cell(row, field) {
+        plan = @plans.get(row.rank - 1) else return
+        if field == "pairing" {
+          <button
+            class="link row-link"
+            aria-current={is_shown(plan.choice)}
+            on.click={look_at(plan.choice)}
+          >
+            {row.pairing}
+          </button>
+        } else {
+          {cell_text(row, plan, field)}
+        }
+      }
+    </data_table.Table>
+    <data_table.Footer table={@table}/>
+    <p class="note">
+      "Where no count within your room reaches {state.goal.confidence}%, the chance is for a full bed of {state.goal.room.with_commas()}. Pick a pairing to look at it above."
+    </p>
+  </section>
+}
+
+fn row_for(position: Size, plan: Plan) -> Row {
+  Row {
+    rank: position + 1,
+    pairing: pairing_text(plan.choice),
+    seasons: plan.choice.route.seasons,
+    odds: plan.per_seedling.to_float(),
+    count: plan.count,
+    chance: plan.chance.to_float(),
+  }
+}
+
+fn pairing_text(choice: Choice) -> Text {
+  words.parents_text(state.records, Parents { mother: choice.mother, father: choice.father })
+}
+
+fn cell_text(row: Row, plan: Plan, field: Str) -> Text {
+  match field {
+    "rank" => "{row.rank}"
+    "seasons" => if plan.chance.is_impossible() { "–" } else { "{row.seasons}" }
+    "odds" => words.brief(plan.per_seedling)
+    "count" => plan.count?.with_commas() else "–"
+    else => plan.chance.percent_text()
+  }
+}
+
+fn is_shown(choice: Choice) -> Bool { state.shown?.choice == choice }
+
+fn look_at(choice: Choice) {
+  state.compare(choice)
+  Window.focus("advice")
+}
+
+view Rival(title: Str, plan: Plan?) {
+  <p class="rival">
+    <small>{title}</small>
+    if plan is some(best) and not best.chance.is_impossible() {
+      <b>{pairing_text(best.choice)}</b>
+      <span>{summary(best)}</span>
+    } else {
+      <b>"None can give the target"</b>
+    }
+  </p>
+}
+
+fn summary(plan: Plan) -> Text {
+  when = if plan.choice.route == :direct { "next season" } else { "in two seasons" }
+  count = plan.count else return "only {plan.chance.percent_text()} with a full bed, {when}"
+  "{count.with_noun("seedling", "seedlings")}, {when}"
+}

@@ -1,0 +1,55 @@
+import test_tabs { css, open_tab }
+import ../rules/examples { Example }
+import ./pages { open_with, verdict }
+
+with test_tabs
+
+test "the table ranks the pairings, with those that take one season first" {
+  tab = open_tab("/")
+  expect tab.texts(css(".rival b, .rival span"))
+    == ["Amber × Pip", "23 seedlings, next season", "Amber selfed", "63 seedlings, next season"]
+
+  // Mopti × Amber gives 1/4 short, 1/2 early and 1/2 bristled.
+  expect tab.texts(css("tbody tr:nth-child(-n+3) td")) == [
+    "1", "Amber × Pip", "1", "1/8", "23", "95.3%",
+    "2", "Mopti × Amber", "1", "1/16", "47", "95.1%",
+    "3", "Amber selfed", "1", "3/64", "63", "95.1%",
+  ]
+}
+
+test "a pairing that can't work has no count, and says so when it's picked" {
+  tab = open_with(Example.two_lines.notebook())
+  expect tab.texts(css("tbody tr:nth-child(2) td")) == ["2", "Dwarf 23 selfed", "–", "0", "–", "0%"]
+  expect tab.texts(css(".rival b"))[1] == "None can give the target"
+  tab.click("Dwarf 23 selfed")
+  expect verdict(tab) == ["Self Dwarf 23", "No seedling can be short, early and bristled this way."]
+}
+
+test "another pairing can be looked at, and isn't passed off as the advice" {
+  tab = open_tab("/")
+  tab.click("Mopti × Amber")
+  expect tab.texts(css(".kicker")) == ["For comparison"]
+  expect verdict(tab)[..2] == ["Cross Mopti × Amber", "Raise 47 seedlings"]
+  tab.type("Confidence", "50")
+  expect verdict(tab)[..2] == ["Cross Mopti × Amber", "Raise 11 seedlings"]
+  tab.click("Back to the advice")
+  expect verdict(tab)[..2] == ["Cross Amber × Pip", "Raise 6 seedlings"]
+}
+
+test "a cross whose seedlings differ is carried on one seed from each" {
+  tab = open_tab("/")
+  tab.click("Kano × Pip")
+
+  // Kano is HH 16 times in 17, which gives 1/4 x 3/8 on target, and 16/17 x (29/32)^30 is 4.9%.
+  expect tab.texts(css(".seasons li")) == [
+    "Next season. Raise 30 seedlings, and keep them whatever their looks.",
+    "The season after. Self each, and raise one seedling from each.",
+  ]
+}
+
+test "the table can be searched for a plant" {
+  tab = open_tab("/")
+  tab.type("Find a plant", "dwarf")
+  test_tabs.wait(1s)
+  expect tab.count(css("tbody .row-link")) == 5
+}
