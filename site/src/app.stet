@@ -3,6 +3,7 @@
 import widgets/tooltips
 import ./state
 import ./views/comparison { Comparison }
+import ./views/details { Details }
 import ./views/goal { GoalBar }
 import ./views/plants { Plants }
 import ./views/verdict { MissingGenes, NoVerdict, Verdict }
@@ -28,6 +29,11 @@ view Page() {
 
 view Counsel() {
   <MissingGenes/>
-  if state.shown is some(outlook) { <Verdict outlook={outlook}/> } else { <NoVerdict/> }
+  if state.shown is some(outlook) {
+    <Verdict outlook={outlook}/>
+    <Details outlook={outlook}/>
+  } else {
+    <NoVerdict/>
+  }
   if not state.counsel.plans.is_empty() { <Comparison/> }
 }

@@ -1,0 +1,80 @@
+// A closer look at the plan that's shown: what its seedlings will be, and what more of them buy.
+import widgets/tabs
+import ../rules/odds { Odds }
+import ../rules/outlook { Outlook }
+import ../rules/traits { Looks }
+import ./curve { Curve }
+import ./millet { Millet }
+
+table Tab | title: Str {
+  odds    | "Offspring odds"
+  curve   | "Why this many"
+}
+
+pub view Details(outlook: Outlook) {
+  var tab = Tab.odds
+
+  <section class="panel" aria-label="Details">
+    <tabs.Tabs
+      id="details"
+      aria-label="Details"
+      items={Tab.all}
+      selected={@tab}
+      on.select={@tab = value}
+    >
+      view label(each) { {each.title} }
+    </tabs.Tabs>
+    <tabs.Panel id="details">
+      match @tab {
+        :odds => <OffspringOdds outlook={outlook}/>
+        :curve => <Curve outlook={outlook}/>
+      }
+    </tabs.Panel>
+  </section>
+}
+
+view OffspringOdds(outlook: Outlook) {
+  odds = outlook.odds
+  is_short = odds.whole.bit_length() <= 20
+
+  <div class="stack">
+    <ul class="outcomes">
+      for outcome in odds.outcomes key Looks(outcome.looks).text() {
+        looks = Looks(outcome.looks)
+        chance = odds.chance_of(outcome)
+        <li class.on-target={looks.includes(outlook.choice.target)}>
+          <Millet looks={looks}/>
+          if is_short { <b>{chance.fraction_text()}</b> }
+          <span class="percent" class.alone={not is_short}>{chance.percent_text()}</span>
+          <small>{outcome.looks.map(look => look.name).join(" ")}</small>
+        </li>
+      }
+    </ul>
+    <p class="note">
+      if outlook.choice.route == :then_self {
+        "These are the odds for one seedling in the second season. "
+      } else {
+        "These are the odds for any one seedling. "
+      }
+      if is_short and odds.outcomes.size > 1 { <span class="sum">{sum_text(odds)}</span> }
+    </p>
+    if not is_short { <LongFractions odds={odds}/> }
+  </div>
+}
+
+fn sum_text(odds: Odds) -> Text {
+  "({odds.outcomes.map(outcome => outcome.part.decimal()).join(" + ")}) / {odds.whole} = 1"
+}
+
+// After large families, the exact fractions can run to hundreds of digits.
+view LongFractions(odds: Odds) {
+  <details>
+    <summary>"The exact fractions, which sum to one"</summary>
+    <dl class="exact">
+      for position, outcome in odds.outcomes key position {
+        <dt>{Looks(outcome.looks).text()}</dt>
+        <dd>{odds.chance_of(outcome).fraction_text()}</dd>
+      }
+    </dl>
+  </details>
+}

@@ -1,0 +1,51 @@
+import big { Nat }
+import test_tabs { css, open_tab }
+import ../rules/examples { Example }
+import ../rules/helpers { add_family, add_plant }
+import ../rules/notebook { Notebook }
+import ./pages { open_with }
+
+with test_tabs
+
+test "three genes segregate 27 to 9 to 9 to 9 to 3 to 3 to 3 to 1" {
+  tab = open_with(Example.two_lines.notebook())
+  expect tab.texts(css(".outcomes b"))
+    == ["3/64", "1/64", "9/64", "3/64", "9/64", "3/64", "27/64", "9/64"]
+  expect tab.texts(css(".outcomes small"))[5..7] == ["tall early smooth", "tall late bristled"]
+  expect tab.texts(css(".outcomes .on-target > :not(svg)"))
+    == ["3/64", "4.6%", "short early bristled"]
+  expect tab.texts(css(".sum")) == ["(3 + 1 + 9 + 3 + 9 + 3 + 27 + 9) / 64 = 1"]
+
+  tab.click("Flowering: either")
+  expect tab.texts(css(".outcomes .on-target b")) == ["3/64", "9/64"]
+}
+
+test "long fractions are there in full, and sum to one" {
+  var book = Notebook()
+  plant = add_plant(edit book, [:tall, :early, :bristled])
+  add_family(edit book, plant, plant, [(:tall, 60)])
+  tab = open_with(book)
+  expect tab.texts(css(".outcomes .on-target .percent")) == ["<0.1%"]
+  tab.click("The exact fractions, which sum to one")
+  fractions = tab.texts(css(".exact dd"))
+  expect fractions.size == 4
+  var total = Nat.zero()
+  for fraction in fractions {
+    total = total.add(Nat.parse_decimal(fraction.cut('/').0) else panic("not a number"))
+  }
+
+  expect fractions.all(fraction => fraction.ends_with("/{total}"))
+}
+
+test "the chart passes through the advised count, where it has just met the confidence" {
+  tab = open_tab("/")
+  tab.click("Why this many")
+  expect tab.texts(css(".curve .mark")) == ["23 → 95.3%"]
+  expect tab.texts(css(".curve .tick")).join(" ") == "0 5 10 15 20 25 30 35 40 45"
+
+  // The plot is 500 wide for 46 seedlings and 200 high, so 1/8 is 25 up and 95% is 190 up.
+  points = tab.attribute(css(".curve polyline"), "points") else ""
+  expect points.starts_with("44.0,220.0 54.9,195.0 ") and points.contains(" 294.0,29.3 ")
+  expect tab.attribute(css(".curve line.wanted"), "y1") == "30"
+  expect tab.attribute(css(".curve circle"), "cx") == "294"
+}
