@@ -36,6 +36,12 @@ main { display: grid; grid-template-columns: minmax(0, 1fr) 25rem; gap: 1rem; al
 .cards { margin: 0; padding: 0; list-style: none; }
 .cards > li { margin: 0; padding-block: 0.7rem; border-top: 1px solid var(--rule); }
 
+.actions { display: flex; flex: none; }
+
+.form-dialog { width: min(30rem, 100vw - 1.5rem); }
+.form-dialog h2 { font-size: 1.4rem; }
+.side-by-side { display: grid; grid-template-columns: repeat(2, minmax(0, 1fr)); gap: 0.75rem; }
+
 @media (max-width: 62rem) {
   main { grid-template-columns: minmax(0, 1fr); }
 }

@@ -1,10 +1,13 @@
 // The page's frame. The rules are in rules/, the state is in state.stet, and the parts are in
 // views/.
+import widgets/dialog
 import widgets/tooltips
+import ./editing
 import ./state
 import ./views/comparison { Comparison }
 import ./views/details { Details }
 import ./views/goal { GoalBar }
+import ./views/plant_form { PlantForm }
 import ./views/plants { Plants }
 import ./views/verdict { MissingGenes, NoVerdict, Verdict }
 
@@ -23,6 +26,8 @@ view Page() {
       <div class="counsel"><Counsel/></div>
       <div class="notebook"><Plants/></div>
     </main>
+    <OpenForm/>
+    <dialog.ConfirmDialog/>
     <tooltips.Tooltips/>
   </div>
 }
@@ -36,4 +41,12 @@ view Counsel() {
     <NoVerdict/>
   }
   if not state.counsel.plans.is_empty() { <Comparison/> }
+}
+
+view OpenForm() {
+  form = editing.form else return
+
+  match form {
+    :plant(plant, child) => <PlantForm key={plant.id} plant={plant} child={child}/>
+  }
 }

@@ -40,4 +40,9 @@ pub fn compare(choice: Choice) {
 
 pub fn return_to_advice() { @compared = none }
 
-pub fn change<E>(make_change: pure fn(edit Notebook) fails E) fails E { @store.change(make_change) }
+// New records may change the advice, so the page goes back to it.
+pub fn change<E>(make_change: pure fn(edit Notebook) fails E) fails E {
+  before = @book
+  @store.change(make_change)
+  if @records != before.records { return_to_advice() }
+}

@@ -3,8 +3,11 @@ import ./rules/chance { Chance, nat }
 import ./rules/findings { Reading }
 import ./rules/mendel { Makeup }
 import ./rules/plans { Choice }
-import ./rules/records { Id, Parents, Plant, Records }
+import ./rules/records {
+  Family, Id, Parents, Plant, Problem, Records, max_families, max_name_length,
+}
 import ./rules/traits { Trait }
+import ./rules/weights { max_plants }
 
 pub fn name_of(records: Records, id: Id) -> Text { records.plant(id)?.name else "a removed plant" }
 
@@ -12,6 +15,13 @@ pub fn parents_text(records: Records, parents: Parents) -> Text {
   mother = name_of(records, parents.mother)
   father = parents.father else return "{mother}, open-pollinated"
   if father == parents.mother { "{mother} selfed" } else { "{mother} × {name_of(records, father)}" }
+}
+
+// The same parents may have been sown more than once, so the later families are numbered.
+pub fn family_text(records: Records, family: Family) -> Text {
+  earlier = records.families.count(it => it.parents == family.parents and it.id < family.id)
+  parents = parents_text(records, family.parents)
+  if earlier == 0 { parents } else { "{parents} (sowing {earlier + 1})" }
 }
 
 pub fn choice_text(records: Records, choice: Choice) -> Text {
@@ -65,5 +75,20 @@ pub fn reading_text(reading: Reading) -> Text {
         "{may_be} or carry it ({brief(reading.carrier)})"
       }
     }
+  }
+}
+
+pub fn problem_text(problem: Problem) -> Text {
+  match problem {
+    :no_genes => "Follow at least one gene."
+    :too_many_plants => "The notebook holds {max_plants} plants. Remove one to make room."
+    :too_many_families => "The notebook holds {max_families} families. Remove one to make room."
+    :bad_name => "Give the plant a name of up to {max_name_length} characters."
+    :name_taken(_) => "Another plant already has that name."
+    :broken_link => "A plant or a family that you chose has been removed. Choose another."
+    :own_ancestor => "That would make a plant its own ancestor."
+    :nothing_counted => "Enter at least one count."
+    :kept_too_many(look) =>
+      "That would leave more {look.name} seedlings kept from the family than were counted in it."
   }
 }

@@ -41,6 +41,20 @@ pub fn Notebook.save_plant(edit self, take plant: Plant) -> ignorable Id {
   id
 }
 
+// Adds a plant as a parent of `child`. If the child has no place for another, it's added unlinked.
+pub fn Notebook.save_parent(edit self, take parent: Plant, child_id: Id) {
+  claim if fails { identical(self, old self) }
+
+  var changed = self
+  id = changed.save_plant(parent)
+  if changed.records.plant(child_id) is some(child)
+      and child.origin.with_parent(id) is some(origin) {
+    changed.save_plant(Plant { ..child, origin })
+  }
+
+  self = changed
+}
+
 // Adds a family, or replaces the one that has its id. Returns its id.
 pub fn Notebook.save_family(edit self, take family: Family) -> ignorable Id {
   claim if fails { identical(self, old self) }

@@ -51,6 +51,16 @@ pub fn Parents.ids(self) -> List<Id> {
   if @father is some(father) and father != @mother { [@mother, father] } else { [@mother] }
 }
 
+pub fn Origin.lacks_a_parent(self) -> Bool {
+  self == :unknown or (self is :offspring(parents) and parents.father is none)
+}
+
+pub fn Origin.with_parent(self, id: Id) -> Origin? {
+  if not @lacks_a_parent() { return none }
+  :offspring(known) = self else return :offspring(Parents { mother: id, father: none })
+  :offspring(Parents { mother: known.mother, father: id })
+}
+
 pub fn Family.count(self, look: Look) -> Count { @counts.get(look) else 0 }
 
 pub fn Family.scored(self, trait: Trait) -> Int { trait.both_looks().sum(look => @count(look)) }
@@ -67,6 +77,11 @@ pub fn Records.parents_of(self, plant: Plant) -> Parents? {
     :offspring(parents) => parents
     :kept(family) => @family(family)?.parents
   }
+}
+
+pub fn Records.is_parent(self, id: Id) -> Bool {
+  @families.any(family => family.parents.has(id))
+    or @plants.any(plant => @parents_of(plant)?.has(id) == true)
 }
 
 // How many of a family's seedlings with this look were kept, and are listed as plants.

@@ -18,3 +18,13 @@ pub fn verdict(tab: BrowserTab) -> List<Text> {
 }
 
 pub fn remarks(tab: BrowserTab) -> List<Text> { tab.texts(css(".remarks li")) }
+
+pub fn readings(tab: BrowserTab, name: Str) -> List<Text> {
+  tab.texts(css("[data-plant='{name}'] .reading"))
+}
+
+// Fills in the name and the looks of the plant form that's open.
+pub fn describe(tab: BrowserTab, name: Str, looks: [Str]) {
+  tab.type("What do you call it?", name)
+  for look in looks { tab.click(css("dialog button", text: look)) }
+}

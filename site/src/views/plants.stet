@@ -1,7 +1,10 @@
 // The breeder's plants, each with what's known of its genes.
+import icons { Icon }
+import widgets/menus { Menu, MenuItem }
+import ../editing
 import ../rules/findings { Reading }
 import ../rules/mendel { Makeup }
-import ../rules/records { Plant }
+import ../rules/records { Parents, Plant }
 import ../state
 import ../words
 import ./millet { Millet }
@@ -10,7 +13,16 @@ pub view Plants() {
   <section class="panel" aria-label="Your plants">
     <header>
       <h2>"Your plants"</h2>
+      <button class="small" id="add-plant" on.click={editing.add_plant()}>
+        <Icon name={icons.plus}/>"Add a plant"
+      </button>
     </header>
+    if state.records.plants.is_empty() {
+      <p class="empty">
+        "Add the plants that you could cross, and any relatives that you remember."
+      </p>
+      return
+    }
     <ul class="cards">
       for plant in state.records.plants { <PlantCard plant={plant}/> }
     </ul>
@@ -34,6 +46,7 @@ view PlantCard(plant: Plant) {
             if not plant.is_available { " · on record only" }
           </p>
         </hgroup>
+        <PlantMenu plant={plant}/>
       </header>
       for hidden in state.records.genes.all {
         if state.findings.reading(plant.id, hidden) is some(reading) {
@@ -44,6 +57,33 @@ view PlantCard(plant: Plant) {
       }
     </div>
   </li>
+}
+
+view PlantMenu(plant: Plant) {
+  <div class="actions">
+    <button
+      class="ghost icon small"
+      aria-label="Edit {plant.name}"
+      on.click={editing.edit_plant(plant)}
+    >
+      <Icon name={icons.pencil}/>
+    </button>
+    <Menu class="ghost icon small" aria-label="More for {plant.name}">
+      view label() { <Icon name={icons.ellipsis}/> }
+      if plant.origin.lacks_a_parent() {
+        <MenuItem on.click={editing.add_parent(plant.id)}>"Add a parent"</MenuItem>
+      }
+      if state.records.parents_of(plant) is some(parents) {
+        <MenuItem on.click={editing.add_plant(:offspring(parents))}>"Add a sibling"</MenuItem>
+      }
+      <MenuItem
+        on.click={editing.add_plant(:offspring(Parents { mother: plant.id, father: none }))}
+      >
+        "Add an offspring"
+      </MenuItem>
+      <MenuItem on.click={editing.remove_plant(plant.id, plant.name)}>"Remove"</MenuItem>
+    </Menu>
+  </div>
 }
 
 view Gene(reading: Reading) {

@@ -1,0 +1,106 @@
+import test_tabs { css, open_tab }
+import ../rules/examples { Example }
+import ../rules/notebook { Notebook }
+import ./pages { describe, open_with, readings, verdict }
+
+with test_tabs
+
+test "a plant, and then its short mother, turn a long shot into advice" {
+  tab = open_with(Notebook())
+  tab.click("Add a plant")
+  describe(tab, " Zinder ", ["tall", "early", "bristled"])
+  tab.click("Save")
+  expect readings(tab, "Zinder")[0] == "tall, may carry short (2/3)"
+  expect tab.texts(css(".kicker")) == ["Next season, your best try"]
+
+  tab.click("More for Zinder")
+  tab.click("Add a parent")
+  describe(tab, "Old Dwarf", ["short", "smooth"])
+  tab.click("Save")
+  expect readings(tab, "Zinder")
+    == ["tall, carries short", "early, breeds true", "bristled, carries smooth"]
+  expect readings(tab, "Old Dwarf")[1] == "may be early (1/2) or carry it (1/2)"
+  expect tab.texts(css(".origin"))
+    == ["From Old Dwarf, open-pollinated", "Background unknown · on record only"]
+
+  // 3/16 are on target, and (13/16)^15 is 4.4%.
+  expect verdict(tab)[..2] == ["Self Zinder", "Raise 15 seedlings"]
+}
+
+test "a hybrid is entered by its parents, and needs no looks" {
+  tab = open_with(Example.two_lines.notebook())
+  tab.click("Add a plant")
+  describe(tab, "Hybrid", [])
+  tab.click("From plants in this notebook")
+  tab.click("Save")
+  expect tab.count(css("dialog")) == 1 and tab.count(css(".plant-card")) == 2
+
+  tab.type("Mother", "Dwarf 23")
+  tab.type("Pollen from", "Awned Giant")
+  tab.click("Save")
+  expect tab.texts(css("[data-plant=Hybrid] code")) == ["Hh", "Ff", "Bb"]
+  expect verdict(tab)[..2] == ["Cross Dwarf 23 × Hybrid", "Raise 23 seedlings"]
+}
+
+test "a mistake is explained, and the form keeps what was typed" {
+  tab = open_tab("/")
+  tab.click("Add a plant")
+  describe(tab, "", ["short"])
+  tab.click("Save")
+  expect tab.texts(css("dialog .alert")) == ["Give the plant a name of up to 24 characters."]
+  describe(tab, "kano", [])
+  tab.click("Save")
+  expect tab.texts(css("dialog .alert")) == ["Another plant already has that name."]
+  describe(tab, "Kano 2", [])
+  tab.click("Save")
+  expect readings(tab, "Kano 2")[0] == "short, breeds true"
+}
+
+test "a plant can't be made its own ancestor, and canceling changes nothing" {
+  tab = open_tab("/")
+  tab.click("Edit Kano")
+  describe(tab, "Renamed", [])
+  tab.click("From plants in this notebook")
+  tab.type("Mother", "Amber")
+  tab.click("Save")
+  expect tab.texts(css("dialog .alert")) == ["That would make a plant its own ancestor."]
+  tab.press("escape")
+  expect tab.texts(css("[data-plant=Kano] .origin")) == ["Background unknown"]
+  tab.click("Edit Pip")
+  expect tab.value("What do you call it?") == "Pip"
+  expect tab.is_checked("It's one of the seedlings that I counted")
+}
+
+test "a plant that isn't available is still evidence, but isn't paired" {
+  tab = open_tab("/")
+  tab.click("Mopti × Amber")
+  tab.click("Edit Dwarf 23")
+  tab.click("It's available as a parent next season")
+  tab.click("Save")
+  expect verdict(tab)[0] == "Cross Amber × Pip"
+  expect readings(tab, "Amber")[0] == "tall, carries short"
+  expect tab.texts(css("tbody .row-link")).all(name => not name.contains("Dwarf"))
+}
+
+test "removing a parent asks first, and takes its evidence with it" {
+  tab = open_tab("/")
+  for answer in ["Cancel", "Remove"] {
+    expect readings(tab, "Kano")[0] == "tall, may carry short (1/17)"
+    tab.click("More for Dwarf 23")
+    tab.click("Remove")
+    tab.click(css("dialog button", text: answer))
+  }
+
+  // Only tall Amber is left, which a carrier has with 3/4, so it's 2 x 3/4 to 1.
+  expect readings(tab, "Kano")[0] == "tall, may carry short (3/5)"
+  expect tab.texts(css("[data-plant=Amber] .origin")) == ["From Kano, open-pollinated"]
+}
+
+test "two tabs that each add a plant keep both" {
+  (first, second) = (open_tab("/"), open_tab("/"))
+  for tab in [first, second] { tab.click("Add a plant") }
+  describe(first, "East", [])
+  describe(second, "West", [])
+  for tab in [first, second] { tab.click("Save") }
+  expect first.texts(css(".plant-card h3"))[5..] == ["East", "West"]
+}
