@@ -5,7 +5,10 @@ import widgets/tooltips
 import ./editing
 import ./state
 import ./views/comparison { Comparison }
+import ./views/conflicts { Conflicts }
 import ./views/details { Details }
+import ./views/families { Families }
+import ./views/family_form { FamilyForm }
 import ./views/goal { GoalBar }
 import ./views/plant_form { PlantForm }
 import ./views/plants { Plants }
@@ -24,7 +27,7 @@ view Page() {
     <main>
       <GoalBar/>
       <div class="counsel"><Counsel/></div>
-      <div class="notebook"><Plants/></div>
+      <div class="notebook"><Plants/><Families/></div>
     </main>
     <OpenForm/>
     <dialog.ConfirmDialog/>
@@ -33,6 +36,10 @@ view Page() {
 }
 
 view Counsel() {
+  if not state.findings.conflicts.is_empty() {
+    <Conflicts/>
+    return
+  }
   <MissingGenes/>
   if state.shown is some(outlook) {
     <Verdict outlook={outlook}/>
@@ -48,5 +55,6 @@ view OpenForm() {
 
   match form {
     :plant(plant, child) => <PlantForm key={plant.id} plant={plant} child={child}/>
+    :family(id, parents) => <FamilyForm key={id} id={id} parents={parents}/>
   }
 }

@@ -1,11 +1,11 @@
 // Which form is open, and the ways to open one or to remove an entry.
 import widgets/dialog
 import ./rules/notebook { unsaved }
-import ./rules/records { Id, Origin, Plant }
+import ./rules/records { Family, Id, Origin, Parents, Plant }
 import ./state
 
 // A plant's form has a `child` if the plant is being added as that one's parent.
-pub type Form = plant(Plant, child: Id?)
+pub type Form = plant(Plant, child: Id?) | family(id: Id, parents: Parents?)
 
 pub var form: Form? = none
 
@@ -21,6 +21,15 @@ pub fn add_parent(child: Id) {
 }
 
 pub fn edit_plant(plant: Plant) { @form = :plant(plant, child: none) }
+
+pub fn add_family(parents: Parents? = none) { @form = :family(unsaved, parents) }
+
+pub fn edit_family(family: Family) { @form = :family(family.id, family.parents) }
+
+pub fn remove_family(id: Id) {
+  state.change(book => book.remove_family(id))
+  Window.focus("add-family")
+}
 
 pub action remove_plant(id: Id, name: Text) {
   skip if running

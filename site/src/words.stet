@@ -48,18 +48,14 @@ pub fn letters(trait: Trait, makeup: Makeup) -> Text {
 // The same for what's known, with a question mark for each copy that's in doubt.
 pub fn known_letters(reading: Reading) -> Text {
   trait = reading.hidden.trait()
-  if certain_makeup(reading) is some(makeup) { return letters(trait, makeup) }
+  if reading.certain_makeup() is some(makeup) { return letters(trait, makeup) }
   if reading.pure_hidden.is_impossible() { return "{trait.letter}?" }
   if reading.pure_dominant.is_impossible() { "?{trait.letter.lower_ascii()}" } else { "??" }
 }
 
-fn certain_makeup(reading: Reading) -> Makeup? {
-  Makeup.all.first_where(makeup => reading.chance(makeup).is_certain())
-}
-
 pub fn reading_text(reading: Reading) -> Text {
   (hidden, dominant) = (reading.hidden.name, reading.hidden.other().name)
-  match certain_makeup(reading) {
+  match reading.certain_makeup() {
     some(:pure_dominant) => "{dominant}, breeds true"
     some(:carrier) => "{dominant}, carries {hidden}"
     some(:pure_hidden) => "{hidden}, breeds true"

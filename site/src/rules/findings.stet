@@ -66,6 +66,10 @@ pub fn Reading.chance(self, makeup: Makeup) -> read Chance {
   }
 }
 
+pub fn Reading.certain_makeup(self) -> Makeup? {
+  Makeup.all.first_where(makeup => @chance(makeup).is_certain())
+}
+
 // Whether the plant is known to have no copy of the gene for this look of the trait.
 pub fn Reading.lacks(self, look: Look) -> Bool {
   @chance(if look == @hidden { :pure_dominant } else { :pure_hidden }).is_certain()

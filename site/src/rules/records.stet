@@ -47,6 +47,10 @@ pub type Problem =
 
 pub fn Parents.has(self, id: Id) -> Bool { @mother == id or @father == id }
 
+pub fn Parents.is_same_pair(self, other: Parents) -> Bool {
+  self == other or (@father == other.mother and other.father == @mother)
+}
+
 pub fn Parents.ids(self) -> List<Id> {
   if @father is some(father) and father != @mother { [@mother, father] } else { [@mother] }
 }

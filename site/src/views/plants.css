@@ -13,3 +13,5 @@
 [data-makeup="pure_hidden"] { background: light-dark(#7a4a8c, #b98bcb); }
 .legend { display: flex; flex-wrap: wrap; gap: 0.1rem 0.8rem; font-size: 0.75rem; color: var(--muted-foreground); }
 .legend i { display: inline-block; width: 0.6rem; height: 0.6rem; margin-inline-end: 0.3rem; border-radius: 50%; }
+.questions { display: flex; flex-wrap: wrap; gap: 0 0.9rem; margin-top: 0.3rem; }
+.questions .link { font-size: 0.85rem; }

@@ -55,8 +55,38 @@ view PlantCard(plant: Plant) {
           <p class="gene danger"><code>"!"</code>"{hidden.trait().label}: the records conflict"</p>
         }
       }
+      <Questions plant={plant}/>
     </div>
   </li>
+}
+
+// While a parent's makeup is in doubt, the card asks for what would narrow it.
+view Questions(plant: Plant) {
+  readings = state.findings.readings.get(plant.id) else return
+
+  if not plant.is_available or readings.all(it => it.certain_makeup() is not none) { return }
+  <p class="questions">
+    if plant.origin.lacks_a_parent() {
+      <button
+        class="link"
+        aria-label="Know a parent of {plant.name}?"
+        on.click={editing.add_parent(plant.id)}
+      >
+        "Know a parent?"
+      </button>
+    }
+    <button
+      class="link"
+      aria-label="Counted offspring of {plant.name}?"
+      on.click={count_offspring(plant)}
+    >
+      "Counted offspring?"
+    </button>
+  </p>
+}
+
+fn count_offspring(plant: Plant) {
+  editing.add_family(Parents { mother: plant.id, father: plant.id })
 }
 
 view PlantMenu(plant: Plant) {
@@ -81,6 +111,7 @@ view PlantMenu(plant: Plant) {
       >
         "Add an offspring"
       </MenuItem>
+      <MenuItem on.click={count_offspring(plant)}>"Count its offspring"</MenuItem>
       <MenuItem on.click={editing.remove_plant(plant.id, plant.name)}>"Remove"</MenuItem>
     </Menu>
   </div>

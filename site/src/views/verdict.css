@@ -16,5 +16,4 @@ figcaption { max-width: 100%; overflow: hidden; text-overflow: ellipsis; white-s
 .remarks { margin: 0; padding-inline-start: 1.1rem; font-size: 0.9rem; }
 .remarks li { margin: 0.1rem 0; }
 .remarks:empty { display: none; }
-.row:empty { display: none; }
 .panel.verdict:focus { outline: none; }

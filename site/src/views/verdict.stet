@@ -1,7 +1,8 @@
 // The advice itself: which plants to pair, and how many seedlings to raise.
+import ../editing
 import ../rules/outlook { Outlook }
 import ../rules/plans { Choice }
-import ../rules/records { Id }
+import ../rules/records { Id, Parents }
 import ../rules/traits { Looks, listed }
 import ../state
 import ../words
@@ -39,6 +40,12 @@ pub view Verdict(outlook: Outlook) {
       for remark in remarks(outlook) { <li>{remark}</li> }
     </ul>
     <div class="row">
+      <button
+        class="primary"
+        on.click={editing.add_family(Parents { mother: choice.mother, father: choice.father })}
+      >
+        "Record what came up"
+      </button>
       if state.counsel.pick is some(pick) and pick.choice != choice {
         <button on.click={state.return_to_advice()}>"Back to the advice"</button>
       }

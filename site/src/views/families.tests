@@ -1,0 +1,88 @@
+import test_tabs { BrowserTab, css, open_tab }
+import ../rules/examples { Example }
+import ./pages { describe, open_with, readings, verdict }
+
+with test_tabs
+
+fn count(tab: BrowserTab, counts: [(Str, Str)]) {
+  for (look, number) in counts { tab.type("Number {look}", number) }
+  tab.click("Save")
+}
+
+test "a family shows its counts, and what a missing look leaves open" {
+  tab = open_tab("/")
+  expect tab.texts(css("[data-family='Kano × Dwarf 23'] .tally"))
+    == ["0 short : 5 tall", "0 early : 5 late", "3 bristled : 2 smooth"]
+  expect tab.texts(css(".absence"))
+    == ["No short seedling among 5, but Kano may still carry it (1/17)."]
+}
+
+test "the largest family without a short seedling leaves a doubt, and one short seedling ends it" {
+  tab = open_tab("/")
+  tab.click("Edit the count for Kano × Dwarf 23")
+  count(tab, [("tall", "500")])
+  expect readings(tab, "Kano")[0] == "tall, may carry short (<0.1%)"
+  expect tab.texts(css("[data-plant=Kano] code"))[0] == "H?"
+  tab.click("Edit the count for Kano × Dwarf 23")
+  expect tab.value("Number smooth") == "2"
+  count(tab, [("short", "1")])
+  expect readings(tab, "Kano")[0] == "tall, carries short"
+  expect tab.count(css(".absence")) == 0
+}
+
+test "a season is recorded from the advice, and the kept seedling becomes the next parent" {
+  tab = open_tab("/")
+  tab.click("Record what came up")
+  count(tab, [("short", "12"), ("tall", "11"), ("bristled", "10"), ("smooth", "13")])
+  tab.click("Keep a seedling of Amber × Pip")
+  describe(tab, "Prize", ["short", "early", "bristled"])
+  tab.click("Save")
+  expect tab.texts(css("[data-plant=Prize] code")) == ["hh", "ff", "Bb"]
+  expect verdict(tab)[..2] == ["Self Prize", "Raise 3 seedlings"]
+}
+
+test "a count that's empty, isn't a number or is too few for its kept seedlings isn't saved" {
+  tab = open_tab("/")
+  tab.click("Counted offspring of Kano?")
+  count(tab, [])
+  expect tab.texts(css("dialog .danger")) == ["Enter at least one count."]
+  for number in ["-1", "501", "2.5", "many"] { count(tab, [("short", "1"), ("tall", number)]) }
+  tab.click("Cancel")
+  expect tab.count(css(".family-card")) == 2
+
+  tab.click("Edit the count for Mopti selfed")
+  count(tab, [("short", "0")])
+  expect tab.texts(css("dialog .danger"))
+    == ["That would leave more short seedlings kept from the family than were counted in it."]
+}
+
+test "a second sowing is numbered, and adds to the evidence" {
+  tab = open_with(Example.doubtful_plant.notebook())
+  tab.click("Counted offspring of Kano?")
+  count(tab, [("tall", "1")])
+  expect tab.texts(css(".family-card h3")) == ["Kano selfed", "Kano selfed (sowing 2)"]
+  expect readings(tab, "Kano")[0] == "tall, may carry short (81/209)"
+}
+
+test "a removed count leaves its kept seedling, which then mustn't be counted again" {
+  tab = open_tab("/")
+  tab.click("Remove the count for Kano × Dwarf 23")
+  expect tab.texts(css("[data-plant=Amber] .origin")) == ["From Kano × Dwarf 23"]
+  expect readings(tab, "Kano")[0] == "tall, may carry short (1/2)"
+  tab.click("Add a count")
+  tab.type("Mother", "Dwarf 23")
+  tab.type("Pollen from", "Kano")
+  expect tab.texts(css(".twice")) == ["Don't count Amber, already listed with these parents."]
+}
+
+test "an impossible count stops the advice until it's put right" {
+  tab = open_tab("/")
+  tab.click("Edit the count for Mopti selfed")
+  count(tab, [("late", "1")])
+  expect verdict(tab).is_empty()
+  expect tab.texts(css(".suspect")) == ["The count for Mopti selfed", "How Mopti looks"]
+  expect tab.texts(css("[data-plant=Pip] code")) == ["hh", "!", "bb"]
+  tab.click("The count for Mopti selfed")
+  count(tab, [("late", "")])
+  expect verdict(tab)[0] == "Cross Amber × Pip"
+}
