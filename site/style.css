@@ -19,8 +19,6 @@ p { margin: 0; }
 h1, h2, h3 { margin: 0; font-family: var(--font-heading); overflow-wrap: anywhere; }
 
 .page { max-width: 78rem; margin-inline: auto; padding: 1.25rem clamp(0.75rem, 3vw, 2rem) 3rem; }
-.masthead { display: flex; flex-wrap: wrap; gap: 0.5rem 1rem; justify-content: space-between; align-items: center; margin-bottom: 1rem; }
-.masthead h1 { font-size: clamp(1.6rem, 4vw, 2.1rem); }
 
 main { display: grid; grid-template-columns: minmax(0, 1fr) 25rem; gap: 1rem; align-items: start; }
 .counsel, .notebook { display: grid; grid-template-columns: minmax(0, 1fr); gap: 1rem; }

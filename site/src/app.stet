@@ -1,6 +1,8 @@
 // The page's frame. The rules are in rules/, the state is in state.stet, and the parts are in
 // views/.
 import widgets/dialog
+import widgets/shortcuts
+import widgets/toasts
 import widgets/tooltips
 import ./editing
 import ./state
@@ -10,20 +12,30 @@ import ./views/details { Details }
 import ./views/families { Families }
 import ./views/family_form { FamilyForm }
 import ./views/goal { GoalBar }
+import ./views/masthead { Masthead }
 import ./views/plant_form { PlantForm }
 import ./views/plants { Plants }
 import ./views/verdict { MissingGenes, NoVerdict, Verdict }
 
+type Key = undo | redo
+
+const commands = [
+  shortcuts.Command { id: Key.undo, label: "Undo", keys: "mod+z" },
+  shortcuts.Command { id: Key.redo, label: "Redo", keys: "mod+shift+z" },
+]
+
 view Page() {
-  <div class="page">
-    <header class="masthead">
-      <hgroup>
-        <h1>"Which Cross Comes Next"</h1>
-        <p>
-          "A plant's looks can hide what it carries. Say what you've seen, and plan next season's millet."
-        </p>
-      </hgroup>
-    </header>
+  var listener = shortcuts.Listener()
+
+  <div
+    class="page"
+    on.keydown={match @listener.press(event, commands) {
+      some(:undo) => state.undo()
+      some(:redo) => state.redo()
+      none => {}
+    }}
+  >
+    <Masthead/>
     <main>
       <GoalBar/>
       <div class="counsel"><Counsel/></div>
@@ -31,6 +43,7 @@ view Page() {
     </main>
     <OpenForm/>
     <dialog.ConfirmDialog/>
+    <toasts.ToastList/>
     <tooltips.Tooltips/>
   </div>
 }

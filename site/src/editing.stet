@@ -1,5 +1,6 @@
 // Which form is open, and the ways to open one or to remove an entry.
 import widgets/dialog
+import widgets/toasts
 import ./rules/notebook { unsaved }
 import ./rules/records { Family, Id, Origin, Parents, Plant }
 import ./state
@@ -29,6 +30,7 @@ pub fn edit_family(family: Family) { @form = :family(family.id, family.parents) 
 pub fn remove_family(id: Id) {
   state.change(book => book.remove_family(id))
   Window.focus("add-family")
+  offer_undo("Removed the count.")
 }
 
 pub action remove_plant(id: Id, name: Text) {
@@ -47,4 +49,17 @@ pub action remove_plant(id: Id, name: Text) {
 
   state.change(book => book.remove_plant(id))
   Window.focus("add-plant")
+  offer_undo("Removed {name}.")
+}
+
+pub action offer_undo(message: Text) {
+  overlap if running
+
+  after = state.book
+  if not await toasts.show_with_button(message, "Undo that") { return }
+  if state.book == after {
+    state.undo()
+  } else {
+    toasts.show("The notebook has changed since. Undo, at the top, goes back a step at a time.")
+  }
 }

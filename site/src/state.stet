@@ -1,5 +1,6 @@
 // The notebook, which is saved in the browser, and what follows from it.
 import storage
+import extra/undo { History }
 import ./rules/advice { advise }
 import ./rules/examples { Example }
 import ./rules/findings { infer }
@@ -7,8 +8,20 @@ import ./rules/notebook { Notebook }
 import ./rules/outlook { outlook_for }
 import ./rules/plans { Choice }
 import ./rules/records { Id }
+import ./rules/seedlings { Confidence }
 
-live store = storage.slot("notebook", Example.trial_plot.notebook())
+var history = History<Notebook>.new(max_steps: 100)
+
+// A drag of the confidence slider is many changes, which are undone as one.
+var is_sliding = false
+
+// Undoing past another tab's change would erase its work.
+live store =
+  storage.slot("notebook", Example.trial_plot.notebook(), on.outside_change: @history.clear())
+
+pub live is_unreadable = @store.is_unreadable
+pub live can_undo = @history.can_undo()
+pub live can_redo = @history.can_redo()
 
 pub live book = @store.value
 pub live records = @book.records
@@ -44,5 +57,29 @@ pub fn return_to_advice() { @compared = none }
 pub fn change<E>(make_change: pure fn(edit Notebook) fails E) fails E {
   before = @book
   @store.change(make_change)
+  if @book != before { @history.record(before) }
   if @records != before.records { return_to_advice() }
+  @is_sliding = false
+}
+
+pub fn slide_confidence(confidence: Confidence) {
+  if not @is_sliding or not @can_undo { @history.record(@book) }
+  @is_sliding = true
+  @store.change(it => it.goal.confidence = confidence)
+}
+
+pub fn undo() {
+  var version = copy @book
+  if @history.undo(edit version) { restore(version) }
+}
+
+pub fn redo() {
+  var version = copy @book
+  if @history.redo(edit version) { restore(version) }
+}
+
+fn restore(version: Notebook) {
+  @store.set(version)
+  @is_sliding = false
+  return_to_advice()
 }

@@ -1,5 +1,5 @@
 // What the breeder is after, how sure she wants to be, and how much room she has.
-import ../rules/seedlings { Confidence, Room }
+import ../rules/seedlings { Room }
 import ../rules/traits { Look, Trait }
 import ../state
 import ./millet { Millet }
@@ -30,7 +30,7 @@ pub view GoalBar() {
           min="50"
           max="99"
           value={state.goal.confidence}
-          on.input={set_confidence(value)}
+          on.input={state.slide_confidence(value)}
         />
       </label>
       <label class="room">
@@ -50,10 +50,6 @@ pub view GoalBar() {
 }
 
 fn want(trait: Trait, look: Look?) { state.change(book => book.goal.target.set(trait, look)) }
-
-fn set_confidence(confidence: Confidence) {
-  state.change(book => book.goal.confidence = confidence)
-}
 
 fn set_room(room: Room) { state.change(book => book.goal.room = room) }
 

@@ -1,0 +1,85 @@
+import test_tabs { BrowserTab, css, open_tab, wait }
+import ./pages { describe, readings, verdict }
+
+with test_tabs
+
+fn names(tab: BrowserTab) -> List<Text> { tab.texts(css(".plant-card h3")) }
+
+fn add_plant(tab: BrowserTab, name: Str) {
+  tab.click("Add a plant")
+  describe(tab, name, [])
+  tab.click("Save")
+}
+
+fn choose_file(tab: BrowserTab, name: Str, bytes: [u8]) {
+  tab.add_file(name, "application/json", bytes)
+  tab.type(css("input[type=file]"), name)
+}
+
+test "changes are undone in order, and a drag of the slider is one change" {
+  tab = open_tab("/")
+  expect tab.is_disabled("Undo")
+  tab.click("Remove the count for Kano × Dwarf 23")
+  for confidence in ["96", "97", "99"] { tab.type("Confidence", confidence) }
+  tab.click("Undo")
+  expect verdict(tab)[1] == "Raise 23 seedlings"
+  expect readings(tab, "Kano")[0] == "tall, may carry short (1/2)"
+  tab.press("ctrl+z")
+  expect readings(tab, "Kano")[0] == "tall, may carry short (1/17)"
+  expect tab.is_disabled("Undo")
+  tab.click("Redo")
+  expect tab.count(css(".family-card")) == 1
+}
+
+test "a removal's notice undoes that removal, and nothing later" {
+  tab = open_tab("/")
+  tab.click("Remove the count for Mopti selfed")
+  tab.click("Undo that")
+  expect tab.count(css(".family-card")) == 2
+
+  wait(1s)
+  tab.click("Remove the count for Mopti selfed")
+  add_plant(tab, "Later")
+  tab.click("Undo that")
+  expect names(tab).has("Later") and tab.count(css(".family-card")) == 1
+}
+
+test "undo can't erase what another tab added" {
+  (first, second) = (open_tab("/"), open_tab("/"))
+  add_plant(first, "East")
+  expect not first.is_disabled("Undo")
+  add_plant(second, "West")
+  expect first.is_disabled("Undo")
+}
+
+test "an example is replaced at once, but her own notebook only after asking" {
+  tab = open_tab("/")
+  tab.click("start with your own plants")
+  expect names(tab).is_empty() and tab.count(css(".banner")) == 0
+  add_plant(tab, "Mine")
+  for answer in ["Cancel", "Replace"] {
+    expect names(tab) == ["Mine"]
+    tab.click("New")
+    tab.click("Example: Two pure lines")
+    tab.click(answer)
+  }
+
+  expect names(tab) == ["Dwarf 23", "Awned Giant"] and tab.count(css(".banner")) == 1
+}
+
+test "a downloaded notebook opens again, and another file is turned down" {
+  tab = open_tab("/")
+  tab.click("Download")
+  tab.click("start with your own plants")
+  choose_file(tab, "other.json", `{"plants": 3}`)
+  expect tab.is_visible("That file isn't a notebook from this page.")
+  choose_file(tab, "saved.json", tab.downloads()[0].body)
+  expect verdict(tab)[..2] == ["Cross Amber × Pip", "Raise 23 seedlings"]
+}
+
+test "a damaged save is reported" {
+  tab = open_tab("/")
+  tab.store(:local, "notebook", `{"records": {}}`)
+  tab.reload()
+  expect tab.has_text(css(".banner"), "couldn't be read")
+}
