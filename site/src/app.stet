@@ -11,6 +11,7 @@ import ./views/conflicts { Conflicts }
 import ./views/details { Details }
 import ./views/families { Families }
 import ./views/family_form { FamilyForm }
+import ./views/genes_form { GenesForm }
 import ./views/goal { GoalBar }
 import ./views/masthead { Masthead }
 import ./views/plant_form { PlantForm }
@@ -69,5 +70,6 @@ view OpenForm() {
   match form {
     :plant(plant, child) => <PlantForm key={plant.id} plant={plant} child={child}/>
     :family(id, parents) => <FamilyForm key={id} id={id} parents={parents}/>
+    :genes => <GenesForm/>
   }
 }

@@ -6,7 +6,7 @@ import ./rules/records { Family, Id, Origin, Parents, Plant }
 import ./state
 
 // A plant's form has a `child` if the plant is being added as that one's parent.
-pub type Form = plant(Plant, child: Id?) | family(id: Id, parents: Parents?)
+pub type Form = plant(Plant, child: Id?) | family(id: Id, parents: Parents?) | genes
 
 pub var form: Form? = none
 
@@ -26,6 +26,8 @@ pub fn edit_plant(plant: Plant) { @form = :plant(plant, child: none) }
 pub fn add_family(parents: Parents? = none) { @form = :family(unsaved, parents) }
 
 pub fn edit_family(family: Family) { @form = :family(family.id, family.parents) }
+
+pub fn choose_genes() { @form = :genes }
 
 pub fn remove_family(id: Id) {
   state.change(book => book.remove_family(id))

@@ -1,4 +1,6 @@
 // What the breeder is after, how sure she wants to be, and how much room she has.
+import icons { Icon }
+import ../editing
 import ../rules/seedlings { Room }
 import ../rules/traits { Look, Trait }
 import ../state
@@ -8,7 +10,12 @@ pub view GoalBar() {
   <section class="panel goal" aria-label="Your goal">
     <Millet looks={state.goal.target}/>
     <div class="wishes">
-      <h2>"The millet you want"</h2>
+      <div class="row">
+        <h2>"The millet you want"</h2>
+        <button class="ghost small" on.click={editing.choose_genes()}>
+          <Icon name={icons.dna}/>"Genes"
+        </button>
+      </div>
       <div class="row">
         for hidden in state.records.genes.all {
           trait = hidden.trait()

@@ -1,0 +1,1 @@
+.side-by-side { min-height: 2.3rem; align-items: center; }

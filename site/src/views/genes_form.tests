@@ -1,0 +1,48 @@
+import test_tabs { css, open_tab }
+import ../rules/examples { Example }
+import ./pages { describe, open_with, readings, verdict }
+
+with test_tabs
+
+test "a fourth gene makes sixteen kinds of seedling" {
+  tab = open_with(Example.two_lines.notebook())
+  tab.click("Genes")
+  tab.click("Grain")
+  tab.click("Save")
+  expect readings(tab, "Dwarf 23")[3] == "may be gray (1/2)"
+  for (name, grain) in [("Dwarf 23", "gray"), ("Awned Giant", "golden")] {
+    tab.click("Edit {name}")
+    describe(tab, name, [grain])
+    tab.click("Save")
+  }
+
+  tab.click("golden")
+  expect tab.count(css(".outcomes li")) == 16
+  expect tab.texts(css(".outcomes .on-target b")) == ["9/256"]
+  expect verdict(tab)[1] == "Raise 84 seedlings in the second season"
+}
+
+test "if bristles are the hidden look, the target is three times rarer" {
+  tab = open_with(Example.two_lines.notebook())
+  tab.click("Genes")
+  tab.type("Bristles dominance", "smooth hides bristled")
+  tab.click("Save")
+  expect tab.texts(css(".outcomes .on-target b")) == ["1/64"]
+  expect verdict(tab)[1] == "Raise 191 seedlings in the second season"
+}
+
+test "one gene has to be followed, and the others' records come back when they are" {
+  tab = open_tab("/")
+  tab.click("Genes")
+  for trait in ["Height", "Flowering", "Bristles"] { tab.click(css("dialog label", text: trait)) }
+  tab.click("Save")
+  expect tab.texts(css("dialog .danger")) == ["Follow at least one gene."]
+  tab.click(css("dialog label", text: "Flowering"))
+  tab.click("Save")
+  expect verdict(tab)[2] == "The chance that at least one is early is 100%."
+
+  tab.click("Genes")
+  tab.click(css("dialog label", text: "Height"))
+  tab.click("Save")
+  expect readings(tab, "Kano") == ["tall, may carry short (1/17)", "early, breeds true"]
+}
