@@ -36,6 +36,25 @@ pub fn Chance.reduced(self) -> Chance {
   Chance(divide_exactly(@part, common), divide_exactly(@whole, common))
 }
 
+// Euclid's method takes fewer steps than this for any fraction whose lowest terms are below 2^40.
+const few_steps = 60
+
+// The same as `reduced` if the lowest terms are short enough to read. Otherwise it may be left as
+// it is, since reducing a fraction with thousands of digits is slow.
+pub fn Chance.reduced_if_short(self) -> Chance {
+  claim result.part.value() * @whole.value() == @part.value() * result.whole.value()
+
+  var common = @whole, rest = @part
+  for _ in 0..few_steps {
+    division = common.div_rem(rest)
+      else return Chance(divide_exactly(@part, common), divide_exactly(@whole, common))
+
+    (common, rest) = (rest, division.remainder)
+  }
+
+  self
+}
+
 fn divide_exactly(number: Nat, divisor: Nat) -> Nat {
   claim result.value() * divisor.value() == number.value()
 

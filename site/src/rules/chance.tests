@@ -28,3 +28,10 @@ test "a chance whose terms are too large for a float still has one" {
   huge = nat(2).pow(5000)
   expect Chance(huge, huge.mul(nat(4))).to_float() == 0.25
 }
+
+test "a short fraction is found under any common factor" (part: u32, rest: u32, exponent: u8) {
+  plain = chance(part, Size(part) + rest + 1)
+  factor = nat(3).pow(exponent)
+  expect Chance(plain.part.mul(factor), plain.whole.mul(factor)).reduced_if_short()
+    == plain.reduced()
+}

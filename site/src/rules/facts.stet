@@ -48,7 +48,7 @@ pub fn Fact.likelihood(self) -> Tree {
   }
 }
 
-fn one_if(is_possible: Bool) -> Tree {
+pub fn one_if(is_possible: Bool) -> Tree {
   leaf(nat(if is_possible { 1 } else { 0 }))
 }
 
@@ -71,13 +71,3 @@ fn family_weight(mother: Makeup, father: Makeup, dominant: Size, hidden: Size) -
   all_hidden = nat(quarters_showing(mother, father, true)).pow(hidden)
   leaf(all_dominant.mul(all_hidden))
 }
-
-pub fn Fact.plants(self) -> List<Place> {
-  match self {
-    :shows(plant, _) | :pure_line(plant) => [plant]
-    :born(plant, from) => from.plants() + [plant]
-    :family(from, _, _) => from.plants()
-  }
-}
-
-fn Sources.plants(self) -> List<Place> { [@mother, @father].filter_map(parent => parent) }

@@ -1,7 +1,7 @@
 // Turns the records into facts about each gene, and those into what's known of every plant.
 import ./chance { Chance }
 import ./facts { Fact, Sources }
-import ./inference { Pair, chance_of, pairs_for }
+import ./inference { Evidence, Pair, chance_of }
 import ./mendel { Makeup }
 import ./records { Family, Id, Parents, Plant, Records }
 import ./traits { Look }
@@ -29,13 +29,13 @@ pub data Findings {
   conflicts: List<Conflict>,
 }
 
-data Evidence { hidden: Look, facts: List<Fact> }
+data Gene { hidden: Look, evidence: Evidence }
 
 pub fn infer(records: Records) -> Findings {
-  var genes = List<Evidence>(), conflicts = List<Conflict>()
+  var genes = List<Gene>(), conflicts = List<Conflict>()
   for hidden in records.genes.all {
     if is_consistent(records, hidden) {
-      genes.push(Evidence { hidden, facts: facts_about(records, hidden) })
+      genes.push(Gene { hidden, evidence: settled_evidence(records, hidden) })
     } else {
       conflicts.push(Conflict { hidden, suspects: suspects(records, hidden) })
     }
@@ -75,24 +75,24 @@ pub fn Reading.lacks(self, look: Look) -> Bool {
   @chance(if look == @hidden { :pure_dominant } else { :pure_hidden }).is_certain()
 }
 
-fn reading(gene: Evidence, plant: Place) -> Reading {
-  pairs = pairs_for(gene.facts, plant, plant)
+fn reading(gene: Gene, plant: Place) -> Reading {
+  pairs = gene.evidence.pairs_for(plant, plant)
   Reading {
     hidden: gene.hidden,
-    pure_dominant: chance_of(pairs, :pure_dominant).reduced(),
-    carrier: chance_of(pairs, :carrier).reduced(),
-    pure_hidden: chance_of(pairs, :pure_hidden).reduced(),
+    pure_dominant: chance_of(pairs, :pure_dominant).reduced_if_short(),
+    carrier: chance_of(pairs, :carrier).reduced_if_short(),
+    pure_hidden: chance_of(pairs, :pure_hidden).reduced_if_short(),
   }
 }
 
-fn pairings(records: Records, genes: [Evidence]) -> List<Pairing> {
+fn pairings(records: Records, genes: [Gene]) -> List<Pairing> {
   available = records.plants.filter(plant => plant.is_available).map(plant => plant.id)
   var found = List<Pairing>()
   for position, mother in available {
     for father in available[position..] {
       beliefs = genes.map(gene => Belief {
         hidden: gene.hidden,
-        pairs: pairs_for(gene.facts, place(records, mother), place(records, father)),
+        pairs: gene.evidence.pairs_for(place(records, mother), place(records, father)),
       })
 
       found.push(Pairing { mother, father, beliefs })
@@ -100,6 +100,12 @@ fn pairings(records: Records, genes: [Evidence]) -> List<Pairing> {
   }
 
   found
+}
+
+fn settled_evidence(records: Records, hidden: Look) -> Evidence {
+  var evidence = Evidence(facts_about(records, hidden))
+  for plant in records.plants { evidence.settle(place(records, plant.id)) }
+  evidence
 }
 
 fn facts_about(records: Records, hidden: Look) -> List<Fact> {
@@ -142,7 +148,7 @@ fn place(records: Records, id: Id) -> Place {
 }
 
 fn is_consistent(records: Records, hidden: Look) -> Bool {
-  records.plants.is_empty() or not pairs_for(facts_about(records, hidden), 0, 0).is_empty()
+  records.plants.is_empty() or not Evidence(facts_about(records, hidden)).pairs_for(0, 0).is_empty()
 }
 
 fn suspects(records: Records, hidden: Look) -> List<Entry> {

@@ -2,21 +2,71 @@
 // rule.
 import big { Nat }
 import ./chance { Chance }
-import ./facts { Fact, Sources }
+import ./facts { Fact, Sources, one_if }
 import ./mendel { Makeup }
 import ./order { summing_order }
-import ./weights { Place, Tree, World, product_at, sum_out, total_over }
+import ./weights {
+  Place, Tree, World, fork, product_at, product_in_proportion, sum_out, total_over,
+}
 
 // One way that two plants might be, and its weight beside the other ways.
 pub data Pair { mother: Makeup, father: Makeup, weight: Nat }
 
 const combinations = Makeup.all.flat_map(mother => Makeup.all.map(father => (mother, father)))
 
+// The facts about a gene, with trees that weigh each world in proportion to its chance.
+pub type Evidence { pub readonly facts: List<Fact>, trees: List<Tree> }
+  claim every world: World {
+    if @facts.all(fact => fact.fits(world)) { product_at(@trees, world) > 0 }
+  }
+
+pub fn Evidence.new(facts: [Fact]) -> Evidence {
+  claim result.facts == facts
+
+  var trees = List<Tree>()
+  for done, fact in facts {
+    invariant every world: World {
+      if facts[..done].all(it => it.fits(world)) { product_at(trees, world) > 0 }
+    }
+
+    trees.push(fact.likelihood())
+  }
+
+  Evidence { facts, trees }
+}
+
+// If a plant's makeup is certain, this writes it into the trees. That changes no chance, but it
+// cuts the links through that plant, and drops the long numbers that every world now shares.
+pub fn Evidence.settle(edit self, plant: Place) {
+  claim @facts == old @facts
+
+  [only] = @pairs_for(plant, plant) else return
+  var trees: List<Tree> = [fork(plant, makeup => one_if(makeup == only.mother))]
+  for tree in @trees {
+    invariant every world: World {
+      if @facts.all(fact => fact.fits(world)) { product_at(trees, world) > 0 }
+    }
+
+    rest = tree.given(plant, only.mother)
+    prove every world: World {
+      if @facts.all(fact => fact.fits(world)) {
+        world.but(plant, only.mother) == world and rest.at(world) > 0
+      }
+    } by {
+      each_factor_is_positive(@trees, world)
+    }
+
+    if rest is :fork(_) { trees.push(rest) }
+  }
+
+  @trees = trees
+}
+
 // Every pair of makeups that the facts leave open for two plants. They're weighed together because
 // relatives aren't independent. The list is empty if the facts contradict each other.
-pub fn pairs_for(facts: [Fact], mother: Place, father: Place) -> List<Pair> {
+pub fn Evidence.pairs_for(self, mother: Place, father: Place) -> List<Pair> {
   claim every world: World {
-    if facts.all(fact => fact.fits(world)) {
+    if @facts.all(fact => fact.fits(world)) {
       any pair in result {
         pair.mother == world.of(mother) and pair.father == world.of(father)
       }
@@ -25,7 +75,7 @@ pub fn pairs_for(facts: [Fact], mother: Place, father: Place) -> List<Pair> {
 
   claim every pair in result { pair.weight.value() > 0 }
 
-  tree = weigh(facts, summing_order(facts, [mother, father]))
+  tree = @weigh(summing_order(@trees, [mother, father]))
   var pairs = List<Pair>()
   for done, (of_mother, of_father) in combinations {
     invariant every world: World {
@@ -53,27 +103,18 @@ pub fn pairs_for(facts: [Fact], mother: Place, father: Place) -> List<Pair> {
   pairs
 }
 
-fn weigh(facts: [Fact], others: [Place]) -> Tree {
+fn Evidence.weigh(self, others: [Place]) -> Tree {
   claim every world: World {
-    if facts.all(fact => fact.fits(world)) { result.at(world) > 0 }
-  }
-
-  var trees = List<Tree>()
-  for done, fact in facts {
-    invariant every world: World {
-      if facts[..done].all(it => it.fits(world)) { product_at(trees, world) > 0 }
-    }
-
-    trees.push(fact.likelihood())
+    if @facts.all(fact => fact.fits(world)) { result.at(world) > 0 }
   }
 
   prove every world: World {
-    if facts.all(fact => fact.fits(world)) { total_over(trees, others, world) > 0 }
+    total_over(@trees, others, world) >= product_at(@trees, world)
   } by {
-    total_includes_each_world(trees, others, world)
+    total_includes_each_world(@trees, others, world)
   }
 
-  sum_out(trees, others)
+  product_in_proportion(sum_out(@trees, others))
 }
 
 fn weight_of(tree: Tree) -> Nat {
@@ -101,7 +142,7 @@ pub fn chance_of(pairs: [Pair], makeup: Makeup) -> Chance {
 // A hidden form's absence from a family never proves that a parent lacks it. If the other facts let
 // the parent be a carrier, it still may be one, whatever its mate and however large the family.
 pub proof fn absence_is_never_proof(
-  facts: [Fact],
+  evidence: Evidence,
   world: World,
   parent: Place,
   sources: Sources,
@@ -109,8 +150,11 @@ pub proof fn absence_is_never_proof(
 ) {
   require sources.mother == parent or sources.father == parent
   require world.of(parent) == :carrier
-  require every fact in facts { fact.fits(world) or fact == :family(sources, seedlings, 0) }
-  claim if pairs_for(facts, parent, parent) returns pairs {
+  require every fact in evidence.facts {
+    fact.fits(world) or fact == :family(sources, seedlings, 0)
+  }
+
+  claim if evidence.pairs_for(parent, parent) returns pairs {
     if chance_of(pairs, :carrier) returns chance { chance.part.value() > 0 }
   }
 }
@@ -124,4 +168,12 @@ proof fn total_includes_each_world(trees: [Tree], plants: [Place], world: World)
   total_includes_each_world(trees, rest, world.but(last, :pure_dominant))
   total_includes_each_world(trees, rest, world.but(last, :carrier))
   total_includes_each_world(trees, rest, world.but(last, :pure_hidden))
+}
+
+proof fn each_factor_is_positive(trees: [Tree], world: World) {
+  claim if product_at(trees, world) > 0 {
+    every tree in trees { tree.at(world) > 0 }
+  }
+
+  if trees.size > 0 { each_factor_is_positive(trees[..trees.size - 1], world) }
 }

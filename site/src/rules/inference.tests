@@ -5,7 +5,7 @@ fn founder(plant: Place) -> Fact { :born(plant, Sources { mother: none, father: 
 fn of(mother: Place, father: Place) -> Sources { Sources { mother, father } }
 
 fn odds(facts: [Fact], plant: Place) -> List<Text> {
-  pairs = pairs_for(facts, plant, plant)
+  pairs = Evidence(facts).pairs_for(plant, plant)
   Makeup.all.map(makeup => chance_of(pairs, makeup).reduced().fraction_text())
 }
 
@@ -35,7 +35,7 @@ test "a sister's looks say something about a plant" {
 
 test "two hidden parents can't have a dominant seedling" {
   facts: List<Fact> = [founder(0), :shows(0, true), :family(of(0, 0), 1, 9)]
-  expect pairs_for(facts, 0, 0).is_empty()
+  expect Evidence(facts).pairs_for(0, 0).is_empty()
 }
 
 type Few = Int where 0 <= it < 5
@@ -82,10 +82,29 @@ test "the weights match a sum over every world" (drawn: List<Clue>, mother: Few,
     total = total.add(weight)
   }
 
+  var evidence = Evidence(clues.map(clue => clue.fact()))
+  expect are_in_proportion(weights_in(evidence.pairs_for(mother, father)), expected)
+  for plant in 0..5 { evidence.settle(plant) }
+  expect are_in_proportion(weights_in(evidence.pairs_for(mother, father)), expected)
+}
+
+// Weights that are in proportion give exactly the same chances.
+fn are_in_proportion(found: [Nat], expected: [Nat]) -> Bool {
+  total_of(found).is_zero() == total_of(expected).is_zero()
+    and found.map(it => it.mul(total_of(expected))) == expected.map(it => it.mul(total_of(found)))
+}
+
+fn weights_in(pairs: [Pair]) -> List<Nat> {
   var found = List.filled(9, Nat.zero())
-  for pair in pairs_for(clues.map(clue => clue.fact()), mother, father) {
+  for pair in pairs {
     found[pair.mother.hidden_copies() * 3 + pair.father.hidden_copies()] = pair.weight
   }
 
-  expect found == expected
+  found
+}
+
+fn total_of(numbers: [Nat]) -> Nat {
+  var sum = Nat.zero()
+  for number in numbers { sum = sum.add(number) }
+  sum
 }

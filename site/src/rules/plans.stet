@@ -26,7 +26,7 @@ pub fn plan_for(pairing: Pairing, route: Route, goal: Goal) -> Plan {
     choice: Choice { mother: pairing.mother, father: pairing.father, route, target: goal.target },
     count,
     chance: prospect.chance_with(count else goal.room),
-    per_seedling: prospect.chance_with(1).reduced(),
+    per_seedling: prospect.chance_with(1).reduced_if_short(),
   }
 }
 

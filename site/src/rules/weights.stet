@@ -122,9 +122,11 @@ pub spec fn total_over(trees: [Tree], plants: [Place], world: World) -> Int {
     + total_over(trees, rest, world.but(last, :pure_hidden))
 }
 
-// Multiplies the trees, and adds up over every makeup of `plants`. Their order affects only speed.
-pub fn sum_out(trees: [Tree], plants: [Place]) -> Tree {
-  claim every world: World { result.at(world) == total_over(trees, plants, world) }
+// Adds up the trees' product over every makeup of `plants`. Their order affects only speed.
+pub fn sum_out(trees: [Tree], plants: [Place]) -> List<Tree> {
+  claim every world: World {
+    product_at(result, world) == total_over(trees, plants, world)
+  }
 
   var left: List<Tree> = trees
   for done, plant in plants {
@@ -135,7 +137,7 @@ pub fn sum_out(trees: [Tree], plants: [Place]) -> Tree {
     left = sum_out_one(left, plant)
   }
 
-  product(left)
+  left
 }
 
 fn sum_out_one(trees: [Tree], plant: Place) -> List<Tree> {
@@ -165,13 +167,18 @@ fn sum_out_one(trees: [Tree], plant: Place) -> List<Tree> {
   others
 }
 
-fn product(trees: [Tree]) -> Tree {
-  claim every world: World { result.at(world) == product_at(trees, world) }
+// Multiplies the trees, but leaves out any positive weight that every world shares. That changes no
+// chance, and keeps an unrelated family's long numbers out of the answer.
+pub fn product_in_proportion(trees: [Tree]) -> Tree {
+  claim every world: World { (result.at(world) > 0) == (product_at(trees, world) > 0) }
 
   var joined = leaf(nat(1))
   for done, tree in trees {
-    invariant every world: World { joined.at(world) == product_at(trees[..done], world) }
+    invariant every world: World {
+      (joined.at(world) > 0) == (product_at(trees[..done], world) > 0)
+    }
 
+    if tree is :leaf(weight) and not weight.is_zero() { continue }
     joined = joined.times(tree)
   }
 
