@@ -34,6 +34,12 @@ main { display: grid; grid-template-columns: minmax(0, 1fr) 25rem; gap: 1rem; al
 .cards { margin: 0; padding: 0; list-style: none; }
 .cards > li { margin: 0; padding-block: 0.7rem; border-top: 1px solid var(--rule); }
 
+/* Figures that are out of date fade, but only if the wait is long enough to notice. */
+.stale :is(.counsel > .panel, .gene, .absence) { opacity: 0.35; transition: opacity 0.2s 0.2s; }
+.working { position: fixed; z-index: 2; inset: 1rem 1rem auto; width: fit-content; margin-inline: auto; display: flex; gap: 0.6rem; align-items: center; padding: 0.6rem 1rem; border: 1px solid var(--rule); border-radius: 1.5rem; background: var(--sheet); box-shadow: 0 4px 16px rgb(0 0 0 / 0.15); pointer-events: none; animation: appear 0.2s 0.5s backwards; }
+
+@keyframes appear { from { opacity: 0; } }
+
 .actions { display: flex; flex: none; }
 
 .form-dialog { width: min(30rem, 100vw - 1.5rem); }

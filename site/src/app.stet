@@ -4,6 +4,7 @@ import widgets/dialog
 import widgets/shortcuts
 import widgets/toasts
 import widgets/tooltips
+import ./answer
 import ./editing
 import ./state
 import ./views/comparison { Comparison }
@@ -37,9 +38,12 @@ view Page() {
     }}
   >
     <Masthead/>
-    <main>
+    <main class.stale={answer.is_stale}>
       <GoalBar/>
-      <div class="counsel"><Counsel/></div>
+      <div class="counsel">
+        if answer.is_stale { <Working/> }
+        if not (answer.is_stale and answer.records.plants.is_empty()) { <Counsel/> }
+      </div>
       <div class="notebook"><Plants/><Families/></div>
     </main>
     <OpenForm/>
@@ -49,19 +53,26 @@ view Page() {
   </div>
 }
 
+view Working() {
+  <p class="working" role="status">
+    <span class="spinner"></span>
+    "Working out the exact odds. It's quicker with fewer plants available, or less room."
+  </p>
+}
+
 view Counsel() {
-  if not state.findings.conflicts.is_empty() {
+  if not answer.findings.conflicts.is_empty() {
     <Conflicts/>
     return
   }
   <MissingGenes/>
-  if state.shown is some(outlook) {
+  if answer.outlook is some(outlook) {
     <Verdict outlook={outlook}/>
     <Details outlook={outlook}/>
   } else {
     <NoVerdict/>
   }
-  if not state.counsel.plans.is_empty() { <Comparison/> }
+  if not answer.advice.plans.is_empty() { <Comparison/> }
 }
 
 view OpenForm() {

@@ -1,9 +1,9 @@
 // Every pairing side by side, with the best cross set against the best selfing.
 import fields
 import extra/data_table { Query, column }
+import ../answer
 import ../rules/plans { Choice, Plan }
 import ../rules/records { Parents }
-import ../state
 import ../words
 
 // The numbers here are only for sorting. Each cell's words come from the plan, which is exact.
@@ -21,7 +21,7 @@ const columns = [
 
 pub view Comparison() {
   var query = Query { page_size: 10 }
-  live plans = state.counsel.plans
+  live plans = answer.advice.plans
   live rows = List.filled_by(@plans.size, position => row_for(position, @plans[position]))
   live table = data_table.table(
     @rows,
@@ -59,7 +59,7 @@ pub view Comparison() {
     </data_table.Table>
     <data_table.Footer table={@table}/>
     <p class="note">
-      "Where no count within your room reaches {state.goal.confidence}%, the chance is for a full bed of {state.goal.room.with_commas()}. Pick a pairing to look at it above."
+      "Where no count within your room reaches {answer.goal.confidence}%, the chance is for a full bed of {answer.goal.room.with_commas()}. Pick a pairing to look at it above."
     </p>
   </section>
 }
@@ -76,7 +76,7 @@ fn row_for(position: Size, plan: Plan) -> Row {
 }
 
 fn pairing_text(choice: Choice) -> Text {
-  words.parents_text(state.records, Parents { mother: choice.mother, father: choice.father })
+  words.parents_text(answer.records, Parents { mother: choice.mother, father: choice.father })
 }
 
 fn cell_text(row: Row, plan: Plan, field: Str) -> Text {
@@ -89,10 +89,10 @@ fn cell_text(row: Row, plan: Plan, field: Str) -> Text {
   }
 }
 
-fn is_shown(choice: Choice) -> Bool { state.shown?.choice == choice }
+fn is_shown(choice: Choice) -> Bool { answer.outlook?.choice == choice }
 
 fn look_at(choice: Choice) {
-  state.compare(choice)
+  answer.compare(choice)
   Window.focus("advice")
 }
 

@@ -1,4 +1,5 @@
 // Shown in place of advice while the records can't all be true.
+import ../answer
 import ../editing
 import ../rules/findings { Conflict, Entry }
 import ../state
@@ -7,7 +8,7 @@ import ../words
 pub view Conflicts() {
   <section class="panel conflicts" aria-label="Conflicts">
     <h2 role="alert">"These records can't all be true"</h2>
-    for conflict in state.findings.conflicts key conflict.hidden {
+    for conflict in answer.findings.conflicts key conflict.hidden {
       <OneConflict conflict={conflict}/>
     }
     <p class="note">
@@ -37,9 +38,9 @@ view OneConflict(conflict: Conflict) {
 
 fn entry_text(entry: Entry) -> Text {
   match entry {
-    :look(id) => "How {words.name_of(state.records, id)} looks"
-    :origin(id) => "Where {words.name_of(state.records, id)} came from"
-    :counts(id) => "The count for {words.family_text(state.records, state.records.family(id) else return "A count")}"
+    :look(id) => "How {words.name_of(answer.records, id)} looks"
+    :origin(id) => "Where {words.name_of(answer.records, id)} came from"
+    :counts(id) => "The count for {words.family_text(answer.records, answer.records.family(id) else return "A count")}"
   }
 }
 

@@ -1,6 +1,6 @@
 // A chart of the chance of finding the target, against the number of seedlings raised.
+import ../answer
 import ../rules/outlook { Outlook }
-import ../state
 
 // The plot's edges, in the drawing's units.
 const left = 44.0
@@ -15,7 +15,7 @@ fn y_of(chance: F64) -> F64 { bottom - (bottom - top) * chance }
 pub view Curve(outlook: Outlook) {
   most = outlook.curve.size - 1
   (x, y) = (x_of(outlook.count, most), y_of(outlook.chance.to_float()))
-  wanted = y_of(F64(state.goal.confidence) / 100.0)
+  wanted = y_of(F64(answer.goal.confidence) / 100.0)
   label = "{outlook.count.with_commas()} → {outlook.chance.percent_text()}"
 
   <div class="stack">
@@ -30,7 +30,7 @@ pub view Curve(outlook: Outlook) {
       <polyline points={points(outlook.curve)}/>
       <line class="wanted" x1={left} x2={right} y1={wanted} y2={wanted}/>
       <text class="wanted" x={left + 6.0} y={wanted - 5.0}>
-        "You want {state.goal.confidence}%"
+        "You want {answer.goal.confidence}%"
       </text>
       <line class="drop" x1={x} x2={x} y1={y} y2={bottom}/>
       <circle cx={x} cy={y} r="5"/>

@@ -1,5 +1,6 @@
 // The families of seedlings that the breeder has counted, and what each one leaves open.
 import icons { Icon }
+import ../answer
 import ../editing
 import ../rules/records { Family, Id }
 import ../rules/traits { Look, Trait, listed }
@@ -87,7 +88,7 @@ fn absence_remark(family: Family, hidden: Look) -> Text? {
 }
 
 fn carrier_text(id: Id, hidden: Look) -> Text? {
-  chance = (try state.findings.reading(id, hidden)).carrier
+  chance = (try answer.findings.reading(id, hidden)).carrier
   name = words.name_of(state.records, id)
   if chance.is_impossible() { return none }
   if chance.is_certain() {

@@ -1,6 +1,7 @@
 // The breeder's plants, each with what's known of its genes.
 import icons { Icon }
 import widgets/menus { Menu, MenuItem }
+import ../answer
 import ../editing
 import ../rules/findings { Reading }
 import ../rules/mendel { Makeup }
@@ -49,8 +50,10 @@ view PlantCard(plant: Plant) {
         <PlantMenu plant={plant}/>
       </header>
       for hidden in state.records.genes.all {
-        if state.findings.reading(plant.id, hidden) is some(reading) {
+        if answer.findings.reading(plant.id, hidden) is some(reading) {
           <Gene reading={reading}/>
+        } else if answer.is_stale {
+          <p class="gene"><code>"…"</code></p>
         } else {
           <p class="gene danger"><code>"!"</code>"{hidden.trait().label}: the records conflict"</p>
         }
@@ -62,7 +65,7 @@ view PlantCard(plant: Plant) {
 
 // While a parent's makeup is in doubt, the card asks for what would narrow it.
 view Questions(plant: Plant) {
-  readings = state.findings.readings.get(plant.id) else return
+  readings = answer.findings.readings.get(plant.id) else return
 
   if not plant.is_available or readings.all(it => it.certain_makeup() is not none) { return }
   <p class="questions">

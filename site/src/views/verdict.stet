@@ -1,10 +1,10 @@
 // The advice itself: which plants to pair, and how many seedlings to raise.
+import ../answer
 import ../editing
 import ../rules/outlook { Outlook }
 import ../rules/plans { Choice }
 import ../rules/records { Id, Parents }
 import ../rules/traits { Looks, listed }
-import ../state
 import ../words
 import ./millet { Millet }
 
@@ -21,7 +21,7 @@ pub view Verdict(outlook: Outlook) {
     <div class="lead">
       <div class="said">
         <p class="kicker">{kicker(choice)}</p>
-        <h2 aria-live="polite">{words.choice_text(state.records, choice)}</h2>
+        <h2 aria-live="polite">{words.choice_text(answer.records, choice)}</h2>
         <Count outlook={outlook}/>
       </div>
       <div class="scene" aria-hidden="true">
@@ -46,15 +46,15 @@ pub view Verdict(outlook: Outlook) {
       >
         "Record what came up"
       </button>
-      if state.counsel.pick is some(pick) and pick.choice != choice {
-        <button on.click={state.return_to_advice()}>"Back to the advice"</button>
+      if answer.advice.pick is some(pick) and pick.choice != choice {
+        <button on.click={answer.return_to_advice()}>"Back to the advice"</button>
       }
     </div>
   </section>
 }
 
 fn kicker(choice: Choice) -> Str {
-  pick = state.counsel.pick else return "For comparison"
+  pick = answer.advice.pick else return "For comparison"
   if pick.choice != choice { return "For comparison" }
   match pick.kind {
     :reaches => "Next season"
@@ -64,10 +64,10 @@ fn kicker(choice: Choice) -> Str {
 }
 
 view Parent(id: Id) {
-  plant = state.records.plant(id) else return
+  plant = answer.records.plant(id) else return
 
   <figure>
-    <Millet looks={plant.looks.within(state.records.genes)}/>
+    <Millet looks={plant.looks.within(answer.records.genes)}/>
     <figcaption>{plant.name}</figcaption>
   </figure>
 }
@@ -91,7 +91,7 @@ view Count(outlook: Outlook) {
     if outlook.sowing is :enough(_) {
       "."
     } else {
-      ", which is short of your {state.goal.confidence}%."
+      ", which is short of your {answer.goal.confidence}%."
     }
   </p>
 }
@@ -123,13 +123,13 @@ fn remarks(outlook: Outlook) -> List<Text> {
 }
 
 fn stepping_stone_remark(choice: Choice) -> Text? {
-  left_out = Looks(state.goal.target.all.filter(look => not choice.target.has(look)))
+  left_out = Looks(answer.goal.target.all.filter(look => not choice.target.has(look)))
   if left_out.all.is_empty() { return none }
   "Even with a full bed, no pairing has a fifty-fifty chance of your whole target, so this one leaves {left_out.text()} for a later cross."
 }
 
 fn count_remark(outlook: Outlook) -> Text? {
-  confidence = state.goal.confidence
+  confidence = answer.goal.confidence
   match outlook.sowing {
     :enough(1) | :hopeless => none
     :enough(count) => "That's the fewest that reach {confidence}%. With {(count - 1).with_commas()} it's {outlook.with_one_fewer.percent_text()}."
@@ -158,8 +158,8 @@ fn true_breeding_remark(outlook: Outlook) -> Text? {
 }
 
 fn already_there_remark() -> Text? {
-  names = state.records.plants
-    .filter(plant => plant.is_available and plant.looks.includes(state.goal.target))
+  names = answer.records.plants
+    .filter(plant => plant.is_available and plant.looks.includes(answer.goal.target))
     .map(plant => plant.name)
 
   if names.is_empty() { return none }
@@ -168,19 +168,19 @@ fn already_there_remark() -> Text? {
 
 // What's shown in place of advice when there's none to give.
 pub view NoVerdict() {
-  (title, help) = if state.records.plants.is_empty() {
+  (title, help) = if answer.records.plants.is_empty() {
     (
       "Start with your plants",
       "Add each plant that you could use as a parent. Its relatives and any seedlings that you've counted will sharpen the advice.",
     )
-  } else if state.goal.target.all.is_empty() {
+  } else if answer.goal.target.all.is_empty() {
     ("Choose a target", "Pick at least one look that you want, above.")
-  } else if state.findings.pairings.is_empty() {
+  } else if answer.findings.pairings.is_empty() {
     ("No plant is available", "Edit a plant, and tick that it can be a parent next season.")
   } else {
     (
       "These plants can't give your target",
-      "No pairing can give {state.goal.target.text()} millet within two seasons.",
+      "No pairing can give {answer.goal.target.text()} millet within two seasons.",
     )
   }
 
@@ -191,8 +191,8 @@ pub view NoVerdict() {
 }
 
 pub view MissingGenes() {
-  if state.counsel.missing.is_empty() { return }
+  if answer.advice.missing.is_empty() { return }
   <p class="alert warning missing">
-    "No available plant carries {listed(state.counsel.missing.map(look => Text(look.name)), "or")}. You'll need to bring in one that does."
+    "No available plant carries {listed(answer.advice.missing.map(look => Text(look.name)), "or")}. You'll need to bring in one that does."
   </p>
 }

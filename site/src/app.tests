@@ -1,0 +1,44 @@
+import test_tabs { css, open_tab, wait }
+import ./rules/helpers { add_family, add_plant, offspring }
+import ./views/pages { open_with, readings, verdict }
+import ./rules/notebook { Notebook }
+
+with test_tabs
+
+// Eighteen hybrids of two pure lines. The first has a selfed family of 500.
+fn full_notebook() -> Notebook {
+  var book = Notebook()
+  dwarf = add_plant(edit book, [:short, :early, :smooth], :pure_line)
+  giant = add_plant(edit book, [:tall, :late, :bristled], :pure_line)
+  for _ in 0..18 { add_plant(edit book, [], offspring(dwarf, giant)) }
+  add_family(edit book, 3, 3, [(:tall, 380), (:short, 120)])
+  book
+}
+
+test "a full notebook is worked out in the background, and says so meanwhile" {
+  set_time_limit(120s)
+  tab = open_with(full_notebook())
+  wait(1s)
+  expect verdict(tab)[..2] == ["Cross P1 × P3", "Raise 23 seedlings"]
+  expect readings(tab, "P20")[0] == "tall, carries short"
+
+  // Until the new answer comes, the old one is shown whole, with the confidence that it was for.
+  tab.type("Confidence", "50")
+  tab.type("Confidence", "99")
+  expect tab.count(css(".stale .working")) == 1
+  expect pages.remarks(tab)[0] == "That's the fewest that reach 95%. With 22 it's 94.7%."
+  wait(1s)
+  expect tab.count(css(".working")) == 0
+  expect verdict(tab)[1] == "Raise 35 seedlings"
+
+  tab.click("Add a plant")
+  pages.describe(tab, "One more", [])
+  tab.click("Save")
+  expect tab.texts(css("dialog .danger"))
+    == ["The notebook holds 20 plants. Remove one to make room."]
+}
+
+test "random use breaks nothing" {
+  set_time_limit(120s)
+  open_tab("/").run_random_steps(150)
+}

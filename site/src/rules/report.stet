@@ -1,0 +1,45 @@
+// Everything that the page works out, together with the question that it answers.
+import ./advice { Advice, advise }
+import ./findings { Findings, infer }
+import ./notebook { Goal }
+import ./outlook { Outlook, outlook_for }
+import ./plans { Choice }
+import ./records { Id, Records }
+import ./traits { Trait }
+
+// `compared` is a pairing to look at in place of the advised one.
+pub data Question { records: Records, goal: Goal, compared: (Id, Id)? = none }
+
+pub data Report { question: Question, findings: Findings, advice: Advice, outlook: Outlook? }
+
+// Whatever still holds in the last report is used again.
+pub fn report_on(question: Question, last: Report? = none) -> Report {
+  (records, goal) = (question.records, question.goal)
+  same_records = last is some(it) and it.question.records == records
+  findings = if last is some(it) and same_records { it.findings } else { infer(records) }
+  advice = if last is some(it) and same_records and it.question.goal == goal {
+    it.advice
+  } else {
+    advise(records, findings, goal)
+  }
+
+  outlook = if choice_to_show(question, advice) is some(choice) {
+    outlook_for(findings, choice, goal)
+  } else {
+    none
+  }
+
+  Report { question, findings, advice, outlook }
+}
+
+fn choice_to_show(question: Question, advice: Advice) -> Choice? {
+  compared =
+    advice.plans.first_where(it => (it.choice.mother, it.choice.father) == question.compared)
+  if compared is some(plan) { plan.choice } else { advice.pick?.choice }
+}
+
+// Whether it's small enough to answer in a few hundredths of a second.
+pub fn Question.is_quick(self) -> Bool {
+  scored = @records.families.sum(family => Trait.all.sum(trait => family.scored(trait)))
+  @records.plants.size <= 6 and @goal.room <= 300 and scored <= 600
+}
