@@ -12,6 +12,9 @@ var compared: (Records, (Id, Id))? = none
 
 var report: Report = report_on(Question { records: Notebook().records, goal: Notebook().goal })
 
+// It goes up with each report, for views that should start over at a new one.
+pub var number = 0
+
 live question = Question {
   records: state.records,
   goal: state.goal,
@@ -35,6 +38,7 @@ task keep_up {
   (asked, last) = (@question, @report)
   from_worker = if asked.is_quick() { none } else { await worker.run(() => report_on(asked, last)) }
   @report = from_worker else report_on(asked, last)
+  @number += 1
 }
 
 pub fn compare(choice: Choice) {

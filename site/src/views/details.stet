@@ -1,14 +1,17 @@
 // A closer look at the plan that's shown: what its seedlings will be, and what more of them buy.
 import widgets/tabs
+import ../answer
 import ../rules/odds { Odds }
 import ../rules/outlook { Outlook }
 import ../rules/traits { Looks }
 import ./curve { Curve }
 import ./millet { Millet }
+import ./seedbed { Seedbed }
 
 table Tab | title: Str {
   odds    | "Offspring odds"
   curve   | "Why this many"
+  seedbed | "Try a sowing"
 }
 
 pub view Details(outlook: Outlook) {
@@ -28,6 +31,7 @@ pub view Details(outlook: Outlook) {
       match @tab {
         :odds => <OffspringOdds outlook={outlook}/>
         :curve => <Curve outlook={outlook}/>
+        :seedbed => <Seedbed key={answer.number} outlook={outlook}/>
       }
     </tabs.Panel>
   </section>
