@@ -7,11 +7,13 @@ import widgets/tooltips
 import ./answer
 import ./editing
 import ./state
+import ./views/about { About }
 import ./views/comparison { Comparison }
 import ./views/conflicts { Conflicts }
 import ./views/details { Details }
 import ./views/families { Families }
 import ./views/family_form { FamilyForm }
+import ./views/family_tree { FamilyTree }
 import ./views/genes_form { GenesForm }
 import ./views/goal { GoalBar }
 import ./views/masthead { Masthead }
@@ -43,9 +45,11 @@ view Page() {
       <div class="counsel">
         if answer.is_stale { <Working/> }
         if not (answer.is_stale and answer.records.plants.is_empty()) { <Counsel/> }
+        <FamilyTree/>
       </div>
       <div class="notebook"><Plants/><Families/></div>
     </main>
+    <About/>
     <OpenForm/>
     <dialog.ConfirmDialog/>
     <toasts.ToastList/>
