@@ -16,6 +16,7 @@
 
 body { background: var(--paper); }
 p { margin: 0; }
+p, li { overflow-wrap: anywhere; }
 h1, h2, h3 { margin: 0; font-family: var(--font-heading); overflow-wrap: anywhere; }
 
 .page { max-width: 78rem; margin-inline: auto; padding: 1.25rem clamp(0.75rem, 3vw, 2rem) 3rem; }
@@ -23,7 +24,16 @@ h1, h2, h3 { margin: 0; font-family: var(--font-heading); overflow-wrap: anywher
 main { display: grid; grid-template-columns: minmax(0, 1fr) 25rem; gap: 1rem; align-items: start; }
 .counsel, .notebook { display: grid; grid-template-columns: minmax(0, 1fr); gap: 1rem; }
 
-.panel { display: grid; grid-template-columns: minmax(0, 1fr); gap: 0.75rem; padding: 1.1rem 1.25rem; background: var(--sheet); border: 1px solid var(--rule); border-radius: 0.9rem; }
+.panel {
+  display: grid;
+  grid-template-columns: minmax(0, 1fr);
+  gap: 0.75rem;
+  padding: 1.1rem 1.25rem;
+  background: var(--sheet);
+  border: 1px solid var(--rule);
+  border-radius: 0.9rem;
+}
+
 .panel header { display: flex; gap: 0.5rem; justify-content: space-between; align-items: start; }
 .panel > header { flex-wrap: wrap; align-items: center; }
 .panel h2 { font-size: 1.25rem; }
@@ -36,7 +46,24 @@ main { display: grid; grid-template-columns: minmax(0, 1fr) 25rem; gap: 1rem; al
 
 /* Figures that are out of date fade, but only if the wait is long enough to notice. */
 .stale :is(.counsel > .panel, .gene, .absence) { opacity: 0.35; transition: opacity 0.2s 0.2s; }
-.working { position: fixed; z-index: 2; inset: 1rem 1rem auto; width: fit-content; margin-inline: auto; display: flex; gap: 0.6rem; align-items: center; padding: 0.6rem 1rem; border: 1px solid var(--rule); border-radius: 1.5rem; background: var(--sheet); box-shadow: 0 4px 16px rgb(0 0 0 / 0.15); pointer-events: none; animation: appear 0.2s 0.5s backwards; }
+
+.working {
+  position: fixed;
+  z-index: 2;
+  inset: 1rem 1rem auto;
+  width: fit-content;
+  margin-inline: auto;
+  display: flex;
+  gap: 0.6rem;
+  align-items: center;
+  padding: 0.6rem 1rem;
+  border: 1px solid var(--rule);
+  border-radius: 1.5rem;
+  background: var(--sheet);
+  box-shadow: 0 4px 16px rgb(0 0 0 / 0.15);
+  pointer-events: none;
+  animation: appear 0.2s 0.5s backwards;
+}
 
 @keyframes appear { from { opacity: 0; } }
 
@@ -48,6 +75,10 @@ main { display: grid; grid-template-columns: minmax(0, 1fr) 25rem; gap: 1rem; al
 
 @media (max-width: 62rem) {
   main { grid-template-columns: minmax(0, 1fr); }
+
+  /* In one column, the notebook comes before the long table. */
+  .counsel, .notebook { display: contents; }
+  .comparison, .family-tree { order: 1; }
 }
 
 @media (max-width: 36rem) {

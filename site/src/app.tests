@@ -1,7 +1,9 @@
 import test_tabs { css, open_tab, wait }
 import ./rules/helpers { add_family, add_plant, offspring }
+import ./rules/notebook { Notebook, unsaved }
+import ./rules/records { Plant }
+import ./rules/traits { Looks }
 import ./views/pages { open_with, readings, verdict }
-import ./rules/notebook { Notebook }
 
 with test_tabs
 
@@ -41,4 +43,20 @@ test "a full notebook is worked out in the background, and says so meanwhile" {
 test "random use breaks nothing" {
   set_time_limit(120s)
   open_tab("/").run_random_steps(150)
+}
+
+test "the page fits a phone, even with long names" {
+  var book = Notebook()
+  for name in ["W".repeat(24), "A long name of many word"] {
+    book.save_plant(Plant { id: unsaved, name, looks: Looks([:tall, :early, :bristled]) })
+  }
+
+  add_plant(edit book, [], offspring(1, 2))
+  add_family(edit book, 1, 2, [(:tall, 30), (:short, 9)])
+  tab = open_with(book)
+  tab.resize(360, 800)
+  for title in ["Offspring odds", "Why this many", "Try a sowing"] {
+    tab.click(title)
+    expect not tab.overflows_horizontally(css("html"))
+  }
 }

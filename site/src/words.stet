@@ -26,7 +26,7 @@ pub fn family_text(records: Records, family: Family) -> Text {
 
 pub fn choice_text(records: Records, choice: Choice) -> Text {
   (mother, father) = (name_of(records, choice.mother), name_of(records, choice.father))
-  if choice.is_selfing() { "Self {mother}" } else { "Cross {mother} × {father}" }
+  if choice.is_selfing() { "Self-pollinate {mother}" } else { "Cross {mother} × {father}" }
 }
 
 pub fn origin_text(records: Records, plant: Plant) -> Text {

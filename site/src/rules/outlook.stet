@@ -43,7 +43,7 @@ pub fn outlook_for(findings: Findings, choice: Choice, goal: Goal) -> Outlook? {
     count,
     chance: prospect.chance_with(count),
     with_one_fewer: prospect.chance_with(count - 1),
-    ceiling: prospect.ceiling().reduced_if_short(),
+    ceiling: prospect.ceiling(),
     curve: prospect.rough_chances(max(count * 2, 10)),
     odds: odds_of(pairing, choice.route),
     true_breeding: true_breeding(pairing, choice.route, choice.target),

@@ -41,7 +41,7 @@ pub view Comparison() {
       <Rival title="Best cross" plan={@plans.first_where(plan => not plan.choice.is_selfing())}/>
       <Rival title="Best selfing" plan={@plans.first_where(plan => plan.choice.is_selfing())}/>
     </div>
-    <data_table.Table table={@table} label="Pairings">
+    <data_table.Table table={@table} label="Pairings" cards={false}>
       view cell(row, field) {
         plan = @plans.get(row.rank - 1) else return
         if field == "pairing" {

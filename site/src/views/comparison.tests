@@ -22,7 +22,8 @@ test "a pairing that can't work has no count, and says so when it's picked" {
   expect tab.texts(css("tbody tr:nth-child(2) td")) == ["2", "Dwarf 23 selfed", "–", "0", "–", "0%"]
   expect tab.texts(css(".rival b"))[1] == "None can give the target"
   tab.click("Dwarf 23 selfed")
-  expect verdict(tab) == ["Self Dwarf 23", "No seedling can be short, early and bristled this way."]
+  expect verdict(tab)
+    == ["Self-pollinate Dwarf 23", "No seedling can be short, early and bristled this way."]
 }
 
 test "another pairing can be looked at, and isn't passed off as the advice" {
@@ -39,6 +40,8 @@ test "another pairing can be looked at, and isn't passed off as the advice" {
 test "a cross whose seedlings differ is carried on one seed from each" {
   tab = open_tab("/")
   tab.click("Kano × Pip")
+
+  expect verdict(tab)[1] == "Raise 30 seedlings in each of two seasons"
 
   // Kano is HH 16 times in 17, which gives 1/4 x 3/8 on target, and 16/17 x (29/32)^30 is 4.9%.
   expect tab.texts(css(".seasons li")) == [

@@ -43,7 +43,7 @@ pub view Curve(outlook: Outlook) {
       if outlook.ceiling.is_certain() {
         "Each seedling is a fresh try, so each one adds less than the last."
       } else {
-        "It can't pass {outlook.ceiling.percent_text()}, because if a parent lacks a gene then every seedling misses together."
+        "It levels off at {outlook.ceiling.percent_text()}, because if a parent lacks a gene then every seedling misses together."
       }
     </p>
   </div>

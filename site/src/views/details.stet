@@ -48,7 +48,9 @@ view OffspringOdds(outlook: Outlook) {
         chance = odds.chance_of(outcome)
         <li class.on-target={looks.includes(outlook.choice.target)}>
           <Millet looks={looks}/>
-          if is_short { <b>{chance.fraction_text()}</b> }
+          if is_short {
+            <b class.long={odds.whole.bit_length() > 10}>{chance.fraction_text()}</b>
+          }
           <span class="percent" class.alone={not is_short}>{chance.percent_text()}</span>
           <small>{outcome.looks.map(look => look.name).join(" ")}</small>
         </li>
@@ -72,10 +74,13 @@ fn sum_text(odds: Odds) -> Text {
 
 // After large families, the exact fractions can run to hundreds of digits.
 view LongFractions(odds: Odds) {
+  // Writing out such numbers is slow, so it waits until they're asked for.
+  var is_asked_for = false
+
   <details>
-    <summary>"The exact fractions, which sum to one"</summary>
+    <summary on.click={@is_asked_for = true}>"The exact fractions, which sum to one"</summary>
     <dl class="exact">
-      for position, outcome in odds.outcomes key position {
+      for position, outcome in odds.outcomes if @is_asked_for key position {
         <dt>{Looks(outcome.looks).text()}</dt>
         <dd>{odds.chance_of(outcome).fraction_text()}</dd>
       }

@@ -38,7 +38,7 @@ test "a season is recorded from the advice, and the kept seedling becomes the ne
   describe(tab, "Prize", ["short", "early", "bristled"])
   tab.click("Save")
   expect tab.texts(css("[data-plant=Prize] code")) == ["hh", "ff", "Bb"]
-  expect verdict(tab)[..2] == ["Self Prize", "Raise 3 seedlings"]
+  expect verdict(tab)[..2] == ["Self-pollinate Prize", "Raise 3 seedlings"]
 }
 
 test "a count that's empty, isn't a number or is too few for its kept seedlings isn't saved" {

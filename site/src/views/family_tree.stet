@@ -17,9 +17,9 @@ pub view FamilyTree() {
   if rows == 1 { return }
 
   columns = @spots.map(spot => @spots.count(it => it.row == spot.row)).max() else 1
-  (width, height) = (columns * column_width, (rows - 1) * row_height + name_baseline + 8)
+  (width, height) = (columns * column_width, (rows - 1) * row_height + name_baseline + 10)
 
-  <section class="panel" aria-label="Family tree">
+  <section class="panel family-tree" aria-label="Family tree">
     <h2>"Family tree"</h2>
     <div class="scroller" tabindex="0">
       <svg

@@ -1,4 +1,13 @@
-.panel.goal { grid-column: 1 / -1; display: flex; flex-wrap: wrap; gap: 0.75rem 1.25rem; align-items: end; padding-block: 0.8rem; --millet-height: 6.2rem; }
+.panel.goal {
+  grid-column: 1 / -1;
+  display: flex;
+  flex-wrap: wrap;
+  gap: 0.75rem 1.25rem;
+  align-items: end;
+  padding-block: 0.8rem;
+  --millet-height: 6.2rem;
+}
+
 .wishes { flex: 1 1 14rem; display: grid; gap: 0.4rem; }
 .limits { display: flex; gap: 1.25rem; align-items: end; }
 .limits label, .picker { display: grid; gap: 0.2rem; font-size: 0.85rem; font-weight: 500; }
@@ -6,7 +15,11 @@
 .limits output { font-weight: 700; color: var(--primary-text); }
 .room .input { width: 9rem; padding-inline-end: 0.6rem; font-weight: 400; }
 .picker { justify-items: start; }
-.picker button[aria-pressed="true"] { background: var(--primary); color: var(--primary-foreground); }
+
+.picker button[aria-pressed="true"] {
+  background: var(--primary);
+  color: var(--primary-foreground);
+}
 
 @media (max-width: 36rem) {
   .panel.goal > :global(.millet) { display: none; }

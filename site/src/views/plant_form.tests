@@ -7,7 +7,7 @@ with test_tabs
 
 test "a plant, and then its short mother, turn a long shot into advice" {
   tab = open_with(Notebook())
-  tab.click("Add a plant")
+  tab.click("Add your first plant")
   describe(tab, " Zinder ", ["tall", "early", "bristled"])
   tab.click("Save")
   expect readings(tab, "Zinder")[0] == "tall, may carry short (2/3)"
@@ -24,7 +24,7 @@ test "a plant, and then its short mother, turn a long shot into advice" {
     == ["From Old Dwarf, open-pollinated", "Background unknown · on record only"]
 
   // 3/16 are on target, and (13/16)^15 is 4.4%.
-  expect verdict(tab)[..2] == ["Self Zinder", "Raise 15 seedlings"]
+  expect verdict(tab)[..2] == ["Self-pollinate Zinder", "Raise 15 seedlings"]
 }
 
 test "a hybrid is entered by its parents, and needs no looks" {

@@ -1,6 +1,20 @@
-.bed { display: flex; flex-wrap: wrap; justify-content: center; padding: 0.6rem; border-radius: var(--radius); background: var(--paper); --millet-height: 5.6rem; }
+.bed {
+  display: flex;
+  flex-wrap: wrap;
+  justify-content: center;
+  padding: 0.6rem;
+  border-radius: var(--radius);
+  background: var(--paper);
+  --millet-height: 5.6rem;
+}
+
 .bed span { transform-origin: bottom; animation: grow 0.45s ease-out backwards; }
-.bed .hit { border-radius: 2rem 2rem 0.4rem 0.4rem; background: var(--gold-wash); box-shadow: inset 0 0 0 2px var(--gold); }
+
+.bed .hit {
+  border-radius: 2rem 2rem 0.4rem 0.4rem;
+  background: var(--gold-wash);
+  box-shadow: inset 0 0 0 2px var(--gold);
+}
 
 @keyframes grow { from { transform: scale(0.3, 0); } }
 

@@ -84,7 +84,9 @@ view Count(outlook: Outlook) {
     "Raise " <strong>{outlook.count.with_commas()}</strong>
     if outlook.count == 1 { " seedling" } else { " seedlings" }
     if outlook.sowing is :test(_) { " as a test" }
-    if outlook.choice.route == :then_self { " in the second season" }
+    if outlook.choice.route == :then_self {
+      if outlook.is_uniform { " in the second season" } else { " in each of two seasons" }
+    }
   </p>
   <p class="promise">
     "The chance that at least one is {target} is " <b>{outlook.chance.percent_text()}</b>
@@ -144,7 +146,7 @@ fn count_remark(outlook: Outlook) -> Text? {
 fn doubt_remark(outlook: Outlook) -> Text? {
   if outlook.ceiling.is_certain() or outlook.ceiling.is_impossible() { return none }
   whose = if outlook.choice.is_selfing() { "This plant" } else { "These plants" }
-  "{whose} may not have all the genes needed, so no number of seedlings gives more than {words.brief(outlook.ceiling)}."
+  "{whose} may not have all the genes needed, so however many you raise, the chance levels off at {outlook.ceiling.percent_text()}."
 }
 
 fn true_breeding_remark(outlook: Outlook) -> Text? {
@@ -187,6 +189,11 @@ pub view NoVerdict() {
   <section class="panel verdict short-of-it" aria-label="Advice">
     <h2>{title}</h2>
     <p class="promise">{help}</p>
+    if answer.records.plants.is_empty() {
+      <div class="row">
+        <button class="primary" on.click={editing.add_plant()}>"Add your first plant"</button>
+      </div>
+    }
   </section>
 }
 

@@ -27,8 +27,11 @@ test "the count follows the confidence and the target, which last after a reload
   expect verdict(tab)[1] == "Raise 35 seedlings"
   tab.click("Bristles: either")
   tab.reload()
-  expect verdict(tab)
-    == ["Self Pip", "Raise 1 seedling", "The chance that at least one is short and early is 100%."]
+  expect verdict(tab) == [
+    "Self-pollinate Pip",
+    "Raise 1 seedling",
+    "The chance that at least one is short and early is 100%.",
+  ]
   expect pages.remarks(tab)
     == ["A seedling that's on target will breed true.", "Pip already looks like your target."]
 }
@@ -64,12 +67,12 @@ test "a plant that may lack the gene gets a test, and no promise" {
 
   // Three tall seedlings leave 27/59 for a carrier, and 11 more show it with 1 - (3/4)^11.
   expect verdict(tab) == [
-    "Self Kano",
+    "Self-pollinate Kano",
     "Raise 11 seedlings as a test",
     "The chance that at least one is short and early is 43.8%, which is short of your 95%.",
   ]
   expect pages.remarks(tab)[1]
-    == "This plant may not have all the genes needed, so no number of seedlings gives more than 27/59."
+    == "This plant may not have all the genes needed, so however many you raise, the chance levels off at 45.7%."
 }
 
 test "three lines get a first step" {
