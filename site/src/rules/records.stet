@@ -1,6 +1,7 @@
 // What the breeder has written down: her plants, and the seedlings that she has counted.
 import json { Json }
 import unicode
+import ./seedlings { max_room }
 import ./traits { Look, Looks, Trait }
 import ./weights { Place, max_plants }
 
@@ -8,7 +9,9 @@ pub const max_families = 20
 pub const max_name_length = 24
 
 pub type Id = Size
-pub type Count = Int where 0 <= it <= 500, "Enter a whole number from 0 to 500."
+
+// Any sowing that the page can advise can also be recorded.
+pub type Count = Int where 0 <= it <= max_room, "Enter a whole number from 0 to 2,000."
 
 // With no father, the pollen came from the open field. In a selfing, he's the mother.
 pub data Parents { mother: Id, father: Id? }

@@ -1,4 +1,4 @@
-import test_tabs { BrowserTab, css, open_tab }
+import test_tabs { BrowserTab, css, open_tab, wait }
 import ../rules/examples { Example }
 import ./pages { describe, open_with, readings, verdict }
 
@@ -20,12 +20,14 @@ test "a family shows its counts, and what a missing look leaves open" {
 test "the largest family without a short seedling leaves a doubt, and one short seedling ends it" {
   tab = open_tab("/")
   tab.click("Edit the count for Kano × Dwarf 23")
-  count(tab, [("tall", "500")])
+  count(tab, [("tall", "2000")])
+  wait(1s)
   expect readings(tab, "Kano")[0] == "tall, may carry short (<0.1%)"
   expect tab.texts(css("[data-plant=Kano] code"))[0] == "H?"
   tab.click("Edit the count for Kano × Dwarf 23")
   expect tab.value("Number smooth") == "2"
   count(tab, [("short", "1")])
+  wait(1s)
   expect readings(tab, "Kano")[0] == "tall, carries short"
   expect tab.count(css(".absence")) == 0
 }
@@ -46,7 +48,7 @@ test "a count that's empty, isn't a number or is too few for its kept seedlings 
   tab.click("Counted offspring of Kano?")
   count(tab, [])
   expect tab.texts(css("dialog .danger")) == ["Enter at least one count."]
-  for number in ["-1", "501", "2.5", "many"] { count(tab, [("short", "1"), ("tall", number)]) }
+  for number in ["-1", "2001", "2.5", "many"] { count(tab, [("short", "1"), ("tall", number)]) }
   tab.click("Cancel")
   expect tab.count(css(".family-card")) == 2
 
