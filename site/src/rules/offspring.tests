@@ -78,3 +78,51 @@ test "one seedling's chance is the same by the odds and by the prospect" (
   by_prospect = prospect_of(pairing(book, 1, 2), route, target).chance_with(1)
   expect by_odds.reduced() == by_prospect.reduced()
 }
+
+type Few = Int where 1 <= it <= 6
+
+// The slow model keeps every case for two genes apart, and grows each seedling by hand.
+fn copies_in_seedlings(mother: Int, father: Int) -> List<Int> {
+  gametes = [[0, 0], [0, 1], [1, 1]]
+  gametes[mother].flat_map(egg => gametes[father].map(grain => egg + grain))
+}
+
+fn copies_by(route: Route, pair: Pair) -> List<Int> {
+  first = copies_in_seedlings(pair.mother.hidden_copies(), pair.father.hidden_copies())
+  if route == :direct { first } else { first.flat_map(it => copies_in_seedlings(it, it)) }
+}
+
+test "the chance of a short, bristled seedling matches a sum over every case" (
+  height: List<(Makeup, Makeup, Few)>,
+  bristles: List<(Makeup, Makeup, Few)>,
+  route: Route,
+  count: Few,
+) {
+  (for_height, for_bristles) = (pairs_from(height), pairs_from(bristles))
+  var misses = Nat.zero(), ways = Nat.zero()
+  for first in for_height {
+    for second in for_bristles {
+      (heights, heads) = (copies_by(route, first), copies_by(route, second))
+      all = heights.size * heads.size
+      hits = heights.count(it => it == 2) * heads.count(it => it < 2)
+      weight = first.weight.mul(second.weight)
+      misses = misses.add(weight.mul(nat(all - hits).pow(count)))
+      ways = ways.add(weight.mul(nat(all).pow(count)))
+    }
+  }
+
+  beliefs = [
+    Belief { hidden: :short, pairs: for_height },
+    Belief { hidden: :smooth, pairs: for_bristles },
+  ]
+  prospect =
+    prospect_of(Pairing { mother: 1, father: 2, beliefs }, route, Looks([:short, :bristled]))
+  chance = prospect.chance_with(count)
+  expect chance.whole == ways and chance.part.add(misses) == ways
+}
+
+// A belief always has a pair, so this begins with one.
+fn pairs_from(drawn: [(Makeup, Makeup, Few)]) -> List<Pair> {
+  [Pair { mother: :carrier, father: :carrier, weight: nat(1) }]
+    + drawn.map(((mother, father, weight)) => Pair { mother, father, weight: nat(weight) })
+}
