@@ -72,3 +72,14 @@ test "there's no advice without a plant or a target" {
   book.goal.target = Looks {}
   expect summary(book) == "nothing"
 }
+
+test "a long shot is advised while it's better than even, and a sure step after that" {
+  var book = Notebook()
+  add_plant(edit book, [:short, :late, :smooth], :pure_line)
+  add_plant(edit book, [:tall, :late, :bristled])
+  expect summary(book) == "long_shot: 1 x 2 then_self for short, early and bristled"
+
+  // Four late seedlings take the chance that it carries early from 2/3 down to 81/209.
+  add_family(edit book, 2, 2, [(:late, 4)])
+  expect summary(book) == "stepping_stone: 1 x 2 then_self for short and bristled"
+}

@@ -40,6 +40,16 @@ test "a kept seedling isn't counted twice" {
   expect odds(book, kept) == ["11/17", "6/17", "0"]
 }
 
+test "nor is a kept seedling that shows the hidden look" {
+  var book = Notebook()
+  (parent, mate) = (add_plant(edit book, [:tall]), add_plant(edit book, []))
+  family = add_family(edit book, parent, mate, [(:short, 1)])
+  add_plant(edit book, [:short], :kept(family))
+
+  // It's 2 x 1/4 that the mate is a carrier, to 1 x 1/2 that it's short.
+  expect odds(book, mate) == ["0", "1/2", "1/2"]
+}
+
 test "no family without short seedlings clears its parent" (
   size: records.Count,
   mate: Look?,

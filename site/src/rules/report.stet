@@ -33,9 +33,11 @@ pub fn report_on(question: Question, last: Report? = none) -> Report {
 }
 
 fn choice_to_show(question: Question, advice: Advice) -> Choice? {
-  compared =
-    advice.plans.first_where(it => (it.choice.mother, it.choice.father) == question.compared)
-  if compared is some(plan) { plan.choice } else { advice.pick?.choice }
+  for plan in advice.plans {
+    if (plan.choice.mother, plan.choice.father) == question.compared { return plan.choice }
+  }
+
+  advice.pick?.choice
 }
 
 // Whether it's small enough to answer in a few hundredths of a second.

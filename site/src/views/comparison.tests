@@ -56,3 +56,10 @@ test "the table can be searched for a plant" {
   test_tabs.wait(1s)
   expect tab.count(css("tbody .row-link")) == 5
 }
+
+test "the table can be sorted by the count" {
+  tab = open_tab("/")
+  tab.click(css("th button", text: "Seedlings"))
+  expect tab.texts(css("tbody tr:nth-child(-n+5) td:nth-child(5)"))
+    == ["23", "30", "47", "59", "62"]
+}

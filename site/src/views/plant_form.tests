@@ -104,3 +104,23 @@ test "two tabs that each add a plant keep both" {
   for tab in [first, second] { tab.click("Save") }
   expect first.texts(css(".plant-card h3"))[5..] == ["East", "West"]
 }
+
+test "a plant gets both of its parents and a sibling, and keeps them when it's edited" {
+  tab = open_with(Example.doubtful_plant.notebook())
+  for name in ["Mother", "Father"] {
+    tab.click("Know a parent of Kano?")
+    describe(tab, name, ["tall"])
+    tab.click("Save")
+  }
+
+  expect not tab.is_visible("Know a parent of Kano?")
+  tab.click("More for Kano")
+  tab.click("Add a sibling")
+  describe(tab, "Sister", ["short"])
+  tab.click("Save")
+  tab.click("Edit Kano")
+  tab.click("Save")
+  expect tab.texts(css("[data-plant=Kano] .origin, [data-plant=Sister] .origin"))
+    == ["From Mother × Father", "From Mother × Father"]
+  expect readings(tab, "Father")[0] == "tall, carries short"
+}

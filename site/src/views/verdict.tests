@@ -96,3 +96,20 @@ test "the page says why it has no advice" {
   for trait in ["Height", "Flowering", "Bristles"] { tab.click("{trait}: either") }
   expect verdict(tab)[0] == "Choose a target"
 }
+
+test "a bed that just holds the count is enough" {
+  tab = open_tab("/")
+  tab.type("Room for seedlings", "23")
+  tab.press("enter")
+  expect pages.remarks(tab)[0] == "That's the fewest that reach 95%. With 22 it's 94.7%."
+}
+
+test "a plant that's no longer available isn't offered as being on target" {
+  tab = open_tab("/")
+  tab.click("Bristles: either")
+  expect pages.remarks(tab).has("Pip already looks like your target.")
+  tab.click("Edit Pip")
+  tab.click("It's available as a parent next season")
+  tab.click("Save")
+  expect not pages.remarks(tab).has("Pip already looks like your target.")
+}
