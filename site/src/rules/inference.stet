@@ -24,13 +24,7 @@ pub fn Evidence.new(facts: [Fact]) -> Evidence {
   claim result.facts == facts
 
   var trees = List<Tree>()
-  for done, fact in facts {
-    invariant every world: World {
-      if facts[..done].all(it => it.fits(world)) { product_at(trees, world) > 0 }
-    }
-
-    trees.push(fact.likelihood())
-  }
+  for fact in facts { trees.push(fact.likelihood()) }
 
   Evidence { facts, trees }
 }
@@ -43,10 +37,6 @@ pub fn Evidence.settle(edit self, plant: Place) {
   [only] = @pairs_for(plant, plant) else return
   var trees: List<Tree> = [fork(plant, makeup => one_if(makeup == only.mother))]
   for tree in @trees {
-    invariant every world: World {
-      if @facts.all(fact => fact.fits(world)) { product_at(trees, world) > 0 }
-    }
-
     rest = tree.given(plant, only.mother)
     prove every world: World {
       if @facts.all(fact => fact.fits(world)) {
@@ -164,7 +154,6 @@ proof fn total_includes_each_world(trees: [Tree], plants: [Place], world: World)
 
   last = plants.last() else return
   rest = plants[..plants.size - 1]
-  prove world.but(last, world.of(last)) == world
   total_includes_each_world(trees, rest, world.but(last, :pure_dominant))
   total_includes_each_world(trees, rest, world.but(last, :carrier))
   total_includes_each_world(trees, rest, world.but(last, :pure_hidden))

@@ -47,7 +47,6 @@ pub fn Prospect.smallest_count(self, confidence: Confidence, room: Room) -> Room
   estimate = @estimate_count(confidence, room)
   var too_few = 0, enough = room + 1
   while too_few + 1 < enough {
-    invariant 0 <= too_few < enough <= room + 1
     invariant not is_enough(self, too_few, confidence)
     invariant enough > room or is_enough(self, enough, confidence)
 

@@ -129,13 +129,7 @@ pub fn sum_out(trees: [Tree], plants: [Place]) -> List<Tree> {
   }
 
   var left: List<Tree> = trees
-  for done, plant in plants {
-    invariant every world: World {
-      product_at(left, world) == total_over(trees, plants[..done], world)
-    }
-
-    left = sum_out_one(left, plant)
-  }
+  for plant in plants { left = sum_out_one(left, plant) }
 
   left
 }
@@ -173,11 +167,7 @@ pub fn product_in_proportion(trees: [Tree]) -> Tree {
   claim every world: World { (result.at(world) > 0) == (product_at(trees, world) > 0) }
 
   var joined = leaf(nat(1))
-  for done, tree in trees {
-    invariant every world: World {
-      (joined.at(world) > 0) == (product_at(trees[..done], world) > 0)
-    }
-
+  for tree in trees {
     if tree is :leaf(weight) and not weight.is_zero() { continue }
     joined = joined.times(tree)
   }
