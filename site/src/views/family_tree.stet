@@ -46,7 +46,11 @@ view LinesTo(child: Spot, spots: List<Spot>) {
 
   for parent in spots if parents.has(parent.id) {
     (from_x, from_y) = (x_of(parent), parent.row * row_height + name_baseline + 8)
-    <path class="descent" d="M{from_x} {from_y}V{y - 40}C{from_x} {y - 12} {x} {y - 28} {x} {y}"/>
+    <path
+      class="descent"
+      class.long={child.row > parent.row + 1}
+      d="M{from_x} {from_y}V{y - 40}C{from_x} {y - 12} {x} {y - 28} {x} {y}"
+    />
   }
 }
 
