@@ -35,13 +35,3 @@ fn Outcome.narrowed(self, look: Look, part: Nat) -> Outcome {
 }
 
 pub fn Odds.chance_of(self, outcome: Outcome) -> Chance { Chance(outcome.part, @whole) }
-
-// The chance that a seedling has all of these looks.
-pub fn Odds.chance_of_all(self, looks: [Look]) -> Chance {
-  var part = Nat.zero()
-  for outcome in @outcomes {
-    if looks.all(look => outcome.looks.has(look)) { part = part.add(outcome.part) }
-  }
-
-  Chance(part, @whole)
-}

@@ -10,6 +10,16 @@ fn table_of(odds: Odds) -> List<Text> {
   odds.outcomes.map(it => "{Looks(it.looks).text()} {odds.chance_of(it).fraction_text()}")
 }
 
+// The chance that a seedling has all of these looks.
+fn chance_of_all(odds: Odds, looks: [Look]) -> Chance {
+  var part = Nat.zero()
+  for outcome in odds.outcomes {
+    if looks.all(look => outcome.looks.has(look)) { part = part.add(outcome.part) }
+  }
+
+  Chance(part, odds.whole)
+}
+
 // Plants 1 and 2 are pure lines, and plant 3 is their hybrid.
 fn dihybrid() -> Notebook {
   var book = Notebook()
@@ -74,7 +84,7 @@ test "one seedling's chance is the same by the odds and by the prospect" (
   book.follow(Looks([:short, :early, :smooth, :gray]))
   add_plant(edit book, mother.all)
   add_plant(edit book, father.all, offspring(1, none))
-  by_odds = odds_of(pairing(book, 1, 2), route).chance_of_all(target.all)
+  by_odds = chance_of_all(odds_of(pairing(book, 1, 2), route), target.all)
   by_prospect = prospect_of(pairing(book, 1, 2), route, target).chance_with(1)
   expect by_odds.reduced() == by_prospect.reduced()
 }
