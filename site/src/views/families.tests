@@ -1,5 +1,9 @@
 import test_tabs { BrowserTab, css, open_tab, wait }
 import ../rules/examples { Example }
+import ../rules/helpers { add_family }
+import ../rules/notebook { Notebook, unsaved }
+import ../rules/records { Count, Plant }
+import ../rules/traits { Looks }
 import ./pages { describe, open_with, readings, verdict }
 
 with test_tabs
@@ -87,4 +91,57 @@ test "an impossible count stops the advice until it's put right" {
   tab.click("The count for Mopti selfed")
   count(tab, [("late", "")])
   expect verdict(tab)[0] == "Cross Amber × Pip"
+}
+
+fn keep(tab: BrowserTab, family: Str, name: Str, looks: [Str] = []) {
+  tab.click("Keep a seedling of {family}")
+  describe(tab, name, looks)
+  tab.click("Save")
+}
+
+// The target is short alone, and Ash's selfed family is scored only for height.
+fn ash_selfed(short: Count, tall: Count) -> Notebook {
+  var book = Notebook()
+  book.goal.target = Looks([:short])
+  ash = book.save_plant(Plant {
+    id: unsaved,
+    name: "Ash",
+    looks: Looks([:tall, :early, :bristled]),
+  })
+
+  add_family(edit book, ash, ash, [(:short, short), (:tall, tall)])
+  book
+}
+
+test "a seedling that's kept from a family that was all tall is tall" {
+  tab = open_tab("/")
+  keep(tab, "Kano × Dwarf 23", "Reed")
+  expect readings(tab, "Reed")[0] == "tall, carries short"
+  expect readings(tab, "Kano")[0] == "tall, may carry short (1/17)"
+}
+
+test "a kept seedling follows its count when that's corrected, but only for a scored trait" {
+  tab = open_with(ash_selfed(1, 0))
+  keep(tab, "Ash selfed", "Reed")
+  expect readings(tab, "Reed")[0] == "short, breeds true"
+
+  tab.click("Edit the count for Ash selfed")
+  count(tab, [("short", "0"), ("tall", "3")])
+  expect readings(tab, "Reed") == [
+    "tall, may carry short (18/59)",
+    "early, breeds true",
+    "may be smooth (1/6) or carry it (1/3)",
+  ]
+  expect readings(tab, "Ash")[0] == "tall, may carry short (27/59)"
+}
+
+test "a kept seedling has its share of each look, until the others leave it only one" {
+  tab = open_with(ash_selfed(3, 1))
+  keep(tab, "Ash selfed", "Reed")
+  expect readings(tab, "Reed")[0] == "may be short (3/4) or carry it (1/6)"
+
+  keep(tab, "Ash selfed", "Sedge", ["tall"])
+  expect readings(tab, "Reed")[0] == "short, breeds true"
+  expect verdict(tab)
+    == ["Self-pollinate Reed", "Raise 1 seedling", "The chance that at least one is short is 100%."]
 }
