@@ -1,3 +1,5 @@
+import big { Nat }
+import ./chance { nat }
 import ./helpers { add_family, add_plant, offspring }
 import ./notebook { Notebook }
 import ./traits { Looks }
@@ -79,4 +81,134 @@ test "a conflict names the entries that could be to blame" {
     == [Conflict { hidden: :short, suspects: [:counts(family), :look(parent)] }]
   expect found.pairings.is_empty()
   expect odds(book, parent, :early) == ["1/3", "2/3", "0"]
+}
+
+type Few = Int where 0 <= it <= 3
+type Height = short | tall | not_noted
+
+// Plants and families are picked by their position, going round if there are too few.
+data Sowing { mother: Few, father: Few?, short: Few, tall: Few, kept: List<Height> }
+
+fn Height.looks(self) -> List<Look> { [Look.from_name(@name)].filter_map(it => it) }
+
+// It has up to six plants and three families. What the notebook refuses is left out.
+fn grown(founders: (Height, Height), is_pure: Bool, sowings: [Sowing], hidden: Look) -> Notebook {
+  var book = Notebook()
+  book.follow(Looks([hidden]))
+  add_plant(edit book, founders.0.looks())
+  add_plant(edit book, founders.1.looks(), if is_pure { :pure_line } else { :unknown })
+  for sowing in sowings.first_items(3) {
+    ids = book.records.plants.map(plant => plant.id).reversed()
+    (mother, father) = (ids[sowing.mother % ids.size], sowing.father.map(at => ids[at % ids.size]))
+    counts: List<(Look, records.Count)> = [(:short, sowing.short), (:tall, sowing.tall), (:late, 9)]
+    family = add_family(edit book, mother, father, counts)
+    for height in sowing.kept.first_items(min(3, 6 - ids.size)) {
+      _ = add_plant(edit book, height.looks(), :kept(family)) catch _ {}
+    }
+  }
+
+  book
+}
+
+// The slow model tries every world, which has each plant's hidden copies. These are the copies in
+// the four cells of a Punnett square.
+fn cells(records: Records, world: [Int], parents: Parents?) -> List<Int> {
+  gametes = [[0, 0], [0, 1], [1, 1]]
+  eggs = gametes[parents.map(it => world[place(records, it.mother)]) else 1]
+  pollen = gametes[parents?.father.map(id => world[place(records, id)]) else 1]
+  eggs.flat_map(egg => pollen.map(grain => egg + grain))
+}
+
+// The ways that seedlings, raised one after another, can come to just these counts.
+fn ways_to_raise(hidden: Int, dominant: Int, hidden_cells: Int) -> Int {
+  if hidden < 0 or dominant < 0 { return 0 }
+  if hidden == 0 and dominant == 0 { return 1 }
+  hidden_cells * ways_to_raise(hidden - 1, dominant, hidden_cells)
+    + (4 - hidden_cells) * ways_to_raise(hidden, dominant - 1, hidden_cells)
+}
+
+fn slow_weight(records: Records, world: [Int], hidden: Look) -> Int {
+  var weight = 1
+  for at, plant in records.plants {
+    if plant.looks.has(if world[at] == 2 { hidden.other() } else { hidden }) { return 0 }
+    if plant.origin == :pure_line and world[at] == 1 { return 0 }
+    weight *= cells(records, world, records.parents_of(plant)).count(it => it == world[at])
+  }
+
+  // The kept seedlings are among those counted, and the others make up the rest of the count.
+  for family in records.families {
+    if weight == 0 or family.count(:short) + family.count(:tall) == 0 { continue }
+    kept = records.plants
+      .filter(plant => plant.origin == :kept(family.id))
+      .map(plant => world[place(records, plant.id)])
+
+    weight *= ways_to_raise(
+      family.count(hidden) - kept.count(it => it == 2),
+      family.count(hidden.other()) - kept.count(it => it < 2),
+      cells(records, world, family.parents).count(it => it == 2),
+    )
+  }
+
+  weight
+}
+
+fn possible_worlds(records: Records, hidden: Look) -> List<(List<Int>, Int)> {
+  size = records.plants.size
+  List
+    .filled_by(3.pow(size), code => List.filled_by(size, at => code / 3.pow(at) % 3))
+    .map(world => (world, slow_weight(records, world, hidden)))
+    .filter(((_, weight)) => weight > 0)
+}
+
+fn slow_chance(worlds: [(List<Int>, Int)], holds: fn([Int]) -> Bool) -> Chance {
+  part = worlds.sum(((world, weight)) => if holds(world) { weight } else { 0 })
+  Chance(nat(part), nat(worlds.sum(((_, weight)) => weight))).reduced()
+}
+
+test "every card and pairing matches a sum over all the ways that the families could have come up" (
+  founders: (Height, Height),
+  is_pure: Bool,
+  sowings: List<Sowing>,
+  is_short_hidden: Bool,
+) {
+  hidden: Look = if is_short_hidden { :short } else { :tall }
+  records = grown(founders, is_pure, sowings, hidden).records
+  (found, worlds) = (infer(records), possible_worlds(records, hidden))
+  expect found.conflicts.is_empty() == not worlds.is_empty()
+  if worlds.is_empty() { return }
+
+  for at, plant in records.plants {
+    for makeup in Makeup.all {
+      expect found.reading(plant.id, hidden)?.chance(makeup).reduced()
+        == slow_chance(worlds, world => world[at] == makeup.hidden_copies())
+    }
+  }
+
+  for pairing in found.pairings {
+    (mother, father) = (place(records, pairing.mother), place(records, pairing.father))
+    pairs = pairing.beliefs[0].pairs
+    var whole = Nat.zero()
+    for pair in pairs { whole = whole.add(pair.weight) }
+    for pair in pairs {
+      copies = (pair.mother.hidden_copies(), pair.father.hidden_copies())
+      expect Chance(pair.weight, whole).reduced()
+        == slow_chance(worlds, world => (world[mother], world[father]) == copies)
+    }
+  }
+}
+
+test "keeping a seedling doesn't change what's known of its parents" (
+  founders: (Height, Height),
+  is_pure: Bool,
+  sowings: List<Sowing>,
+  from: Few,
+  height: Height,
+) {
+  var book = grown(founders, is_pure, sowings, :short)
+  scored = book.records.families.filter(family => family.scored(:height) > 0)
+  if scored.is_empty() or not infer(book.records).conflicts.is_empty() { return }
+  family = scored[from % scored.size]
+  before = family.parents.ids().map(id => odds(book, id))
+  _ = add_plant(edit book, height.looks(), :kept(family.id)) catch _ { return }
+  expect family.parents.ids().map(id => odds(book, id)) == before
 }
