@@ -46,7 +46,7 @@ pub fn Evidence.settle(edit self, plant: Place) {
       each_factor_is_positive(@trees, world)
     }
 
-    if rest is :fork(_) { trees.push(rest) }
+    if rest is not :leaf(_) { trees.push(rest) }
   }
 
   @trees = trees

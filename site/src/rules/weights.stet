@@ -1,9 +1,9 @@
 // Weights that depend on the makeups of a few plants, for one gene.
 //
 // Twenty plants have over three billion worlds, where a world gives a makeup to each plant. But
-// each record is about three plants at most, so its weights fit in a small decision tree, and a
-// plant can be summed out by multiplying just the trees that mention it. That's called variable
-// elimination.
+// each record is about three plants at most, or else about how many of a group show the hidden
+// look. So its weights fit in a small decision tree, and a plant can be summed out by multiplying
+// just the trees that mention it. That's called variable elimination.
 import big { Nat }
 import ./chance { nat }
 import ./mendel { Makeup }
@@ -21,9 +21,18 @@ pub spec fn World.but(self, plant: Place, makeup: Makeup) -> World {
   World { makeups: @makeups.with_item_at(plant, makeup) }
 }
 
-pub type Tree = leaf(Frozen<Nat>) | fork(Frozen<Fork>)
+// How many of these plants show the hidden look.
+pub spec fn World.hidden_among(self, plants: [Place]) -> Int {
+  plants.count(plant => @of(plant) == :pure_hidden)
+}
+
+pub type Tree = leaf(Frozen<Nat>) | fork(Frozen<Fork>) | tally(Frozen<Tally>)
 
 pub data Fork { plant: Place, pure_dominant: Tree, carrier: Tree, pure_hidden: Tree }
+
+// It has a branch for each number of `plants` that could show the hidden look. For nineteen plants
+// that's twenty branches, where forks would take over a billion.
+pub data Tally { plants: List<Place>, branches: List<Tree> } where branches.size == plants.size + 1
 
 // The weight that a tree gives to a world.
 pub spec fn Tree.at(self, world: World) -> Int {
@@ -36,6 +45,7 @@ pub spec fn Tree.at(self, world: World) -> Int {
       :carrier => fork.carrier.at(world)
       :pure_hidden => fork.pure_hidden.at(world)
     }
+    :tally(tally) => tally.branches[world.hidden_among(tally.plants)].at(world)
   }
 }
 
@@ -54,6 +64,11 @@ pub fn fork(plant: Place, branch: fn(Makeup) -> Tree) -> Tree {
   }))
 }
 
+pub fn tally(plants: [Place], branch: fn(Int) -> Tree) -> Tree {
+  if plants.is_empty() { return branch(0) }
+  :tally(Frozen.of(Tally { plants, branches: List.filled_by(plants.size + 1, branch) }))
+}
+
 fn Fork.branch(self, makeup: Makeup) -> read Tree {
   match makeup {
     :pure_dominant => @pure_dominant
@@ -66,11 +81,32 @@ fn Fork.branch(self, makeup: Makeup) -> read Tree {
 pub fn Tree.given(self, plant: Place, makeup: Makeup) -> Tree {
   claim every world: World { result.at(world) == @at(world.but(plant, makeup)) }
 
-  :fork(top) = self else return self
-  if top.plant == plant { return top.branch(makeup).given(plant, makeup) }
-  fork(top.plant, each => top.branch(each).given(plant, makeup))
+  match self {
+    :leaf(_) => self
+    :fork(top) if top.plant == plant => top.branch(makeup).given(plant, makeup)
+    :fork(top) => fork(top.plant, each => top.branch(each).given(plant, makeup))
+    :tally(top) => {
+      others = top.plants.filter(it => it != plant)
+      known = if makeup == :pure_hidden { top.plants.size - others.size } else { 0 }
+      tally(others, count => top.branches[known + count].given(plant, makeup))
+    }
+  }
 }
 
+// The tree that's left once it's known how many of `plants` show the hidden look.
+fn Tree.given_count(self, plants: [Place], count: Int) -> Tree {
+  require 0 <= count <= plants.size
+  claim every world: World {
+    if world.hidden_among(plants) == count { result.at(world) == @at(world) }
+  }
+
+  :tally(top) = self else return self
+  if top.plants == plants { return top.branches[count] }
+  tally(top.plants, each => top.branches[each].given_count(plants, count))
+}
+
+// This and `plus` put forks above tallies, so that two tallies of one group meet with the same
+// plants left in them, and merge.
 fn Tree.times(self, other: Tree) -> Tree {
   claim every world: World { result.at(world) == @at(world) * other.at(world) }
 
@@ -79,7 +115,9 @@ fn Tree.times(self, other: Tree) -> Tree {
     (_, :leaf(weight)) if weight.is_zero() => other
     (:leaf(a), :leaf(b)) => leaf(a.mul(b))
     (:fork(top), _) => fork(top.plant, each => top.branch(each).times(other.given(top.plant, each)))
-    (_, :fork(_)) => other.times(self)
+    (_, :fork(_)) | (:leaf(_), _) => other.times(self)
+    (:tally(top), _) =>
+      tally(top.plants, count => top.branches[count].times(other.given_count(top.plants, count)))
   }
 }
 
@@ -89,7 +127,9 @@ fn Tree.plus(self, other: Tree) -> Tree {
   match (self, other) {
     (:leaf(a), :leaf(b)) => leaf(a.add(b))
     (:fork(top), _) => fork(top.plant, each => top.branch(each).plus(other.given(top.plant, each)))
-    (_, :fork(_)) => other.plus(self)
+    (_, :fork(_)) | (:leaf(_), _) => other.plus(self)
+    (:tally(top), _) =>
+      tally(top.plants, count => top.branches[count].plus(other.given_count(top.plants, count)))
   }
 }
 
@@ -98,11 +138,14 @@ fn Tree.mentions(self, plant: Place) -> Bool {
     every world: World, makeup: Makeup { @at(world.but(plant, makeup)) == @at(world) }
   }
 
-  :fork(top) = self else return false
-  top.plant == plant
-    or top.pure_dominant.mentions(plant)
-    or top.carrier.mentions(plant)
-    or top.pure_hidden.mentions(plant)
+  match self {
+    :leaf(_) => false
+    :fork(top) => top.plant == plant
+      or top.pure_dominant.mentions(plant)
+      or top.carrier.mentions(plant)
+      or top.pure_hidden.mentions(plant)
+    :tally(top) => top.plants.has(plant) or top.branches.any(branch => branch.mentions(plant))
+  }
 }
 
 // The weight that several trees give to a world together.
