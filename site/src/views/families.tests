@@ -145,3 +145,11 @@ test "a kept seedling has its share of each look, until the others leave it only
   expect verdict(tab)
     == ["Self-pollinate Reed", "Raise 1 seedling", "The chance that at least one is short is 100%."]
 }
+
+test "no more seedlings can be kept than were counted, even with no look noted" {
+  tab = open_with(ash_selfed(1, 0))
+  for name in ["Reed", "Sedge"] { keep(tab, "Ash selfed", name) }
+  expect tab.texts(css("dialog .danger"))
+    == ["That would leave more seedlings kept from the family than were counted for height."]
+  expect tab.texts(css(".plant-card h3")) == ["Ash", "Reed"]
+}
