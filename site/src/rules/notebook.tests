@@ -1,5 +1,5 @@
 import ./records { Count, Origin, Parents, Problem }
-import ./traits { Look }
+import ./traits { Look, Trait }
 
 fn plant(name: Str, origin: Origin = :unknown, looks: [Look] = []) -> Plant {
   Plant { id: unsaved, name, origin, looks: Looks(looks) }
@@ -100,4 +100,50 @@ test "after any changes, anything can be removed and the notebook reads back" (s
   }
 
   expect json.try_decode<Notebook>(json.encode(notebook)) == notebook
+}
+
+type SeasonStep = keep(look: Look?) | recount(counts: List<(Look, Few)>) | remove_last
+
+test "a change is refused just when the kept seedlings can't be among those counted" (
+  steps: List<SeasonStep>,
+) {
+  var notebook = Notebook()
+  parent = notebook.save_plant(plant("Parent"))
+  id = notebook.save_family(family(parent, parent, [(:tall, 1), (:gray, 2)]))
+  for number, step in steps.first_items(15) {
+    var (counted, kept) = (notebook.records.families[0], notebook.records.plants[1..].list())
+    var is_saved = true
+    match step {
+      :keep(look) => {
+        kept.push(plant("P{number}", :kept(id), [look].filter_map(it => it)))
+        _ = notebook.save_plant(kept[kept.size - 1]) catch _ { is_saved = false }
+      }
+      :recount(counts) => {
+        counted = Family {
+          ..family(parent, parent, counts.map(((look, n)) => (look, Count(n)))),
+          id,
+        }
+
+        _ = notebook.save_family(counted) catch _ { is_saved = false }
+      }
+      :remove_last => notebook.remove_plant(kept.pop()?.id else continue)
+    }
+
+    scored = Trait.all.filter(trait => counted.scored(trait) > 0)
+    expect is_saved == (not scored.is_empty() and scored.all(it => are_among(kept, counted, it)))
+  }
+}
+
+// Whether the seedlings can be given looks that agree with what's noted, and that the count has.
+fn are_among(kept: [Plant], counted: Family, trait: Trait) -> Bool {
+  (first, second) = trait.looks
+  fewest = kept.count(it => it.looks.has(first))
+  most = kept.count(it => not it.looks.has(second))
+  for with_first in fewest..=most {
+    if with_first <= counted.count(first) and kept.size - with_first <= counted.count(second) {
+      return true
+    }
+  }
+
+  false
 }
