@@ -86,5 +86,7 @@ pub fn problem_text(problem: Problem) -> Text {
     :nothing_counted => "Enter at least one count."
     :kept_too_many(look) =>
       "That would leave more {look.name} seedlings kept from the family than were counted in it."
+    :kept_beyond_count(trait) =>
+      "That would leave more seedlings kept from the family than were counted for {trait.name}."
   }
 }

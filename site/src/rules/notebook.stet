@@ -1,9 +1,9 @@
 // Everything that's saved: the records, and the goal. A change that would leave the records
 // ill-formed is refused, and so is a saved notebook that has been damaged.
 import json { Json }
-import ./records { Family, Id, Plant, Records }
+import ./records { Family, Id, Plant, Problem, Records }
 import ./seedlings { Confidence, Room }
-import ./traits { Looks }
+import ./traits { Looks, Trait }
 
 pub data Goal { target: Looks, confidence: Confidence = 95, room: Room = 200 }
 
@@ -94,6 +94,18 @@ fn Notebook.replace_records(edit self, take records: Records) {
   claim if fails { identical(self, old self) }
 
   if records.problem() is some(problem) { fail problem }
+
+  // A saved notebook may already have too many kept. It has to open, and to be put right a step at
+  // a time, so this isn't one of `problem`'s rules, and only a change that adds to them is refused.
+  for family in records.families {
+    for trait in Trait.all {
+      if records.kept_beyond_count(family.id, trait)
+          > @records.kept_beyond_count(family.id, trait) {
+        fail Problem.kept_beyond_count(trait)
+      }
+    }
+  }
+
   next_id = max(@next_id, (records.ids().max() else 0) + 1)
 
   // allow(slow-guard): A notebook has forty ids at most.

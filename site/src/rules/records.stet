@@ -47,6 +47,7 @@ pub type Problem =
   | own_ancestor
   | nothing_counted
   | kept_too_many(look: Look)
+  | kept_beyond_count(trait: Trait)
 
 pub fn Parents.has(self, id: Id) -> Bool { @mother == id or @father == id }
 
@@ -94,6 +95,13 @@ pub fn Records.is_parent(self, id: Id) -> Bool {
 // How many of a family's seedlings with this look were kept, and are listed as plants.
 pub fn Records.kept_count(self, family: Family, look: Look) -> Size {
   @plants.count(plant => plant.origin == :kept(family.id) and plant.looks.has(look))
+}
+
+// How many more seedlings were kept from a family than it scored for this trait, if it scored any.
+pub fn Records.kept_beyond_count(self, family: Id, trait: Trait) -> Int {
+  scored = @family(family)?.scored(trait) else 0
+  if scored == 0 { return 0 }
+  max(@plants.count(plant => plant.origin == :kept(family)) - scored, 0)
 }
 
 // Each plant's generation, from 0 for one with no known parent. Returns none if there's a cycle.
