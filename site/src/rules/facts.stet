@@ -1,8 +1,8 @@
 // What the records say about one gene, and how well each world of makeups explains them.
-import big { power }
+import big { Nat, power }
 import ./chance { nat }
-import ./mendel { Makeup, quarters, quarters_showing }
-import ./weights { Place, Tree, World, fork, leaf }
+import ./mendel { Makeup, quarters, quarters_showing, twelfths_of_its_look }
+import ./weights { Place, Tree, World, fork, leaf, tally }
 
 // A parent that isn't known is none. It hands on either form with even odds, just as a carrier
 // does.
@@ -13,6 +13,10 @@ pub type Fact =
   | pure_line(plant: Place)
   | born(plant: Place, sources: Sources)
   | family(sources: Sources, dominant: Size, hidden: Size)
+  // It was born in a `family`, which has weighed its look already.
+  | counted(plant: Place, sources: Sources)
+  // They were picked from among this many seedlings of each look, and nobody noted which.
+  | picked(plants: List<Place>, dominant: Size, hidden: Size)
 
 spec fn makeup_in(world: World, parent: Place?) -> Makeup {
   if parent is some(plant) { world.of(plant) } else { :carrier }
@@ -23,13 +27,15 @@ pub spec fn Fact.fits(self, world: World) -> Bool {
   match self {
     :shows(plant, is_hidden) => (world.of(plant) == :pure_hidden) == is_hidden
     :pure_line(plant) => world.of(plant) != :carrier
-    :born(plant, from) =>
+    :born(plant, from) | :counted(plant, from) =>
       quarters(makeup_in(world, from.mother), makeup_in(world, from.father), world.of(plant)) > 0
     :family(from, dominant, hidden) => {
       (mother, father) = (makeup_in(world, from.mother), makeup_in(world, from.father))
       (hidden == 0 or (mother != :pure_dominant and father != :pure_dominant))
         and (dominant == 0 or mother != :pure_hidden or father != :pure_hidden)
     }
+    :picked(plants, dominant, hidden) =>
+      plants.size - dominant <= world.hidden_among(plants) <= hidden
   }
 }
 
@@ -45,7 +51,23 @@ pub fn Fact.likelihood(self) -> Tree {
     })
     :family(from, dominant, hidden) =>
       by_parents(from, (mother, father) => { family_weight(mother, father, dominant, hidden) })
+    :counted(plant, from) => by_parents(from, (mother, father) => {
+      fork(plant, child => leaf(nat(twelfths_of_its_look(mother, father, child))))
+    })
+    :picked(plants, dominant, hidden) => tally(plants, count => {
+      leaf(ways_to_pick(count, hidden).mul(ways_to_pick(plants.size - count, dominant)))
+    })
   }
+}
+
+// The ways to pick `count` seedlings out of `among`, one after another.
+fn ways_to_pick(count: Size, among: Size) -> Nat {
+  claim (result.value() > 0) == (count <= among)
+
+  if count > among { return nat(0) }
+  var ways = nat(1)
+  for taken in 0..count { ways = ways.mul(nat(among - taken)) }
+  ways
 }
 
 pub fn one_if(is_possible: Bool) -> Tree {

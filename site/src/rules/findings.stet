@@ -110,30 +110,41 @@ fn settled_evidence(records: Records, hidden: Look) -> Evidence {
 
 fn facts_about(records: Records, hidden: Look) -> List<Fact> {
   records.plants.flat_map(plant => plant_facts(records, plant, hidden))
-    + records.families.filter_map(family => family_fact(records, family, hidden))
+    + records.families.flat_map(family => family_facts(records, family, hidden))
 }
 
 fn plant_facts(records: Records, plant: Plant, hidden: Look) -> List<Fact> {
   at = place(records, plant.id)
+  from = sources(records, records.parents_of(plant))
   var found: List<Fact> = if plant.origin == :pure_line {
     [:pure_line(at)]
+  } else if records.is_counted(plant, hidden.trait()) {
+    [:counted(at, from)]
   } else {
-    [:born(at, sources(records, records.parents_of(plant)))]
+    [:born(at, from)]
   }
 
   if plant.looks.of(hidden.trait()) is some(look) { found.push(:shows(at, look == hidden)) }
   found
 }
 
-// A kept seedling has facts of its own, so it's taken out of the count, or it would weigh double.
-fn family_fact(records: Records, family: Family, hidden: Look) -> Fact? {
-  if family.scored(hidden.trait()) == 0 { return none }
+// The whole count weighs on the parents, whichever seedlings were kept. Those with no look noted
+// come from the part of it that the noted ones leave.
+fn family_facts(records: Records, family: Family, hidden: Look) -> List<Fact> {
+  if family.scored(hidden.trait()) == 0 { return [] }
   dominant = hidden.other()
-  :family(
-    sources(records, family.parents),
-    dominant: family.count(dominant) - records.kept_count(family, dominant),
-    hidden: family.count(hidden) - records.kept_count(family, hidden),
-  )
+  not_noted = records.plants
+    .filter(plant => plant.origin == :kept(family.id) and plant.looks.of(hidden.trait()) is none)
+    .map(plant => place(records, plant.id))
+
+  [
+    :family(sources(records, family.parents), family.count(dominant), family.count(hidden)),
+    :picked(
+      not_noted,
+      dominant: family.count(dominant) - records.kept_count(family, dominant),
+      hidden: family.count(hidden) - records.kept_count(family, hidden),
+    ),
+  ]
 }
 
 fn sources(records: Records, parents: Parents?) -> Sources {

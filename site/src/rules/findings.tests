@@ -208,7 +208,41 @@ test "keeping a seedling doesn't change what's known of its parents" (
   scored = book.records.families.filter(family => family.scored(:height) > 0)
   if scored.is_empty() or not infer(book.records).conflicts.is_empty() { return }
   family = scored[from % scored.size]
+
+  // A noted look can be news about a sister that has offspring, as in the next test.
+  has_sister_in_doubt = book.records.plants.any(plant => {
+    plant.origin == :kept(family.id)
+      and plant.looks.all.is_empty()
+      and book.records.is_parent(plant.id)
+  })
+
+  if height != :not_noted and has_sister_in_doubt { return }
   before = family.parents.ids().map(id => odds(book, id))
   _ = add_plant(edit book, height.looks(), :kept(family.id)) catch _ { return }
   expect family.parents.ids().map(id => odds(book, id)) == before
+}
+
+test "a look that settles a sister's is worth the same as noting hers" {
+  var book = Notebook()
+  parent = add_plant(edit book, [])
+  family = add_family(edit book, parent, none, [(:short, 1), (:tall, 1)])
+  sister = add_plant(edit book, [], :kept(family))
+  add_plant(edit book, [:tall], offspring(sister, none))
+  expect odds(book, parent) == ["0", "8/13", "5/13"]
+
+  var noted = copy book
+  noted.save_plant(Plant { ..book.records.plants[1], looks: Looks([:tall]) })
+  add_plant(edit book, [:short], :kept(family))
+  expect odds(book, parent) == ["0", "5/8", "3/8"] and odds(noted, parent) == odds(book, parent)
+}
+
+test "nineteen kept seedlings share their count exactly" {
+  var book = Notebook()
+  parent = add_plant(edit book, [:tall])
+  family = add_family(edit book, parent, parent, [(:short, 5), (:tall, 15)])
+  kept = List.filled_by(19, _ => add_plant(edit book, [], :kept(family)))
+
+  // A tall seedling of the first, selfed, shows that it's tall, which leaves 5 short in 19.
+  add_family(edit book, kept[0], kept[0], [(:short, 1), (:tall, 1)])
+  expect odds(book, kept[18]) == ["14/57", "28/57", "5/19"]
 }

@@ -30,6 +30,15 @@ pub fn quarters_showing(mother: Makeup, father: Makeup, is_hidden: Bool) -> Quar
   quarters(mother, father, :pure_dominant) + quarters(mother, father, :carrier)
 }
 
+// Of the seedlings that look like `child`, how many in twelve have its makeup.
+pub fn twelfths_of_its_look(mother: Makeup, father: Makeup, child: Makeup) -> Size {
+  claim result * quarters_showing(mother, father, child == :pure_hidden)
+    == 12 * quarters(mother, father, child)
+
+  alike = quarters_showing(mother, father, child == :pure_hidden)
+  if alike == 0 { 0 } else { 12 * quarters(mother, father, child) / alike }
+}
+
 // The chance of a makeup a generation later, out of sixteen, when the seedling is self-pollinated.
 pub fn sixteenths_after_selfing(mother: Makeup, father: Makeup, grandchild: Makeup) -> Size {
   Makeup.all.sum(child => quarters(mother, father, child) * quarters(child, child, grandchild))

@@ -104,6 +104,11 @@ pub fn Records.kept_beyond_count(self, family: Id, trait: Trait) -> Int {
   max(@plants.count(plant => plant.origin == :kept(family)) - scored, 0)
 }
 
+// Whether the plant is a kept seedling whose family scored this trait.
+pub fn Records.is_counted(self, plant: Plant, trait: Trait) -> Bool {
+  plant.origin is :kept(id) and @family(id) is some(family) and family.scored(trait) > 0
+}
+
 // Each plant's generation, from 0 for one with no known parent. Returns none if there's a cycle.
 pub fn Records.generations(self) -> List<Size>? {
   var depths = List.filled(@plants.size, Size(0))
