@@ -2,6 +2,7 @@
 import ../answer
 import ../editing
 import ../rules/findings { Conflict, Entry }
+import ../rules/traits { listed }
 import ../state
 import ../words
 
@@ -19,10 +20,17 @@ pub view Conflicts() {
 
 view OneConflict(conflict: Conflict) {
   hidden = conflict.hidden
+  overdrawn = answer.records.families
+    .filter(family => answer.records.kept_beyond_count(family.id, hidden.trait()) > 0)
+    .map(family => words.family_text(answer.records, family))
 
   <p>
     <b>"{hidden.trait().label}. "</b>
-    "With {hidden.other().name} dominant over {hidden.name}, no makeups explain them. "
+    if overdrawn.is_empty() {
+      "With {hidden.other().name} dominant over {hidden.name}, no makeups explain them. "
+    } else {
+      "More seedlings were kept than were counted, from {listed(overdrawn)}. "
+    }
     if conflict.suspects.is_empty() {
       "More than one entry would have to be wrong."
     } else {

@@ -153,3 +153,40 @@ test "no more seedlings can be kept than were counted, even with no look noted" 
     == ["That would leave more seedlings kept from the family than were counted for height."]
   expect tab.texts(css(".plant-card h3")) == ["Ash", "Reed"]
 }
+
+// The page wrote this when it still let two seedlings be kept from a family of one.
+const overdrawn_notebook = [
+  `{"records":{"genes":{"all":["short","early","smooth"]},"plants":[`,
+  `{"id":1,"name":"Ash","looks":{"all":["tall","early","bristled"]},"origin":"unknown","is_available":true},`,
+  `{"id":3,"name":"Reed","looks":{"all":[]},"origin":{"kept":2},"is_available":true},`,
+  `{"id":4,"name":"Sedge","looks":{"all":[]},"origin":{"kept":2},"is_available":true}],`,
+  `"families":[{"id":2,"parents":{"mother":1,"father":1},"counts":[["short",1],["tall",0]]}]},`,
+  `"goal":{"target":{"all":["short"]},"confidence":95,"room":200},"next_id":5}`,
+].join("")
+
+test "a saved notebook with too many kept opens whole, as a conflict that can be put right" {
+  tab = open_tab("/")
+  tab.store(:local, "notebook", overdrawn_notebook)
+  tab.reload()
+  expect tab.texts(css(".plant-card h3")) == ["Ash", "Reed", "Sedge"]
+  expect tab.texts(css(".tally")) == ["1 short : 0 tall"]
+  expect verdict(tab).is_empty()
+  expect tab.has_text(
+    css(".conflicts"),
+    "More seedlings were kept than were counted, from Ash selfed.",
+  )
+  expect tab.texts(css(".suspect"))
+    == ["The count for Ash selfed", "Where Reed came from", "Where Sedge came from"]
+
+  // Other changes are still saved, but not a third seedling.
+  tab.click("Edit Reed")
+  describe(tab, "Rush", [])
+  tab.click("Save")
+  keep(tab, "Ash selfed", "Third")
+  tab.click("Cancel")
+  expect tab.texts(css(".plant-card h3")) == ["Ash", "Rush", "Sedge"]
+
+  tab.click("The count for Ash selfed")
+  count(tab, [("short", "2")])
+  expect readings(tab, "Sedge")[0] == "short, breeds true"
+}
