@@ -83,3 +83,28 @@ test "a long shot is advised while it's better than even, and a sure step after 
   add_family(edit book, 2, 2, [(:late, 4)])
   expect summary(book) == "stepping_stone: 1 x 2 then_self for short and bristled"
 }
+
+test "a kept seedling gets the same advice whether or not the looks that it must have are noted" (
+  others: List<Looks>,
+  seedling: Looks,
+) {
+  var book = Notebook()
+  book.follow(Looks([:short, :early, :smooth, :gray]))
+  book.goal = Goal { target: Looks([:short, :early, :bristled, :gray]), room: 20 }
+  parent = add_plant(edit book, [])
+  book.save_plant(records.Plant { ..book.records.plants[0], is_available: false })
+  for looks in others.first_items(2) { add_plant(edit book, looks.all, :pure_line) }
+  family = add_family(
+    edit book,
+    parent,
+    none,
+    seedling.all.map(look => (look, records.Count(2))),
+  ) catch _ {
+    return
+  }
+
+  var noted = copy book
+  add_plant(edit book, [], :kept(family))
+  add_plant(edit noted, seedling.all, :kept(family))
+  expect summary(book) == summary(noted)
+}

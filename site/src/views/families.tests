@@ -190,3 +190,17 @@ test "a saved notebook with too many kept opens whole, as a conflict that can be
   count(tab, [("short", "2")])
   expect readings(tab, "Sedge")[0] == "short, breeds true"
 }
+
+test "a look that the count settles is drawn, and is on target, just as a noted one is" {
+  tab = open_with(ash_selfed(3, 1))
+  keep(tab, "Ash selfed", "Reed")
+  expect tab.attribute(css("[data-plant=Reed] .plant"), "data-looks") == ""
+  expect not pages.remarks(tab).has("Reed already looks like your target.")
+
+  keep(tab, "Ash selfed", "Sedge", ["tall"])
+  for drawing in ["[data-plant=Reed]", ".scene figure:first-child", ".member.paired"] {
+    expect tab.attribute(css("{drawing} .plant"), "data-looks") == "short"
+  }
+
+  expect pages.remarks(tab).has("Reed already looks like your target.")
+}
