@@ -51,7 +51,9 @@ fn pick(best: Plan, records: Records, findings: Findings, goal: Goal) -> Pick? {
 // The plan that brings the most wanted looks together with confidence, where no plant has them yet.
 fn stepping_stone(records: Records, findings: Findings, goal: Goal) -> Plan? {
   new_parts = parts_of(goal.target).filter(part => {
-    not records.plants.any(plant => plant.is_available and plant.looks.includes(part))
+    not records.plants.any(
+      plant => plant.is_available and findings.looks_of(plant, records).includes(part)
+    )
   })
 
   for size in reverse 2..goal.target.all.size {

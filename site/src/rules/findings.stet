@@ -4,7 +4,7 @@ import ./facts { Fact, Sources }
 import ./inference { Evidence, Pair, chance_of }
 import ./mendel { Makeup }
 import ./records { Family, Id, Parents, Plant, Records }
-import ./traits { Look }
+import ./traits { Look, Looks }
 import ./weights { Place }
 
 // What's known of one plant's gene, which is named by its hidden look.
@@ -58,6 +58,16 @@ pub fn Findings.pairing(self, mother: Id, father: Id) -> Pairing? {
   @pairings.first_where(it => it.mother == mother and it.father == father)
 }
 
+// A plant's looks for the followed traits. They're the noted ones, and any that a kept seedling
+// must have where its family scored the trait.
+pub fn Findings.looks_of(self, plant: Plant, records: Records) -> Looks {
+  Looks(records.genes.all.filter_map(hidden => {
+    if plant.looks.of(hidden.trait()) is some(noted) { return noted }
+    if not records.is_counted(plant, hidden.trait()) { return none }
+    @reading(plant.id, hidden)?.certain_look()
+  }))
+}
+
 pub fn Reading.chance(self, makeup: Makeup) -> read Chance {
   match makeup {
     :pure_dominant => @pure_dominant
@@ -68,6 +78,11 @@ pub fn Reading.chance(self, makeup: Makeup) -> read Chance {
 
 pub fn Reading.certain_makeup(self) -> Makeup? {
   Makeup.all.first_where(makeup => @chance(makeup).is_certain())
+}
+
+fn Reading.certain_look(self) -> Look? {
+  if @pure_hidden.is_certain() { return @hidden }
+  if @pure_hidden.is_impossible() { @hidden.other() } else { none }
 }
 
 // Whether the plant is known to have no copy of the gene for this look of the trait.

@@ -67,7 +67,7 @@ view Member(spot: Spot) {
   >
     <rect x="-58" y="1" width="116" height="101" rx="10"/>
     <g class="picture" transform="translate(-18 5) scale(0.56)">
-      <MilletShape looks={plant.looks.within(state.records.genes)}/>
+      <MilletShape looks={answer.findings.looks_of(plant, state.records)}/>
     </g>
     <text y={name_baseline} text-anchor="middle">{shortened(plant.name)}</text>
   </g>

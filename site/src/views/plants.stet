@@ -37,7 +37,7 @@ pub view Plants() {
 
 view PlantCard(plant: Plant) {
   <li class="plant-card" class.resting={not plant.is_available} data-plant={plant.name}>
-    <Millet looks={plant.looks.within(state.records.genes)}/>
+    <Millet looks={answer.findings.looks_of(plant, state.records)}/>
     <div>
       <header>
         <hgroup>

@@ -67,7 +67,7 @@ view Parent(id: Id) {
   plant = answer.records.plant(id) else return
 
   <figure>
-    <Millet looks={plant.looks.within(answer.records.genes)}/>
+    <Millet looks={answer.findings.looks_of(plant, answer.records)}/>
     <figcaption>{plant.name}</figcaption>
   </figure>
 }
@@ -161,7 +161,8 @@ fn true_breeding_remark(outlook: Outlook) -> Text? {
 
 fn already_there_remark() -> Text? {
   names = answer.records.plants
-    .filter(plant => plant.is_available and plant.looks.includes(answer.goal.target))
+    .filter(plant => plant.is_available)
+    .filter(plant => answer.findings.looks_of(plant, answer.records).includes(answer.goal.target))
     .map(plant => plant.name)
 
   if names.is_empty() { return none }
