@@ -152,14 +152,16 @@ fn family_facts(records: Records, family: Family, hidden: Look) -> List<Fact> {
     .filter(plant => plant.origin == :kept(family.id) and plant.looks.of(hidden.trait()) is none)
     .map(plant => place(records, plant.id))
 
-  [
-    :family(sources(records, family.parents), family.count(dominant), family.count(hidden)),
-    :picked(
-      not_noted,
-      dominant: family.count(dominant) - records.kept_count(family, dominant),
-      hidden: family.count(hidden) - records.kept_count(family, hidden),
-    ),
-  ]
+  left = [dominant, hidden].map(look => family.count(look) - records.kept_count(family, look))
+  [Fact.family(sources(records, family.parents), family.count(dominant), family.count(hidden))]
+    + picking_facts(not_noted, dominant: left[0], hidden: left[1])
+}
+
+// Where only one look is left, each plant has it, and they're much quicker to weigh apart.
+fn picking_facts(plants: [Place], dominant: Size, hidden: Size) -> List<Fact> {
+  if hidden == 0 and plants.size <= dominant { return plants.map(it => Fact.shows(it, false)) }
+  if dominant == 0 and plants.size <= hidden { return plants.map(it => Fact.shows(it, true)) }
+  [:picked(plants, dominant, hidden)]
 }
 
 fn sources(records: Records, parents: Parents?) -> Sources {

@@ -85,6 +85,7 @@ pub fn Tree.given(self, plant: Place, makeup: Makeup) -> Tree {
     :leaf(_) => self
     :fork(top) if top.plant == plant => top.branch(makeup).given(plant, makeup)
     :fork(top) => fork(top.plant, each => top.branch(each).given(plant, makeup))
+    :tally(_) if not @mentions(plant) => self
     :tally(top) => {
       others = top.plants.filter(it => it != plant)
       known = if makeup == :pure_hidden { top.plants.size - others.size } else { 0 }
