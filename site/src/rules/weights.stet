@@ -86,12 +86,37 @@ pub fn Tree.given(self, plant: Place, makeup: Makeup) -> Tree {
     :fork(top) if top.plant == plant => top.branch(makeup).given(plant, makeup)
     :fork(top) => fork(top.plant, each => top.branch(each).given(plant, makeup))
     :tally(_) if not @mentions(plant) => self
-    :tally(top) => {
-      others = top.plants.filter(it => it != plant)
-      known = if makeup == :pure_hidden { top.plants.size - others.size } else { 0 }
-      tally(others, count => top.branches[known + count].given(plant, makeup))
-    }
+    :tally(top) => top.given(plant, makeup)
   }
+}
+
+fn Tally.given(self, plant: Place, makeup: Makeup) -> Tree {
+  claim every world: World {
+    result.at(world)
+      == @branches[world.but(plant, makeup).hidden_among(@plants)].at(world.but(plant, makeup))
+  }
+
+  others = @plants.filter(it => it != plant)
+  known = if makeup == :pure_hidden { @plants.size - others.size } else { 0 }
+  var branches = List<Tree>()
+  for count in 0..=others.size {
+    invariant branches.size == count
+    invariant every done in 0..count {
+      every world: World {
+        branches[done].at(world) == @branches[known + done].at(world.but(plant, makeup))
+      }
+    }
+
+    branches.push(@branches[known + count].given(plant, makeup))
+  }
+
+  prove every world: World {
+    world.but(plant, makeup).hidden_among(@plants) == known + world.hidden_among(others)
+  } by {
+    one_plant_counts_apart(world, @plants, plant, makeup)
+  }
+
+  tally(others, count => branches[count])
 }
 
 // The tree that's left once it's known how many of `plants` show the hidden look.
@@ -217,4 +242,15 @@ pub fn product_in_proportion(trees: [Tree]) -> Tree {
   }
 
   joined
+}
+
+proof fn one_plant_counts_apart(world: World, plants: [Place], plant: Place, makeup: Makeup) {
+  spec others = plants.filter(it => it != plant)
+  claim world.but(plant, makeup).hidden_among(plants)
+    == world.hidden_among(others)
+      + (if makeup == :pure_hidden { plants.size - others.size } else { 0 })
+
+  if plants.size > 0 {
+    one_plant_counts_apart(world, plants[..plants.size - 1], plant, makeup)
+  }
 }
