@@ -6,7 +6,7 @@ import ./facts { Fact, Sources, one_if }
 import ./mendel { Makeup }
 import ./order { summing_order }
 import ./weights {
-  Place, Tree, World, fork, product_at, product_in_proportion, sum_out, total_over,
+  Place, Tree, World, fork, max_plants, product_at, product_in_proportion, sum_out, total_over,
 }
 
 // One way that two plants might be, and its weight beside the other ways.
@@ -17,7 +17,7 @@ const combinations = Makeup.all.flat_map(mother => Makeup.all.map(father => (mot
 // The facts about a gene, with trees that weigh each world in proportion to its chance.
 pub type Evidence { pub readonly facts: List<Fact>, trees: List<Tree> }
   claim every world: World {
-    if @facts.all(fact => fact.fits(world)) { product_at(@trees, world) > 0 }
+    @facts.all(fact => fact.fits(world)) == (product_at(@trees, world) > 0)
   }
 
 pub fn Evidence.new(facts: [Fact]) -> Evidence {
@@ -36,7 +36,13 @@ pub fn Evidence.settle(edit self, plant: Place) {
 
   [only] = @pairs_for(plant, plant) else return
   var trees: List<Tree> = [fork(plant, makeup => one_if(makeup == only.mother))]
-  for tree in @trees {
+  for done, tree in @trees {
+    invariant every world: World {
+      if product_at(trees, world) > 0 {
+        world.but(plant, only.mother) == world and product_at(@trees[..done], world) > 0
+      }
+    }
+
     rest = tree.given(plant, only.mother)
     prove every world: World {
       if @facts.all(fact => fact.fits(world)) {
@@ -46,7 +52,8 @@ pub fn Evidence.settle(edit self, plant: Place) {
       each_factor_is_positive(@trees, world)
     }
 
-    if rest is not :leaf(_) { trees.push(rest) }
+    if rest is :leaf(weight) and not weight.is_zero() { continue }
+    trees.push(rest)
   }
 
   @trees = trees
@@ -64,8 +71,10 @@ pub fn Evidence.pairs_for(self, mother: Place, father: Place) -> List<Pair> {
   }
 
   claim every pair in result { pair.weight.value() > 0 }
+  claim every pair in result { @allows(mother, pair.mother) }
 
-  tree = @weigh(summing_order(@trees, [mother, father]))
+  order = summing_order(@trees, [mother, father])
+  tree = @weigh(order)
   var pairs = List<Pair>()
   for done, (of_mother, of_father) in combinations {
     invariant every world: World {
@@ -75,6 +84,8 @@ pub fn Evidence.pairs_for(self, mother: Place, father: Place) -> List<Pair> {
         }
       }
     }
+
+    invariant every pair in pairs { @allows(mother, pair.mother) }
 
     if mother == father and of_mother != of_father { continue }
     weight = weight_of(tree.given(mother, of_mother).given(father, of_father))
@@ -86,6 +97,13 @@ pub fn Evidence.pairs_for(self, mother: Place, father: Place) -> List<Pair> {
     }
 
     if not weight.is_zero() {
+      spec sample = World { makeups: List.filled(max_plants, of_father) }.but(mother, of_mother)
+      prove sample.of(mother) == of_mother and sample.of(father) == of_father
+      prove tree.at(sample) > 0
+      prove not order.has(mother)
+      spec fitting = weighty_world(@trees, order, sample)
+      prove product_at(@trees, fitting) > 0 and fitting.of(mother) == of_mother
+      prove @allows(mother, of_mother)
       pairs.push(Pair { mother: of_mother, father: of_father, weight })
     }
   }
@@ -93,7 +111,18 @@ pub fn Evidence.pairs_for(self, mother: Place, father: Place) -> List<Pair> {
   pairs
 }
 
+// Whether all of the facts could be true while the plant has this makeup.
+pub spec fn Evidence.allows(self, plant: Place, makeup: Makeup) -> Bool {
+  any world: World {
+    world.of(plant) == makeup and @facts.all(fact => fact.fits(world))
+  }
+}
+
 fn Evidence.weigh(self, others: [Place]) -> Tree {
+  claim every world: World {
+    (result.at(world) > 0) == (total_over(@trees, others, world) > 0)
+  }
+
   claim every world: World {
     if @facts.all(fact => fact.fits(world)) { result.at(world) > 0 }
   }
@@ -119,6 +148,8 @@ pub fn chance_of(pairs: [Pair], makeup: Makeup) -> Chance {
   claim if pairs.any(pair => pair.mother == makeup and pair.weight.value() > 0) {
     result.part.value() > 0
   }
+
+  claim if pairs.all(pair => pair.mother != makeup) { result.part.value() == 0 }
 
   var part = Nat.zero(), whole = Nat.zero()
   for pair in pairs {
@@ -147,6 +178,40 @@ pub proof fn absence_is_never_proof(
   claim if evidence.pairs_for(parent, parent) returns pairs {
     if chance_of(pairs, :carrier) returns chance { chance.part.value() > 0 }
   }
+}
+
+// A kept seedling has no chance of a look that none is left of in its count.
+pub proof fn a_count_rules_out_looks(evidence: Evidence, plant: Place, makeup: Makeup) {
+  require any fact in evidence.facts {
+    match fact {
+      :shows(shown, is_hidden) => shown == plant and is_hidden != (makeup == :pure_hidden)
+      :picked(plants, dominant, hidden) =>
+        plants.has(plant) and (if makeup == :pure_hidden { hidden } else { dominant }) == 0
+      else => false
+    }
+  }
+
+  claim if evidence.pairs_for(plant, plant) returns pairs {
+    if chance_of(pairs, makeup) returns chance { chance.part.value() == 0 }
+  }
+}
+
+// One of the worlds that `total_over` adds up, which has some weight if any of them has.
+spec fn weighty_world(trees: [Tree], plants: [Place], world: World) -> World {
+  claim if total_over(trees, plants, world) > 0 { product_at(trees, result) > 0 }
+  claim every plant: Place { plants.has(plant) or result.of(plant) == world.of(plant) }
+
+  last = plants.last() else return world
+  rest = plants[..plants.size - 1]
+  makeup: Makeup = if total_over(trees, rest, world.but(last, :pure_dominant)) > 0 {
+    :pure_dominant
+  } else if total_over(trees, rest, world.but(last, :carrier)) > 0 {
+    :carrier
+  } else {
+    :pure_hidden
+  }
+
+  weighty_world(trees, rest, world.but(last, makeup))
 }
 
 proof fn total_includes_each_world(trees: [Tree], plants: [Place], world: World) {

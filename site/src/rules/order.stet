@@ -8,6 +8,8 @@ data Links { mentioned: u32 = 0, forked: u32 = 0 }
 // Lists each plant that the trees mention, once, apart from those to keep. The plant that's linked
 // to the fewest others goes first.
 pub fn summing_order(trees: [Tree], keep: [Place]) -> List<Place> {
+  claim every plant in result { not keep.has(plant) }
+
   var links = links_in(trees), order = List<Place>()
   var left = List<Place>()
   for plant in 0..max_plants {
