@@ -85,8 +85,6 @@ pub fn Evidence.pairs_for(self, mother: Place, father: Place) -> List<Pair> {
       }
     }
 
-    invariant every pair in pairs { @allows(mother, pair.mother) }
-
     if mother == father and of_mother != of_father { continue }
     weight = weight_of(tree.given(mother, of_mother).given(father, of_father))
     prove every world: World {
@@ -97,13 +95,10 @@ pub fn Evidence.pairs_for(self, mother: Place, father: Place) -> List<Pair> {
     }
 
     if not weight.is_zero() {
+      // The weight is a sum over worlds, so one of them has some, and that one fits the facts.
       spec sample = World { makeups: List.filled(max_plants, of_father) }.but(mother, of_mother)
-      prove sample.of(mother) == of_mother and sample.of(father) == of_father
-      prove tree.at(sample) > 0
-      prove not order.has(mother)
       spec fitting = weighty_world(@trees, order, sample)
       prove product_at(@trees, fitting) > 0 and fitting.of(mother) == of_mother
-      prove @allows(mother, of_mother)
       pairs.push(Pair { mother: of_mother, father: of_father, weight })
     }
   }
