@@ -49,3 +49,9 @@ test "the chart passes through the advised count, where it has just met the conf
   expect tab.attribute(css(".curve line.wanted"), "y1") == "30"
   expect tab.attribute(css(".curve circle"), "cx") == "294"
 }
+
+test "a seedling's name under the odds has a line for each word" {
+  tab = open_tab("/")
+  name = tab.bounding_box(css(".on-target small"))
+  expect name.width > 30.0 and name.height < 60.0
+}
