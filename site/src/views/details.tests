@@ -1,8 +1,9 @@
 import big { Nat }
-import test_tabs { css, open_tab }
+import test_tabs { BrowserTab, css, open_tab }
 import ../rules/examples { Example }
 import ../rules/helpers { add_family, add_plant }
 import ../rules/notebook { Notebook }
+import ../rules/traits { Looks }
 import ./pages { open_with }
 
 with test_tabs
@@ -54,4 +55,43 @@ test "a seedling's name under the odds has a line for each word" {
   tab = open_tab("/")
   name = tab.bounding_box(css(".on-target small"))
   expect name.width > 30.0 and name.height < 60.0
+}
+
+// No text under the odds has a line that's this high, in pixels, and any two lines are higher.
+const line_limit = 26.0
+
+fn expect_readable_odds(tab: BrowserTab) {
+  for width in [1280, 390, 360] {
+    tab.resize(width, 800)
+    cells = tab.bounding_boxes(css(".outcomes li"))
+    words = tab.texts(css(".outcomes small"))[0].split(' ').list().size
+    for at, cell in cells { expect cells[..at].all(other => not other.overlaps(cell)) }
+    expect not tab.overflows_horizontally(css("html, .outcomes, .outcomes li, .outcomes li > *"))
+    for figure in tab.bounding_boxes(css(".outcomes b, .outcomes .percent")) {
+      expect figure.height < line_limit
+    }
+
+    // A broken word would make one more line, and a name's lines are about 17 pixels high.
+    for name in tab.bounding_boxes(css(".outcomes small")) {
+      expect (name.height / 17.0).round() == F64(words)
+    }
+  }
+}
+
+test "no word or figure under the odds is broken, cut off or laid over another" {
+  set_time_limit(120s)
+  for example in Example.all {
+    var book = example.notebook()
+    expect_readable_odds(open_with(book))
+    book.follow(Looks([:short, :early, :smooth, :gray]))
+    expect_readable_odds(open_with(book))
+  }
+
+  // Each seedling more makes the fractions longer, until only percentages are shown.
+  for seedlings in 1..=10 {
+    var book = Notebook()
+    plant = add_plant(edit book, [:tall, :early, :bristled])
+    add_family(edit book, plant, plant, [(:tall, seedlings)])
+    expect_readable_odds(open_with(book))
+  }
 }
