@@ -32,8 +32,18 @@
 }
 
 .percent { font-size: 0.8rem; color: var(--muted-foreground); }
-.outcomes small { width: min-content; word-spacing: 4rem; margin-top: 0.2rem; line-height: 1.2; }
+
+/* Each word has a line. If it broke anywhere, as a list item does, it would be one letter wide. */
+.outcomes small {
+  width: min-content;
+  overflow-wrap: normal;
+  word-spacing: 4rem;
+  margin-top: 0.2rem;
+  line-height: 1.2;
+}
+
 .outcomes b.long { font-size: 0.85rem; }
+.outcomes:has(b.long) { grid-template-columns: repeat(auto-fill, minmax(7.5rem, 1fr)); }
 .sum { display: block; font-variant-numeric: tabular-nums; color: var(--foreground); }
 .exact { display: block; max-height: 18rem; overflow: auto; font-size: 0.85rem; }
 .exact dd { margin: 0 0 0.4rem; font-family: ui-monospace, monospace; overflow-wrap: anywhere; }

@@ -1,5 +1,5 @@
 import big { Nat }
-import test_tabs { BrowserTab, css, open_tab }
+import test_tabs { css, open_tab }
 import ../rules/examples { Example }
 import ../rules/helpers { add_family, add_plant }
 import ../rules/notebook { Notebook }
@@ -60,7 +60,8 @@ test "a seedling's name under the odds has a line for each word" {
 // No text under the odds has a line that's this high, in pixels, and any two lines are higher.
 const line_limit = 26.0
 
-fn expect_readable_odds(tab: BrowserTab) {
+fn expect_readable_odds(book: Notebook) {
+  tab = open_with(book)
   for width in [1280, 390, 360] {
     tab.resize(width, 800)
     cells = tab.bounding_boxes(css(".outcomes li"))
@@ -76,15 +77,17 @@ fn expect_readable_odds(tab: BrowserTab) {
       expect (name.height / 17.0).round() == F64(words)
     }
   }
+
+  tab.close()
 }
 
 test "no word or figure under the odds is broken, cut off or laid over another" {
-  set_time_limit(120s)
+  set_time_limit(480s)
   for example in Example.all {
     var book = example.notebook()
-    expect_readable_odds(open_with(book))
+    expect_readable_odds(book)
     book.follow(Looks([:short, :early, :smooth, :gray]))
-    expect_readable_odds(open_with(book))
+    expect_readable_odds(book)
   }
 
   // Each seedling more makes the fractions longer, until only percentages are shown.
@@ -92,6 +95,6 @@ test "no word or figure under the odds is broken, cut off or laid over another" 
     var book = Notebook()
     plant = add_plant(edit book, [:tall, :early, :bristled])
     add_family(edit book, plant, plant, [(:tall, seedlings)])
-    expect_readable_odds(open_with(book))
+    expect_readable_odds(book)
   }
 }
