@@ -18,12 +18,21 @@ pub fn nat(number: Size) -> Nat {
   Nat.from_u64(u64(number))
 }
 
+// Whether it's exactly `part` out of `whole`, in whatever terms.
+pub spec fn Chance.is_ratio(self, part: Int, whole: Int) -> Bool {
+  whole > 0 and @part.value() * whole == part * @whole.value()
+}
+
+pub spec fn Chance.reaches(self, percent: Int) -> Bool {
+  100 * @part.value() >= percent * @whole.value()
+}
+
 pub fn Chance.is_impossible(self) -> Bool { @part.is_zero() }
 
 pub fn Chance.is_certain(self) -> Bool { @part.compare(@whole) == 0 }
 
 pub fn Chance.is_at_least(self, percent: Size) -> Bool {
-  claim result == (100 * @part.value() >= percent * @whole.value())
+  claim result == @reaches(percent)
 
   @part.mul(nat(100)).compare(@whole.mul(nat(percent))) >= 0
 }

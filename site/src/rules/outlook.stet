@@ -5,7 +5,7 @@ import ./notebook { Goal }
 import ./odds { Odds }
 import ./offspring { is_uniform, odds_of, prospect_of, true_breeding }
 import ./plans { Choice }
-import ./seedlings { Prospect, Room, max_room }
+import ./seedlings { Prospect, Room, is_chance_with, is_smallest, max_room }
 
 pub type Sowing =
   | enough(count: Room)  // It's the smallest count that reaches the confidence.
@@ -27,8 +27,47 @@ pub data Outlook {
   is_uniform: Bool,
 }
 
+spec fn Sowing.is_for(self, prospect: Prospect, goal: Goal) -> Bool {
+  (confidence, room) = (goal.confidence, goal.room)
+  hopeful = prospect.if_possible()
+    else return self == :hopeless and is_smallest(prospect, none, confidence, max_room)
+
+  match self {
+    :enough(count) => is_smallest(prospect, count, confidence, room)
+    :cramped(needed) => needed > room and is_smallest(prospect, needed, confidence, max_room)
+    :test(count) => is_smallest(prospect, none, confidence, max_room)
+      and is_smallest(hopeful, count, confidence, room)
+    :thin => is_smallest(prospect, none, confidence, max_room)
+      and is_smallest(hopeful, none, confidence, room)
+    :hopeless => false
+  }
+}
+
+// Whether its count is the one that its sowing calls for, and its chances are those of that count.
+spec fn Outlook.is_for(self, prospect: Prospect, goal: Goal) -> Bool {
+  @sowing.is_for(prospect, goal)
+    and @count == (if @sowing is :enough(count) | :test(count) { count } else { goal.room })
+    and is_chance_with(prospect, @count, @chance)
+    and is_chance_with(prospect, @count - 1, @with_one_fewer)
+    and @ceiling == prospect.ceiling()
+}
+
 // Returns none if the plants can no longer be paired.
 pub fn outlook_for(findings: Findings, choice: Choice, goal: Goal) -> Outlook? {
+  spec paired = findings.pairing(choice.mother, choice.father)
+  claim (result is none) == (paired is none)
+  claim if result is some(shown) and paired is some(parents) {
+    shown.choice == choice and shown.is_for(prospect_of(parents, choice.route, choice.target), goal)
+  }
+
+  // She's never told to raise more than she has room for, or one more than she needs. The page
+  // says that the chance is short of her confidence just when it is.
+  claim if result is some(shown) {
+    shown.count <= goal.room
+      and not shown.with_one_fewer.reaches(goal.confidence)
+      and shown.chance.reaches(goal.confidence) == (shown.sowing is :enough(_))
+  }
+
   pairing = try findings.pairing(choice.mother, choice.father)
   prospect = prospect_of(pairing, choice.route, choice.target)
   sowing = sowing_for(prospect, goal)
@@ -52,6 +91,9 @@ pub fn outlook_for(findings: Findings, choice: Choice, goal: Goal) -> Outlook? {
 }
 
 fn sowing_for(prospect: Prospect, goal: Goal) -> Sowing {
+  claim result.is_for(prospect, goal)
+
+  proof seedlings.nothing_is_enough_without_hope(prospect, goal.confidence, max_room)
   hopeful = prospect.if_possible() else return :hopeless
   if prospect.smallest_count(goal.confidence, max_room) is some(count) {
     return if count <= goal.room { :enough(count) } else { :cramped(count) }

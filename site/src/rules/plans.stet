@@ -4,7 +4,7 @@ import ./findings { Pairing }
 import ./notebook { Goal }
 import ./offspring { Route, prospect_of }
 import ./records { Id }
-import ./seedlings { Room }
+import ./seedlings { Room, is_chance_with, is_smallest }
 import ./traits { Looks }
 
 // Says which plan is meant, apart from its numbers.
@@ -19,7 +19,22 @@ pub data Plan {
 
 pub fn Choice.is_selfing(self) -> Bool { @mother == @father }
 
+// Whether it names this pairing and target, and has the right count and chances for its route.
+pub spec fn Plan.is_for(self, pairing: Pairing, goal: Goal) -> Bool {
+  prospect = prospect_of(pairing, @choice.route, goal.target)
+  (@choice.mother, @choice.father, @choice.target) == (pairing.mother, pairing.father, goal.target)
+    and is_smallest(prospect, @count, goal.confidence, goal.room)
+    and is_chance_with(prospect, @count else goal.room, @chance)
+    and is_chance_with(prospect, 1, @per_seedling)
+}
+
 pub fn plan_for(pairing: Pairing, route: Route, goal: Goal) -> Plan {
+  claim result.is_for(pairing, goal) and result.choice.route == route
+
+  // The table never has a count beside a chance that's short of her confidence, nor lacks one
+  // beside a chance that isn't.
+  claim (result.count is not none) == result.chance.reaches(goal.confidence)
+
   prospect = prospect_of(pairing, route, goal.target)
   count = prospect.smallest_count(goal.confidence, goal.room)
   Plan {

@@ -38,10 +38,26 @@ pub spec fn is_enough(prospect: Prospect, count: Int, confidence: Int) -> Bool {
     <= (100 - confidence) * all_ways(prospect.cases, prospect.out_of, count)
 }
 
+// Whether `found` is the smallest count that's enough, or is none where none within the room is.
+pub spec fn is_smallest(prospect: Prospect, found: Room?, confidence: Int, room: Int) -> Bool {
+  (if found is some(count) { count <= room and is_enough(prospect, count, confidence) })
+    and every fewer in 0..(found else room + 1) { not is_enough(prospect, fewer, confidence) }
+}
+
+// Whether this is exactly the chance that at least one of `count` seedlings is on target.
+pub spec fn is_chance_with(prospect: Prospect, count: Int, chance: Chance) -> Bool {
+  ways = all_ways(prospect.cases, prospect.out_of, count)
+  chance.is_ratio(ways - all_miss(prospect.cases, prospect.out_of, count), ways)
+}
+
+// Whether the parents may have all that the target needs.
+pub spec fn has_hope(prospect: Prospect) -> Bool {
+  any case in prospect.cases { case.hits > 0 and case.weight.value() > 0 }
+}
+
 // Returns none if even a full bed isn't enough.
 pub fn Prospect.smallest_count(self, confidence: Confidence, room: Room) -> Room? {
-  claim if result is some(count) { count <= room and is_enough(self, count, confidence) }
-  claim every fewer in 0..(result else room + 1) { not is_enough(self, fewer, confidence) }
+  claim is_smallest(self, result, confidence, room)
 
   // The estimate is nearly always right, which saves most of the exact search. Any would be safe.
   estimate = @estimate_count(confidence, room)
@@ -71,7 +87,11 @@ fn next_count_to_try(too_few: Int, enough: Int, estimate: Int) -> Int {
 pub fn Prospect.chance_with(self, count: Size) -> Chance {
   claim result.whole.value() == all_ways(@cases, @out_of, count)
   claim result.part.value() == result.whole.value() - all_miss(@cases, @out_of, count)
+  claim is_chance_with(self, count, result)
+  claim every percent: Confidence { result.reaches(percent) == is_enough(self, count, percent) }
+  claim (result.part.value() > 0) == (count > 0 and has_hope(self))
 
+  proof only_hope_gives_a_chance(@cases, @out_of, count)
   var misses = Nat.zero()
   for case in @cases {
     misses = misses.add(case.weight.mul(nat(@out_of - case.hits).pow(count)))
@@ -82,10 +102,21 @@ pub fn Prospect.chance_with(self, count: Size) -> Chance {
 }
 
 // The chance that the parents can give the target at all. No number of seedlings does better.
-pub fn Prospect.ceiling(self) -> Chance { Chance(weight_of(@hopeful_cases()), weight_of(@cases)) }
+pub fn Prospect.ceiling(self) -> Chance {
+  claim result.part.value() == total_weight(@cases.filter(case => case.hits > 0))
+  claim result.whole.value() == total_weight(@cases)
+
+  Chance(weight_of(@hopeful_cases()), weight_of(@cases))
+}
 
 // The prospect as it would be if the parents were known to have all that the target needs.
 pub fn Prospect.if_possible(self) -> Prospect? {
+  claim (result is not none) == has_hope(self)
+  claim if result is some(hopeful) {
+    hopeful.out_of == @out_of
+      and hopeful.cases == @cases.filter(case => case.hits > 0 and case.weight.value() > 0)
+  }
+
   cases = @hopeful_cases()
   if cases.is_empty() { none } else { Prospect { cases, out_of: @out_of } }
 }
@@ -121,6 +152,55 @@ pub fn Prospect.rough_chances(self, most: Size) -> List<F64> {
 
 fn Prospect.estimate_count(self, confidence: Confidence, room: Room) -> Int {
   @rough_chances(room).find_where(chance => chance * 100.0 >= F64(confidence)) else room + 1
+}
+
+// However many she raises, the chance is never above the ceiling.
+pub proof fn the_ceiling_holds(prospect: Prospect, count: Size) {
+  claim if prospect.ceiling() returns most {
+    if prospect.chance_with(count) returns chance {
+      chance.part.value() * most.whole.value() <= most.part.value() * chance.whole.value()
+    }
+  }
+
+  hopeless_cases_always_miss(prospect.cases, prospect.out_of, count)
+}
+
+pub proof fn nothing_is_enough_without_hope(prospect: Prospect, confidence: Confidence, room: Int) {
+  claim has_hope(prospect) or is_smallest(prospect, none, confidence, room)
+
+  if has_hope(prospect) { return }
+  prove every count in 0..room + 1 { not is_enough(prospect, count, confidence) } by {
+    only_hope_gives_a_chance(prospect.cases, prospect.out_of, count)
+  }
+}
+
+proof fn only_hope_gives_a_chance(cases: [Case], out_of: Int, count: Int) {
+  require count >= 0, out_of > 0, every case in cases { case.hits <= out_of }
+  claim all_miss(cases, out_of, count) <= all_ways(cases, out_of, count)
+  claim (all_miss(cases, out_of, count) < all_ways(cases, out_of, count))
+    == (count > 0 and cases.any(case => case.hits > 0 and case.weight.value() > 0))
+
+  last = cases.last() else return
+  only_hope_gives_a_chance(cases[..cases.size - 1], out_of, count)
+  powers_keep_order(out_of - last.hits, out_of, count)
+}
+
+proof fn hopeless_cases_always_miss(cases: [Case], out_of: Int, count: Int) {
+  require count >= 0, every case in cases { case.hits <= out_of }
+  claim all_ways(cases, out_of, count) - all_miss(cases, out_of, count)
+    <= total_weight(cases.filter(case => case.hits > 0)) * power(out_of, count)
+
+  last = cases.last() else return
+  hopeless_cases_always_miss(cases[..cases.size - 1], out_of, count)
+  big.power_is_nonnegative(out_of - last.hits, count)
+}
+
+proof fn powers_keep_order(low: Int, high: Int, count: Int) {
+  require 0 <= low <= high, count >= 0
+  claim 0 <= power(low, count) <= power(high, count)
+  claim (power(low, count) < power(high, count)) == (low < high and count > 0)
+
+  if count > 0 { powers_keep_order(low, high, count - 1) }
 }
 
 proof fn more_is_never_worse(prospect: Prospect, fewer: Int, more: Int, confidence: Confidence) {

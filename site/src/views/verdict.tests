@@ -71,8 +71,25 @@ test "a plant that may lack the gene gets a test, and no promise" {
     "Raise 11 seedlings as a test",
     "The chance that at least one is short and early is 43.8%, which is short of your 95%.",
   ]
+  expect pages.remarks(tab)[0]
+    == "If the genes are there, 11 is the fewest that reach 95%. Finding none would make that less likely, but wouldn't rule it out."
   expect pages.remarks(tab)[1]
     == "This plant may not have all the genes needed, so however many you raise, the chance levels off at 45.7%."
+}
+
+test "a bed that's too small even for a test is filled, and is said to fall short" {
+  tab = open_with(Example.doubtful_plant.notebook())
+  tab.click("Bristles: either")
+  tab.type("Room for seedlings", "2")
+  tab.press("enter")
+
+  // Two seasons give 3/8 for each seedling of a carrier, and 27/59 x (1 - (5/8)^2) is 0.2788.
+  expect verdict(tab)[1..] == [
+    "Raise 2 seedlings in each of two seasons",
+    "The chance that at least one is short and early is 27.8%, which is short of your 95%.",
+  ]
+  expect pages.remarks(tab)[0] == "That's all you have room for, and even 2,000 wouldn't reach 95%."
+  expect tab.texts(css(".kicker")) == ["Next season, your best try"]
 }
 
 test "three lines get a first step" {
