@@ -1,7 +1,8 @@
 // Chooses next season's pairing.
 import ./findings { Findings }
 import ./notebook { Goal }
-import ./plans { Choice, Plan, best_plan_for, ranked }
+import ./offspring { Route }
+import ./plans { Choice, Plan, best_plan_for, can_give, can_reach, plan_for, ranked }
 import ./records { Records }
 import ./traits { Look, Looks }
 
@@ -22,6 +23,13 @@ pub data Advice {
 const worth_a_try = 50
 
 pub fn advise(records: Records, findings: Findings, goal: Goal) -> Advice {
+  claim if not goal.target.all.is_empty() { is_table(result.plans, findings, goal) }
+  claim if result.plans.first() is some(best) {
+    is_best(best, findings, goal) and is_called_for(result.pick, best, findings, goal)
+  } else {
+    result.pick is none
+  }
+
   if goal.target.all.is_empty() or findings.pairings.is_empty() {
     return Advice { plans: [], pick: none, missing: [] }
   }
@@ -35,10 +43,27 @@ pub fn advise(records: Records, findings: Findings, goal: Goal) -> Advice {
 }
 
 fn plans_toward(findings: Findings, goal: Goal) -> List<Plan> {
-  ranked(findings.pairings.map(pairing => best_plan_for(pairing, goal)))
+  claim is_table(result, findings, goal)
+  claim if result.first() is some(best) {
+    best.choice.target == goal.target
+      and is_best(best, findings, goal)
+      and speaks_for_all(best, findings, goal)
+  }
+
+  plans = ranked(findings.pairings.map(pairing => best_plan_for(pairing, goal)))
+  prove every plan in plans {
+    plan.choice.target == goal.target
+      and any pairing in findings.pairings { plan.is_for(pairing, goal) }
+  }
+
+  proof the_best_speaks_for_all(plans, findings, goal)
+  plans
 }
 
 fn pick(best: Plan, records: Records, findings: Findings, goal: Goal) -> Pick? {
+  proved require speaks_for_all(best, findings, goal)
+  claim is_called_for(result, best, findings, goal)
+
   if best.count is not none { return Pick { kind: :reaches, choice: best.choice } }
   if not best.chance.is_at_least(worth_a_try)
       and stepping_stone(records, findings, goal) is some(stone) {
@@ -50,6 +75,8 @@ fn pick(best: Plan, records: Records, findings: Findings, goal: Goal) -> Pick? {
 
 // The plan that brings the most wanted looks together with confidence, where no plant has them yet.
 fn stepping_stone(records: Records, findings: Findings, goal: Goal) -> Plan? {
+  claim if result is some(stone) { is_sure_step(stone, findings, goal) }
+
   new_parts = parts_of(goal.target).filter(part => {
     not records.plants.any(
       plant => plant.is_available and findings.looks_of(plant, records).includes(part)
@@ -68,6 +95,10 @@ fn stepping_stone(records: Records, findings: Findings, goal: Goal) -> Plan? {
 }
 
 fn parts_of(target: Looks) -> List<Looks> {
+  claim every part in result {
+    every look in part.all { target.has(look) }
+  }
+
   var parts = [Looks {}].list()
   for look in target.all { parts += parts.map(part => Looks(part.all + [look])) }
   parts
@@ -78,4 +109,90 @@ fn is_missing(look: Look, records: Records, findings: Findings) -> Bool {
   records.plants.all(
     plant => not plant.is_available or findings.reading(plant.id, hidden)?.lacks(look) == true
   )
+}
+
+// Whether there's a plan for each pairing, and none beats one that's above it.
+spec fn is_table(plans: [Plan], findings: Findings, goal: Goal) -> Bool {
+  plans.size == findings.pairings.size
+    and findings.pairings.all(pairing => plans.any(plan => plan.is_for(pairing, goal)))
+    and every later in 0..plans.size {
+      every earlier in 0..later { not plans[later].beats(plans[earlier]) }
+    }
+}
+
+// Whether it's a plan for one of the pairings, and none of them has a better one by either route.
+spec fn is_best(plan: Plan, findings: Findings, goal: Goal) -> Bool {
+  opaque
+
+  (any pairing in findings.pairings { plan.is_for(pairing, goal) })
+    and every pairing in findings.pairings {
+      every route: Route {
+        if plan_for(pairing, route, goal) returns other { not other.beats(plan) }
+      }
+    }
+}
+
+// Whether this advice may be given, where `best` is the best plan for the whole target.
+spec fn is_called_for(advice: Pick?, best: Plan, findings: Findings, goal: Goal) -> Bool {
+  if is_in_reach(findings, goal, goal.confidence) {
+    return advice == Pick { kind: :reaches, choice: best.choice }
+  }
+
+  Pick { kind, choice } = advice else return not is_possible(findings, goal.target)
+  match kind {
+    :reaches => false
+    :stepping_stone => not is_in_reach(findings, goal, 50) and any stone: Plan {
+      stone.choice == choice and is_sure_step(stone, findings, goal)
+    }
+    :long_shot => is_possible(findings, goal.target) and choice == best.choice
+  }
+}
+
+// Whether it's the best plan for some of the wanted looks, and reaches her confidence for those.
+spec fn is_sure_step(stone: Plan, findings: Findings, goal: Goal) -> Bool {
+  target = stone.choice.target
+  2 <= target.all.size < goal.target.all.size
+    and (every look in target.all { goal.target.has(look) })
+    and is_best(stone, findings, Goal { ..goal, target })
+    and stone.count is not none
+}
+
+// Whether a full bed of any pairing has this chance of the target.
+spec fn is_in_reach(findings: Findings, goal: Goal, percent: Int) -> Bool {
+  any pairing in findings.pairings { can_reach(pairing, goal, percent) }
+}
+
+spec fn is_possible(findings: Findings, target: Looks) -> Bool {
+  any pairing in findings.pairings { can_give(pairing, target) }
+}
+
+// Whether the plan shows how far any of the pairings can get.
+spec fn speaks_for_all(best: Plan, findings: Findings, goal: Goal) -> Bool {
+  (best.count is not none) == is_in_reach(findings, goal, goal.confidence)
+    and if best.count is none {
+      best.chance.reaches(50) == is_in_reach(findings, goal, 50)
+        and (best.chance.part.value() > 0) == is_possible(findings, goal.target)
+    }
+}
+
+proof fn the_best_speaks_for_all(plans: [Plan], findings: Findings, goal: Goal) {
+  require every pairing in findings.pairings {
+    any plan in plans { plan.goes_as_far_as(pairing, goal) }
+  }
+
+  require every plan in plans {
+    any pairing in findings.pairings { plan.goes_as_far_as(pairing, goal) }
+  }
+
+  require every plan in plans { not plan.beats(plans[0]) }
+  claim if plans.first() is some(best) { speaks_for_all(best, findings, goal) }
+
+  best = plans.first() else return
+  prove every plan in plans {
+    if best.count is none {
+      plan.count is none
+        and (best.chance.reaches(50) or not plan.chance.reaches(50))
+        and (best.chance.part.value() > 0 or plan.chance.part.value() == 0)
+    }
+  }
 }

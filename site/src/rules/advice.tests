@@ -1,6 +1,7 @@
 import ./findings { infer }
 import ./helpers { add_family, add_plant, offspring }
 import ./notebook { Notebook }
+import ./seedlings
 
 fn advice(book: Notebook) -> Advice {
   advise(book.records, infer(book.records), book.current_goal())
@@ -107,4 +108,61 @@ test "a kept seedling gets the same advice whether or not the looks that it must
   add_plant(edit book, [], :kept(family))
   add_plant(edit noted, seedling.all, :kept(family))
   expect summary(book) == summary(noted)
+}
+
+// Pure lines with four genes. Each has these of the wanted looks, and the other look of the rest.
+fn lines_with(lines: [List<Look>], room: seedlings.Room) -> Notebook {
+  var book = Notebook()
+  wanted = Looks([:short, :early, :bristled, :gray])
+  book.follow(Looks([:short, :early, :smooth, :gray]))
+  book.goal = Goal { target: wanted, room }
+  for line in lines {
+    looks = wanted.all.map(look => if line.has(look) { look } else { look.other() })
+    add_plant(edit book, looks, :pure_line)
+  }
+
+  book
+}
+
+test "a first step gathers three looks if there's room, and else two that no plant has" {
+  lines: List<List<Look>> = [[:short, :early], [:bristled], [:gray]]
+  expect summary(lines_with(lines, 63))
+    == "stepping_stone: 1 x 2 then_self for short, early and bristled"
+  expect summary(lines_with(lines, 62)) == "stepping_stone: 1 x 2 then_self for short and bristled"
+  expect summary(lines_with(lines, 14)) == "nothing"
+}
+
+test "looks that only a plant on record has are still worth a step" {
+  var book = lines_with([[:short, :early], [:short], [:early]], 200)
+  expect summary(book) == "nothing"
+  book.save_plant(records.Plant { ..book.records.plants[0], is_available: false })
+  expect summary(book) == "stepping_stone: 2 x 3 then_self for short and early"
+}
+
+type Bed = Int where 10 <= it <= 70
+
+test "a first step has the most new looks that any sure plan has, and then is the quickest" (
+  lines: ((Look, Look), (Look, Look), (Look, Look)),
+  room: Bed,
+) {
+  // No line is gray, so the whole target is out of reach.
+  drawn = [lines.0, lines.1, lines.2].map(((a, b)) => [a, b].filter(look => look != :gray))
+  book = lines_with(drawn + [[:bristled]], room)
+  (wanted, findings) = (book.goal.target.all, infer(book.records))
+  var steps = List<((Int, Int, Int), Choice)>()
+  for bits in 1..15 {
+    target = Looks(wanted.filter(look => ((bits >> Int(look.trait())) & 1) == 1))
+    if target.all.size < 2 or book.records.plants.any(it => it.looks.includes(target)) { continue }
+    for pairing in findings.pairings {
+      for route in Route.all {
+        plan = plan_for(pairing, route, Goal { target, room })
+        count = plan.count else continue
+        steps.push(((-target.all.size, route.seasons, count), plan.choice))
+      }
+    }
+  }
+
+  advised = advice(book).pick?.choice
+  expect (advised is none) == steps.is_empty()
+  expect steps.first_where(it => it.1 == advised).map(it => it.0) == steps.map(it => it.0).min()
 }

@@ -20,11 +20,25 @@ pub fn nat(number: Size) -> Nat {
 
 // Whether it's exactly `part` out of `whole`, in whatever terms.
 pub spec fn Chance.is_ratio(self, part: Int, whole: Int) -> Bool {
+  opaque
+
   whole > 0 and @part.value() * whole == part * @whole.value()
 }
 
 pub spec fn Chance.reaches(self, percent: Int) -> Bool {
+  opaque
+
   100 * @part.value() >= percent * @whole.value()
+}
+
+// How many whole thousandths it comes to.
+pub spec fn Chance.thousandths(self) -> Int {
+  opaque
+
+  claim result * @whole.value() <= 1000 * @part.value() < (result + 1) * @whole.value()
+  claim every percent: Int { @reaches(percent) == (result >= 10 * percent) }
+
+  1000 * @part.value() / @whole.value()
 }
 
 pub fn Chance.is_impossible(self) -> Bool { @part.is_zero() }
@@ -75,6 +89,7 @@ fn divide_exactly(number: Nat, divisor: Nat) -> Nat {
 // The chance in tenths of a percent, rounded down so that it never promises too much.
 pub fn Chance.per_mille(self) -> Int {
   claim result * @whole.value() <= 1000 * @part.value() < (result + 1) * @whole.value()
+  claim result == @thousandths()
 
   division = @part.mul(nat(1000)).div_rem(@whole) else panic("a chance's whole is never zero")
   Int(division.quotient.to_u64() else panic("a chance is never over one"))

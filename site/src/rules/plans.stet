@@ -4,7 +4,7 @@ import ./findings { Pairing }
 import ./notebook { Goal }
 import ./offspring { Route, prospect_of }
 import ./records { Id }
-import ./seedlings { Room, is_chance_with, is_smallest }
+import ./seedlings { Confidence, Prospect, Room, has_hope, is_chance_with, is_enough, is_smallest }
 import ./traits { Looks }
 
 // Says which plan is meant, apart from its numbers.
@@ -21,11 +21,19 @@ pub fn Choice.is_selfing(self) -> Bool { @mother == @father }
 
 // Whether it names this pairing and target, and has the right count and chances for its route.
 pub spec fn Plan.is_for(self, pairing: Pairing, goal: Goal) -> Bool {
-  prospect = prospect_of(pairing, @choice.route, goal.target)
+  opaque
+
+  prospect = known_prospect(pairing, @choice.route, goal.target) else return false
   (@choice.mother, @choice.father, @choice.target) == (pairing.mother, pairing.father, goal.target)
     and is_smallest(prospect, @count, goal.confidence, goal.room)
     and is_chance_with(prospect, @count else goal.room, @chance)
     and is_chance_with(prospect, 1, @per_seedling)
+}
+
+// To a proof, this is none where `prospect_of` doesn't return, so claims needn't suppose that it
+// does.
+fn known_prospect(pairing: Pairing, route: Route, target: Looks) -> Prospect? {
+  prospect_of(pairing, route, target)
 }
 
 pub fn plan_for(pairing: Pairing, route: Route, goal: Goal) -> Plan {
@@ -34,6 +42,15 @@ pub fn plan_for(pairing: Pairing, route: Route, goal: Goal) -> Plan {
   // The table never has a count beside a chance that's short of her confidence, nor lacks one
   // beside a chance that isn't.
   claim (result.count is not none) == result.chance.reaches(goal.confidence)
+
+  spec ahead = prospect_of(pairing, route, goal.target)
+  claim (result.chance.part.value() > 0) == has_hope(ahead)
+  claim (result.count is not none) == is_enough(ahead, goal.room, goal.confidence)
+  claim every percent: Confidence {
+    if result.count is none {
+      result.chance.reaches(percent) == is_enough(ahead, goal.room, percent)
+    }
+  }
 
   prospect = prospect_of(pairing, route, goal.target)
   count = prospect.smallest_count(goal.confidence, goal.room)
@@ -47,10 +64,41 @@ pub fn plan_for(pairing: Pairing, route: Route, goal: Goal) -> Plan {
 
 // The better of a pairing's two routes.
 pub fn best_plan_for(pairing: Pairing, goal: Goal) -> Plan {
+  claim result.is_for(pairing, goal) and result.choice.target == goal.target
+  claim result.goes_as_far_as(pairing, goal)
+  claim every route: Route {
+    if plan_for(pairing, route, goal) returns other { not other.beats(result) }
+  }
+
   direct = plan_for(pairing, :direct, goal)
   if direct.count is not none { return direct }
   later = plan_for(pairing, :then_self, goal)
   if later.rank() < direct.rank() { later } else { direct }
+}
+
+// Whether it falls short of her confidence, of even odds or of any chance just when both routes do.
+pub spec fn Plan.goes_as_far_as(self, pairing: Pairing, goal: Goal) -> Bool {
+  (@count is not none) == can_reach(pairing, goal, goal.confidence)
+    and if @count is none {
+      @chance.reaches(50) == can_reach(pairing, goal, 50)
+        and (@chance.part.value() > 0) == can_give(pairing, goal.target)
+    }
+}
+
+// Whether a full bed has this chance of the target, by either route.
+pub spec fn can_reach(pairing: Pairing, goal: Goal, percent: Int) -> Bool {
+  opaque
+
+  is_enough(prospect_of(pairing, :direct, goal.target), goal.room, percent)
+    or is_enough(prospect_of(pairing, :then_self, goal.target), goal.room, percent)
+}
+
+// Whether either route has any chance of it.
+pub spec fn can_give(pairing: Pairing, target: Looks) -> Bool {
+  opaque
+
+  has_hope(prospect_of(pairing, :direct, target))
+    or has_hope(prospect_of(pairing, :then_self, target))
 }
 
 // The best plan comes first.
@@ -60,15 +108,31 @@ pub fn ranked(take plans: List<Plan>) -> List<Plan> {
     every other in plans { not other.beats(best) }
   }
 
+  claim every later in 0..result.size {
+    every earlier in 0..later { not result[later].beats(result[earlier]) }
+  }
+
   plans.sorted_by(plan => plan.rank())
 }
 
 // A plan that reaches the confidence beats one that doesn't, or takes longer, or needs more plants.
-spec fn Plan.beats(self, other: Plan) -> Bool {
-  count = @count else return false
+// After that it's the higher chance as the page shows it, and then selfing.
+pub spec fn Plan.beats(self, other: Plan) -> Bool {
+  count = @count else return other.count is none and @comes_closer_than(other)
   other_count = other.count else return true
-  (seasons, other_seasons) = (@choice.route.seasons, other.choice.route.seasons)
-  seasons < other_seasons or (seasons == other_seasons and count < other_count)
+  if @choice.route != other.choice.route { return @choice.route == :direct }
+  if count != other_count { return count < other_count }
+  (shown, other_shown) = (@chance.thousandths(), other.chance.thousandths())
+  if shown != other_shown { return shown > other_shown }
+  @choice.mother == @choice.father and other.choice.mother != other.choice.father
+}
+
+// Of two that fall short, any chance beats none. Then it's whole percents, and then seasons.
+spec fn Plan.comes_closer_than(self, other: Plan) -> Bool {
+  if @chance.part.value() == 0 or other.chance.part.value() == 0 { return @chance.part.value() > 0 }
+  (percent, other_percent) = (@chance.thousandths() / 10, other.chance.thousandths() / 10)
+  if percent != other_percent { return percent > other_percent }
+  @choice.route == :direct and other.choice.route == :then_self
 }
 
 // Lower is better. A tie goes to selfing, which is less work than crossing by hand.

@@ -34,6 +34,8 @@ spec fn all_ways(cases: [Case], out_of: Int, count: Int) -> Int {
 
 // Whether `count` seedlings have at least the chosen chance of including one that's on target.
 pub spec fn is_enough(prospect: Prospect, count: Int, confidence: Int) -> Bool {
+  opaque
+
   100 * all_miss(prospect.cases, prospect.out_of, count)
     <= (100 - confidence) * all_ways(prospect.cases, prospect.out_of, count)
 }
@@ -52,12 +54,15 @@ pub spec fn is_chance_with(prospect: Prospect, count: Int, chance: Chance) -> Bo
 
 // Whether the parents may have all that the target needs.
 pub spec fn has_hope(prospect: Prospect) -> Bool {
+  opaque
+
   any case in prospect.cases { case.hits > 0 and case.weight.value() > 0 }
 }
 
 // Returns none if even a full bed isn't enough.
 pub fn Prospect.smallest_count(self, confidence: Confidence, room: Room) -> Room? {
   claim is_smallest(self, result, confidence, room)
+  claim (result is not none) == is_enough(self, room, confidence)
 
   // The estimate is nearly always right, which saves most of the exact search. Any would be safe.
   estimate = @estimate_count(confidence, room)
@@ -72,6 +77,10 @@ pub fn Prospect.smallest_count(self, confidence: Confidence, room: Room) -> Room
 
   prove every fewer in 0..enough { not is_enough(self, fewer, confidence) } by {
     more_is_never_worse(self, fewer, too_few, confidence)
+  }
+
+  prove if enough <= room { is_enough(self, room, confidence) } by {
+    more_is_never_worse(self, enough, room, confidence)
   }
 
   if enough <= room { enough } else { none }
