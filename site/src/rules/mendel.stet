@@ -14,8 +14,52 @@ pub fn Makeup.hidden_copies(self) -> Int {
   }
 }
 
+// Mendel's rule, which the arithmetic below is held to: each of the mother's two copies meets each
+// of the father's, and the four seedlings are equally likely.
+pub spec fn punnett_square(mother: Makeup, father: Makeup) -> [Makeup] {
+  (eggs, pollen) = (mother.copies(), father.copies())
+  [
+    joined(eggs.0, pollen.0),
+    joined(eggs.0, pollen.1),
+    joined(eggs.1, pollen.0),
+    joined(eggs.1, pollen.1),
+  ]
+}
+
+// Whether each copy is the hidden form.
+spec fn Makeup.copies(self) -> (Bool, Bool) {
+  match self {
+    :pure_dominant => (false, false)
+    :carrier => (false, true)
+    :pure_hidden => (true, true)
+  }
+}
+
+spec fn joined(egg: Bool, pollen: Bool) -> Makeup {
+  if egg and pollen { :pure_hidden } else if egg or pollen { :carrier } else { :pure_dominant }
+}
+
+// How many cells of the square show the hidden form, or else the dominant one.
+pub spec fn cells_showing(mother: Makeup, father: Makeup, is_hidden: Bool) -> Int {
+  opaque
+
+  claim 0 <= result <= 4
+
+  punnett_square(mother, father).count(cell => (cell == :pure_hidden) == is_hidden)
+}
+
+pub spec fn cells_with(mother: Makeup, father: Makeup, child: Makeup) -> Int {
+  opaque
+
+  claim 0 <= result <= 4
+
+  punnett_square(mother, father).count(cell => cell == child)
+}
+
 // The chance that a seedling of these parents has the makeup `child`.
 pub fn quarters(mother: Makeup, father: Makeup, child: Makeup) -> Quarters {
+  claim result == cells_with(mother, father, child)
+
   (from_mother, from_father) = (mother.hidden_copies(), father.hidden_copies())
   match child {
     :pure_dominant => (2 - from_mother) * (2 - from_father)
@@ -26,6 +70,8 @@ pub fn quarters(mother: Makeup, father: Makeup, child: Makeup) -> Quarters {
 
 // The chance that a seedling of these parents shows the hidden form, or else the dominant one.
 pub fn quarters_showing(mother: Makeup, father: Makeup, is_hidden: Bool) -> Quarters {
+  claim result == cells_showing(mother, father, is_hidden)
+
   if is_hidden { return quarters(mother, father, :pure_hidden) }
   quarters(mother, father, :pure_dominant) + quarters(mother, father, :carrier)
 }
@@ -41,6 +87,8 @@ pub fn twelfths_of_its_look(mother: Makeup, father: Makeup, child: Makeup) -> Si
 
 // The chance of a makeup a generation later, out of sixteen, when the seedling is self-pollinated.
 pub fn sixteenths_after_selfing(mother: Makeup, father: Makeup, grandchild: Makeup) -> Size {
+  claim result == punnett_square(mother, father).sum(cell => cells_with(cell, cell, grandchild))
+
   Makeup.all.sum(child => quarters(mother, father, child) * quarters(child, child, grandchild))
 }
 

@@ -3,16 +3,65 @@ import big { Nat }
 import ./chance { Chance, nat }
 import ./findings { Belief, Pairing }
 import ./inference { Pair }
-import ./mendel { Makeup, quarters, sixteenths_after_selfing }
-import ./odds { Odds }
+import ./mendel { Makeup, cells_showing, punnett_square, quarters, sixteenths_after_selfing }
+import ./odds { Odds, Outcome }
 import ./seedlings { Case, Prospect }
 import ./traits { Look, Looks }
+
+part proofs/offspring
 
 // The target is sought among the pairing's own seedlings, or else a season later, by selfing each
 // of them and raising one seed from each. Breeders call that single-seed descent.
 pub table Route | seasons: Int | out_of: Size {
   direct        | 1            | 4
   then_self     | 2            | 16
+}
+
+// How many seedlings in `out_of` show a look, counted in the cells of Punnett squares.
+spec fn Route.cells_showing(self, pair: Pair, is_hidden: Bool) -> Int {
+  opaque
+
+  claim 0 <= result <= @out_of
+
+  match self {
+    :direct => cells_showing(pair.mother, pair.father, is_hidden)
+    :then_self =>
+      punnett_square(pair.mother, pair.father).sum(cell => cells_showing(cell, cell, is_hidden))
+  }
+}
+
+// A seedling's chance of a look is `ways_to_show` out of `ways_to_grow`.
+spec fn ways_to_show(belief: Belief, route: Route, look: Look) -> Int {
+  belief.pairs.sum(pair => pair.weight.value() * route.cells_showing(pair, look == belief.hidden))
+}
+
+spec fn ways_to_grow(belief: Belief, route: Route) -> Int {
+  belief.pairs.sum(pair => pair.weight.value() * route.out_of)
+}
+
+// The genes are independent, so for a look of each, both numbers multiply.
+spec fn ways_to_show_all(beliefs: [Belief], route: Route, looks: [Look]) -> Int {
+  (some(belief), some(look)) = (beliefs.last(), looks.last()) else return 1
+  ways_to_show_all(beliefs[..beliefs.size - 1], route, looks[..looks.size - 1])
+    * ways_to_show(belief, route, look)
+}
+
+spec fn ways_to_grow_all(beliefs: [Belief], route: Route) -> Int {
+  last = beliefs.last() else return 1
+  ways_to_grow_all(beliefs[..beliefs.size - 1], route) * ways_to_grow(last, route)
+}
+
+// Whether each kind of seedling has a look for each gene, and the chance that Mendel's rules give.
+pub spec fn follows_mendel(odds: Odds, beliefs: [Belief], route: Route) -> Bool {
+  ways_to_grow_all(beliefs, route) > 0
+    and every outcome in odds.outcomes { is_right(outcome, odds.whole.value(), beliefs, route) }
+}
+
+spec fn is_right(outcome: Outcome, whole: Int, beliefs: [Belief], route: Route) -> Bool {
+  outcome.looks.size == beliefs.size
+    and (every gene, belief in beliefs { outcome.looks[gene].trait() == belief.hidden.trait() })
+    and outcome.part.value() * ways_to_grow_all(beliefs, route)
+      == ways_to_show_all(beliefs, route, outcome.looks) * whole
 }
 
 // How many seedlings in `out_of` have this makeup.
@@ -24,11 +73,15 @@ pub fn Route.share(self, pair: Pair, makeup: Makeup) -> Size {
 }
 
 fn Route.share_showing(self, pair: Pair, is_hidden: Bool) -> Size {
+  claim result == @cells_showing(pair, is_hidden)
+
   if is_hidden { return @share(pair, :pure_hidden) }
   @share(pair, :pure_dominant) + @share(pair, :carrier)
 }
 
 fn weighted(belief: Belief, share: fn(Pair) -> Size) -> Nat {
+  claim result.value() == belief.pairs.sum(pair => pair.weight.value() * share(pair))
+
   var total = Nat.zero()
   for pair in belief.pairs { total = total.add(pair.weight.mul(nat(share(pair)))) }
   total
@@ -36,14 +89,30 @@ fn weighted(belief: Belief, share: fn(Pair) -> Size) -> Nat {
 
 // The odds for any one seedling.
 pub fn odds_of(pairing: Pairing, route: Route) -> Odds {
+  claim follows_mendel(result, pairing.beliefs, route)
+
   var odds = Odds()
-  for belief in pairing.beliefs {
+  for done, belief in pairing.beliefs {
+    invariant follows_mendel(odds, pairing.beliefs[..done], route)
+
     look = belief.hidden.trait().looks.0
-    showing = weighted(belief, pair => route.share_showing(pair, look == belief.hidden))
-    odds = odds.split(look, Chance(showing, weighted(belief, _ => route.out_of)).reduced())
+    chance = chance_to_show(belief, route, look)
+    spec wider = odds
+    odds = odds.split(look, chance)
+    proof a_split_follows_mendel(wider, odds, pairing.beliefs[..done + 1], route, look, chance)
   }
 
   odds
+}
+
+fn chance_to_show(belief: Belief, route: Route, look: Look) -> Chance {
+  claim result.is_ratio(ways_to_show(belief, route, look), ways_to_grow(belief, route))
+
+  showing = weighted(belief, pair => route.share_showing(pair, look == belief.hidden))
+  prove showing.value() == ways_to_show(belief, route, look)
+  all = weighted(belief, _ => route.out_of)
+  prove all.value() == ways_to_grow(belief, route)
+  Chance(showing, all).reduced()
 }
 
 // Every case for the parents, with the share of its seedlings that show all of `target`.
@@ -103,6 +172,14 @@ pub fn true_breeding(pairing: Pairing, route: Route, target: Looks) -> Chance? {
 
 // Whether all of the pairing's own seedlings are sure to be alike in the genes for `target`.
 pub fn is_uniform(pairing: Pairing, target: Looks) -> Bool {
+  // The page then says to raise only one of them, which is safe just when each square has one
+  // makeup.
+  claim result == every belief in pairing.beliefs {
+    target.of(belief.hidden.trait()) is none or every pair in belief.pairs {
+      Makeup.all.any(only => quarters(pair.mother, pair.father, only) == 4)
+    }
+  }
+
   pairing.beliefs.all(belief => {
     target.of(belief.hidden.trait()) is none
       or belief.pairs.all(pair => pair.mother != :carrier and pair.father != :carrier)

@@ -131,6 +131,32 @@ test "the chance of a short, bristled seedling matches a sum over every case" (
   expect chance.whole == ways and chance.part.add(misses) == ways
 }
 
+test "the chance of breeding true matches a count of the seedlings that are on target" (
+  flowering: List<(Makeup, Makeup, Few)>,
+  bristles: List<(Makeup, Makeup, Few)>,
+  route: Route,
+) {
+  var true_bred = Nat.zero(), on_target = Nat.zero()
+  for first in pairs_from(flowering) {
+    for second in pairs_from(bristles) {
+      (times, heads) = (copies_by(route, first), copies_by(route, second))
+      weight = first.weight.mul(second.weight)
+      true_bred =
+        true_bred.add(weight.mul(nat(times.count(it => it == 0) * heads.count(it => it == 0))))
+      on_target =
+        on_target.add(weight.mul(nat(times.count(it => it < 2) * heads.count(it => it < 2))))
+    }
+  }
+
+  beliefs = [
+    Belief { hidden: :short, pairs: pairs_from([]) },
+    Belief { hidden: :early, pairs: pairs_from(flowering) },
+    Belief { hidden: :smooth, pairs: pairs_from(bristles) },
+  ]
+  found = true_breeding(Pairing { mother: 1, father: 2, beliefs }, route, Looks([:late, :bristled]))
+  expect found?.reduced() == Chance(true_bred, on_target).reduced()
+}
+
 // A belief always has a pair, so this begins with one.
 fn pairs_from(drawn: [(Makeup, Makeup, Few)]) -> List<Pair> {
   [Pair { mother: :carrier, father: :carrier, weight: nat(1) }]

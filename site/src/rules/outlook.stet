@@ -3,7 +3,7 @@ import ./chance { Chance }
 import ./findings { Findings }
 import ./notebook { Goal }
 import ./odds { Odds }
-import ./offspring { is_uniform, odds_of, prospect_of, true_breeding }
+import ./offspring { follows_mendel, is_uniform, odds_of, prospect_of, true_breeding }
 import ./plans { Choice }
 import ./seedlings { Prospect, Room, is_chance_with, is_smallest, max_room }
 
@@ -57,7 +57,10 @@ pub fn outlook_for(findings: Findings, choice: Choice, goal: Goal) -> Outlook? {
   spec paired = findings.pairing(choice.mother, choice.father)
   claim (result is none) == (paired is none)
   claim if result is some(shown) and paired is some(parents) {
-    shown.choice == choice and shown.is_for(prospect_of(parents, choice.route, choice.target), goal)
+    shown.choice == choice
+      and shown.is_for(prospect_of(parents, choice.route, choice.target), goal)
+      and follows_mendel(shown.odds, parents.beliefs, choice.route)
+      and shown.is_uniform == is_uniform(parents, choice.target)
   }
 
   // She's never told to raise more than she has room for, or one more than she needs. The page
