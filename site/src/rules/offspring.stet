@@ -1,11 +1,11 @@
 // What a pairing's seedlings will be like, given what's believed about the parents.
-import big { Nat }
+import big { Nat, power }
 import ./chance { Chance, nat }
 import ./findings { Belief, Pairing }
 import ./inference { Pair }
 import ./mendel { Makeup, cells_showing, punnett_square, quarters, sixteenths_after_selfing }
 import ./odds { Odds, Outcome }
-import ./seedlings { Case, Prospect }
+import ./seedlings { Case, Prospect, all_miss, all_ways }
 import ./traits { Look, Looks }
 
 part proofs/offspring
@@ -115,13 +115,52 @@ fn chance_to_show(belief: Belief, route: Route, look: Look) -> Chance {
   Chance(showing, all).reduced()
 }
 
+// A bed of `count` seedlings, each of which is on target `hits` times in `out_of`.
+spec data Bed { count: Int, hits: Int, out_of: Int }
+
+spec fn Bed.times(self, hits: Int) -> Bed { Bed { ..self, hits: @hits * hits } }
+
+// The ways that a whole bed can miss, for every makeup of the parents in each gene of the target.
+// The makeups are settled first, since all of the seedlings share them.
+spec fn ways_to_miss(beliefs: [Belief], route: Route, target: Looks, bed: Bed) -> Int {
+  decreases beliefs.size
+
+  belief = beliefs.last() else return power(bed.out_of - bed.hits, bed.count)
+  earlier = beliefs[..beliefs.size - 1]
+  look = target.of(belief.hidden.trait()) else return ways_to_miss(earlier, route, target, bed)
+  belief.pairs.sum(pair => {
+    pair.weight.value() * ways_to_miss(
+      earlier,
+      route,
+      target,
+      bed.times(route.cells_showing(pair, look == belief.hidden)),
+    )
+  })
+}
+
 // Every case for the parents, with the share of its seedlings that show all of `target`.
 pub fn prospect_of(pairing: Pairing, route: Route, target: Looks) -> Prospect {
+  claim result.out_of
+    == power(route.out_of, pairing.beliefs.count(it => target.of(it.hidden.trait()) is not none))
+  claim every count: Size {
+    bed = Bed { count, hits: 1, out_of: result.out_of }
+    all_miss(result.cases, result.out_of, count)
+      == ways_to_miss(pairing.beliefs, route, target, bed)
+  }
+
   var weights = Map<Size, Nat>(), out_of: Size = 1
   weights[1] = nat(1)
-  for belief in pairing.beliefs {
+  for done, belief in pairing.beliefs {
+    invariant out_of == power(
+      route.out_of,
+      pairing.beliefs[..done].count(it => target.of(it.hidden.trait()) is not none),
+    )
+    invariant every bed: Bed {
+      misses(weights, bed) == ways_to_miss(pairing.beliefs[..done], route, target, bed)
+    }
+
     look = target.of(belief.hidden.trait()) else continue
-    weights = combined(weights, weights_by_hits(belief, route, look))
+    weights = combined(weights_by_hits(belief, route, look), weights)
     out_of *= route.out_of
   }
 
@@ -130,6 +169,13 @@ pub fn prospect_of(pairing: Pairing, route: Route, target: Looks) -> Prospect {
 }
 
 fn weights_by_hits(belief: Belief, route: Route, look: Look) -> Map<Size, Nat> {
+  claim every others: Map<Size, Nat>, bed: Bed {
+    misses_of_both(result, others, bed) == belief.pairs.sum(pair => {
+      pair.weight.value()
+        * misses(others, bed.times(route.cells_showing(pair, look == belief.hidden)))
+    })
+  }
+
   var weights = Map<Size, Nat>()
   for pair in belief.pairs {
     add_weight(edit weights, route.share_showing(pair, look == belief.hidden), pair.weight)
@@ -140,17 +186,44 @@ fn weights_by_hits(belief: Belief, route: Route, look: Look) -> Map<Size, Nat> {
 
 // The genes are independent, so both the hits and the weights multiply.
 fn combined(first: Map<Size, Nat>, second: Map<Size, Nat>) -> Map<Size, Nat> {
-  var weights = Map<Size, Nat>()
-  for first_hits, first_weight in first {
-    for second_hits, second_weight in second {
-      add_weight(edit weights, first_hits * second_hits, first_weight.mul(second_weight))
-    }
-  }
+  claim every bed: Bed { misses(result, bed) == misses_of_both(first, second, bed) }
 
+  var weights = Map<Size, Nat>()
+  for hits, weight in first { add_multiples(edit weights, second, hits, weight) }
   weights
 }
 
+fn add_multiples(edit weights: Map<Size, Nat>, others: Map<Size, Nat>, hits: Size, weight: Nat) {
+  claim every bed: Bed {
+    misses(weights, bed)
+      == misses(old weights, bed) + weight.value() * misses(others, bed.times(hits))
+  }
+
+  spec var done = 0
+  for other_hits, other_weight in others {
+    invariant done == others.size - _rest.size()
+    invariant every bed: Bed {
+      misses(weights, bed)
+        == misses(old weights, bed)
+          + weight.value() * misses_in(others.entry_list()[..done], bed.times(hits))
+    }
+
+    add_weight(edit weights, hits * other_hits, weight.mul(other_weight))
+    spec done += 1
+  }
+}
+
 fn add_weight(edit weights: Map<Size, Nat>, hits: Size, weight: Nat) {
+  claim every bed: Bed {
+    misses(weights, bed)
+      == misses(old weights, bed) + weight.value() * power(bed.out_of - bed.hits * hits, bed.count)
+  }
+
+  claim every others: Map<Size, Nat>, bed: Bed {
+    misses_of_both(weights, others, bed)
+      == misses_of_both(old weights, others, bed) + weight.value() * misses(others, bed.times(hits))
+  }
+
   edit total = weights.get_or_insert(hits, Nat.zero())
   total = total.add(weight)
 }

@@ -24,11 +24,11 @@ pub data Prospect { cases: List<Case>, out_of: Size }
 spec fn total_weight(cases: [Case]) -> Int { cases.sum(case => case.weight.value()) }
 
 // The chance that every one of `count` seedlings misses is `all_miss` out of `all_ways`.
-spec fn all_miss(cases: [Case], out_of: Int, count: Int) -> Int {
+pub spec fn all_miss(cases: [Case], out_of: Int, count: Int) -> Int {
   cases.sum(case => case.weight.value() * power(out_of - case.hits, count))
 }
 
-spec fn all_ways(cases: [Case], out_of: Int, count: Int) -> Int {
+pub spec fn all_ways(cases: [Case], out_of: Int, count: Int) -> Int {
   total_weight(cases) * power(out_of, count)
 }
 
