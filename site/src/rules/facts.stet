@@ -1,7 +1,9 @@
 // What the records say about one gene, and how well each world of makeups explains them.
 import big { Nat, power }
 import ./chance { nat }
-import ./mendel { Makeup, quarters, quarters_showing, twelfths_of_its_look }
+import ./mendel {
+  Makeup, cells_showing, cells_with, quarters, quarters_showing, twelfths_of_its_look,
+}
 import ./weights { Place, Tree, World, fork, leaf, tally }
 
 // A parent that isn't known is none. It hands on either form with even odds, just as a carrier
@@ -39,8 +41,56 @@ pub spec fn Fact.fits(self, world: World) -> Bool {
   }
 }
 
-// How likely the fact is in each world, up to a factor that all worlds share.
+// How likely the fact is in this world, up to a factor that all worlds share.
+pub spec fn Fact.weight(self, world: World) -> Int {
+  opaque
+
+  claim result >= 0 and (result > 0) == @fits(world)
+
+  match self {
+    :shows(_, _) | :pure_line(_) => if @fits(world) { 1 } else { 0 }
+    :born(plant, from) =>
+      cells_with(makeup_in(world, from.mother), makeup_in(world, from.father), world.of(plant))
+    :family(from, dominant, hidden) =>
+      ways_to_count(makeup_in(world, from.mother), makeup_in(world, from.father), dominant, hidden)
+    :counted(plant, from) => twelfths_of_its_look(
+      makeup_in(world, from.mother),
+      makeup_in(world, from.father),
+      world.of(plant),
+    )
+    :picked(plants, dominant, hidden) => picks(world.hidden_among(plants), hidden)
+      * picks(plants.size - world.hidden_among(plants), dominant)
+  }
+}
+
+// The ways that these parents can give so many seedlings of each look, in any one order.
+pub spec fn ways_to_count(mother: Makeup, father: Makeup, dominant: Int, hidden: Int) -> Int {
+  claim result >= 0
+  claim (result > 0)
+    == ((hidden <= 0 or (mother != :pure_dominant and father != :pure_dominant))
+      and (dominant <= 0 or mother != :pure_hidden or father != :pure_hidden))
+
+  power(cells_showing(mother, father, false), dominant)
+    * power(cells_showing(mother, father, true), hidden)
+}
+
+// The ways to pick `count` seedlings out of `among`, one after another.
+pub spec fn picks(count: Int, among: Int) -> Int {
+  claim result >= 0 and (result > 0) == (count <= max(among, 0))
+
+  if count <= 0 { 1 } else { picks(count - 1, among) * max(among - (count - 1), 0) }
+}
+
+// How likely all of the facts are together.
+pub spec fn joint_weight(facts: [Fact], world: World) -> Int {
+  claim result >= 0 and (result > 0) == facts.all(fact => fact.fits(world))
+
+  last = facts.last() else return 1
+  joint_weight(facts[..facts.size - 1], world) * last.weight(world)
+}
+
 pub fn Fact.likelihood(self) -> Tree {
+  claim every world: World { result.at(world) == @weight(world) }
   claim every world: World { (result.at(world) > 0) == @fits(world) }
 
   match self {
@@ -60,8 +110,8 @@ pub fn Fact.likelihood(self) -> Tree {
   }
 }
 
-// The ways to pick `count` seedlings out of `among`, one after another.
 fn ways_to_pick(count: Size, among: Size) -> Nat {
+  claim result.value() == picks(count, among)
   claim (result.value() > 0) == (count <= among)
 
   if count > among { return nat(0) }

@@ -2,7 +2,7 @@
 // rule.
 import big { Nat }
 import ./chance { Chance }
-import ./facts { Fact, Sources, one_if }
+import ./facts { Fact, Sources, joint_weight, one_if }
 import ./mendel { Makeup }
 import ./order { summing_order }
 import ./weights {
@@ -14,8 +14,14 @@ pub data Pair { mother: Makeup, father: Makeup, weight: Nat }
 
 const combinations = Makeup.all.flat_map(mother => Makeup.all.map(father => (mother, father)))
 
+// A factor that every world shares, and which so changes no chance.
+pub spec data Scale { value: Int } where value > 0
+
 // The facts about a gene, with trees that weigh each world in proportion to its chance.
-pub type Evidence { pub readonly facts: List<Fact>, trees: List<Tree> }
+pub type Evidence { pub readonly facts: List<Fact>, trees: List<Tree>, scale: ProofOnly<Scale> }
+  claim every world: World {
+    @scale.value * product_at(@trees, world) == joint_weight(@facts, world)
+  }
   claim every world: World {
     @facts.all(fact => fact.fits(world)) == (product_at(@trees, world) > 0)
   }
@@ -26,7 +32,7 @@ pub fn Evidence.new(facts: [Fact]) -> Evidence {
   var trees = List<Tree>()
   for fact in facts { trees.push(fact.likelihood()) }
 
-  Evidence { facts, trees }
+  Evidence { facts, trees, scale: proof_only(Scale { value: 1 }) }
 }
 
 // If a plant's makeup is certain, this writes it into the trees. That changes no chance, but it
@@ -36,27 +42,34 @@ pub fn Evidence.settle(edit self, plant: Place) {
 
   [only] = @pairs_for(plant, plant) else return
   var trees: List<Tree> = [fork(plant, makeup => one_if(makeup == only.mother))]
+  spec var dropped = 1
   for done, tree in @trees {
+    invariant dropped > 0
     invariant every world: World {
-      if product_at(trees, world) > 0 {
-        world.but(plant, only.mother) == world and product_at(@trees[..done], world) > 0
-      }
+      dropped * product_at(trees, world)
+        == if world.of(plant) == only.mother { product_at(@trees[..done], world) } else { 0 }
     }
 
     rest = tree.given(plant, only.mother)
     prove every world: World {
-      if @facts.all(fact => fact.fits(world)) {
-        world.but(plant, only.mother) == world and rest.at(world) > 0
+      if world.of(plant) == only.mother {
+        world.but(plant, only.mother) == world and rest.at(world) == tree.at(world)
       }
-    } by {
-      each_factor_is_positive(@trees, world)
     }
 
-    if rest is :leaf(weight) and not weight.is_zero() { continue }
-    trees.push(rest)
+    if rest is :leaf(weight) and not weight.is_zero() {
+      spec dropped *= weight.value.value()
+    } else {
+      trees.push(rest)
+    }
+  }
+
+  prove every world: World {
+    dropped * product_at(trees, world) == product_at(@trees, world)
   }
 
   @trees = trees
+  @scale = proof_only(Scale { value: @scale.value * dropped })
 }
 
 // Every pair of makeups that the facts leave open for two plants. They're weighed together because
@@ -217,12 +230,4 @@ proof fn total_includes_each_world(trees: [Tree], plants: [Place], world: World)
   total_includes_each_world(trees, rest, world.but(last, :pure_dominant))
   total_includes_each_world(trees, rest, world.but(last, :carrier))
   total_includes_each_world(trees, rest, world.but(last, :pure_hidden))
-}
-
-proof fn each_factor_is_positive(trees: [Tree], world: World) {
-  claim if product_at(trees, world) > 0 {
-    every tree in trees { tree.at(world) > 0 }
-  }
-
-  if trees.size > 0 { each_factor_is_positive(trees[..trees.size - 1], world) }
 }

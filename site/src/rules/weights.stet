@@ -230,9 +230,26 @@ fn sum_out_one(trees: [Tree], plant: Place) -> List<Tree> {
   others
 }
 
+// The product of the positive weights that are the same in every world.
+pub spec fn shared_weight(trees: [Tree]) -> Int {
+  claim result > 0
+
+  last = trees.last() else return 1
+  earlier = shared_weight(trees[..trees.size - 1])
+  if last is :leaf(weight) and weight.value.value() > 0 {
+    earlier * weight.value.value()
+  } else {
+    earlier
+  }
+}
+
 // Multiplies the trees, but leaves out any positive weight that every world shares. That changes no
 // chance, and keeps an unrelated family's long numbers out of the answer.
 pub fn product_in_proportion(trees: [Tree]) -> Tree {
+  claim every world: World {
+    shared_weight(trees) * result.at(world) == product_at(trees, world)
+  }
+
   claim every world: World { (result.at(world) > 0) == (product_at(trees, world) > 0) }
 
   var joined = leaf(nat(1))
