@@ -1,13 +1,16 @@
 // Works out the makeups that plants may have for one gene, from all the facts at once, by Bayes'
 // rule.
-import big { Nat }
+import big { Nat, power }
 import ./chance { Chance }
 import ./facts { Fact, Sources, joint_weight, one_if }
 import ./mendel { Makeup }
 import ./order { summing_order }
 import ./weights {
-  Place, Tree, World, fork, max_plants, product_at, product_in_proportion, sum_out, total_over,
+  Place, Tree, World, fork, max_plants, product_at, product_in_proportion, shared_weight, sum_out,
+  total_over,
 }
+
+part proofs/inference
 
 // One way that two plants might be, and its weight beside the other ways.
 pub data Pair { mother: Makeup, father: Makeup, weight: Nat }
@@ -72,6 +75,75 @@ pub fn Evidence.settle(edit self, plant: Place) {
   @scale = proof_only(Scale { value: @scale.value * dropped })
 }
 
+// Bayes' rule, by brute force: the total weight of all the worlds in which two plants have these
+// makeups.
+pub spec fn weight_of_worlds(
+  facts: [Fact],
+  mother: Place,
+  father: Place,
+  makeups: (Makeup, Makeup),
+) -> Int {
+  opaque
+
+  if mother == father and makeups.0 != makeups.1 { return 0 }
+  weight_over(facts, other_plants(mother, father, max_plants), world_with(mother, makeups))
+}
+
+spec fn weight_over(facts: [Fact], plants: [Place], world: World) -> Int {
+  last = plants.last() else return joint_weight(facts, world)
+  rest = plants[..plants.size - 1]
+  weight_over(facts, rest, world.but(last, :pure_dominant))
+    + weight_over(facts, rest, world.but(last, :carrier))
+    + weight_over(facts, rest, world.but(last, :pure_hidden))
+}
+
+spec fn other_plants(mother: Place, father: Place, below: Int) -> [Place] {
+  opaque
+
+  require 0 <= below <= max_plants
+  claim every plant: Place {
+    result.has(plant) == (plant < below and plant != mother and plant != father)
+  }
+
+  if below == 0 { return [] }
+  earlier = other_plants(mother, father, below - 1)
+  if below - 1 == mother or below - 1 == father { earlier } else { earlier + [Place(below - 1)] }
+}
+
+// The mother has the first makeup, and every other plant has the second.
+spec fn world_with(mother: Place, makeups: (Makeup, Makeup)) -> World {
+  opaque
+
+  claim every plant: Place {
+    result.of(plant) == if plant == mother { makeups.0 } else { makeups.1 }
+  }
+
+  World { makeups: List.filled(max_plants, makeups.1) }.but(mother, makeups.0)
+}
+
+// Whether the pairs' weights are in the same proportion as their worlds' are.
+pub spec fn follows_bayes(pairs: [Pair], facts: [Fact], mother: Place, father: Place) -> Bool {
+  any up: Scale, down: Scale { are_scaled(pairs, facts, mother, father, up, down) }
+}
+
+spec fn are_scaled(
+  pairs: [Pair],
+  facts: [Fact],
+  mother: Place,
+  father: Place,
+  up: Scale,
+  down: Scale,
+) -> Bool {
+  every makeups: (Makeup, Makeup) {
+    up.value * weight_in(pairs, makeups)
+      == down.value * weight_of_worlds(facts, mother, father, makeups)
+  }
+}
+
+spec fn weight_in(pairs: [Pair], makeups: (Makeup, Makeup)) -> Int {
+  pairs.sum(pair => if (pair.mother, pair.father) == makeups { pair.weight.value() } else { 0 })
+}
+
 // Every pair of makeups that the facts leave open for two plants. They're weighed together because
 // relatives aren't independent. The list is empty if the facts contradict each other.
 pub fn Evidence.pairs_for(self, mother: Place, father: Place) -> List<Pair> {
@@ -85,9 +157,16 @@ pub fn Evidence.pairs_for(self, mother: Place, father: Place) -> List<Pair> {
 
   claim every pair in result { pair.weight.value() > 0 }
   claim every pair in result { @allows(mother, pair.mother) }
+  claim follows_bayes(result, @facts, mother, father)
 
   order = summing_order(@trees, [mother, father])
   tree = @weigh(order)
+  spec shared = shared_weight(sum_out(@trees, order))
+  spec up = Scale {
+    value: @scale.value * power(3, other_plants(mother, father, max_plants).size) * shared,
+  }
+
+  spec down = Scale { value: power(3, order.size) }
   var pairs = List<Pair>()
   for done, (of_mother, of_father) in combinations {
     invariant every world: World {
@@ -98,6 +177,16 @@ pub fn Evidence.pairs_for(self, mother: Place, father: Place) -> List<Pair> {
       }
     }
 
+    invariant every makeups: (Makeup, Makeup) {
+      if combinations[..done].has(makeups) {
+        up.value * weight_in(pairs, makeups)
+          == down.value * weight_of_worlds(@facts, mother, father, makeups)
+      } else {
+        weight_in(pairs, makeups) == 0
+      }
+    }
+
+    prove not combinations[..done].has((of_mother, of_father))
     if mother == father and of_mother != of_father { continue }
     weight = weight_of(tree.given(mother, of_mother).given(father, of_father))
     prove every world: World {
@@ -107,15 +196,22 @@ pub fn Evidence.pairs_for(self, mother: Place, father: Place) -> List<Pair> {
       }
     }
 
+    spec sample = world_with(mother, (of_mother, of_father))
+    prove up.value * weight.value()
+        == down.value * weight_of_worlds(@facts, mother, father, (of_mother, of_father)) by {
+      any_order_will_do(self, order, mother, father, sample, shared * weight.value())
+    }
+
     if not weight.is_zero() {
       // The weight is a sum over worlds, so one of them has some, and that one fits the facts.
-      spec sample = World { makeups: List.filled(max_plants, of_father) }.but(mother, of_mother)
       spec fitting = weighty_world(@trees, order, sample)
       prove product_at(@trees, fitting) > 0 and fitting.of(mother) == of_mother
       pairs.push(Pair { mother: of_mother, father: of_father, weight })
     }
   }
 
+  prove every makeups: (Makeup, Makeup) { combinations.has(makeups) }
+  prove are_scaled(pairs, @facts, mother, father, up, down)
   pairs
 }
 
@@ -127,6 +223,11 @@ pub spec fn Evidence.allows(self, plant: Place, makeup: Makeup) -> Bool {
 }
 
 fn Evidence.weigh(self, others: [Place]) -> Tree {
+  spec shared = shared_weight(sum_out(@trees, others))
+  claim every world: World {
+    shared * result.at(world) == total_over(@trees, others, world)
+  }
+
   claim every world: World {
     (result.at(world) > 0) == (total_over(@trees, others, world) > 0)
   }
@@ -158,6 +259,9 @@ pub fn chance_of(pairs: [Pair], makeup: Makeup) -> Chance {
   }
 
   claim if pairs.all(pair => pair.mother != makeup) { result.part.value() == 0 }
+  claim result.part.value()
+    == pairs.sum(pair => if pair.mother == makeup { pair.weight.value() } else { 0 })
+  claim result.whole.value() == pairs.sum(pair => pair.weight.value())
 
   var part = Nat.zero(), whole = Nat.zero()
   for pair in pairs {
@@ -202,32 +306,4 @@ pub proof fn a_count_rules_out_looks(evidence: Evidence, plant: Place, makeup: M
   claim if evidence.pairs_for(plant, plant) returns pairs {
     if chance_of(pairs, makeup) returns chance { chance.part.value() == 0 }
   }
-}
-
-// One of the worlds that `total_over` adds up, which has some weight if any of them has.
-spec fn weighty_world(trees: [Tree], plants: [Place], world: World) -> World {
-  claim if total_over(trees, plants, world) > 0 { product_at(trees, result) > 0 }
-  claim every plant: Place { plants.has(plant) or result.of(plant) == world.of(plant) }
-
-  last = plants.last() else return world
-  rest = plants[..plants.size - 1]
-  makeup: Makeup = if total_over(trees, rest, world.but(last, :pure_dominant)) > 0 {
-    :pure_dominant
-  } else if total_over(trees, rest, world.but(last, :carrier)) > 0 {
-    :carrier
-  } else {
-    :pure_hidden
-  }
-
-  weighty_world(trees, rest, world.but(last, makeup))
-}
-
-proof fn total_includes_each_world(trees: [Tree], plants: [Place], world: World) {
-  claim total_over(trees, plants, world) >= product_at(trees, world)
-
-  last = plants.last() else return
-  rest = plants[..plants.size - 1]
-  total_includes_each_world(trees, rest, world.but(last, :pure_dominant))
-  total_includes_each_world(trees, rest, world.but(last, :carrier))
-  total_includes_each_world(trees, rest, world.but(last, :pure_hidden))
 }
