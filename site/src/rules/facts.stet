@@ -20,7 +20,7 @@ pub type Fact =
   // They were picked from among this many seedlings of each look, and nobody noted which.
   | picked(plants: List<Place>, dominant: Size, hidden: Size)
 
-spec fn makeup_in(world: World, parent: Place?) -> Makeup {
+pub spec fn makeup_in(world: World, parent: Place?) -> Makeup {
   if parent is some(plant) { world.of(plant) } else { :carrier }
 }
 

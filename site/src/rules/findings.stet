@@ -1,11 +1,18 @@
 // Turns the records into facts about each gene, and those into what's known of every plant.
+import big
 import ./chance { Chance }
-import ./facts { Fact, Sources }
-import ./inference { Evidence, Pair, chance_of }
-import ./mendel { Makeup }
+import ./facts { Fact, Sources, joint_weight, makeup_in, picks, ways_to_count }
+import ./inference { Evidence, Pair, Scale, chance_of }
+import ./mendel { Makeup, cells_showing }
+import ./model {
+  describes, describes_at_scale, kept_showing, makeup_of, makeups_of, product, weight_of_family,
+  weight_of_plant, weight_of_records, weight_of_plants, weight_of_families,
+}
 import ./records { Family, Id, Parents, Plant, Records }
 import ./traits { Look, Looks }
-import ./weights { Place }
+import ./weights { Place, World }
+
+part proofs/findings
 
 // What's known of one plant's gene, which is named by its hidden look.
 pub data Reading { hidden: Look, pure_dominant: Chance, carrier: Chance, pure_hidden: Chance }
@@ -124,11 +131,18 @@ fn settled_evidence(records: Records, hidden: Look) -> Evidence {
 }
 
 fn facts_about(records: Records, hidden: Look) -> List<Fact> {
-  records.plants.flat_map(plant => plant_facts(records, plant, hidden))
-    + records.families.flat_map(family => family_facts(records, family, hidden))
+  claim if records.has_distinct_ids() { describes(result, records, hidden) }
+
+  of_plants = records.plants.flat_map(plant => plant_facts(records, plant, hidden))
+  of_families = records.families.flat_map(family => family_facts(records, family, hidden))
+  proof the_facts_describe_the_records(records, hidden, of_plants, of_families)
+  of_plants + of_families
 }
 
 fn plant_facts(records: Records, plant: Plant, hidden: Look) -> List<Fact> {
+  claim stands_for_plant(result, records, plant, hidden)
+
+  proof traits.a_trait_has_one_look(plant.looks, hidden)
   at = place(records, plant.id)
   from = sources(records, records.parents_of(plant))
   var found: List<Fact> = if plant.origin == :pure_line {
@@ -146,6 +160,8 @@ fn plant_facts(records: Records, plant: Plant, hidden: Look) -> List<Fact> {
 // The whole count weighs on the parents, whichever seedlings were kept. Those with no look noted
 // come from the part of it that the noted ones leave.
 fn family_facts(records: Records, family: Family, hidden: Look) -> List<Fact> {
+  claim stands_for_family(result, records, family, hidden)
+
   if family.scored(hidden.trait()) == 0 { return [] }
   dominant = hidden.other()
   not_noted = records.plants
@@ -153,18 +169,31 @@ fn family_facts(records: Records, family: Family, hidden: Look) -> List<Fact> {
     .map(plant => place(records, plant.id))
 
   left = [dominant, hidden].map(look => family.count(look) - records.kept_count(family, look))
-  [Fact.family(sources(records, family.parents), family.count(dominant), family.count(hidden))]
-    + picking_facts(not_noted, dominant: left[0], hidden: left[1])
+  counts =
+    Fact.family(sources(records, family.parents), family.count(dominant), family.count(hidden))
+  picking = picking_facts(not_noted, dominant: left[0], hidden: left[1])
+  prove left[0] == family.count(dominant) - records.kept_count(family, dominant)
+  prove left[1] == family.count(hidden) - records.kept_count(family, hidden)
+  proof the_facts_stand_for_the_family(records, family, hidden, not_noted, counts, picking)
+  [counts] + picking
 }
 
 // Where only one look is left, each plant has it, and they're much quicker to weigh apart.
 fn picking_facts(plants: [Place], dominant: Size, hidden: Size) -> List<Fact> {
+  claim stands_for_picking(result, plants, dominant, hidden)
+
+  proof one_look_is_left(plants, dominant, hidden)
   if hidden == 0 and plants.size <= dominant { return plants.map(it => Fact.shows(it, false)) }
   if dominant == 0 and plants.size <= hidden { return plants.map(it => Fact.shows(it, true)) }
   [:picked(plants, dominant, hidden)]
 }
 
 fn sources(records: Records, parents: Parents?) -> Sources {
+  claim every world: World {
+    (makeup_in(world, result.mother), makeup_in(world, result.father))
+      == makeups_of(records, parents, world)
+  }
+
   Sources {
     mother: parents.map(it => place(records, it.mother)),
     father: parents?.father.map(id => place(records, id)),
@@ -172,6 +201,9 @@ fn sources(records: Records, parents: Parents?) -> Sources {
 }
 
 fn place(records: Records, id: Id) -> Place {
+  claim records.place_of(id) == result
+  claim every world: World { world.of(result) == makeup_of(records, id, world) }
+
   Place(records.place_of(id) else panic("a notebook lists every plant that it names"))
 }
 

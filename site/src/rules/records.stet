@@ -128,6 +128,8 @@ fn Records.generation_after(self, plant: Plant, depths: [Size]) -> Size {
 
 // What makes these records ill-formed, if anything. Whether the genetics add up is another matter.
 pub fn Records.problem(self) -> Problem? {
+  claim if result is none { @has_distinct_ids() }
+
   if @genes.all.is_empty() { return :no_genes }
   if @plants.size > max_plants { return :too_many_plants }
   if @families.size > max_families { return :too_many_families }
@@ -151,7 +153,18 @@ fn Records.naming_problem(self) -> Problem? {
 
 pub fn Records.ids(self) -> List<Id> { @plants.map(it => it.id) + @families.map(it => it.id) }
 
+pub spec fn Records.has_distinct_ids(self) -> Bool {
+  (every later, plant in @plants {
+    every earlier in 0..later { @plants[earlier].id != plant.id }
+  })
+    and every later, family in @families {
+      every earlier in 0..later { @families[earlier].id != family.id }
+    }
+}
+
 fn Records.are_links_whole(self) -> Bool {
+  claim if result { @has_distinct_ids() }
+
   Set.of(@ids()).size == @ids().size
     and @families.all(family => @are_listed(family.parents))
     and @plants.all(plant => match plant.origin {

@@ -60,6 +60,11 @@ pub fn listed(words: [Text], joiner: Str = "and") -> Text {
   if words.size == 1 { last } else { "{words[..words.size - 1].join(", ")} {joiner} {last}" }
 }
 
+pub proof fn a_trait_has_one_look(looks: Looks, look: Look) {
+  claim looks.has(look) == (looks.of(look.trait()) == look)
+  claim looks.has(look.other()) == (looks.of(look.trait()) is some(found) and found != look)
+}
+
 test "setting a look replaces the other look of its trait, and keeps the order" {
   var looks = Looks([:bristled, :tall])
   looks.set(:flowering, :early)

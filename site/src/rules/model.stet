@@ -1,0 +1,116 @@
+// What the records mean for one gene, which is named by its hidden look. It says how likely each
+// world of makeups is, straight from the notebook. None of it runs. The code is proved against it,
+// so it mustn't borrow the code's shortcuts.
+import ./facts { Fact, joint_weight, picks, ways_to_count }
+import ./inference { Scale }
+import ./mendel { Makeup, cells_with }
+import ./records { Family, Id, Parents, Plant, Records }
+import ./traits { Look }
+import ./weights { World, max_plants }
+
+// How likely this world is, with all that's on record, up to a factor that every world shares.
+pub spec fn weight_of_records(records: Records, hidden: Look, world: World) -> Int {
+  weight_of_plants(records, records.plants, hidden, world)
+    * weight_of_families(records, records.families, hidden, world)
+}
+
+pub spec fn weight_of_plants(records: Records, plants: [Plant], hidden: Look, world: World) -> Int {
+  product(plants.map(plant => weight_of_plant(records, plant, hidden, world)))
+}
+
+pub spec fn weight_of_families(
+  records: Records,
+  families: [Family],
+  hidden: Look,
+  world: World,
+) -> Int {
+  product(families.map(family => weight_of_family(records, family, hidden, world)))
+}
+
+// A plant has any look that's noted. Unless it's a pure line, it's a cell of its parents' square.
+pub spec fn weight_of_plant(records: Records, plant: Plant, hidden: Look, world: World) -> Int {
+  opaque
+
+  claim result >= 0
+
+  makeup = makeup_of(records, plant.id, world)
+  if plant.looks.has(if makeup == :pure_hidden { hidden.other() } else { hidden }) { return 0 }
+  if plant.origin == :pure_line {
+    return if makeup == :carrier { 0 } else { 1 }
+  }
+
+  (mother, father) = makeups_of(records, records.parents_of(plant), world)
+  cells_with(mother, father, makeup)
+}
+
+// Each kept seedling is one of those counted, whether or not its look is noted. It has been weighed
+// as a plant, so only the rest of the count is weighed here.
+pub spec fn weight_of_family(records: Records, family: Family, hidden: Look, world: World) -> Int {
+  opaque
+
+  claim result >= 0
+
+  (dominants, hiddens) = (family.count(hidden.other()), family.count(hidden))
+  if dominants + hiddens == 0 { return 1 }
+  kept_dominant = kept_showing(records, records.plants, family.id, false, world)
+  kept_hidden = kept_showing(records, records.plants, family.id, true, world)
+  (mother, father) = makeups_of(records, family.parents, world)
+  picks(kept_dominant, dominants) * picks(kept_hidden, hiddens)
+    * ways_to_count(mother, father, dominants - kept_dominant, hiddens - kept_hidden)
+}
+
+// How many of these plants were kept from the family, and show the hidden look or else the other.
+pub spec fn kept_showing(
+  records: Records,
+  plants: [Plant],
+  family: Id,
+  is_hidden: Bool,
+  world: World,
+) -> Int {
+  plants.count(
+    plant => plant.origin == :kept(family)
+      and (makeup_of(records, plant.id, world) == :pure_hidden) == is_hidden
+  )
+}
+
+// A parent that isn't on record hands on either form with even odds, as a carrier does.
+pub spec fn makeups_of(records: Records, parents: Parents?, world: World) -> (Makeup, Makeup) {
+  Parents { mother, father } = parents else return (:carrier, :carrier)
+  (
+    makeup_of(records, mother, world),
+    if father is some(id) { makeup_of(records, id, world) } else { :carrier },
+  )
+}
+
+pub spec fn makeup_of(records: Records, id: Id, world: World) -> Makeup {
+  opaque
+
+  if records.place_of(id) is some(at) and at < max_plants { world.of(at) } else { :carrier }
+}
+
+// Whether the facts weigh all the worlds in the same proportion as the records do.
+pub spec fn describes(facts: [Fact], records: Records, hidden: Look) -> Bool {
+  opaque
+
+  any up: Scale, down: Scale { describes_at_scale(facts, records, hidden, up, down) }
+}
+
+pub spec fn describes_at_scale(
+  facts: [Fact],
+  records: Records,
+  hidden: Look,
+  up: Scale,
+  down: Scale,
+) -> Bool {
+  every world: World {
+    up.value * joint_weight(facts, world) == down.value * weight_of_records(records, hidden, world)
+  }
+}
+
+pub spec fn product(numbers: [Int]) -> Int {
+  claim (result != 0) == every number in numbers { number != 0 }
+  claim if every number in numbers { number >= 0 } { result >= 0 }
+
+  last = numbers.last() else return 1
+  product(numbers[..numbers.size - 1]) * last
+}
