@@ -2,11 +2,11 @@
 import big
 import ./chance { Chance }
 import ./facts { Fact, Sources, joint_weight, makeup_in, picks, ways_to_count }
-import ./inference { Evidence, Pair, Scale, chance_of }
+import ./inference { Evidence, Pair, Scale, follows_bayes, is_chance_of }
 import ./mendel { Makeup, cells_showing }
 import ./model {
-  describes, describes_at_scale, kept_showing, makeup_of, makeups_of, product, weight_of_family,
-  weight_of_plant, weight_of_records, weight_of_plants, weight_of_families,
+  allows, can_be, describes, describes_at_scale, kept_showing, makeup_of, makeups_of, product,
+  weight_of_family, weight_of_plant, weight_of_records, weight_of_plants, weight_of_families,
 }
 import ./records { Family, Id, Parents, Plant, Records }
 import ./traits { Look, Looks }
@@ -38,9 +38,80 @@ pub data Findings {
 
 data Gene { hidden: Look, evidence: Evidence }
 
+spec fn Gene.is_for(self, records: Records) -> Bool { describes(@evidence.facts, records, @hidden) }
+
+// Whether each chance is the one that Bayes' rule gives this plant from the records.
+pub spec fn Reading.is_for(self, records: Records, plant: Id) -> Bool {
+  opaque
+
+  every makeup: Makeup {
+    is_chance_for(records, plant, @hidden, makeup, @chance(makeup))
+  }
+}
+
+spec fn is_chance_for(
+  records: Records,
+  plant: Id,
+  hidden: Look,
+  makeup: Makeup,
+  chance: Chance,
+) -> Bool {
+  (chance.part.value() > 0) == can_be(records, plant, hidden, makeup)
+    and (chance.part.value() < chance.whole.value())
+      == (any other: Makeup { other != makeup and can_be(records, plant, hidden, other) })
+    and any facts: List<Fact>, at: Place {
+      records.place_of(plant) == at
+        and describes(facts, records, hidden)
+        and is_chance_of(facts, at, makeup, chance)
+    }
+}
+
+// The same for two plants together.
+spec fn Belief.is_for(self, records: Records, mother: Id, father: Id) -> Bool {
+  opaque
+
+  any facts: List<Fact>, her: Place, him: Place {
+    records.place_of(mother) == her
+      and records.place_of(father) == him
+      and describes(facts, records, @hidden)
+      and follows_bayes(@pairs, facts, her, him)
+  }
+}
+
+spec fn Pairing.is_for(self, records: Records, genes: [Look]) -> Bool {
+  @beliefs.map(belief => belief.hidden) == genes
+    and every belief in @beliefs { belief.is_for(records, @mother, @father) }
+}
+
 pub fn infer(records: Records) -> Findings {
+  // A notebook's ids are always distinct.
+  claim if records.has_distinct_ids() {
+    every id, readings in result.readings {
+      every found in readings { found.is_for(records, id) }
+    }
+  }
+
+  claim if records.has_distinct_ids() {
+    every pairing in result.pairings { pairing.is_for(records, records.genes.all) }
+  }
+
+  // She's never told that records conflict when they could all be true.
+  claim if records.has_distinct_ids() {
+    every conflict in result.conflicts {
+      every world: World { not allows(records, conflict.hidden, world) }
+    }
+  }
+
   var genes = List<Gene>(), conflicts = List<Conflict>()
-  for hidden in records.genes.all {
+  for done, hidden in records.genes.all {
+    invariant if conflicts.is_empty() {
+      genes.map(gene => gene.hidden) == records.genes.all[..done]
+    }
+
+    invariant if records.has_distinct_ids() {
+      every gene in genes { gene.is_for(records) }
+    }
+
     if is_consistent(records, hidden) {
       genes.push(Gene { hidden, evidence: settled_evidence(records, hidden) })
     } else {
@@ -50,7 +121,7 @@ pub fn infer(records: Records) -> Findings {
 
   Findings {
     readings: Map.of(records.plants, plant => {
-      (plant.id, genes.map(gene => reading(gene, place(records, plant.id))))
+      (plant.id, genes.map(gene => reading(records, gene, plant.id)))
     }),
     pairings: if conflicts.is_empty() { pairings(records, genes) } else { [] },
     conflicts,
@@ -97,26 +168,25 @@ pub fn Reading.lacks(self, look: Look) -> Bool {
   @chance(if look == @hidden { :pure_dominant } else { :pure_hidden }).is_certain()
 }
 
-fn reading(gene: Gene, plant: Place) -> Reading {
-  pairs = gene.evidence.pairs_for(plant, plant)
-  Reading {
-    hidden: gene.hidden,
-    pure_dominant: chance_of(pairs, :pure_dominant).reduced_if_short(),
-    carrier: chance_of(pairs, :carrier).reduced_if_short(),
-    pure_hidden: chance_of(pairs, :pure_hidden).reduced_if_short(),
-  }
+fn reading(records: Records, gene: Gene, plant: Id) -> Reading {
+  claim result.hidden == gene.hidden
+  claim if gene.is_for(records) { result.is_for(records, plant) }
+
+  (pure_dominant, carrier, pure_hidden) = gene.evidence.chances_for(place(records, plant))
+  proof facts_allow_the_same(records, gene, plant, place(records, plant))
+  Reading { hidden: gene.hidden, pure_dominant, carrier, pure_hidden }
 }
 
 fn pairings(records: Records, genes: [Gene]) -> List<Pairing> {
+  claim if every gene in genes { gene.is_for(records) } {
+    every pairing in result { pairing.is_for(records, genes.map(gene => gene.hidden)) }
+  }
+
   available = records.plants.filter(plant => plant.is_available).map(plant => plant.id)
   var found = List<Pairing>()
   for position, mother in available {
     for father in available[position..] {
-      beliefs = genes.map(gene => Belief {
-        hidden: gene.hidden,
-        pairs: gene.evidence.pairs_for(place(records, mother), place(records, father)),
-      })
-
+      beliefs = genes.map(gene => belief_about(records, gene, mother, father))
       found.push(Pairing { mother, father, beliefs })
     }
   }
@@ -124,7 +194,17 @@ fn pairings(records: Records, genes: [Gene]) -> List<Pairing> {
   found
 }
 
+fn belief_about(records: Records, gene: Gene, mother: Id, father: Id) -> Belief {
+  claim result.hidden == gene.hidden
+  claim if gene.is_for(records) { result.is_for(records, mother, father) }
+
+  pairs = gene.evidence.pairs_for(place(records, mother), place(records, father))
+  Belief { hidden: gene.hidden, pairs }
+}
+
 fn settled_evidence(records: Records, hidden: Look) -> Evidence {
+  claim if records.has_distinct_ids() { describes(result.facts, records, hidden) }
+
   var evidence = Evidence(facts_about(records, hidden))
   for plant in records.plants { evidence.settle(place(records, plant.id)) }
   evidence
@@ -132,10 +212,12 @@ fn settled_evidence(records: Records, hidden: Look) -> Evidence {
 
 fn facts_about(records: Records, hidden: Look) -> List<Fact> {
   claim if records.has_distinct_ids() { describes(result, records, hidden) }
+  claim if records.has_distinct_ids() { fit_the_same_worlds(result, records, hidden) }
 
   of_plants = records.plants.flat_map(plant => plant_facts(records, plant, hidden))
   of_families = records.families.flat_map(family => family_facts(records, family, hidden))
   proof the_facts_describe_the_records(records, hidden, of_plants, of_families)
+  proof a_description_fits(of_plants + of_families, records, hidden)
   of_plants + of_families
 }
 
@@ -208,6 +290,10 @@ fn place(records: Records, id: Id) -> Place {
 }
 
 fn is_consistent(records: Records, hidden: Look) -> Bool {
+  claim if records.has_distinct_ids() and not result {
+    every world: World { not allows(records, hidden, world) }
+  }
+
   records.plants.is_empty() or not Evidence(facts_about(records, hidden)).pairs_for(0, 0).is_empty()
 }
 

@@ -259,8 +259,7 @@ pub fn chance_of(pairs: [Pair], makeup: Makeup) -> Chance {
   }
 
   claim if pairs.all(pair => pair.mother != makeup) { result.part.value() == 0 }
-  claim result.part.value()
-    == pairs.sum(pair => if pair.mother == makeup { pair.weight.value() } else { 0 })
+  claim result.part.value() == weight_for(pairs, makeup)
   claim result.whole.value() == pairs.sum(pair => pair.weight.value())
 
   var part = Nat.zero(), whole = Nat.zero()
@@ -270,6 +269,51 @@ pub fn chance_of(pairs: [Pair], makeup: Makeup) -> Chance {
   }
 
   Chance(part, whole)
+}
+
+// Whether it's the share of all the worlds' weight in which the plant has this makeup.
+pub spec fn is_chance_of(facts: [Fact], plant: Place, makeup: Makeup, chance: Chance) -> Bool {
+  opaque
+
+  chance.is_ratio(
+    weight_of_worlds(facts, plant, plant, (makeup, makeup)),
+    weight_of_worlds(facts, plant, plant, (:pure_dominant, :pure_dominant))
+      + weight_of_worlds(facts, plant, plant, (:carrier, :carrier))
+      + weight_of_worlds(facts, plant, plant, (:pure_hidden, :pure_hidden)),
+  )
+}
+
+// Whether it's that chance, and is impossible or certain just where the facts leave no doubt.
+pub spec fn Evidence.gives(self, plant: Place, makeup: Makeup, chance: Chance) -> Bool {
+  is_chance_of(@facts, plant, makeup, chance)
+    and (chance.part.value() > 0) == @allows(plant, makeup)
+    and (chance.part.value() < chance.whole.value())
+      == any other: Makeup { other != makeup and @allows(plant, other) }
+}
+
+// The chance of each makeup for one plant, in the order of their hidden copies.
+pub fn Evidence.chances_for(self, plant: Place) -> (Chance, Chance, Chance) {
+  claim @gives(plant, :pure_dominant, result.0)
+    and @gives(plant, :carrier, result.1)
+    and @gives(plant, :pure_hidden, result.2)
+
+  pairs = @pairs_for(plant, plant)
+  proof pairs_give_chances(self, plant, pairs)
+  (
+    short_chance_of(pairs, :pure_dominant),
+    short_chance_of(pairs, :carrier),
+    short_chance_of(pairs, :pure_hidden),
+  )
+}
+
+fn short_chance_of(pairs: [Pair], makeup: Makeup) -> Chance {
+  claim result.is_ratio(weight_for(pairs, makeup), pairs.sum(pair => pair.weight.value()))
+
+  chance_of(pairs, makeup).reduced_if_short()
+}
+
+spec fn weight_for(pairs: [Pair], mother: Makeup) -> Int {
+  pairs.sum(pair => if pair.mother == mother { pair.weight.value() } else { 0 })
 }
 
 // A hidden form's absence from a family never proves that a parent lacks it. If the other facts let

@@ -88,6 +88,22 @@ pub spec fn makeup_of(records: Records, id: Id, world: World) -> Makeup {
   if records.place_of(id) is some(at) and at < max_plants { world.of(at) } else { :carrier }
 }
 
+// Whether all of the records could be true in this world.
+pub spec fn allows(records: Records, hidden: Look, world: World) -> Bool {
+  opaque
+
+  claim result == (weight_of_records(records, hidden, world) != 0)
+
+  (every plant in records.plants { weight_of_plant(records, plant, hidden, world) > 0 })
+    and every family in records.families { weight_of_family(records, family, hidden, world) > 0 }
+}
+
+pub spec fn can_be(records: Records, plant: Id, hidden: Look, makeup: Makeup) -> Bool {
+  any world: World {
+    allows(records, hidden, world) and makeup_of(records, plant, world) == makeup
+  }
+}
+
 // Whether the facts weigh all the worlds in the same proportion as the records do.
 pub spec fn describes(facts: [Fact], records: Records, hidden: Look) -> Bool {
   opaque

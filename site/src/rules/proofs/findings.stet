@@ -460,3 +460,30 @@ proof fn weights_multiply(first: [Fact], second: [Fact], world: World) {
 
   if second.size > 0 { weights_multiply(first, second[..second.size - 1], world) }
 }
+
+spec fn fit_the_same_worlds(facts: [Fact], records: Records, hidden: Look) -> Bool {
+  every world: World {
+    facts.all(fact => fact.fits(world)) == allows(records, hidden, world)
+  }
+}
+
+proof fn a_description_fits(facts: [Fact], records: Records, hidden: Look) {
+  claim if describes(facts, records, hidden) { fit_the_same_worlds(facts, records, hidden) }
+
+  prove every up: Scale, down: Scale, world: World {
+    if describes_at_scale(facts, records, hidden, up, down) {
+      (joint_weight(facts, world) > 0) == allows(records, hidden, world)
+    }
+  }
+}
+
+proof fn facts_allow_the_same(records: Records, gene: Gene, plant: Id, at: Place) {
+  require records.place_of(plant) == at
+  claim if gene.is_for(records) {
+    every makeup: Makeup {
+      gene.evidence.allows(at, makeup) == can_be(records, plant, gene.hidden, makeup)
+    }
+  }
+
+  a_description_fits(gene.evidence.facts, records, gene.hidden)
+}

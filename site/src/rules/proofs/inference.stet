@@ -153,3 +153,80 @@ proof fn one_sum_moves_out(trees: [Tree], plant: Place, others: [Place], world: 
     world.but(last, a).but(plant, b) == world.but(plant, b).but(last, a)
   }
 }
+
+proof fn pairs_give_chances(evidence: Evidence, plant: Place, pairs: [Pair]) {
+  require follows_bayes(pairs, evidence.facts, plant, plant)
+  require every pair in pairs { pair.weight.value() > 0 }
+  require every makeup: Makeup {
+    evidence.allows(plant, makeup) == any pair in pairs { pair.mother == makeup }
+  }
+
+  spec whole = pairs.sum(pair => pair.weight.value())
+  claim every makeup: Makeup, chance: Chance {
+    if chance.is_ratio(weight_for(pairs, makeup), whole) { evidence.gives(plant, makeup, chance) }
+  }
+
+  weights_add_up(pairs)
+  prove every makeup: Makeup, chance: Chance, up: Scale, down: Scale {
+    if chance.is_ratio(weight_for(pairs, makeup), whole)
+        and are_scaled(pairs, evidence.facts, plant, plant, up, down) {
+      evidence.gives(plant, makeup, chance)
+    }
+  } by {
+    prove every each: Makeup {
+      up.value * weight_for(pairs, each)
+        == down.value * weight_of_worlds(evidence.facts, plant, plant, (each, each))
+    } by {
+      prove every other: Makeup { other == each or weight_in(pairs, (each, other)) == 0 }
+      prove weight_for(pairs, each) == weight_in(pairs, (each, each))
+    }
+
+    a_ratio_ignores_scale(
+      chance,
+      (weight_for(pairs, makeup), whole),
+      (
+        weight_of_worlds(evidence.facts, plant, plant, (makeup, makeup)),
+        weight_of_worlds(evidence.facts, plant, plant, (:pure_dominant, :pure_dominant))
+          + weight_of_worlds(evidence.facts, plant, plant, (:carrier, :carrier))
+          + weight_of_worlds(evidence.facts, plant, plant, (:pure_hidden, :pure_hidden)),
+      ),
+      up.value,
+      down.value,
+    )
+  }
+}
+
+proof fn weights_add_up(pairs: [Pair]) {
+  claim pairs.sum(pair => pair.weight.value())
+    == weight_for(pairs, :pure_dominant)
+      + weight_for(pairs, :carrier)
+      + weight_for(pairs, :pure_hidden)
+  claim every mother: Makeup {
+    weight_for(pairs, mother)
+      == weight_in(pairs, (mother, :pure_dominant))
+        + weight_in(pairs, (mother, :carrier))
+        + weight_in(pairs, (mother, :pure_hidden))
+  }
+
+  claim every mother: Makeup {
+    weight_for(pairs, mother) >= 0
+      and (weight_for(pairs, mother) > 0)
+        == any pair in pairs { pair.mother == mother and pair.weight.value() > 0 }
+  }
+
+  if pairs.size > 0 { weights_add_up(pairs[..pairs.size - 1]) }
+}
+
+proof fn a_ratio_ignores_scale(
+  chance: Chance,
+  ratio: (Int, Int),
+  scaled: (Int, Int),
+  up: Int,
+  down: Int,
+) {
+  require chance.is_ratio(ratio.0, ratio.1), up > 0, down > 0
+  require up * ratio.0 == down * scaled.0, up * ratio.1 == down * scaled.1
+  claim chance.is_ratio(scaled.0, scaled.1)
+  claim (chance.part.value() > 0) == (ratio.0 > 0)
+  claim (chance.part.value() < chance.whole.value()) == (ratio.0 < ratio.1)
+}
