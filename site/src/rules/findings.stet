@@ -83,6 +83,19 @@ spec fn Pairing.is_for(self, records: Records, genes: [Look]) -> Bool {
     and every belief in @beliefs { belief.is_for(records, @mother, @father) }
 }
 
+// Whether they pair just the available plants, each with itself and with every other.
+spec fn are_all_paired(found: [Pairing], records: Records) -> Bool {
+  ids = records.plants.filter(plant => plant.is_available).map(plant => plant.id)
+  (every pairing in found { ids.has(pairing.mother) and ids.has(pairing.father) })
+    and every first in 0..ids.size {
+      every second in first..ids.size { are_paired(found, ids[first], ids[second]) }
+    }
+}
+
+spec fn are_paired(found: [Pairing], mother: Id, father: Id) -> Bool {
+  any pairing in found { pairing.mother == mother and pairing.father == father }
+}
+
 pub fn infer(records: Records) -> Findings {
   // A notebook's ids are always distinct.
   claim if records.has_distinct_ids() {
@@ -93,6 +106,14 @@ pub fn infer(records: Records) -> Findings {
 
   claim if records.has_distinct_ids() {
     every pairing in result.pairings { pairing.is_for(records, records.genes.all) }
+  }
+
+  // Without a conflict, no plant, gene or pairing is left out.
+  claim if result.conflicts.is_empty() {
+    are_all_paired(result.pairings, records) and every plant in records.plants {
+      result.readings.get(plant.id) is some(cards)
+        and cards.map(card => card.hidden) == records.genes.all
+    }
   }
 
   // She's never told that records conflict when they could all be true.
@@ -120,9 +141,7 @@ pub fn infer(records: Records) -> Findings {
   }
 
   Findings {
-    readings: Map.of(records.plants, plant => {
-      (plant.id, genes.map(gene => reading(records, gene, plant.id)))
-    }),
+    readings: Map.of(records.plants, plant => (plant.id, readings_of(records, genes, plant.id))),
     pairings: if conflicts.is_empty() { pairings(records, genes) } else { [] },
     conflicts,
   }
@@ -168,6 +187,58 @@ pub fn Reading.lacks(self, look: Look) -> Bool {
   @chance(if look == @hidden { :pure_dominant } else { :pure_hidden }).is_certain()
 }
 
+// Whatever is counted, a card never says that a plant with an unknown parent lacks a hidden form.
+pub proof fn absence_never_clears_a_card(records: Records, at: Place, card: Reading) {
+  require records.has_distinct_ids(), at < records.plants.size
+
+  spec plant = records.plants[at]
+
+  require card.is_for(records, plant.id)
+  require plant.origin is :unknown | :offspring(Parents { father: none, .. })
+
+  claim not card.lacks(card.hidden) and card.certain_makeup() != :pure_dominant
+
+  prove every world: World {
+    if allows(records, card.hidden, world)
+        and makeup_of(records, plant.id, world) == :pure_dominant {
+      can_be(records, plant.id, card.hidden, :carrier)
+    }
+  } by {
+    model.only_its_origin_clears_a_plant(records, at, card.hidden, world)
+  }
+
+  prove is_chance_for(records, plant.id, card.hidden, :pure_dominant, card.chance(:pure_dominant))
+}
+
+// A kept seedling's card gives no chance to a look that its family scored and had none of.
+pub proof fn a_card_keeps_to_its_count(
+  records: Records,
+  plant: Plant,
+  family: Family,
+  card: Reading,
+  makeup: Makeup,
+) {
+  spec look = if makeup == :pure_hidden { card.hidden } else { card.hidden.other() }
+
+  require records.plants.has(plant), any listed in records.families { identical(listed, family) }
+  require card.is_for(records, plant.id), plant.origin == :kept(family.id)
+  require family.count(look) == 0, family.count(look.other()) > 0
+
+  claim card.chance(makeup).is_impossible()
+
+  prove every world: World {
+    if allows(records, card.hidden, world) { makeup_of(records, plant.id, world) != makeup }
+  } by {
+    model.kept_seedlings_fit_their_count(records, family, card.hidden, world)
+  }
+}
+
+fn readings_of(records: Records, genes: [Gene], plant: Id) -> List<Reading> {
+  claim result.map(card => card.hidden) == genes.map(gene => gene.hidden)
+
+  genes.map(gene => reading(records, gene, plant))
+}
+
 fn reading(records: Records, gene: Gene, plant: Id) -> Reading {
   claim result.hidden == gene.hidden
   claim if gene.is_for(records) { result.is_for(records, plant) }
@@ -178,6 +249,7 @@ fn reading(records: Records, gene: Gene, plant: Id) -> Reading {
 }
 
 fn pairings(records: Records, genes: [Gene]) -> List<Pairing> {
+  claim are_all_paired(result, records)
   claim if every gene in genes { gene.is_for(records) } {
     every pairing in result { pairing.is_for(records, genes.map(gene => gene.hidden)) }
   }
@@ -185,7 +257,19 @@ fn pairings(records: Records, genes: [Gene]) -> List<Pairing> {
   available = records.plants.filter(plant => plant.is_available).map(plant => plant.id)
   var found = List<Pairing>()
   for position, mother in available {
-    for father in available[position..] {
+    invariant every first in 0..position {
+      every second in first..available.size {
+        are_paired(found, available[first], available[second])
+      }
+    }
+
+    spec earlier = found
+    for done, father in available[position..] {
+      invariant earlier.is_prefix_of(found)
+      invariant every second in position..position + done {
+        are_paired(found, mother, available[second])
+      }
+
       beliefs = genes.map(gene => belief_about(records, gene, mother, father))
       found.push(Pairing { mother, father, beliefs })
     }

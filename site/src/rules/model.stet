@@ -6,7 +6,7 @@ import ./inference { Scale }
 import ./mendel { Makeup, cells_with }
 import ./records { Family, Id, Parents, Plant, Records }
 import ./traits { Look }
-import ./weights { World, max_plants }
+import ./weights { Place, World, max_plants }
 
 // How likely this world is, with all that's on record, up to a factor that every world shares.
 pub spec fn weight_of_records(records: Records, hidden: Look, world: World) -> Int {
@@ -102,6 +102,59 @@ pub spec fn can_be(records: Records, plant: Id, hidden: Look, makeup: Makeup) ->
   any world: World {
     allows(records, hidden, world) and makeup_of(records, plant, world) == makeup
   }
+}
+
+// No record of its offspring can prove that a plant lacks a hidden form. Wherever it may lack one,
+// it may just as well carry it, unless it's a pure line or both of its own parents lack the form.
+pub proof fn only_its_origin_clears_a_plant(
+  records: Records,
+  at: Place,
+  hidden: Look,
+  world: World,
+) {
+  require records.has_distinct_ids(), at < records.plants.size
+
+  spec plant = records.plants[at]
+
+  require allows(records, hidden, world), makeup_of(records, plant.id, world) == :pure_dominant
+  require plant.origin != :pure_line
+  require makeups_of(records, records.parents_of(plant), world) != (:pure_dominant, :pure_dominant)
+
+  claim can_be(records, plant.id, hidden, :carrier)
+
+  carrying = world.but(at, :carrier)
+  prove records.place_of(plant.id) == at
+  prove every id: Id {
+    makeup_of(records, id, carrying)
+      == if id == plant.id { :carrier } else { makeup_of(records, id, world) }
+  }
+
+  prove every other in records.plants { weight_of_plant(records, other, hidden, carrying) > 0 }
+  prove every family in records.families {
+    weight_of_family(records, family, hidden, carrying) > 0
+  } by {
+    prove every is_hidden: Bool {
+      kept_showing(records, records.plants, family.id, is_hidden, carrying)
+        == kept_showing(records, records.plants, family.id, is_hidden, world)
+    }
+  }
+
+  prove allows(records, hidden, carrying)
+}
+
+// The kept seedlings always fit in their family's count, for a trait that it scored.
+pub proof fn kept_seedlings_fit_their_count(
+  records: Records,
+  family: Family,
+  hidden: Look,
+  world: World,
+) {
+  require allows(records, hidden, world),
+    any listed in records.families { identical(listed, family) }
+  require family.count(hidden) + family.count(hidden.other()) > 0
+  claim kept_showing(records, records.plants, family.id, true, world) <= family.count(hidden)
+  claim kept_showing(records, records.plants, family.id, false, world)
+    <= family.count(hidden.other())
 }
 
 // Whether the facts weigh all the worlds in the same proportion as the records do.
