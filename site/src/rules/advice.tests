@@ -67,6 +67,17 @@ test "a gene that no available plant has is named" {
   expect advice(book).missing == [:bristled]
 }
 
+test "a gene isn't called missing because the largest family didn't show it" {
+  var book = Notebook()
+  plant = add_plant(edit book, [:tall, :early, :bristled])
+  add_family(edit book, plant, plant, [(:tall, 2000)])
+  expect advice(book).missing.is_empty()
+  expect summary(book) == "long_shot: 1 x 1 direct for short, early and bristled"
+
+  book.save_plant(records.Plant { ..book.records.plants[0], origin: :pure_line })
+  expect advice(book).missing == [:short]
+}
+
 test "there's no advice without a plant or a target" {
   expect summary(Notebook()) == "nothing"
   var book = two_lines()

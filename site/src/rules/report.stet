@@ -14,6 +14,17 @@ pub data Report { question: Question, findings: Findings, advice: Advice, outloo
 
 // Whatever still holds in the last report is used again.
 pub fn report_on(question: Question, last: Report? = none) -> Report {
+  claim identical(result.question, question)
+
+  // Unless she has asked to see another pairing, the plan that's shown is the one that's advised.
+  claim if question.compared is none and result.outlook is some(shown) {
+    shown.choice == result.advice.pick?.choice
+  }
+
+  claim if result.outlook is some(shown) {
+    identical(some(shown), outlook_for(result.findings, shown.choice, question.goal))
+  }
+
   (records, goal) = (question.records, question.goal)
   same_records = last is some(it) and it.question.records == records
   findings = if last is some(it) and same_records { it.findings } else { infer(records) }

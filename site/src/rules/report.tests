@@ -1,0 +1,81 @@
+import ./helpers { add_family, add_plant, offspring }
+import ./notebook { Notebook }
+import ./records { Count, Plant }
+import ./seedlings { Confidence }
+import ./traits { Look, Looks }
+
+type Few = Int where 0 <= it <= 4
+type Bed = Int where 1 <= it <= 70
+
+// Plants and families are picked by their position, going round if there are too few.
+type Step =
+  | add(looks: Looks, is_pure: Bool)
+  | count(mother: Few, father: Few?, look: Look, with_it: Few, without_it: Few)
+  | keep(family: Few, look: Look?)
+  | give_parents(plant: Few, mother: Few, father: Few?)
+  | rest_or_return(plant: Few)
+  | remove(plant: Few)
+  | follow(Looks)
+  | want(Looks)
+  | be_sure(Confidence)
+  | make_room(Bed)
+  | compare(Few, Few)
+
+fn plant_at(book: Notebook, at: Few) -> Plant { book.records.plants[at % book.records.plants.size] }
+
+// The notebook always has from one plant to five.
+fn apply(edit book: Notebook, step: Step) {
+  (size, families) = (book.records.plants.size, book.records.families.map(it => it.id))
+  match step {
+    :add(looks, is_pure) if size < 5 =>
+      add_plant(edit book, looks.all, if is_pure { :pure_line } else { :unknown })
+    :count(mother, father, look, with_it, without_it) => {
+      (her, him) = (plant_at(book, mother).id, father.map(at => plant_at(book, at).id))
+      add_family(edit book, her, him, [(look, Count(with_it)), (look.other(), Count(without_it))])
+    }
+    :keep(at, look) if size < 5 and not families.is_empty() =>
+      add_plant(edit book, [look].filter_map(it => it), :kept(families[at % families.size]))
+    :give_parents(at, mother, father) => {
+      origin = offspring(plant_at(book, mother).id, father.map(his => plant_at(book, his).id))
+      book.save_plant(Plant { ..plant_at(book, at), origin })
+    }
+    :rest_or_return(at) => book.save_plant(Plant {
+      ..plant_at(book, at),
+      is_available: not plant_at(book, at).is_available,
+    })
+    :remove(at) if size > 1 => book.remove_plant(plant_at(book, at).id)
+    :follow(genes) => book.follow(genes)
+    :want(target) => book.goal.target = target
+    :be_sure(confidence) => book.goal.confidence = confidence
+    :make_room(room) => book.goal.room = room
+    else => {}
+  }
+}
+
+// The proofs are about calls that return, so this also looks for a notebook that gets no answer.
+test "after any change, a report that reuses the last is the same as a fresh one" (
+  steps: List<Step>,
+) {
+  var book = Notebook()
+  add_plant(edit book, [:short, :early, :smooth], :pure_line)
+  add_plant(edit book, [:tall, :bristled])
+  var last = report_on(Question { records: book.records, goal: book.current_goal() })
+  for step in steps.first_items(8) {
+    apply(edit book, step) catch _ { continue }
+    compared = if step is :compare(a, b) {
+      (plant_at(book, a).id, plant_at(book, b).id)
+    } else {
+      none
+    }
+
+    question = Question { records: book.records, goal: book.current_goal(), compared }
+    last = report_on(question, last)
+    expect last == report_on(question)
+    expect last.advice.pick is none or last.outlook is not none
+
+    // The headline and the table are worked out apart, and have to agree.
+    shown = last.outlook else continue
+    row = last.advice.plans.first_where(plan => plan.choice == shown.choice) else continue
+    expect row.count == if shown.sowing is :enough(count) { count } else { none }
+  }
+}
