@@ -148,10 +148,22 @@ pub fn infer(records: Records) -> Findings {
 }
 
 pub fn Findings.reading(self, plant: Id, hidden: Look) -> Reading? {
+  spec cards = @readings.get(plant) else []
+  claim if result is some(found) {
+    found.hidden == hidden and cards.has(found)
+  } else {
+    cards.all(card => card.hidden != hidden)
+  }
+
   (try @readings.get(plant)).first_where(it => it.hidden == hidden)
 }
 
 pub fn Findings.pairing(self, mother: Id, father: Id) -> Pairing? {
+  claim (result is not none) == are_paired(@pairings, mother, father)
+  claim if result is some(found) {
+    found.mother == mother and found.father == father and @pairings.has(found)
+  }
+
   @pairings.first_where(it => it.mother == mother and it.father == father)
 }
 
