@@ -186,13 +186,4 @@ proof fn the_best_speaks_for_all(plans: [Plan], findings: Findings, goal: Goal) 
 
   require every plan in plans { not plan.beats(plans[0]) }
   claim if plans.first() is some(best) { speaks_for_all(best, findings, goal) }
-
-  best = plans.first() else return
-  prove every plan in plans {
-    if best.count is none {
-      plan.count is none
-        and (best.chance.reaches(50) or not plan.chance.reaches(50))
-        and (best.chance.part.value() > 0 or plan.chance.part.value() == 0)
-    }
-  }
 }

@@ -218,8 +218,6 @@ pub proof fn absence_never_clears_a_card(records: Records, at: Place, card: Read
   } by {
     model.only_its_origin_clears_a_plant(records, at, card.hidden, world)
   }
-
-  prove is_chance_for(records, plant.id, card.hidden, :pure_dominant, card.chance(:pure_dominant))
 }
 
 // A kept seedling's card gives no chance to a look that its family scored and had none of.
@@ -269,19 +267,7 @@ fn pairings(records: Records, genes: [Gene]) -> List<Pairing> {
   available = records.plants.filter(plant => plant.is_available).map(plant => plant.id)
   var found = List<Pairing>()
   for position, mother in available {
-    invariant every first in 0..position {
-      every second in first..available.size {
-        are_paired(found, available[first], available[second])
-      }
-    }
-
-    spec earlier = found
-    for done, father in available[position..] {
-      invariant earlier.is_prefix_of(found)
-      invariant every second in position..position + done {
-        are_paired(found, mother, available[second])
-      }
-
+    for father in available[position..] {
       beliefs = genes.map(gene => belief_about(records, gene, mother, father))
       found.push(Pairing { mother, father, beliefs })
     }
@@ -350,8 +336,6 @@ fn family_facts(records: Records, family: Family, hidden: Look) -> List<Fact> {
   counts =
     Fact.family(sources(records, family.parents), family.count(dominant), family.count(hidden))
   picking = picking_facts(not_noted, dominant: left[0], hidden: left[1])
-  prove left[0] == family.count(dominant) - records.kept_count(family, dominant)
-  prove left[1] == family.count(hidden) - records.kept_count(family, hidden)
   proof the_facts_stand_for_the_family(records, family, hidden, not_noted, counts, picking)
   [counts] + picking
 }

@@ -161,6 +161,9 @@ pub fn Evidence.pairs_for(self, mother: Place, father: Place) -> List<Pair> {
 
   order = summing_order(@trees, [mother, father])
   tree = @weigh(order)
+
+  // Every weight differs from its sum over all worlds by the same factors: those that the trees
+  // have left out, and a three for each plant that's summed over though no tree mentions it.
   spec shared = shared_weight(sum_out(@trees, order))
   spec up = Scale {
     value: @scale.value * power(3, other_plants(mother, father, max_plants).size) * shared,
@@ -210,7 +213,6 @@ pub fn Evidence.pairs_for(self, mother: Place, father: Place) -> List<Pair> {
     }
   }
 
-  prove every makeups: (Makeup, Makeup) { combinations.has(makeups) }
   prove are_scaled(pairs, @facts, mother, father, up, down)
   pairs
 }

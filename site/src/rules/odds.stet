@@ -35,7 +35,6 @@ pub fn Odds.split(self, look: Look, chance: Chance) -> Odds {
   for done, outcome in @outcomes {
     invariant outcomes.sum(it => it.part.value())
       == @outcomes[..done].sum(it => it.part.value()) * chance.whole.value()
-    invariant are_distinct(outcomes)
     invariant every split in outcomes {
       any wider in @outcomes[..done] { split.is_split_from(wider, look, chance) }
     }

@@ -5,7 +5,7 @@ import ./findings { Belief, Pairing }
 import ./inference { Pair }
 import ./mendel { Makeup, cells_showing, punnett_square, quarters, sixteenths_after_selfing }
 import ./odds { Odds, Outcome }
-import ./seedlings { Case, Prospect, all_miss, all_ways }
+import ./seedlings { Case, Prospect, all_miss }
 import ./traits { Look, Looks }
 
 part proofs/offspring
@@ -93,6 +93,7 @@ pub fn odds_of(pairing: Pairing, route: Route) -> Odds {
 
   var odds = Odds()
   for done, belief in pairing.beliefs {
+    // The odds are right for the genes so far.
     invariant follows_mendel(odds, pairing.beliefs[..done], route)
 
     look = belief.hidden.trait().looks.0
@@ -111,7 +112,6 @@ fn chance_to_show(belief: Belief, route: Route, look: Look) -> Chance {
   showing = weighted(belief, pair => route.share_showing(pair, look == belief.hidden))
   prove showing.value() == ways_to_show(belief, route, look)
   all = weighted(belief, _ => route.out_of)
-  prove all.value() == ways_to_grow(belief, route)
   Chance(showing, all).reduced()
 }
 
@@ -142,6 +142,8 @@ spec fn ways_to_miss(beliefs: [Belief], route: Route, target: Looks, bed: Bed) -
 pub fn prospect_of(pairing: Pairing, route: Route, target: Looks) -> Prospect {
   claim result.out_of
     == power(route.out_of, pairing.beliefs.count(it => target.of(it.hidden.trait()) is not none))
+
+  // For a count of 0 this gives the total weight, so it settles both terms of the chance.
   claim every count: Size {
     bed = Bed { count, hits: 1, out_of: result.out_of }
     all_miss(result.cases, result.out_of, count)

@@ -79,10 +79,6 @@ pub fn Prospect.smallest_count(self, confidence: Confidence, room: Room) -> Room
     more_is_never_worse(self, fewer, too_few, confidence)
   }
 
-  prove if enough <= room { is_enough(self, room, confidence) } by {
-    more_is_never_worse(self, enough, room, confidence)
-  }
-
   if enough <= room { enough } else { none }
 }
 

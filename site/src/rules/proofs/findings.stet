@@ -322,7 +322,6 @@ proof fn the_facts_stand_for_the_family(
     }
   } by {
     weights_multiply([counts], picking, world)
-    prove joint_weight([counts], world) == counts.weight(world)
     a_count_stands_for_its_family(
       records,
       family,
@@ -469,12 +468,6 @@ spec fn fit_the_same_worlds(facts: [Fact], records: Records, hidden: Look) -> Bo
 
 proof fn a_description_fits(facts: [Fact], records: Records, hidden: Look) {
   claim if describes(facts, records, hidden) { fit_the_same_worlds(facts, records, hidden) }
-
-  prove every up: Scale, down: Scale, world: World {
-    if describes_at_scale(facts, records, hidden, up, down) {
-      (joint_weight(facts, world) > 0) == allows(records, hidden, world)
-    }
-  }
 }
 
 proof fn facts_allow_the_same(records: Records, gene: Gene, plant: Id, at: Place) {

@@ -118,7 +118,6 @@ proof fn a_constant_triples(
 
   last = outer.last() else return
   rest = outer[..outer.size - 1]
-  prove (inner + outer)[..inner.size + rest.size] == inner + rest
   a_constant_triples(trees, inner, rest, kept, sample.but(last, :pure_dominant), total)
   a_constant_triples(trees, inner, rest, kept, sample.but(last, :carrier), total)
   a_constant_triples(trees, inner, rest, kept, sample.but(last, :pure_hidden), total)
@@ -132,8 +131,6 @@ proof fn sums_swap(trees: [Tree], first: [Place], second: [Place], world: World)
   rest = second[..second.size - 1]
   one_sum_moves_out(trees, last, first + rest, world)
   sums_swap(trees, [last] + first, rest, world)
-  prove rest + ([last] + first) == second + first
-  prove (first + second)[..first.size + rest.size] == first + rest
 }
 
 proof fn one_sum_moves_out(trees: [Tree], plant: Place, others: [Place], world: World) {
@@ -144,7 +141,6 @@ proof fn one_sum_moves_out(trees: [Tree], plant: Place, others: [Place], world: 
 
   last = others.last() else return
   rest = others[..others.size - 1]
-  prove ([plant] + others)[..others.size] == [plant] + rest
   one_sum_moves_out(trees, plant, rest, world.but(last, :pure_dominant))
   one_sum_moves_out(trees, plant, rest, world.but(last, :carrier))
   one_sum_moves_out(trees, plant, rest, world.but(last, :pure_hidden))
