@@ -84,9 +84,14 @@ fn stepping_stone(records: Records, findings: Findings, goal: Goal) -> Plan? {
   })
 
   for size in reverse 2..goal.target.all.size {
-    plans = new_parts
-      .filter(part => part.all.size == size)
-      .map(target => plans_toward(findings, Goal { ..goal, target })[0])
+    var plans = List<Plan>()
+    for target in new_parts {
+      invariant every plan in plans { plan.count is none or is_sure_step(plan, findings, goal) }
+
+      if target.all.size == size {
+        plans.push(plans_toward(findings, Goal { ..goal, target })[0])
+      }
+    }
 
     if ranked(plans).first() is some(best) and best.count is not none { return best }
   }
