@@ -38,17 +38,36 @@ The brief leaves these open, and the owner has agreed to the answers.
 
 ## The rules that it keeps
 
+The proofs run from the notebook to the numbers that are handed to the page. They hold the code to
+two plain definitions: a Punnett square (mendel.stet), and how likely a notebook makes each *world*,
+which gives every plant a makeup (model.stet). The files are in site/src/rules/.
+
 | Rule | Proved | Only tested |
 |-|-|-|
-| Offspring odds are exact fractions that sum to one. | The fractions for a pairing's kinds of seedling are each above zero, and sum to exactly one (odds.stet). | That each fraction is the right one, against textbook ratios and cases worked by hand. |
-| The advised count is the smallest that reaches her confidence. | Given the weighted cases for the parents' makeups, the count reaches the confidence and no smaller one does. No count is found only if none within the room would do (seedlings.stet). | Building those cases from the records, against slow sums over every case. |
-| A hidden trait's absence from a family never proves that the parent lacks it. | A makeup that fits the facts about a gene is never ruled out. So a parent that could be a carrier still has a chance above zero after a family of any size with no hidden seedling (inference.stet). A percentage reads "0%" or "100%" only when it's exactly that (chance.stet). | Turning the notebook into those facts, how large each chance is, and the words on the cards. |
-| A kept seedling never has a chance of a look that its family's count rules out. | Given the facts about a gene, a plant has no chance of a makeup that can't fit them all, such as one with a look that its count has none left of (inference.stet). | Turning counts and kept seedlings into those facts, and how large each chance is, against a slow sum over whole notebooks. That keeping a seedling leaves its parents as they were. The looks that are drawn. |
-| The best pairing comes first. | No other plan in the table that reaches the confidence takes fewer seasons, or fewer seedlings in as many seasons, and one that falls short is never put first over one that doesn't (plans.stet). | Choosing each pairing's plan, ties, and the order of plans that fall short. |
+| A plant's chances follow from all of the records. | Each chance on a card, and each weight for two parents together, is exactly its share in a sum over every world. A conflict is reported only if no world fits. Without one, every plant has a reading for each gene, and just the available plants are paired, in every way (findings.stet). | Which entries a conflict blames. |
+| Offspring odds are exact fractions that sum to one. | Each kind of seedling is listed once, with a fraction above zero, and they sum to exactly one (odds.stet). Each fraction is the one that Punnett squares give for the parents' weighted makeups, in one season or two (offspring.stet). | The chance of breeding true. That a fraction is reduced as far as it should be. |
+| The advised count is the smallest that reaches her confidence. | A bed's chance is summed over every makeup of the parents, which its seedlings share (offspring.stet). In the advice and in the table, a count that's said to be enough is the smallest that is, and fits the room. The chance is exactly that count's, and is said to fall short just when it does. A test's count, and the count that a cramped bed would need, are the smallest too (plans.stet, outlook.stet). No count gets above the chance at which it's said to level off (seedlings.stet). | The chart and the make-believe sowing. |
+| A hidden trait's absence from a family never proves that the parent lacks it. | In any notebook, a plant that may lack a hidden form may also carry it, unless it's a pure line or its own parents would both have to lack it (model.stet). A card's chance is zero or one only where the worlds leave no doubt, so a plant with an unknown parent is never found to lack the form (findings.stet). A percentage reads "0%" or "100%" only when it's exactly that (chance.stet). | The words on the cards, and the warning that no plant carries a gene. |
+| A kept seedling is one of those counted. | It's weighed once. No chance goes to a world with more kept seedlings of a look than were counted, for a scored trait, so a card gives none to a look that its family had none of (model.stet, findings.stet). | That keeping a seedling leaves its parents as they were. The looks that are drawn. Refusing to keep too many. |
+| The best pairing comes first. | The table has a plan for each pairing, and none beats one above it, by the order given below. No pairing beats the first by either route. If any reaches her confidence, the first is advised. A first step is advised only if no pairing has a 50% chance, and is the best plan for two or more of the wanted looks, which it reaches with confidence. With a target and a pairing, there's no advice only if no pairing has any chance (plans.stet, advice.stet). | That a first step is found whenever there's one, is new, and is the best of those with the most looks. The order of plans that fall short with the same whole percent and seasons. |
 
-The proofs are about calls that return, and the files are in site/src/rules/. All that the page
-draws, saves and undoes is only tested. That the notebook is well formed, with no plant its own
-ancestor, is checked at every change and every load.
+Where the proofs stop:
+
+- **They're about calls that return.** That every notebook gets an answer is tested, on generated
+  ones.
+- **They trust the two definitions.** Tests compare the results with textbook ratios, cases worked
+  by hand, and slow models that are written another way. model.stet shares the code's lookups of a
+  plant, its parents and a family's counts, so those are only tested too.
+- **Each stage is proved for what it's given.** That the page passes one stage's answer to the next,
+  and reuses an earlier answer only while it still holds, is tested against fresh reports. It's
+  proved that the plan in view is the advised one, unless she has picked another (report.stet).
+- **All that the page words, draws, saves and undoes** is only tested.
+
+Some things are checked as it runs. That the notebook is well formed, with no plant its own ancestor
+and no id used twice, is checked at every change and every load, and the proofs about cards and
+pairings rely on the distinct ids. That every other plant has been summed out, that a fraction's
+terms divide exactly when it's reduced, and that a chance isn't over one are checked on every call,
+which would panic and not give a wrong number.
 
 ## How it decides
 
@@ -66,7 +85,9 @@ ancestor, is checked at every change and every load.
 - Seedlings share their parents, so if a parent lacks a gene then they all miss together. The count
   allows for that, and isn't worked out from the average odds.
 - A plan that reaches the confidence next season, within the room, beats any that takes two. Then
-  the fewest seedlings win, then the higher chance, and then selfing.
+  the fewest seedlings win, then the higher chance, to a tenth of a percent, and then selfing.
+- Plans that fall short come after those. Any chance beats none, then the higher whole percent wins,
+  and then the fewer seasons.
 - A plan for two seasons selfs each seedling and raises one seed from each. If the seedlings would
   all be alike, one is selfed for all the seed. Choosing among them by their looks can do better,
   and the advice takes that up once they're recorded.
@@ -91,6 +112,8 @@ in pairs, took 18, or two and a half minutes with their parents' looks not noted
 - site/src/rules/ has the genetics, with no state or views. From the bottom up: `mendel` and
   `chance`; `weights`, `facts` and `inference`; `records`, `notebook` and `findings`; `odds`,
   `seedlings` and `offspring`; and `plans`, `advice`, `outlook` and `report`.
+- rules/model.stet is only for proofs, and rules/proofs/ has the longer lemmas. A change to what a
+  record means has to be made in both `model` and `findings`.
 - site/src/state.stet has the saved notebook, answer.stet what follows from it, and editing.stet the
   form that's open. The views are in site/src/views/.
 
