@@ -1,6 +1,8 @@
 import test_tabs { css, open_tab }
 import ../rules/examples { Example }
+import ../rules/helpers { add_plant, offspring }
 import ../rules/notebook { Notebook }
+import ../rules/records { Plant }
 import ./pages { open_with, verdict }
 
 with test_tabs
@@ -129,4 +131,17 @@ test "a plant that's no longer available isn't offered as being on target" {
   tab.click("It's available as a parent next season")
   tab.click("Save")
   expect not pages.remarks(tab).has("Pip already looks like your target.")
+}
+
+test "a first step isn't toward looks that a plant must have, though they aren't noted" {
+  var book = Notebook()
+  line = add_plant(edit book, [:short, :early, :smooth], :pure_line)
+  book.save_plant(Plant { ..book.records.plants[0], is_available: false })
+  add_plant(edit book, [], offspring(line, line))
+  tab = open_with(book)
+  expect pages.readings(tab, "P2")[..2] == ["short, breeds true", "early, breeds true"]
+  expect verdict(tab)[0] == "These plants can't give your target"
+
+  tab.click("Bristles: either")
+  expect pages.remarks(tab).has("P2 already looks like your target.")
 }
