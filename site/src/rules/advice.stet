@@ -30,6 +30,11 @@ pub fn advise(records: Records, findings: Findings, goal: Goal) -> Advice {
     result.pick is none
   }
 
+  // She's never told to spend a season on a first step that an available plant has already made.
+  claim if result.pick is some(Pick { kind: :stepping_stone, choice }) {
+    is_new(choice.target, records, findings)
+  }
+
   if goal.target.all.is_empty() or findings.pairings.is_empty() {
     return Advice { plans: [], pick: none, missing: [] }
   }
@@ -63,6 +68,9 @@ fn plans_toward(findings: Findings, goal: Goal) -> List<Plan> {
 fn pick(best: Plan, records: Records, findings: Findings, goal: Goal) -> Pick? {
   proved require speaks_for_all(best, findings, goal)
   claim is_called_for(result, best, findings, goal)
+  claim if result is some(Pick { kind: :stepping_stone, choice }) {
+    is_new(choice.target, records, findings)
+  }
 
   if best.count is not none { return Pick { kind: :reaches, choice: best.choice } }
   if not best.chance.is_at_least(worth_a_try)
@@ -76,6 +84,7 @@ fn pick(best: Plan, records: Records, findings: Findings, goal: Goal) -> Pick? {
 // The plan that brings the most wanted looks together with confidence, where no plant has them yet.
 fn stepping_stone(records: Records, findings: Findings, goal: Goal) -> Plan? {
   claim if result is some(stone) { is_sure_step(stone, findings, goal) }
+  claim if result is some(stone) { is_new(stone.choice.target, records, findings) }
 
   new_parts = parts_of(goal.target).filter(part => {
     not records.plants.any(
@@ -87,6 +96,7 @@ fn stepping_stone(records: Records, findings: Findings, goal: Goal) -> Plan? {
     var plans = List<Plan>()
     for target in new_parts {
       invariant every plan in plans { plan.count is none or is_sure_step(plan, findings, goal) }
+      invariant every plan in plans { is_new(plan.choice.target, records, findings) }
 
       if target.all.size == size {
         plans.push(plans_toward(findings, Goal { ..goal, target })[0])
@@ -160,6 +170,16 @@ spec fn is_sure_step(stone: Plan, findings: Findings, goal: Goal) -> Bool {
     and (every look in target.all { goal.target.has(look) })
     and is_best(stone, findings, Goal { ..goal, target })
     and stone.count is not none
+}
+
+// Whether no available plant is known to have all of these looks.
+spec fn is_new(looks: Looks, records: Records, findings: Findings) -> Bool {
+  opaque
+
+  every plant in records.plants {
+    not plant.is_available
+      or any look in looks.all { not findings.is_sure_of(plant.id, look, records) }
+  }
 }
 
 // Whether a full bed of any pairing has this chance of the target.

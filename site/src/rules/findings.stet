@@ -167,9 +167,23 @@ pub fn Findings.pairing(self, mother: Id, father: Id) -> Pairing? {
   @pairings.first_where(it => it.mother == mother and it.father == father)
 }
 
+// Whether the plant's card leaves no doubt that it has this look.
+pub spec fn Findings.is_sure_of(self, plant: Id, look: Look, records: Records) -> Bool {
+  any hidden in records.genes.all {
+    hidden.trait() == look.trait()
+      and @reading(plant, hidden) is some(card)
+      and card.pure_hidden.part.value()
+        == if look == hidden { card.pure_hidden.whole.value() } else { 0 }
+  }
+}
+
 // A plant's looks for the followed traits. They're the noted ones, and any that a kept seedling
 // must have where its family scored the trait.
 pub fn Findings.looks_of(self, plant: Plant, records: Records) -> Looks {
+  claim every look: Look {
+    if @is_sure_of(plant.id, look, records) { result.has(look) }
+  }
+
   Looks(records.genes.all.filter_map(hidden => {
     if plant.looks.of(hidden.trait()) is some(noted) { return noted }
     if not records.is_counted(plant, hidden.trait()) { return none }
