@@ -177,17 +177,16 @@ pub spec fn Findings.is_sure_of(self, plant: Id, look: Look, records: Records) -
   }
 }
 
-// A plant's looks for the followed traits. They're the noted ones, and any that a kept seedling
-// must have where its family scored the trait.
+// A plant's looks for the followed traits. They're those that its cards leave no doubt of, or the
+// noted one where it has no card.
 pub fn Findings.looks_of(self, plant: Plant, records: Records) -> Looks {
   claim every look: Look {
     if @is_sure_of(plant.id, look, records) { result.has(look) }
   }
 
   Looks(records.genes.all.filter_map(hidden => {
-    if plant.looks.of(hidden.trait()) is some(noted) { return noted }
-    if not records.is_counted(plant, hidden.trait()) { return none }
-    @reading(plant.id, hidden)?.certain_look()
+    card = @reading(plant.id, hidden) else return plant.looks.of(hidden.trait())
+    card.certain_look()
   }))
 }
 

@@ -194,12 +194,14 @@ test "a saved notebook with too many kept opens whole, as a conflict that can be
 test "a look that the count settles is drawn, and is on target, just as a noted one is" {
   tab = open_with(ash_selfed(3, 1))
   keep(tab, "Ash selfed", "Reed")
-  expect tab.attribute(css("[data-plant=Reed] .plant"), "data-looks") == ""
+
+  // Ash is early, which is the hidden look, so Reed has to be too.
+  expect tab.attribute(css("[data-plant=Reed] .plant"), "data-looks") == "early"
   expect not pages.remarks(tab).has("Reed already looks like your target.")
 
   keep(tab, "Ash selfed", "Sedge", ["tall"])
   for drawing in ["[data-plant=Reed]", ".scene figure:first-child", ".member.paired"] {
-    expect tab.attribute(css("{drawing} .plant"), "data-looks") == "short"
+    expect tab.attribute(css("{drawing} .plant"), "data-looks") == "short early"
   }
 
   expect pages.remarks(tab).has("Reed already looks like your target.")
