@@ -1,6 +1,6 @@
 import test_tabs { BrowserTab, css, open_tab, wait }
 import ../rules/examples { Example }
-import ../rules/helpers { add_family }
+import ../rules/helpers { add_family, add_plant }
 import ../rules/notebook { Notebook, unsaved }
 import ../rules/records { Count, Plant }
 import ../rules/traits { Looks }
@@ -205,4 +205,20 @@ test "a look that the count settles is drawn, and is on target, just as a noted 
   }
 
   expect pages.remarks(tab).has("Reed already looks like your target.")
+}
+
+test "stray pollen is traced to its family, even once a seedling has been kept from it" {
+  var book = Notebook()
+  dwarf = add_plant(edit book, [:short], :pure_line)
+  add_family(edit book, dwarf, dwarf, [(:short, 20)])
+  add_plant(edit book, [:tall], :kept(add_family(edit book, dwarf, dwarf, [
+    (:short, 9), (:tall, 1),
+  ])))
+  tab = open_with(book)
+  expect tab.texts(css(".suspect")) == ["The count for P1 selfed (sowing 2)"]
+
+  tab.click("The count for P1 selfed (sowing 2)")
+  tab.type("Pollen from", "The open field")
+  tab.click("Save")
+  expect readings(tab, "P2")[0] == "tall, carries short"
 }
