@@ -2,6 +2,7 @@ import big { Nat }
 import ./chance { nat }
 import ./helpers { add_family, add_plant, offspring }
 import ./notebook { Notebook }
+import ./records { Origin }
 import ./traits { Looks }
 
 fn odds(book: Notebook, plant: Id, hidden: Look = :short) -> List<Text> {
@@ -245,4 +246,61 @@ test "nineteen kept seedlings share their count exactly" {
   // A tall seedling of the first, selfed, shows that it's tall, which leaves 5 short in 19.
   add_family(edit book, kept[0], kept[0], [(:short, 1), (:tall, 1)])
   expect odds(book, kept[18]) == ["14/57", "28/57", "5/19"]
+}
+
+// Plants and families are picked by their position, as in a Sowing.
+type Slip =
+  | look(plant: Few, Height)
+  | pure_line(plant: Few)
+  | parents(plant: Few, mother: Few, father: Few?)
+  | kept_from(plant: Few, family: Few)
+  | family(family: Few, mother: Few, father: Few?)
+  | counts(family: Few, short: Few, tall: Few)
+
+// Miswrites one entry, and returns which.
+fn miswrite(edit book: Notebook, slip: Slip) -> Entry {
+  (plants, families) = (book.records.plants.reversed(), book.records.families.reversed())
+  match slip {
+    :look(at, height) =>
+      :look(book.save_plant(Plant { ..nth(plants, at), looks: Looks(height.looks()) }))
+    :pure_line(at) => :origin(book.save_plant(Plant { ..nth(plants, at), origin: :pure_line }))
+    :parents(at, mother, father) => {
+      origin = Origin.offspring(parents_at(plants, mother, father))
+      :origin(book.save_plant(Plant { ..nth(plants, at), origin }))
+    }
+    :kept_from(at, family) =>
+      :origin(book.save_plant(Plant { ..nth(plants, at), origin: :kept(nth(families, family).id) }))
+    :family(at, mother, father) => {
+      parents = parents_at(plants, mother, father)
+      :counts(book.save_family(Family { ..nth(families, at), parents }))
+    }
+    :counts(at, short, tall) => {
+      var family = nth(families, at)
+      family.counts[:short] = short
+      family.counts[:tall] = tall
+      :counts(book.save_family(family))
+    }
+  }
+}
+
+fn nth<T: Copy>(items: [T], at: Few) -> T { items[at % items.size] }
+
+fn parents_at(plants: [Plant], mother: Few, father: Few?) -> Parents {
+  Parents { mother: nth(plants, mother).id, father: father.map(at => nth(plants, at).id) }
+}
+
+test "when one miswritten entry makes a conflict, that entry is among the suspects" (
+  founders: (Height, Height),
+  is_pure: Bool,
+  first: Sowing,
+  later: List<Sowing>,
+  slips: List<Slip>,
+) {
+  sound = grown(founders, is_pure, [first] + later, :short)
+  if not infer(sound.records).conflicts.is_empty() { return }
+  for slip in slips {
+    var book = copy sound
+    entry = miswrite(edit book, slip) catch _ { continue }
+    expect infer(book.records).conflicts.all(conflict => conflict.suspects.has(entry))
+  }
 }
