@@ -26,7 +26,7 @@ pub data Pairing { mother: Id, father: Id, beliefs: List<Belief> }
 // One entry in the records that could be wrong.
 pub type Entry = look(plant: Id) | origin(plant: Id) | counts(family: Id)
 
-// The records about a gene can't all be true. They would be without any one of the suspects.
+// The records about a gene can't all be true. They could be if any one of the suspects were wrong.
 pub data Conflict { hidden: Look, suspects: List<Entry> }
 
 // While there's a conflict, its gene has no readings and there are no pairings.
@@ -402,7 +402,14 @@ fn without(records: Records, entry: Entry, hidden: Look) -> Records {
   match entry {
     :look(id) => rest.plants[place(rest, id)].looks.set(hidden.trait(), none)
     :origin(id) => rest.plants[place(rest, id)].origin = :unknown
-    :counts(id) => rest.remove_family(id)
+    :counts(id) => {
+      // Its parents may be what's wrong, and its kept seedlings have theirs only from this entry.
+      for edit plant in rest.plants {
+        if plant.origin == :kept(id) { plant.origin = :unknown }
+      }
+
+      rest.remove_family(id)
+    }
   }
 
   rest

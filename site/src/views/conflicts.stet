@@ -34,7 +34,7 @@ view OneConflict(conflict: Conflict) {
     if conflict.suspects.is_empty() {
       "More than one entry would have to be wrong."
     } else {
-      "The rest would fit without any one of these:"
+      "The rest would fit if any one of these were wrong:"
     }
   </p>
   <div class="row">
