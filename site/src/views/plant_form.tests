@@ -124,3 +124,14 @@ test "a plant gets both of its parents and a sibling, and keeps them when it's e
     == ["From Mother × Father", "From Mother × Father"]
   expect readings(tab, "Father")[0] == "tall, carries short"
 }
+
+test "a form that was left open doesn't write over a plant of another notebook" {
+  (first, second) = (open_tab("/"), open_tab("/"))
+  first.click("Edit Kano")
+  second.click("start with your own plants")
+  second.click("Add a plant")
+  describe(second, "Mine", ["short"])
+  second.click("Save")
+  first.press_in("What do you call it?", "enter")
+  expect second.texts(css(".plant-card h3")) == ["Mine"]
+}
