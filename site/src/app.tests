@@ -1,8 +1,10 @@
-import test_tabs { css, open_tab, wait }
+import json
+import test_tabs { BrowserTab, css, open_tab, wait }
+import ./rules/examples { Example }
 import ./rules/helpers { add_family, add_plant, offspring }
 import ./rules/notebook { Notebook, unsaved }
-import ./rules/records { Plant }
-import ./rules/traits { Looks }
+import ./rules/records { Family, Plant }
+import ./rules/traits { Look, Looks }
 import ./views/pages { open_with, readings, verdict }
 
 with test_tabs
@@ -59,4 +61,58 @@ test "the page fits a phone, even with long names" {
     tab.click(title)
     expect not tab.overflows_horizontally(css("html"))
   }
+}
+
+// Each of these waits for an answer about Kano, the first family or the genes.
+type Asking = plant | parent | family | genes | removal
+
+fn ask(tab: BrowserTab, asking: Asking) {
+  match asking {
+    :plant => tab.click("Edit Kano")
+    :parent => {
+      tab.click("Know a parent of Kano?")
+      pages.describe(tab, "Mother", [])
+    }
+    :family => tab.click("Edit the count for Kano × Dwarf 23")
+    :genes => tab.click("Genes")
+    :removal => {
+      tab.click("More for Kano")
+      tab.click("Remove")
+    }
+  }
+}
+
+fn agree(tab: BrowserTab) {
+  button = css("dialog button:last-child:not([aria-pressed])")
+  if not tab.is_disabled(button) { tab.click(button) }
+}
+
+test "no form or question changes an entry that another tab has changed since it opened" {
+  asking = each(Asking.all)
+  var book = Example.trial_plot.notebook()
+  tab = open_with(book)
+  ask(tab, asking)
+  (kano, family) = (book.records.plants[0], book.records.families[0])
+  match asking {
+    :plant | :parent | :removal => book.save_plant(Plant { ..kano, name: "Zinder" })
+    :family => book.save_family(Family { ..family, counts: Map.of([Look.tall], it => (it, 50)) })
+    :genes => book.follow(Looks([:gray]))
+  }
+
+  tab.store(:local, "notebook", json.encode(book))
+  agree(tab)
+  expect tab.stored(:local, "notebook") == json.encode(book)
+  expect tab.screen().contains("changed since")
+}
+
+test "a form or a question still goes through after another tab has changed something else" {
+  asking = each(Asking.all)
+  var book = Example.trial_plot.notebook()
+  tab = open_with(book)
+  ask(tab, asking)
+  book.save_plant(Plant { ..book.records.plants[2], name: "Zinder" })
+  tab.store(:local, "notebook", json.encode(book))
+  agree(tab)
+  expect tab.count(css("dialog")) == 0 and not tab.screen().contains("changed since")
+  expect tab.texts(css(".plant-card h3")).has("Zinder")
 }
