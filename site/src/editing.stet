@@ -1,8 +1,8 @@
 // Which form is open, and the ways to open one or to remove an entry.
 import widgets/dialog
 import widgets/toasts
-import ./rules/notebook { unsaved }
-import ./rules/records { Family, Id, Origin, Parents, Plant }
+import ./rules/notebook { Notebook, unsaved }
+import ./rules/records { Family, Id, Origin, Parents, Plant, Records }
 import ./state
 
 // A plant's form has a `child` if the plant is being added as that one's parent.
@@ -10,24 +10,46 @@ pub type Form = plant(Plant, child: Id?) | family(id: Id, parents: Parents?) | g
 
 pub var form: Form? = none
 
+// The records as they were when it was opened.
+var seen: Records = Notebook().records
+
+// Whether saving would write over a change that was made meanwhile, by another tab or by an undo.
+pub live is_outdated = match @form {
+  some(:plant(plant, child)) => has_changed(child else plant.id, since: @seen)
+  some(:family(id, _)) => has_changed(id, since: @seen)
+  some(:genes) => state.records.genes != @seen.genes
+  none => false
+}
+
+// An entry that has gone doesn't count, since there's nothing of it to write over.
+fn has_changed(id: Id, since: Records) -> Bool {
+  (state.records.plant(id) is some(plant) and plant != since.plant(id))
+    or (state.records.family(id) is some(family) and family != since.family(id))
+}
+
+fn open(opened: Form) {
+  @form = opened
+  @seen = state.records
+}
+
 pub fn close() { @form = none }
 
 pub fn add_plant(origin: Origin = :unknown) {
-  @form = :plant(Plant { id: unsaved, name: "", origin }, child: none)
+  open(:plant(Plant { id: unsaved, name: "", origin }, child: none))
 }
 
 // A parent is usually long gone, so it starts out on record only.
 pub fn add_parent(child: Id) {
-  @form = :plant(Plant { id: unsaved, name: "", is_available: false }, child)
+  open(:plant(Plant { id: unsaved, name: "", is_available: false }, child))
 }
 
-pub fn edit_plant(plant: Plant) { @form = :plant(plant, child: none) }
+pub fn edit_plant(plant: Plant) { open(:plant(plant, child: none)) }
 
-pub fn add_family(parents: Parents? = none) { @form = :family(unsaved, parents) }
+pub fn add_family(parents: Parents? = none) { open(:family(unsaved, parents)) }
 
-pub fn edit_family(family: Family) { @form = :family(family.id, family.parents) }
+pub fn edit_family(family: Family) { open(:family(family.id, family.parents)) }
 
-pub fn choose_genes() { @form = :genes }
+pub fn choose_genes() { open(:genes) }
 
 pub fn remove_family(id: Id) {
   state.change(book => book.remove_family(id))
@@ -39,6 +61,7 @@ pub action remove_plant(id: Id, name: Text) {
   skip if running
 
   if state.records.is_parent(id) {
+    asked_about = state.records
     is_sure = await dialog.confirm(
       "Remove {name}?",
       detail: "Its counted families go too, and its offspring lose it as a parent. To keep that evidence, edit it and mark it as not available.",
@@ -47,6 +70,10 @@ pub action remove_plant(id: Id, name: Text) {
     )
 
     if not is_sure { return }
+    if has_changed(id, since: asked_about) {
+      toasts.show("{name} has been changed since you were asked, so nothing was removed.")
+      return
+    }
   }
 
   state.change(book => book.remove_plant(id))

@@ -9,10 +9,16 @@ pub view FormDialog(title: Str, problem: Str?, on.save, children: view()) {
     <form on.submit={on.save()}>
       <h2>{title}</h2>
       children()
-      if problem is some(message) { <p class="alert danger" role="alert">{message}</p> }
+      if editing.is_outdated {
+        <p class="alert danger" role="alert">
+          "This has been changed since you opened it, perhaps in another tab. Cancel, and open it again."
+        </p>
+      } else if problem is some(message) {
+        <p class="alert danger" role="alert">{message}</p>
+      }
       <footer>
         <button type="button" on.click={editing.close()}>"Cancel"</button>
-        <button class="primary">"Save"</button>
+        <button class="primary" disabled={editing.is_outdated}>"Save"</button>
       </footer>
     </form>
   </dialog.AlertDialog>
