@@ -116,3 +116,20 @@ test "a form or a question still goes through after another tab has changed some
   expect tab.count(css("dialog")) == 0 and not tab.screen().contains("changed since")
   expect tab.texts(css(".plant-card h3")).has("Zinder")
 }
+
+fn choose_file(tab: BrowserTab, book: Notebook) {
+  tab.add_file("book.json", "application/json", json.encode(book).bytes)
+  tab.type(css("input[type=file]"), "book.json")
+}
+
+test "while an opened notebook is worked out, its plants don't get the last one's genes" {
+  var book = Notebook()
+  for _ in 0..7 { add_plant(edit book, [:short, :late, :smooth], :pure_line) }
+  tab = open_tab("/")
+  choose_file(tab, book)
+  expect tab.count(css(".working")) == 1
+  expect tab.texts(css("[data-plant=P1] code")) == ["…", "…", "…"]
+  expect not tab.is_visible("Record what came up")
+  wait(1s)
+  expect tab.texts(css("[data-plant=P1] code")) == ["hh", "FF", "bb"]
+}
