@@ -133,3 +133,41 @@ test "while an opened notebook is worked out, its plants don't get the last one'
   wait(1s)
   expect tab.texts(css("[data-plant=P1] code")) == ["hh", "FF", "bb"]
 }
+
+test "a lagging answer is never shown with another notebook, by whatever way that came" {
+  // So much room sends the work to the background.
+  var (last, next) = (each(Example.all).notebook(), each(Example.all).notebook())
+  if last == next { return }
+  last.goal.room = 301
+  next.goal.room = 301
+  tab = open_with(last)
+  wait(1s)
+  worked_out = css(".reading, .absence, .verdict, .comparison, .paired")
+  if each(true, false) {
+    tab.store(:local, "notebook", json.encode(next))
+  } else {
+    choose_file(tab, next)
+    wait(1s)
+    tab.click("Undo")
+  }
+
+  expect tab.count(css(".working")) == 1 and tab.count(worked_out) == 0
+  wait(1s)
+  expect tab.count(worked_out) > 0
+}
+
+test "a lagging answer stays in view when a plant is added, corrected or removed" {
+  var book = Example.trial_plot.notebook()
+  book.goal.room = 301
+  tab = open_with(book)
+  wait(1s)
+  match each(0..3) {
+    0 => add_plant(edit book, [])
+    1 => book.save_plant(Plant { ..book.records.plants[0], is_available: false })
+    else => book.remove_plant(3)
+  }
+
+  tab.store(:local, "notebook", json.encode(book))
+  expect tab.count(css(".working")) == 1
+  expect readings(tab, "Kano")[0] == "tall, may carry short (1/17)"
+}
