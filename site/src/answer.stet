@@ -10,7 +10,11 @@ import ./state
 // New records may change the advice, so a comparison lasts only as long as the records it was for.
 var compared: (Records, (Id, Id))? = none
 
-var report: Report = report_on(Question { records: Notebook().records, goal: Notebook().goal })
+fn blank_report() -> Report {
+  report_on(Question { records: Notebook().records, goal: Notebook().goal })
+}
+
+var report = blank_report()
 
 // It goes up with each report, for views that should start over at a new one.
 pub var number = 0
@@ -25,12 +29,15 @@ live question = Question {
   },
 }
 
+// A report knows plants by their ids, so one for another notebook would be pinned on the wrong ones.
+live shown = if @report.question.records.has_ids_as_in(state.records) { @report } else { blank_report() }
+
 pub live is_stale = @report.question != @question
-pub live records = @report.question.records
-pub live goal = @report.question.goal
-pub live findings = @report.findings
-pub live advice = @report.advice
-pub live outlook = @report.outlook
+pub live records = @shown.question.records
+pub live goal = @shown.question.goal
+pub live findings = @shown.findings
+pub live advice = @shown.advice
+pub live outlook = @shown.outlook
 
 task keep_up {
   restart on @question

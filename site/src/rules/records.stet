@@ -153,6 +153,15 @@ fn Records.naming_problem(self) -> Problem? {
 
 pub fn Records.ids(self) -> List<Id> { @plants.map(it => it.id) + @families.map(it => it.id) }
 
+// Whether each id that both have is for a plant of the same name, or a family of the same parents.
+pub fn Records.has_ids_as_in(self, other: Records) -> Bool {
+  @ids().all(id => {
+    not other.ids().has(id)
+      or (@plant(id)?.name == other.plant(id)?.name
+        and @family(id)?.parents == other.family(id)?.parents)
+  })
+}
+
 pub spec fn Records.has_distinct_ids(self) -> Bool {
   (every later, plant in @plants {
     every earlier in 0..later { @plants[earlier].id != plant.id }
