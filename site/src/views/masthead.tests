@@ -83,3 +83,12 @@ test "a damaged save is reported" {
   tab.reload()
   expect tab.has_text(css(".banner"), "couldn't be read")
 }
+
+test "a removal's notice brings it back after another change has been made and taken back" {
+  tab = open_tab("/")
+  tab.click("Remove the count for Mopti selfed")
+  for height in ["tall", "short"] { tab.click(height) }
+  tab.click("Undo that")
+  expect tab.count(css(".family-card")) == 2
+  expect tab.attribute("short", "aria-pressed") == "true"
+}
