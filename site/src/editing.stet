@@ -52,9 +52,10 @@ pub fn edit_family(family: Family) { open(:family(family.id, family.parents)) }
 pub fn choose_genes() { open(:genes) }
 
 pub fn remove_family(id: Id) {
+  before = state.book
   state.change(book => book.remove_family(id))
   Window.focus("add-family")
-  offer_undo("Removed the count.")
+  offer_undo("Removed the count.", before)
 }
 
 pub action remove_plant(id: Id, name: Text) {
@@ -76,18 +77,20 @@ pub action remove_plant(id: Id, name: Text) {
     }
   }
 
+  before = state.book
   state.change(book => book.remove_plant(id))
   Window.focus("add-plant")
-  offer_undo("Removed {name}.")
+  offer_undo("Removed {name}.", before)
 }
 
-pub action offer_undo(message: Text) {
+// The removal may no longer be the last step in the history, so it's taken back by a new one.
+action offer_undo(message: Text, before: Notebook) {
   overlap if running
 
   after = state.book
   if not await toasts.show_with_button(message, "Undo that") { return }
   if state.book == after {
-    state.undo()
+    state.change(book => book = copy before)
   } else {
     toasts.show("The notebook has changed since. Undo, at the top, goes back a step at a time.")
   }
