@@ -134,31 +134,39 @@ test "while an opened notebook is worked out, its plants don't get the last one'
   expect tab.texts(css("[data-plant=P1] code")) == ["hh", "FF", "bb"]
 }
 
-test "a lagging answer is never shown with another notebook, by whatever way that came" {
-  // So much room sends the work to the background.
-  var (last, next) = (each(Example.all).notebook(), each(Example.all).notebook())
-  if last == next { return }
-  last.goal.room = 301
-  next.goal.room = 301
-  tab = open_with(last)
-  wait(1s)
-  worked_out = css(".reading, .absence, .verdict, .comparison, .paired")
-  if each(true, false) {
-    tab.store(:local, "notebook", json.encode(next))
-  } else {
-    choose_file(tab, next)
-    wait(1s)
-    tab.click("Undo")
-  }
+// So much room sends the work to the background.
+fn with_more_room(example: Example) -> Notebook {
+  var book = example.notebook()
+  book.goal.room = 301
+  book
+}
 
+fn expect_only_a_new_answer(tab: BrowserTab) {
+  worked_out = css(".reading, .absence, .verdict, .comparison, .paired")
   expect tab.count(css(".working")) == 1 and tab.count(worked_out) == 0
   wait(1s)
   expect tab.count(worked_out) > 0
 }
 
+test "a lagging answer is never shown with another notebook, by whatever way that came" {
+  set_time_limit(120s)
+  last = each(Example.all)
+  tab = open_with(with_more_room(last))
+  wait(1s)
+  for next in Example.all.filter(it => it != last) {
+    choose_file(tab, with_more_room(next))
+    expect_only_a_new_answer(tab)
+    tab.click("Undo")
+    expect_only_a_new_answer(tab)
+    for example in [next, last] {
+      tab.store(:local, "notebook", json.encode(with_more_room(example)))
+      expect_only_a_new_answer(tab)
+    }
+  }
+}
+
 test "a lagging answer stays in view when a plant is added, corrected or removed" {
-  var book = Example.trial_plot.notebook()
-  book.goal.room = 301
+  var book = with_more_room(:trial_plot)
   tab = open_with(book)
   wait(1s)
   match each(0..3) {

@@ -95,23 +95,31 @@ test "a removal's notice brings it back after another change has been made and t
 
 type Doing = want_tall | want_short | surer | as_sure | undo | redo
 
+fn do(tab: BrowserTab, doing: Doing) {
+  match doing {
+    :want_tall => tab.click("tall")
+    :want_short => tab.click("short")
+    :surer => tab.type("Confidence", "99")
+    :as_sure => tab.type("Confidence", "95")
+    :undo => tab.press("ctrl+z")
+    :redo => tab.press("ctrl+shift+z")
+  }
+}
+
 test "a removal's notice gives back the notebook from before it, or else changes nothing" {
+  set_time_limit(120s)
   tab = open_tab("/")
-  tab.click("Remove the count for Mopti selfed")
-  after = tab.stored(:local, "notebook")
-  for doing in [each(Doing.all), each(Doing.all)] {
-    match doing {
-      :want_tall => tab.click("tall")
-      :want_short => tab.click("short")
-      :surer => tab.type("Confidence", "99")
-      :as_sure => tab.type("Confidence", "95")
-      :undo => tab.press("ctrl+z")
-      :redo => tab.press("ctrl+shift+z")
+  before = json.encode(Example.trial_plot.notebook())
+  for first in Doing.all {
+    for second in Doing.all {
+      tab.store(:local, "notebook", before)
+      tab.click("Remove the count for Mopti selfed")
+      after = tab.stored(:local, "notebook")
+      for doing in [first, second] { do(tab, doing) }
+      now = tab.stored(:local, "notebook")
+      tab.click("Undo that")
+      expect tab.stored(:local, "notebook") == if now == after { some(before) } else { now }
+      wait(10s)
     }
   }
-
-  now = tab.stored(:local, "notebook")
-  tab.click("Undo that")
-  before = json.encode(Example.trial_plot.notebook())
-  expect tab.stored(:local, "notebook") == if now == after { some(before) } else { now }
 }
