@@ -147,3 +147,12 @@ fn are_among(kept: [Plant], counted: Family, trait: Trait) -> Bool {
 
   false
 }
+
+test "a new plant doesn't replace one that a file numbered 0" {
+  var written = Notebook()
+  written.save_plant(plant("First"))
+  saved = json.encode(written).replace(`"id":1`, `"id":0`)
+  var notebook = json.decode<Notebook>(saved)
+  notebook.save_plant(plant("Second"))
+  expect notebook.records.plants.map(it => it.name) == ["First", "Second"]
+}
