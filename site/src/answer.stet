@@ -29,8 +29,13 @@ live question = Question {
   },
 }
 
-// A report knows plants by their ids, so one for another notebook would be pinned on the wrong ones.
-live shown = if @report.question.records.has_ids_as_in(state.records) { @report } else { blank_report() }
+// A report knows plants by their ids, so one for another notebook would be pinned on the wrong
+// ones.
+live shown = if @report.question.records.has_ids_as_in(state.records) {
+  @report
+} else {
+  blank_report()
+}
 
 pub live is_stale = @report.question != @question
 pub live records = @shown.question.records

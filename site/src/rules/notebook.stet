@@ -27,6 +27,11 @@ pub const unsaved: Id = 0
 pub fn Notebook.save_plant(edit self, take plant: Plant) -> ignorable Id {
   claim if fails { identical(self, old self) }
 
+  // A new plant never takes the place of one that she has.
+  claim if succeeds and (old plant).id == unsaved {
+    @records.plants == old @records.plants + [Plant { ..old plant, id: result }]
+  }
+
   var records = @records
   if records.place_of(plant.id) is some(place) {
     id = plant.id
@@ -58,6 +63,9 @@ pub fn Notebook.save_parent(edit self, take parent: Plant, child_id: Id) {
 // Adds a family, or replaces the one that has its id. Returns its id.
 pub fn Notebook.save_family(edit self, take family: Family) -> ignorable Id {
   claim if fails { identical(self, old self) }
+  claim if succeeds and (old family).id == unsaved {
+    @records.families == old @records.families + [Family { ..old family, id: result }]
+  }
 
   var records = @records
   if records.families.find_where(it => it.id == family.id) is some(position) {
