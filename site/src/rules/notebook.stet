@@ -20,8 +20,9 @@ pub fn Notebook.new() -> Notebook {
   }
 }
 
-// The id of a plant or a family that hasn't been saved yet.
-pub const unsaved: Id = 0
+// The id of a plant or a family that hasn't been saved yet. It's the largest, which no notebook can
+// have in it, since all of its ids are below `next_id`.
+pub const unsaved: Id = 1 << 56
 
 // Adds a plant, or replaces the one that has its id. Returns its id.
 pub fn Notebook.save_plant(edit self, take plant: Plant) -> ignorable Id {
@@ -99,7 +100,7 @@ pub fn Notebook.follow(edit self, take genes: Looks) {
 }
 
 fn Notebook.replace_records(edit self, take records: Records) {
-  claim if fails { identical(self, old self) }
+  claim if fails { identical(self, old self) } else { identical(@records, old records) }
 
   if records.problem() is some(problem) { fail problem }
 
