@@ -145,3 +145,17 @@ test "a first step isn't toward looks that a plant must have, though they aren't
   tab.click("Bristles: either")
   expect pages.remarks(tab).has("P2 already looks like your target.")
 }
+
+test "a bed that's too small for a first step isn't blamed on the plants" {
+  var book = Example.three_lines.notebook()
+  book.goal.room = 14
+  tab = open_with(book)
+  expect verdict(tab) == [
+    "Your target is more than two seasons away",
+    "No pairing can give short, early and bristled millet within two seasons, and no first step toward it reaches 95% with room for 14. More room, or a lower confidence, may allow one.",
+  ]
+
+  tab.type("Room for seedlings", "15")
+  tab.press("enter")
+  expect tab.texts(css(".kicker")) == ["Next season, as a first step"]
+}
