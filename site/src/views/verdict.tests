@@ -1,8 +1,10 @@
+import json
 import test_tabs { css, open_tab }
 import ../rules/examples { Example }
 import ../rules/helpers { add_plant, offspring }
 import ../rules/notebook { Notebook }
 import ../rules/records { Plant }
+import ../rules/seedlings { Room }
 import ./pages { open_with, verdict }
 
 with test_tabs
@@ -158,4 +160,24 @@ test "a bed that's too small for a first step isn't blamed on the plants" {
   tab.type("Room for seedlings", "15")
   tab.press("enter")
   expect tab.texts(css(".kicker")) == ["Next season, as a first step"]
+}
+
+test "the plants are said to be unable to give the target just when a wanted look is in none" {
+  set_time_limit(120s)
+  tab = open_tab("/")
+  for lines in 1..8 {
+    // Each line has one of the wanted looks, and a bit of `lines` says whether it's there.
+    var book = Example.three_lines.notebook()
+    for at in 0..3 {
+      if ((lines >> at) & 1) == 0 { book.remove_plant(at + 1) }
+    }
+
+    for room in [1, 14, 15, 200] {
+      book.goal.room = Room(room)
+      tab.store(:local, "notebook", json.encode(book))
+      is_advised = tab.count(css(".kicker")) == 1
+      expect (verdict(tab)[0] == "These plants can't give your target")
+        == (lines != 7 and not is_advised)
+    }
+  }
 }
