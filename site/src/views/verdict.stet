@@ -180,6 +180,11 @@ pub view NoVerdict() {
     ("Choose a target", "Pick at least one look that you want, above.")
   } else if answer.findings.pairings.is_empty() {
     ("No plant is available", "Edit a plant, and tick that it can be a parent next season.")
+  } else if answer.advice.missing.is_empty() {
+    (
+      "Your target is more than two seasons away",
+      "No pairing can give {answer.goal.target.text()} millet within two seasons, and no first step toward it reaches {answer.goal.confidence}% with room for {answer.goal.room.with_commas()}. More room, or a lower confidence, may allow one.",
+    )
   } else {
     (
       "These plants can't give your target",
