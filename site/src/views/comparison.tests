@@ -63,3 +63,12 @@ test "the table can be sorted by the count" {
   expect tab.texts(css("tbody tr:nth-child(-n+5) td:nth-child(5)"))
     == ["23", "30", "47", "59", "62"]
 }
+
+test "there's a way back from a pairing to the reason that there's no advice" {
+  var book = Example.two_lines.notebook()
+  book.remove_plant(2)
+  tab = open_with(book)
+  tab.click("Dwarf 23 selfed")
+  tab.click("Back to the advice")
+  expect verdict(tab)[0] == "These plants can't give your target"
+}
