@@ -72,3 +72,15 @@ test "there's a way back from a pairing to the reason that there's no advice" {
   tab.click("Back to the advice")
   expect verdict(tab)[0] == "These plants can't give your target"
 }
+
+test "whatever the advice is, another pairing can be looked at and left again" {
+  var book = each(Example.two_lines, :three_lines).notebook()
+  book.goal.room = each(1, 200)
+  tab = open_with(book)
+  advised = verdict(tab)
+  expect not tab.is_visible("Back to the advice")
+  tab.click(css("tbody tr:last-child .row-link"))
+  expect tab.texts(css(".kicker")) == ["For comparison"]
+  tab.click("Back to the advice")
+  expect verdict(tab) == advised
+}
