@@ -46,7 +46,7 @@ pub view Verdict(outlook: Outlook) {
       >
         "Record what came up"
       </button>
-      if answer.advice.pick is some(pick) and pick.choice != choice {
+      if answer.advice.pick?.choice != choice {
         <button on.click={answer.return_to_advice()}>"Back to the advice"</button>
       }
     </div>
