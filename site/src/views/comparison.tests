@@ -1,5 +1,8 @@
 import test_tabs { css, open_tab }
 import ../rules/examples { Example }
+import ../rules/notebook { Notebook, unsaved }
+import ../rules/records { Plant }
+import ../rules/traits { Looks }
 import ./pages { open_with, verdict }
 
 with test_tabs
@@ -83,4 +86,25 @@ test "whatever the advice is, another pairing can be looked at and left again" {
   expect tab.texts(css(".kicker")) == ["For comparison"]
   tab.click("Back to the advice")
   expect verdict(tab) == advised
+}
+
+test "a hybrid that's named for its parents isn't mistaken for their cross" {
+  var book = Notebook()
+  for name in ["Kano", "Mopti selfed", "Kano × Mopti"] {
+    book.save_plant(Plant {
+      id: unsaved,
+      name,
+      looks: Looks([:short, :early, :bristled]),
+      origin: :pure_line,
+    })
+  }
+
+  expect open_with(book).texts(css("tbody .row-link")) == [
+    "Kano selfed",
+    "(Mopti selfed) selfed",
+    "(Kano × Mopti) selfed",
+    "Kano × (Mopti selfed)",
+    "Kano × (Kano × Mopti)",
+    "(Mopti selfed) × (Kano × Mopti)",
+  ]
 }
