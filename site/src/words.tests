@@ -26,3 +26,28 @@ test "the slightest doubt is still worded as one" {
   expect card(1_000_000_000_000_000, 1, 0) == "H? tall, may carry short (<0.1%)"
   expect card(1, 1_000_000_000_000_000, 0) == "H? tall, may carry short (99.9%)"
 }
+
+test "no two pairings read alike, even of plants that are named for their parents" {
+  names = [
+    "A", "B", "A × B", "B × A", "A x B", "A × B × A", "B selfed", "A × B selfed",
+    "B, open-pollinated",
+  ]
+  plants = List.filled_by(names.size, id => Plant { id, name: names[id] })
+  records = Records { genes: traits.Looks([:short]), plants }
+  var as_parents = List<Text>(), as_advice = List<Text>()
+  for mother in 0..plants.size {
+    as_parents.push(parents_text(records, Parents { mother, father: none }))
+    for father in 0..plants.size {
+      as_parents.push(parents_text(records, Parents { mother, father }))
+      as_advice.push(choice_text(records, Choice {
+        mother,
+        father,
+        route: :direct,
+        target: records.genes,
+      }))
+    }
+  }
+
+  for texts in [as_parents, as_advice] { expect Set.of(texts).size == texts.size }
+  expect as_advice.has("Cross A × (A x B)")
+}
