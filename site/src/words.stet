@@ -11,10 +11,21 @@ import ./rules/weights { max_plants }
 
 pub fn name_of(records: Records, id: Id) -> Text { records.plant(id)?.name else "a removed plant" }
 
+// A plant is often named for its own parents, and its name then needs brackets in a pairing.
+fn as_parent(records: Records, id: Id) -> Text {
+  name = name_of(records, id)
+  reads_as_pairing = ["×", " x ", " X ", " selfed", " open-pollinated"].any(it => name.contains(it))
+  if reads_as_pairing { "({name})" } else { name }
+}
+
 pub fn parents_text(records: Records, parents: Parents) -> Text {
-  mother = name_of(records, parents.mother)
+  mother = as_parent(records, parents.mother)
   father = parents.father else return "{mother}, open-pollinated"
-  if father == parents.mother { "{mother} selfed" } else { "{mother} × {name_of(records, father)}" }
+  if father == parents.mother {
+    "{mother} selfed"
+  } else {
+    "{mother} × {as_parent(records, father)}"
+  }
 }
 
 // The same parents may have been sown more than once, so the later families are numbered.
@@ -25,7 +36,7 @@ pub fn family_text(records: Records, family: Family) -> Text {
 }
 
 pub fn choice_text(records: Records, choice: Choice) -> Text {
-  (mother, father) = (name_of(records, choice.mother), name_of(records, choice.father))
+  (mother, father) = (as_parent(records, choice.mother), as_parent(records, choice.father))
   if choice.is_selfing() { "Self-pollinate {mother}" } else { "Cross {mother} × {father}" }
 }
 

@@ -7,7 +7,7 @@ import ../rules/records { Parents }
 import ../words
 
 // The numbers here are only for sorting. Each cell's words come from the plan, which is exact.
-data Row { rank: Size, pairing: Text, seasons: Int, odds: F64, count: Int?, chance: F64 }
+data Row { id: Text, rank: Size, pairing: Text, seasons: Int, odds: F64, count: Int?, chance: F64 }
 Row is fields.Fields
 
 const columns = [
@@ -25,7 +25,7 @@ pub view Comparison() {
   live rows = List.filled_by(@plans.size, position => row_for(position, @plans[position]))
   live table = data_table.table(
     @rows,
-    row => row.pairing,
+    row => row.id,
     columns,
     @query,
     default_sort: "rank",
@@ -66,6 +66,7 @@ pub view Comparison() {
 
 fn row_for(position: Size, plan: Plan) -> Row {
   Row {
+    id: "{plan.choice.mother} {plan.choice.father}",
     rank: position + 1,
     pairing: pairing_text(plan.choice),
     seasons: plan.choice.route.seasons,
