@@ -135,3 +135,18 @@ test "a form that was left open doesn't write over a plant of another notebook" 
   first.press_in("What do you call it?", "enter")
   expect second.texts(css(".plant-card h3")) == ["Mine"]
 }
+
+test "a sibling of a kept seedling isn't counted a second time without a word" {
+  tab = open_tab("/")
+  tab.click("More for Amber")
+  tab.click("Add a sibling")
+  describe(tab, "Sister", ["tall"])
+  expect tab.texts(css(".twice")) == [
+    "You've counted seedlings of these parents. If this is one of them, say so above, or it will count twice.",
+  ]
+
+  tab.click("It's one of the seedlings that I counted")
+  tab.type("Family", "Kano × Dwarf 23")
+  tab.click("Save")
+  expect readings(tab, "Kano")[0] == "tall, may carry short (1/17)"
+}
