@@ -1,8 +1,9 @@
+import json
 import test_tabs { BrowserTab, css, open_tab, wait }
 import ../rules/examples { Example }
-import ../rules/helpers { add_family, add_plant }
+import ../rules/helpers { add_family, add_plant, offspring }
 import ../rules/notebook { Notebook, unsaved }
-import ../rules/records { Count, Plant }
+import ../rules/records { Count, Id, Plant }
 import ../rules/traits { Looks }
 import ./pages { describe, open_with, readings, verdict }
 
@@ -221,4 +222,36 @@ test "stray pollen is traced to its family, even once a seedling has been kept f
   tab.type("Pollen from", "The open field")
   tab.click("Save")
   expect readings(tab, "P2")[0] == "tall, carries short"
+}
+
+test "a plant and a count with the same parents get a warning, whichever is entered second" {
+  set_time_limit(120s)
+  tab = open_tab("/")
+  pairs: List<(Id, Id?)> = [(1, 1), (1, 2), (2, 1), (1, none), (2, none)]
+  is_count_first = each(true, false)
+  for first in pairs {
+    var book = Notebook()
+    for _ in 0..2 { add_plant(edit book, []) }
+    if is_count_first {
+      add_family(edit book, first.0, first.1, [(:tall, 3)])
+    } else {
+      add_plant(edit book, [], offspring(first.0, first.1))
+    }
+
+    tab.store(:local, "notebook", json.encode(book))
+    tab.click(if is_count_first { "Add a plant" } else { "Add a count" })
+    if is_count_first { tab.click("From plants in this notebook") }
+    for second in pairs {
+      tab.type("Mother", "P{second.0}")
+      tab.type(
+        "Pollen from",
+        second.1.map(id => "P{id}{if id == second.0 { " (selfed)" } else { "" }}")
+          else "The open field",
+      )
+      is_same = second == first or (second.1 == first.0 and first.1 == second.0)
+      expect tab.count(css(".twice")) == if is_same { 1 } else { 0 }
+    }
+
+    tab.click("Cancel")
+  }
 }
