@@ -95,6 +95,7 @@ pub view PlantForm(plant: Plant, child: Id?) {
     if @source == :offspring {
       <ParentFields choices={@others} mother={edit @mother} father={edit @father}/>
     }
+    if @origin is some(:offspring(parents)) { <AlreadyCounted parents={parents}/> }
     if @source == :kept { <FamilyField family={edit @family}/> }
     <label>
       <input type="checkbox" checked={edit @is_available}/>
@@ -122,6 +123,14 @@ fn is_offered(source: Source, others: [Plant]) -> Bool {
     :offspring => not others.is_empty()
     :kept => not state.records.families.is_empty()
   }
+}
+
+// A plant that's listed with these parents is weighed beside their counts, and not as one of them.
+view AlreadyCounted(parents: Parents) {
+  if not state.records.families.any(family => family.parents.is_same_pair(parents)) { return }
+  <p class="alert twice">
+    "You've counted seedlings of these parents. If this is one of them, say so above, or it will count twice."
+  </p>
 }
 
 view FamilyField(edit family: Id?) {
