@@ -1,4 +1,4 @@
-import test_tabs { css, open_tab }
+import test_tabs { BrowserTab, css, open_tab }
 import ../rules/examples { Example }
 import ./pages { describe, open_with, readings, verdict }
 
@@ -45,4 +45,21 @@ test "one gene has to be followed, and the others' records come back when they a
   tab.click(css("dialog label", text: "Height"))
   tab.click("Save")
   expect readings(tab, "Kano") == ["tall, may carry short (1/17)", "early, breeds true"]
+}
+
+fn toggle(tab: BrowserTab, trait: Str) {
+  tab.click("Genes")
+  tab.click(css("dialog label", text: trait))
+  tab.click("Save")
+}
+
+test "which look is dominant is kept while a trait isn't followed" {
+  tab = open_with(Example.two_lines.notebook())
+  tab.click("Genes")
+  tab.type("Bristles dominance", "smooth hides bristled")
+  tab.click("Save")
+  toggle(tab, "Bristles")
+  tab.reload()
+  toggle(tab, "Bristles")
+  expect verdict(tab)[1] == "Raise 191 seedlings in the second season"
 }
