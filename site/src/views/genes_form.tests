@@ -1,5 +1,7 @@
+import json
 import test_tabs { BrowserTab, css, open_tab }
 import ../rules/examples { Example }
+import ../rules/traits { Look, Looks, Trait }
 import ./pages { describe, open_with, readings, verdict }
 
 with test_tabs
@@ -62,4 +64,27 @@ test "which look is dominant is kept while a trait isn't followed" {
   tab.reload()
   toggle(tab, "Bristles")
   expect verdict(tab)[1] == "Raise 191 seedlings in the second season"
+}
+
+test "leaving any trait and following it again changes nothing that's shown" {
+  set_time_limit(120s)
+  tab = open_tab("/")
+  usual = Looks(Trait.all.map(trait => trait.usual_hidden))
+  for hidden in Look.all {
+    var book = Example.two_lines.notebook(), genes = usual
+    genes.set(hidden.trait(), hidden)
+    book.follow(genes)
+    book.goal.room = 20
+    tab.store(:local, "notebook", json.encode(book))
+    shown = tab.texts(css("main"))
+    for _ in 0..2 { toggle(tab, hidden.trait().label) }
+    expect tab.texts(css("main")) == shown
+
+    // The same goes for a box that's cleared and ticked again before saving.
+    tab.click("Genes")
+    tab.click(css("dialog label", text: hidden.trait().label))
+    tab.click(css("dialog label", text: hidden.trait().label))
+    tab.click("Save")
+    expect tab.texts(css("main")) == shown
+  }
 }
