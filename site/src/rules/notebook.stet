@@ -3,12 +3,16 @@
 import json { Json }
 import ./records { Family, Id, Plant, Problem, Records }
 import ./seedlings { Confidence, Room }
-import ./traits { Looks, Trait }
+import ./traits { Look, Looks, Trait }
 
 pub data Goal { target: Looks, confidence: Confidence = 95, room: Room = 200 }
 
-pub type Notebook { pub readonly records: Records, pub goal: Goal, next_id: Id }
-  where records.problem() is none, records.ids().all(id => id < next_id)
+pub type Notebook {
+  pub readonly records: Records,
+  pub goal: Goal,
+  next_id: Id,
+  set_aside: Looks = Looks {},  // The hidden looks of traits that were followed once.
+} where records.problem() is none, records.ids().all(id => id < next_id)
 
 pub Notebook is Json
 
@@ -96,7 +100,17 @@ pub fn Notebook.remove_family(edit self, id: Id) {
 
 // What was noted about a trait is kept while it isn't followed.
 pub fn Notebook.follow(edit self, take genes: Looks) {
+  set_aside = Looks(Trait.all.filter_map(trait => {
+    if genes.of(trait) is none { @records.genes.of(trait) else @set_aside.of(trait) } else { none }
+  }))
+
   @replace_records(Records { ..@records, genes })
+  @set_aside = set_aside
+}
+
+// A trait's hidden look as she last set it, whether or not it's followed now.
+pub fn Notebook.hidden_look(self, trait: Trait) -> Look {
+  @records.genes.of(trait) else @set_aside.of(trait) else trait.usual_hidden
 }
 
 fn Notebook.replace_records(edit self, take records: Records) {
@@ -118,7 +132,7 @@ fn Notebook.replace_records(edit self, take records: Records) {
   next_id = max(@next_id, (records.ids().max() else 0) + 1)
 
   // allow(slow-guard): A notebook has forty ids at most.
-  self = Notebook { records, goal: @goal, next_id }
+  self = Notebook { ..self, records, next_id }
 }
 
 // The goal, without the traits that aren't followed.

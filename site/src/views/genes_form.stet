@@ -28,7 +28,10 @@ pub view GenesForm() {
           <input
             type="checkbox"
             checked={@genes.of(trait) is not none}
-            on.change={@genes.set(trait, if checked { trait.usual_hidden } else { none })}
+            on.change={@genes.set(
+              trait,
+              if checked { state.book.hidden_look(trait) } else { none },
+            )}
           />
           {trait.label}
         </label>
