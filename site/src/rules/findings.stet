@@ -219,7 +219,7 @@ pub proof fn absence_never_clears_a_card(records: Records, at: Place, card: Read
   spec plant = records.plants[at]
 
   require card.is_for(records, plant.id)
-  require plant.origin is :unknown | :offspring(Parents { father: none, .. })
+  require plant.origin != :pure_line, records.parents_of(plant)?.father is none
 
   claim not card.lacks(card.hidden) and card.certain_makeup() != :pure_dominant
 
