@@ -10,6 +10,29 @@ only in Chromium.
     stet prove          # proves the claims
     stet release        # writes the site to site/dist
 
+## Open questions
+
+The brief doesn't settle these. Each says what the page does today.
+
+1. **How should the second of two seasons be recorded?** **Record what came up** is for the first.
+   The second's seedlings come from many selfed plants, and have no form. Counted under the first
+   cross, they're taken as its own: 7 short among Kano × Pip's make Kano a certain carrier. The
+   button could say "first season", or the notebook could learn such counts.
+2. **Should a test stop so early?** One tall, early, bristled plant at 67% gets 5 seedlings and a
+   45.6% chance, where a full bed has 66.6%. Pairings are ranked, and a first step is ruled out, by
+   the full bed's chance. The advice could name both.
+3. **Is a first step worth a season if a plant nearly certainly has its looks?** It's left out only
+   where they're certain, so a plant that's 99.9% short and early, with neither noted, is selfed to
+   get those. The page could ask her to look at it.
+4. **Is "pure line" to be taken at its word?** One tall seedling of a pure line, with no height
+   noted, proves that it lacks short. That follows if the line is pure, but it's the one case where
+   a small family clears a parent. The alternative is a small chance that any line is mixed.
+5. **Is it fast enough?** Exact sums are slow while many genes are in doubt (see How it decides).
+   All of the work could go to the background, at the cost of a flicker on each change.
+6. **Should more be done to keep the notebook?** A browser that's killed can lose its last minute
+   of changes. A save that can't be read is set aside at the next change, under "notebook.unread"
+   in the browser's storage, where the page has no way to get it.
+
 ## Using it
 
 The first visit opens an example, and **New** has three more and an empty notebook.
@@ -23,7 +46,8 @@ The first visit opens an example, and **New** has three more and an empty notebo
    every pairing.
 5. After the season, **Record what came up**, keep the best seedling, and the advice moves on.
 
-The notebook is saved in the browser, and can be downloaded and opened again.
+The notebook is saved in the browser, and can be downloaded and opened again. A form won't save over
+an entry that has changed since it was opened, as in another tab.
 
 ## Decided
 
@@ -44,12 +68,13 @@ which gives every plant a makeup (model.stet). The files are in site/src/rules/.
 
 | Rule | Proved | Only tested |
 |-|-|-|
-| A plant's chances follow from all of the records. | Each chance on a card, and each weight for two parents together, is exactly its share in a sum over every world. A conflict is reported only if no world fits. Without one, every plant has a reading for each gene, and just the available plants are paired, in every way (findings.stet). | Which entries a conflict blames. |
+| A plant's chances follow from all of the records. | Each chance on a card, and each weight for two parents together, is exactly its share in a sum over every world. A conflict is reported only if no world fits. Without one, every plant has a reading for each gene, and just the available plants are paired, in every way (findings.stet). | That a conflict blames the entry that was miswritten. |
 | Offspring odds are exact fractions that sum to one. | Each kind of seedling is listed once, with a fraction above zero, and they sum to exactly one (odds.stet). Each fraction is the one that Punnett squares give for the parents' weighted makeups, in one season or two (offspring.stet). | The chance of breeding true. That a fraction is reduced as far as it should be. |
 | The advised count is the smallest that reaches her confidence. | A bed's chance is summed over every makeup of the parents, which its seedlings share (offspring.stet). In the advice and in the table, a count that's said to be enough is the smallest that is, and fits the room. The chance is exactly that count's, and is said to fall short just when it does. A test's count, and the count that a cramped bed would need, are the smallest too (plans.stet, outlook.stet). No count gets above the chance at which it's said to level off (seedlings.stet). | The chart and the make-believe sowing. |
 | A hidden trait's absence from a family never proves that the parent lacks it. | In any notebook, a plant that may lack a hidden form may also carry it, unless it's a pure line or its own parents would both have to lack it (model.stet). A card's chance is zero or one only where the worlds leave no doubt, so a plant with an unknown parent is never found to lack the form (findings.stet). A percentage reads "0%" or "100%" only when it's exactly that (chance.stet). | The words on the cards, and the warning that no plant carries a gene. |
 | A kept seedling is one of those counted. | It's weighed once. No chance goes to a world with more kept seedlings of a look than were counted, for a scored trait, so a card gives none to a look that its family had none of (model.stet, findings.stet). | That keeping a seedling leaves its parents as they were. The looks that are drawn. Refusing to keep too many. |
-| The best pairing comes first. | The table has a plan for each pairing, and none beats one above it, by the order given below. No pairing beats the first by either route. If any reaches her confidence, the first is advised. A first step is advised only if no pairing has a 50% chance, and is the best plan for two or more of the wanted looks, which it reaches with confidence. With a target and a pairing, there's no advice only if no pairing has any chance (plans.stet, advice.stet). | That a first step is found whenever there's one, is new, and is the best of those with the most looks. The order of plans that fall short with the same whole percent and seasons. |
+| Adding an entry loses none. | A new plant goes after the other plants, which stay as they were, and the same holds for a new family. A save that's refused changes nothing (notebook.stet). | Editing, removing, undoing, and two tabs at once. |
+| The best pairing comes first. | The table has a plan for each pairing, and none beats one above it, by the order given below. No pairing beats the first by either route. If any reaches her confidence, the first is advised. A first step is advised only if no pairing has a 50% chance, and is the best plan for two or more of the wanted looks, which it reaches with confidence, and which no available plant's card is already sure of. With a target and a pairing, there's no advice only if no pairing has any chance (plans.stet, advice.stet). | That a first step is found whenever there's one, and is the best of those with the most looks. The order of plans that fall short with the same whole percent and seasons. |
 
 Where the proofs stop:
 
@@ -76,8 +101,11 @@ which would panic and not give a wrong number.
   siblings.
 - A kept seedling is one of those counted, for each trait that its family scored, and is counted
   once. If its look isn't noted, its chance of each is that look's share of the seedlings not yet
-  accounted for, weighed with whatever else is known. If only one look is left, it's drawn and
-  advised on as if that were noted. For a trait that wasn't scored, it's like any other offspring.
+  accounted for, weighed with whatever else is known. For a trait that wasn't scored, it's like any
+  other offspring.
+- A plant that's only listed with its parents is weighed beside their counts. Both forms warn of
+  that, so that it isn't counted twice.
+- A look that the records leave no doubt of is drawn and advised on as if it were noted.
 - So keeping a seedling says nothing new about its parents, for a scored trait. But noting its look
   can narrow a sister's, and if she has offspring on record, they may then say more than they did.
 - A change that would leave more seedlings kept than were counted for a scored trait is refused. A
@@ -92,16 +120,22 @@ which would panic and not give a wrong number.
   all be alike, one is selfed for all the seed. Choosing among them by their looks can do better,
   and the advice takes that up once they're recorded.
 - If no pairing has a 50% chance even with a full bed, it aims first for as many of the wanted
-  looks as it can bring together with confidence.
+  looks as it can bring together with confidence, if no available plant has them yet. Where there's
+  no such step and no chance in two seasons, it blames the plants only if they lack a wanted gene.
 - Records that can't all be true are kept, but stop the advice, and the page names the entries that
-  could be to blame.
+  could be to blame. A family may be wrong in its parents as well as in its count.
 - Percentages are rounded down. Only the drawings and the make-believe sowing use floats for what
   they show.
 
 A notebook holds 20 plants and 20 families, with counts up to 2,000. A large one is worked out in
-the background while the page stays usable. Twenty related plants with ten families of 60 took under
-two seconds. Twenty families of 500, with room for 2,000, took about 15 seconds. With those
-families, no looks noted and no hidden seedling anywhere, it hadn't finished after two minutes.
+the background while the page stays usable. Meanwhile the last answer is shown faded, unless it was
+for other plants. A small one is worked out on the spot, and with four genes in doubt that can hold
+up the page for a second and a half.
+
+Doubt costs more than size. With four genes, twenty related plants with ten families of 60 took
+under a second, or 8 seconds if no family had a hidden seedling. Twenty plants with nothing noted
+and room for 2,000 took 40. Twenty families of 500 took about 15 seconds, but with no looks noted
+and no hidden seedling anywhere, they hadn't finished after three minutes.
 
 Kept seedlings are slower to weigh where their looks aren't noted and the count leaves both. With
 four genes, nineteen from one family took about 3 seconds. Nine from each of two families, crossed

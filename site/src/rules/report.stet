@@ -51,7 +51,8 @@ fn choice_to_show(question: Question, advice: Advice) -> Choice? {
   advice.pick?.choice
 }
 
-// Whether it's small enough to answer in a few hundredths of a second.
+// Whether it's small enough to answer on the spot. That's usually quick, but can take over a second
+// where most genes are in doubt.
 pub fn Question.is_quick(self) -> Bool {
   scored = @records.families.sum(family => Trait.all.sum(trait => family.scored(trait)))
   @records.plants.size <= 6 and @goal.room <= 300 and scored <= 600
