@@ -74,7 +74,7 @@ which gives every plant a makeup (model.stet). The files are in site/src/rules/.
 | A hidden trait's absence from a family never proves that the parent lacks it. | In any notebook, a plant that may lack a hidden form may also carry it, unless it's a pure line or its own parents would both have to lack it (model.stet). A card's chance is zero or one only where the worlds leave no doubt, so a plant with an unknown parent is never found to lack the form (findings.stet). A percentage reads "0%" or "100%" only when it's exactly that (chance.stet). | The words on the cards, and the warning that no plant carries a gene. |
 | A kept seedling is one of those counted. | It's weighed once. No chance goes to a world with more kept seedlings of a look than were counted, for a scored trait, so a card gives none to a look that its family had none of (model.stet, findings.stet). | That keeping a seedling leaves its parents as they were. The looks that are drawn. Refusing to keep too many. |
 | Adding an entry loses none. | A new plant goes after the other plants, which stay as they were, and the same holds for a new family. A save that's refused changes nothing (notebook.stet). | Editing, removing, undoing, and two tabs at once. |
-| The best pairing comes first. | The table has a plan for each pairing, and none beats one above it, by the order given below. No pairing beats the first by either route. If any reaches her confidence, the first is advised. A first step is advised only if no pairing has a 50% chance, and is the best plan for two or more of the wanted looks, which it reaches with confidence, and which no available plant's card is already sure of. With a target and a pairing, there's no advice only if no pairing has any chance (plans.stet, advice.stet). | That a first step is found whenever there's one, and is the best of those with the most looks. The order of plans that fall short with the same whole percent and seasons. |
+| The best pairing comes first. | The table has a plan for each pairing, and none beats one above it, by the order given below. No pairing beats the first by either route. If any reaches her confidence, the first is advised. A first step is advised only if no pairing has a 50% chance, and is the best plan for two or more of the wanted looks, which it reaches with confidence. No available plant is already known to have all of those. With a target and a pairing, there's no advice only if no pairing has any chance (plans.stet, advice.stet). | That a first step is found whenever there's one, and is the best of those with the most looks. The order of plans that fall short with the same whole percent and seasons. |
 
 Where the proofs stop:
 

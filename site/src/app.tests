@@ -179,3 +179,13 @@ test "a lagging answer stays in view when a plant is added, corrected or removed
   expect tab.count(css(".working")) == 1
   expect readings(tab, "Kano")[0] == "tall, may carry short (1/17)"
 }
+
+test "a corrected look is drawn at once, though the answer lags" {
+  tab = open_with(with_more_room(:doubtful_plant))
+  wait(1s)
+  tab.click("Edit Kano")
+  pages.describe(tab, "Kano", ["late"])
+  tab.click("Save")
+  expect tab.count(css(".working")) == 1
+  expect tab.attribute(css("[data-plant=Kano] .plant"), "data-looks") == "tall late bristled"
+}

@@ -178,7 +178,7 @@ spec fn is_new(looks: Looks, records: Records, findings: Findings) -> Bool {
 
   every plant in records.plants {
     not plant.is_available
-      or any look in looks.all { not findings.is_sure_of(plant.id, look, records) }
+      or any look in looks.all { not findings.is_sure_of(plant, look, records) }
   }
 }
 

@@ -167,26 +167,30 @@ pub fn Findings.pairing(self, mother: Id, father: Id) -> Pairing? {
   @pairings.first_where(it => it.mother == mother and it.father == father)
 }
 
-// Whether the plant's card leaves no doubt that it has this look.
-pub spec fn Findings.is_sure_of(self, plant: Id, look: Look, records: Records) -> Bool {
+// Whether the plant has this look noted, or has none for the trait and its card leaves no doubt.
+pub spec fn Findings.is_sure_of(self, plant: Plant, look: Look, records: Records) -> Bool {
+  if plant.looks.of(look.trait()) is some(noted) {
+    return noted == look and records.genes.of(look.trait()) is not none
+  }
+
   any hidden in records.genes.all {
     hidden.trait() == look.trait()
-      and @reading(plant, hidden) is some(card)
+      and @reading(plant.id, hidden) is some(card)
       and card.pure_hidden.part.value()
         == if look == hidden { card.pure_hidden.whole.value() } else { 0 }
   }
 }
 
-// A plant's looks for the followed traits. They're those that its cards leave no doubt of, or the
-// noted one where it has no card.
+// A plant's looks for the followed traits. They're the noted ones, and any others that its cards
+// leave no doubt of.
 pub fn Findings.looks_of(self, plant: Plant, records: Records) -> Looks {
   claim every look: Look {
-    if @is_sure_of(plant.id, look, records) { result.has(look) }
+    if @is_sure_of(plant, look, records) { result.has(look) }
   }
 
   Looks(records.genes.all.filter_map(hidden => {
-    card = @reading(plant.id, hidden) else return plant.looks.of(hidden.trait())
-    card.certain_look()
+    if plant.looks.of(hidden.trait()) is some(noted) { return noted }
+    @reading(plant.id, hidden)?.certain_look()
   }))
 }
 
