@@ -24,14 +24,10 @@ The brief doesn't settle these. Each says what the page does today.
 3. **Is a first step worth a season if a plant nearly certainly has its looks?** It's left out only
    where they're certain, so a plant that's 99.9% short and early, with neither noted, is selfed to
    get those. The page could ask her to look at it.
-4. **Is "pure line" to be taken at its word?** One tall seedling of a pure line, with no height
-   noted, proves that it lacks short. That follows if the line is pure, but it's the one case where
-   a small family clears a parent. The alternative is a small chance that any line is mixed.
-5. **Is it fast enough?** Exact sums are slow while many genes are in doubt (see How it decides).
+4. **Is it fast enough?** Exact sums are slow while many genes are in doubt (see How it decides).
    All of the work could go to the background, at the cost of a flicker on each change.
-6. **Should more be done to keep the notebook?** A browser that's killed can lose its last minute
-   of changes. A save that can't be read is set aside at the next change, under "notebook.unread"
-   in the browser's storage, where the page has no way to get it.
+5. **Should more be done to keep the notebook?** A save that can't be read is set aside at the next
+   change, under "notebook.unread" in the browser's storage, where the page has no way to get it.
 
 ## Using it
 
@@ -59,6 +55,13 @@ The brief leaves these open, and the owner has agreed to the answers.
 - **What if no count reaches her confidence?** That happens when a parent may lack a gene, or the
   bed is too small. The page says so, and gives the true, lower chance. It suggests a test, which is
   the smallest count that would reach her confidence if the genes are there, or else a full bed.
+- **Is "pure line" taken at its word?** Yes. One tall seedling of a pure line, with no height noted,
+  proves that it lacks short. The plant's form says so, and to choose "I don't know" if she's unsure.
+- **Can a change be lost?** A browser that's killed may lose its last minute.
+- **Can one seedling's look say anything of a sister's?** Yes. Both are among those counted, so
+  noting one's look may narrow the other's.
+- **What's a tie?** Chances are compared in tenths of a percent, and for plans that fall short, in
+  whole percents.
 
 ## The rules that it keeps
 

@@ -91,6 +91,9 @@ pub view PlantForm(plant: Plant, child: Id?) {
           {choice.label}
         </label>
       }
+      <p class="note">
+        "A pure line is taken at its word, so one seedling can rule out a hidden form. If you're unsure, choose “{Source.unknown.label}”."
+      </p>
     </fieldset>
     if @source == :offspring {
       <ParentFields choices={@others} mother={edit @mother} father={edit @father}/>

@@ -150,3 +150,11 @@ test "a sibling of a kept seedling isn't counted a second time without a word" {
   tab.click("Save")
   expect readings(tab, "Kano")[0] == "tall, may carry short (1/17)"
 }
+
+test "the form says that a pure line is taken at its word" {
+  tab = open_tab("/")
+  tab.click(each("Add a plant", "Edit Dwarf 23"))
+  expect tab.texts(css("dialog .note")) == [
+    "A pure line is taken at its word, so one seedling can rule out a hidden form. If you're unsure, choose “I don't know”.",
+  ]
+}
