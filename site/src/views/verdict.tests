@@ -181,3 +181,24 @@ test "the plants are said to be unable to give the target just when a wanted loo
     }
   }
 }
+
+const own_seedlings_only = "This is only for these parents' own seedlings, and not the generation after. For that, keep the seedling that was selfed, and count its seed as its own family."
+
+test "a plan for two seasons says which season its button records, and how to record the other" {
+  tab = open_tab("/")
+  tab.click("Kano × Pip")
+  expect tab.texts(css(".verdict .primary")) == ["Record the first season"]
+  expect tab.texts(css(".seasons li"))[1]
+    == "The season after. Self each, and raise one seedling from each. To record that season, keep the seedling that was selfed, and count its seed as its own family."
+  for button in [
+    "Record the first season",
+    "Back to the advice",
+    "Record what came up",
+    "Add a count",
+  ] {
+    tab.click(button)
+    if button == "Back to the advice" { continue }
+    expect tab.is_visible(own_seedlings_only)
+    tab.click("Cancel")
+  }
+}
