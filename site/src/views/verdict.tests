@@ -1,5 +1,5 @@
 import json
-import test_tabs { css, open_tab }
+import test_tabs { BrowserTab, css, open_tab }
 import ../rules/examples { Example }
 import ../rules/helpers { add_plant, offspring }
 import ../rules/notebook { Notebook }
@@ -201,4 +201,36 @@ test "a plan for two seasons says which season its button records, and how to re
     expect tab.is_visible(own_seedlings_only)
     tab.click("Cancel")
   }
+}
+
+fn expect_clear_seasons(tab: BrowserTab) {
+  if verdict(tab)[1].contains("season") {
+    expect tab.texts(css(".verdict .primary")) == ["Record the first season"]
+    expect tab.texts(css(".seasons li"))[1].ends_with("count its seed as its own family.")
+  } else {
+    expect tab.texts(css(".verdict .primary")) == ["Record what came up"]
+  }
+}
+
+test "whatever plan is in view, its button can't be taken for the second season's" {
+  tab = open_with(each(Example.all).notebook())
+  expect_clear_seasons(tab)
+  for pairing in tab.texts(css("tbody .row-link")) {
+    tab.click(pairing)
+    expect_clear_seasons(tab)
+  }
+}
+
+test "however the count's form is opened, it says whose seedlings it's for" {
+  ways: List<List<Text>> = [
+    ["Add a count"],
+    ["Record what came up"],
+    ["Counted offspring of Kano?"],
+    ["More for Pip", "Count its offspring"],
+    ["Edit the count for Mopti selfed"],
+  ]
+
+  tab = open_tab("/")
+  for button in each(ways) { tab.click(button) }
+  expect tab.is_visible(own_seedlings_only)
 }
