@@ -14,19 +14,15 @@ only in Chromium.
 
 The brief doesn't settle these. Each says what the page does today.
 
-1. **How should the second of two seasons be recorded?** **Record what came up** is for the first.
-   The second's seedlings come from many selfed plants, and have no form. Counted under the first
-   cross, they're taken as its own: 7 short among Kano × Pip's make Kano a certain carrier. The
-   button could say "first season", or the notebook could learn such counts.
-2. **Should a test stop so early?** One tall, early, bristled plant at 67% gets 5 seedlings and a
+1. **Should a test stop so early?** One tall, early, bristled plant at 67% gets 5 seedlings and a
    45.6% chance, where a full bed has 66.6%. Pairings are ranked, and a first step is ruled out, by
    the full bed's chance. The advice could name both.
-3. **Is a first step worth a season if a plant nearly certainly has its looks?** It's left out only
+2. **Is a first step worth a season if a plant nearly certainly has its looks?** It's left out only
    where they're certain, so a plant that's 99.9% short and early, with neither noted, is selfed to
    get those. The page could ask her to look at it.
-4. **Is it fast enough?** Exact sums are slow while many genes are in doubt (see How it decides).
+3. **Is it fast enough?** Exact sums are slow while many genes are in doubt (see How it decides).
    All of the work could go to the background, at the cost of a flicker on each change.
-5. **Should more be done to keep the notebook?** A save that can't be read is set aside at the next
+4. **Should more be done to keep the notebook?** A save that can't be read is set aside at the next
    change, under "notebook.unread" in the browser's storage, where the page has no way to get it.
 
 ## Using it
@@ -40,7 +36,10 @@ The first visit opens an example, and **New** has three more and an empty notebo
 3. Add any families of seedlings that you've counted.
 4. Read the advice. Below it are the offspring odds, a chart, a make-believe sowing and a table of
    every pairing.
-5. After the season, **Record what came up**, keep the best seedling, and the advice moves on.
+5. After the season, **Record what came up**, keep the best seedling, and the advice moves on. A plan
+   for two seasons has **Record the first season**. A count is only ever of its parents' own
+   seedlings, so for the second, keep the seedling that was selfed, and count its seed as its own
+   family.
 
 The notebook is saved in the browser, and can be downloaded and opened again. A form won't save over
 an entry that has changed since it was opened, as in another tab.

@@ -9,6 +9,10 @@ import ./rules/records {
 import ./rules/traits { Trait }
 import ./rules/weights { max_plants }
 
+// How to record the generation after a pairing's own seedlings.
+pub const counting_selfed_seed =
+  "keep the seedling that was selfed, and count its seed as its own family."
+
 pub fn name_of(records: Records, id: Id) -> Text { records.plant(id)?.name else "a removed plant" }
 
 // A plant is often named for its own parents, and its name then needs brackets in a pairing.

@@ -49,7 +49,7 @@ test "a cross whose seedlings differ is carried on one seed from each" {
   // Kano is HH 16 times in 17, which gives 1/4 x 3/8 on target, and 16/17 x (29/32)^30 is 4.9%.
   expect tab.texts(css(".seasons li")) == [
     "Next season. Raise 30 seedlings, and keep them whatever their looks.",
-    "The season after. Self each, and raise one seedling from each.",
+    "The season after. Self each, and raise one seedling from each. To record that season, keep the seedling that was selfed, and count its seed as its own family.",
   ]
 }
 

@@ -255,3 +255,20 @@ test "a plant and a count with the same parents get a warning, whichever is ente
     tab.click("Cancel")
   }
 }
+
+test "two seasons that are recorded as the plan says don't make Kano a certain carrier" {
+  tab = open_tab("/")
+  tab.click("Kano × Pip")
+  tab.click("Record the first season")
+  count(tab, [("early", "30")])
+  tab.click("Keep a seedling of Kano × Pip")
+  describe(tab, "Selfed", ["tall"])
+  tab.click("Save")
+  tab.click("More for Selfed")
+  tab.click("Count its offspring")
+  count(tab, [("short", "7"), ("tall", "23")])
+
+  // Its short came from Pip. That it's tall halves the odds of 1 to 16 that Kano has one to give.
+  expect readings(tab, "Selfed")[0] == "tall, carries short"
+  expect readings(tab, "Kano")[0] == "tall, may carry short (1/33)"
+}

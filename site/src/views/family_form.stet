@@ -37,6 +37,9 @@ pub view FamilyForm(id: Id, parents: Parents?) {
     on.save={save()}
   >
     <ParentFields choices={state.records.plants} mother={edit @mother} father={edit @father}/>
+    <p class="note">
+      "This is only for these parents' own seedlings, and not the generation after. For that, {words.counting_selfed_seed}"
+    </p>
     <fieldset>
       <legend>"How many seedlings had each look?"</legend>
       <div class="side-by-side">

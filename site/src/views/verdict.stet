@@ -44,7 +44,7 @@ pub view Verdict(outlook: Outlook) {
         class="primary"
         on.click={editing.add_family(Parents { mother: choice.mother, father: choice.father })}
       >
-        "Record what came up"
+        if choice.route == :then_self { "Record the first season" } else { "Record what came up" }
       </button>
       if answer.advice.pick?.choice != choice {
         <button on.click={answer.return_to_advice()}>"Back to the advice"</button>
@@ -100,16 +100,17 @@ view Count(outlook: Outlook) {
 
 view TwoSeasons(outlook: Outlook) {
   seedlings = outlook.count.with_noun("seedling", "seedlings")
+  recording = "To record that season, {words.counting_selfed_seed}"
 
   <ol class="seasons">
     if outlook.is_uniform {
       <li>
         <b>"Next season. "</b>"Raise one seedling. They'd all have the same genes for your target."
       </li>
-      <li><b>"The season after. "</b>"Self it, and raise {seedlings}."</li>
+      <li><b>"The season after. "</b>"Self it, and raise {seedlings}. {recording}"</li>
     } else {
       <li><b>"Next season. "</b>"Raise {seedlings}, and keep them whatever their looks."</li>
-      <li><b>"The season after. "</b>"Self each, and raise one seedling from each."</li>
+      <li><b>"The season after. "</b>"Self each, and raise one seedling from each. {recording}"</li>
     }
   </ol>
 }

@@ -46,7 +46,7 @@ test "two pure lines get a plan for two seasons" {
     == ["Cross Dwarf 23 × Awned Giant", "Raise 63 seedlings in the second season"]
   expect tab.texts(css(".seasons li")) == [
     "Next season. Raise one seedling. They'd all have the same genes for your target.",
-    "The season after. Self it, and raise 63 seedlings.",
+    "The season after. Self it, and raise 63 seedlings. To record that season, keep the seedling that was selfed, and count its seed as its own family.",
   ]
   expect pages.remarks(tab)[1] == "A seedling that's on target has a 33.3% chance of breeding true."
 }
