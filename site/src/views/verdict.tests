@@ -1,10 +1,11 @@
 import json
 import test_tabs { BrowserTab, css, open_tab }
 import ../rules/examples { Example }
-import ../rules/helpers { add_plant, offspring }
-import ../rules/notebook { Notebook }
-import ../rules/records { Plant }
+import ../rules/helpers { add_family, add_plant, offspring }
+import ../rules/notebook { Notebook, unsaved }
+import ../rules/records { Count, Plant }
 import ../rules/seedlings { Room }
+import ../rules/traits { Looks }
 import ./pages { open_with, verdict }
 
 with test_tabs
@@ -233,4 +234,28 @@ test "however the count's form is opened, it says whose seedlings it's for" {
   tab = open_tab("/")
   for button in each(ways) { tab.click(button) }
   expect tab.is_visible(own_seedlings_only)
+}
+
+// Kano's background is unknown, and selfing it gave this many tall seedlings and no short one.
+fn kano_alone(tall: Count = 0) -> Notebook {
+  var book = Notebook()
+  kano =
+    book.save_plant(Plant { id: unsaved, name: "Kano", looks: Looks([:tall, :early, :bristled]) })
+  if tall > 0 { add_family(edit book, kano, kano, [(:tall, tall)]) }
+  book
+}
+
+test "a test that leaves room to spare also gives a full bed's chance" {
+  tab = open_with(kano_alone())
+  tab.type("Confidence", "67")
+  expect verdict(tab)[1..] == [
+    "Raise 5 seedlings as a test",
+    "The chance that at least one is short, early and bristled is 45.6%, which is short of your 67%.",
+  ]
+  expect pages.remarks(tab).has("A full bed of 200 would have a 66.6% chance.")
+
+  tab.type("Confidence", "66")
+  expect verdict(tab)[1..]
+    == ["Raise 21 seedlings", "The chance that at least one is short, early and bristled is 66.0%."]
+  expect not tab.has_text(css(".verdict"), "full bed")
 }
