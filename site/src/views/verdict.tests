@@ -4,7 +4,7 @@ import ../rules/examples { Example }
 import ../rules/helpers { add_family, add_plant, offspring }
 import ../rules/notebook { Notebook, unsaved }
 import ../rules/records { Count, Plant }
-import ../rules/seedlings { Room }
+import ../rules/seedlings { Confidence, Room }
 import ../rules/traits { Looks }
 import ./pages { open_with, verdict }
 
@@ -258,4 +258,28 @@ test "a test that leaves room to spare also gives a full bed's chance" {
   expect verdict(tab)[1..]
     == ["Raise 21 seedlings", "The chance that at least one is short, early and bristled is 66.0%."]
   expect not tab.has_text(css(".verdict"), "full bed")
+}
+
+type Few = Int where 0 <= it <= 16
+
+// The table's chance is a full bed's wherever it has no count.
+test "a plan that falls short never leaves out the chance that her whole bed has" (
+  tall: Few,
+  spare_room: Few,
+  confidence: Confidence,
+) {
+  var book = kano_alone(tall)
+  book.goal.confidence = confidence
+  book.goal.room = 4 + spare_room
+  tab = open_with(book)
+  tab.click(css(".row-link"))  // The advice may be a first step, which the table doesn't have.
+  [_, _, _, _, count, chance] = tab.texts(css("tbody td")) else panic("Kano has one pairing")
+  is_unfilled = count == "–" and not verdict(tab)[1].starts_with("Raise {book.goal.room} ")
+  expect tab.has_text(css(".verdict"), chance)
+  expect pages.remarks(tab).filter(remark => remark.contains("full bed"))
+    == if is_unfilled {
+      ["A full bed of {book.goal.room} would have a {chance} chance."]
+    } else {
+      []
+    }
 }
