@@ -14,15 +14,12 @@ only in Chromium.
 
 The brief doesn't settle these. Each says what the page does today.
 
-1. **Should a test stop so early?** One tall, early, bristled plant at 67% gets 5 seedlings and a
-   45.6% chance, where a full bed has 66.6%. Pairings are ranked, and a first step is ruled out, by
-   the full bed's chance. The advice could name both.
-2. **Is a first step worth a season if a plant nearly certainly has its looks?** It's left out only
+1. **Is a first step worth a season if a plant nearly certainly has its looks?** It's left out only
    where they're certain, so a plant that's 99.9% short and early, with neither noted, is selfed to
    get those. The page could ask her to look at it.
-3. **Is it fast enough?** Exact sums are slow while many genes are in doubt (see How it decides).
+2. **Is it fast enough?** Exact sums are slow while many genes are in doubt (see How it decides).
    All of the work could go to the background, at the cost of a flicker on each change.
-4. **Should more be done to keep the notebook?** A save that can't be read is set aside at the next
+3. **Should more be done to keep the notebook?** A save that can't be read is set aside at the next
    change, under "notebook.unread" in the browser's storage, where the page has no way to get it.
 
 ## Using it
@@ -54,6 +51,7 @@ The brief leaves these open, and the owner has agreed to the answers.
 - **What if no count reaches her confidence?** That happens when a parent may lack a gene, or the
   bed is too small. The page says so, and gives the true, lower chance. It suggests a test, which is
   the smallest count that would reach her confidence if the genes are there, or else a full bed.
+  Where a test leaves room to spare, it gives the full bed's size and chance too.
 - **Is "pure line" taken at its word?** Yes. One tall seedling of a pure line, with no height noted,
   proves that it lacks short. The plant's form says so, and to choose "I don't know" if she's unsure.
 - **Can a change be lost?** A browser that's killed may lose its last minute.
@@ -72,7 +70,7 @@ which gives every plant a makeup (model.stet). The files are in site/src/rules/.
 |-|-|-|
 | A plant's chances follow from all of the records. | Each chance on a card, and each weight for two parents together, is exactly its share in a sum over every world. A conflict is reported only if no world fits. Without one, every plant has a reading for each gene, and just the available plants are paired, in every way (findings.stet). | That a conflict blames the entry that was miswritten. |
 | Offspring odds are exact fractions that sum to one. | Each kind of seedling is listed once, with a fraction above zero, and they sum to exactly one (odds.stet). Each fraction is the one that Punnett squares give for the parents' weighted makeups, in one season or two (offspring.stet). | The chance of breeding true. That a fraction is reduced as far as it should be. |
-| The advised count is the smallest that reaches her confidence. | A bed's chance is summed over every makeup of the parents, which its seedlings share (offspring.stet). In the advice and in the table, a count that's said to be enough is the smallest that is, and fits the room. The chance is exactly that count's, and is said to fall short just when it does. A test's count, and the count that a cramped bed would need, are the smallest too (plans.stet, outlook.stet). No count gets above the chance at which it's said to level off (seedlings.stet). | The chart and the make-believe sowing. |
+| The advised count is the smallest that reaches her confidence. | A bed's chance is summed over every makeup of the parents, which its seedlings share (offspring.stet). In the advice and in the table, a count that's said to be enough is the smallest that is, and fits the room. The chance is exactly that count's, and is said to fall short just when it does. A test's count, and the count that a cramped bed would need, are the smallest too. A count that falls short and leaves room to spare comes with exactly the full bed's chance (plans.stet, outlook.stet). No count gets above the chance at which it's said to level off (seedlings.stet). | The chart and the make-believe sowing. |
 | A hidden trait's absence from a family never proves that the parent lacks it. | In any notebook, a plant that may lack a hidden form may also carry it, unless it's a pure line or its own parents would both have to lack it (model.stet). A card's chance is zero or one only where the worlds leave no doubt, so a plant with an unknown parent is never found to lack the form (findings.stet). A percentage reads "0%" or "100%" only when it's exactly that (chance.stet). | The words on the cards, and the warning that no plant carries a gene. |
 | A kept seedling is one of those counted. | It's weighed once. No chance goes to a world with more kept seedlings of a look than were counted, for a scored trait, so a card gives none to a look that its family had none of (model.stet, findings.stet). | That keeping a seedling leaves its parents as they were. The looks that are drawn. Refusing to keep too many. |
 | Adding an entry loses none. | A new plant goes after the other plants, which stay as they were, and the same holds for a new family. A save that's refused changes nothing (notebook.stet). | Editing, removing, undoing, and two tabs at once. |

@@ -20,6 +20,7 @@ pub data Outlook {
   count: Room,     // It's a full bed, unless the sowing is `enough` or a `test`.
   chance: Chance,  // That at least one of `count` seedlings is on target.
   with_one_fewer: Chance,
+  with_full_bed: Chance?,  // It's there for a test that doesn't fill the bed.
   ceiling: Chance,
   curve: List<F64>,  // The rounded chance for each count from 0.
   odds: Odds,
@@ -49,6 +50,7 @@ spec fn Outlook.is_for(self, prospect: Prospect, goal: Goal) -> Bool {
     and @count == (if @sowing is :enough(count) | :test(count) { count } else { goal.room })
     and is_chance_with(prospect, @count, @chance)
     and is_chance_with(prospect, @count - 1, @with_one_fewer)
+    and (if @with_full_bed is some(chance) { is_chance_with(prospect, goal.room, chance) })
     and @ceiling == prospect.ceiling()
 }
 
@@ -71,6 +73,12 @@ pub fn outlook_for(findings: Findings, choice: Choice, goal: Goal) -> Outlook? {
       and shown.chance.reaches(goal.confidence) == (shown.sowing is :enough(_))
   }
 
+  // She's given a full bed's chance just when the count falls short and leaves room to spare.
+  claim if result is some(shown) {
+    (shown.with_full_bed is not none)
+      == (shown.count < goal.room and not shown.chance.reaches(goal.confidence))
+  }
+
   pairing = try findings.pairing(choice.mother, choice.father)
   prospect = prospect_of(pairing, choice.route, choice.target)
   sowing = sowing_for(prospect, goal)
@@ -85,6 +93,11 @@ pub fn outlook_for(findings: Findings, choice: Choice, goal: Goal) -> Outlook? {
     count,
     chance: prospect.chance_with(count),
     with_one_fewer: prospect.chance_with(count - 1),
+    with_full_bed: if sowing is :test(_) and count < goal.room {
+      prospect.chance_with(goal.room)
+    } else {
+      none
+    },
     ceiling: prospect.ceiling(),
     curve: prospect.rough_chances(max(count * 2, 10)),
     odds: odds_of(pairing, choice.route),

@@ -119,6 +119,7 @@ fn remarks(outlook: Outlook) -> List<Text> {
   [
     stepping_stone_remark(outlook.choice),
     count_remark(outlook),
+    full_bed_remark(outlook),
     doubt_remark(outlook),
     true_breeding_remark(outlook),
     already_there_remark(),
@@ -142,6 +143,11 @@ fn count_remark(outlook: Outlook) -> Text? {
     :test(count) => "If the genes are there, {count.with_commas()} is the fewest that reach {confidence}%. Finding none would make that less likely, but wouldn't rule it out."
     :thin => "That's all you have room for, and even 2,000 wouldn't reach {confidence}%."
   }
+}
+
+fn full_bed_remark(outlook: Outlook) -> Text? {
+  chance = try outlook.with_full_bed
+  "A full bed of {answer.goal.room.with_commas()} would have a {chance.percent_text()} chance."
 }
 
 fn doubt_remark(outlook: Outlook) -> Text? {

@@ -78,7 +78,8 @@ test "a plant that may lack the gene gets a test, and no promise" {
   ]
   expect pages.remarks(tab)[0]
     == "If the genes are there, 11 is the fewest that reach 95%. Finding none would make that less likely, but wouldn't rule it out."
-  expect pages.remarks(tab)[1]
+  expect pages.remarks(tab)[1] == "A full bed of 200 would have a 45.7% chance."
+  expect pages.remarks(tab)[2]
     == "This plant may not have all the genes needed, so however many you raise, the chance levels off at 45.7%."
 }
 
