@@ -284,3 +284,56 @@ test "a plan that falls short never leaves out the chance that her whole bed has
       []
     }
 }
+
+// Only smooth is noted of this plant, and selfing it gave no tall or late seedling.
+fn add_unnoted(
+  edit book: Notebook,
+  name: Str,
+  short: Count,
+  early: Count,
+  is_available: Bool = true,
+) {
+  id = book.save_plant(Plant { id: unsaved, name, looks: Looks([:smooth]), is_available })
+  add_family(edit book, id, id, [(:short, short), (:early, early)])
+}
+
+fn add_giant(edit book: Notebook) {
+  looks = Looks([:tall, :late, :bristled])
+  book.save_plant(Plant { id: unsaved, name: "Awned Giant", looks, origin: :pure_line })
+}
+
+fn with_sana(count: Count) -> Notebook {
+  var book = Notebook()
+  book.goal.room = 10
+  add_unnoted(edit book, "Sana", count, count)
+  add_giant(edit book)
+  book
+}
+
+fn asked_first(tab: BrowserTab) -> List<Text> {
+  tab.texts(css(".verdict > .look-first:first-child p"))
+}
+
+fn look_at(name: Str, percent: Str) -> Text {
+  "Look at {name} first, and note its looks. It's {percent} likely to be short and early already, which would save you this step."
+}
+
+test "a first step toward looks that a plant almost surely has begins by asking her to look" {
+  (count, asked): (Count, List<Text>) =
+    each((6, [look_at("Sana", "99.9%")]), (4, [look_at("Sana", "98.4%")]), (3, []))
+
+  tab = open_with(with_sana(count))
+  expect verdict(tab)[0] == "Self-pollinate Sana"
+  expect tab.texts(css(".kicker")) == ["Next season, as a first step"]
+  expect asked_first(tab) == asked
+}
+
+test "once she has noted those looks, the advice moves on" {
+  tab = open_with(with_sana(6))
+  tab.click("Note how Sana looks")
+  expect tab.value("What do you call it?") == "Sana"
+  pages.describe(tab, "Sana", ["short", "early"])
+  tab.click("Save")
+  expect verdict(tab)[0] == "Cross Sana × Awned Giant" and verdict(tab)[2].contains(" is 38.1%, ")
+  expect asked_first(tab).is_empty()
+}
