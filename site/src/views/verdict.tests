@@ -2,7 +2,7 @@ import json
 import test_tabs { BrowserTab, css, open_tab }
 import ../rules/examples { Example }
 import ../rules/helpers { add_family, add_plant, offspring }
-import ../rules/notebook { Notebook, unsaved }
+import ../rules/notebook { Goal, Notebook, unsaved }
 import ../rules/records { Count, Plant }
 import ../rules/seedlings { Confidence, Room }
 import ../rules/traits { Looks }
@@ -335,5 +335,41 @@ test "once she has noted those looks, the advice moves on" {
   pages.describe(tab, "Sana", ["short", "early"])
   tab.click("Save")
   expect verdict(tab)[0] == "Cross Sana × Awned Giant" and verdict(tab)[2].contains(" is 38.1%, ")
+  expect asked_first(tab).is_empty()
+}
+
+type Several = Int where 2 <= it <= 5
+data Unnoted { short: Several, early: Several, is_available: Bool }
+
+// A plant with n hidden seedlings and no others is pure at odds of 1 to 2 x (1/4)^n.
+fn Unnoted.fraction(self) -> (Int, Int) {
+  (short, early) = (4.pow(@short), 4.pow(@early))
+  (short * early, (short + 2) * (early + 2))
+}
+
+test "she's asked to look at the likeliest plant just when it may well have a first step's looks" (
+  plants: (Unnoted, Unnoted, Unnoted),
+  confidence: Confidence,
+) {
+  set_time_limit(120s)
+  var book = Notebook()
+  book.goal = Goal { ..book.goal, confidence, room: 5 }
+  var asked = List<Text>(), best = (0, 1)
+  for at, plant in [plants.0, plants.1, plants.2] {
+    add_unnoted(edit book, "S{at}", plant.short, plant.early, plant.is_available)
+    (part, whole) = plant.fraction()
+    if plant.is_available and 100 * part >= confidence * whole and part * best.1 > best.0 * whole {
+      best = (part, whole)
+      asked = [look_at("S{at}", "{100 * part / whole}.{1000 * part / whole % 10}%")]
+    }
+  }
+
+  add_giant(edit book)
+  tab = open_with(book)
+  is_step = verdict(tab).any(line => line.contains("one is short and early is"))
+  expect asked_first(tab) == if is_step { asked } else { [] }
+
+  // It's part of the advice, and not of a pairing that she picks to compare.
+  tab.click(css("tbody tr:first-child .row-link"))
   expect asked_first(tab).is_empty()
 }
