@@ -14,12 +14,9 @@ only in Chromium.
 
 The brief doesn't settle these. Each says what the page does today.
 
-1. **Is a first step worth a season if a plant nearly certainly has its looks?** It's left out only
-   where they're certain, so a plant that's 99.9% short and early, with neither noted, is selfed to
-   get those. The page could ask her to look at it.
-2. **Is it fast enough?** Exact sums are slow while many genes are in doubt (see How it decides).
+1. **Is it fast enough?** Exact sums are slow while many genes are in doubt (see How it decides).
    All of the work could go to the background, at the cost of a flicker on each change.
-3. **Should more be done to keep the notebook?** A save that can't be read is set aside at the next
+2. **Should more be done to keep the notebook?** A save that can't be read is set aside at the next
    change, under "notebook.unread" in the browser's storage, where the page has no way to get it.
 
 ## Using it
@@ -75,6 +72,7 @@ which gives every plant a makeup (model.stet). The files are in site/src/rules/.
 | A kept seedling is one of those counted. | It's weighed once. No chance goes to a world with more kept seedlings of a look than were counted, for a scored trait, so a card gives none to a look that its family had none of (model.stet, findings.stet). | That keeping a seedling leaves its parents as they were. The looks that are drawn. Refusing to keep too many. |
 | Adding an entry loses none. | A new plant goes after the other plants, which stay as they were, and the same holds for a new family. A save that's refused changes nothing (notebook.stet). | Editing, removing, undoing, and two tabs at once. |
 | The best pairing comes first. | The table has a plan for each pairing, and none beats one above it, by the order given below. No pairing beats the first by either route. If any reaches her confidence, the first is advised. A first step is advised only if no pairing has a 50% chance, and is the best plan for two or more of the wanted looks, which it reaches with confidence. No available plant is already known to have all of those. With a target and a pairing, there's no advice only if no pairing has any chance (plans.stet, advice.stet). | That a first step is found whenever there's one, and is the best of those with the most looks. The order of plans that fall short with the same whole percent and seasons. |
+| A season isn't spent unasked on looks that a plant very likely has. | Under a first step, she's asked to look at a plant just when an available one's chance of all its looks reaches her confidence. It's the likeliest, and then the first listed. That chance is exactly the product of those on its card (advice.stet, likeliest.stet). | That each available plant is given its own card's chance. |
 
 Where the proofs stop:
 
@@ -122,6 +120,8 @@ which would panic and not give a wrong number.
 - If no pairing has a 50% chance even with a full bed, it aims first for as many of the wanted
   looks as it can bring together with confidence, if no available plant has them yet. Where there's
   no such step and no chance in two seasons, it blames the plants only if they lack a wanted gene.
+- If an available plant's chance of already having a first step's looks reaches her confidence, the
+  step is still advised, but she's asked to look at that plant and note them first.
 - Records that can't all be true are kept, but stop the advice, and the page names the entries that
   could be to blame. A family may be wrong in its parents as well as in its count.
 - Percentages are rounded down. Only the drawings and the make-believe sowing use floats for what
@@ -145,7 +145,7 @@ in pairs, took 18, or two and a half minutes with their parents' looks not noted
 
 - site/src/rules/ has the genetics, with no state or views. From the bottom up: `mendel` and
   `chance`; `weights`, `facts` and `inference`; `records`, `notebook` and `findings`; `odds`,
-  `seedlings` and `offspring`; and `plans`, `advice`, `outlook` and `report`.
+  `seedlings` and `offspring`; and `plans`, `likeliest`, `advice`, `outlook` and `report`.
 - rules/model.stet is only for proofs, and rules/proofs/ has the longer lemmas. A change to what a
   record means has to be made in both `model` and `findings`.
 - site/src/state.stet has the saved notebook, answer.stet what follows from it, and editing.stet the

@@ -43,7 +43,10 @@ pub fn add_parent(child: Id) {
   open(:plant(Plant { id: unsaved, name: "", is_available: false }, child))
 }
 
-pub fn edit_plant(plant: Plant) { open(:plant(plant, child: none)) }
+// The entry is looked up afresh, since what was drawn may lag behind the notebook.
+pub fn edit_plant(id: Id) {
+  open(:plant(state.records.plant(id) else return, child: none))
+}
 
 pub fn add_family(parents: Parents? = none) { open(:family(unsaved, parents)) }
 

@@ -1,5 +1,6 @@
 // Chooses next season's pairing.
 import ./findings { Findings }
+import ./likeliest { Candidate, chances_to_show, likeliest }
 import ./notebook { Goal }
 import ./offspring { Route }
 import ./plans { Choice, Plan, best_plan_for, can_give, can_reach, plan_for, ranked }
@@ -16,7 +17,8 @@ pub data Pick { kind: Kind, choice: Choice }
 pub data Advice {
   plans: List<Plan>,  // There's one for each pairing, and the best is first.
   pick: Pick?,
-  missing: List<Look>,  // No available plant can have the gene for these.
+  look_first: Candidate? = none,  // This plant may well have a first step's looks already.
+  missing: List<Look>,            // No available plant can have the gene for these.
 }
 
 // Below this chance, in percent, a sure step toward the target is better than a try at all of it.
@@ -35,13 +37,19 @@ pub fn advise(records: Records, findings: Findings, goal: Goal) -> Advice {
     is_new(choice.target, records, findings)
   }
 
+  // Nor is she told to, without being asked to look first, if a plant's chance of having made it
+  // reaches her confidence.
+  claim is_worth_a_look(result.look_first, result.pick, records, findings, goal)
+
   if goal.target.all.is_empty() or findings.pairings.is_empty() {
     return Advice { plans: [], pick: none, missing: [] }
   }
 
   plans = plans_toward(findings, goal)
+  picked = pick(plans[0], records, findings, goal)
   Advice {
-    pick: pick(plans[0], records, findings, goal),
+    pick: picked,
+    look_first: plant_to_look_at(picked, records, findings, goal),
     missing: goal.target.all.filter(look => is_missing(look, records, findings)),
     plans,
   }
@@ -119,6 +127,19 @@ fn parts_of(target: Looks) -> List<Looks> {
   parts
 }
 
+fn plant_to_look_at(
+  advised: Pick?,
+  records: Records,
+  findings: Findings,
+  goal: Goal,
+) -> Candidate? {
+  claim is_worth_a_look(result, advised, records, findings, goal)
+
+  some(Pick { kind: :stepping_stone, choice }) = advised else return none
+  best = try likeliest(chances_to_show(choice.target, records, findings))
+  if best.chance.is_at_least(goal.confidence) { best } else { none }
+}
+
 fn is_missing(look: Look, records: Records, findings: Findings) -> Bool {
   hidden = records.genes.of(look.trait()) else return false
   records.plants.all(
@@ -180,6 +201,21 @@ spec fn is_new(looks: Looks, records: Records, findings: Findings) -> Bool {
     not plant.is_available
       or any look in looks.all { not findings.is_sure_of(plant, look, records) }
   }
+}
+
+// Whether it's the plant that's likeliest to have a first step's looks, and is none just when no
+// plant's chance of them reaches her confidence.
+spec fn is_worth_a_look(
+  asked: Candidate?,
+  advice: Pick?,
+  records: Records,
+  findings: Findings,
+  goal: Goal,
+) -> Bool {
+  some(Pick { kind: :stepping_stone, choice }) = advice else return asked is none
+  candidates = chances_to_show(choice.target, records, findings)
+  best = asked else return candidates.all(it => not it.chance.reaches(goal.confidence))
+  best.leads(candidates) and best.chance.reaches(goal.confidence)
 }
 
 // Whether a full bed of any pairing has this chance of the target.

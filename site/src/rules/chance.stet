@@ -31,6 +31,12 @@ pub spec fn Chance.reaches(self, percent: Int) -> Bool {
   100 * @part.value() >= percent * @whole.value()
 }
 
+pub spec fn Chance.exceeds(self, other: Chance) -> Bool {
+  opaque
+
+  @part.value() * other.whole.value() > other.part.value() * @whole.value()
+}
+
 // How many whole thousandths it comes to.
 pub spec fn Chance.thousandths(self) -> Int {
   opaque
@@ -49,6 +55,27 @@ pub fn Chance.is_at_least(self, percent: Size) -> Bool {
   claim result == @reaches(percent)
 
   @part.mul(nat(100)).compare(@whole.mul(nat(percent))) >= 0
+}
+
+pub fn Chance.is_above(self, other: Chance) -> Bool {
+  claim result == @exceeds(other)
+
+  @part.mul(other.whole).compare(other.part.mul(@whole)) > 0
+}
+
+// The chance that it doesn't happen.
+pub fn Chance.opposite(self) -> Chance {
+  claim result.part.value() == @whole.value() - @part.value() and result.whole == @whole
+
+  Chance(@whole.checked_sub(@part) else panic("a chance is never over one"), @whole)
+}
+
+// The chance that both happen, if they're independent.
+pub fn Chance.times(self, other: Chance) -> Chance {
+  claim result.part.value() == @part.value() * other.part.value()
+  claim result.whole.value() == @whole.value() * other.whole.value()
+
+  Chance(@part.mul(other.part), @whole.mul(other.whole))
 }
 
 // The same chance in its lowest terms.
@@ -119,4 +146,11 @@ pub fn Chance.to_float(self) -> F64 { ratio(@part, @whole) }
 
 pub fn ratio(part: Nat, whole: Nat) -> F64 {
   part.to_integer().divide_to_float(whole.to_integer()) else panic("the whole is zero")
+}
+
+pub proof fn chances_are_in_order(low: Chance, middle: Chance, high: Chance) {
+  require not low.exceeds(middle)
+
+  claim low.thousandths() <= middle.thousandths()
+  claim if high.exceeds(middle) { high.exceeds(low) }
 }

@@ -54,7 +54,7 @@ fn entry_text(entry: Entry) -> Text {
 
 fn open(entry: Entry) {
   match entry {
-    :look(id) | :origin(id) => editing.edit_plant(state.records.plant(id) else return)
+    :look(id) | :origin(id) => editing.edit_plant(id)
     :counts(id) => editing.edit_family(state.records.family(id) else return)
   }
 }

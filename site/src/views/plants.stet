@@ -97,7 +97,7 @@ view PlantMenu(plant: Plant) {
     <button
       class="ghost icon small"
       aria-label="Edit {plant.name}"
-      on.click={editing.edit_plant(plant)}
+      on.click={editing.edit_plant(plant.id)}
     >
       <Icon name={icons.pencil}/>
     </button>

@@ -9,6 +9,20 @@
   border-color: color-mix(in srgb, var(--gold) 45%, transparent);
 }
 
+.look-first {
+  display: flex;
+  flex-wrap: wrap;
+  gap: 0.5rem 1rem;
+  align-items: center;
+  padding: 0.6rem 0.8rem;
+  border-inline-start: 3px solid var(--gold);
+  border-radius: var(--radius);
+  background: var(--sheet);
+}
+
+.look-first p { flex: 1 1 18rem; }
+.look-first button { height: auto; white-space: normal; overflow-wrap: anywhere; }
+
 .lead {
   display: flex;
   flex-wrap: wrap;

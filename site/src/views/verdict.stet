@@ -10,6 +10,7 @@ import ./millet { Millet }
 
 pub view Verdict(outlook: Outlook) {
   choice = outlook.choice
+  is_advised = answer.advice.pick?.choice == choice
 
   <section
     class="panel verdict"
@@ -18,6 +19,7 @@ pub view Verdict(outlook: Outlook) {
     tabindex="-1"
     aria-label="Advice"
   >
+    if is_advised { <LookFirst looks={choice.target}/> }
     <div class="lead">
       <div class="said">
         <p class="kicker">{kicker(choice)}</p>
@@ -46,11 +48,24 @@ pub view Verdict(outlook: Outlook) {
       >
         if choice.route == :then_self { "Record the first season" } else { "Record what came up" }
       </button>
-      if answer.advice.pick?.choice != choice {
+      if not is_advised {
         <button on.click={answer.return_to_advice()}>"Back to the advice"</button>
       }
     </div>
   </section>
+}
+
+view LookFirst(looks: Looks) {
+  asked = answer.advice.look_first else return
+  name = words.name_of(answer.records, asked.plant)
+
+  <div class="look-first">
+    <p>
+      <b>"Look at {name} first, and note its looks. "</b>
+      "It's {asked.chance.percent_text()} likely to be {looks.text()} already, which would save you this step."
+    </p>
+    <button on.click={editing.edit_plant(asked.plant)}>"Note how {name} looks"</button>
+  </div>
 }
 
 fn kicker(choice: Choice) -> Str {
