@@ -1,5 +1,5 @@
 import json
-import test_tabs { BrowserTab, css, open_tab }
+import test_tabs { BrowserTab, css, open_tab, wait }
 import ../rules/examples { Example }
 import ../rules/helpers { add_family, add_plant, offspring }
 import ../rules/notebook { Goal, Notebook, unsaved }
@@ -372,4 +372,23 @@ test "she's asked to look at the likeliest plant just when it may well have a fi
   // It's part of the advice, and not of a pairing that she picks to compare.
   tab.click(css("tbody tr:first-child .row-link"))
   expect asked_first(tab).is_empty()
+}
+
+fn warnings(tab: BrowserTab) -> List<Text> { tab.texts(css(".counsel .warning")) }
+
+fn unlikely(look: Str, name: Str, percent: Str) -> Text {
+  "You'll probably need to bring in a plant that has the gene for {look}. The likeliest of yours to have it is {name}, at {percent}."
+}
+
+test "a gene that's very unlikely to be there gets a warning, and isn't said to be missing" {
+  (tall, warned): (Count, List<Text>) = each(
+    (12, []),
+    (13, [unlikely("short", "Kano", "4.5%")]),
+    (2000, [unlikely("short", "Kano", "<0.1%")]),
+  )
+
+  tab = open_with(kano_alone(tall))
+  wait(1s)
+  expect warnings(tab) == warned
+  expect verdict(tab)[1] == "Raise 14 seedlings as a test"
 }
