@@ -5,7 +5,7 @@ import ../rules/helpers { add_family, add_plant, offspring }
 import ../rules/notebook { Goal, Notebook, unsaved }
 import ../rules/records { Count, Plant }
 import ../rules/seedlings { Confidence, Room }
-import ../rules/traits { Looks }
+import ../rules/traits { Look, Looks }
 import ./pages { open_with, verdict }
 
 with test_tabs
@@ -391,4 +391,51 @@ test "a gene that's very unlikely to be there gets a warning, and isn't said to 
   wait(1s)
   expect warnings(tab) == warned
   expect verdict(tab)[1] == "Raise 14 seedlings as a test"
+}
+
+data Selfed { seedlings: Several, is_pure: Bool, is_available: Bool }
+
+// None of its seedlings was short. These counts leave from 7.8% to 3.4% for a hidden short, and
+// from 33% to 0.7% for a dominant one.
+fn Selfed.tall(self, is_short_hidden: Bool) -> Count {
+  @seedlings + if is_short_hidden { 9 } else { -1 }
+}
+
+// Its chance of having the gene for short. It's a carrier at odds of 2 x (3/4)^n or 2 x (1/4)^n
+// to 1.
+fn Selfed.fraction(self, is_short_hidden: Bool) -> (Int, Int) {
+  count = @tall(is_short_hidden)
+  carrier = if @is_pure { 0 } else if is_short_hidden { 2 * 3.pow(count) } else { 2 }
+  (carrier, carrier + 4.pow(count))
+}
+
+test "a gene is called missing only if no plant can have it, and unlikely if none has 5%" (
+  plants: (Selfed, Selfed, Selfed),
+  is_short_hidden: Bool,
+) {
+  set_time_limit(120s)
+  var book = Notebook()
+  book.follow(Looks([if is_short_hidden { Look.short } else { :tall }]))
+  var name = "", best = (-1, 1)
+  for plant in [plants.0, plants.1, plants.2] {
+    id = add_plant(edit book, [], if plant.is_pure { :pure_line } else { :unknown })
+    saved = book.records.plant(id) else panic("it was just added")
+    book.save_plant(Plant { ..saved, is_available: plant.is_available })
+    add_family(edit book, id, id, [(:tall, plant.tall(is_short_hidden))])
+    (part, whole) = plant.fraction(is_short_hidden)
+    if plant.is_available and part * best.1 > best.0 * whole {
+      (name, best) = (saved.name, (part, whole))
+    }
+  }
+
+  (part, whole) = best
+  expected: List<Text> = if name.is_empty() or 20 * part >= whole {
+    []
+  } else if part == 0 {
+    ["No available plant carries short. You'll need to bring in one that does."]
+  } else {
+    [unlikely("short", name, "{100 * part / whole}.{1000 * part / whole % 10}%")]
+  }
+
+  expect warnings(open_with(book)) == expected
 }
