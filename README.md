@@ -68,11 +68,12 @@ which gives every plant a makeup (model.stet). The files are in site/src/rules/.
 | A plant's chances follow from all of the records. | Each chance on a card, and each weight for two parents together, is exactly its share in a sum over every world. A conflict is reported only if no world fits. Without one, every plant has a reading for each gene, and just the available plants are paired, in every way (findings.stet). | That a conflict blames the entry that was miswritten. |
 | Offspring odds are exact fractions that sum to one. | Each kind of seedling is listed once, with a fraction above zero, and they sum to exactly one (odds.stet). Each fraction is the one that Punnett squares give for the parents' weighted makeups, in one season or two (offspring.stet). | The chance of breeding true. That a fraction is reduced as far as it should be. |
 | The advised count is the smallest that reaches her confidence. | A bed's chance is summed over every makeup of the parents, which its seedlings share (offspring.stet). In the advice and in the table, a count that's said to be enough is the smallest that is, and fits the room. The chance is exactly that count's, and is said to fall short just when it does. A test's count, and the count that a cramped bed would need, are the smallest too. A count that falls short and leaves room to spare comes with exactly the full bed's chance (plans.stet, outlook.stet). No count gets above the chance at which it's said to level off (seedlings.stet). | The chart and the make-believe sowing. |
-| A hidden trait's absence from a family never proves that the parent lacks it. | In any notebook, a plant that may lack a hidden form may also carry it, unless it's a pure line or its own parents would both have to lack it (model.stet). A card's chance is zero or one only where the worlds leave no doubt, so a plant with an unknown parent is never found to lack the form (findings.stet). A percentage reads "0%" or "100%" only when it's exactly that (chance.stet). | The words on the cards, and the warning that no plant carries a gene. |
+| A hidden trait's absence from a family never proves that the parent lacks it. | In any notebook, a plant that may lack a hidden form may also carry it, unless it's a pure line or its own parents would both have to lack it (model.stet). A card's chance is zero or one only where the worlds leave no doubt, so a plant with an unknown parent is never found to lack the form (findings.stet). A percentage reads "0%" or "100%" only when it's exactly that (chance.stet). | The words on the cards. |
 | A kept seedling is one of those counted. | It's weighed once. No chance goes to a world with more kept seedlings of a look than were counted, for a scored trait, so a card gives none to a look that its family had none of (model.stet, findings.stet). | That keeping a seedling leaves its parents as they were. The looks that are drawn. Refusing to keep too many. |
 | Adding an entry loses none. | A new plant goes after the other plants, which stay as they were, and the same holds for a new family. A save that's refused changes nothing (notebook.stet). | Editing, removing, undoing, and two tabs at once. |
 | The best pairing comes first. | The table has a plan for each pairing, and none beats one above it, by the order given below. No pairing beats the first by either route. If any reaches her confidence, the first is advised. A first step is advised only if no pairing has a 50% chance, and is the best plan for two or more of the wanted looks, which it reaches with confidence. No available plant is already known to have all of those. With a target and a pairing, there's no advice only if no pairing has any chance (plans.stet, advice.stet). | That a first step is found whenever there's one, and is the best of those with the most looks. The order of plans that fall short with the same whole percent and seasons. |
 | A season isn't spent unasked on looks that a plant very likely has. | Under a first step, she's asked to look at a plant just when an available one's chance of all its looks reaches her confidence. It's the likeliest, and then the first listed. That chance is exactly the product of those on its card (advice.stet, likeliest.stet). | That each available plant is given its own card's chance. |
+| A warning never says that a plant lacks a gene that it may have. | A gene is called missing only if every available plant's card lacks it, and a card lacks it only if no world that fits the records gives that plant a copy. A wanted gene is called unlikely just when its likeliest plant's chance is above zero and under 5%, and that chance is exactly what the card leaves (advice.stet, findings.stet). | That a missing gene is always warned of. That each available plant is given its own card's chance. The warnings' words. |
 
 Where the proofs stop:
 
@@ -122,6 +123,9 @@ which would panic and not give a wrong number.
   no such step and no chance in two seasons, it blames the plants only if they lack a wanted gene.
 - If an available plant's chance of already having a first step's looks reaches her confidence, the
   step is still advised, but she's asked to look at that plant and note them first.
+- For each wanted look, it takes the available plant that's likeliest to have the gene, shown or
+  hidden. If that chance is above zero but under 5%, it gives the chance, and warns that she'll
+  probably need to bring in another plant. The advice itself stays the same.
 - Records that can't all be true are kept, but stop the advice, and the page names the entries that
   could be to blame. A family may be wrong in its parents as well as in its count.
 - Percentages are rounded down. Only the drawings and the make-believe sowing use floats for what

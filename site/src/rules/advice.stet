@@ -1,6 +1,6 @@
 // Chooses next season's pairing.
 import ./findings { Findings }
-import ./likeliest { Candidate, chances_to_show, likeliest }
+import ./likeliest { Candidate, chances_to_carry, chances_to_show, likeliest }
 import ./notebook { Goal }
 import ./offspring { Route }
 import ./plans { Choice, Plan, best_plan_for, can_give, can_reach, plan_for, ranked }
@@ -14,15 +14,22 @@ pub type Kind =
 
 pub data Pick { kind: Kind, choice: Choice }
 
+// A wanted look whose gene may be in an available plant, but probably isn't.
+pub data Unlikely { key look: Look, best: Candidate }
+
 pub data Advice {
   plans: List<Plan>,  // There's one for each pairing, and the best is first.
   pick: Pick?,
   look_first: Candidate? = none,  // This plant may well have a first step's looks already.
   missing: List<Look>,            // No available plant can have the gene for these.
+  unlikely: List<Unlikely> = [],
 }
 
 // Below this chance, in percent, a sure step toward the target is better than a try at all of it.
 const worth_a_try = 50
+
+// Below this chance, in percent, that a plant has a gene, she's warned that she may need another.
+const worth_a_hope = 5
 
 pub fn advise(records: Records, findings: Findings, goal: Goal) -> Advice {
   claim if not goal.target.all.is_empty() { is_table(result.plans, findings, goal) }
@@ -41,6 +48,17 @@ pub fn advise(records: Records, findings: Findings, goal: Goal) -> Advice {
   // reaches her confidence.
   claim is_worth_a_look(result.look_first, result.pick, records, findings, goal)
 
+  // A gene is never said to be missing while an available plant may have it.
+  claim every look in result.missing {
+    every plant in records.plants {
+      not plant.is_available or any hidden in records.genes.all {
+        hidden.trait() == look.trait() and findings.reading(plant.id, hidden) is some(card) and card.lacks(look)
+      }
+    }
+  }
+
+  claim if not result.plans.is_empty() { are_warned_of(result.unlikely, records, findings, goal) }
+
   if goal.target.all.is_empty() or findings.pairings.is_empty() {
     return Advice { plans: [], pick: none, missing: [] }
   }
@@ -51,6 +69,7 @@ pub fn advise(records: Records, findings: Findings, goal: Goal) -> Advice {
     pick: picked,
     look_first: plant_to_look_at(picked, records, findings, goal),
     missing: goal.target.all.filter(look => is_missing(look, records, findings)),
+    unlikely: unlikely_genes(records, findings, goal),
     plans,
   }
 }
@@ -147,6 +166,22 @@ fn is_missing(look: Look, records: Records, findings: Findings) -> Bool {
   )
 }
 
+fn unlikely_genes(records: Records, findings: Findings, goal: Goal) -> List<Unlikely> {
+  claim are_warned_of(result, records, findings, goal)
+
+  goal.target.all.filter_map(look => unlikely_gene(look, records, findings))
+}
+
+fn unlikely_gene(look: Look, records: Records, findings: Findings) -> Unlikely? {
+  spec candidates = chances_to_carry(look, records, findings)
+  claim (result is not none) == are_all_unlikely(candidates)
+  claim if result is some(found) { found.look == look and found.best.leads(candidates) }
+
+  best = try likeliest(chances_to_carry(look, records, findings))
+  if best.chance.is_impossible() or best.chance.is_at_least(worth_a_hope) { return none }
+  Unlikely { look, best }
+}
+
 // Whether there's a plan for each pairing, and none beats one that's above it.
 spec fn is_table(plans: [Plan], findings: Findings, goal: Goal) -> Bool {
   plans.size == findings.pairings.size
@@ -216,6 +251,20 @@ spec fn is_worth_a_look(
   candidates = chances_to_show(choice.target, records, findings)
   best = asked else return candidates.all(it => not it.chance.reaches(goal.confidence))
   best.leads(candidates) and best.chance.reaches(goal.confidence)
+}
+
+// Whether these are just the wanted looks whose genes are unlikely, each with its likeliest plant.
+spec fn are_warned_of(warnings: [Unlikely], records: Records, findings: Findings, goal: Goal) -> Bool {
+  (every warning in warnings {
+    goal.target.has(warning.look) and warning.best.leads(chances_to_carry(warning.look, records, findings))
+  })
+    and every look in goal.target.all {
+      warnings.any(it => it.look == look) == are_all_unlikely(chances_to_carry(look, records, findings))
+    }
+}
+
+spec fn are_all_unlikely(candidates: [Candidate]) -> Bool {
+  candidates.any(it => it.chance.part.value() > 0) and candidates.all(it => not it.chance.reaches(5))
 }
 
 // Whether a full bed of any pairing has this chance of the target.

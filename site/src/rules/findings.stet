@@ -216,6 +216,26 @@ pub fn Reading.lacks(self, look: Look) -> Bool {
   @chance(if look == @hidden { :pure_dominant } else { :pure_hidden }).is_certain()
 }
 
+// The chance that it has at least one copy, which is that it doesn't have two of the other form.
+pub fn Reading.chance_to_carry(self, look: Look) -> Chance {
+  spec other = if look == @hidden { @pure_dominant } else { @pure_hidden }
+  claim result.is_ratio(other.whole.value() - other.part.value(), other.whole.value())
+  claim result.is_impossible() == @lacks(look)
+
+  @chance(if look == @hidden { :pure_dominant } else { :pure_hidden }).opposite()
+}
+
+// A card says that a plant lacks a gene only if no world that fits the records gives it a copy.
+pub proof fn what_a_card_lacks_cant_be_there(records: Records, plant: Id, card: Reading, look: Look) {
+  require card.is_for(records, plant), card.lacks(look)
+
+  claim every makeup: Makeup {
+    if can_be(records, plant, card.hidden, makeup) {
+      makeup.hidden_copies() == if look == card.hidden { 0 } else { 2 }
+    }
+  }
+}
+
 // Whatever is counted, a card never says that a plant with an unknown parent lacks a hidden form.
 pub proof fn absence_never_clears_a_card(records: Records, at: Place, card: Reading) {
   require records.has_distinct_ids(), at < records.plants.size

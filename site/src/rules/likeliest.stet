@@ -1,4 +1,4 @@
-// Finds the available plant that's likeliest to have some looks.
+// Finds the available plant that's likeliest to have some looks, or the gene for one.
 import ./chance { Chance, nat }
 import ./findings { Findings, Reading }
 import ./records { Id, Records }
@@ -55,6 +55,15 @@ pub fn chances_to_show(looks: Looks, records: Records, findings: Findings) -> Li
   records.plants
     .filter(plant => plant.is_available)
     .map(plant => Candidate { plant: plant.id, chance: chance_of_looks(findings, plant.id, looks) })
+}
+
+// Each available plant, with its chance of having the gene for this look, shown or hidden.
+pub fn chances_to_carry(look: Look, records: Records, findings: Findings) -> List<Candidate> {
+  records.plants.filter(plant => plant.is_available).map(plant => {
+    card = cards_of(findings, plant.id).first_where(it => it.hidden.trait() == look.trait())
+      else panic("a plant has a card for each trait that can be wanted")
+    Candidate { plant: plant.id, chance: card.chance_to_carry(look) }
+  })
 }
 
 // The genes are independent, so their chances multiply.

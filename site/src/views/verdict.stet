@@ -226,8 +226,14 @@ pub view NoVerdict() {
 }
 
 pub view MissingGenes() {
-  if answer.advice.missing.is_empty() { return }
-  <p class="alert warning missing">
-    "No available plant carries {listed(answer.advice.missing.map(look => Text(look.name)), "or")}. You'll need to bring in one that does."
-  </p>
+  if not answer.advice.missing.is_empty() {
+    <p class="alert warning missing">
+      "No available plant carries {listed(answer.advice.missing.map(look => Text(look.name)), "or")}. You'll need to bring in one that does."
+    </p>
+  }
+  for gene in answer.advice.unlikely {
+    <p class="alert warning unlikely">
+      "You'll probably need to bring in a plant that has the gene for {gene.look.name}. The likeliest of yours to have it is {words.name_of(answer.records, gene.best.plant)}, at {gene.best.chance.percent_text()}."
+    </p>
+  }
 }

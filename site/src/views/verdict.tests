@@ -439,3 +439,14 @@ test "a gene is called missing only if no plant can have it, and unlikely if non
 
   expect warnings(open_with(book)) == expected
 }
+
+test "a gene that's missing and two that are unlikely each get their warning" {
+  var book = Notebook()
+  plant = add_plant(edit book, [:tall, :late, :smooth])
+  add_family(edit book, plant, plant, [(:tall, 13), (:late, 14)])
+  expect warnings(open_with(book)) == [
+    "No available plant carries bristled. You'll need to bring in one that does.",
+    unlikely("short", "P1", "4.5%"),
+    unlikely("early", "P1", "3.4%"),
+  ]
+}
