@@ -123,3 +123,32 @@ test "a removal's notice gives back the notebook from before it, or else changes
     }
   }
 }
+
+const cut_short = `{"records":{"genes":`
+
+// What each of the offers downloads.
+fn offered(tab: BrowserTab) -> List<Text> {
+  before = tab.downloads().size
+  for position in 1..=tab.count(css(".unread")) {
+    tab.click(css(".unread:nth-child({position}) button", text: "Download the saved text"))
+  }
+
+  tab.downloads()[before..].map(file => file.text())
+}
+
+test "a save that can't be read can be downloaded, until that's dismissed and confirmed" {
+  tab = open_tab("/")
+  tab.store(:local, "notebook", cut_short)
+  tab.reload()
+  expect offered(tab) == [cut_short]
+  add_plant(tab, "Later")
+  tab.reload()
+  for answer in ["Cancel", "Throw it away"] {
+    expect offered(tab) == [cut_short]
+    tab.click("Dismiss")
+    tab.click(answer)
+    tab.reload()
+  }
+
+  expect offered(tab).is_empty() and names(tab).has("Later")
+}
