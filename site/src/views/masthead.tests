@@ -152,3 +152,47 @@ test "a save that can't be read can be downloaded, until that's dismissed and co
 
   expect offered(tab).is_empty() and names(tab).has("Later")
 }
+
+table Damaged | text: Str {
+  cut         | `{"records":{"genes":`
+  empty       | ""
+  spaced      | " \{\"records\": \"Sana × Pip 🌾\"}\r\n"
+}
+
+type Event = damage(Damaged) | change | undo | reload | dismiss(is_sure: Bool)
+
+test "every save that couldn't be read is offered, as it was, until she throws it away" (
+  events: List<(Event, Bool)>,
+) {
+  set_time_limit(120s)
+  tabs = [open_tab("/"), open_tab("/")]
+
+  // An earlier version of the page has set one aside.
+  tabs[0].store(:local, "notebook.unread", "earlier")
+  var kept: List<Text> = ["earlier"]
+  for (event, is_second) in events.first_items(8) {
+    tab = tabs[if is_second { 1 } else { 0 }]
+    match event {
+      :damage(damaged) => {
+        // It's a save of the page's that goes bad.
+        change_target(tab)
+        tab.store(:local, "notebook", damaged.text)
+        if not kept.has(damaged.text) { kept.push(damaged.text) }
+      }
+      :change => change_target(tab)
+      :undo => tab.press("ctrl+z")
+      :reload => tab.reload()
+      :dismiss(is_sure) => if offered(tab).last() is some(text) {
+        tab.click(css(".unread:last-child button", text: "Dismiss"))
+        tab.click(if is_sure { "Throw it away" } else { "Cancel" })
+        if is_sure { kept.retain(it => it != text) }
+      }
+    }
+
+    for each in tabs { expect offered(each).sorted() == kept.sorted() }
+  }
+}
+
+fn change_target(tab: BrowserTab) {
+  tab.click(if tab.attribute("short", "aria-pressed") == "true" { "tall" } else { "short" })
+}
