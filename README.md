@@ -16,8 +16,6 @@ The brief doesn't settle these. Each says what the page does today.
 
 1. **Is it fast enough?** Exact sums are slow while many genes are in doubt (see How it decides).
    All of the work could go to the background, at the cost of a flicker on each change.
-2. **Should more be done to keep the notebook?** A save that can't be read is set aside at the next
-   change, under "notebook.unread" in the browser's storage, where the page has no way to get it.
 
 ## Using it
 
@@ -36,7 +34,9 @@ The first visit opens an example, and **New** has three more and an empty notebo
    family.
 
 The notebook is saved in the browser, and can be downloaded and opened again. A form won't save over
-an entry that has changed since it was opened, as in another tab.
+an entry that has changed since it was opened, as in another tab. A save that can't be read is
+offered as a download, exactly as it was. The offer lasts through changes and reloads, until she
+dismisses it and confirms, and if there are several then each has its own.
 
 ## Decided
 
@@ -74,6 +74,7 @@ which gives every plant a makeup (model.stet). The files are in site/src/rules/.
 | The best pairing comes first. | The table has a plan for each pairing, and none beats one above it, by the order given below. No pairing beats the first by either route. If any reaches her confidence, the first is advised. A first step is advised only if no pairing has a 50% chance, and is the best plan for two or more of the wanted looks, which it reaches with confidence. No available plant is already known to have all of those. With a target and a pairing, there's no advice only if no pairing has any chance (plans.stet, advice.stet). | That a first step is found whenever there's one, and is the best of those with the most looks. The order of plans that fall short with the same whole percent and seasons. |
 | A season isn't spent unasked on looks that a plant very likely has. | Under a first step, she's asked to look at a plant just when an available one's chance of all its looks reaches her confidence. It's the likeliest, and then the first listed. That chance is exactly the product of those on its card (advice.stet, likeliest.stet). | That each available plant is given its own card's chance. |
 | A warning never says that a plant lacks a gene that it may have. | A gene is called missing only if every available plant's card lacks it, and a card lacks it only if no world that fits the records gives that plant a copy. A wanted gene is called unlikely just when its likeliest plant's chance is above zero and under 5%, and that chance is exactly what the card leaves (advice.stet, findings.stet). | That a missing gene is always warned of. That each available plant is given its own card's chance. The warnings' words. |
+| A save that can't be read is kept until she says so. | The page only throws one away after a question has been answered yes, and otherwise only writes to storage to save the notebook (app.stet). | That a save sets such text aside first, that it's offered as it was, and that only the one she was asked about goes. |
 
 Where the proofs stop:
 
@@ -152,8 +153,8 @@ in pairs, took 18, or two and a half minutes with their parents' looks not noted
   `seedlings` and `offspring`; and `plans`, `likeliest`, `advice`, `outlook` and `report`.
 - rules/model.stet is only for proofs, and rules/proofs/ has the longer lemmas. A change to what a
   record means has to be made in both `model` and `findings`.
-- site/src/state.stet has the saved notebook, answer.stet what follows from it, and editing.stet the
-  form that's open. The views are in site/src/views/.
+- site/src/state.stet has the saved notebook, unread.stet any that couldn't be read, answer.stet
+  what follows from it, and editing.stet the form that's open. The views are in site/src/views/.
 
 It uses Stet's look, data table, dialogs, menus, tabs, toasts, tooltips, shortcuts, file button,
 icons and undo. Three parts that might have fitted were left. extra/tree_view gives each item one

@@ -7,6 +7,7 @@ import widgets/tooltips
 import ./answer
 import ./editing
 import ./state
+import ./unread
 import ./views/about { About }
 import ./views/comparison { Comparison }
 import ./views/conflicts { Conflicts }
@@ -20,6 +21,11 @@ import ./views/masthead { Masthead }
 import ./views/plant_form { PlantForm }
 import ./views/plants { Plants }
 import ./views/verdict { MissingGenes, NoVerdict, Verdict }
+
+// Saved text that couldn't be read is only thrown away once she has said so. Nothing else
+// writes to storage but the notebook's slot, which sets such text aside before it saves.
+claim before unread.throw_away(_) { dialog.confirm returned true }
+claim never uses Storage.set except [unread.throw_away, state.change, state.slide_confidence, state.undo, state.redo]
 
 type Key = undo | redo
 

@@ -5,6 +5,8 @@ import ./rules/examples { Example }
 import ./rules/notebook { Notebook }
 import ./rules/seedlings { Confidence }
 
+pub const notebook_key = "notebook"
+
 var history = History<Notebook>.new(max_steps: 100)
 
 // A drag of the confidence slider is many changes, which are undone as one.
@@ -12,7 +14,7 @@ var is_sliding = false
 
 // Undoing past another tab's change would erase its work.
 live store =
-  storage.slot("notebook", Example.trial_plot.notebook(), on.outside_change: @history.clear())
+  storage.slot(notebook_key, Example.trial_plot.notebook(), on.outside_change: @history.clear())
 
 pub live is_unreadable = @store.is_unreadable
 pub live can_undo = @history.can_undo()

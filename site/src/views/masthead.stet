@@ -9,6 +9,7 @@ import widgets/toasts
 import ../rules/examples { Example }
 import ../rules/notebook { Notebook }
 import ../state
+import ../unread
 
 // A full notebook is about 10 KB, so a file much larger than that is something else.
 const max_file_size = 1_000_000
@@ -50,15 +51,14 @@ pub view Masthead() {
       >
         "Open"
       </uploads.FileButton>
-      <button class="ghost" on.click={download()}>"Download"</button>
+      <button class="ghost" id="download" on.click={download()}>"Download"</button>
       <NewMenu/>
     </div>
   </header>
-  if state.is_unreadable {
-    <p class="banner" role="alert">
-      "The notebook that was saved in this browser couldn't be read, so this is an example."
-    </p>
-  } else if example_records.has(state.records) {
+  <div>
+    for position, text in unread.texts key text { <Unread text={text} is_first={position == 0}/> }
+  </div>
+  if not state.is_unreadable and example_records.has(state.records) {
     <p class="banner">
       "This is an example notebook. Change anything in it, or "
       <button class="link" on.click={replace_notebook(Notebook())}>
@@ -67,6 +67,40 @@ pub view Masthead() {
       "."
     </p>
   }
+}
+
+// If the notebook's own text can't be read, that's the first of these.
+view Unread(text: Text, is_first: Bool) {
+  <div class="banner unread row">
+    <p role="alert">
+      if not is_first {
+        "Another notebook that was saved in this browser couldn't be read either."
+      } else if state.is_unreadable and example_records.has(state.records) {
+        "The notebook that was saved in this browser couldn't be read, so this is an example."
+      } else {
+        "A notebook that was saved in this browser couldn't be read."
+      }
+    </p>
+    <button class="small" on.click={Files.download(File([text], "millet-notebook-unread.json"))}>
+      "Download the saved text"
+    </button>
+    <button class="ghost small" on.click={dismiss(text)}>"Dismiss"</button>
+  </div>
+}
+
+action dismiss(text: Text) {
+  skip if running
+
+  is_sure = await dialog.confirm(
+    "Throw away the text that couldn't be read?",
+    detail: "This browser won't keep it, and it can't be undone. Download it first if you may want it.",
+    accept: "Throw it away",
+    is_destructive: true,
+  )
+
+  if not is_sure { return }
+  unread.throw_away(text)
+  Window.focus("download")
 }
 
 view NewMenu() {

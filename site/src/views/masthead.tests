@@ -1,3 +1,4 @@
+import random
 import test_tabs { BrowserTab, css, open_tab, wait }
 import ./pages { describe, readings, verdict }
 
@@ -131,6 +132,7 @@ fn offered(tab: BrowserTab) -> List<Text> {
   before = tab.downloads().size
   for position in 1..=tab.count(css(".unread")) {
     tab.click(css(".unread:nth-child({position}) button", text: "Download the saved text"))
+    wait(1s)  // The browser drops downloads that come too fast.
   }
 
   tab.downloads()[before..].map(file => file.text())
@@ -161,18 +163,19 @@ table Damaged | text: Str {
 
 type Event = damage(Damaged) | change | undo | reload | dismiss(is_sure: Bool)
 
-test "every save that couldn't be read is offered, as it was, until she throws it away" (
-  events: List<(Event, Bool)>,
-) {
+test "every save that couldn't be read is offered, as it was, until she throws it away" {
   set_time_limit(120s)
+  var dice = random.new(each(1, 2, 3))
+  events: List<Event> = Damaged.all.map(it => Event.damage(it))
+    + [:change, :undo, :reload, :dismiss(true), :dismiss(false)]
   tabs = [open_tab("/"), open_tab("/")]
 
   // An earlier version of the page has set one aside.
   tabs[0].store(:local, "notebook.unread", "earlier")
   var kept: List<Text> = ["earlier"]
-  for (event, is_second) in events.first_items(8) {
-    tab = tabs[if is_second { 1 } else { 0 }]
-    match event {
+  for _ in 0..30 {
+    tab = tabs[dice.below(2)]
+    match events[dice.below(events.size)] {
       :damage(damaged) => {
         // It's a save of the page's that goes bad.
         change_target(tab)
@@ -195,4 +198,38 @@ test "every save that couldn't be read is offered, as it was, until she throws i
 
 fn change_target(tab: BrowserTab) {
   tab.click(if tab.attribute("short", "aria-pressed") == "true" { "tall" } else { "short" })
+}
+
+test "a save that's thrown away before any change doesn't come back" {
+  tab = open_tab("/")
+  tab.store(:local, "notebook", cut_short)
+  tab.click("Dismiss")
+  tab.click("Throw it away")
+  expect not tab.screen().contains("couldn't be read")
+  tab.reload()
+  expect offered(tab).is_empty() and tab.stored_keys(:local).is_empty()
+}
+
+test "what's saved while she's asked about an unreadable save isn't thrown away with it" {
+  (tab, other) = (open_tab("/"), open_tab("/"))
+  tab.store(:local, "notebook", cut_short)
+  tab.click("Dismiss")
+  add_plant(other, "Later")
+  saved = other.stored(:local, "notebook")
+  other.store(:local, "notebook.unread.2", "newer")
+  tab.click("Throw it away")
+  expect offered(tab) == ["newer"] and tab.stored(:local, "notebook") == saved
+}
+
+test "many unreadable saves are all kept, and so is one that there's no room to set aside" {
+  tab = open_tab("/")
+  texts = List.filled_by(13, at => "save {at}")
+  for text in texts {
+    tab.store(:local, "notebook", text)
+    tab.set_storage_full(text == "save 12")
+    change_target(tab)
+  }
+
+  tab.reload()
+  expect offered(tab).sorted() == texts.sorted()
 }
