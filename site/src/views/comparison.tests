@@ -108,3 +108,16 @@ test "a hybrid that's named for its parents isn't mistaken for their cross" {
     "(Mopti selfed) × (Kano × Mopti)",
   ]
 }
+
+test "under a first step, the table says that it's for the whole target, and names the step" {
+  tab = open_with(Example.three_lines.notebook())
+  said: List<Text> = [
+    "This table compares pairings for your whole target: short, early and bristled. The advised first step is Dwarf 23 × Awned Giant, for short and bristled, with 15 seedlings and a 95.5% chance, in two seasons.",
+  ]
+
+  expect tab.texts(css(".comparison .scope")) == said
+  expect tab.texts(css(".rival b"))
+    == ["None can give the whole target", "None can give the whole target"]
+  tab.click("Iniadi selfed")
+  expect verdict(tab)[0] == "Self-pollinate Iniadi" and tab.texts(css(".comparison .scope")) == said
+}
