@@ -121,3 +121,22 @@ test "under a first step, the table says that it's for the whole target, and nam
   tab.click("Iniadi selfed")
   expect verdict(tab)[0] == "Self-pollinate Iniadi" and tab.texts(css(".comparison .scope")) == said
 }
+
+test "the advised plan is always in the comparison, as its first row or as a first step" {
+  var book = each(Example.all).notebook()
+  book.goal.room = each(15, 200)
+  tab = open_with(book)
+  [heading, raise, promise] = verdict(tab) else panic("each example has advice")
+  (count, chance) = (raise.words().list()[1], promise.cut('%').0.cut_last(' ').1 else "")
+  if tab.texts(css(".kicker")) != ["Next season, as a first step"] {
+    expect tab.count(css(".scope")) == 0 and not tab.has_text(css(".comparison"), "whole target")
+    expect heading.contains(tab.texts(css("tbody .row-link"))[0].replace(" selfed", ""))
+    return
+  }
+
+  [said] = tab.texts(css(".scope")) else panic("the comparison doesn't name the first step")
+  looks = promise.cut_text("one is ").1?.cut_text(" is ").0 else ""
+  expect said.contains(heading.cut(' ').1 else "")
+  expect said.contains("for {looks}, with {count} seedling") and said.contains(" {chance}% chance")
+  expect not tab.is_visible("None can give the target")
+}
