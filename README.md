@@ -27,7 +27,7 @@ The first visit opens an example, and **New** has three more and an empty notebo
    carries, or may carry.
 3. Add any families of seedlings that you've counted.
 4. Read the advice. Below it are the offspring odds, a chart, a make-believe sowing and a table of
-   every pairing.
+   every pairing. The table is for the whole target, so under a first step it names that step too.
 5. After the season, **Record what came up**, keep the best seedling, and the advice moves on. A plan
    for two seasons has **Record the first season**. A count is only ever of its parents' own
    seedlings, so for the second, keep the seedling that was selfed, and count its seed as its own

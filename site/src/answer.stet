@@ -54,7 +54,7 @@ task keep_up {
 }
 
 pub fn compare(choice: Choice) {
-  is_advised = choice == @advice.pick?.choice
+  is_advised = choice == @advice.pick?.plan.choice
   @compared = if is_advised { none } else { (state.records, (choice.mother, choice.father)) }
 }
 

@@ -3,7 +3,7 @@ import ./findings { Findings }
 import ./likeliest { Candidate, chances_to_carry, chances_to_show, likeliest }
 import ./notebook { Goal }
 import ./offspring { Route }
-import ./plans { Choice, Plan, best_plan_for, can_give, can_reach, plan_for, ranked }
+import ./plans { Plan, best_plan_for, can_give, can_reach, plan_for, ranked }
 import ./records { Records }
 import ./traits { Look, Looks }
 
@@ -12,7 +12,7 @@ pub type Kind =
   | stepping_stone  // The whole target is out of reach, so it aims for a part.
   | long_shot       // It falls short of the confidence, but nothing does better.
 
-pub data Pick { kind: Kind, choice: Choice }
+pub data Pick { kind: Kind, plan: Plan }
 
 // A wanted look whose gene may be in an available plant, but probably isn't.
 pub data Unlikely { key look: Look, best: Candidate }
@@ -40,8 +40,8 @@ pub fn advise(records: Records, findings: Findings, goal: Goal) -> Advice {
   }
 
   // She's never told to spend a season on a first step that an available plant has already made.
-  claim if result.pick is some(Pick { kind: :stepping_stone, choice }) {
-    is_new(choice.target, records, findings)
+  claim if result.pick is some(Pick { kind: :stepping_stone, plan }) {
+    is_new(plan.choice.target, records, findings)
   }
 
   // Nor is she told to, without being asked to look first, if a plant's chance of having made it
@@ -52,7 +52,9 @@ pub fn advise(records: Records, findings: Findings, goal: Goal) -> Advice {
   claim every look in result.missing {
     every plant in records.plants {
       not plant.is_available or any hidden in records.genes.all {
-        hidden.trait() == look.trait() and findings.reading(plant.id, hidden) is some(card) and card.lacks(look)
+        hidden.trait() == look.trait()
+          and findings.reading(plant.id, hidden) is some(card)
+          and card.lacks(look)
       }
     }
   }
@@ -95,17 +97,17 @@ fn plans_toward(findings: Findings, goal: Goal) -> List<Plan> {
 fn pick(best: Plan, records: Records, findings: Findings, goal: Goal) -> Pick? {
   proved require speaks_for_all(best, findings, goal)
   claim is_called_for(result, best, findings, goal)
-  claim if result is some(Pick { kind: :stepping_stone, choice }) {
-    is_new(choice.target, records, findings)
+  claim if result is some(Pick { kind: :stepping_stone, plan }) {
+    is_new(plan.choice.target, records, findings)
   }
 
-  if best.count is not none { return Pick { kind: :reaches, choice: best.choice } }
+  if best.count is not none { return Pick { kind: :reaches, plan: best } }
   if not best.chance.is_at_least(worth_a_try)
       and stepping_stone(records, findings, goal) is some(stone) {
-    return Pick { kind: :stepping_stone, choice: stone.choice }
+    return Pick { kind: :stepping_stone, plan: stone }
   }
 
-  if best.chance.is_impossible() { none } else { Pick { kind: :long_shot, choice: best.choice } }
+  if best.chance.is_impossible() { none } else { Pick { kind: :long_shot, plan: best } }
 }
 
 // The plan that brings the most wanted looks together with confidence, where no plant has them yet.
@@ -154,8 +156,8 @@ fn plant_to_look_at(
 ) -> Candidate? {
   claim is_worth_a_look(result, advised, records, findings, goal)
 
-  some(Pick { kind: :stepping_stone, choice }) = advised else return none
-  best = try likeliest(chances_to_show(choice.target, records, findings))
+  some(Pick { kind: :stepping_stone, plan }) = advised else return none
+  best = try likeliest(chances_to_show(plan.choice.target, records, findings))
   if best.chance.is_at_least(goal.confidence) { best } else { none }
 }
 
@@ -206,16 +208,14 @@ spec fn is_best(plan: Plan, findings: Findings, goal: Goal) -> Bool {
 // Whether this advice may be given, where `best` is the best plan for the whole target.
 spec fn is_called_for(advice: Pick?, best: Plan, findings: Findings, goal: Goal) -> Bool {
   if is_in_reach(findings, goal, goal.confidence) {
-    return advice == Pick { kind: :reaches, choice: best.choice }
+    return advice == Pick { kind: :reaches, plan: best }
   }
 
-  Pick { kind, choice } = advice else return not is_possible(findings, goal.target)
+  Pick { kind, plan } = advice else return not is_possible(findings, goal.target)
   match kind {
     :reaches => false
-    :stepping_stone => not is_in_reach(findings, goal, 50) and any stone: Plan {
-      stone.choice == choice and is_sure_step(stone, findings, goal)
-    }
-    :long_shot => is_possible(findings, goal.target) and choice == best.choice
+    :stepping_stone => not is_in_reach(findings, goal, 50) and is_sure_step(plan, findings, goal)
+    :long_shot => is_possible(findings, goal.target) and plan == best
   }
 }
 
@@ -247,24 +247,32 @@ spec fn is_worth_a_look(
   findings: Findings,
   goal: Goal,
 ) -> Bool {
-  some(Pick { kind: :stepping_stone, choice }) = advice else return asked is none
-  candidates = chances_to_show(choice.target, records, findings)
+  some(Pick { kind: :stepping_stone, plan }) = advice else return asked is none
+  candidates = chances_to_show(plan.choice.target, records, findings)
   best = asked else return candidates.all(it => not it.chance.reaches(goal.confidence))
   best.leads(candidates) and best.chance.reaches(goal.confidence)
 }
 
 // Whether these are just the wanted looks whose genes are unlikely, each with its likeliest plant.
-spec fn are_warned_of(warnings: [Unlikely], records: Records, findings: Findings, goal: Goal) -> Bool {
+spec fn are_warned_of(
+  warnings: [Unlikely],
+  records: Records,
+  findings: Findings,
+  goal: Goal,
+) -> Bool {
   (every warning in warnings {
-    goal.target.has(warning.look) and warning.best.leads(chances_to_carry(warning.look, records, findings))
+    goal.target.has(warning.look)
+      and warning.best.leads(chances_to_carry(warning.look, records, findings))
   })
     and every look in goal.target.all {
-      warnings.any(it => it.look == look) == are_all_unlikely(chances_to_carry(look, records, findings))
+      warnings.any(it => it.look == look)
+        == are_all_unlikely(chances_to_carry(look, records, findings))
     }
 }
 
 spec fn are_all_unlikely(candidates: [Candidate]) -> Bool {
-  candidates.any(it => it.chance.part.value() > 0) and candidates.all(it => not it.chance.reaches(5))
+  candidates.any(it => it.chance.part.value() > 0)
+    and candidates.all(it => not it.chance.reaches(5))
 }
 
 // Whether a full bed of any pairing has this chance of the target.

@@ -1,6 +1,7 @@
 import ./findings { infer }
 import ./helpers { add_family, add_plant, offspring }
 import ./notebook { Notebook }
+import ./plans { Choice }
 import ./seedlings
 
 fn advice(book: Notebook) -> Advice {
@@ -8,7 +9,8 @@ fn advice(book: Notebook) -> Advice {
 }
 
 fn summary(book: Notebook) -> Text {
-  Pick { kind, choice } = advice(book).pick else return "nothing"
+  Pick { kind, plan } = advice(book).pick else return "nothing"
+  choice = plan.choice
   "{kind.name}: {choice.mother} x {choice.father} {choice.route.name} for {choice.target.text()}"
 }
 
@@ -173,7 +175,7 @@ test "a first step has the most new looks that any sure plan has, and then is th
     }
   }
 
-  advised = advice(book).pick?.choice
+  advised = advice(book).pick?.plan.choice
   expect (advised is none) == steps.is_empty()
   expect steps.first_where(it => it.1 == advised).map(it => it.0) == steps.map(it => it.0).min()
 }

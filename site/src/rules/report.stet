@@ -18,7 +18,7 @@ pub fn report_on(question: Question, last: Report? = none) -> Report {
 
   // Unless she has asked to see another pairing, the plan that's shown is the one that's advised.
   claim if question.compared is none and result.outlook is some(shown) {
-    shown.choice == result.advice.pick?.choice
+    shown.choice == result.advice.pick?.plan.choice
   }
 
   claim if result.outlook is some(shown) {
@@ -48,7 +48,7 @@ fn choice_to_show(question: Question, advice: Advice) -> Choice? {
     if (plan.choice.mother, plan.choice.father) == question.compared { return plan.choice }
   }
 
-  advice.pick?.choice
+  advice.pick?.plan.choice
 }
 
 // Whether it's small enough to answer on the spot. That's usually quick, but can take over a second

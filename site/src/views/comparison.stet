@@ -37,6 +37,12 @@ pub view Comparison() {
       <h2>"Cross or self?"</h2>
       <data_table.Search table={@table} label="Find a plant"/>
     </header>
+    if first_step() is some(step) {
+      <p class="scope">
+        "This table compares pairings for your whole target: {answer.goal.target.text()}. "
+        "The advised first step is {step_text(step)}."
+      </p>
+    }
     <div class="rivals">
       <Rival title="Best cross" plan={@plans.first_where(plan => not plan.choice.is_selfing())}/>
       <Rival title="Best selfing" plan={@plans.first_where(plan => plan.choice.is_selfing())}/>
@@ -62,6 +68,20 @@ pub view Comparison() {
       "Where no count within your room reaches {answer.goal.confidence}%, the chance is for a full bed of {answer.goal.room.with_commas()}. Pick a pairing to look at it above."
     </p>
   </section>
+}
+
+fn first_step() -> Plan? {
+  pick = try answer.advice.pick
+  if pick.kind == :stepping_stone { pick.plan } else { none }
+}
+
+fn step_text(step: Plan) -> Text {
+  count = step.count else panic("a first step reaches her confidence")
+  "{pairing_text(step.choice)}, for {step.choice.target.text()}, with {count.with_noun("seedling", "seedlings")} and a {step.chance.percent_text()} chance, {when_text(step)}"
+}
+
+fn when_text(plan: Plan) -> Str {
+  if plan.choice.route == :direct { "next season" } else { "in two seasons" }
 }
 
 fn row_for(position: Size, plan: Plan) -> Row {
@@ -103,6 +123,8 @@ view Rival(title: Str, plan: Plan?) {
     if plan is some(best) and not best.chance.is_impossible() {
       <b>{pairing_text(best.choice)}</b>
       <span>{summary(best)}</span>
+    } else if first_step() is not none {
+      <b>"None can give the whole target"</b>
     } else {
       <b>"None can give the target"</b>
     }
@@ -110,7 +132,7 @@ view Rival(title: Str, plan: Plan?) {
 }
 
 fn summary(plan: Plan) -> Text {
-  when = if plan.choice.route == :direct { "next season" } else { "in two seasons" }
+  when = when_text(plan)
   count = plan.count else return "only {plan.chance.percent_text()} with a full bed, {when}"
   "{count.with_noun("seedling", "seedlings")}, {when}"
 }

@@ -10,7 +10,7 @@ import ./millet { Millet }
 
 pub view Verdict(outlook: Outlook) {
   choice = outlook.choice
-  is_advised = answer.advice.pick?.choice == choice
+  is_advised = answer.advice.pick?.plan.choice == choice
 
   <section
     class="panel verdict"
@@ -70,7 +70,7 @@ view LookFirst(looks: Looks) {
 
 fn kicker(choice: Choice) -> Str {
   pick = answer.advice.pick else return "For comparison"
-  if pick.choice != choice { return "For comparison" }
+  if pick.plan.choice != choice { return "For comparison" }
   match pick.kind {
     :reaches => "Next season"
     :stepping_stone => "Next season, as a first step"
