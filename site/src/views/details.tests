@@ -98,3 +98,10 @@ test "no word or figure under the odds is broken, cut off or laid over another" 
     expect_readable_odds(book)
   }
 }
+
+test "at 360 pixels, all three tabs can be read without scrolling" {
+  tab = open_tab("/")
+  tab.resize(360, 800)
+  expect tab.texts(css("[role=tab]")) == ["Offspring odds", "Why this many", "Try a sowing"]
+  expect not tab.overflows_horizontally(css("html, [role=tablist], [role=tab]"))
+}
