@@ -25,7 +25,14 @@ import ./views/verdict { MissingGenes, NoVerdict, Verdict }
 // Saved text that couldn't be read is only thrown away once she has said so. Nothing else
 // writes to storage but the notebook's slot, which sets such text aside before it saves.
 claim before unread.throw_away(_) { dialog.confirm returned true }
-claim never uses Storage.set except [unread.throw_away, state.change, state.slide_confidence, state.undo, state.redo]
+
+claim never uses Storage.set except [
+  unread.throw_away,
+  state.change,
+  state.slide_confidence,
+  state.undo,
+  state.redo,
+]
 
 type Key = undo | redo
 

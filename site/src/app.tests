@@ -63,6 +63,25 @@ test "the page fits a phone, even with long names" {
   }
 }
 
+test "no button or tab is cut off on a phone" {
+  set_time_limit(120s)
+
+  // It has a first step, a plant with a long name to look at, and a save that can't be read.
+  var book = Notebook()
+  book.goal.room = 10
+  plant = book.save_plant(Plant { id: unsaved, name: "W".repeat(24), looks: Looks([:smooth]) })
+  add_family(edit book, plant, plant, [(:short, 6), (:early, 6)])
+  tab = open_with(each(book, Example.trial_plot.notebook()))
+  tab.store(:local, "notebook.unread", "damaged")
+  for width in [320, 360, 390] {
+    tab.resize(width, 800)
+    expect not tab.overflows_horizontally(css("html, [role=tablist], button"))
+    for box in tab.bounding_boxes(css("button")) {
+      expect box.x >= 0.0 and box.x + box.width <= F64(width)
+    }
+  }
+}
+
 // Each of these waits for an answer about Kano, the first family or the genes.
 type Asking = plant | parent | family | genes | removal
 
