@@ -47,3 +47,9 @@
 .sum { display: block; font-variant-numeric: tabular-nums; color: var(--foreground); }
 .exact { display: block; max-height: 18rem; overflow: auto; font-size: 0.85rem; }
 .exact dd { margin: 0 0 0.4rem; font-family: ui-monospace, monospace; overflow-wrap: anywhere; }
+
+/* The row would scroll with no sign that it does, so on a phone it closes up, and wraps if need be. */
+@media (max-width: 36rem) {
+  .panel :global([role="tablist"]) { flex-wrap: wrap; gap: 0 0.9rem; }
+  .panel :global([role="tab"]) { font-size: 0.85rem; }
+}

@@ -8,7 +8,7 @@
 }
 
 .masthead h1 { font-size: clamp(1.6rem, 4vw, 2.1rem); }
-.tools { display: flex; gap: 0.2rem; }
+.tools { display: flex; flex-wrap: wrap; gap: 0.2rem; }
 
 .banner {
   margin-bottom: 1rem;

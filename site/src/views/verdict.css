@@ -21,7 +21,7 @@
 }
 
 .look-first p { flex: 1 1 18rem; }
-.look-first button { height: auto; white-space: normal; overflow-wrap: anywhere; }
+.look-first button { max-width: 100%; height: auto; white-space: normal; overflow-wrap: anywhere; }
 
 .lead {
   display: flex;
