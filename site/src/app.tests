@@ -1,11 +1,11 @@
 import json
-import test_tabs { BrowserTab, css, open_tab, wait }
+import test_tabs { BrowserTab, css, wait }
 import ./rules/examples { Example }
 import ./rules/helpers { add_family, add_plant, offspring }
 import ./rules/notebook { Notebook, unsaved }
 import ./rules/records { Family, Plant }
 import ./rules/traits { Look, Looks }
-import ./views/pages { open_with, readings, verdict }
+import ./views/pages { open_page, open_with, readings, verdict }
 
 with test_tabs
 
@@ -30,7 +30,7 @@ test "a full notebook is worked out in the background, and says so meanwhile" {
   tab.type("Confidence", "50")
   tab.type("Confidence", "99")
   expect tab.count(css(".stale .working")) == 1
-  expect pages.remarks(tab)[0] == "That's the fewest that reach 95%. With 22 it's 94.7%."
+  expect tab.texts(css(".remarks li"))[0] == "That's the fewest that reach 95%. With 22 it's 94.7%."
   wait(1s)
   expect tab.count(css(".working")) == 0
   expect verdict(tab)[1] == "Raise 35 seedlings"
@@ -44,7 +44,7 @@ test "a full notebook is worked out in the background, and says so meanwhile" {
 
 test "random use breaks nothing" {
   set_time_limit(120s)
-  open_tab("/").run_random_steps(150)
+  open_page().run_random_steps(150)
 }
 
 test "the page fits a phone, even with long names" {
@@ -132,6 +132,7 @@ test "a form or a question still goes through after another tab has changed some
   book.save_plant(Plant { ..book.records.plants[2], name: "Zinder" })
   tab.store(:local, "notebook", json.encode(book))
   agree(tab)
+  pages.settle()
   expect tab.count(css("dialog")) == 0 and not tab.screen().contains("changed since")
   expect tab.texts(css(".plant-card h3")).has("Zinder")
 }
@@ -144,7 +145,7 @@ fn choose_file(tab: BrowserTab, book: Notebook) {
 test "while an opened notebook is worked out, its plants don't get the last one's genes" {
   var book = Notebook()
   for _ in 0..7 { add_plant(edit book, [:short, :late, :smooth], :pure_line) }
-  tab = open_tab("/")
+  tab = open_page()
   choose_file(tab, book)
   expect tab.count(css(".working")) == 1
   expect tab.texts(css("[data-plant=P1] code")) == ["…", "…", "…"]
@@ -196,7 +197,7 @@ test "a lagging answer stays in view when a plant is added, corrected or removed
 
   tab.store(:local, "notebook", json.encode(book))
   expect tab.count(css(".working")) == 1
-  expect readings(tab, "Kano")[0] == "tall, may carry short (1/17)"
+  expect tab.texts(css("[data-plant=Kano] .reading"))[0] == "tall, may carry short (1/17)"
 }
 
 test "a corrected look is drawn at once, though the answer lags" {

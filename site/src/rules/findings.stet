@@ -226,7 +226,12 @@ pub fn Reading.chance_to_carry(self, look: Look) -> Chance {
 }
 
 // A card says that a plant lacks a gene only if no world that fits the records gives it a copy.
-pub proof fn what_a_card_lacks_cant_be_there(records: Records, plant: Id, card: Reading, look: Look) {
+pub proof fn what_a_card_lacks_cant_be_there(
+  records: Records,
+  plant: Id,
+  card: Reading,
+  look: Look,
+) {
   require card.is_for(records, plant), card.lacks(look)
 
   claim every makeup: Makeup {

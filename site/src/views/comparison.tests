@@ -1,14 +1,14 @@
-import test_tabs { css, open_tab }
+import test_tabs { css }
 import ../rules/examples { Example }
 import ../rules/notebook { Notebook, unsaved }
 import ../rules/records { Plant }
 import ../rules/traits { Looks }
-import ./pages { open_with, verdict }
+import ./pages { open_page, open_with, verdict }
 
 with test_tabs
 
 test "the table ranks the pairings, with those that take one season first" {
-  tab = open_tab("/")
+  tab = open_page()
   expect tab.texts(css(".rival b, .rival span"))
     == ["Amber × Pip", "23 seedlings, next season", "Amber selfed", "63 seedlings, next season"]
 
@@ -30,8 +30,9 @@ test "a pairing that can't work has no count, and says so when it's picked" {
 }
 
 test "another pairing can be looked at, and isn't passed off as the advice" {
-  tab = open_tab("/")
+  tab = open_page()
   tab.click("Mopti × Amber")
+  pages.settle()
   expect tab.texts(css(".kicker")) == ["For comparison"]
   expect verdict(tab)[..2] == ["Cross Mopti × Amber", "Raise 47 seedlings"]
   tab.type("Confidence", "50")
@@ -41,7 +42,7 @@ test "another pairing can be looked at, and isn't passed off as the advice" {
 }
 
 test "a cross whose seedlings differ is carried on one seed from each" {
-  tab = open_tab("/")
+  tab = open_page()
   tab.click("Kano × Pip")
 
   expect verdict(tab)[1] == "Raise 30 seedlings in each of two seasons"
@@ -54,14 +55,14 @@ test "a cross whose seedlings differ is carried on one seed from each" {
 }
 
 test "the table can be searched for a plant" {
-  tab = open_tab("/")
+  tab = open_page()
   tab.type("Find a plant", "dwarf")
   test_tabs.wait(1s)
   expect tab.count(css("tbody .row-link")) == 5
 }
 
 test "the table can be sorted by the count" {
-  tab = open_tab("/")
+  tab = open_page()
   tab.click(css("th button", text: "Seedlings"))
   expect tab.texts(css("tbody tr:nth-child(-n+5) td:nth-child(5)"))
     == ["23", "30", "47", "59", "62"]
@@ -83,7 +84,8 @@ test "whatever the advice is, another pairing can be looked at and left again" {
   advised = verdict(tab)
   expect not tab.is_visible("Back to the advice")
   tab.click(css("tbody tr:last-child .row-link"))
-  expect tab.texts(css(".kicker")) == ["For comparison"]
+  pages.settle()
+  expect tab.texts(css(".kicker")) == ["For comparison"] and tab.is_focused(css("#advice"))
   tab.click("Back to the advice")
   expect verdict(tab) == advised
 }

@@ -1,10 +1,10 @@
 import big { Nat }
-import test_tabs { css, open_tab }
+import test_tabs { css }
 import ../rules/examples { Example }
 import ../rules/helpers { add_family, add_plant }
 import ../rules/notebook { Notebook }
 import ../rules/traits { Looks }
-import ./pages { open_with }
+import ./pages { open_page, open_with }
 
 with test_tabs
 
@@ -18,6 +18,7 @@ test "three genes segregate 27 to 9 to 9 to 9 to 3 to 3 to 3 to 1" {
   expect tab.texts(css(".sum")) == ["(3 + 1 + 9 + 3 + 9 + 3 + 27 + 9) / 64 = 1"]
 
   tab.click("Flowering: either")
+  pages.settle()
   expect tab.texts(css(".outcomes .on-target b")) == ["3/64", "9/64"]
 }
 
@@ -39,7 +40,7 @@ test "long fractions are there in full, and sum to one" {
 }
 
 test "the chart passes through the advised count, where it has just met the confidence" {
-  tab = open_tab("/")
+  tab = open_page()
   tab.click("Why this many")
   expect tab.texts(css(".curve .mark")) == ["23 → 95.3%"]
   expect tab.texts(css(".curve .tick")).join(" ") == "0 5 10 15 20 25 30 35 40 45"
@@ -52,7 +53,7 @@ test "the chart passes through the advised count, where it has just met the conf
 }
 
 test "a seedling's name under the odds has a line for each word" {
-  tab = open_tab("/")
+  tab = open_page()
   name = tab.bounding_box(css(".on-target small"))
   expect name.width > 30.0 and name.height < 60.0
 }
@@ -100,7 +101,7 @@ test "no word or figure under the odds is broken, cut off or laid over another" 
 }
 
 test "at 360 pixels, all three tabs can be read without scrolling" {
-  tab = open_tab("/")
+  tab = open_page()
   tab.resize(360, 800)
   expect tab.texts(css("[role=tab]")) == ["Offspring odds", "Why this many", "Try a sowing"]
   expect not tab.overflows_horizontally(css("html, [role=tablist], [role=tab]"))

@@ -1,21 +1,22 @@
 import json
-import test_tabs { BrowserTab, css, open_tab, wait }
+import test_tabs { BrowserTab, css, wait }
 import ../rules/examples { Example }
 import ../rules/helpers { add_family, add_plant, offspring }
 import ../rules/notebook { Notebook, unsaved }
 import ../rules/records { Count, Id, Plant }
 import ../rules/traits { Looks }
-import ./pages { describe, open_with, readings, verdict }
+import ./pages { describe, open_page, open_with, readings, verdict }
 
 with test_tabs
 
 fn count(tab: BrowserTab, counts: [(Str, Str)]) {
   for (look, number) in counts { tab.type("Number {look}", number) }
   tab.click("Save")
+  pages.settle()
 }
 
 test "a family shows its counts, and what a missing look leaves open" {
-  tab = open_tab("/")
+  tab = open_page()
   expect tab.texts(css("[data-family='Kano × Dwarf 23'] .tally"))
     == ["0 short : 5 tall", "0 early : 5 late", "3 bristled : 2 smooth"]
   expect tab.texts(css(".absence"))
@@ -23,7 +24,7 @@ test "a family shows its counts, and what a missing look leaves open" {
 }
 
 test "the largest family without a short seedling leaves a doubt, and one short seedling ends it" {
-  tab = open_tab("/")
+  tab = open_page()
   tab.click("Edit the count for Kano × Dwarf 23")
   count(tab, [("tall", "2000")])
   wait(1s)
@@ -38,18 +39,19 @@ test "the largest family without a short seedling leaves a doubt, and one short 
 }
 
 test "a season is recorded from the advice, and the kept seedling becomes the next parent" {
-  tab = open_tab("/")
+  tab = open_page()
   tab.click("Record what came up")
   count(tab, [("short", "12"), ("tall", "11"), ("bristled", "10"), ("smooth", "13")])
   tab.click("Keep a seedling of Amber × Pip")
   describe(tab, "Prize", ["short", "early", "bristled"])
   tab.click("Save")
+  pages.settle()
   expect tab.texts(css("[data-plant=Prize] code")) == ["hh", "ff", "Bb"]
   expect verdict(tab)[..2] == ["Self-pollinate Prize", "Raise 3 seedlings"]
 }
 
 test "a count that's empty, isn't a number or is too few for its kept seedlings isn't saved" {
-  tab = open_tab("/")
+  tab = open_page()
   tab.click("Counted offspring of Kano?")
   count(tab, [])
   expect tab.texts(css("dialog .danger")) == ["Enter at least one count."]
@@ -72,7 +74,7 @@ test "a second sowing is numbered, and adds to the evidence" {
 }
 
 test "a removed count leaves its kept seedling, which then mustn't be counted again" {
-  tab = open_tab("/")
+  tab = open_page()
   tab.click("Remove the count for Kano × Dwarf 23")
   expect tab.texts(css("[data-plant=Amber] .origin")) == ["From Kano × Dwarf 23"]
   expect readings(tab, "Kano")[0] == "tall, may carry short (1/2)"
@@ -83,7 +85,7 @@ test "a removed count leaves its kept seedling, which then mustn't be counted ag
 }
 
 test "an impossible count stops the advice until it's put right" {
-  tab = open_tab("/")
+  tab = open_page()
   tab.click("Edit the count for Mopti selfed")
   count(tab, [("late", "1")])
   expect verdict(tab).is_empty()
@@ -98,6 +100,7 @@ fn keep(tab: BrowserTab, family: Str, name: Str, looks: [Str] = []) {
   tab.click("Keep a seedling of {family}")
   describe(tab, name, looks)
   tab.click("Save")
+  pages.settle()
 }
 
 // The target is short alone, and Ash's selfed family is scored only for height.
@@ -115,7 +118,7 @@ fn ash_selfed(short: Count, tall: Count) -> Notebook {
 }
 
 test "a seedling that's kept from a family that was all tall is tall" {
-  tab = open_tab("/")
+  tab = open_page()
   keep(tab, "Kano × Dwarf 23", "Reed")
   expect readings(tab, "Reed")[0] == "tall, carries short"
   expect readings(tab, "Kano")[0] == "tall, may carry short (1/17)"
@@ -166,9 +169,10 @@ const overdrawn_notebook = [
 ].join("")
 
 test "a saved notebook with too many kept opens whole, as a conflict that can be put right" {
-  tab = open_tab("/")
+  tab = open_page()
   tab.store(:local, "notebook", overdrawn_notebook)
   tab.reload()
+  pages.settle()
   expect tab.texts(css(".plant-card h3")) == ["Ash", "Reed", "Sedge"]
   expect tab.texts(css(".tally")) == ["1 short : 0 tall"]
   expect verdict(tab).is_empty()
@@ -226,7 +230,7 @@ test "stray pollen is traced to its family, even once a seedling has been kept f
 
 test "a plant and a count with the same parents get a warning, whichever is entered second" {
   set_time_limit(120s)
-  tab = open_tab("/")
+  tab = open_page()
   pairs: List<(Id, Id?)> = [(1, 1), (1, 2), (2, 1), (1, none), (2, none)]
   is_count_first = each(true, false)
   for first in pairs {
@@ -257,8 +261,9 @@ test "a plant and a count with the same parents get a warning, whichever is ente
 }
 
 test "two seasons that are recorded as the plan says don't make Kano a certain carrier" {
-  tab = open_tab("/")
+  tab = open_page()
   tab.click("Kano × Pip")
+  pages.settle()
   tab.click("Record the first season")
   count(tab, [("early", "30")])
   tab.click("Keep a seedling of Kano × Pip")

@@ -1,11 +1,11 @@
-import test_tabs { css, open_tab }
+import test_tabs { css }
 import ../rules/examples { Example }
-import ./pages { open_with }
+import ./pages { open_page, open_with }
 
 with test_tabs
 
 test "each plant hangs from its parents, and the advised pair is picked out" {
-  tab = open_tab("/")
+  tab = open_page()
   expect tab.texts(css(".member text")) == ["Kano", "Dwarf 23", "Mopti", "Amber", "Pip"]
   expect tab.texts(css(".paired text")) == ["Amber", "Pip"]
 

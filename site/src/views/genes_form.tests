@@ -1,8 +1,8 @@
 import json
-import test_tabs { BrowserTab, css, open_tab }
+import test_tabs { BrowserTab, css }
 import ../rules/examples { Example }
 import ../rules/traits { Look, Looks, Trait }
-import ./pages { describe, open_with, readings, verdict }
+import ./pages { describe, open_page, open_with, readings, verdict }
 
 with test_tabs
 
@@ -19,6 +19,7 @@ test "a fourth gene makes sixteen kinds of seedling" {
   }
 
   tab.click("golden")
+  pages.settle()
   expect tab.count(css(".outcomes li")) == 16
   expect tab.texts(css(".outcomes .on-target b")) == ["9/256"]
   expect verdict(tab)[1] == "Raise 84 seedlings in the second season"
@@ -29,12 +30,13 @@ test "if bristles are the hidden look, the target is three times rarer" {
   tab.click("Genes")
   tab.type("Bristles dominance", "smooth hides bristled")
   tab.click("Save")
+  pages.settle()
   expect tab.texts(css(".outcomes .on-target b")) == ["1/64"]
   expect verdict(tab)[1] == "Raise 191 seedlings in the second season"
 }
 
 test "one gene has to be followed, and the others' records come back when they are" {
-  tab = open_tab("/")
+  tab = open_page()
   tab.click("Genes")
   for trait in ["Height", "Flowering", "Bristles"] { tab.click(css("dialog label", text: trait)) }
   tab.click("Save")
@@ -53,6 +55,7 @@ fn toggle(tab: BrowserTab, trait: Str) {
   tab.click("Genes")
   tab.click(css("dialog label", text: trait))
   tab.click("Save")
+  pages.settle()
 }
 
 test "which look is dominant is kept while a trait isn't followed" {
@@ -62,13 +65,14 @@ test "which look is dominant is kept while a trait isn't followed" {
   tab.click("Save")
   toggle(tab, "Bristles")
   tab.reload()
+  pages.settle()
   toggle(tab, "Bristles")
   expect verdict(tab)[1] == "Raise 191 seedlings in the second season"
 }
 
 test "leaving any trait and following it again changes nothing that's shown" {
   set_time_limit(120s)
-  tab = open_tab("/")
+  tab = open_page()
   usual = Looks(Trait.all.map(trait => trait.usual_hidden))
   for hidden in Look.all {
     var book = Example.two_lines.notebook(), genes = usual
@@ -76,6 +80,7 @@ test "leaving any trait and following it again changes nothing that's shown" {
     book.follow(genes)
     book.goal.room = 20
     tab.store(:local, "notebook", json.encode(book))
+    pages.settle()
     shown = tab.texts(css("main"))
     for _ in 0..2 { toggle(tab, hidden.trait().label) }
     expect tab.texts(css("main")) == shown
@@ -85,6 +90,7 @@ test "leaving any trait and following it again changes nothing that's shown" {
     tab.click(css("dialog label", text: hidden.trait().label))
     tab.click(css("dialog label", text: hidden.trait().label))
     tab.click("Save")
+    pages.settle()
     expect tab.texts(css("main")) == shown
   }
 }

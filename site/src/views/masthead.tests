@@ -1,10 +1,13 @@
 import random
-import test_tabs { BrowserTab, css, open_tab, wait }
-import ./pages { describe, readings, verdict }
+import test_tabs { BrowserTab, css, wait }
+import ./pages { describe, open_page, readings, verdict }
 
 with test_tabs
 
-fn names(tab: BrowserTab) -> List<Text> { tab.texts(css(".plant-card h3")) }
+fn names(tab: BrowserTab) -> List<Text> {
+  pages.settle()
+  tab.texts(css(".plant-card h3"))
+}
 
 fn add_plant(tab: BrowserTab, name: Str) {
   tab.click("Add a plant")
@@ -18,7 +21,7 @@ fn choose_file(tab: BrowserTab, name: Str, bytes: [u8]) {
 }
 
 test "changes are undone in order, and a drag of the slider is one change" {
-  tab = open_tab("/")
+  tab = open_page()
   expect tab.is_disabled("Undo")
   tab.click("Remove the count for Kano × Dwarf 23")
   for confidence in ["96", "97", "99"] { tab.type("Confidence", confidence) }
@@ -33,7 +36,7 @@ test "changes are undone in order, and a drag of the slider is one change" {
 }
 
 test "a removal's notice undoes that removal, and nothing later" {
-  tab = open_tab("/")
+  tab = open_page()
   tab.click("Remove the count for Mopti selfed")
   tab.click("Undo that")
   expect tab.count(css(".family-card")) == 2
@@ -46,7 +49,7 @@ test "a removal's notice undoes that removal, and nothing later" {
 }
 
 test "undo can't erase what another tab added" {
-  (first, second) = (open_tab("/"), open_tab("/"))
+  (first, second) = (open_page(), open_page())
   add_plant(first, "East")
   expect not first.is_disabled("Undo")
   add_plant(second, "West")
@@ -54,7 +57,7 @@ test "undo can't erase what another tab added" {
 }
 
 test "an example is replaced at once, but her own notebook only after asking" {
-  tab = open_tab("/")
+  tab = open_page()
   tab.click("start with your own plants")
   expect names(tab).is_empty() and tab.count(css(".banner")) == 0
   add_plant(tab, "Mine")
@@ -69,7 +72,7 @@ test "an example is replaced at once, but her own notebook only after asking" {
 }
 
 test "a downloaded notebook opens again, and another file is turned down" {
-  tab = open_tab("/")
+  tab = open_page()
   tab.click("Download")
   tab.click("start with your own plants")
   choose_file(tab, "other.json", `{"plants": 3}`)
@@ -79,14 +82,14 @@ test "a downloaded notebook opens again, and another file is turned down" {
 }
 
 test "a damaged save is reported" {
-  tab = open_tab("/")
+  tab = open_page()
   tab.store(:local, "notebook", `{"records": {}}`)
   tab.reload()
   expect tab.has_text(css(".banner"), "couldn't be read")
 }
 
 test "a removal's notice brings it back after another change has been made and taken back" {
-  tab = open_tab("/")
+  tab = open_page()
   tab.click("Remove the count for Mopti selfed")
   for height in ["tall", "short"] { tab.click(height) }
   tab.click("Undo that")
@@ -109,7 +112,7 @@ fn do(tab: BrowserTab, doing: Doing) {
 
 test "a removal's notice gives back the notebook from before it, or else changes nothing" {
   set_time_limit(120s)
-  tab = open_tab("/")
+  tab = open_page()
   before = json.encode(Example.trial_plot.notebook())
   for first in Doing.all {
     for second in Doing.all {
@@ -139,7 +142,7 @@ fn offered(tab: BrowserTab) -> List<Text> {
 }
 
 test "a save that can't be read can be downloaded, until that's dismissed and confirmed" {
-  tab = open_tab("/")
+  tab = open_page()
   tab.store(:local, "notebook", cut_short)
   tab.reload()
   expect offered(tab) == [cut_short]
@@ -168,7 +171,7 @@ test "every save that couldn't be read is offered, as it was, until she throws i
   var dice = random.new(each(1, 2, 3))
   events: List<Event> = Damaged.all.map(it => Event.damage(it))
     + [:change, :undo, :reload, :dismiss(true), :dismiss(false)]
-  tabs = [open_tab("/"), open_tab("/")]
+  tabs = [open_page(), open_page()]
 
   // An earlier version of the page has set one aside.
   tabs[0].store(:local, "notebook.unread", "earlier")
@@ -201,7 +204,7 @@ fn change_target(tab: BrowserTab) {
 }
 
 test "a save that's thrown away before any change doesn't come back" {
-  tab = open_tab("/")
+  tab = open_page()
   tab.store(:local, "notebook", cut_short)
   tab.click("Dismiss")
   tab.click("Throw it away")
@@ -211,7 +214,7 @@ test "a save that's thrown away before any change doesn't come back" {
 }
 
 test "what's saved while she's asked about an unreadable save isn't thrown away with it" {
-  (tab, other) = (open_tab("/"), open_tab("/"))
+  (tab, other) = (open_page(), open_page())
   tab.store(:local, "notebook", cut_short)
   tab.click("Dismiss")
   add_plant(other, "Later")
@@ -222,7 +225,7 @@ test "what's saved while she's asked about an unreadable save isn't thrown away 
 }
 
 test "many unreadable saves are all kept, and so is one that there's no room to set aside" {
-  tab = open_tab("/")
+  tab = open_page()
   texts = List.filled_by(13, at => "save {at}")
   for text in texts {
     tab.store(:local, "notebook", text)

@@ -1,25 +1,40 @@
 // Helpers that the page tests share.
 import json
-import test_tabs { BrowserTab, css, open_tab }
+import test_tabs { BrowserTab, css, open_tab, wait }
 import ../rules/notebook { Notebook }
 
 with test_tabs
+
+// Waits for the page's answer. In a test, the worker takes 10 ms over each.
+pub fn settle() { wait(30ms) }
+
+pub fn open_page() -> BrowserTab {
+  tab = open_tab("/")
+  settle()
+  tab
+}
 
 pub fn open_with(book: Notebook) -> BrowserTab {
   tab = open_tab("/")
   tab.store(:local, "notebook", json.encode(book))
   tab.reload()
+  settle()
   tab
 }
 
-// The advice's heading, its count and its promise.
+// The advice's heading, its count and its promise. Like the next two, it waits for the answer.
 pub fn verdict(tab: BrowserTab) -> List<Text> {
+  settle()
   tab.texts(css(".verdict h2, .verdict .count, .verdict .promise"))
 }
 
-pub fn remarks(tab: BrowserTab) -> List<Text> { tab.texts(css(".remarks li")) }
+pub fn remarks(tab: BrowserTab) -> List<Text> {
+  settle()
+  tab.texts(css(".remarks li"))
+}
 
 pub fn readings(tab: BrowserTab, name: Str) -> List<Text> {
+  settle()
   tab.texts(css("[data-plant='{name}'] .reading"))
 }
 

@@ -1,7 +1,7 @@
-import test_tabs { css, open_tab }
+import test_tabs { css }
 import ../rules/examples { Example }
 import ../rules/notebook { Notebook }
-import ./pages { describe, open_with, readings, verdict }
+import ./pages { describe, open_page, open_with, readings, verdict }
 
 with test_tabs
 
@@ -33,17 +33,19 @@ test "a hybrid is entered by its parents, and needs no looks" {
   describe(tab, "Hybrid", [])
   tab.click("From plants in this notebook")
   tab.click("Save")
+  pages.settle()
   expect tab.count(css("dialog")) == 1 and tab.count(css(".plant-card")) == 2
 
   tab.type("Mother", "Dwarf 23")
   tab.type("Pollen from", "Awned Giant")
   tab.click("Save")
+  pages.settle()
   expect tab.texts(css("[data-plant=Hybrid] code")) == ["Hh", "Ff", "Bb"]
   expect verdict(tab)[..2] == ["Cross Dwarf 23 × Hybrid", "Raise 23 seedlings"]
 }
 
 test "a mistake is explained, and the form keeps what was typed" {
-  tab = open_tab("/")
+  tab = open_page()
   tab.click("Add a plant")
   describe(tab, "", ["short"])
   tab.click("Save")
@@ -57,7 +59,7 @@ test "a mistake is explained, and the form keeps what was typed" {
 }
 
 test "a plant can't be made its own ancestor, and canceling changes nothing" {
-  tab = open_tab("/")
+  tab = open_page()
   tab.click("Edit Kano")
   describe(tab, "Renamed", [])
   tab.click("From plants in this notebook")
@@ -72,7 +74,7 @@ test "a plant can't be made its own ancestor, and canceling changes nothing" {
 }
 
 test "a plant that isn't available is still evidence, but isn't paired" {
-  tab = open_tab("/")
+  tab = open_page()
   tab.click("Mopti × Amber")
   tab.click("Edit Dwarf 23")
   tab.click("It's available as a parent next season")
@@ -83,7 +85,7 @@ test "a plant that isn't available is still evidence, but isn't paired" {
 }
 
 test "removing a parent asks first, and takes its evidence with it" {
-  tab = open_tab("/")
+  tab = open_page()
   for answer in ["Cancel", "Remove"] {
     expect readings(tab, "Kano")[0] == "tall, may carry short (1/17)"
     tab.click("More for Dwarf 23")
@@ -97,11 +99,12 @@ test "removing a parent asks first, and takes its evidence with it" {
 }
 
 test "two tabs that each add a plant keep both" {
-  (first, second) = (open_tab("/"), open_tab("/"))
+  (first, second) = (open_page(), open_page())
   for tab in [first, second] { tab.click("Add a plant") }
   describe(first, "East", [])
   describe(second, "West", [])
   for tab in [first, second] { tab.click("Save") }
+  pages.settle()
   expect first.texts(css(".plant-card h3"))[5..] == ["East", "West"]
 }
 
@@ -111,6 +114,7 @@ test "a plant gets both of its parents and a sibling, and keeps them when it's e
     tab.click("Know a parent of Kano?")
     describe(tab, name, ["tall"])
     tab.click("Save")
+    pages.settle()
   }
 
   expect not tab.is_visible("Know a parent of Kano?")
@@ -118,26 +122,31 @@ test "a plant gets both of its parents and a sibling, and keeps them when it's e
   tab.click("Add a sibling")
   describe(tab, "Sister", ["short"])
   tab.click("Save")
+  pages.settle()
   tab.click("Edit Kano")
   tab.click("Save")
+  pages.settle()
   expect tab.texts(css("[data-plant=Kano] .origin, [data-plant=Sister] .origin"))
     == ["From Mother × Father", "From Mother × Father"]
   expect readings(tab, "Father")[0] == "tall, carries short"
 }
 
 test "a form that was left open doesn't write over a plant of another notebook" {
-  (first, second) = (open_tab("/"), open_tab("/"))
+  (first, second) = (open_page(), open_page())
   first.click("Edit Kano")
   second.click("start with your own plants")
+  pages.settle()
   second.click("Add a plant")
   describe(second, "Mine", ["short"])
   second.click("Save")
+  pages.settle()
   first.press_in("What do you call it?", "enter")
+  pages.settle()
   expect second.texts(css(".plant-card h3")) == ["Mine"]
 }
 
 test "a sibling of a kept seedling isn't counted a second time without a word" {
-  tab = open_tab("/")
+  tab = open_page()
   tab.click("More for Amber")
   tab.click("Add a sibling")
   describe(tab, "Sister", ["tall"])
@@ -152,7 +161,7 @@ test "a sibling of a kept seedling isn't counted a second time without a word" {
 }
 
 test "the form says that a pure line is taken at its word" {
-  tab = open_tab("/")
+  tab = open_page()
   tab.click(each("Add a plant", "Edit Dwarf 23"))
   expect tab.texts(css("dialog .note")) == [
     "A pure line is taken at its word, so one seedling can rule out a hidden form. If you're unsure, choose “I don't know”.",

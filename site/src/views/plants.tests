@@ -1,9 +1,10 @@
-import test_tabs { css, open_tab }
+import test_tabs { css }
+import ./pages { open_page }
 
 with test_tabs
 
 test "the trial plot's plants show what they carry" {
-  tab = open_tab("/")
+  tab = open_page()
   expect tab.texts(css(".plant-card h3")) == ["Kano", "Dwarf 23", "Mopti", "Amber", "Pip"]
   expect tab.texts(css(".origin")) == [
     "Background unknown",
@@ -22,7 +23,7 @@ test "the trial plot's plants show what they carry" {
 }
 
 test "a plant's drawing and its bars agree with its words" {
-  tab = open_tab("/")
+  tab = open_page()
   expect tab.attribute(css("[data-plant=Pip] .plant"), "data-looks") == "short early smooth"
   expect tab.count(css("[data-plant=Pip] .bird")) == 1
     and tab.count(css("[data-plant=Kano] .bird")) == 0

@@ -1,9 +1,10 @@
-import test_tabs { css, open_tab }
+import test_tabs { css }
+import ./pages { open_page }
 
 with test_tabs
 
 test "each sowing draws the advised number, and its tally matches what's drawn" {
-  tab = open_tab("/")
+  tab = open_page()
   tab.click("Try a sowing")
   var successes = 0
   for season in 1..=4 {
@@ -18,6 +19,7 @@ test "each sowing draws the advised number, and its tally matches what's drawn" 
 
   // Another plan starts a new tally.
   tab.click("Dwarf 23 selfed")
+  pages.settle()
   expect tab.texts(css(".result")) == ["0 of 200 on target. Found in 0 of 1 sowing so far."]
   expect tab.count(css(".bed [data-looks='short late smooth']")) == 100
 }

@@ -1,17 +1,17 @@
 import json
-import test_tabs { BrowserTab, css, open_tab, wait }
+import test_tabs { BrowserTab, css, wait }
 import ../rules/examples { Example }
 import ../rules/helpers { add_family, add_plant, offspring }
 import ../rules/notebook { Goal, Notebook, unsaved }
 import ../rules/records { Count, Plant }
 import ../rules/seedlings { Confidence, Room }
 import ../rules/traits { Look, Looks }
-import ./pages { open_with, verdict }
+import ./pages { open_page, open_with, verdict }
 
 with test_tabs
 
 test "the trial plot's best cross is on target one time in eight" {
-  tab = open_tab("/")
+  tab = open_page()
 
   // 1 - (7/8)^23 is 0.9536, and 1 - (7/8)^22 is 0.9470.
   expect verdict(tab) == [
@@ -27,7 +27,7 @@ test "the trial plot's best cross is on target one time in eight" {
 }
 
 test "the count follows the confidence and the target, which last after a reload" {
-  tab = open_tab("/")
+  tab = open_page()
   tab.type("Confidence", "99")
   expect verdict(tab)[1] == "Raise 35 seedlings"
   tab.click("Bristles: either")
@@ -121,14 +121,14 @@ test "the page says why it has no advice" {
 }
 
 test "a bed that just holds the count is enough" {
-  tab = open_tab("/")
+  tab = open_page()
   tab.type("Room for seedlings", "23")
   tab.press("enter")
   expect pages.remarks(tab)[0] == "That's the fewest that reach 95%. With 22 it's 94.7%."
 }
 
 test "a plant that's no longer available isn't offered as being on target" {
-  tab = open_tab("/")
+  tab = open_page()
   tab.click("Bristles: either")
   expect pages.remarks(tab).has("Pip already looks like your target.")
   tab.click("Edit Pip")
@@ -161,12 +161,13 @@ test "a bed that's too small for a first step isn't blamed on the plants" {
 
   tab.type("Room for seedlings", "15")
   tab.press("enter")
+  pages.settle()
   expect tab.texts(css(".kicker")) == ["Next season, as a first step"]
 }
 
 test "the plants are said to be unable to give the target just when a wanted look is in none" {
   set_time_limit(120s)
-  tab = open_tab("/")
+  tab = open_page()
   for lines in 1..8 {
     // Each line has one of the wanted looks, and a bit of `lines` says whether it's there.
     var book = Example.three_lines.notebook()
@@ -177,6 +178,7 @@ test "the plants are said to be unable to give the target just when a wanted loo
     for room in [1, 14, 15, 200] {
       book.goal.room = Room(room)
       tab.store(:local, "notebook", json.encode(book))
+      pages.settle()
       is_advised = tab.count(css(".kicker")) == 1
       expect (verdict(tab)[0] == "These plants can't give your target")
         == (lines != 7 and not is_advised)
@@ -187,8 +189,9 @@ test "the plants are said to be unable to give the target just when a wanted loo
 const own_seedlings_only = "This is only for these parents' own seedlings, and not the generation after. For that, keep the seedling that was selfed, and count its seed as its own family."
 
 test "a plan for two seasons says which season its button records, and how to record the other" {
-  tab = open_tab("/")
+  tab = open_page()
   tab.click("Kano × Pip")
+  pages.settle()
   expect tab.texts(css(".verdict .primary")) == ["Record the first season"]
   expect tab.texts(css(".seasons li"))[1]
     == "The season after. Self each, and raise one seedling from each. To record that season, keep the seedling that was selfed, and count its seed as its own family."
@@ -199,6 +202,7 @@ test "a plan for two seasons says which season its button records, and how to re
     "Add a count",
   ] {
     tab.click(button)
+    pages.settle()
     if button == "Back to the advice" { continue }
     expect tab.is_visible(own_seedlings_only)
     tab.click("Cancel")
@@ -232,7 +236,7 @@ test "however the count's form is opened, it says whose seedlings it's for" {
     ["Edit the count for Mopti selfed"],
   ]
 
-  tab = open_tab("/")
+  tab = open_page()
   for button in each(ways) { tab.click(button) }
   expect tab.is_visible(own_seedlings_only)
 }
@@ -274,6 +278,7 @@ test "a plan that falls short never leaves out the chance that her whole bed has
   book.goal.room = 4 + spare_room
   tab = open_with(book)
   tab.click(css(".row-link"))  // The advice may be a first step, which the table doesn't have.
+  pages.settle()
   [_, _, _, _, count, chance] = tab.texts(css("tbody td")) else panic("Kano has one pairing")
   is_unfilled = count == "–" and not verdict(tab)[1].starts_with("Raise {book.goal.room} ")
   expect tab.has_text(css(".verdict"), chance)
@@ -371,6 +376,7 @@ test "she's asked to look at the likeliest plant just when it may well have a fi
 
   // It's part of the advice, and not of a pairing that she picks to compare.
   tab.click(css("tbody tr:first-child .row-link"))
+  pages.settle()
   expect asked_first(tab).is_empty()
 }
 
