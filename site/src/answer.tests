@@ -3,8 +3,9 @@ import test_tabs { BrowserTab, css }
 import ./rules/examples { Example }
 import ./rules/helpers { add_family, add_plant }
 import ./rules/notebook { Goal, Notebook }
+import ./rules/records { Plant }
 import ./rules/traits { Looks }
-import ./views/pages { describe, open_page, verdict }
+import ./views/pages { describe, open_page, open_with, settle, verdict }
 
 with test_tabs
 
@@ -25,4 +26,50 @@ test "a small notebook with four genes in doubt takes input while it's worked ou
   expect not tab.is_visible("Cross P1 × P6")
   expect verdict(tab)[2].contains(" is 44.2%, ") and tab.is_visible("Cross P1 × P6")
   expect tab.value("What do you call it?") == "Meanwhile"
+}
+
+type Change = target | confidence | room | new_plant | rename | conflict | new_gene | other_notebook
+
+fn changed(before: Notebook, change: Change) -> Notebook {
+  var book = copy before
+  match change {
+    :target => book.goal.target.set(:height, :tall)
+    :confidence => book.goal.confidence = 50
+    :room => book.goal.room = 2
+    :new_plant => add_plant(edit book, [:short, :early, :bristled], :pure_line)
+    :rename => {
+      for plant in before.records.plants {
+        book.save_plant(Plant { ..plant, name: "{plant.name}!" })
+      }
+    }
+    :conflict => {
+      id = add_plant(edit book, [:short])
+      add_family(edit book, id, id, [(:tall, 1)])
+    }
+    :new_gene => book.follow(Looks([:tall, :early, :smooth, :gray]))
+    :other_notebook => book = Notebook()
+  }
+
+  book
+}
+
+fn counsel(tab: BrowserTab) -> List<Text> {
+  tab.texts(css(".verdict, .conflicts, .warning, .comparison"))
+}
+
+// A test's worker answers after 10 ms, so advice that changes at once was worked out on the spot.
+test "no change is worked out on the spot, and until a quick answer nothing blinks" {
+  set_time_limit(120s)
+  book = each(Example.all).notebook()
+  tab = open_with(book)
+  for change in Change.all {
+    for next in [changed(book, change), book] {
+      before = counsel(tab)
+      tab.store(:local, "notebook", json.encode(next))
+      expect counsel(tab) == before
+      expect tab.count(css(".stale, .working")) == 0 and not tab.texts(css("code")).has("…")
+      settle()
+      expect counsel(tab) != before
+    }
+  }
 }
