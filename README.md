@@ -7,15 +7,9 @@ only in Chromium.
 
     stet run --watch    # serves it at http://127.0.0.1:8080 (needs Node 22.15 or later)
     stet test           # runs the tests, a few of which need Chromium
+    stet test --scripts # also types in the built site while a slow notebook is worked out
     stet prove          # proves the claims
     stet release        # writes the site to site/dist
-
-## Open questions
-
-The brief doesn't settle these. Each says what the page does today.
-
-1. **Is it fast enough?** Exact sums are slow while many genes are in doubt (see How it decides).
-   All of the work could go to the background, at the cost of a flicker on each change.
 
 ## Using it
 
@@ -86,7 +80,8 @@ Where the proofs stop:
 - **Each stage is proved for what it's given.** That the page passes one stage's answer to the next,
   and reuses an earlier answer only while it still holds, is tested against fresh reports. It's
   proved that the plan in view is the advised one, unless she has picked another (report.stet).
-- **All that the page words, draws, saves and undoes** is only tested.
+- **All that the page words, draws, saves and undoes** is only tested, but for asking before an
+  unreadable save is thrown away. So is that it takes input while it works, and doesn't flicker.
 
 Some things are checked as it runs. That the notebook is well formed, with no plant its own ancestor
 and no id used twice, is checked at every change and every load, and the proofs about cards and
@@ -132,15 +127,26 @@ which would panic and not give a wrong number.
 - Percentages are rounded down. Only the drawings and the make-believe sowing use floats for what
   they show.
 
-A notebook holds 20 plants and 20 families, with counts up to 2,000. A large one is worked out in
-the background while the page stays usable. Meanwhile the last answer is shown faded, unless it was
-for other plants. A small one is worked out on the spot, and with four genes in doubt that can hold
-up the page for a second and a half.
+A notebook holds 20 plants and 20 families, with counts up to 2,000. Every one is worked out in the
+background while the page stays usable, unless the browser can't load the worker's script. For the
+first 0.3 seconds the page shows no sign of waiting, so a quick answer doesn't flicker, and a new or
+renamed plant's card comes with its answer. After that the page says that it's working, and the last
+answer is shown faded, unless it was for other plants. A warning about a gene is hidden then, if the
+records have changed.
 
-Doubt costs more than size. With four genes, twenty related plants with ten families of 60 took
-under a second, or 8 seconds if no family had a hidden seedling. Twenty plants with nothing noted
-and room for 2,000 took 40. Twenty families of 500 took about 15 seconds, but with no looks noted
-and no hidden seedling anywhere, they hadn't finished after three minutes.
+Doubt costs more than size. The examples take under 0.2 seconds. These times are for four genes and
+room for 200, on the built site in Chromium. None held up the page for more than a third of a second,
+as its answer was drawn.
+
+| Notebook | Time |
+|-|-|
+| Six plants with nothing noted, five families of 30 with no hidden seedling, and room for 300 | 2 seconds |
+| The same with families of 2,000, and room for 200 | 105 seconds |
+| Twenty plants with nothing noted, and ten families of 60 with no hidden seedling | 11 seconds |
+| Twenty plants with nothing noted, no families, and room for 2,000 | 43 seconds |
+| Twenty noted plants, each with a selfed family of 2,000 and no hidden seedling | 48 seconds |
+| Twenty plants with nothing noted, and twenty families of 500 that show both looks | 60 seconds |
+| The same with no hidden seedling | not finished after four minutes |
 
 Kept seedlings are slower to weigh where their looks aren't noted and the count leaves both. With
 four genes, nineteen from one family took about 3 seconds. Nine from each of two families, crossed

@@ -44,8 +44,8 @@ main { display: grid; grid-template-columns: minmax(0, 1fr) 25rem; gap: 1rem; al
 .cards { margin: 0; padding: 0; list-style: none; }
 .cards > li { margin: 0; padding-block: 0.7rem; border-top: 1px solid var(--rule); }
 
-/* Figures that are out of date fade, but only if the wait is long enough to notice. */
-.stale :is(.counsel > .panel, .gene, .absence) { opacity: 0.35; transition: opacity 0.2s 0.2s; }
+/* Figures that are out of date fade, once the wait is long enough to notice. */
+.stale :is(.counsel > :is(.panel, .warning), .gene, .absence) { opacity: 0.35; transition: opacity 0.2s; }
 
 .working {
   position: fixed;
@@ -62,7 +62,7 @@ main { display: grid; grid-template-columns: minmax(0, 1fr) 25rem; gap: 1rem; al
   background: var(--sheet);
   box-shadow: 0 4px 16px rgb(0 0 0 / 0.15);
   pointer-events: none;
-  animation: appear 0.2s 0.5s backwards;
+  animation: appear 0.2s 0.2s backwards;
 }
 
 @keyframes appear { from { opacity: 0; } }

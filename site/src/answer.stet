@@ -1,4 +1,4 @@
-// What has been worked out from the notebook. A large one takes a while, so this can lag behind it.
+// What has been worked out from the notebook. That's done in the background, so it lags behind.
 // Views that show advice read `records` and `goal` from here, so that words and numbers agree.
 import worker
 import ./rules/notebook { Notebook }
@@ -14,10 +14,13 @@ fn blank_report() -> Report {
   report_on(Question { records: Notebook().records, goal: Notebook().goal })
 }
 
-var report = blank_report()
+var report: Report? = none
 
 // It goes up with each report, for views that should start over at a new one.
 pub var number = 0
+
+// Whether an answer has taken long enough to notice. Until then, the page shows no sign of waiting.
+pub var is_late = false
 
 live question = Question {
   records: state.records,
@@ -29,15 +32,28 @@ live question = Question {
   },
 }
 
+pub live is_stale = @report?.question != @question
+
+pub live is_opening = @report is none and not @is_late
+
+// The records that the cards and the tree draw. Those that would have gaps wait for a quick answer,
+// so that they don't flicker.
+pub live listed = if @report is some(last)
+    and not @is_late
+    and not last.question.records.covers(state.records) {
+  last.question.records
+} else {
+  state.records
+}
+
 // A report knows plants by their ids, so one for another notebook would be pinned on the wrong
 // ones.
-live shown = if @report.question.records.has_ids_as_in(state.records) {
-  @report
+live shown = if @report is some(last) and last.question.records.has_ids_as_in(@listed) {
+  last
 } else {
   blank_report()
 }
 
-pub live is_stale = @report.question != @question
 pub live records = @shown.question.records
 pub live goal = @shown.question.goal
 pub live findings = @shown.findings
@@ -45,12 +61,48 @@ pub live advice = @shown.advice
 pub live outlook = @shown.outlook
 
 task keep_up {
-  restart on @question
+  restart on @question, @is_stale
 
-  (asked, last) = (@question, @report)
-  from_worker = if asked.is_quick() { none } else { await worker.run(() => report_on(asked, last)) }
+  if not @is_stale {
+    work_out.stop()
+    return
+  }
+
+  // Stopping a job ends its worker, so a quick one is left to finish, as while the slider is
+  // dragged.
+  await until @is_late or not work_out.running
+  work_out(@question)
+}
+
+action work_out(asked: Question) {
+  restart if running
+
+  last = @report
+  from_worker = await worker.run(() => report_on(asked, last))
+
+  // There's none only if the worker's script couldn't be loaded.
   @report = from_worker else report_on(asked, last)
   @number += 1
+}
+
+task watch_the_time {
+  restart on @is_stale, @number
+
+  @is_late = false
+  if not @is_stale { return }
+  await sleep(Patience.limit())
+  @is_late = true
+}
+
+// It's a port because a page test's worker is always quick.
+pub port Patience {
+  limit() readonly -> Duration
+}
+
+pub data BriefPatience {}
+
+pub BriefPatience is Patience {
+  fn limit(self) -> Duration { 300ms }
 }
 
 pub fn compare(choice: Choice) {

@@ -3,7 +3,7 @@ import test_tabs { BrowserTab, css }
 import ./rules/examples { Example }
 import ./rules/helpers { add_family, add_plant }
 import ./rules/notebook { Goal, Notebook }
-import ./rules/records { Plant }
+import ./rules/records { Family, Parents, Plant }
 import ./rules/traits { Looks }
 import ./views/pages { describe, open_page, open_with, settle, verdict }
 
@@ -72,4 +72,44 @@ test "no change is worked out on the spot, and until a quick answer nothing blin
       expect counsel(tab) != before
     }
   }
+}
+
+test "the page opens with its first answer, and not with gaps for one" {
+  tab = test_tabs.open_tab("/")
+  expect tab.is_visible("The millet you want")
+  expect tab.count(css(".verdict, .plant-card, .empty, .working")) == 0
+  settle()
+  expect tab.count(css(".verdict")) == 1 and tab.count(css(".plant-card")) == 5
+}
+
+test "a run of changes ends at the last one's answer, even if that's where it began" {
+  (last, raise) = each(("99", "Raise 35 seedlings"), ("95", "Raise 23 seedlings"))
+  tab = open_page()
+  for confidence in ["50", "60", last] { tab.type("Confidence", confidence) }
+  expect verdict(tab)[1] == raise
+  test_tabs.wait(1s)
+  expect verdict(tab)[1] == raise and tab.count(css(".working")) == 0
+}
+
+test "a card that's drawn until a quick answer comes can't remove or restore anything" {
+  var book = Example.trial_plot.notebook()
+  tab = open_with(book)
+  book.save_plant(Plant { ..book.records.plants[4], name: "Zinder" })
+  book.save_family(Family {
+    ..book.records.families[0],
+    parents: Parents { mother: 1, father: none },
+  })
+
+  tab.store(:local, "notebook", json.encode(book))
+  for button in [
+    "More for Pip",
+    "Remove",
+    "Remove the count for Kano × Dwarf 23",
+    "Edit Pip",
+    "Save",
+  ] {
+    tab.click(button)
+  }
+
+  expect tab.stored(:local, "notebook") == json.encode(book)
 }

@@ -34,6 +34,8 @@ claim never uses Storage.set except [
   state.redo,
 ]
 
+with answer.Patience = answer.BriefPatience {}
+
 type Key = undo | redo
 
 const commands = [
@@ -53,16 +55,18 @@ view Page() {
     }}
   >
     <Masthead/>
-    <main class.stale={answer.is_stale}>
+    <main class.stale={answer.is_late}>
       <GoalBar/>
-      <div class="counsel">
-        if answer.is_stale { <Working/> }
-        if not (answer.is_stale and answer.records.plants.is_empty()) { <Counsel/> }
-        <FamilyTree/>
-      </div>
-      <div class="notebook"><Plants/><Families/></div>
+      if not answer.is_opening {
+        <div class="counsel">
+          if answer.is_late { <Working/> }
+          if not (answer.is_late and answer.records.plants.is_empty()) { <Counsel/> }
+          <FamilyTree/>
+        </div>
+        <div class="notebook"><Plants/><Families/></div>
+      }
     </main>
-    <About/>
+    if not answer.is_opening { <About/> }
     <OpenForm/>
     <dialog.ConfirmDialog/>
     <toasts.ToastList/>

@@ -1,5 +1,6 @@
 import json
 import test_tabs { BrowserTab, css, wait }
+import ./answer { Patience }
 import ./rules/examples { Example }
 import ./rules/helpers { add_family, add_plant, offspring }
 import ./rules/notebook { Notebook, unsaved }
@@ -8,6 +9,18 @@ import ./rules/traits { Look, Looks }
 import ./views/pages { open_page, open_with, readings, verdict }
 
 with test_tabs
+
+// To this, every answer is slow, since a test's worker takes 10 ms.
+data Impatient {}
+
+Impatient is Patience {
+  fn limit(self) -> Duration { 1ms }
+}
+
+fn is_working(tab: BrowserTab) -> Bool {
+  wait(2ms)
+  tab.count(css(".stale .working")) == 1
+}
 
 // Eighteen hybrids of two pure lines. The first has a selfed family of 500.
 fn full_notebook() -> Notebook {
@@ -19,7 +32,8 @@ fn full_notebook() -> Notebook {
   book
 }
 
-test "a full notebook is worked out in the background, and says so meanwhile" {
+test "a full notebook is worked out in the background, and says so meanwhile"
+    with Patience = Impatient {} {
   set_time_limit(120s)
   tab = open_with(full_notebook())
   wait(1s)
@@ -29,7 +43,7 @@ test "a full notebook is worked out in the background, and says so meanwhile" {
   // Until the new answer comes, the old one is shown whole, with the confidence that it was for.
   tab.type("Confidence", "50")
   tab.type("Confidence", "99")
-  expect tab.count(css(".stale .working")) == 1
+  expect is_working(tab)
   expect tab.texts(css(".remarks li"))[0] == "That's the fewest that reach 95%. With 22 it's 94.7%."
   wait(1s)
   expect tab.count(css(".working")) == 0
@@ -142,51 +156,47 @@ fn choose_file(tab: BrowserTab, book: Notebook) {
   tab.type(css("input[type=file]"), "book.json")
 }
 
-test "while an opened notebook is worked out, its plants don't get the last one's genes" {
+test "while an opened notebook is worked out, its plants don't get the last one's genes"
+    with Patience = Impatient {} {
   var book = Notebook()
   for _ in 0..7 { add_plant(edit book, [:short, :late, :smooth], :pure_line) }
   tab = open_page()
   choose_file(tab, book)
-  expect tab.count(css(".working")) == 1
+  expect is_working(tab)
   expect tab.texts(css("[data-plant=P1] code")) == ["…", "…", "…"]
   expect not tab.is_visible("Record what came up")
   wait(1s)
   expect tab.texts(css("[data-plant=P1] code")) == ["hh", "FF", "bb"]
 }
 
-// So much room sends the work to the background.
-fn with_more_room(example: Example) -> Notebook {
-  var book = example.notebook()
-  book.goal.room = 301
-  book
-}
-
 fn expect_only_a_new_answer(tab: BrowserTab) {
   worked_out = css(".reading, .absence, .verdict, .comparison, .paired")
-  expect tab.count(css(".working")) == 1 and tab.count(worked_out) == 0
+  expect is_working(tab) and tab.count(worked_out) == 0
   wait(1s)
   expect tab.count(worked_out) > 0
 }
 
-test "a lagging answer is never shown with another notebook, by whatever way that came" {
+test "a lagging answer is never shown with another notebook, by whatever way that came"
+    with Patience = Impatient {} {
   set_time_limit(120s)
   last = each(Example.all)
-  tab = open_with(with_more_room(last))
+  tab = open_with(last.notebook())
   wait(1s)
   for next in Example.all.filter(it => it != last) {
-    choose_file(tab, with_more_room(next))
+    choose_file(tab, next.notebook())
     expect_only_a_new_answer(tab)
     tab.click("Undo")
     expect_only_a_new_answer(tab)
     for example in [next, last] {
-      tab.store(:local, "notebook", json.encode(with_more_room(example)))
+      tab.store(:local, "notebook", json.encode(example.notebook()))
       expect_only_a_new_answer(tab)
     }
   }
 }
 
-test "a lagging answer stays in view when a plant is added, corrected or removed" {
-  var book = with_more_room(:trial_plot)
+test "a lagging answer stays in view when a plant is added, corrected or removed"
+    with Patience = Impatient {} {
+  var book = Example.trial_plot.notebook()
   tab = open_with(book)
   wait(1s)
   match each(0..3) {
@@ -196,16 +206,29 @@ test "a lagging answer stays in view when a plant is added, corrected or removed
   }
 
   tab.store(:local, "notebook", json.encode(book))
-  expect tab.count(css(".working")) == 1
+  expect is_working(tab)
   expect tab.texts(css("[data-plant=Kano] .reading"))[0] == "tall, may carry short (1/17)"
 }
 
-test "a corrected look is drawn at once, though the answer lags" {
-  tab = open_with(with_more_room(:doubtful_plant))
+test "a corrected look is drawn at once, though the answer lags" with Patience = Impatient {} {
+  tab = open_with(Example.doubtful_plant.notebook())
   wait(1s)
   tab.click("Edit Kano")
   pages.describe(tab, "Kano", ["late"])
   tab.click("Save")
-  expect tab.count(css(".working")) == 1
+  expect is_working(tab)
   expect tab.attribute(css("[data-plant=Kano] .plant"), "data-looks") == "tall late bristled"
+}
+
+test "a lagging warning doesn't go on saying that a gene is missing once it's brought in"
+    with Patience = Impatient {} {
+  var book = Example.two_lines.notebook()
+  book.remove_plant(2)
+  tab = open_with(book)
+  tab.type("Confidence", "90")
+  expect is_working(tab) and tab.count(css(".missing")) == 1
+  wait(1s)
+  add_plant(edit book, [:bristled])
+  tab.store(:local, "notebook", json.encode(book))
+  expect is_working(tab) and tab.count(css(".missing")) == 0
 }

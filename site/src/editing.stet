@@ -1,8 +1,9 @@
 // Which form is open, and the ways to open one or to remove an entry.
 import widgets/dialog
 import widgets/toasts
+import ./answer
 import ./rules/notebook { Notebook, unsaved }
-import ./rules/records { Family, Id, Origin, Parents, Plant, Records }
+import ./rules/records { Id, Origin, Parents, Plant, Records }
 import ./state
 
 // A plant's form has a `child` if the plant is being added as that one's parent.
@@ -50,11 +51,17 @@ pub fn edit_plant(id: Id) {
 
 pub fn add_family(parents: Parents? = none) { open(:family(unsaved, parents)) }
 
-pub fn edit_family(family: Family) { open(:family(family.id, family.parents)) }
+pub fn edit_family(id: Id) {
+  open(:family(id, state.records.family(id)?.parents else return))
+}
 
 pub fn choose_genes() { open(:genes) }
 
+// For a moment, a card may still be drawn whose id now belongs to another entry.
+fn is_as_drawn(id: Id) -> Bool { not has_changed(id, since: answer.listed) }
+
 pub fn remove_family(id: Id) {
+  if not is_as_drawn(id) { return }
   before = state.book
   state.change(book => book.remove_family(id))
   Window.focus("add-family")
@@ -64,6 +71,7 @@ pub fn remove_family(id: Id) {
 pub action remove_plant(id: Id, name: Text) {
   skip if running
 
+  if not is_as_drawn(id) { return }
   if state.records.is_parent(id) {
     asked_about = state.records
     is_sure = await dialog.confirm(

@@ -162,6 +162,13 @@ pub fn Records.has_ids_as_in(self, other: Records) -> Bool {
   })
 }
 
+// Whether what's found from these records has a reading for each plant and gene of the other's.
+pub fn Records.covers(self, other: Records) -> Bool {
+  @has_ids_as_in(other)
+    and @genes.includes(other.genes)
+    and other.plants.all(plant => @place_of(plant.id) is not none)
+}
+
 pub spec fn Records.has_distinct_ids(self) -> Bool {
   (every later, plant in @plants {
     every earlier in 0..later { @plants[earlier].id != plant.id }

@@ -5,7 +5,6 @@ import ./notebook { Goal }
 import ./outlook { Outlook, outlook_for }
 import ./plans { Choice }
 import ./records { Id, Records }
-import ./traits { Trait }
 
 // `compared` is a pairing to look at in place of the advised one.
 pub data Question { records: Records, goal: Goal, compared: (Id, Id)? = none }
@@ -49,11 +48,4 @@ fn choice_to_show(question: Question, advice: Advice) -> Choice? {
   }
 
   advice.pick?.plan.choice
-}
-
-// Whether it's small enough to answer on the spot. That's usually quick, but can take over a second
-// where most genes are in doubt.
-pub fn Question.is_quick(self) -> Bool {
-  scored = @records.families.sum(family => Trait.all.sum(trait => family.scored(trait)))
-  @records.plants.size <= 6 and @goal.room <= 300 and scored <= 600
 }

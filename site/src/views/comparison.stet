@@ -112,8 +112,13 @@ fn cell_text(row: Row, plan: Plan, field: Str) -> Text {
 
 fn is_shown(choice: Choice) -> Bool { answer.outlook?.choice == choice }
 
-fn look_at(choice: Choice) {
+action look_at(choice: Choice) {
+  restart if running
+
   answer.compare(choice)
+
+  // Where there's no advice, the panel only comes with the answer.
+  await until answer.outlook is not none or not answer.is_stale
   Window.focus("advice")
 }
 

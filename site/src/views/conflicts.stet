@@ -3,7 +3,6 @@ import ../answer
 import ../editing
 import ../rules/findings { Conflict, Entry }
 import ../rules/traits { listed }
-import ../state
 import ../words
 
 pub view Conflicts() {
@@ -55,6 +54,6 @@ fn entry_text(entry: Entry) -> Text {
 fn open(entry: Entry) {
   match entry {
     :look(id) | :origin(id) => editing.edit_plant(id)
-    :counts(id) => editing.edit_family(state.records.family(id) else return)
+    :counts(id) => editing.edit_family(id)
   }
 }

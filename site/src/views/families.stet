@@ -4,7 +4,6 @@ import ../answer
 import ../editing
 import ../rules/records { Family, Id }
 import ../rules/traits { Look, Trait, listed }
-import ../state
 import ../words
 
 pub view Families() {
@@ -14,28 +13,28 @@ pub view Families() {
       <button
         class="small"
         id="add-family"
-        disabled={state.records.plants.is_empty()}
+        disabled={answer.listed.plants.is_empty()}
         on.click={editing.add_family()}
       >
         <Icon name={icons.plus}/>
         "Add a count"
       </button>
     </header>
-    if state.records.families.is_empty() {
+    if answer.listed.families.is_empty() {
       <p class="empty">
         "Have you grown any offspring of these plants? Counting their looks is the surest way to learn what the parents hide."
       </p>
       return
     }
     <ul class="cards">
-      for family in state.records.families { <FamilyCard family={family}/> }
+      for family in answer.listed.families { <FamilyCard family={family}/> }
     </ul>
   </section>
 }
 
 view FamilyCard(family: Family) {
-  title = words.family_text(state.records, family)
-  counted = state.records.genes.all.filter(hidden => family.scored(hidden.trait()) > 0)
+  title = words.family_text(answer.listed, family)
+  counted = answer.listed.genes.all.filter(hidden => family.scored(hidden.trait()) > 0)
 
   <li class="family-card" data-family={title}>
     <header>
@@ -44,7 +43,7 @@ view FamilyCard(family: Family) {
         <button
           class="ghost icon small"
           aria-label="Edit the count for {title}"
-          on.click={editing.edit_family(family)}
+          on.click={editing.edit_family(family.id)}
         >
           <Icon name={icons.pencil}/>
         </button>
@@ -89,7 +88,7 @@ fn absence_remark(family: Family, hidden: Look) -> Text? {
 
 fn carrier_text(id: Id, hidden: Look) -> Text? {
   chance = (try answer.findings.reading(id, hidden)).carrier
-  name = words.name_of(state.records, id)
+  name = words.name_of(answer.listed, id)
   if chance.is_impossible() { return none }
   if chance.is_certain() {
     "{name} does carry it"

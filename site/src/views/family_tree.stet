@@ -1,7 +1,6 @@
 // The plants' family tree, with the pairing that's shown picked out.
 import ../answer
 import ../rules/pedigree { Spot, lay_out }
-import ../state
 import ./millet { MilletShape }
 
 const column_width = 124
@@ -10,7 +9,7 @@ const name_baseline = 94
 const most_letters = 16
 
 pub view FamilyTree() {
-  live spots = lay_out(state.records)
+  live spots = lay_out(answer.listed)
 
   rows = (@spots.map(spot => spot.row).max() else 0) + 1
 
@@ -40,8 +39,8 @@ pub view FamilyTree() {
 fn x_of(spot: Spot) -> F64 { spot.across * F64(column_width) }
 
 view LinesTo(child: Spot, spots: List<Spot>) {
-  plant = state.records.plant(child.id) else return
-  parents = state.records.parents_of(plant) else return
+  plant = answer.listed.plant(child.id) else return
+  parents = answer.listed.parents_of(plant) else return
   (x, y) = (x_of(child), child.row * row_height)
 
   for parent in spots if parents.has(parent.id) {
@@ -55,7 +54,7 @@ view LinesTo(child: Spot, spots: List<Spot>) {
 }
 
 view Member(spot: Spot) {
-  plant = state.records.plant(spot.id) else return
+  plant = answer.listed.plant(spot.id) else return
   is_paired =
     answer.outlook is some(it) and (it.choice.mother == spot.id or it.choice.father == spot.id)
 
@@ -67,7 +66,7 @@ view Member(spot: Spot) {
   >
     <rect x="-58" y="1" width="116" height="101" rx="10"/>
     <g class="picture" transform="translate(-18 5) scale(0.56)">
-      <MilletShape looks={answer.findings.looks_of(plant, state.records)}/>
+      <MilletShape looks={answer.findings.looks_of(plant, answer.listed)}/>
     </g>
     <text y={name_baseline} text-anchor="middle">{shortened(plant.name)}</text>
   </g>

@@ -6,7 +6,6 @@ import ../editing
 import ../rules/findings { Reading }
 import ../rules/mendel { Makeup }
 import ../rules/records { Parents, Plant }
-import ../state
 import ../words
 import ./millet { Millet }
 
@@ -18,14 +17,14 @@ pub view Plants() {
         <Icon name={icons.plus}/>"Add a plant"
       </button>
     </header>
-    if state.records.plants.is_empty() {
+    if answer.listed.plants.is_empty() {
       <p class="empty">
         "Add the plants that you could cross, and any relatives that you remember."
       </p>
       return
     }
     <ul class="cards">
-      for plant in state.records.plants { <PlantCard plant={plant}/> }
+      for plant in answer.listed.plants { <PlantCard plant={plant}/> }
     </ul>
     <p class="legend">
       <span><i data-makeup="pure_dominant"></i>"two dominant copies"</span>
@@ -37,22 +36,22 @@ pub view Plants() {
 
 view PlantCard(plant: Plant) {
   <li class="plant-card" class.resting={not plant.is_available} data-plant={plant.name}>
-    <Millet looks={answer.findings.looks_of(plant, state.records)}/>
+    <Millet looks={answer.findings.looks_of(plant, answer.listed)}/>
     <div>
       <header>
         <hgroup>
           <h3>{plant.name}</h3>
           <p class="origin">
-            {words.origin_text(state.records, plant)}
+            {words.origin_text(answer.listed, plant)}
             if not plant.is_available { " · on record only" }
           </p>
         </hgroup>
         <PlantMenu plant={plant}/>
       </header>
-      for hidden in state.records.genes.all {
+      for hidden in answer.listed.genes.all {
         if answer.findings.reading(plant.id, hidden) is some(reading) {
           <Gene reading={reading}/>
-        } else if answer.is_stale {
+        } else if answer.is_late {
           <p class="gene"><code>"…"</code></p>
         } else {
           <p class="gene danger"><code>"!"</code>"{hidden.trait().label}: the records conflict"</p>
@@ -106,7 +105,7 @@ view PlantMenu(plant: Plant) {
       if plant.origin.lacks_a_parent() {
         <MenuItem on.click={editing.add_parent(plant.id)}>"Add a parent"</MenuItem>
       }
-      if state.records.parents_of(plant) is some(parents) {
+      if answer.listed.parents_of(plant) is some(parents) {
         <MenuItem on.click={editing.add_plant(:offspring(parents))}>"Add a sibling"</MenuItem>
       }
       <MenuItem

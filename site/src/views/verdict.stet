@@ -5,6 +5,7 @@ import ../rules/outlook { Outlook }
 import ../rules/plans { Choice }
 import ../rules/records { Id, Parents }
 import ../rules/traits { Looks, listed }
+import ../state
 import ../words
 import ./millet { Millet }
 
@@ -226,6 +227,8 @@ pub view NoVerdict() {
 }
 
 pub view MissingGenes() {
+  // She may have just brought in the very plant that it asks for.
+  if answer.is_late and answer.records != state.records { return }
   if not answer.advice.missing.is_empty() {
     <p class="alert warning missing">
       "No available plant carries {listed(answer.advice.missing.map(look => Text(look.name)), "or")}. You'll need to bring in one that does."
