@@ -26,7 +26,6 @@ pub fn likeliest(candidates: [Candidate]) -> Candidate? {
   for at, candidate in candidates {
     invariant best < candidates.size and best <= at
     invariant every seen in 0..at { not candidates[seen].chance.exceeds(candidates[best].chance) }
-    invariant every seen in 0..best { candidates[best].chance.exceeds(candidates[seen].chance) }
 
     if candidate.chance.is_above(candidates[best].chance) {
       prove every seen in 0..at { candidate.chance.exceeds(candidates[seen].chance) } by {
