@@ -236,3 +236,17 @@ test "many unreadable saves are all kept, and so is one that there's no room to 
   tab.reload()
   expect offered(tab).sorted() == texts.sorted()
 }
+
+test "a save that there was no room to set aside stays thrown away, and changes are saved again" {
+  tab = open_page()
+  tab.store(:local, "notebook", cut_short)
+  tab.set_storage_full(true)
+  tab.click("tall")
+  tab.click(css(".unread button", text: "Dismiss"))
+  tab.click("Throw it away")
+  tab.set_storage_full(false)
+  tab.click("late")
+  tab.reload()
+  expect offered(tab).is_empty()
+  expect tab.attribute("late", "aria-pressed") == "true"
+}
