@@ -159,8 +159,10 @@ in pairs, took 18, or two and a half minutes with their parents' looks not noted
   `seedlings` and `offspring`; and `plans`, `likeliest`, `advice`, `outlook` and `report`.
 - rules/model.stet is only for proofs, and rules/proofs/ has the longer lemmas. A change to what a
   record means has to be made in both `model` and `findings`.
-- site/src/state.stet has the saved notebook, unread.stet any that couldn't be read, answer.stet
-  what follows from it, and editing.stet the form that's open. The views are in site/src/views/.
+- site/src/state.stet has the saved notebook, answer.stet what follows from it, and editing.stet the
+  form that's open. unread.stet has any saves that couldn't be read. The views are in
+  site/src/views/.
+- Every answer comes from a worker, so a page test calls `settle` before it reads one.
 
 It uses Stet's look, data table, dialogs, menus, tabs, toasts, tooltips, shortcuts, file button,
 icons and undo. Three parts that might have fitted were left. extra/tree_view gives each item one

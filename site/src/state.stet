@@ -37,6 +37,12 @@ pub fn slide_confidence(confidence: Confidence) {
   @store.change(it => it.goal.confidence = confidence)
 }
 
+// After a failed save, the slot goes on supposing that the text it last saw is there, and would set
+// that aside again. Call this once that text has been removed.
+pub fn save_afresh() {
+  if @store.has_failed { @store.set(@book) }
+}
+
 pub fn undo() {
   var version = copy @book
   if @history.undo(edit version) { restore(version) }

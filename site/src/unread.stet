@@ -35,7 +35,9 @@ fn stored() -> List<(Text, Text)> {
 // It goes by the text and not by a key, since another tab may have saved while she was being asked.
 pub fn throw_away(text: Str) {
   for (key, held) in stored() {
-    if held == text { _ = Storage.set(:local, key, none) }
+    if held != text { continue }
+    _ = Storage.set(:local, key, none)
+    if key == notebook_key { state.save_afresh() }
   }
 
   @texts = find_texts()
