@@ -66,8 +66,8 @@ which gives every plant a makeup (model.stet). The files are in site/src/rules/.
 | A kept seedling is one of those counted. | It's weighed once. No chance goes to a world with more kept seedlings of a look than were counted, for a scored trait, so a card gives none to a look that its family had none of (model.stet, findings.stet). | That keeping a seedling leaves its parents as they were. The looks that are drawn. Refusing to keep too many. |
 | Adding an entry loses none. | A new plant goes after the other plants, which stay as they were, and the same holds for a new family. A save that's refused changes nothing (notebook.stet). | Editing, removing, undoing, and two tabs at once. |
 | The best pairing comes first. | The table has a plan for each pairing, and none beats one above it, by the order given below. No pairing beats the first by either route. If any reaches her confidence, the first is advised. A first step is advised only if no pairing has a 50% chance, and is the best plan for two or more of the wanted looks, which it reaches with confidence. No available plant is already known to have all of those. With a target and a pairing, there's no advice only if no pairing has any chance (plans.stet, advice.stet). | That a first step is found whenever there's one, and is the best of those with the most looks. The order of plans that fall short with the same whole percent and seasons. |
-| A season isn't spent unasked on looks that a plant very likely has. | Under a first step, she's asked to look at a plant just when an available one's chance of all its looks reaches her confidence. It's the likeliest, and then the first listed. That chance is exactly the product of those on its card (advice.stet, likeliest.stet). | That each available plant is given its own card's chance. |
-| A warning never says that a plant lacks a gene that it may have. | A gene is called missing only if every available plant's card lacks it, and a card lacks it only if no world that fits the records gives that plant a copy. A wanted gene is called unlikely just when its likeliest plant's chance is above zero and under 5%, and that chance is exactly what the card leaves (advice.stet, findings.stet). | That a missing gene is always warned of. That each available plant is given its own card's chance. The warnings' words. |
+| A season isn't spent unasked on looks that a plant very likely has. | Under a first step, she's asked to look at a plant just when an available one's chance of all its looks reaches her confidence. It's the likeliest, and then the first listed. That chance is exactly the product of those on its card (advice.stet, likeliest.stet). | Listing the available plants, each with its own card's chance. |
+| A warning never says that a plant lacks a gene that it may have. | A gene is called missing only if every available plant's card lacks it, and a card lacks it only if no world that fits the records gives that plant a copy. A wanted gene is called unlikely just when its likeliest plant's chance is above zero and under 5%, and that chance is exactly what the card leaves (advice.stet, findings.stet). | That a missing gene is always warned of. Listing the available plants, each with its own card's chance. The warnings' words. |
 | A save that can't be read is kept until she says so. | The page only throws one away after a question has been answered yes, and otherwise only writes to storage to save the notebook (app.stet). | That a save sets such text aside first, that it's offered as it was, and that only the one she was asked about goes. |
 
 Where the proofs stop:
