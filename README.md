@@ -16,7 +16,8 @@ only in Chromium.
 The first visit opens an example, and **New** has three more and an empty notebook.
 
 1. Pick the looks that you want, how sure you want to be, and how many seedlings you have room for.
-   **Genes** chooses up to four traits to follow, and which look of each is dominant.
+   **Genes** chooses up to four traits to follow, and which look of each is dominant. **It must breed
+   true** asks for a line whose seed all has those looks, and not just for one plant.
 2. Add your plants, with any parents or siblings that you know of. Each card shows what the plant
    carries, or may carry.
 3. Add any families of seedlings that you've counted.
@@ -126,6 +127,38 @@ which would panic and not give a wrong number.
   could be to blame. A family may be wrong in its parents as well as in its count.
 - Percentages are rounded down. Only the drawings and the make-believe sowing use floats for what
   they show.
+
+### When it must breed true
+
+A plant *breeds true* if it has two copies of the gene for every wanted look. The switch is saved,
+downloaded and undone with the rest of the goal. It's off in the examples and in older notebooks, and
+while it's off, nothing here applies.
+
+The available plants that are sure to have the target's looks are put in order of their exact chance
+of breeding true, and then as listed. The advice is the first of these that applies.
+
+1. **She has her line,** if the first one's chance reaches her confidence. She's told to save its
+   selfed seed, and which hidden looks it may still carry. No sowing is advised.
+2. **Test them,** if any has a chance of 5% or more. Each of those gets a test.
+   - It's selfed, or crossed with a *tester*, which is the first listed available plant that's sure
+     to show every unwanted look that it may carry. Fewer seedlings win, and a tie goes to selfing.
+   - A test is *clean* if no seedling shows any of those looks. Its count is the smallest at which a
+     clean one would bring the plant's chance up to her confidence, by today's records and that test
+     alone. Recording it gives exactly the chance that was promised, which is never a certainty.
+   - The tests share the room, in order, up to the first that doesn't fit. That one and the rest
+     wait. If even the first doesn't fit, it gets the whole bed, with the lower chance that gives.
+3. **Get the looks first,** if no available plant is sure to have them, and no pairing has a 50%
+   chance of a seedling that breeds true, even with a full bed. The advice is as with the switch
+   off, and says that it's for looks alone.
+4. **Breed for it.** The best plan for at least one seedling that breeds true is advised, by the
+   rules above. Where she can't tell those by eye, she's told to keep every one that looks right, and
+   given each one's chance.
+
+"Cross or self?" then always counts seedlings that breed true, and a pairing can be picked from it
+under any advice. For a plan that counts those, so does the chart, the make-believe sowing says how
+many look right and how many breed true, and the offspring odds add the fraction that breeds true.
+
+### Size and speed
 
 A notebook holds 20 plants and 20 families, with counts up to 2,000. Every one is worked out in the
 background while the page stays usable, unless the browser can't load the worker's script. For the
