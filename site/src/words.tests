@@ -44,6 +44,7 @@ test "no two pairings read alike, even of plants that are named for their parent
         father,
         route: :direct,
         target: records.genes,
+        must_breed_true: false,
       }))
     }
   }

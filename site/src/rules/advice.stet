@@ -5,7 +5,7 @@ import ./notebook { Goal }
 import ./offspring { Route }
 import ./plans { Plan, best_plan_for, can_give, can_reach, plan_for, ranked }
 import ./records { Records }
-import ./traits { Look, Looks }
+import ./traits { Aim, Look, Looks }
 
 pub type Kind =
   | reaches         // It has the chosen chance of giving the target.
@@ -79,14 +79,14 @@ pub fn advise(records: Records, findings: Findings, goal: Goal) -> Advice {
 fn plans_toward(findings: Findings, goal: Goal) -> List<Plan> {
   claim is_table(result, findings, goal)
   claim if result.first() is some(best) {
-    best.choice.target == goal.target
+    best.choice.aim() == goal.aim()
       and is_best(best, findings, goal)
       and speaks_for_all(best, findings, goal)
   }
 
   plans = ranked(findings.pairings.map(pairing => best_plan_for(pairing, goal)))
   prove every plan in plans {
-    plan.choice.target == goal.target
+    plan.choice.aim() == goal.aim()
       and any pairing in findings.pairings { plan.is_for(pairing, goal) }
   }
 
@@ -211,11 +211,11 @@ spec fn is_called_for(advice: Pick?, best: Plan, findings: Findings, goal: Goal)
     return advice == Pick { kind: :reaches, plan: best }
   }
 
-  Pick { kind, plan } = advice else return not is_possible(findings, goal.target)
+  Pick { kind, plan } = advice else return not is_possible(findings, goal.aim())
   match kind {
     :reaches => false
     :stepping_stone => not is_in_reach(findings, goal, 50) and is_sure_step(plan, findings, goal)
-    :long_shot => is_possible(findings, goal.target) and plan == best
+    :long_shot => is_possible(findings, goal.aim()) and plan == best
   }
 }
 
@@ -280,8 +280,8 @@ spec fn is_in_reach(findings: Findings, goal: Goal, percent: Int) -> Bool {
   any pairing in findings.pairings { can_reach(pairing, goal, percent) }
 }
 
-spec fn is_possible(findings: Findings, target: Looks) -> Bool {
-  any pairing in findings.pairings { can_give(pairing, target) }
+spec fn is_possible(findings: Findings, aim: Aim) -> Bool {
+  any pairing in findings.pairings { can_give(pairing, aim) }
 }
 
 // Whether the plan shows how far any of the pairings can get.
@@ -289,7 +289,7 @@ spec fn speaks_for_all(best: Plan, findings: Findings, goal: Goal) -> Bool {
   (best.count is not none) == is_in_reach(findings, goal, goal.confidence)
     and if best.count is none {
       best.chance.reaches(50) == is_in_reach(findings, goal, 50)
-        and (best.chance.part.value() > 0) == is_possible(findings, goal.target)
+        and (best.chance.part.value() > 0) == is_possible(findings, goal.aim())
     }
 }
 

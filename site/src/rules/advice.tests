@@ -179,3 +179,12 @@ test "a first step has the most new looks that any sure plan has, and then is th
   expect (advised is none) == steps.is_empty()
   expect steps.first_where(it => it.1 == advised).map(it => it.0) == steps.map(it => it.0).min()
 }
+
+test "a seedling that breeds true is rarer than one that looks right" {
+  var book = two_lines()
+  book.goal.must_breed_true = true
+
+  // Each seedling has 1 chance in 64, and (63/64)^n first falls to 5% at 191.
+  expect advice(book).plans.map(plan => plan.count) == [191, none, none]
+  expect advice(book).plans[0].per_seedling.fraction_text() == "1/64"
+}

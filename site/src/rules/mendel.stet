@@ -14,6 +14,13 @@ pub fn Makeup.hidden_copies(self) -> Int {
   }
 }
 
+// The makeup that breeds true for the hidden look, or else for the dominant one.
+pub fn pure_makeup(is_hidden: Bool) -> Makeup {
+  claim result.hidden_copies() == if is_hidden { 2 } else { 0 }
+
+  if is_hidden { :pure_hidden } else { :pure_dominant }
+}
+
 // Mendel's rule, which the arithmetic below is held to: each of the mother's two copies meets each
 // of the father's, and the four seedlings are equally likely.
 pub spec fn punnett_square(mother: Makeup, father: Makeup) -> [Makeup] {

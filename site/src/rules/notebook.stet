@@ -3,9 +3,16 @@
 import json { Json }
 import ./records { Family, Id, Plant, Problem, Records }
 import ./seedlings { Confidence, Room }
-import ./traits { Look, Looks, Trait }
+import ./traits { Aim, Look, Looks, Trait }
 
-pub data Goal { target: Looks, confidence: Confidence = 95, room: Room = 200 }
+pub data Goal {
+  target: Looks,
+  confidence: Confidence = 95,
+  room: Room = 200,
+  must_breed_true: Bool = false,
+}
+
+pub fn Goal.aim(self) -> Aim { Aim { looks: @target, must_breed_true: @must_breed_true } }
 
 pub type Notebook {
   pub readonly records: Records,

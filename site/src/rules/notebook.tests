@@ -156,3 +156,9 @@ test "a new plant doesn't replace one that a file numbered 0" {
   notebook.save_plant(plant("Second"))
   expect notebook.records.plants.map(it => it.name) == ["First", "Second"]
 }
+
+test "a notebook that was saved before the switch to breed true opens with it off" {
+  saved = `{"records":{"genes":{"all":["short"]}},"goal":{"target":{"all":["tall"]},"confidence":90,"room":40},"next_id":1}`
+  expect json.decode<Notebook>(saved).goal
+    == Goal { target: Looks([:tall]), confidence: 90, room: 40, must_breed_true: false }
+}

@@ -3,10 +3,13 @@ import big { Nat, power }
 import ./chance { Chance, nat }
 import ./findings { Belief, Pairing }
 import ./inference { Pair }
-import ./mendel { Makeup, cells_showing, punnett_square, quarters, sixteenths_after_selfing }
+import ./mendel {
+  Makeup, cells_showing, cells_with, punnett_square, pure_makeup, quarters,
+  sixteenths_after_selfing,
+}
 import ./odds { Odds, Outcome }
 import ./seedlings { Case, Prospect, all_miss }
-import ./traits { Look, Looks }
+import ./traits { Aim, Look, Looks }
 
 part proofs/offspring
 
@@ -27,6 +30,20 @@ spec fn Route.cells_showing(self, pair: Pair, is_hidden: Bool) -> Int {
     :direct => cells_showing(pair.mother, pair.father, is_hidden)
     :then_self =>
       punnett_square(pair.mother, pair.father).sum(cell => cells_showing(cell, cell, is_hidden))
+  }
+}
+
+// The same for those that count toward an aim. To breed true, they need two copies of the gene.
+spec fn Route.cells_counting(self, pair: Pair, is_hidden: Bool, aim: Aim) -> Int {
+  opaque
+
+  claim 0 <= result <= @out_of
+
+  if not aim.must_breed_true { return @cells_showing(pair, is_hidden) }
+  pure = pure_makeup(is_hidden)
+  match self {
+    :direct => cells_with(pair.mother, pair.father, pure)
+    :then_self => punnett_square(pair.mother, pair.father).sum(cell => cells_with(cell, cell, pure))
   }
 }
 
@@ -79,6 +96,16 @@ fn Route.share_showing(self, pair: Pair, is_hidden: Bool) -> Size {
   @share(pair, :pure_dominant) + @share(pair, :carrier)
 }
 
+fn Route.share_counting(self, pair: Pair, is_hidden: Bool, aim: Aim) -> Size {
+  claim result == @cells_counting(pair, is_hidden, aim)
+
+  if aim.must_breed_true {
+    @share(pair, pure_makeup(is_hidden))
+  } else {
+    @share_showing(pair, is_hidden)
+  }
+}
+
 fn weighted(belief: Belief, share: fn(Pair) -> Size) -> Nat {
   claim result.value() == belief.pairs.sum(pair => pair.weight.value() * share(pair))
 
@@ -122,32 +149,31 @@ spec fn Bed.times(self, hits: Int) -> Bed { Bed { ..self, hits: @hits * hits } }
 
 // The ways that a whole bed can miss, for every makeup of the parents in each gene of the target.
 // The makeups are settled first, since all of the seedlings share them.
-spec fn ways_to_miss(beliefs: [Belief], route: Route, target: Looks, bed: Bed) -> Int {
+spec fn ways_to_miss(beliefs: [Belief], route: Route, aim: Aim, bed: Bed) -> Int {
   decreases beliefs.size
 
   belief = beliefs.last() else return power(bed.out_of - bed.hits, bed.count)
   earlier = beliefs[..beliefs.size - 1]
-  look = target.of(belief.hidden.trait()) else return ways_to_miss(earlier, route, target, bed)
+  look = aim.looks.of(belief.hidden.trait()) else return ways_to_miss(earlier, route, aim, bed)
   belief.pairs.sum(pair => {
     pair.weight.value() * ways_to_miss(
       earlier,
       route,
-      target,
-      bed.times(route.cells_showing(pair, look == belief.hidden)),
+      aim,
+      bed.times(route.cells_counting(pair, look == belief.hidden, aim)),
     )
   })
 }
 
-// Every case for the parents, with the share of its seedlings that show all of `target`.
-pub fn prospect_of(pairing: Pairing, route: Route, target: Looks) -> Prospect {
+// Every case for the parents, with the share of its seedlings that count toward the aim.
+pub fn prospect_of(pairing: Pairing, route: Route, aim: Aim) -> Prospect {
   claim result.out_of
-    == power(route.out_of, pairing.beliefs.count(it => target.of(it.hidden.trait()) is not none))
+    == power(route.out_of, pairing.beliefs.count(it => aim.looks.of(it.hidden.trait()) is not none))
 
   // For a count of 0 this gives the total weight, so it settles both terms of the chance.
   claim every count: Size {
     bed = Bed { count, hits: 1, out_of: result.out_of }
-    all_miss(result.cases, result.out_of, count)
-      == ways_to_miss(pairing.beliefs, route, target, bed)
+    all_miss(result.cases, result.out_of, count) == ways_to_miss(pairing.beliefs, route, aim, bed)
   }
 
   var weights = Map<Size, Nat>(), out_of: Size = 1
@@ -155,14 +181,14 @@ pub fn prospect_of(pairing: Pairing, route: Route, target: Looks) -> Prospect {
   for done, belief in pairing.beliefs {
     invariant out_of == power(
       route.out_of,
-      pairing.beliefs[..done].count(it => target.of(it.hidden.trait()) is not none),
+      pairing.beliefs[..done].count(it => aim.looks.of(it.hidden.trait()) is not none),
     )
     invariant every bed: Bed {
-      misses(weights, bed) == ways_to_miss(pairing.beliefs[..done], route, target, bed)
+      misses(weights, bed) == ways_to_miss(pairing.beliefs[..done], route, aim, bed)
     }
 
-    look = target.of(belief.hidden.trait()) else continue
-    weights = combined(weights_by_hits(belief, route, look), weights)
+    look = aim.looks.of(belief.hidden.trait()) else continue
+    weights = combined(weights_by_hits(belief, route, look, aim), weights)
     out_of *= route.out_of
   }
 
@@ -170,17 +196,17 @@ pub fn prospect_of(pairing: Pairing, route: Route, target: Looks) -> Prospect {
   Prospect { cases: weights.map((hits, weight) => Case { weight, hits }), out_of }
 }
 
-fn weights_by_hits(belief: Belief, route: Route, look: Look) -> Map<Size, Nat> {
+fn weights_by_hits(belief: Belief, route: Route, look: Look, aim: Aim) -> Map<Size, Nat> {
   claim every others: Map<Size, Nat>, bed: Bed {
     misses_of_both(result, others, bed) == belief.pairs.sum(pair => {
       pair.weight.value()
-        * misses(others, bed.times(route.cells_showing(pair, look == belief.hidden)))
+        * misses(others, bed.times(route.cells_counting(pair, look == belief.hidden, aim)))
     })
   }
 
   var weights = Map<Size, Nat>()
   for pair in belief.pairs {
-    add_weight(edit weights, route.share_showing(pair, look == belief.hidden), pair.weight)
+    add_weight(edit weights, route.share_counting(pair, look == belief.hidden, aim), pair.weight)
   }
 
   weights
@@ -237,8 +263,7 @@ pub fn true_breeding(pairing: Pairing, route: Route, target: Looks) -> Chance? {
   for belief in pairing.beliefs {
     look = target.of(belief.hidden.trait()) else continue
     is_hidden = look == belief.hidden
-    pure: Makeup = if is_hidden { :pure_hidden } else { :pure_dominant }
-    part = part.mul(weighted(belief, pair => route.share(pair, pure)))
+    part = part.mul(weighted(belief, pair => route.share(pair, pure_makeup(is_hidden))))
     whole = whole.mul(weighted(belief, pair => route.share_showing(pair, is_hidden)))
   }
 

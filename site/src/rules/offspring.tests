@@ -67,7 +67,7 @@ test "parents that have had a family are weighed together" {
   add_family(edit book, 1, 2, [(:tall, 2)])
 
   // Both are carriers with a weight of 4 x (3/4)^2, and the other cases weigh 5 in all.
-  expect prospect_of(pairing(book, 1, 2), :direct, Looks([:short]))
+  expect prospect_of(pairing(book, 1, 2), :direct, Aim { looks: Looks([:short]) })
       .ceiling()
       .reduced()
       .fraction_text()
@@ -85,7 +85,7 @@ test "one seedling's chance is the same by the odds and by the prospect" (
   add_plant(edit book, mother.all)
   add_plant(edit book, father.all, offspring(1, none))
   by_odds = chance_of_all(odds_of(pairing(book, 1, 2), route), target.all)
-  by_prospect = prospect_of(pairing(book, 1, 2), route, target).chance_with(1)
+  by_prospect = prospect_of(pairing(book, 1, 2), route, Aim { looks: target }).chance_with(1)
   expect by_odds.reduced() == by_prospect.reduced()
 }
 
@@ -102,19 +102,21 @@ fn copies_by(route: Route, pair: Pair) -> List<Int> {
   if route == :direct { first } else { first.flat_map(it => copies_in_seedlings(it, it)) }
 }
 
-test "the chance of a short, bristled seedling matches a sum over every case" (
+test "the chance of a short, bristled seedling, or a pure one, matches a sum over every case" (
   height: List<(Makeup, Makeup, Few)>,
   bristles: List<(Makeup, Makeup, Few)>,
   route: Route,
   count: Few,
 ) {
+  must_breed_true = each(false, true)
   (for_height, for_bristles) = (pairs_from(height), pairs_from(bristles))
   var misses = Nat.zero(), ways = Nat.zero()
   for first in for_height {
     for second in for_bristles {
       (heights, heads) = (copies_by(route, first), copies_by(route, second))
       all = heights.size * heads.size
-      hits = heights.count(it => it == 2) * heads.count(it => it < 2)
+      hits = heights.count(it => it == 2)
+        * heads.count(it => it == 0 or (it == 1 and not must_breed_true))
       weight = first.weight.mul(second.weight)
       misses = misses.add(weight.mul(nat(all - hits).pow(count)))
       ways = ways.add(weight.mul(nat(all).pow(count)))
@@ -125,8 +127,8 @@ test "the chance of a short, bristled seedling matches a sum over every case" (
     Belief { hidden: :short, pairs: for_height },
     Belief { hidden: :smooth, pairs: for_bristles },
   ]
-  prospect =
-    prospect_of(Pairing { mother: 1, father: 2, beliefs }, route, Looks([:short, :bristled]))
+  aim = Aim { looks: Looks([:short, :bristled]), must_breed_true }
+  prospect = prospect_of(Pairing { mother: 1, father: 2, beliefs }, route, aim)
   chance = prospect.chance_with(count)
   expect chance.whole == ways and chance.part.add(misses) == ways
 }

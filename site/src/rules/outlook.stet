@@ -60,7 +60,7 @@ pub fn outlook_for(findings: Findings, choice: Choice, goal: Goal) -> Outlook? {
   claim (result is none) == (paired is none)
   claim if result is some(shown) and paired is some(parents) {
     shown.choice == choice
-      and shown.is_for(prospect_of(parents, choice.route, choice.target), goal)
+      and shown.is_for(prospect_of(parents, choice.route, choice.aim()), goal)
       and follows_mendel(shown.odds, parents.beliefs, choice.route)
       and shown.is_uniform == is_uniform(parents, choice.target)
   }
@@ -80,7 +80,7 @@ pub fn outlook_for(findings: Findings, choice: Choice, goal: Goal) -> Outlook? {
   }
 
   pairing = try findings.pairing(choice.mother, choice.father)
-  prospect = prospect_of(pairing, choice.route, choice.target)
+  prospect = prospect_of(pairing, choice.route, choice.aim())
   sowing = sowing_for(prospect, goal)
   count = match sowing {
     :enough(fewest) | :test(fewest) => fewest

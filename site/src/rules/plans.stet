@@ -5,10 +5,10 @@ import ./notebook { Goal }
 import ./offspring { Route, prospect_of }
 import ./records { Id }
 import ./seedlings { Confidence, Prospect, Room, has_hope, is_chance_with, is_enough, is_smallest }
-import ./traits { Looks }
+import ./traits { Aim, Looks }
 
 // Says which plan is meant, apart from its numbers.
-pub data Choice { mother: Id, father: Id, route: Route, target: Looks }
+pub data Choice { mother: Id, father: Id, route: Route, target: Looks, must_breed_true: Bool }
 
 pub data Plan {
   choice: Choice,
@@ -17,14 +17,16 @@ pub data Plan {
   per_seedling: Chance,
 }
 
+pub fn Choice.aim(self) -> Aim { Aim { looks: @target, must_breed_true: @must_breed_true } }
+
 pub fn Choice.is_selfing(self) -> Bool { @mother == @father }
 
-// Whether it names this pairing and target, and has the right count and chances for its route.
+// Whether it names this pairing and aim, and has the right count and chances for its route.
 pub spec fn Plan.is_for(self, pairing: Pairing, goal: Goal) -> Bool {
   opaque
 
-  prospect = known_prospect(pairing, @choice.route, goal.target) else return false
-  (@choice.mother, @choice.father, @choice.target) == (pairing.mother, pairing.father, goal.target)
+  prospect = known_prospect(pairing, @choice.route, goal.aim()) else return false
+  (@choice.mother, @choice.father, @choice.aim()) == (pairing.mother, pairing.father, goal.aim())
     and is_smallest(prospect, @count, goal.confidence, goal.room)
     and is_chance_with(prospect, @count else goal.room, @chance)
     and is_chance_with(prospect, 1, @per_seedling)
@@ -32,8 +34,8 @@ pub spec fn Plan.is_for(self, pairing: Pairing, goal: Goal) -> Bool {
 
 // To a proof, this is none where `prospect_of` doesn't return, so claims needn't suppose that it
 // does.
-fn known_prospect(pairing: Pairing, route: Route, target: Looks) -> Prospect? {
-  prospect_of(pairing, route, target)
+fn known_prospect(pairing: Pairing, route: Route, aim: Aim) -> Prospect? {
+  prospect_of(pairing, route, aim)
 }
 
 pub fn plan_for(pairing: Pairing, route: Route, goal: Goal) -> Plan {
@@ -43,7 +45,7 @@ pub fn plan_for(pairing: Pairing, route: Route, goal: Goal) -> Plan {
   // beside a chance that isn't.
   claim (result.count is not none) == result.chance.reaches(goal.confidence)
 
-  spec ahead = prospect_of(pairing, route, goal.target)
+  spec ahead = prospect_of(pairing, route, goal.aim())
   claim (result.chance.part.value() > 0) == has_hope(ahead)
   claim (result.count is not none) == is_enough(ahead, goal.room, goal.confidence)
   claim every percent: Confidence {
@@ -52,10 +54,16 @@ pub fn plan_for(pairing: Pairing, route: Route, goal: Goal) -> Plan {
     }
   }
 
-  prospect = prospect_of(pairing, route, goal.target)
+  prospect = prospect_of(pairing, route, goal.aim())
   count = prospect.smallest_count(goal.confidence, goal.room)
   Plan {
-    choice: Choice { mother: pairing.mother, father: pairing.father, route, target: goal.target },
+    choice: Choice {
+      mother: pairing.mother,
+      father: pairing.father,
+      route,
+      target: goal.target,
+      must_breed_true: goal.must_breed_true,
+    },
     count,
     chance: prospect.chance_with(count else goal.room),
     per_seedling: prospect.chance_with(1).reduced_if_short(),
@@ -64,7 +72,7 @@ pub fn plan_for(pairing: Pairing, route: Route, goal: Goal) -> Plan {
 
 // The better of a pairing's two routes.
 pub fn best_plan_for(pairing: Pairing, goal: Goal) -> Plan {
-  claim result.is_for(pairing, goal) and result.choice.target == goal.target
+  claim result.is_for(pairing, goal) and result.choice.aim() == goal.aim()
   claim result.goes_as_far_as(pairing, goal)
   claim every route: Route {
     if plan_for(pairing, route, goal) returns other { not other.beats(result) }
@@ -81,7 +89,7 @@ pub spec fn Plan.goes_as_far_as(self, pairing: Pairing, goal: Goal) -> Bool {
   (@count is not none) == can_reach(pairing, goal, goal.confidence)
     and if @count is none {
       @chance.reaches(50) == can_reach(pairing, goal, 50)
-        and (@chance.part.value() > 0) == can_give(pairing, goal.target)
+        and (@chance.part.value() > 0) == can_give(pairing, goal.aim())
     }
 }
 
@@ -89,16 +97,15 @@ pub spec fn Plan.goes_as_far_as(self, pairing: Pairing, goal: Goal) -> Bool {
 pub spec fn can_reach(pairing: Pairing, goal: Goal, percent: Int) -> Bool {
   opaque
 
-  is_enough(prospect_of(pairing, :direct, goal.target), goal.room, percent)
-    or is_enough(prospect_of(pairing, :then_self, goal.target), goal.room, percent)
+  is_enough(prospect_of(pairing, :direct, goal.aim()), goal.room, percent)
+    or is_enough(prospect_of(pairing, :then_self, goal.aim()), goal.room, percent)
 }
 
 // Whether either route has any chance of it.
-pub spec fn can_give(pairing: Pairing, target: Looks) -> Bool {
+pub spec fn can_give(pairing: Pairing, aim: Aim) -> Bool {
   opaque
 
-  has_hope(prospect_of(pairing, :direct, target))
-    or has_hope(prospect_of(pairing, :then_self, target))
+  has_hope(prospect_of(pairing, :direct, aim)) or has_hope(prospect_of(pairing, :then_self, aim))
 }
 
 // The best plan comes first.

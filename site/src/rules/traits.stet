@@ -55,6 +55,9 @@ pub fn Looks.within(self, genes: Looks) -> Looks {
 // Such as "short, early and bristled".
 pub fn Looks.text(self) -> Text { listed(@all.map(look => Text(look.name))) }
 
+// What a seedling needs in order to count. One that breeds true has two copies of each look's gene.
+pub data Aim { looks: Looks, must_breed_true: Bool = false }
+
 pub fn listed(words: [Text], joiner: Str = "and") -> Text {
   last = words.last() else return ""
   if words.size == 1 { last } else { "{words[..words.size - 1].join(", ")} {joiner} {last}" }
