@@ -37,6 +37,9 @@ pub view Comparison() {
       <h2>"Cross or self?"</h2>
       <data_table.Search table={@table} label="Find a plant"/>
     </header>
+    if answer.goal.must_breed_true {
+      <p class="counted">"These odds and counts are for seedlings that breed true."</p>
+    }
     if first_step() is some(step) {
       <p class="scope">
         "This table compares pairings for your whole target: {answer.goal.target.text()}. "

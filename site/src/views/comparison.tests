@@ -142,3 +142,17 @@ test "the advised plan is always in the comparison, as its first row or as a fir
   expect said.contains("for {looks}, with {count} seedling") and said.contains(" {chance}% chance")
   expect not tab.is_visible("None can give the target")
 }
+
+test "with the switch on, the table counts seedlings that breed true, and says so" {
+  tab = open_page()
+  expect tab.count(css(".counted")) == 0
+  tab.click("It must breed true")
+  pages.settle()
+  expect tab.texts(css(".counted")) == ["These odds and counts are for seedlings that breed true."]
+
+  // In two seasons, Amber × Pip gives 5/8 short, 5/8 early and 1/8 pure bristled.
+  expect tab.texts(css("tbody tr:nth-child(-n+2) td")) == [
+    "1", "Amber selfed", "1", "1/64", "191", "95.0%",
+    "2", "Amber × Pip", "2", "25/512", "60", "95.0%",
+  ]
+}

@@ -9,6 +9,7 @@
 }
 
 .wishes { flex: 1 1 14rem; display: grid; gap: 0.4rem; }
+.breed-true { justify-self: start; margin-top: 0.2rem; font-weight: 500; }
 .limits { display: flex; gap: 1.25rem; align-items: end; }
 .limits label, .picker { display: grid; gap: 0.2rem; font-size: 0.85rem; font-weight: 500; }
 .limits input[type="range"] { width: 9rem; height: 2.1rem; margin: 0; }

@@ -27,6 +27,15 @@ pub view GoalBar() {
           />
         }
       </div>
+      <label class="breed-true">
+        <input
+          type="checkbox"
+          role="switch"
+          checked={state.goal.must_breed_true}
+          on.change={ask_for_a_line(checked)}
+        />
+        "It must breed true"
+      </label>
     </div>
     <div class="limits">
       <label>
@@ -57,6 +66,8 @@ pub view GoalBar() {
 }
 
 fn want(trait: Trait, look: Look?) { state.change(book => book.goal.target.set(trait, look)) }
+
+fn ask_for_a_line(is_on: Bool) { state.change(book => book.goal.must_breed_true = is_on) }
 
 fn set_room(room: Room) { state.change(book => book.goal.room = room) }
 

@@ -22,6 +22,11 @@ pub fn open_with(book: Notebook) -> BrowserTab {
   tab
 }
 
+pub fn open_to_breed_true(take book: Notebook) -> BrowserTab {
+  book.goal.must_breed_true = true
+  open_with(book)
+}
+
 // The advice's heading, its count and its promise. Like the next two, it waits for the answer.
 pub fn verdict(tab: BrowserTab) -> List<Text> {
   settle()

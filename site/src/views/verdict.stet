@@ -90,6 +90,7 @@ view Parent(id: Id) {
 
 view Count(outlook: Outlook) {
   target = outlook.choice.target.text()
+  breeding = if outlook.choice.must_breed_true { ", and breeds true," } else { "" }
 
   if outlook.sowing == :hopeless {
     <p class="promise">"No seedling can be {target} this way."</p>
@@ -105,7 +106,7 @@ view Count(outlook: Outlook) {
     }
   </p>
   <p class="promise">
-    "The chance that at least one is {target} is " <b>{outlook.chance.percent_text()}</b>
+    "The chance that at least one is {target}{breeding} is " <b>{outlook.chance.percent_text()}</b>
     if outlook.sowing is :enough(_) {
       "."
     } else {
@@ -177,6 +178,11 @@ fn true_breeding_remark(outlook: Outlook) -> Text? {
   if chance.is_certain() { return "A seedling that's on target will breed true." }
   if chance.is_impossible() {
     return "A seedling that's on target won't breed true yet, since it also carries a hidden form."
+  }
+
+  if outlook.choice.must_breed_true {
+    when = if outlook.choice.route == :then_self { " in the second season" } else { "" }
+    return "You can't tell by eye which breed true, so keep every seedling that looks right{when}. Each has a {chance.percent_text()} chance of breeding true."
   }
 
   "A seedling that's on target has a {chance.percent_text()} chance of breeding true."

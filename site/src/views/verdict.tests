@@ -6,7 +6,7 @@ import ../rules/notebook { Goal, Notebook, unsaved }
 import ../rules/records { Count, Plant }
 import ../rules/seedlings { Confidence, Room }
 import ../rules/traits { Look, Looks }
-import ./pages { open_page, open_with, verdict }
+import ./pages { open_page, open_to_breed_true, open_with, verdict }
 
 with test_tabs
 
@@ -455,4 +455,40 @@ test "a gene that's missing and two that are unlikely each get their warning" {
     unlikely("short", "P1", "4.5%"),
     unlikely("early", "P1", "3.4%"),
   ]
+}
+
+test "to breed true, the trial plot selfs Amber, and keeps all that look right" {
+  tab = open_to_breed_true(Example.trial_plot.notebook())
+
+  // 1 - (63/64)^191 is 0.9506, and 1 - (63/64)^190 is 0.9498.
+  expect verdict(tab) == [
+    "Self-pollinate Amber",
+    "Raise 191 seedlings",
+    "The chance that at least one is short, early and bristled, and breeds true, is 95.0%.",
+  ]
+  expect pages.remarks(tab) == [
+    "That's the fewest that reach 95%. With 190 it's 94.9%.",
+    "You can't tell by eye which breed true, so keep every seedling that looks right. Each has a 33.3% chance of breeding true.",
+  ]
+}
+
+test "two pure lines give one that breeds true in the second season" {
+  tab = open_to_breed_true(Example.two_lines.notebook())
+  expect verdict(tab) == [
+    "Cross Dwarf 23 × Awned Giant",
+    "Raise 191 seedlings in the second season",
+    "The chance that at least one is short, early and bristled, and breeds true, is 95.0%.",
+  ]
+  expect pages.remarks(tab)[1]
+    .contains("keep every seedling that looks right in the second season.")
+}
+
+test "where only hidden looks are wanted, she can tell by eye which breed true" {
+  var book = Example.two_lines.notebook()
+  book.goal.target = Looks([:short, :early])
+  book.save_plant(Plant { ..book.records.plants[0], is_available: false })
+  add_plant(edit book, [], offspring(1, 2))
+  tab = open_to_breed_true(book)
+  expect verdict(tab)[..2] == ["Self-pollinate P3", "Raise 47 seedlings"]
+  expect pages.remarks(tab)[1..] == ["A seedling that's on target will breed true."]
 }
