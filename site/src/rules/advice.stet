@@ -5,6 +5,7 @@ import ./notebook { Goal }
 import ./offspring { Route }
 import ./plans { Plan, best_plan_for, can_give, can_reach, plan_for, ranked }
 import ./records { Records }
+import ./stage { Stage, stage_of }
 import ./traits { Aim, Look, Looks }
 
 pub type Kind =
@@ -19,6 +20,7 @@ pub data Unlikely { key look: Look, best: Candidate }
 
 pub data Advice {
   plans: List<Plan>,  // There's one for each pairing, and the best is first.
+  stage: Stage? = none,  // It's there if the target must breed true.
   pick: Pick?,
   look_first: Candidate? = none,  // This plant may well have a first step's looks already.
   missing: List<Look>,            // No available plant can have the gene for these.
@@ -26,7 +28,7 @@ pub data Advice {
 }
 
 // Below this chance, in percent, a sure step toward the target is better than a try at all of it.
-const worth_a_try = 50
+pub const worth_a_try = 50
 
 // Below this chance, in percent, that a plant has a gene, she's warned that she may need another.
 const worth_a_hope = 5
@@ -66,8 +68,16 @@ pub fn advise(records: Records, findings: Findings, goal: Goal) -> Advice {
   }
 
   plans = plans_toward(findings, goal)
-  picked = pick(plans[0], records, findings, goal)
+  stage = if goal.must_breed_true { stage_of(plans[0], records, findings, goal) } else { none }
+  picked = match stage {
+    none => pick(plans[0], records, findings, goal)
+    some(:has_line(_)) => none
+    some(:looks_first) => pick_for_looks(records, findings, goal.for_looks_alone())
+    some(:breeding(_)) => Pick { kind: if plans[0].count is none { :long_shot } else { :reaches }, plan: plans[0] }
+  }
+
   Advice {
+    stage,
     pick: picked,
     look_first: plant_to_look_at(picked, records, findings, goal),
     missing: goal.target.all.filter(look => is_missing(look, records, findings)),
@@ -92,6 +102,10 @@ fn plans_toward(findings: Findings, goal: Goal) -> List<Plan> {
 
   proof the_best_speaks_for_all(plans, findings, goal)
   plans
+}
+
+fn pick_for_looks(records: Records, findings: Findings, goal: Goal) -> Pick? {
+  pick(plans_toward(findings, goal)[0], records, findings, goal)
 }
 
 fn pick(best: Plan, records: Records, findings: Findings, goal: Goal) -> Pick? {

@@ -92,6 +92,6 @@ spec fn ways_to_show(cards: [Reading], looks: Looks) -> (Int, Int) {
   (part * if look == card.hidden { hidden } else { all - hidden }, whole * all)
 }
 
-fn cards_of(findings: Findings, plant: Id) -> read List<Reading> {
+pub fn cards_of(findings: Findings, plant: Id) -> read List<Reading> {
   findings.readings.get(plant) else panic("every plant has its cards")
 }

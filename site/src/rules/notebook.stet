@@ -14,6 +14,8 @@ pub data Goal {
 
 pub fn Goal.aim(self) -> Aim { Aim { looks: @target, must_breed_true: @must_breed_true } }
 
+pub fn Goal.for_looks_alone(self) -> Goal { Goal { ..self, must_breed_true: false } }
+
 pub type Notebook {
   pub readonly records: Records,
   pub goal: Goal,

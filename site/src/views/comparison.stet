@@ -38,7 +38,12 @@ pub view Comparison() {
       <data_table.Search table={@table} label="Find a plant"/>
     </header>
     if answer.goal.must_breed_true {
-      <p class="counted">"These odds and counts are for seedlings that breed true."</p>
+      <p class="counted">
+        "These odds and counts are for seedlings that breed true."
+        if answer.advice.stage == :looks_first and answer.advice.pick is some(pick) {
+          " The advice, {pairing_text(pick.plan.choice)}, is for looks alone."
+        }
+      </p>
     }
     if first_step() is some(step) {
       <p class="scope">

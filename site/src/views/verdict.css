@@ -42,6 +42,7 @@
 }
 
 .panel.verdict h2 { font-size: clamp(1.5rem, 3vw, 1.95rem); line-height: 1.15; }
+.looks-alone { font-size: 0.9rem; }
 .count { font: 1.3rem / 1.25 var(--font-heading); }
 .count strong { font-size: 2.6rem; color: var(--primary-text); }
 .scene { display: flex; align-items: center; gap: 0.3rem; --millet-height: 9.5rem; }

@@ -3,6 +3,7 @@ import ../answer
 import ../editing
 import ../rules/outlook { Outlook }
 import ../rules/plans { Choice }
+import ../rules/purity { Hopeful }
 import ../rules/records { Id, Parents }
 import ../rules/traits { Looks, listed }
 import ../state
@@ -26,6 +27,7 @@ pub view Verdict(outlook: Outlook) {
         <p class="kicker">{kicker(choice)}</p>
         <h2 aria-live="polite">{words.choice_text(answer.records, choice)}</h2>
         <Count outlook={outlook}/>
+        if is_advised { <LooksAlone/> }
       </div>
       <div class="scene" aria-hidden="true">
         <Parent id={choice.mother}/>
@@ -67,6 +69,14 @@ view LookFirst(looks: Looks) {
     </p>
     <button on.click={editing.edit_plant(asked.plant)}>"Note how {name} looks"</button>
   </div>
+}
+
+view LooksAlone() {
+  if answer.advice.stage != :looks_first { return }
+  <p class="looks-alone">
+    <b>"This is for looks alone. "</b>
+    "No available plant is sure to have them yet, and even with a full bed, no pairing has a fifty-fifty chance of a seedling that breeds true."
+  </p>
 }
 
 fn kicker(choice: Choice) -> Str {
@@ -198,6 +208,29 @@ fn already_there_remark() -> Text? {
   "{listed(names)} already {if names.size == 1 { "looks" } else { "look" }} like your target."
 }
 
+// What's shown in place of a sowing once she has a plant that breeds true.
+pub view Line(line: Hopeful) {
+  name = words.name_of(answer.records, line.plant)
+  hidden = line.may_carry().all.map(look => Text(look.name))
+
+  <section class="panel verdict" id="advice" tabindex="-1" aria-label="Advice">
+    <div class="lead">
+      <div class="said">
+        <p class="kicker">"You have your line"</p>
+        <h2 aria-live="polite">"Save the selfed seed of {name}"</h2>
+        <p class="promise">
+          "The chance that it breeds true for {answer.goal.target.text()} is " <b>{line.chance.percent_text()}</b> "."
+        </p>
+      </div>
+      <div class="scene" aria-hidden="true"><Parent id={line.plant}/></div>
+    </div>
+    <ul class="remarks">
+      if not hidden.is_empty() { <li>"It may still carry {listed(hidden, "or")}."</li> }
+      <li>"You don't need another sowing."</li>
+    </ul>
+  </section>
+}
+
 // What's shown in place of advice when there's none to give.
 pub view NoVerdict() {
   (title, help) = if answer.records.plants.is_empty() {
@@ -224,6 +257,7 @@ pub view NoVerdict() {
   <section class="panel verdict short-of-it" aria-label="Advice">
     <h2>{title}</h2>
     <p class="promise">{help}</p>
+    <LooksAlone/>
     if answer.records.plants.is_empty() {
       <div class="row">
         <button class="primary" on.click={editing.add_plant()}>"Add your first plant"</button>
