@@ -20,7 +20,7 @@ import ./views/goal { GoalBar }
 import ./views/masthead { Masthead }
 import ./views/plant_form { PlantForm }
 import ./views/plants { Plants }
-import ./views/verdict { Line, MissingGenes, NoVerdict, Verdict }
+import ./views/verdict { Line, MissingGenes, NoVerdict, Testing, Verdict }
 
 // Saved text that couldn't be read is only thrown away once she has said so. Nothing else
 // writes to storage but the notebook's slot, which sets such text aside before it saves.
@@ -92,6 +92,8 @@ view Counsel() {
     <Details outlook={outlook}/>
   } else if answer.advice.stage is some(:has_line(line)) {
     <Line line={line}/>
+  } else if answer.advice.stage is some(:testing(tests)) {
+    <Testing tests={tests}/>
   } else {
     <NoVerdict/>
   }

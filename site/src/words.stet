@@ -40,8 +40,12 @@ pub fn family_text(records: Records, family: Family) -> Text {
 }
 
 pub fn choice_text(records: Records, choice: Choice) -> Text {
-  (mother, father) = (as_parent(records, choice.mother), as_parent(records, choice.father))
-  if choice.is_selfing() { "Self-pollinate {mother}" } else { "Cross {mother} × {father}" }
+  pollination_text(records, choice.mother, choice.father)
+}
+
+pub fn pollination_text(records: Records, mother: Id, father: Id) -> Text {
+  (her, him) = (as_parent(records, mother), as_parent(records, father))
+  if mother == father { "Self-pollinate {her}" } else { "Cross {her} × {him}" }
 }
 
 pub fn origin_text(records: Records, plant: Plant) -> Text {

@@ -71,7 +71,7 @@ pub fn advise(records: Records, findings: Findings, goal: Goal) -> Advice {
   stage = if goal.must_breed_true { stage_of(plans[0], records, findings, goal) } else { none }
   picked = match stage {
     none => pick(plans[0], records, findings, goal)
-    some(:has_line(_)) => none
+    some(:has_line(_) | :testing(_)) => none
     some(:looks_first) => pick_for_looks(records, findings, goal.for_looks_alone())
     some(:breeding(_)) => Pick { kind: if plans[0].count is none { :long_shot } else { :reaches }, plan: plans[0] }
   }

@@ -3,13 +3,18 @@ import ./advice { worth_a_try }
 import ./findings { Findings }
 import ./notebook { Goal }
 import ./plans { Plan }
+import ./progeny { Tests, tests_for }
 import ./purity { Hopeful, hopefuls }
 import ./records { Records }
 
 pub type Stage =
   | has_line(Hopeful)
+  | testing(Tests)
   | looks_first
   | breeding(unpromising: List<Hopeful>)  // These look right, but are unlikely to breed true.
+
+// Below this chance of breeding true, in percent, a plant isn't worth the room for a test.
+const worth_a_test = 5
 
 // `best` is the best plan for a seedling that breeds true.
 pub fn stage_of(best: Plan, records: Records, findings: Findings, goal: Goal) -> Stage {
@@ -18,6 +23,8 @@ pub fn stage_of(best: Plan, records: Records, findings: Findings, goal: Goal) ->
     return :has_line(first)
   }
 
+  promising = plants.filter(plant => plant.chance.is_at_least(worth_a_test))
+  if not promising.is_empty() { return :testing(tests_for(promising, records, findings, goal)) }
   if plants.is_empty() and not best.chance.is_at_least(worth_a_try) { return :looks_first }
   :breeding(plants)
 }

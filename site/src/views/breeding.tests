@@ -2,10 +2,10 @@
 import test_tabs { BrowserTab, css }
 import ../rules/examples { Example }
 import ../rules/helpers { add_family, add_plant }
-import ../rules/notebook { Notebook }
-import ../rules/records { Plant }
+import ../rules/notebook { Notebook, unsaved }
+import ../rules/records { Count, Id, Origin, Plant }
 import ../rules/seedlings { Room }
-import ../rules/traits { Looks }
+import ../rules/traits { Look, Looks }
 import ./pages { open_to_breed_true, remarks, verdict }
 
 with test_tabs
@@ -108,4 +108,207 @@ test "the pairing that's advised for looks alone can be picked to see it breed t
   expect tab.texts(css(".row-link[aria-current=true]")) == ["Amber × Pip"]
   tab.click("Back to the advice")
   expect verdict(tab)[2].contains(" is 79.4%, ") and is_for_looks_alone(tab)
+}
+
+fn add_named(
+  edit book: Notebook,
+  name: Str,
+  looks: [Look],
+  origin: Origin = :unknown,
+) -> ignorable Id {
+  book.save_plant(Plant { id: unsaved, name, looks: Looks(looks), origin })
+}
+
+fn id_of(book: Notebook, name: Str) -> Id {
+  book.records.plants.first_where(plant => plant.name == name)?.id else panic("there's no {name}")
+}
+
+// The trial plot, a season on.
+fn with_star() -> Notebook {
+  var book = Example.trial_plot.notebook()
+  counts: List<(Look, Count)> = [
+    (:short, 12), (:tall, 11), (:early, 11), (:late, 12), (:bristled, 12), (:smooth, 11),
+  ]
+  family = add_family(edit book, id_of(book, "Amber"), id_of(book, "Pip"), counts)
+  add_named(edit book, "Star", [:short, :early, :bristled], :kept(family))
+  book
+}
+
+// And a season after that.
+fn with_daughters(room: Room = 200) -> Notebook {
+  var book = with_star()
+  book.goal.room = room
+  star = id_of(book, "Star")
+  family =
+    add_family(edit book, star, star, [(:short, 11), (:early, 11), (:bristled, 8), (:smooth, 3)])
+  for name in ["Ada", "Bea", "Cleo"] {
+    add_named(edit book, name, [:short, :early, :bristled], :kept(family))
+  }
+
+  book
+}
+
+fn tests(tab: BrowserTab) -> List<Text> {
+  pages.settle()
+  tab.texts(css(".tests h3, .tests p"))
+}
+
+fn crossed_with_dwarf(name: Str) -> List<Text> {
+  [
+    "Cross {name} × Dwarf 23",
+    "Raise 6 seedlings, and watch for smooth.",
+    "The chance that {name} breeds true is 33.3% now, and 96.9% if the test is clean.",
+    "Selfing would take 13. The cross's seedlings aren't the line.",
+  ]
+}
+
+fn waiting(tab: BrowserTab) -> List<Text> { remarks(tab).filter(it => it.contains("waiting")) }
+
+test "a plant that surely carries a hidden look is selfed, and gets no test" {
+  tab = open_to_breed_true(with_star())
+  expect verdict(tab) == [
+    "Self-pollinate Star",
+    "Raise 11 seedlings",
+    "The chance that at least one is short, early and bristled, and breeds true, is 95.7%.",
+  ]
+  expect remarks(tab) == [
+    "That's the fewest that reach 95%. With 10 it's 94.3%.",
+    "You can't tell by eye which breed true, so keep every seedling that looks right. Each has a 33.3% chance of breeding true.",
+    "Star already looks like your target.",
+    "Its own chance of breeding true is 0%, so it gets no test.",
+  ]
+}
+
+test "three kept seedlings are each crossed with a tester, as far as there's room" {
+  (room, total, names, left): (Room, Text, List<Text>, List<Text>) = each(
+    (200, "Raise 18 seedlings in all", ["Ada", "Bea", "Cleo"], []),
+    (18, "Raise 18 seedlings in all", ["Ada", "Bea", "Cleo"], []),
+    (17, "Raise 12 seedlings in all", ["Ada", "Bea"], ["Cleo is waiting for room."]),
+    (12, "Raise 12 seedlings in all", ["Ada", "Bea"], ["Cleo is waiting for room."]),
+    (6, "Raise 6 seedlings", ["Ada"], ["Bea and Cleo are waiting for room."]),
+  )
+
+  tab = open_to_breed_true(with_daughters(room))
+  expect tests(tab) == names.flat_map(name => crossed_with_dwarf(name))
+  expect verdict(tab)[1] == total and waiting(tab) == left
+  expect tab.count(css(".short-of-it")) == 0
+}
+
+test "a first test that doesn't fit gets the whole bed, and is said to fall short" {
+  tab = open_to_breed_true(with_daughters(room: 4))
+  expect verdict(tab)[..2] == ["Test whether Ada breeds true", "Raise 4 seedlings"]
+  expect tests(tab) == [
+    "Cross Ada × Dwarf 23",
+    "Raise 4 seedlings, and watch for smooth.",
+    "The chance that Ada breeds true is 33.3% now, and 88.8% if the test is clean.",
+    "That's short of your 95%, but it's all you have room for. It would take 6.",
+    "Selfing would take 13. The cross's seedlings aren't the line.",
+  ]
+  expect waiting(tab) == ["Bea and Cleo are waiting for room."]
+  expect tab.count(css(".short-of-it")) == 1
+}
+
+fn after_testing_ada(bristled: Str, smooth: Str = "") -> BrowserTab {
+  tab = open_to_breed_true(with_daughters())
+  tab.click("Record the test of Ada")
+  tab.type("Number bristled", bristled)
+  tab.type("Number smooth", smooth)
+  tab.click("Save")
+  tab
+}
+
+test "a clean test makes Ada the line, but never for certain" {
+  (bristled, chance) = each(("6", "96.9%"), ("2000", "99.9%"))
+  tab = after_testing_ada(bristled)
+  expect verdict(tab) == [
+    "Save the selfed seed of Ada",
+    "The chance that it breeds true for short, early and bristled is {chance}.",
+  ]
+  expect remarks(tab)[0] == "It may still carry smooth."
+  expect pages.readings(tab, "Ada")[2].starts_with("bristled, may carry smooth")
+}
+
+test "a clean test that's one short leaves Ada to be selfed, ahead of the others" {
+  tab = after_testing_ada("5")
+  selfed: List<Text> = [
+    "Self-pollinate Ada",
+    "Raise 1 seedling, and watch for smooth.",
+    "The chance that Ada breeds true is 94.1% now, and 95.5% if the test is clean.",
+  ]
+
+  expect tests(tab) == selfed + crossed_with_dwarf("Bea") + crossed_with_dwarf("Cleo")
+  expect verdict(tab)[..2] == ["Test which of 3 plants breed true", "Raise 13 seedlings in all"]
+  tab.click("Record the test of Ada")
+  tab.type("Number bristled", "1")
+  tab.click("Save")
+  expect verdict(tab)[1].ends_with(" is 95.5%.")
+}
+
+test "one smooth seedling leaves only Bea and Cleo to test" {
+  tab = after_testing_ada("5", smooth: "1")
+  expect tests(tab) == crossed_with_dwarf("Bea") + crossed_with_dwarf("Cleo")
+  expect waiting(tab).is_empty()
+}
+
+test "a plant that may carry two looks is selfed, unless an available plant shows both" {
+  var book = Notebook()
+  book.goal.target = Looks([:tall, :early, :bristled])
+  add_named(edit book, "Kano", [:tall, :early, :bristled])
+  selfed: List<Text> = [
+    "Self-pollinate Kano",
+    "Raise 16 seedlings, and watch for short and smooth.",
+    "The chance that Kano breeds true is 11.1% now, and 96.1% if the test is clean.",
+  ]
+
+  expect tests(open_to_breed_true(book)) == selfed
+  add_named(edit book, "Mopti", [:tall, :early, :smooth])
+  expect tests(open_to_breed_true(book)) == selfed
+  add_named(edit book, "Dwarf 23", [:short, :late, :smooth], :pure_line)
+  expect tests(open_to_breed_true(book)) == [
+    "Cross Kano × Dwarf 23",
+    "Raise 7 seedlings, and watch for short and smooth.",
+    "The chance that Kano breeds true is 11.1% now, and 96.9% if the test is clean.",
+    "Selfing would take 16. The cross's seedlings aren't the line.",
+  ]
+
+  book.save_plant(Plant { ..book.records.plants[2], is_available: false })
+  expect tests(open_to_breed_true(book)) == selfed
+}
+
+test "a plant that's under 5% gets no test, and is bred from" {
+  var book = Notebook()
+  book.goal.target = Looks([:tall, :late, :bristled])
+  add_named(edit book, "Sana", [:tall, :late, :bristled])
+  tab = open_to_breed_true(book)
+  expect verdict(tab) == [
+    "Self-pollinate Sana",
+    "Raise 114 seedlings",
+    "The chance that at least one is tall, late and bristled, and breeds true, is 95.0%.",
+  ]
+  expect remarks(tab)[1].ends_with(" Each has a 21.6% chance of breeding true.")
+  expect remarks(tab)[3] == "Its own chance of breeding true is 3.7%, so it gets no test."
+
+  // She has the looks, so it's still bred for where that's a long shot.
+  add_named(edit book, "Souna", [:tall, :late, :bristled])
+  book.goal.room = 1
+  cramped = open_to_breed_true(book)
+  expect verdict(cramped)[2].contains(", and breeds true, is 19.8%, ")
+  expect remarks(cramped).last()
+    == "The best of their own chances of breeding true is 3.7%, so they get no test."
+}
+
+test "under any advice, a pairing can be picked from the table and left again" {
+  var line = Example.two_lines.notebook()
+  line.goal.target = Looks([:tall, :late, :bristled])
+  tab = open_to_breed_true(
+    each(line, with_daughters(), Example.three_lines.notebook(), with_star())
+  )
+  advised = tab.texts(css(".verdict"))
+  expect tab.has_text(css(".counted"), "for seedlings that breed true")
+  tab.click(css("tbody tr:nth-child(2) .row-link"))
+  pages.settle()
+  expect tab.texts(css(".kicker")) == ["For comparison"] and tab.is_focused(css("#advice"))
+  tab.click("Back to the advice")
+  pages.settle()
+  expect tab.texts(css(".verdict")) == advised
 }

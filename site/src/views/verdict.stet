@@ -3,12 +3,14 @@ import ../answer
 import ../editing
 import ../rules/outlook { Outlook }
 import ../rules/plans { Choice }
+import ../rules/progeny { Tests }
 import ../rules/purity { Hopeful }
 import ../rules/records { Id, Parents }
 import ../rules/traits { Looks, listed }
 import ../state
 import ../words
 import ./millet { Millet }
+import ./test_cards { TestCards }
 
 pub view Verdict(outlook: Outlook) {
   choice = outlook.choice
@@ -150,6 +152,7 @@ fn remarks(outlook: Outlook) -> List<Text> {
     doubt_remark(outlook),
     true_breeding_remark(outlook),
     already_there_remark(),
+    untested_remark(),
   ].filter_map(remark => remark)
 }
 
@@ -208,6 +211,16 @@ fn already_there_remark() -> Text? {
   "{listed(names)} already {if names.size == 1 { "looks" } else { "look" }} like your target."
 }
 
+fn untested_remark() -> Text? {
+  some(:breeding(plants)) = answer.advice.stage else return none
+  chance = (try plants.first()).chance.percent_text()
+  if plants.size == 1 {
+    "Its own chance of breeding true is {chance}, so it gets no test."
+  } else {
+    "The best of their own chances of breeding true is {chance}, so they get no test."
+  }
+}
+
 // What's shown in place of a sowing once she has a plant that breeds true.
 pub view Line(line: Hopeful) {
   name = words.name_of(answer.records, line.plant)
@@ -227,6 +240,44 @@ pub view Line(line: Hopeful) {
     <ul class="remarks">
       if not hidden.is_empty() { <li>"It may still carry {listed(hidden, "or")}."</li> }
       <li>"You don't need another sowing."</li>
+    </ul>
+  </section>
+}
+
+// The same while some plants look right, and a test can show whether they breed true.
+pub view Testing(tests: Tests) {
+  total = tests.total()
+  waiting = tests.waiting.map(plant => words.name_of(answer.records, plant))
+
+  <section
+    class="panel verdict"
+    class.short-of-it={tests.sown.any(test => test.count < test.needed)}
+    id="advice"
+    tabindex="-1"
+    aria-label="Advice"
+  >
+    <div class="said">
+      <p class="kicker">"Next season"</p>
+      <h2 aria-live="polite">
+        if tests.sown is [only] {
+          "Test whether {words.name_of(answer.records, only.hopeful.plant)} breeds true"
+        } else {
+          "Test which of {tests.sown.size} plants breed true"
+        }
+      </h2>
+      <p class="count">
+        "Raise " <strong>{total.with_commas()}</strong>
+        if total == 1 { " seedling" } else { " seedlings" }
+        if tests.sown.size > 1 { " in all" }
+      </p>
+      <p class="promise">"A test is clean if no seedling shows a look that you're watching for."</p>
+    </div>
+    <TestCards tests={tests.sown}/>
+    <ul class="remarks">
+      if not waiting.is_empty() {
+        <li>"{listed(waiting)} {if waiting.size == 1 { "is" } else { "are" }} waiting for room."</li>
+      }
+      <li>"When you record a test, count the seedlings for every trait that you watched."</li>
     </ul>
   </section>
 }
