@@ -24,7 +24,8 @@ pub data Outlook {
   ceiling: Chance,
   curve: List<F64>,  // The rounded chance for each count from 0.
   odds: Odds,
-  true_breeding: Chance?,
+  true_breeding: Chance?,  // That a seedling which looks right breeds true.
+  true_share: Chance?,  // That any one seedling does. It's there if the plan counts those.
   is_uniform: Bool,
 }
 
@@ -51,6 +52,8 @@ spec fn Outlook.is_for(self, prospect: Prospect, goal: Goal) -> Bool {
     and is_chance_with(prospect, @count, @chance)
     and is_chance_with(prospect, @count - 1, @with_one_fewer)
     and (if @with_full_bed is some(chance) { is_chance_with(prospect, goal.room, chance) })
+    and (@true_share is not none) == @choice.must_breed_true
+    and (if @true_share is some(chance) { is_chance_with(prospect, 1, chance) })
     and @ceiling == prospect.ceiling()
 }
 
@@ -102,6 +105,7 @@ pub fn outlook_for(findings: Findings, choice: Choice, goal: Goal) -> Outlook? {
     curve: prospect.rough_chances(max(count * 2, 10)),
     odds: odds_of(pairing, choice.route),
     true_breeding: true_breeding(pairing, choice.route, choice.target),
+    true_share: if choice.must_breed_true { prospect.chance_with(1).reduced_if_short() } else { none },
     is_uniform: is_uniform(pairing, choice.target),
   }
 }

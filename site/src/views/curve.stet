@@ -39,7 +39,11 @@ pub view Curve(outlook: Outlook) {
       </text>
     </svg>
     <p class="note">
-      "The line is the chance of at least one seedling on target. "
+      if outlook.choice.must_breed_true {
+        "The line is the chance of at least one seedling that breeds true. "
+      } else {
+        "The line is the chance of at least one seedling on target. "
+      }
       if outlook.ceiling.is_certain() {
         "Each seedling is a fresh try, so each one adds less than the last."
       } else {

@@ -1,12 +1,16 @@
 // A closer look at the plan that's shown: what its seedlings will be, and what more of them buy.
 import widgets/tabs
 import ../answer
+import ../rules/chance { Chance }
 import ../rules/odds { Odds }
 import ../rules/outlook { Outlook }
 import ../rules/traits { Looks }
 import ./curve { Curve }
 import ./millet { Millet }
 import ./seedbed { Seedbed }
+
+// A fraction with a longer denominator is only shown on request.
+const most_bits = 20
 
 table Tab | title: Str {
   odds    | "Offspring odds"
@@ -39,7 +43,7 @@ pub view Details(outlook: Outlook) {
 
 view OffspringOdds(outlook: Outlook) {
   odds = outlook.odds
-  is_short = odds.whole.bit_length() <= 20
+  is_short = odds.whole.bit_length() <= most_bits
 
   <div class="stack">
     <ul class="outcomes">
@@ -65,7 +69,31 @@ view OffspringOdds(outlook: Outlook) {
       if is_short and odds.outcomes.size > 1 { <span class="sum">{sum_text(odds)}</span> }
     </p>
     if not is_short { <LongFractions odds={odds}/> }
+    if outlook.true_share is some(share) { <TrueShare share={share}/> }
   </div>
+}
+
+// It can be long where the odds are short, since a doubt about a carrier needn't show in the looks.
+view TrueShare(share: Chance) {
+  var is_asked_for = false
+  is_short = share.whole.bit_length() <= most_bits
+
+  <p class="true-share">
+    "These odds go by looks. Of all the seedlings, the fraction that breeds true is "
+    if is_short {
+      <b>{share.fraction_text()}</b> " ({share.percent_text()})."
+    } else {
+      <b>{share.percent_text()}</b> "."
+    }
+  </p>
+  if not is_short {
+    <details>
+      <summary on.click={@is_asked_for = true}>"The exact fraction that breeds true"</summary>
+      <dl class="exact">
+        if @is_asked_for { <dt>"breeds true"</dt><dd>{share.fraction_text()}</dd> }
+      </dl>
+    </details>
+  }
 }
 
 fn sum_text(odds: Odds) -> Text {

@@ -4,7 +4,7 @@ import ../rules/examples { Example }
 import ../rules/helpers { add_family, add_plant }
 import ../rules/notebook { Notebook }
 import ../rules/traits { Looks }
-import ./pages { open_page, open_with }
+import ./pages { open_page, open_to_breed_true, open_with }
 
 with test_tabs
 
@@ -105,4 +105,50 @@ test "at 360 pixels, all three tabs can be read without scrolling" {
   tab.resize(360, 800)
   expect tab.texts(css("[role=tab]")) == ["Offspring odds", "Why this many", "Try a sowing"]
   expect not tab.overflows_horizontally(css("html, [role=tablist], [role=tab]"))
+}
+
+test "to breed true, the odds still go by looks and add a fraction, and the chart counts that" {
+  expect open_page().count(css(".true-share")) == 0
+  tab = open_to_breed_true(Example.trial_plot.notebook())
+  expect tab.texts(css(".outcomes .on-target b")) == ["3/64"]
+  expect tab.texts(css(".true-share")) == [
+    "These odds go by looks. Of all the seedlings, the fraction that breeds true is 1/64 (1.5%).",
+  ]
+
+  // The plot is 500 wide for 382 seedlings and 200 high, so 1/64 is 3.1 up.
+  tab.click("Why this many")
+  expect tab.texts(css(".curve .mark")) == ["191 → 95.0%"]
+  expect tab.attribute(css(".curve polyline"), "points")?.starts_with("44.0,220.0 45.3,216.9 ")
+    == true
+  expect tab.has_text(css("[role=tabpanel]"), "at least one seedling that breeds true")
+}
+
+test "a long fraction that breeds true is there in full, even beside short odds" {
+  var book = Notebook()
+  plant = add_plant(edit book, [:short, :early, :bristled])
+  add_plant(edit book, [:short, :early, :bristled], :pure_line)
+  add_family(edit book, plant, plant, [(:bristled, 12)])
+  tab = open_to_breed_true(book)
+  tab.click("P1 × P2")
+  pages.settle()
+  expect tab.texts(css(".outcomes b")) == ["1"] and tab.texts(css(".true-share b")) == ["97.0%"]
+
+  // P1 is pure at odds of 4^12 to 2 x 3^12, and if it isn't then half of the seedlings are.
+  tab.click("The exact fraction that breeds true")
+  expect tab.texts(css(".exact dd")) == ["{4.pow(12) + 3.pow(12)}/{4.pow(12) + 2 * 3.pow(12)}"]
+}
+
+test "the details of a plan for looks alone are as with the switch off" {
+  book = Example.three_lines.notebook()
+  var shown = List<List<Text>>()
+  for must_breed_true in [false, true] {
+    tab = if must_breed_true { open_to_breed_true(book) } else { open_with(book) }
+    texts = tab.texts(css("[role=tabpanel]"))
+    tab.click("Why this many")
+    shown.push(texts + tab.texts(css("[role=tabpanel]")))
+    tab.click("Try a sowing")
+    expect tab.has_text(css(".result"), " of 15 on target. ")
+  }
+
+  expect shown[0] == shown[1]
 }

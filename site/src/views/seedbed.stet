@@ -1,18 +1,18 @@
 // A make-believe sowing of the plan that's shown, to give a feel for its odds.
 import ../answer
 import ../rules/outlook { Outlook }
-import ../rules/traits { Looks }
-import ../rules/trial { sow }
+import ../rules/trial { Seedling, sow }
 import ./millet { Millet }
 
 const most_drawn = 100
 
 pub view Seedbed(outlook: Outlook) {
-  var bed: List<Looks> = []
+  var bed: List<Seedling> = []
   var seasons = 0
   var successes = 0
 
-  live hits = @bed.count(looks => looks.includes(outlook.choice.target))
+  live hits = @bed.count(seedling => seedling.meets(outlook.choice.aim()))
+  live looking_right = @bed.count(seedling => seedling.looks.includes(outlook.choice.target))
 
   fn sow_again() {
     choice = outlook.choice
@@ -26,22 +26,35 @@ pub view Seedbed(outlook: Outlook) {
     <div class="row">
       <button on.click={sow_again()}>"Sow again"</button>
       <p class="result" role="status">
-        <b>"{@hits} of {@bed.size.with_commas()} on target. "</b>
-        "Found in {@successes} of {@seasons.with_noun("sowing", "sowings")} so far."
+        if outlook.choice.must_breed_true {
+          <b>
+            "{@looking_right} of {@bed.size.with_commas()} {if @looking_right == 1 { "looks" } else { "look" }} right, "
+            "and {@hits} {if @hits == 1 { "breeds" } else { "breed" }} true. "
+          </b>
+          "A line was found"
+        } else {
+          <b>"{@hits} of {@bed.size.with_commas()} on target. "</b>
+          "Found"
+        }
+        " in {@successes} of {@seasons.with_noun("sowing", "sowings")} so far."
       </p>
     </div>
     <div class="bed" key={@seasons} aria-hidden="true">
-      for position, looks in @bed.first_items(most_drawn) key position {
+      for position, seedling in @bed.first_items(most_drawn) key position {
         <span
-          class.hit={looks.includes(outlook.choice.target)}
+          class.hit={seedling.meets(outlook.choice.aim())}
+          class.looks-right={seedling.looks.includes(outlook.choice.target)}
           style.animation-delay="{position * 600 / min(@bed.size, most_drawn)}ms"
         >
-          <Millet looks={looks}/>
+          <Millet looks={seedling.looks}/>
         </span>
       }
     </div>
     <p class="note">
       if @bed.size > most_drawn { "The first {most_drawn} are drawn. " }
+      if outlook.choice.must_breed_true {
+        "Those that look right are shaded, and those that breed true are outlined too. "
+      }
       "This is make-believe, and nothing is recorded. Each sowing guesses afresh at what the parents carry."
     </p>
   </div>
