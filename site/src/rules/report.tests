@@ -17,6 +17,7 @@ type Step =
   | remove(plant: Few)
   | follow(Looks)
   | want(Looks)
+  | flip_the_switch
   | be_sure(Confidence)
   | make_room(Bed)
   | compare(Few, Few)
@@ -46,6 +47,7 @@ fn apply(edit book: Notebook, step: Step) {
     :remove(at) if size > 1 => book.remove_plant(plant_at(book, at).id)
     :follow(genes) => book.follow(genes)
     :want(target) => book.goal.target = target
+    :flip_the_switch => book.goal.must_breed_true = not book.goal.must_breed_true
     :be_sure(confidence) => book.goal.confidence = confidence
     :make_room(room) => book.goal.room = room
     else => {}

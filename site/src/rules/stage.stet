@@ -24,7 +24,10 @@ pub fn stage_of(best: Plan, records: Records, findings: Findings, goal: Goal) ->
   }
 
   promising = plants.filter(plant => plant.chance.is_at_least(worth_a_test))
-  if not promising.is_empty() { return :testing(tests_for(promising, records, findings, goal)) }
+  if not promising.is_empty() {
+    return :testing(tests_for(promising, records, findings, goal))
+  }
+
   if plants.is_empty() and not best.chance.is_at_least(worth_a_try) { return :looks_first }
   :breeding(plants)
 }
