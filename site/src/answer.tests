@@ -28,7 +28,16 @@ test "a small notebook with four genes in doubt takes input while it's worked ou
   expect tab.value("What do you call it?") == "Meanwhile"
 }
 
-type Change = target | confidence | room | new_plant | rename | conflict | new_gene | other_notebook
+type Change =
+  | target
+  | confidence
+  | room
+  | switch
+  | new_plant
+  | rename
+  | conflict
+  | new_gene
+  | other_notebook
 
 fn changed(before: Notebook, change: Change) -> Notebook {
   var book = copy before
@@ -36,6 +45,7 @@ fn changed(before: Notebook, change: Change) -> Notebook {
     :target => book.goal.target.set(:height, :tall)
     :confidence => book.goal.confidence = 50
     :room => book.goal.room = 2
+    :switch => book.goal.must_breed_true = true
     :new_plant => add_plant(edit book, [:short, :early, :bristled], :pure_line)
     :rename => {
       for plant in before.records.plants {

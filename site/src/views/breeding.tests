@@ -312,3 +312,22 @@ test "under any advice, a pairing can be picked from the table and left again" {
   pages.settle()
   expect tab.texts(css(".verdict")) == advised
 }
+
+test "each kind of advice for a line fits a phone, even with long names" {
+  set_time_limit(120s)
+  var book =
+    each(with_daughters(12), with_star(), with_room(:trial_plot, 10), Example.two_lines.notebook())
+  if book.records.plants.size == 2 { book.goal.target = Looks([:tall, :late, :bristled]) }
+  for plant in copy book.records.plants {
+    book.save_plant(Plant { ..plant, name: "{plant.id}".pad_end(24, fill: 'W') })
+  }
+
+  tab = open_to_breed_true(book)
+  for width in [320, 390] {
+    tab.resize(width, 800)
+    expect not tab.overflows_horizontally(css("html, .verdict, .tests li, button, .breed-true"))
+    for box in tab.bounding_boxes(css(".verdict button, .breed-true")) {
+      expect box.x >= 0.0 and box.x + box.width <= F64(width)
+    }
+  }
+}

@@ -53,7 +53,7 @@ pub view Seedbed(outlook: Outlook) {
     <p class="note">
       if @bed.size > most_drawn { "The first {most_drawn} are drawn. " }
       if outlook.choice.must_breed_true {
-        "Those that look right are shaded, and those that breed true are outlined too. "
+        "Those that breed true have a solid outline, and those that only look right a dashed one. "
       }
       "This is make-believe, and nothing is recorded. Each sowing guesses afresh at what the parents carry."
     </p>
