@@ -19,7 +19,7 @@ pub data Pick { kind: Kind, plan: Plan }
 pub data Unlikely { key look: Look, best: Candidate }
 
 pub data Advice {
-  plans: List<Plan>,  // There's one for each pairing, and the best is first.
+  plans: List<Plan>,     // There's one for each pairing, and the best is first.
   stage: Stage? = none,  // It's there if the target must breed true.
   pick: Pick?,
   look_first: Candidate? = none,  // This plant may well have a first step's looks already.
@@ -28,7 +28,7 @@ pub data Advice {
 }
 
 // Below this chance, in percent, a sure step toward the target is better than a try at all of it.
-pub const worth_a_try = 50
+const worth_a_try = 50
 
 // Below this chance, in percent, that a plant has a gene, she's warned that she may need another.
 const worth_a_hope = 5
@@ -36,9 +36,15 @@ const worth_a_hope = 5
 pub fn advise(records: Records, findings: Findings, goal: Goal) -> Advice {
   claim if not goal.target.all.is_empty() { is_table(result.plans, findings, goal) }
   claim if result.plans.first() is some(best) {
-    is_best(best, findings, goal) and is_called_for(result.pick, best, findings, goal)
+    is_best(best, findings, goal)
+      and (result.stage is not none) == goal.must_breed_true
+      and suits_the_stage(result.pick, result.stage, best, findings, goal)
   } else {
-    result.pick is none
+    result.pick is none and result.stage is none
+  }
+
+  claim if result.stage is some(stage) {
+    stage.applies(is_in_reach(findings, goal, 50), records, findings, goal)
   }
 
   // She's never told to spend a season on a first step that an available plant has already made.
@@ -68,12 +74,17 @@ pub fn advise(records: Records, findings: Findings, goal: Goal) -> Advice {
   }
 
   plans = plans_toward(findings, goal)
-  stage = if goal.must_breed_true { stage_of(plans[0], records, findings, goal) } else { none }
+  best = plans[0]
+  has_even_odds = best.count is not none or best.chance.is_at_least(worth_a_try)
+  stage = if goal.must_breed_true { stage_of(has_even_odds, records, findings, goal) } else { none }
   picked = match stage {
-    none => pick(plans[0], records, findings, goal)
+    none => pick(best, records, findings, goal)
     some(:has_line(_) | :testing(_)) => none
     some(:looks_first) => pick_for_looks(records, findings, goal.for_looks_alone())
-    some(:breeding(_)) => Pick { kind: if plans[0].count is none { :long_shot } else { :reaches }, plan: plans[0] }
+    some(:breeding(_)) => Pick {
+      kind: if best.count is none { :long_shot } else { :reaches },
+      plan: best,
+    }
   }
 
   Advice {
@@ -105,6 +116,14 @@ fn plans_toward(findings: Findings, goal: Goal) -> List<Plan> {
 }
 
 fn pick_for_looks(records: Records, findings: Findings, goal: Goal) -> Pick? {
+  claim any best: Plan {
+    is_best(best, findings, goal) and is_called_for(result, best, findings, goal)
+  }
+
+  claim if result is some(Pick { kind: :stepping_stone, plan }) {
+    is_new(plan.choice.target, records, findings)
+  }
+
   pick(plans_toward(findings, goal)[0], records, findings, goal)
 }
 
@@ -219,6 +238,28 @@ spec fn is_best(plan: Plan, findings: Findings, goal: Goal) -> Bool {
     }
 }
 
+// Whether a sowing is advised just where the stage calls for one, and is the right one.
+spec fn suits_the_stage(
+  advice: Pick?,
+  stage: Stage?,
+  best: Plan,
+  findings: Findings,
+  goal: Goal,
+) -> Bool {
+  for_looks = Goal { ..goal, must_breed_true: false }
+  match stage {
+    none => is_called_for(advice, best, findings, goal)
+    some(:has_line(_) | :testing(_)) => advice is none
+    some(:looks_first) => any other: Plan {
+      is_best(other, findings, for_looks) and is_called_for(advice, other, findings, for_looks)
+    }
+    some(:breeding(_)) => advice == Pick {
+      kind: if is_in_reach(findings, goal, goal.confidence) { :reaches } else { :long_shot },
+      plan: best,
+    }
+  }
+}
+
 // Whether this advice may be given, where `best` is the best plan for the whole target.
 spec fn is_called_for(advice: Pick?, best: Plan, findings: Findings, goal: Goal) -> Bool {
   if is_in_reach(findings, goal, goal.confidence) {
@@ -301,9 +342,9 @@ spec fn is_possible(findings: Findings, aim: Aim) -> Bool {
 // Whether the plan shows how far any of the pairings can get.
 spec fn speaks_for_all(best: Plan, findings: Findings, goal: Goal) -> Bool {
   (best.count is not none) == is_in_reach(findings, goal, goal.confidence)
+    and (best.count is not none or best.chance.reaches(50)) == is_in_reach(findings, goal, 50)
     and if best.count is none {
-      best.chance.reaches(50) == is_in_reach(findings, goal, 50)
-        and (best.chance.part.value() > 0) == is_possible(findings, goal.aim())
+      (best.chance.part.value() > 0) == is_possible(findings, goal.aim())
     }
 }
 

@@ -184,9 +184,7 @@ pub spec fn Findings.is_sure_of(self, plant: Plant, look: Look, records: Records
 // A plant's looks for the followed traits. They're the noted ones, and any others that its cards
 // leave no doubt of.
 pub fn Findings.looks_of(self, plant: Plant, records: Records) -> Looks {
-  claim every look: Look {
-    if @is_sure_of(plant, look, records) { result.has(look) }
-  }
+  claim every look: Look { result.has(look) == @is_sure_of(plant, look, records) }
 
   Looks(records.genes.all.filter_map(hidden => {
     if plant.looks.of(hidden.trait()) is some(noted) { return noted }

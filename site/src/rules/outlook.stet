@@ -25,7 +25,7 @@ pub data Outlook {
   curve: List<F64>,  // The rounded chance for each count from 0.
   odds: Odds,
   true_breeding: Chance?,  // That a seedling which looks right breeds true.
-  true_share: Chance?,  // That any one seedling does. It's there if the plan counts those.
+  true_share: Chance?,     // That any one seedling does. It's there if the plan counts those.
   is_uniform: Bool,
 }
 
@@ -105,7 +105,11 @@ pub fn outlook_for(findings: Findings, choice: Choice, goal: Goal) -> Outlook? {
     curve: prospect.rough_chances(max(count * 2, 10)),
     odds: odds_of(pairing, choice.route),
     true_breeding: true_breeding(pairing, choice.route, choice.target),
-    true_share: if choice.must_breed_true { prospect.chance_with(1).reduced_if_short() } else { none },
+    true_share: if choice.must_breed_true {
+      prospect.chance_with(1).reduced_if_short()
+    } else {
+      none
+    },
     is_uniform: is_uniform(pairing, choice.target),
   }
 }

@@ -48,6 +48,7 @@ pub fn plan_for(pairing: Pairing, route: Route, goal: Goal) -> Plan {
   spec ahead = prospect_of(pairing, route, goal.aim())
   claim (result.chance.part.value() > 0) == has_hope(ahead)
   claim (result.count is not none) == is_enough(ahead, goal.room, goal.confidence)
+  claim if result.count is not none { is_enough(ahead, goal.room, 50) }
   claim every percent: Confidence {
     if result.count is none {
       result.chance.reaches(percent) == is_enough(ahead, goal.room, percent)
@@ -55,6 +56,7 @@ pub fn plan_for(pairing: Pairing, route: Route, goal: Goal) -> Plan {
   }
 
   prospect = prospect_of(pairing, route, goal.aim())
+  proof seedlings.enough_has_even_odds(prospect, goal.room, goal.confidence)
   count = prospect.smallest_count(goal.confidence, goal.room)
   Plan {
     choice: Choice {
@@ -87,10 +89,8 @@ pub fn best_plan_for(pairing: Pairing, goal: Goal) -> Plan {
 // Whether it falls short of her confidence, of even odds or of any chance just when both routes do.
 pub spec fn Plan.goes_as_far_as(self, pairing: Pairing, goal: Goal) -> Bool {
   (@count is not none) == can_reach(pairing, goal, goal.confidence)
-    and if @count is none {
-      @chance.reaches(50) == can_reach(pairing, goal, 50)
-        and (@chance.part.value() > 0) == can_give(pairing, goal.aim())
-    }
+    and (@count is not none or @chance.reaches(50)) == can_reach(pairing, goal, 50)
+    and if @count is none { (@chance.part.value() > 0) == can_give(pairing, goal.aim()) }
 }
 
 // Whether a full bed has this chance of the target, by either route.

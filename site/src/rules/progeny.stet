@@ -1,10 +1,12 @@
 // Progeny tests. A plant that hides a look is likely to give itself away in its seedlings, so each
 // clean one makes it likelier to breed true.
+import big { power }
 import ./chance { Chance, nat }
 import ./findings { Findings }
-import ./mendel { Makeup, quarters_showing }
+import ./mendel { Makeup, cells_showing, quarters_showing }
+import ./model { product }
 import ./notebook { Goal }
-import ./purity { Hopeful, chance_of_all }
+import ./purity { Hopeful, Purity, chance_of_all, plants_showing }
 import ./records { Id, Parents, Records }
 import ./seedlings { Confidence, Room, max_room }
 
@@ -36,21 +38,89 @@ pub fn Test.parents(self) -> Parents {
 
 pub fn Tests.total(self) -> Int { @sown.sum(test => test.count) }
 
+// Bayes' rule for one gene, after `count` clean seedlings. A plant that looks right is either pure,
+// and then all of its seedlings look right too, or else a carrier.
+spec fn ways_as_pure(pure: Chance, count: Int) -> Int { pure.part.value() * power(4, count) }
+
+spec fn ways_to_be_clean(pure: Chance, way: Way, count: Int) -> Int {
+  carrier = pure.whole.value() - pure.part.value()
+  ways_as_pure(pure, count) + carrier * power(cells_showing(:carrier, way.mate, false), count)
+}
+
+// The same for all of the wanted genes, as a part and a whole.
+spec fn fraction_if_clean(genes: [Purity], way: Way, count: Int) -> (Int, Int) {
+  opaque
+
+  (
+    product(genes.map(gene => ways_as_pure(gene.chance, count))),
+    product(genes.map(gene => ways_to_be_clean(gene.chance, way, count))),
+  )
+}
+
+spec fn is_convincing(hopeful: Hopeful, way: Way, count: Int, confidence: Int) -> Bool {
+  opaque
+
+  (part, whole) = fraction_if_clean(hopeful.genes, way, count)
+  100 * part >= confidence * whole
+}
+
+spec fn is_fewest(hopeful: Hopeful, way: Way, count: Int, confidence: Int) -> Bool {
+  is_convincing(hopeful, way, count, confidence)
+    and every fewer in 1..count { not is_convincing(hopeful, way, fewer, confidence) }
+}
+
+// Whether it takes the way with fewer seedlings, or selfs on a tie, and has the right numbers.
+spec fn Test.is_for(self, hopeful: Hopeful, tester: Id?, confidence: Int) -> Bool {
+  opaque
+
+  @hopeful == hopeful
+    and is_fewest(hopeful, :selfed, @needed_if_selfed, confidence)
+    and is_fewest(hopeful, @way(), @needed, confidence)
+    and (if @tester is none {
+      tester is none
+        or every fewer in 1..@needed { not is_convincing(hopeful, :crossed, fewer, confidence) }
+    } else {
+      @tester == tester and @needed < @needed_if_selfed
+    })
+    and (@if_clean.part.value(), @if_clean.whole.value())
+      == fraction_if_clean(hopeful.genes, @way(), @count)
+}
+
+// Whether the first few plants have their tests, and the rest wait.
+pub spec fn Tests.are_for(
+  self,
+  plants: [Hopeful],
+  records: Records,
+  findings: Findings,
+  goal: Goal,
+) -> Bool {
+  opaque
+
+  1 <= @sown.size <= plants.size
+    and @waiting == plants[@sown.size..].map(hopeful => hopeful.plant)
+    and @sown.sum(test => test.count) <= goal.room
+    and every at, test in @sown {
+      test.is_for(plants[at], tester_for(plants[at], records, findings), goal.confidence)
+        and test.count == min(test.needed, goal.room)
+    }
+}
+
 pub fn tests_for(plants: [Hopeful], records: Records, findings: Findings, goal: Goal) -> Tests {
+  claim if not plants.is_empty() { result.are_for(plants, records, findings, goal) }
+
   tests =
     plants.map(plant => test_for(plant, tester_for(plant, records, findings), goal.confidence))
   share_the_room(tests, goal.room)
 }
 
 fn tester_for(hopeful: Hopeful, records: Records, findings: Findings) -> Id? {
-  unwanted = hopeful.may_carry()
-  records.plants.first_where(
-    plant => plant.is_available and findings.looks_of(plant, records).includes(unwanted)
-  )?.id
+  plants_showing(hopeful.may_carry(), records, findings).first()
 }
 
 // A tie goes to selfing, which is less work, and whose seedlings may be the line.
 fn test_for(hopeful: Hopeful, tester: Id?, confidence: Confidence) -> Test {
+  claim result.is_for(hopeful, tester, confidence) and result.count == result.needed
+
   selfed = count_for(hopeful, :selfed, confidence)
   crossed = if tester is none { selfed } else { count_for(hopeful, :crossed, confidence) }
   (way, count): (Way, Room) = if crossed < selfed { (:crossed, crossed) } else { (:selfed, selfed) }
@@ -65,6 +135,8 @@ fn test_for(hopeful: Hopeful, tester: Id?, confidence: Confidence) -> Test {
 }
 
 fn count_for(hopeful: Hopeful, way: Way, confidence: Confidence) -> Room {
+  claim is_fewest(hopeful, way, result, confidence)
+
   for count in 1..=max_room {
     if chance_if_clean(hopeful, way, count).is_at_least(confidence) { return count }
   }
@@ -73,20 +145,46 @@ fn count_for(hopeful: Hopeful, way: Way, confidence: Confidence) -> Room {
 }
 
 fn chance_if_clean(hopeful: Hopeful, way: Way, count: Size) -> Chance {
+  claim (result.part.value(), result.whole.value()) == fraction_if_clean(hopeful.genes, way, count)
+
+  // However many seedlings are clean, it's only certain if it was certain before.
+  claim result.is_certain() == hopeful.genes.all(gene => gene.chance.is_certain())
+
   chance_of_all(hopeful.genes.map(gene => pure_if_clean(gene.chance, way, count)))
 }
 
-// Bayes' rule for one gene. A plant that looks right is either pure, and then all of its seedlings
-// look right, or else a carrier.
 fn pure_if_clean(pure: Chance, way: Way, count: Size) -> Chance {
+  claim result.part.value() == ways_as_pure(pure, count)
+  claim result.whole.value() == ways_to_be_clean(pure, way, count)
+  claim result.is_certain() == pure.is_certain()
+
   as_pure = pure.part.mul(nat(4).pow(count))
   as_carrier = pure.opposite().part.mul(nat(quarters_showing(:carrier, way.mate, false)).pow(count))
   Chance(as_pure, as_pure.add(as_carrier))
 }
 
 fn share_the_room(tests: [Test], room: Room) -> Tests {
+  proved require every test in tests { test.count == test.needed }
+  spec sown_count = result.sown.size
+
+  // They stop at the first that doesn't fit, and she's never told to raise more than she has room
+  // for.
+  claim sown_count <= tests.size
+    and result.waiting == tests[sown_count..].map(test => test.hopeful.plant)
+  claim sown_count == tests.size or tests[..sown_count + 1].sum(test => test.needed) > room
+  claim result.sown.sum(test => test.count) <= room
+  claim if tests.first() is some(first) and first.needed > room {
+    result.sown == [
+      Test { ..first, count: room, if_clean: chance_if_clean(first.hopeful, first.way(), room) },
+    ]
+  } else {
+    result.sown == tests[..sown_count]
+  }
+
   var sown = List<Test>(), left: Int = room
-  for test in tests {
+  for at, test in tests {
+    invariant sown == tests[..at] and left == room - sown.sum(it => it.count) and left >= 0
+
     if test.needed > left { break }
     sown.push(test)
     left -= test.needed

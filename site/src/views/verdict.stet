@@ -232,7 +232,8 @@ pub view Line(line: Hopeful) {
         <p class="kicker">"You have your line"</p>
         <h2 aria-live="polite">"Save the selfed seed of {name}"</h2>
         <p class="promise">
-          "The chance that it breeds true for {answer.goal.target.text()} is " <b>{line.chance.percent_text()}</b> "."
+          "The chance that it breeds true for {answer.goal.target.text()} is "
+          <b>{line.chance.percent_text()}</b> "."
         </p>
       </div>
       <div class="scene" aria-hidden="true"><Parent id={line.plant}/></div>
@@ -275,7 +276,9 @@ pub view Testing(tests: Tests) {
     <TestCards tests={tests.sown}/>
     <ul class="remarks">
       if not waiting.is_empty() {
-        <li>"{listed(waiting)} {if waiting.size == 1 { "is" } else { "are" }} waiting for room."</li>
+        <li>
+          "{listed(waiting)} {if waiting.size == 1 { "is" } else { "are" }} waiting for room."
+        </li>
       }
       <li>"When you record a test, count the seedlings for every trait that you watched."</li>
     </ul>
