@@ -13,6 +13,7 @@ import ./traits { Look, Looks }
 import ./weights { Place, World }
 
 part proofs/findings
+part proofs/reweighing
 
 // What's known of one plant's gene, which is named by its hidden look.
 pub data Reading { hidden: Look, pure_dominant: Chance, carrier: Chance, pure_hidden: Chance }

@@ -157,6 +157,49 @@ pub proof fn kept_seedlings_fit_their_count(
     <= family.count(hidden.other())
 }
 
+// Whether `after` is `before` with one more family, from which no seedling has been kept.
+pub spec fn adds_family(before: Records, after: Records, family: Family) -> Bool {
+  identical(after.plants, before.plants)
+    and identical(after.families, before.families + [family])
+    and every plant in before.plants { plant.origin != :kept(family.id) }
+}
+
+// A new family multiplies each world's weight by the ways that its parents could give its count.
+pub proof fn a_new_family_weighs_in(
+  before: Records,
+  after: Records,
+  family: Family,
+  hidden: Look,
+  world: World,
+) {
+  require adds_family(before, after, family)
+
+  spec parents = makeups_of(before, family.parents, world)
+  claim weight_of_records(after, hidden, world)
+    == weight_of_records(before, hidden, world)
+      * ways_to_count(parents.0, parents.1, family.count(hidden.other()), family.count(hidden))
+
+  prove every id: Id { makeup_of(after, id, world) == makeup_of(before, id, world) }
+  prove every plant in before.plants { after.parents_of(plant) == before.parents_of(plant) }
+  prove every plant in before.plants {
+    weight_of_plant(after, plant, hidden, world) == weight_of_plant(before, plant, hidden, world)
+  }
+
+  prove weight_of_plants(after, after.plants, hidden, world)
+    == weight_of_plants(before, before.plants, hidden, world)
+  prove every other in before.families {
+    weight_of_family(after, other, hidden, world) == weight_of_family(before, other, hidden, world)
+  }
+
+  prove weight_of_families(after, before.families, hidden, world)
+    == weight_of_families(before, before.families, hidden, world)
+  prove weight_of_family(after, family, hidden, world)
+    == ways_to_count(parents.0, parents.1, family.count(hidden.other()), family.count(hidden))
+  prove weight_of_families(after, after.families, hidden, world)
+    == weight_of_families(after, before.families, hidden, world)
+      * weight_of_family(after, family, hidden, world)
+}
+
 // Whether the facts weigh all the worlds in the same proportion as the records do.
 pub spec fn describes(facts: [Fact], records: Records, hidden: Look) -> Bool {
   opaque

@@ -2,13 +2,15 @@
 // clean one makes it likelier to breed true.
 import big { power }
 import ./chance { Chance, nat }
-import ./findings { Findings }
+import ./facts
+import ./findings { Findings, Likelihood, Reading }
 import ./mendel { Makeup, cells_showing, quarters_showing }
-import ./model { product }
+import ./model { adds_family, allows, makeup_of, product, weight_of_records }
 import ./notebook { Goal }
 import ./purity { Hopeful, Purity, chance_of_all, plants_showing }
-import ./records { Id, Parents, Records }
+import ./records { Family, Id, Parents, Records }
 import ./seedlings { Confidence, Room, max_room }
+import ./weights { World }
 
 // `mate` is the other parent's makeup, for a gene in which the plant is a carrier.
 pub table Way | mate: Makeup {
@@ -199,4 +201,59 @@ fn share_the_room(tests: [Test], room: Room) -> Tests {
   }
 
   Tests { waiting: tests[sown.size..].map(test => test.hopeful.plant), sown }
+}
+
+// Once a clean test is on record, the plant's card for a gene has exactly the chance that was
+// promised for it. `mate` is the other parent's card. A gene that wasn't scored has a count of 0.
+pub proof fn a_clean_test_keeps_its_promise(
+  before: Records,
+  after: Records,
+  test: Family,
+  way: Way,
+  card: Reading,
+  mate: Reading,
+  new_card: Reading,
+) {
+  spec plant = test.parents.mother
+  spec hidden = card.hidden
+  spec count = test.count(hidden.other())
+
+  require adds_family(before, after, test), test.count(hidden) == 0
+  require card.is_for(before, plant), card.pure_hidden.is_impossible()
+  require new_card.is_for(after, plant), new_card.hidden == hidden
+  require test.parents.father is some(father) and match way {
+    :selfed => father == plant
+    :crossed =>
+      mate.is_for(before, father) and mate.hidden == hidden and mate.pure_hidden.is_certain()
+  }
+
+  claim new_card.pure_dominant.is_ratio(
+    ways_as_pure(card.pure_dominant, count),
+    ways_to_be_clean(card.pure_dominant, way, count),
+  )
+
+  father = test.parents.father else return
+  spec news = Likelihood {
+    if_pure: power(4, count),
+    if_carrier: power(cells_showing(:carrier, way.mate, false), count),
+  }
+
+  prove every world: World {
+    weight_of_records(after, hidden, world)
+      == weight_of_records(before, hidden, world) * news.given(makeup_of(before, plant, world))
+  } by {
+    model.a_new_family_weighs_in(before, after, test, hidden, world)
+    if allows(before, hidden, world) {
+      prove makeup_of(before, plant, world) != :pure_hidden
+      prove way == :selfed or makeup_of(before, father, world) == :pure_hidden
+      prove facts.ways_to_count(
+        makeup_of(before, plant, world),
+        makeup_of(before, father, world),
+        count,
+        0,
+      ) == news.given(makeup_of(before, plant, world))
+    }
+  }
+
+  findings.a_card_is_reweighed(before, after, plant, card, new_card, news)
 }

@@ -226,3 +226,65 @@ proof fn a_ratio_ignores_scale(
   claim (chance.part.value() > 0) == (ratio.0 > 0)
   claim (chance.part.value() < chance.whole.value()) == (ratio.0 < ratio.1)
 }
+
+// If two sets of facts are in proportion wherever a plant has some makeup, so are their sums.
+pub proof fn sums_keep_proportion(
+  first: [Fact],
+  second: [Fact],
+  plant: Place,
+  makeup: Makeup,
+  up: Int,
+  down: Int,
+) {
+  require every world: World {
+    if world.of(plant) == makeup {
+      up * joint_weight(first, world) == down * joint_weight(second, world)
+    }
+  }
+
+  claim up * weight_of_worlds(first, plant, plant, (makeup, makeup))
+    == down * weight_of_worlds(second, plant, plant, (makeup, makeup))
+
+  partial_sums_keep_proportion(
+    first,
+    second,
+    other_plants(plant, plant, max_plants),
+    plant,
+    world_with(plant, (makeup, makeup)),
+    up,
+    down,
+  )
+}
+
+proof fn partial_sums_keep_proportion(
+  first: [Fact],
+  second: [Fact],
+  others: [Place],
+  plant: Place,
+  sample: World,
+  up: Int,
+  down: Int,
+) {
+  require not others.has(plant)
+  require every world: World {
+    if world.of(plant) == sample.of(plant) {
+      up * joint_weight(first, world) == down * joint_weight(second, world)
+    }
+  }
+
+  claim up * weight_over(first, others, sample) == down * weight_over(second, others, sample)
+
+  last = others.last() else return
+  rest = others[..others.size - 1]
+  partial_sums_keep_proportion(
+    first,
+    second,
+    rest,
+    plant,
+    sample.but(last, :pure_dominant),
+    up,
+    down,
+  )
+  partial_sums_keep_proportion(first, second, rest, plant, sample.but(last, :carrier), up, down)
+  partial_sums_keep_proportion(first, second, rest, plant, sample.but(last, :pure_hidden), up, down)
+}
