@@ -56,7 +56,6 @@ pub fn plan_for(pairing: Pairing, route: Route, goal: Goal) -> Plan {
   }
 
   prospect = prospect_of(pairing, route, goal.aim())
-  proof seedlings.enough_has_even_odds(prospect, goal.room, goal.confidence)
   count = prospect.smallest_count(goal.confidence, goal.room)
   Plan {
     choice: Choice {

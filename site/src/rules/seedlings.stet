@@ -179,13 +179,6 @@ pub proof fn nothing_is_enough_without_hope(prospect: Prospect, confidence: Conf
   }
 }
 
-pub proof fn enough_has_even_odds(prospect: Prospect, count: Size, confidence: Confidence) {
-  claim if is_enough(prospect, count, confidence) { is_enough(prospect, count, 50) }
-
-  big.power_is_nonnegative(prospect.out_of, count)
-  prove all_ways(prospect.cases, prospect.out_of, count) >= 0
-}
-
 proof fn only_hope_gives_a_chance(cases: [Case], out_of: Int, count: Int) {
   require count >= 0, out_of > 0, every case in cases { case.hits <= out_of }
   claim all_miss(cases, out_of, count) <= all_ways(cases, out_of, count)

@@ -51,7 +51,8 @@ pub proof fn a_card_is_reweighed(
   claim news.updates(card.pure_dominant, new_card.pure_dominant)
 
   hidden = card.hidden
-  prove is_chance_for(before, plant, hidden, :pure_dominant, card.pure_dominant)
+
+  // Each card comes from some facts that describe its records, and these are in proportion.
   prove is_chance_for(before, plant, hidden, :pure_hidden, card.pure_hidden)
   prove is_chance_for(after, plant, hidden, :pure_dominant, new_card.pure_dominant)
   prove every facts: List<Fact>, new_facts: List<Fact>, at: Place {
@@ -86,9 +87,6 @@ pub proof fn a_card_is_reweighed(
 
       prove every world: World {
         if world.of(at) == :pure_hidden { joint_weight(facts, world) == 0 }
-      } by {
-        prove makeup_of(before, plant, world) == world.of(at)
-        prove not allows(before, hidden, world)
       }
 
       chances_are_reweighed(
@@ -153,7 +151,6 @@ proof fn chances_are_reweighed(
   )
   inference.sums_keep_proportion(new_facts, facts, at, :pure_hidden, scales.0, 0)
   inference.sums_keep_proportion(facts, facts, at, :pure_hidden, 1, 0)
-  prove inference.weight_of_worlds(new_facts, at, at, (:pure_hidden, :pure_hidden)) == 0
   shares_are_reweighed(
     (
       inference.weight_of_worlds(facts, at, at, (:pure_dominant, :pure_dominant)),
