@@ -26,7 +26,7 @@ The first visit opens an example, and **New** has three more and an empty notebo
 5. After the season, **Record what came up**, keep the best seedling, and the advice moves on. A plan
    for two seasons has **Record the first season**. A count is only ever of its parents' own
    seedlings, so for the second, keep the seedling that was selfed, and count its seed as its own
-   family.
+   family. A test of whether a plant breeds true has its own button.
 
 The notebook is saved in the browser, and can be downloaded and opened again. A form won't save over
 an entry that has changed since it was opened, as in another tab. A save that can't be read is
@@ -61,14 +61,18 @@ which gives every plant a makeup (model.stet). The files are in site/src/rules/.
 | Rule | Proved | Only tested |
 |-|-|-|
 | A plant's chances follow from all of the records. | Each chance on a card, and each weight for two parents together, is exactly its share in a sum over every world. A conflict is reported only if no world fits. Without one, every plant has a reading for each gene, and just the available plants are paired, in every way (findings.stet). | That a conflict blames the entry that was miswritten. |
-| Offspring odds are exact fractions that sum to one. | Each kind of seedling is listed once, with a fraction above zero, and they sum to exactly one (odds.stet). Each fraction is the one that Punnett squares give for the parents' weighted makeups, in one season or two (offspring.stet). | The chance of breeding true. That a fraction is reduced as far as it should be. |
-| The advised count is the smallest that reaches her confidence. | A bed's chance is summed over every makeup of the parents, which its seedlings share (offspring.stet). In the advice and in the table, a count that's said to be enough is the smallest that is, and fits the room. The chance is exactly that count's, and is said to fall short just when it does. A test's count, and the count that a cramped bed would need, are the smallest too. A count that falls short and leaves room to spare comes with exactly the full bed's chance (plans.stet, outlook.stet). No count gets above the chance at which it's said to level off (seedlings.stet). | The chart and the make-believe sowing. |
+| Offspring odds are exact fractions that sum to one. | Each kind of seedling is listed once, with a fraction above zero, and they sum to exactly one (odds.stet). Each fraction is the one that Punnett squares give for the parents' weighted makeups, in one season or two (offspring.stet). | The chance that a seedling which looks right breeds true. That a fraction is reduced as far as it should be. |
+| The advised count is the smallest that reaches her confidence. | A bed's chance is summed over every makeup of the parents, which its seedlings share, whether they have to look right or to breed true (offspring.stet). In the advice and in the table, a count that's said to be enough is the smallest that is, and fits the room. The chance is exactly that count's, and is said to fall short just when it does. A test's count, and the count that a cramped bed would need, are the smallest too. A count that falls short and leaves room to spare comes with exactly the full bed's chance (plans.stet, outlook.stet). No count gets above the chance at which it's said to level off (seedlings.stet). | The chart and the make-believe sowing. |
 | A hidden trait's absence from a family never proves that the parent lacks it. | In any notebook, a plant that may lack a hidden form may also carry it, unless it's a pure line or its own parents would both have to lack it (model.stet). A card's chance is zero or one only where the worlds leave no doubt, so a plant with an unknown parent is never found to lack the form (findings.stet). A percentage reads "0%" or "100%" only when it's exactly that (chance.stet). | The words on the cards. |
 | A kept seedling is one of those counted. | It's weighed once. No chance goes to a world with more kept seedlings of a look than were counted, for a scored trait, so a card gives none to a look that its family had none of (model.stet, findings.stet). | That keeping a seedling leaves its parents as they were. The looks that are drawn. Refusing to keep too many. |
 | Adding an entry loses none. | A new plant goes after the other plants, which stay as they were, and the same holds for a new family. A save that's refused changes nothing (notebook.stet). | Editing, removing, undoing, and two tabs at once. |
-| The best pairing comes first. | The table has a plan for each pairing, and none beats one above it, by the order given below. No pairing beats the first by either route. If any reaches her confidence, the first is advised. A first step is advised only if no pairing has a 50% chance, and is the best plan for two or more of the wanted looks, which it reaches with confidence. No available plant is already known to have all of those. With a target and a pairing, there's no advice only if no pairing has any chance (plans.stet, advice.stet). | That a first step is found whenever there's one, and is the best of those with the most looks. The order of plans that fall short with the same whole percent and seasons. |
+| The best pairing comes first. | The table has a plan for each pairing, and none beats one above it, by the order given below. No pairing beats the first by either route. The rest of this is for advice that goes by looks. If any reaches her confidence, the first is advised. A first step is advised only if no pairing has a 50% chance, and is the best plan for two or more of the wanted looks, which it reaches with confidence. No available plant is already known to have all of those. With a target and a pairing, there's no advice only if no pairing has any chance (plans.stet, advice.stet). | That a first step is found whenever there's one, and is the best of those with the most looks. The order of plans that fall short with the same whole percent and seasons. |
 | A season isn't spent unasked on looks that a plant very likely has. | Under a first step, she's asked to look at a plant just when an available one's chance of all its looks reaches her confidence. It's the likeliest, and then the first listed. That chance is exactly the product of those on its card (advice.stet, likeliest.stet). | Listing the available plants, each with its own card's chance. |
 | A warning never says that a plant lacks a gene that it may have. | A gene is called missing only if every available plant's card lacks it, and a card lacks it only if no world that fits the records gives that plant a copy. A wanted gene is called unlikely just when its likeliest plant's chance is above zero and under 5%, and that chance is exactly what the card leaves (advice.stet, findings.stet). | That a missing gene is always warned of. Listing the available plants, each with its own card's chance. The warnings' words. |
+| For a line, the advice is the first of the four that applies. | The plants that are weighed are just the available ones that are sure to look right, in order of their exact chances and then as listed. Each chance is the product of those on its card, and the looks that it may carry are those in doubt there (purity.stet). Which of the four applies, and to which plants (stage.stet). A line or a test comes with no sowing. Advice for looks alone keeps the same rules as with the switch off, and otherwise the table's first plan is advised (advice.stet). | That advice for looks alone is the very same as with the switch off. That a plan to breed for it has some chance. |
+| A clean test gives exactly the chance that was promised, and one seedling fewer wouldn't do. | Once it's recorded, the plant's card has exactly the promised chance for each gene, whatever else is in the notebook. The promise is the product of those, and no smaller count, from one up, reaches her confidence. The way with fewer seedlings wins, and a tie goes to selfing. The tests fit the room, and stop only at one that doesn't fit (progeny.stet). | That the advised plant and tester are as that proof supposes, so that it holds for all of the genes together. That the button records it for those parents. |
+| No clean test makes a plant certain to breed true. | For any count, the chance after a clean test is certain only if it was before (progeny.stet), and only a certainty reads "100%" (chance.stet). | The same as for the last row, and the words on the page. |
+| With the switch off, every answer is as before. | It's then given none of the four kinds of advice, and the rows above hold for seedlings that look right (advice.stet). | That older notebooks and the examples open with it off. |
 | A save that can't be read is kept until she says so. | The page only throws one away after a question has been answered yes, and otherwise only writes to storage to save the notebook (app.stet). | That a save sets such text aside first, that it's offered as it was, and that only the one she was asked about goes. |
 
 Where the proofs stop:
@@ -87,8 +91,8 @@ Where the proofs stop:
 Some things are checked as it runs. That the notebook is well formed, with no plant its own ancestor
 and no id used twice, is checked at every change and every load, and the proofs about cards and
 pairings rely on the distinct ids. That every other plant has been summed out, that a fraction's
-terms divide exactly when it's reduced, and that a chance isn't over one are checked on every call,
-which would panic and not give a wrong number.
+terms divide exactly when it's reduced, that a chance isn't over one, and that some count makes a
+test convincing are checked on every call, which would panic and not give a wrong number.
 
 ## How it decides
 
@@ -158,6 +162,16 @@ of breeding true, and then as listed. The advice is the first of these that appl
 under any advice. For a plan that counts those, so does the chart, the make-believe sowing says how
 many look right and how many breed true, and the offspring odds add the fraction that breeds true.
 
+The ticket left these to the programmer, and the owner hasn't seen them yet.
+
+- A first test that doesn't fit keeps the way that would need fewer seedlings, so on a tie it's
+  still selfed, though a cross would get further in the same small bed.
+- A plant under 5% isn't named as waiting. If all are under it, the best one's chance is given.
+- A pure line with a look not noted isn't sure to look right, so it gets no test. It's still taken at
+  its word, so a seedling that settles that look can make it the line for certain.
+- Under a line or tests there's no plan in view, so there are no odds, chart or sowing, and the family
+  tree picks out no pair, until she picks a pairing.
+
 ### Size and speed
 
 A notebook holds 20 plants and 20 families, with counts up to 2,000. Every one is worked out in the
@@ -181,6 +195,10 @@ as its answer was drawn.
 | Twenty plants with nothing noted, and twenty families of 500 that show both looks | 60 seconds |
 | The same with no hidden seedling | not finished after four minutes |
 
+The switch made these from a third quicker to about twice as slow, in the notebooks that were tried.
+Advice for looks alone works out two tables. Twenty plants that all get tests take 0.3 seconds, or 6
+if each already has a family of 2,000.
+
 Kept seedlings are slower to weigh where their looks aren't noted and the count leaves both. With
 four genes, nineteen from one family took about 3 seconds. Nine from each of two families, crossed
 in pairs, took 18, or two and a half minutes with their parents' looks not noted either.
@@ -189,7 +207,8 @@ in pairs, took 18, or two and a half minutes with their parents' looks not noted
 
 - site/src/rules/ has the genetics, with no state or views. From the bottom up: `mendel` and
   `chance`; `weights`, `facts` and `inference`; `records`, `notebook` and `findings`; `odds`,
-  `seedlings` and `offspring`; and `plans`, `likeliest`, `advice`, `outlook` and `report`.
+  `seedlings` and `offspring`; `plans` and `likeliest`; `purity`, `progeny` and `stage`, which are for
+  a line that breeds true; and `advice`, `outlook` and `report`.
 - rules/model.stet is only for proofs, and rules/proofs/ has the longer lemmas. A change to what a
   record means has to be made in both `model` and `findings`.
 - site/src/state.stet has the saved notebook, answer.stet what follows from it, and editing.stet the
