@@ -88,7 +88,7 @@ spec fn Test.is_for(self, hopeful: Hopeful, tester: Id?, confidence: Int) -> Boo
       == fraction_if_clean(hopeful.genes, @way(), @count)
 }
 
-// Whether the first few plants have their tests, and the rest wait.
+// Whether the plants have their tests, up to the first that doesn't fit, and the rest wait.
 pub spec fn Tests.are_for(
   self,
   plants: [Hopeful],
@@ -101,6 +101,10 @@ pub spec fn Tests.are_for(
   1 <= @sown.size <= plants.size
     and @waiting == plants[@sown.size..].map(hopeful => hopeful.plant)
     and @sown.sum(test => test.count) <= goal.room
+    and (if plants.get(@sown.size) is some(next) {
+      unsown = test_for(next, tester_for(next, records, findings), goal.confidence)
+      @sown.sum(test => test.needed) + unsown.needed > goal.room
+    })
     and every at, test in @sown {
       test.is_for(plants[at], tester_for(plants[at], records, findings), goal.confidence)
         and test.count == min(test.needed, goal.room)
