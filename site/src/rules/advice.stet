@@ -154,6 +154,8 @@ fn stepping_stone(records: Records, findings: Findings, goal: Goal) -> Plan? {
     )
   })
 
+  // The proof of the loop is slow without this step.
+  prove every part in new_parts { is_new(part, records, findings) }
   for size in reverse 2..goal.target.all.size {
     var plans = List<Plan>()
     for target in new_parts {
