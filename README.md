@@ -17,7 +17,8 @@ The first visit opens an example, and **New** has three more and an empty notebo
 
 1. Pick the looks that you want, how sure you want to be, and how many seedlings you have room for.
    **Genes** chooses up to four traits to follow, and which look of each is dominant. **It must breed
-   true** asks for a line whose seed all has those looks, and not just for one plant.
+   true** asks for a line whose seed all has those looks, and not just for one plant. Set **Seeds
+   that survive** under 100%, and the advice says how many seeds to sow.
 2. Add your plants, with any parents or siblings that you know of. Each card shows what the plant
    carries, or may carry.
 3. Add any families of seedlings that you've counted.
@@ -162,7 +163,7 @@ of breeding true, and then as listed. The advice is the first of these that appl
 under any advice. For a plan that counts those, so does the chart, the make-believe sowing says how
 many look right and how many breed true, and the offspring odds add the fraction that breeds true.
 
-The ticket left these to the programmer, and the owner hasn't seen them yet.
+The owner has agreed to these too.
 
 - A first test that doesn't fit keeps the way that would need fewer seedlings, so on a tie it's
   still selfed, though a cross would get further in the same small bed.
@@ -171,6 +172,41 @@ The ticket left these to the programmer, and the owner hasn't seen them yet.
   its word, so a seedling that settles that look can make it the line for certain.
 - Under a line or tests there's no plan in view, so there are no odds, chart or sowing, and the family
   tree picks out no pair, until she picks a pairing.
+
+### When some seeds are lost
+
+**Seeds that survive** is a whole percent from 10 to 100, and each seed has that chance, whatever its
+genes or the other seeds do. It's saved, downloaded and undone with the rest of the goal. It's 100 in
+the examples and in new and older notebooks, and at 100 nothing here applies.
+
+The cards, the advised pairing and every count of seedlings are worked out without it. The table, the
+odds, the chart, the make-believe sowing, the recorded counts and the room all go by seedlings. The
+advice, or a pairing that she picks, then leads with the seeds, and she raises all that live. There
+are never fewer seeds than seedlings, and the room doesn't limit them.
+
+- **A plan that reaches her confidence** gets the fewest seeds that still reach it, and their chance.
+  One that's sown as a test gets the fewest that reach it if the genes are there.
+- **A test of whether a plant breeds true** gets the fewest seeds whose chance of giving all of its
+  seedlings reaches her confidence. The total is the sum of the tests' seeds.
+- **A full bed** gets enough to fill it on average, which is the room divided by the share, rounded
+  up. That's for a plan or a first test that wants more room than she has, and for the full bed
+  that's offered beside a test. Its chance is given for the seedlings.
+- **In a plan for two seasons,** the seeds are for the second if the first raises one seedling, and
+  otherwise for the first. The other season is sown as a pinch and thinned, so it loses nothing.
+
+The ticket left these to the programmer, and the owner hasn't seen them yet.
+
+- **Only a full bed's seeds come from dividing by the share,** as she did by hand. Dividing gives the
+  same number in each of the ticket's cases, but elsewhere it breaks the rule that the advised count
+  is the smallest that reaches her confidence. For one sure seedling at 50% it gives 2 seeds, which
+  fail one time in four, and 95% takes 5. For a test of 6 at 80% it gives 8, which come up short one
+  time in five, and 95% takes 10. It can also be too many: at 99%, the trial plot's 23 seedlings need
+  only 23 seeds.
+- Her confidence applies to each test's seeds by itself, and not to all of the tests together.
+- A count that only just fits the room isn't a full bed, and gets the seeds that keep her confidence.
+- If the chance that the parents have the genes is exactly her confidence, one seedling may reach it
+  though no number of seeds does. The page says so, gives the seeds that would raise that seedling
+  with her confidence, and gives their true, lower chance.
 
 ### Size and speed
 
