@@ -2,7 +2,7 @@
 // ill-formed is refused, and so is a saved notebook that has been damaged.
 import json { Json }
 import ./records { Family, Id, Plant, Problem, Records }
-import ./seedlings { Confidence, Room }
+import ./seedlings { Confidence, Room, Survival }
 import ./traits { Aim, Look, Looks, Trait }
 
 pub data Goal {
@@ -10,11 +10,14 @@ pub data Goal {
   confidence: Confidence = 95,
   room: Room = 200,
   must_breed_true: Bool = false,
+  survival: Survival = 100,
 }
 
 pub fn Goal.aim(self) -> Aim { Aim { looks: @target, must_breed_true: @must_breed_true } }
 
 pub fn Goal.for_looks_alone(self) -> Goal { Goal { ..self, must_breed_true: false } }
+
+pub fn Goal.without_losses(self) -> Goal { Goal { ..self, survival: 100 } }
 
 pub type Notebook {
   pub readonly records: Records,

@@ -24,17 +24,18 @@ pub fn report_on(question: Question, last: Report? = none) -> Report {
     identical(some(shown), outlook_for(result.findings, shown.choice, question.goal))
   }
 
-  (records, goal) = (question.records, question.goal)
+  // The advice goes by seedlings, so it's never told how many seeds survive.
+  (records, goal) = (question.records, question.goal.without_losses())
   same_records = last is some(it) and it.question.records == records
   findings = if last is some(it) and same_records { it.findings } else { infer(records) }
-  advice = if last is some(it) and same_records and it.question.goal == goal {
+  advice = if last is some(it) and same_records and it.question.goal.without_losses() == goal {
     it.advice
   } else {
     advise(records, findings, goal)
   }
 
   outlook = if choice_to_show(question, advice) is some(choice) {
-    outlook_for(findings, choice, goal)
+    outlook_for(findings, choice, question.goal)
   } else {
     none
   }

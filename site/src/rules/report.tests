@@ -1,7 +1,7 @@
 import ./helpers { add_family, add_plant, offspring }
 import ./notebook { Notebook }
 import ./records { Count, Plant }
-import ./seedlings { Confidence }
+import ./seedlings { Confidence, Survival }
 import ./traits { Look, Looks }
 
 type Few = Int where 0 <= it <= 4
@@ -20,6 +20,7 @@ type Step =
   | flip_the_switch
   | be_sure(Confidence)
   | make_room(Bed)
+  | lose_seeds(Survival)
   | compare(Few, Few)
 
 fn plant_at(book: Notebook, at: Few) -> Plant { book.records.plants[at % book.records.plants.size] }
@@ -50,6 +51,7 @@ fn apply(edit book: Notebook, step: Step) {
     :flip_the_switch => book.goal.must_breed_true = not book.goal.must_breed_true
     :be_sure(confidence) => book.goal.confidence = confidence
     :make_room(room) => book.goal.room = room
+    :lose_seeds(survival) => book.goal.survival = survival
     else => {}
   }
 }

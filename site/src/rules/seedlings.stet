@@ -14,6 +14,9 @@ pub type Confidence = Int where 50 <= it <= 99
 // The most seedlings that she can raise.
 pub type Room = Int where 1 <= it <= max_room, "Enter a whole number from 1 to 2,000."
 
+// The chance that a seed gives a seedling that lives to be scored, in percent.
+pub type Survival = Int where 10 <= it <= 100, "Enter a whole number from 10 to 100."
+
 // One way that the parents might be, in which `hits` seedlings in every `out_of` are on target.
 pub data Case { weight: Nat, hits: Size }
 

@@ -1,7 +1,7 @@
-// What the breeder is after, how sure she wants to be, and how much room she has.
+// What the breeder is after, how sure she wants to be, her room, and how many seeds survive.
 import icons { Icon }
 import ../editing
-import ../rules/seedlings { Room }
+import ../rules/seedlings { Room, Survival }
 import ../rules/traits { Look, Trait }
 import ../state
 import ./millet { Millet }
@@ -61,6 +61,18 @@ pub view GoalBar() {
           "seedlings"
         </span>
       </label>
+      <label class="survival">
+        "Seeds that survive"
+        <span class="input">
+          <input
+            aria-label="Seeds that survive"
+            inputmode="numeric"
+            value={state.goal.survival}
+            on.change={set_survival(value)}
+          />
+          "%"
+        </span>
+      </label>
     </div>
   </section>
 }
@@ -70,6 +82,8 @@ fn want(trait: Trait, look: Look?) { state.change(book => book.goal.target.set(t
 fn ask_for_a_line(is_on: Bool) { state.change(book => book.goal.must_breed_true = is_on) }
 
 fn set_room(room: Room) { state.change(book => book.goal.room = room) }
+
+fn set_survival(survival: Survival) { state.change(book => book.goal.survival = survival) }
 
 // A choice between a trait's two looks. `neither` names the choice of none.
 pub view LookPicker(trait: Trait, look: Look?, neither: Str, on.pick: Look?) {

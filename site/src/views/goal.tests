@@ -1,6 +1,8 @@
+import json
 import test_tabs { css }
 import ../rules/examples { Example }
-import ./pages { open_page, open_to_breed_true, verdict }
+import ../rules/notebook { Notebook }
+import ./pages { open_page, open_to_breed_true, type_survival, verdict }
 
 with test_tabs
 
@@ -35,4 +37,52 @@ test "the switch is downloaded with the notebook, and is off in each example" {
   tab.add_file("saved.json", "application/json", tab.downloads()[0].body)
   tab.type(css("input[type=file]"), "saved.json")
   expect tab.is_checked(switch)
+}
+
+const share = "Seeds that survive"
+
+test "the share that survives starts at 100%, is undone and redone, and lasts through a reload" {
+  tab = open_page()
+  expect tab.value(share) == "100"
+  type_survival(tab, "80")
+  tab.click("Undo")
+  expect tab.value(share) == "100"
+  tab.click("Redo")
+  tab.reload()
+  expect tab.value(share) == "80"
+}
+
+test "the share is downloaded with the notebook, and is 100% in each example and a new notebook" {
+  tab = open_page()
+  type_survival(tab, "80")
+  tab.click("Download")
+  tab.click("New")
+  tab.click(each(Example.all.map(it => "Example: {it.title}") + ["An empty notebook"]))
+  expect tab.value(share) == "100"
+  tab.add_file("saved.json", "application/json", tab.downloads()[0].body)
+  tab.type(css("input[type=file]"), "saved.json")
+  expect tab.value(share) == "80"
+}
+
+test "only a whole percent from 10 to 100 is taken as the share" {
+  (typed, kept) = each(("9", 70), ("101", 70), ("80.5", 70), ("", 70), ("10", 10), ("100", 100))
+  tab = open_page()
+  type_survival(tab, "70")
+  type_survival(tab, typed)
+  tab.click("Download")  // Text that is refused stays in the field until she leaves it.
+  expect tab.value(share) == "{kept}"
+  expect json.decode<Notebook>(tab.stored(:local, "notebook") else "").goal.survival == kept
+}
+
+test "a notebook that was saved before there was a share opens at 100%" {
+  tab = open_page()
+  type_survival(tab, "80")
+  tab.store(
+    :local,
+    "notebook",
+    `{"records":{"genes":{"all":["short"]}},"goal":{"target":{"all":["tall"]},"confidence":90,"room":40,"must_breed_true":true},"next_id":1}`,
+  )
+
+  tab.reload()
+  expect tab.value("Room for seedlings") == "40" and tab.value(share) == "100"
 }

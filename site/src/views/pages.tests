@@ -27,6 +27,11 @@ pub fn open_to_breed_true(take book: Notebook) -> BrowserTab {
   open_with(book)
 }
 
+pub fn type_survival(tab: BrowserTab, percent: Str) {
+  tab.type("Seeds that survive", percent)
+  tab.press("enter")
+}
+
 // The advice's heading, its count and its promise. Like the next two, it waits for the answer.
 pub fn verdict(tab: BrowserTab) -> List<Text> {
   settle()
