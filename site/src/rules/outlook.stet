@@ -1,11 +1,12 @@
 // All that the page says about the one plan that's being looked at.
-import ./chance { Chance }
+import ./chance { Chance, nat }
 import ./findings { Findings }
 import ./notebook { Goal }
 import ./odds { Odds }
 import ./offspring { follows_mendel, is_uniform, odds_of, prospect_of, true_breeding }
 import ./plans { Choice }
 import ./seedlings { Prospect, Room, is_chance_with, is_smallest, max_room }
+import ./seeds { seeds_to_fill, seeds_to_raise }
 
 pub type Sowing =
   | enough(count: Room)  // It's the smallest count that reaches the confidence.
@@ -13,6 +14,15 @@ pub type Sowing =
   | test(count: Room)  // It's the smallest count that would, if the parents have the genes.
   | thin  // It would take more than the page can work out, or more than a bed even as a test.
   | hopeless
+
+// What the number of seeds was chosen for. Each chance is that at least one lives and is on target.
+pub type Sizing =
+  | enough(chance: Chance)  // They're the fewest that reach the confidence.
+  | test(chance: Chance)    // They're the fewest that would, if the parents have the genes.
+  | short(chance: Chance)   // The seedlings reach it, but no number of seeds quite does.
+  | full_bed
+
+pub data Seeds { count: Size, sizing: Sizing }
 
 pub data Outlook {
   choice: Choice,
@@ -27,6 +37,7 @@ pub data Outlook {
   true_breeding: Chance?,  // That a seedling which looks right breeds true.
   true_share: Chance?,     // That any one seedling does. It's there if the plan counts those.
   is_uniform: Bool,
+  seeds: Seeds?,  // It's there if some seeds are lost, unless the sowing is hopeless.
 }
 
 spec fn Sowing.is_for(self, prospect: Prospect, goal: Goal) -> Bool {
@@ -111,6 +122,7 @@ pub fn outlook_for(findings: Findings, choice: Choice, goal: Goal) -> Outlook? {
       none
     },
     is_uniform: is_uniform(pairing, choice.target),
+    seeds: seeds_for(prospect, sowing, goal),
   }
 }
 
@@ -127,5 +139,31 @@ fn sowing_for(prospect: Prospect, goal: Goal) -> Sowing {
     :test(count)
   } else {
     :thin
+  }
+}
+
+// Dividing the seedlings by the share that survives would only give them on average, and may fall
+// short of her confidence. So the seeds are counted as the seedlings were, with the losses put in.
+fn seeds_for(prospect: Prospect, sowing: Sowing, goal: Goal) -> Seeds? {
+  (confidence, survival) = (goal.confidence, goal.survival)
+  if survival == 100 { return none }
+  sown = prospect.after_losses(survival)
+  match sowing {
+    :enough(seedlings) => {
+      if sown.ceiling().is_above(Chance(nat(confidence), nat(100))) {
+        count = sown.fewest(confidence)
+        return Seeds { count, sizing: :enough(sown.chance_with(count)) }
+      }
+
+      count = seeds_to_raise(seedlings, survival, confidence)
+      Seeds { count, sizing: :short(sown.chance_with(count)) }
+    }
+    :test(_) => {
+      hopeful = prospect.if_possible() else panic("a test has some hope")
+      count = hopeful.after_losses(survival).fewest(confidence)
+      Seeds { count, sizing: :test(sown.chance_with(count)) }
+    }
+    :cramped(_) | :thin => Seeds { count: seeds_to_fill(goal.room, survival), sizing: :full_bed }
+    :hopeless => none
   }
 }

@@ -49,6 +49,12 @@ pub spec fn is_smallest(prospect: Prospect, found: Room?, confidence: Int, room:
     and every fewer in 0..(found else room + 1) { not is_enough(prospect, fewer, confidence) }
 }
 
+// The same where there's no limit.
+pub spec fn is_fewest(prospect: Prospect, count: Int, confidence: Int) -> Bool {
+  is_enough(prospect, count, confidence)
+    and every fewer in 0..count { not is_enough(prospect, fewer, confidence) }
+}
+
 // Whether this is exactly the chance that at least one of `count` seedlings is on target.
 pub spec fn is_chance_with(prospect: Prospect, count: Int, chance: Chance) -> Bool {
   ways = all_ways(prospect.cases, prospect.out_of, count)
@@ -67,12 +73,34 @@ pub fn Prospect.smallest_count(self, confidence: Confidence, room: Room) -> Room
   claim is_smallest(self, result, confidence, room)
   claim (result is not none) == is_enough(self, room, confidence)
 
+  count = @search(confidence, room)
+  if count <= room { count } else { none }
+}
+
+// The same with no limit. It never ends unless the ceiling is above the confidence.
+pub fn Prospect.fewest(self, confidence: Confidence) -> Size {
+  claim is_fewest(self, result, confidence)
+
+  var limit: Size = max_room
+  loop {
+    count = @search(confidence, limit)
+    if count <= limit { return count }
+    limit *= 16
+  }
+}
+
+// The smallest count that's enough, or else one more than the limit.
+fn Prospect.search(self, confidence: Confidence, limit: Size) -> Size {
+  claim 1 <= result <= limit + 1 and (result > limit or is_enough(self, result, confidence))
+  claim every fewer in 0..result { not is_enough(self, fewer, confidence) }
+  claim (result <= limit) == is_enough(self, limit, confidence)
+
   // The estimate is nearly always right, which saves most of the exact search. Any would be safe.
-  estimate = @estimate_count(confidence, room)
-  var too_few = 0, enough = room + 1
+  estimate = @estimate_count(confidence, limit)
+  var too_few = 0, enough = limit + 1
   while too_few + 1 < enough {
     invariant not is_enough(self, too_few, confidence)
-    invariant enough > room or is_enough(self, enough, confidence)
+    invariant enough > limit or is_enough(self, enough, confidence)
 
     count = next_count_to_try(too_few, enough, estimate)
     if @chance_with(count).is_at_least(confidence) { enough = count } else { too_few = count }
@@ -82,7 +110,7 @@ pub fn Prospect.smallest_count(self, confidence: Confidence, room: Room) -> Room
     more_is_never_worse(self, fewer, too_few, confidence)
   }
 
-  if enough <= room { enough } else { none }
+  enough
 }
 
 fn next_count_to_try(too_few: Int, enough: Int, estimate: Int) -> Int {
@@ -129,6 +157,14 @@ pub fn Prospect.if_possible(self) -> Prospect? {
   if cases.is_empty() { none } else { Prospect { cases, out_of: @out_of } }
 }
 
+// The prospect for seeds in place of seedlings. A seed is on target only if it also survives.
+pub fn Prospect.after_losses(self, survival: Survival) -> Prospect {
+  Prospect {
+    cases: @cases.map(case => Case { weight: case.weight, hits: case.hits * survival }),
+    out_of: @out_of * 100,
+  }
+}
+
 fn Prospect.hopeful_cases(self) -> List<Case> {
   @cases.filter(case => case.hits > 0 and not case.weight.is_zero())
 }
@@ -158,8 +194,8 @@ pub fn Prospect.rough_chances(self, most: Size) -> List<F64> {
   chances
 }
 
-fn Prospect.estimate_count(self, confidence: Confidence, room: Room) -> Int {
-  @rough_chances(room).find_where(chance => chance * 100.0 >= F64(confidence)) else room + 1
+fn Prospect.estimate_count(self, confidence: Confidence, limit: Size) -> Int {
+  @rough_chances(limit).find_where(chance => chance * 100.0 >= F64(confidence)) else limit + 1
 }
 
 // However many she raises, the chance is never above the ceiling.
