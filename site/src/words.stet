@@ -48,6 +48,10 @@ pub fn pollination_text(records: Records, mother: Id, father: Id) -> Text {
   if mother == father { "Self-pollinate {her}" } else { "Cross {her} × {him}" }
 }
 
+pub fn seedlings_text(count: Int) -> Text { count.with_noun("seedling", "seedlings") }
+
+pub fn seeds_text(count: Int) -> Text { count.with_noun("seed", "seeds") }
+
 pub fn origin_text(records: Records, plant: Plant) -> Text {
   if records.parents_of(plant) is some(parents) { return "From {parents_text(records, parents)}" }
   if plant.origin == :pure_line { "Pure line" } else { "Background unknown" }

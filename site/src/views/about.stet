@@ -14,7 +14,7 @@ pub view About() {
       </p>
       <p>
         <b>"Seedlings that grow up. "</b>
-        "The count is of plants that live to be scored, so sow extra for losses. Odds are exact, and percentages are rounded down."
+        "A count of seedlings is of plants that live to be scored. To allow for losses, set “Seeds that survive” in your goal, and the advice will say how many seeds to sow. Odds are exact, and percentages are rounded down."
       </p>
       <p>
         <b>"Your notebook stays here. "</b>

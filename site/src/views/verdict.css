@@ -45,6 +45,7 @@
 .looks-alone { font-size: 0.9rem; }
 .count { font: 1.3rem / 1.25 var(--font-heading); }
 .count strong { font-size: 2.6rem; color: var(--primary-text); }
+.beside { white-space: nowrap; }
 .scene { display: flex; align-items: center; gap: 0.3rem; --millet-height: 9.5rem; }
 .scene b { font-size: 1.4rem; font-weight: 400; color: var(--muted-foreground); }
 figure { display: grid; justify-items: center; margin: 0; width: 5rem; }

@@ -1,11 +1,12 @@
-// The advice itself: which plants to pair, and how many seedlings to raise.
+// The advice itself: which plants to pair, and how many seeds to sow or seedlings to raise.
 import ../answer
 import ../editing
-import ../rules/outlook { Outlook }
+import ../rules/outlook { Outlook, Seeds }
 import ../rules/plans { Choice }
 import ../rules/progeny { Tests }
 import ../rules/purity { Hopeful }
 import ../rules/records { Id, Parents }
+import ../rules/seeds { seeds_to_fill }
 import ../rules/traits { Looks, listed }
 import ../state
 import ../words
@@ -18,7 +19,7 @@ pub view Verdict(outlook: Outlook) {
 
   <section
     class="panel verdict"
-    class.short-of-it={outlook.sowing is not :enough(_)}
+    class.short-of-it={outlook.sowing is not :enough(_) or outlook.seeds?.sizing is some(:short(_))}
     id="advice"
     tabindex="-1"
     aria-label="Advice"
@@ -109,26 +110,73 @@ view Count(outlook: Outlook) {
     return
   }
 
-  <p class="count">
-    "Raise " <strong>{outlook.count.with_commas()}</strong>
-    if outlook.count == 1 { " seedling" } else { " seedlings" }
+  <Amount seedlings={outlook.count} seeds={outlook.seeds?.count}>
     if outlook.sowing is :test(_) { " as a test" }
     if outlook.choice.route == :then_self {
-      if outlook.is_uniform { " in the second season" } else { " in each of two seasons" }
+      if outlook.is_uniform {
+        " in the second season"
+      } else if outlook.seeds is none {
+        " in each of two seasons"
+      } else {
+        " in the first season"
+      }
     }
-  </p>
+  </Amount>
   <p class="promise">
-    "The chance that at least one is {target}{breeding} is " <b>{outlook.chance.percent_text()}</b>
+    if outlook.seeds is none { "The" } else { "With {words.seedlings_text(outlook.count)}, the" }
+    " chance that at least one is {target}{breeding} is " <b>{outlook.chance.percent_text()}</b>
     if outlook.sowing is :enough(_) {
       "."
     } else {
       ", which is short of your {answer.goal.confidence}%."
     }
   </p>
+  if outlook.seeds is some(seeds) { <Losses seeds={seeds}/> }
+}
+
+// The headline's number, which is the seeds if there are any. The children say when or what for.
+view Amount(seedlings: Int, seeds: Int?, children: view()) {
+  <p class="count">
+    if seeds is some(count) {
+      "Sow " <strong>{count.with_commas()}</strong>
+      if count == 1 { " seed" } else { " seeds" }
+      children()
+      ", " <span class="beside">"for {words.seedlings_text(seedlings)}"</span>
+    } else {
+      "Raise " <strong>{seedlings.with_commas()}</strong>
+      if seedlings == 1 { " seedling" } else { " seedlings" }
+      children()
+    }
+  </p>
+}
+
+view Losses(seeds: Seeds) {
+  (confidence, survival) = (answer.goal.confidence, answer.goal.survival)
+  sown = "With {words.seeds_text(seeds.count)} and {survival}% surviving, it's "
+
+  <p class="losses">
+    match seeds.sizing {
+      :enough(chance) => {
+        {sown} <b>{chance.percent_text()}</b>
+        ". That's the fewest seeds that reach {confidence}%."
+      }
+      :test(chance) => {
+        {sown} <b>{chance.percent_text()}</b>
+        ". If the genes are there, that's the fewest seeds that reach {confidence}%."
+      }
+      :short(chance) => {
+        {sown} <b>{chance.percent_text()}</b>
+        ". No number of seeds quite reaches your {confidence}%."
+      }
+      :full_bed => "With {survival}% surviving, that's enough seeds to fill the bed on average."
+    }
+    " Raise all that live."
+  </p>
 }
 
 view TwoSeasons(outlook: Outlook) {
-  seedlings = outlook.count.with_noun("seedling", "seedlings")
+  seedlings = words.seedlings_text(outlook.count)
+  sown = outlook.seeds.map(seeds => "{words.seeds_text(seeds.count)}, for {seedlings}")
   recording = "To record that season, {words.counting_selfed_seed}"
 
   <ol class="seasons">
@@ -136,9 +184,17 @@ view TwoSeasons(outlook: Outlook) {
       <li>
         <b>"Next season. "</b>"Raise one seedling. They'd all have the same genes for your target."
       </li>
-      <li><b>"The season after. "</b>"Self it, and raise {seedlings}. {recording}"</li>
+      <li>
+        <b>"The season after. "</b>
+        if sown is some(seeds) { "Self it, and sow {seeds}" } else { "Self it, and raise {seedlings}" }
+        ". {recording}"
+      </li>
     } else {
-      <li><b>"Next season. "</b>"Raise {seedlings}, and keep them whatever their looks."</li>
+      <li>
+        <b>"Next season. "</b>
+        if sown is some(seeds) { "Sow {seeds}" } else { "Raise {seedlings}" }
+        ", and keep them whatever their looks."
+      </li>
       <li><b>"The season after. "</b>"Self each, and raise one seedling from each. {recording}"</li>
     }
   </ol>
@@ -164,20 +220,31 @@ fn stepping_stone_remark(choice: Choice) -> Text? {
 
 fn count_remark(outlook: Outlook) -> Text? {
   confidence = answer.goal.confidence
+
+  // Beside a number of seeds, these have to say what they count.
+  (fewest, one, all) = if outlook.seeds is none {
+    ("fewest", "one", "all")
+  } else {
+    ("fewest seedlings", "one seedling", "all the seedlings")
+  }
+
   match outlook.sowing {
     :enough(1) | :hopeless => none
-    :enough(count) => "That's the fewest that reach {confidence}%. With {(count - 1).with_commas()} it's {outlook.with_one_fewer.percent_text()}."
+    :enough(count) => "That's the {fewest} that reach {confidence}%. With {(count - 1).with_commas()} it's {outlook.with_one_fewer.percent_text()}."
     :cramped(needed) =>
-      "That's all you have room for. It would take {needed.with_commas()} to reach {confidence}%."
-    :test(1) => "If the genes are there, one is enough to reach {confidence}%."
-    :test(count) => "If the genes are there, {count.with_commas()} is the fewest that reach {confidence}%. Finding none would make that less likely, but wouldn't rule it out."
-    :thin => "That's all you have room for, and even 2,000 wouldn't reach {confidence}%."
+      "That's {all} you have room for. It would take {needed.with_commas()} to reach {confidence}%."
+    :test(1) => "If the genes are there, {one} is enough to reach {confidence}%."
+    :test(count) => "If the genes are there, {count.with_commas()} is the {fewest} that reach {confidence}%. Finding none would make that less likely, but wouldn't rule it out."
+    :thin => "That's {all} you have room for, and even 2,000 wouldn't reach {confidence}%."
   }
 }
 
 fn full_bed_remark(outlook: Outlook) -> Text? {
   chance = try outlook.with_full_bed
-  "A full bed of {answer.goal.room.with_commas()} would have a {chance.percent_text()} chance."
+  (room, survival) = (answer.goal.room, answer.goal.survival)
+  remark = "A full bed of {room.with_commas()} would have a {chance.percent_text()} chance."
+  if outlook.seeds is none { return remark }
+  "{remark} It takes {words.seeds_text(seeds_to_fill(room, survival))} to fill it on average."
 }
 
 fn doubt_remark(outlook: Outlook) -> Text? {
