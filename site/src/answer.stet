@@ -59,6 +59,7 @@ pub live goal = @shown.question.goal
 pub live findings = @shown.findings
 pub live advice = @shown.advice
 pub live outlook = @shown.outlook
+pub live test_seeds = @shown.test_seeds
 
 task keep_up {
   restart on @question, @is_stale

@@ -93,7 +93,7 @@ view Counsel() {
   } else if answer.advice.stage is some(:has_line(line)) {
     <Line line={line}/>
   } else if answer.advice.stage is some(:testing(tests)) {
-    <Testing tests={tests}/>
+    <Testing tests={tests} seeds={answer.test_seeds}/>
   } else {
     <NoVerdict/>
   }

@@ -5,11 +5,18 @@ import ./notebook { Goal }
 import ./outlook { Outlook, outlook_for }
 import ./plans { Choice }
 import ./records { Id, Records }
+import ./seeds { seeds_for_test }
 
 // `compared` is a pairing to look at in place of the advised one.
 pub data Question { records: Records, goal: Goal, compared: (Id, Id)? = none }
 
-pub data Report { question: Question, findings: Findings, advice: Advice, outlook: Outlook? }
+pub data Report {
+  question: Question,
+  findings: Findings,
+  advice: Advice,
+  outlook: Outlook?,
+  test_seeds: List<Size>?,  // The seeds for each advised test, if some seeds are lost.
+}
 
 // Whatever still holds in the last report is used again.
 pub fn report_on(question: Question, last: Report? = none) -> Report {
@@ -40,7 +47,12 @@ pub fn report_on(question: Question, last: Report? = none) -> Report {
     none
   }
 
-  Report { question, findings, advice, outlook }
+  Report { question, findings, outlook, test_seeds: test_seeds_for(advice, question.goal), advice }
+}
+
+fn test_seeds_for(advice: Advice, goal: Goal) -> List<Size>? {
+  some(:testing(tests)) = advice.stage else return none
+  if goal.survival == 100 { none } else { tests.sown.map(test => seeds_for_test(test, goal)) }
 }
 
 fn choice_to_show(question: Question, advice: Advice) -> Choice? {

@@ -83,3 +83,28 @@ test "after any change, a report that reuses the last is the same as a fresh one
     expect row.count == if shown.sowing is :enough(count) { count } else { none }
   }
 }
+
+test "losses change no card and no advice, and never leave fewer seeds than seedlings" (
+  steps: List<Step>,
+  survival: Survival,
+  must_breed_true: Bool,
+) {
+  var book = Notebook()
+  book.goal.must_breed_true = must_breed_true
+  add_plant(edit book, [:short, :early, :smooth], :pure_line)
+  add_plant(edit book, [:short, :early, :bristled])
+  for step in steps.first_items(8) {
+    apply(edit book, step) catch _ {}
+  }
+
+  goal = book.current_goal()
+  whole = report_on(Question { records: book.records, goal: Goal { ..goal, survival: 100 } })
+  lossy = report_on(Question { records: book.records, goal: Goal { ..goal, survival } })
+  expect lossy.findings == whole.findings and lossy.advice == whole.advice
+  expect lossy.outlook.map(it => Outlook { ..it, seeds: none }) == whole.outlook
+  expect whole.test_seeds is none
+  if lossy.outlook is some(it) and it.seeds is some(seeds) { expect seeds.count >= it.count }
+  if lossy.advice.stage is some(:testing(tests)) and lossy.test_seeds is some(seeds) {
+    for at, test in tests.sown { expect seeds[at] >= test.count }
+  }
+}

@@ -1,7 +1,16 @@
 // How many seeds give a number of seedlings, when each seed may be lost.
 import big { Nat }
 import ./chance { nat }
+import ./notebook { Goal }
+import ./progeny { Test }
 import ./seedlings { Confidence, Room, Survival }
+
+// A test only keeps its promise with all of its seedlings, so it's sown to give them with her
+// confidence. One that didn't fit is a full bed.
+pub fn seeds_for_test(test: Test, goal: Goal) -> Size {
+  if test.count < test.needed { return seeds_to_fill(test.count, goal.survival) }
+  seeds_to_raise(test.count, goal.survival, goal.confidence)
+}
 
 // The fewest seeds that fill a bed on average.
 pub fn seeds_to_fill(room: Room, survival: Survival) -> Size { (100 * room).ceil_div(survival) }

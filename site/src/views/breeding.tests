@@ -6,7 +6,7 @@ import ../rules/notebook { Notebook, unsaved }
 import ../rules/records { Count, Id, Origin, Plant }
 import ../rules/seedlings { Room }
 import ../rules/traits { Look, Looks }
-import ./pages { open_to_breed_true, remarks, verdict }
+import ./pages { open_to_breed_true, remarks, type_survival, verdict }
 
 with test_tabs
 
@@ -248,6 +248,57 @@ test "one smooth seedling leaves only Bea and Cleo to test" {
   tab = after_testing_ada("5", smooth: "1")
   expect tests(tab) == crossed_with_dwarf("Bea") + crossed_with_dwarf("Cleo")
   expect waiting(tab).is_empty()
+}
+
+test "at 95% surviving each test takes 7 seeds, and a line takes none" {
+  tab = open_to_breed_true(with_daughters())
+  type_survival(tab, "95")
+  expect verdict(tab)[1] == "Sow 21 seeds in all, for 18 seedlings"
+  expect tests(tab) == ["Ada", "Bea", "Cleo"].flat_map(
+    name => [
+      "Cross {name} × Dwarf 23",
+      "Sow 7 seeds, for 6 seedlings, and watch for smooth.",
+      "The chance that {name} breeds true is 33.3% now, and 96.9% after a clean test of 6 seedlings.",
+      "Selfing would take 13 seedlings. The cross's seedlings aren't the line.",
+    ].list()
+  )
+  expect tab.texts(css(".losses")) == [
+    "With 95% surviving, a test's seeds are the fewest that give all of its seedlings at least 95% of the time. Raise all that live.",
+  ]
+
+  tab.click("Record the test of Ada")
+  tab.type("Number bristled", "6")
+  tab.click("Save")
+  expect verdict(tab)[0] == "Save the selfed seed of Ada"
+  expect not tab.has_text(css(".verdict"), "seeds")
+}
+
+fn sowings(tab: BrowserTab) -> List<Text> { tests(tab).filter(it => it.starts_with("Sow ")) }
+
+test "each test has its own seeds, and the total is their sum" {
+  tab = after_testing_ada("5")
+  type_survival(tab, "80")
+
+  // Dividing would give 8 seeds for 6 seedlings, which leave too few one time in five.
+  expect sowings(tab) == [
+    "Sow 2 seeds, for 1 seedling, and watch for smooth.",
+    "Sow 10 seeds, for 6 seedlings, and watch for smooth.",
+    "Sow 10 seeds, for 6 seedlings, and watch for smooth.",
+  ]
+  expect verdict(tab)[1] == "Sow 22 seeds in all, for 13 seedlings"
+}
+
+test "the tests share the room by seedlings, and only one that doesn't fit is a full bed" {
+  (room, total, how): (Room, Text, Text) = each(
+    (12, "Sow 20 seeds in all, for 12 seedlings", "at least 95% of the time"),
+    (6, "Sow 10 seeds, for 6 seedlings", "at least 95% of the time"),
+    (5, "Sow 7 seeds, for 5 seedlings", "to fill the bed on average"),
+  )
+
+  tab = open_to_breed_true(with_daughters(room))
+  type_survival(tab, "80")
+  expect verdict(tab)[1] == total and tab.has_text(css(".losses"), how)
+  expect tab.has_text(css(".tests"), "It would take 6 seedlings.") == (room == 5)
 }
 
 test "a plant that may carry two looks is selfed, unless an available plant shows both" {

@@ -168,10 +168,14 @@ view Losses(seeds: Seeds) {
         {sown} <b>{chance.percent_text()}</b>
         ". No number of seeds quite reaches your {confidence}%."
       }
-      :full_bed => "With {survival}% surviving, that's enough seeds to fill the bed on average."
+      :full_bed => { {filling_the_bed()} }
     }
     " Raise all that live."
   </p>
+}
+
+fn filling_the_bed() -> Text {
+  "With {answer.goal.survival}% surviving, that's enough seeds to fill the bed on average."
 }
 
 view TwoSeasons(outlook: Outlook) {
@@ -313,13 +317,13 @@ pub view Line(line: Hopeful) {
 }
 
 // The same while some plants look right, and a test can show whether they breed true.
-pub view Testing(tests: Tests) {
-  total = tests.total()
+pub view Testing(tests: Tests, seeds: List<Size>?) {
+  is_cramped = tests.sown.any(test => test.count < test.needed)
   waiting = tests.waiting.map(plant => words.name_of(answer.records, plant))
 
   <section
     class="panel verdict"
-    class.short-of-it={tests.sown.any(test => test.count < test.needed)}
+    class.short-of-it={is_cramped}
     id="advice"
     tabindex="-1"
     aria-label="Advice"
@@ -333,14 +337,22 @@ pub view Testing(tests: Tests) {
           "Test which of {tests.sown.size} plants breed true"
         }
       </h2>
-      <p class="count">
-        "Raise " <strong>{total.with_commas()}</strong>
-        if total == 1 { " seedling" } else { " seedlings" }
+      <Amount seedlings={tests.total()} seeds={seeds?.sum()}>
         if tests.sown.size > 1 { " in all" }
-      </p>
+      </Amount>
       <p class="promise">"A test is clean if no seedling shows a look that you're watching for."</p>
+      if seeds is not none {
+        <p class="losses">
+          if is_cramped {
+            {filling_the_bed()}
+          } else {
+            "With {answer.goal.survival}% surviving, a test's seeds are the fewest that give all of its seedlings at least {answer.goal.confidence}% of the time."
+          }
+          " Raise all that live."
+        </p>
+      }
     </div>
-    <TestCards tests={tests.sown}/>
+    <TestCards tests={tests.sown} seeds={seeds}/>
     <ul class="remarks">
       if not waiting.is_empty() {
         <li>
