@@ -159,3 +159,20 @@ test "the cards, the pairing, the table, the odds, the chart and the sowing go b
 test "the note at the foot of the page points to the setting" {
   expect open_page().has_text(css(".about"), "set “Seeds that survive” in your goal")
 }
+
+test "the setting and the seeds fit a phone, even with the largest numbers" {
+  set_time_limit(120s)
+  var book = surviving(each(Example.doubtful_plant, Example.two_lines), 10)
+  book.goal = Goal { ..book.goal, confidence: 99, room: 2000, must_breed_true: true }
+  var tested = copy book
+  for _ in 0..2 { add_plant(edit tested, [:short, :early, :bristled]) }
+  tab = open_with(each(book, tested))
+  expect verdict(tab)[1].starts_with("Sow ")
+  for width in [320, 390] {
+    tab.resize(width, 800)
+    expect not tab.overflows_horizontally(css("html, .goal, .verdict, .count, .tests li, .about"))
+    for box in tab.bounding_boxes(css(".limits .input, .beside")) {
+      expect box.x >= 0.0 and box.x + box.width <= F64(width)
+    }
+  }
+}
