@@ -131,7 +131,7 @@ test "where a seedling reaches her confidence but no number of seeds does, the p
   tab = open_with(book)
   expect verdict(tab)[1] == "Sow 4 seeds, for 1 seedling"
   expect losses(tab) == [
-    "With 4 seeds and 20% surviving, it's 29.5%. No number of seeds quite reaches your 50%. Raise all that live.",
+    "With 4 seeds and 20% surviving, it's 29.5%. No number of seeds quite reaches your 50%, but that's enough if the genes are there. Raise all that live.",
   ]
   expect tab.count(css(".short-of-it")) == 1
 }

@@ -166,7 +166,7 @@ view Losses(seeds: Seeds) {
       }
       :short(chance) => {
         {sown} <b>{chance.percent_text()}</b>
-        ". No number of seeds quite reaches your {confidence}%."
+        ". No number of seeds quite reaches your {confidence}%, but that's enough if the genes are there."
       }
       :full_bed => { {filling_the_bed()} }
     }
