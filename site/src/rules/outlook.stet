@@ -5,8 +5,8 @@ import ./notebook { Goal }
 import ./odds { Odds }
 import ./offspring { follows_mendel, is_uniform, odds_of, prospect_of, true_breeding }
 import ./plans { Choice }
-import ./seedlings { Prospect, Room, is_chance_with, is_smallest, max_room }
-import ./seeds { seeds_to_fill, seeds_to_raise }
+import ./seedlings { Prospect, Room, is_chance_with, is_enough, is_fewest, is_smallest, max_room }
+import ./seeds { are_fewest_to_fill, are_fewest_to_raise, seeds_to_fill, seeds_to_raise }
 
 pub type Sowing =
   | enough(count: Room)  // It's the smallest count that reaches the confidence.
@@ -56,6 +56,32 @@ spec fn Sowing.is_for(self, prospect: Prospect, goal: Goal) -> Bool {
   }
 }
 
+spec fn Sowing.seedlings(self, goal: Goal) -> Int {
+  if self is :enough(count) | :test(count) { count } else { goal.room }
+}
+
+// Whether they're sized as the sowing calls for, and come with exactly their own chance.
+spec fn Seeds.are_for(self, sowing: Sowing, prospect: Prospect, goal: Goal) -> Bool {
+  opaque
+
+  (confidence, survival) = (goal.confidence, goal.survival)
+  sown = prospect.after_losses(survival)
+  match @sizing {
+    :enough(chance) => sowing is :enough(_)
+      and is_fewest(sown, @count, confidence)
+      and is_chance_with(sown, @count, chance)
+    :test(chance) => sowing is :test(_)
+      and prospect.if_possible() is some(hopeful)
+      and is_fewest(hopeful.after_losses(survival), @count, confidence)
+      and is_chance_with(sown, @count, chance)
+    :short(chance) => sowing is :enough(seedlings)
+      and (every count: Size { not is_enough(sown, count, confidence) })
+      and are_fewest_to_raise(@count, seedlings, survival, confidence)
+      and is_chance_with(sown, @count, chance)
+    :full_bed => sowing is :cramped(_) | :thin and are_fewest_to_fill(@count, goal.room, survival)
+  }
+}
+
 // Whether its count is the one that its sowing calls for, and its chances are those of that count.
 spec fn Outlook.is_for(self, prospect: Prospect, goal: Goal) -> Bool {
   @sowing.is_for(prospect, goal)
@@ -91,6 +117,15 @@ pub fn outlook_for(findings: Findings, choice: Choice, goal: Goal) -> Outlook? {
   claim if result is some(shown) {
     (shown.with_full_bed is not none)
       == (shown.count < goal.room and not shown.chance.reaches(goal.confidence))
+  }
+
+  // She's given seeds just when some are lost, and never fewer than the seedlings she's to raise.
+  claim if result is some(shown) and paired is some(parents) {
+    (shown.seeds is none) == (goal.survival == 100 or shown.sowing == :hopeless)
+      and if shown.seeds is some(seeds) {
+        seeds.count >= shown.count
+          and seeds.are_for(shown.sowing, prospect_of(parents, choice.route, choice.aim()), goal)
+      }
   }
 
   pairing = try findings.pairing(choice.mother, choice.father)
@@ -145,22 +180,36 @@ fn sowing_for(prospect: Prospect, goal: Goal) -> Sowing {
 // Dividing the seedlings by the share that survives would only give them on average, and may fall
 // short of her confidence. So the seeds are counted as the seedlings were, with the losses put in.
 fn seeds_for(prospect: Prospect, sowing: Sowing, goal: Goal) -> Seeds? {
+  proved require sowing.is_for(prospect, goal)
+  claim (result is none) == (goal.survival == 100 or sowing == :hopeless)
+  claim if result is some(seeds) { seeds.are_for(sowing, prospect, goal) }
+  claim if result is some(seeds) { seeds.count >= sowing.seedlings(goal) }
+
+  // Seeds that are said to be enough never have less of a chance than she asked for.
+  claim if result is some(Seeds { sizing: :enough(chance), .. }) { chance.reaches(goal.confidence) }
+
   (confidence, survival) = (goal.confidence, goal.survival)
   if survival == 100 { return none }
   sown = prospect.after_losses(survival)
   match sowing {
-    :enough(seedlings) => {
+    :enough(wanted) => {
       if sown.ceiling().is_above(Chance(nat(confidence), nat(100))) {
         count = sown.fewest(confidence)
+        proof seedlings.losses_never_help(prospect, survival, count, confidence)
         return Seeds { count, sizing: :enough(sown.chance_with(count)) }
       }
 
-      count = seeds_to_raise(seedlings, survival, confidence)
+      prove every more: Size { not is_enough(sown, more, confidence) } by {
+        seedlings.the_ceiling_is_out_of_reach(sown, more, confidence)
+      }
+
+      count = seeds_to_raise(wanted, survival, confidence)
       Seeds { count, sizing: :short(sown.chance_with(count)) }
     }
     :test(_) => {
       hopeful = prospect.if_possible() else panic("a test has some hope")
       count = hopeful.after_losses(survival).fewest(confidence)
+      proof seedlings.losses_never_help(hopeful, survival, count, confidence)
       Seeds { count, sizing: :test(sown.chance_with(count)) }
     }
     :cramped(_) | :thin => Seeds { count: seeds_to_fill(goal.room, survival), sizing: :full_bed }

@@ -5,6 +5,7 @@ import ./notebook { Goal }
 import ./outlook { Outlook, outlook_for }
 import ./plans { Choice }
 import ./records { Id, Records }
+import ./seedlings { Survival }
 import ./seeds { seeds_for_test }
 
 // `compared` is a pairing to look at in place of the advised one.
@@ -29,6 +30,18 @@ pub fn report_on(question: Question, last: Report? = none) -> Report {
 
   claim if result.outlook is some(shown) {
     identical(some(shown), outlook_for(result.findings, shown.choice, question.goal))
+  }
+
+  // Each advised test has its own seeds just when some are lost, and never fewer than its
+  // seedlings.
+  claim if result.advice.stage is some(:testing(tests)) and question.goal.survival < 100 {
+    result.test_seeds is some(counts)
+      and counts.size == tests.sown.size
+      and every at, test in tests.sown {
+        counts[at] == seeds_for_test(test, question.goal) and counts[at] >= test.count
+      }
+  } else {
+    result.test_seeds is none
   }
 
   // The advice goes by seedlings, so it's never told how many seeds survive.
@@ -61,4 +74,14 @@ fn choice_to_show(question: Question, advice: Advice) -> Choice? {
   }
 
   advice.pick?.plan.choice
+}
+
+// The share that survives changes no card and none of the advice, whatever is used again.
+pub proof fn losses_change_no_advice(question: Question, survival: Survival, last: Report?) {
+  spec other = Question { ..question, goal: Goal { ..question.goal, survival } }
+  claim if report_on(question, last) returns first {
+    if report_on(other, last) returns second {
+      identical(first.findings, second.findings) and identical(first.advice, second.advice)
+    }
+  }
 }

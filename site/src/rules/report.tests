@@ -1,7 +1,7 @@
 import ./helpers { add_family, add_plant, offspring }
 import ./notebook { Notebook }
 import ./records { Count, Plant }
-import ./seedlings { Confidence, Survival }
+import ./seedlings { Confidence }
 import ./traits { Look, Looks }
 
 type Few = Int where 0 <= it <= 4

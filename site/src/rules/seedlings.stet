@@ -35,6 +35,13 @@ pub spec fn all_ways(cases: [Case], out_of: Int, count: Int) -> Int {
   total_weight(cases) * power(out_of, count)
 }
 
+// The same for seeds, each of which fails her if it's lost, or else if it lives and misses.
+spec fn all_fail(cases: [Case], out_of: Int, survival: Int, seeds: Int) -> Int {
+  cases.sum(case => {
+    case.weight.value() * power((100 - survival) * out_of + survival * (out_of - case.hits), seeds)
+  })
+}
+
 // Whether `count` seedlings have at least the chosen chance of including one that's on target.
 pub spec fn is_enough(prospect: Prospect, count: Int, confidence: Int) -> Bool {
   opaque
@@ -159,6 +166,12 @@ pub fn Prospect.if_possible(self) -> Prospect? {
 
 // The prospect for seeds in place of seedlings. A seed is on target only if it also survives.
 pub fn Prospect.after_losses(self, survival: Survival) -> Prospect {
+  claim total_weight(result.cases) == total_weight(@cases) and result.out_of == 100 * @out_of
+
+  claim every seeds: Size {
+    all_miss(result.cases, result.out_of, seeds) == all_fail(@cases, @out_of, survival, seeds)
+  }
+
   Prospect {
     cases: @cases.map(case => Case { weight: case.weight, hits: case.hits * survival }),
     out_of: @out_of * 100,
@@ -218,6 +231,67 @@ pub proof fn nothing_is_enough_without_hope(prospect: Prospect, confidence: Conf
   }
 }
 
+// Seeds never do better than as many seedlings.
+pub proof fn losses_never_help(
+  prospect: Prospect,
+  survival: Survival,
+  count: Size,
+  confidence: Confidence,
+) {
+  claim if prospect.after_losses(survival) returns sown {
+    not is_enough(sown, count, confidence) or is_enough(prospect, count, confidence)
+  }
+
+  (cases, out_of) = (prospect.cases, prospect.out_of)
+  seeds_miss_more(cases, out_of, survival, count)
+  powers_multiply(100, out_of, count)
+  powers_keep_order(1, 100, count)
+  if prospect.after_losses(survival) returns sown {
+    spec scale = power(100, count)
+    prove all_ways(sown.cases, sown.out_of, count) == scale * all_ways(cases, out_of, count)
+    prove all_miss(sown.cases, sown.out_of, count) >= scale * all_miss(cases, out_of, count)
+  }
+}
+
+proof fn seeds_miss_more(cases: [Case], out_of: Int, survival: Survival, count: Int) {
+  require count >= 0, every case in cases { case.hits <= out_of }
+  claim power(100, count) * all_miss(cases, out_of, count)
+    <= all_fail(cases, out_of, survival, count)
+
+  last = cases.last() else return
+  seeds_miss_more(cases[..cases.size - 1], out_of, survival, count)
+  misses = out_of - last.hits
+  powers_multiply(100, misses, count)
+  spec fails_in = (100 - survival) * out_of + survival * misses
+  powers_keep_order(100 * misses, fails_in, count)
+  scaling_keeps_order(power(100 * misses, count), power(fails_in, count), last.weight.value())
+}
+
+// Where each try may miss, no count is enough unless the ceiling is above the confidence.
+pub proof fn the_ceiling_is_out_of_reach(prospect: Prospect, count: Size, confidence: Confidence) {
+  require every case in prospect.cases { case.hits < prospect.out_of }
+  claim if prospect.ceiling() returns most and is_enough(prospect, count, confidence) {
+    100 * most.part.value() > confidence * most.whole.value()
+  }
+
+  hopeless_cases_always_miss(prospect.cases, prospect.out_of, count)
+  hopeful_cases_may_miss(prospect.cases, prospect.out_of, count)
+}
+
+proof fn hopeful_cases_may_miss(cases: [Case], out_of: Int, count: Int) {
+  require count >= 0, every case in cases { case.hits < out_of }
+
+  spec hope = total_weight(cases.filter(case => case.hits > 0))
+  claim if hope > 0 {
+    all_ways(cases, out_of, count) - all_miss(cases, out_of, count) < hope * power(out_of, count)
+  }
+
+  last = cases.last() else return
+  hopeful_cases_may_miss(cases[..cases.size - 1], out_of, count)
+  hopeless_cases_always_miss(cases[..cases.size - 1], out_of, count)
+  powers_keep_order(1, out_of - last.hits, count)
+}
+
 proof fn only_hope_gives_a_chance(cases: [Case], out_of: Int, count: Int) {
   require count >= 0, out_of > 0, every case in cases { case.hits <= out_of }
   claim all_miss(cases, out_of, count) <= all_ways(cases, out_of, count)
@@ -245,6 +319,13 @@ proof fn powers_keep_order(low: Int, high: Int, count: Int) {
   claim (power(low, count) < power(high, count)) == (low < high and count > 0)
 
   if count > 0 { powers_keep_order(low, high, count - 1) }
+}
+
+proof fn powers_multiply(first: Int, second: Int, count: Int) {
+  require count >= 0
+  claim power(first * second, count) == power(first, count) * power(second, count)
+
+  if count > 0 { powers_multiply(first, second, count - 1) }
 }
 
 proof fn more_is_never_worse(prospect: Prospect, fewer: Int, more: Int, confidence: Confidence) {

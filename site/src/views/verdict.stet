@@ -190,7 +190,11 @@ view TwoSeasons(outlook: Outlook) {
       </li>
       <li>
         <b>"The season after. "</b>
-        if sown is some(seeds) { "Self it, and sow {seeds}" } else { "Self it, and raise {seedlings}" }
+        if sown is some(seeds) {
+          "Self it, and sow {seeds}"
+        } else {
+          "Self it, and raise {seedlings}"
+        }
         ". {recording}"
       </li>
     } else {
