@@ -105,13 +105,28 @@ fn plans_toward(findings: Findings, goal: Goal) -> List<Plan> {
       and speaks_for_all(best, findings, goal)
   }
 
-  plans = ranked(findings.pairings.map(pairing => best_plan_for(pairing, goal)))
+  plans = ranked(best_plans(findings, goal))
   prove every plan in plans {
     plan.choice.aim() == goal.aim()
       and any pairing in findings.pairings { plan.is_for(pairing, goal) }
   }
 
   proof the_best_speaks_for_all(plans, findings, goal)
+  plans
+}
+
+fn best_plans(findings: Findings, goal: Goal) -> List<Plan> {
+  claim result.size == findings.pairings.size
+  claim every at, plan in result { plan.is_best_for(findings.pairings[at], goal) }
+
+  var plans = List<Plan>()
+  for done, pairing in findings.pairings {
+    invariant plans.size == done
+    invariant every at, plan in plans { plan.is_best_for(findings.pairings[at], goal) }
+
+    plans.push(best_plan_for(pairing, goal))
+  }
+
   plans
 }
 

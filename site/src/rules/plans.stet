@@ -73,16 +73,22 @@ pub fn plan_for(pairing: Pairing, route: Route, goal: Goal) -> Plan {
 
 // The better of a pairing's two routes.
 pub fn best_plan_for(pairing: Pairing, goal: Goal) -> Plan {
-  claim result.is_for(pairing, goal) and result.choice.aim() == goal.aim()
-  claim result.goes_as_far_as(pairing, goal)
-  claim every route: Route {
-    if plan_for(pairing, route, goal) returns other { not other.beats(result) }
-  }
+  claim result.is_best_for(pairing, goal)
 
   direct = plan_for(pairing, :direct, goal)
   if direct.count is not none { return direct }
   later = plan_for(pairing, :then_self, goal)
   if later.rank() < direct.rank() { later } else { direct }
+}
+
+// Whether it's a plan for this pairing, and neither route has a better one.
+pub spec fn Plan.is_best_for(self, pairing: Pairing, goal: Goal) -> Bool {
+  @is_for(pairing, goal)
+    and @choice.aim() == goal.aim()
+    and @goes_as_far_as(pairing, goal)
+    and every route: Route {
+      if plan_for(pairing, route, goal) returns other { not other.beats(self) }
+    }
 }
 
 // Whether it falls short of her confidence, of even odds or of any chance just when both routes do.
