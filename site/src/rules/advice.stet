@@ -111,6 +111,7 @@ fn plans_toward(findings: Findings, goal: Goal) -> List<Plan> {
       and any pairing in findings.pairings { plan.is_for(pairing, goal) }
   }
 
+  // No plan beats the first, so if it falls short then they all do.
   proof the_best_speaks_for_all(plans, findings, goal)
   plans
 }

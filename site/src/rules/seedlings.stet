@@ -107,6 +107,8 @@ fn Prospect.search(self, confidence: Confidence, limit: Size) -> Size {
   var too_few = 0, enough = limit + 1
   while too_few + 1 < enough {
     invariant not is_enough(self, too_few, confidence)
+
+    // The answer is always between the two.
     invariant enough > limit or is_enough(self, enough, confidence)
 
     count = next_count_to_try(too_few, enough, estimate)
@@ -245,7 +247,6 @@ pub proof fn losses_never_help(
   (cases, out_of) = (prospect.cases, prospect.out_of)
   seeds_miss_more(cases, out_of, survival, count)
   powers_multiply(100, out_of, count)
-  powers_keep_order(1, 100, count)
   if prospect.after_losses(survival) returns sown {
     spec scale = power(100, count)
     prove all_ways(sown.cases, sown.out_of, count) == scale * all_ways(cases, out_of, count)
@@ -264,7 +265,6 @@ proof fn seeds_miss_more(cases: [Case], out_of: Int, survival: Survival, count: 
   powers_multiply(100, misses, count)
   spec fails_in = (100 - survival) * out_of + survival * misses
   powers_keep_order(100 * misses, fails_in, count)
-  scaling_keeps_order(power(100 * misses, count), power(fails_in, count), last.weight.value())
 }
 
 // Where each try may miss, no count is enough unless the ceiling is above the confidence.

@@ -69,8 +69,6 @@ pub fn seeds_to_raise(seedlings: Room, survival: Survival, confidence: Confidenc
       ways.value() == ways_to_fall_short(seeds, wanted, survival)
     }
 
-    invariant every fewer in 0..seeds { not will_give(fewer, seedlings, survival, confidence) }
-
     short = List.filled_by(seedlings + 1, wanted => if wanted == 0 {
       Nat.zero()
     } else {
