@@ -1,9 +1,9 @@
 # Which Cross Comes Next
 
 A millet breeder's adviser. It works out which hidden genes your plants may carry, compares every
-cross and selfing, and says which to make next season and how many seedlings to raise. It's a web
-page with no server, written in Stet. Stet's pages are experimental, and this one has been tried
-only in Chromium.
+cross and selfing, and says which to make next season, how many seedlings to raise and how many seeds
+to sow. It's a web page with no server, written in Stet. Stet's pages are experimental, and this one
+has been tried only in Chromium.
 
     stet run --watch    # serves it at http://127.0.0.1:8080 (needs Node 22.15 or later)
     stet test           # runs the tests, a few of which need Chromium
@@ -74,6 +74,10 @@ which gives every plant a makeup (model.stet). The files are in site/src/rules/.
 | A clean test gives exactly the chance that was promised, and one seedling fewer wouldn't do. | Once it's recorded, the plant's card has exactly the promised chance for each gene, whatever else is in the notebook. The promise is the product of those, and no smaller count, from one up, reaches her confidence. The way with fewer seedlings wins, and a tie goes to selfing. The tests fit the room, and stop only at one that doesn't fit (progeny.stet). | That the advised plant and tester are as that proof supposes, so that it holds for all of the genes together. That the button records it for those parents. |
 | No clean test makes a plant certain to breed true. | For any count, the chance after a clean test is certain only if it was before (progeny.stet), and only a certainty reads "100%" (chance.stet). | The same as for the last row, and the words on the page. |
 | With the switch off, every answer is as before. | It's then given none of the four kinds of advice, and the rows above hold for seedlings that look right (advice.stet). | That older notebooks and the examples open with it off. |
+| The advised seeds are the fewest that reach her confidence. | A seed counts only if it lives and is on target (seedlings.stet). Seeds that are said to be enough are the fewest that are, and a sowing as a test has the fewest that would be if the genes are there. Each comes with exactly its own chance. It's only said that no number reaches her confidence if none does (outlook.stet). A plant's test has the fewest that give its seedlings with her confidence, and a full bed the fewest that fill it on average (seeds.stet, report.stet). | That the search for the fewest always ends. Which season the seeds are for, the tests' total, and that each test's card shows its own seeds. |
+| She's never told to sow fewer seeds than the seedlings that she's to raise. | For the plan in view, for each advised test, and for a full bed (outlook.stet, report.stet, seeds.stet). | The words on the page. |
+| The share that survives changes no card and no advised pairing. | Two questions that differ only in the share get the very same cards, table and advice, whatever earlier answer is used again (report.stet). | That the page shows the same odds, chart and size of sowing. |
+| At 100%, every answer is as before. | No plan or test is then given seeds, and the rows above hold for seedlings at any share (outlook.stet, report.stet). | That the page's words are as they were, and that older notebooks, new ones and the examples open at 100%. |
 | A save that can't be read is kept until she says so. | The page only throws one away after a question has been answered yes, and otherwise only writes to storage to save the notebook (app.stet). | That a save sets such text aside first, that it's offered as it was, and that only the one she was asked about goes. |
 
 Where the proofs stop:
@@ -190,7 +194,7 @@ are never fewer seeds than seedlings, and the room doesn't limit them.
   seedlings reaches her confidence. The total is the sum of the tests' seeds.
 - **A full bed** gets enough to fill it on average, which is the room divided by the share, rounded
   up. That's for a plan or a first test that wants more room than she has, and for the full bed
-  that's offered beside a test. Its chance is given for the seedlings.
+  that's offered beside a test. Its chance is given for the seedlings, and not for the seeds.
 - **In a plan for two seasons,** the seeds are for the second if the first raises one seedling, and
   otherwise for the first. The other season is sown as a pinch and thinned, so it loses nothing.
 
@@ -235,6 +239,11 @@ The switch made these from a third quicker to about twice as slow, in the notebo
 Advice for looks alone works out two tables. Twenty plants that all get tests take 0.3 seconds, or 6
 if each already has a family of 2,000.
 
+Seeds are worked out only for the plan in view or the tests, and changing the share doesn't work out
+the table again. At 10% surviving, with room for 2,000, they added up to 1.5 seconds for some 12,000
+seeds, and 0.4 for twenty tests. Where the chance that the genes are there is only a sliver above her
+confidence, it can take far more seeds: 26,309 for one seedling took 3 seconds.
+
 Kept seedlings are slower to weigh where their looks aren't noted and the count leaves both. With
 four genes, nineteen from one family took about 3 seconds. Nine from each of two families, crossed
 in pairs, took 18, or two and a half minutes with their parents' looks not noted either.
@@ -244,7 +253,7 @@ in pairs, took 18, or two and a half minutes with their parents' looks not noted
 - site/src/rules/ has the genetics, with no state or views. From the bottom up: `mendel` and
   `chance`; `weights`, `facts` and `inference`; `records`, `notebook` and `findings`; `odds`,
   `seedlings` and `offspring`; `plans` and `likeliest`; `purity`, `progeny` and `stage`, which are for
-  a line that breeds true; and `advice`, `outlook` and `report`.
+  a line that breeds true; and `seeds`, `advice`, `outlook` and `report`.
 - rules/model.stet is only for proofs, and rules/proofs/ has the longer lemmas. A change to what a
   record means has to be made in both `model` and `findings`.
 - site/src/state.stet has the saved notebook, answer.stet what follows from it, and editing.stet the
