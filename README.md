@@ -55,49 +55,76 @@ The brief leaves these open, and the owner has agreed to the answers.
 
 ## The rules that it keeps
 
-The proofs run from the notebook to the numbers that are handed to the page. They hold the code to
-two plain definitions: a Punnett square (mendel.stet), and how likely a notebook makes each *world*,
-which gives every plant a makeup (model.stet). The files are in site/src/rules/.
+The proofs hold the code to two plain definitions: a Punnett square (mendel.stet), and how likely the
+records make each way of giving every plant its genes (model.stet). The files are in site/src/rules/.
+These gaps are shared by all of the rules below.
+
+- **All that the page words, draws, saves and undoes is only tested,** unless a rule says otherwise.
+  So is that it takes input while it works, and doesn't flicker.
+- **Joining the steps is only tested.** That means passing one step's answer to the next, and using
+  an earlier answer again only while it still holds.
+- **The proofs don't say that an answer comes, or how soon.** That one comes is tested on small
+  generated notebooks. A large one can take minutes.
+- **The two definitions are trusted.** Tests compare the results with textbook ratios, cases worked
+  by hand, and slow models that are written another way. model.stet shares the code's lookups of a
+  plant, its parents and a family's counts, so those are only tested too.
+
+A *card* shows what a plant may carry, and *the table* compares every pairing. A *full bed* is all the
+seedlings that she has room for. A *first step* is advice that aims for only some of the wanted looks.
+"How it decides", below, has the details.
+
+### What a plant carries
 
 | Rule | Proved | Only tested |
 |-|-|-|
-| A plant's chances follow from all of the records. | Each chance on a card, and each weight for two parents together, is exactly its share in a sum over every world. A conflict is reported only if no world fits. Without one, every plant has a reading for each gene, and just the available plants are paired, in every way (findings.stet). | That a conflict blames the entry that was miswritten. |
-| Offspring odds are exact fractions that sum to one. | Each kind of seedling is listed once, with a fraction above zero, and they sum to exactly one (odds.stet). Each fraction is the one that Punnett squares give for the parents' weighted makeups, in one season or two (offspring.stet). | The chance that a seedling which looks right breeds true. That a fraction is reduced as far as it should be. |
-| The advised count is the smallest that reaches her confidence. | A bed's chance is summed over every makeup of the parents, which its seedlings share, whether they have to look right or to breed true (offspring.stet). In the advice and in the table, a count that's said to be enough is the smallest that is, and fits the room. The chance is exactly that count's, and is said to fall short just when it does. A test's count, and the count that a cramped bed would need, are the smallest too. A count that falls short and leaves room to spare comes with exactly the full bed's chance (plans.stet, outlook.stet). No count gets above the chance at which it's said to level off (seedlings.stet). | The chart and the make-believe sowing. |
-| A hidden trait's absence from a family never proves that the parent lacks it. | In any notebook, a plant that may lack a hidden form may also carry it, unless it's a pure line or its own parents would both have to lack it (model.stet). A card's chance is zero or one only where the worlds leave no doubt, so a plant with an unknown parent is never found to lack the form (findings.stet). A percentage reads "0%" or "100%" only when it's exactly that (chance.stet). | The words on the cards. |
-| A kept seedling is one of those counted. | It's weighed once. No chance goes to a world with more kept seedlings of a look than were counted, for a scored trait, so a card gives none to a look that its family had none of (model.stet, findings.stet). | That keeping a seedling leaves its parents as they were. The looks that are drawn. Refusing to keep too many. |
-| Adding an entry loses none. | A new plant goes after the other plants, which stay as they were, and the same holds for a new family. A save that's refused changes nothing (notebook.stet). | Editing, removing, undoing, and two tabs at once. |
-| The best pairing comes first. | The table has a plan for each pairing, and none beats one above it, by the order given below. No pairing beats the first by either route. The rest of this is for advice that goes by looks. If any reaches her confidence, the first is advised. A first step is advised only if no pairing has a 50% chance, and is the best plan for two or more of the wanted looks, which it reaches with confidence. No available plant is already known to have all of those. With a target and a pairing, there's no advice only if no pairing has any chance (plans.stet, advice.stet). | That a first step is found whenever there's one, and is the best of those with the most looks. The order of plans that fall short with the same whole percent and seasons. |
-| A season isn't spent unasked on looks that a plant very likely has. | Under a first step, she's asked to look at a plant just when an available one's chance of all its looks reaches her confidence. It's the likeliest, and then the first listed. That chance is exactly the product of those on its card (advice.stet, likeliest.stet). | Listing the available plants, each with its own card's chance. |
-| A warning never says that a plant lacks a gene that it may have. | A gene is called missing only if every available plant's card lacks it, and a card lacks it only if no world that fits the records gives that plant a copy. A wanted gene is called unlikely just when its likeliest plant's chance is above zero and under 5%, and that chance is exactly what the card leaves (advice.stet, findings.stet). | That a missing gene is always warned of. Listing the available plants, each with its own card's chance. The warnings' words. |
-| For a line, the advice is the first of the four that applies. | The plants that are weighed are just the available ones that are sure to look right, in order of their exact chances and then as listed. Each chance is the product of those on its card, and the looks that it may carry are those in doubt there (purity.stet). Which of the four applies, and to which plants (stage.stet). A line or a test comes with no sowing. Advice for looks alone keeps the same rules as with the switch off, and otherwise the table's first plan is advised (advice.stet). | That advice for looks alone is the very same as with the switch off. That a plan to breed for it has some chance. |
-| A clean test gives exactly the chance that was promised, and one seedling fewer wouldn't do. | Once it's recorded, the plant's card has exactly the promised chance for each gene, whatever else is in the notebook. The promise is the product of those, and no smaller count, from one up, reaches her confidence. The way with fewer seedlings wins, and a tie goes to selfing. The tests fit the room, and stop only at one that doesn't fit (progeny.stet). | That the advised plant and tester are as that proof supposes, so that it holds for all of the genes together. That the button records it for those parents. |
-| No clean test makes a plant certain to breed true. | For any count, the chance after a clean test is certain only if it was before (progeny.stet), and only a certainty reads "100%" (chance.stet). | The same as for the last row, and the words on the page. |
-| With the switch off, every answer is as before. | It's then given none of the four kinds of advice, and the rows above hold for seedlings that look right (advice.stet). | That older notebooks and the examples open with it off. |
-| The advised seeds are the fewest that reach her confidence. | A seed counts only if it lives and is on target (seedlings.stet). Seeds that are said to be enough are the fewest that are, and a sowing as a test has the fewest that would be if the genes are there. Each comes with exactly its own chance. It's only said that no number reaches her confidence if none does (outlook.stet). A plant's test has the fewest that give its seedlings with her confidence, and a full bed the fewest that fill it on average (seeds.stet, report.stet). | That the search for the fewest always ends. Which season the seeds are for, the tests' total, and that each test's card shows its own seeds. |
-| She's never told to sow fewer seeds than the seedlings that she's to raise. | For the plan in view, for each advised test, and for a full bed (outlook.stet, report.stet, seeds.stet). | The words on the page. |
-| The share that survives changes no card and no advised pairing. | Two questions that differ only in the share get the very same cards, table and advice, whatever earlier answer is used again (report.stet). | That the page shows the same odds, chart and size of sowing. |
-| At 100%, every answer is as before. | No plan or test is then given seeds, and the rows above hold for seedlings at any share (outlook.stet, report.stet). | That the page's words are as they were, and that older notebooks, new ones and the examples open at 100%. |
-| A save that can't be read is kept until she says so. | The page only throws one away after a question has been answered yes, and otherwise only writes to storage to save the notebook (app.stet). | That a save sets such text aside first, that it's offered as it was, and that only the one she was asked about goes. |
+| A plant's chances follow from all of the records. | Each chance on a card is exact, and so is what's believed of two parents together. A conflict is reported only if the records can't all be true. Without one, every plant's card has each gene, and just the available plants are paired, in every way (findings.stet). | That a conflict blames the entry that was miswritten. |
+| A hidden trait's absence from a family never proves that the parent lacks it, unless she has called that parent a pure line. | Any other plant is found to lack a hidden form only where both of its own parents would have to lack it, so never if one of them is unknown (model.stet, findings.stet). A percentage reads "0%" or "100%" only when it's exactly that (chance.stet). | |
+| A kept seedling is one of those counted. | For a trait that its family scored, it's weighed once, and no more seedlings of a look can have been kept than were counted. So its card gives no chance to a look that the family had none of (model.stet, findings.stet). | That keeping a seedling leaves its parents' cards as they were. Refusing to keep too many. |
+| A warning never says that a plant lacks a gene that it may have. | A gene is called missing only if the records rule it out in every available plant. A wanted gene is called unlikely just when the likeliest plant's chance of it is above zero and under 5% (advice.stet, findings.stet). | That a missing gene is always warned of. Finding the plants to compare, each with its own card's chance. |
 
-Where the proofs stop:
+### Which pairing, and how many seedlings
 
-- **They're about calls that return.** That every notebook gets an answer is tested, on generated
-  ones.
-- **They trust the two definitions.** Tests compare the results with textbook ratios, cases worked
-  by hand, and slow models that are written another way. model.stet shares the code's lookups of a
-  plant, its parents and a family's counts, so those are only tested too.
-- **Each stage is proved for what it's given.** That the page passes one stage's answer to the next,
-  and reuses an earlier answer only while it still holds, is tested against fresh reports. It's
-  proved that the plan in view is the advised one, unless she has picked another (report.stet).
-- **All that the page words, draws, saves and undoes** is only tested, but for asking before an
-  unreadable save is thrown away. So is that it takes input while it works, and doesn't flicker.
+| Rule | Proved | Only tested |
+|-|-|-|
+| Offspring odds are exact fractions that sum to one. | Each kind of seedling is listed once, with the fraction that Punnett squares give, in one season or two. They sum to exactly one (odds.stet, offspring.stet). | The chance that a seedling which looks right breeds true. That a fraction is reduced as far as it should be. |
+| The advised count is the smallest that reaches her confidence. | In the advice and in the table, a count that's said to be enough is the smallest that is, and fits the room. Its chance is exact, and is said to fall short just when it does. The count that would be enough with more room, or if the parents have the genes, is the smallest too. A count that falls short and leaves room to spare comes with a full bed's exact chance (offspring.stet, plans.stet, outlook.stet). No count gets above the chance at which it's said to level off (seedlings.stet). | The chart and the make-believe sowing. |
+| The best pairing comes first. | The table has a plan for each pairing, and none beats one above it. No pairing beats the first, in one season or two. When she only asks for looks, the first is advised if any plan reaches her confidence, and a target goes without advice only if no pairing has any chance (plans.stet, advice.stet). Any plan in view is the advised one, unless she has picked another (report.stet). | The order of plans that fall short with the same whole percent and seasons. |
+| A first step is advised only if no pairing has a 50% chance of the whole target. | That, and that it's the best plan for two or more of the wanted looks, and reaches her confidence for them. No available plant is already known to have them all (advice.stet). | That a first step is found whenever there's one, and is the best of those with the most looks. |
+| She's asked to look at a plant before spending a season on looks that it very likely has. | Under a first step, she's asked just when an available plant's chance of having that step's looks reaches her confidence. The plant is the likeliest, or the first listed in a tie (advice.stet, likeliest.stet). | Finding the plants to compare, each with its own card's chance. |
+
+### A line that breeds true
+
+A plant is tested by raising its seedlings. The test is *clean* if none shows an unwanted look.
+
+| Rule | Proved | Only tested |
+|-|-|-|
+| The advice is the first of these that applies: she has her line, test some plants, get the looks first, or breed for it. | Which one applies, and to which plants. Those are just the available ones that are sure to look right, in order of their exact chances of breeding true (purity.stet, stage.stet). A line or a test comes with no other sowing. Getting the looks follows the rules above for looks, and breeding for it takes the table's first plan (advice.stet). | That the advice for looks is the very same as with **It must breed true** off. That a plan to breed for it has some chance. |
+| A test has the fewest seedlings that would bring the plant up to her confidence, if there's room. | No smaller count would do. Of selfing and crossing, the way with fewer seedlings wins, and a tie goes to selfing. The tests fit the room, and stop only at one that doesn't fit (progeny.stet). | Choosing the plant to cross with. |
+| A clean test gives exactly the chance that was promised, if nothing else is recorded with it. | For each gene by itself, the plant's card then has exactly the promised chance (progeny.stet). Another record, such as a sister's test, can raise it or lower it. | That the advised plants are as that proof supposes, so that it holds for all of the genes together. That the button records the test for those parents. |
+| No clean test makes a plant certain to breed true. | For any count, the promised chance is certain only if the plant was certain before (progeny.stet). | That recording it gives that chance, as in the row above. |
+| With **It must breed true** off, only looks count. | None of those four kinds of advice is given, and the counts are for seedlings that look right (advice.stet). | That older notebooks and the examples open with it off. |
+
+### Seeds
+
+| Rule | Proved | Only tested |
+|-|-|-|
+| The advised seeds are the fewest that reach her confidence, except for a full bed. | Seeds that are said to be enough, outright or if the parents have the genes, are the fewest that are, and their chance is exact. She's told that no number is enough only if none is (seedlings.stet, outlook.stet). Each test of a plant, taken by itself, has the fewest seeds that give its seedlings with her confidence. A full bed has the fewest that fill it on average (seeds.stet, report.stet). | Which season the seeds are for. The tests' total, and that each test shows its own seeds. |
+| She's never told to sow fewer seeds than the seedlings that she's to raise. | For the plan in view, for each advised test, and for a full bed (outlook.stet, report.stet, seeds.stet). | |
+| The share that survives changes no card and no advised pairing. | Changing only the share leaves the cards, the table and the advised pairing the very same (report.stet). | That the odds, the chart and the size of the make-believe sowing stay the same. |
+| At 100% surviving, the advice goes by seedlings alone. | No plan or test is then given seeds (outlook.stet, report.stet). | That older notebooks, new ones and the examples open at 100%. |
+
+### Her notebook
+
+| Rule | Proved | Only tested |
+|-|-|-|
+| Adding an entry loses none. | A new plant leaves the other plants as they were, and a new family leaves the other families. A save that's refused changes nothing (notebook.stet). | That the rest of the notebook is kept too. Adding a parent, editing, removing, and two tabs at once. |
+| A save that can't be read is kept until she says so. | The page throws one away only after she has answered yes to a question. Otherwise it writes to storage only to save the notebook (site/src/app.stet). | That saving the notebook sets such text aside first, and that it's offered as it was. That the yes was to this question, and only the one she was asked about goes. |
 
 Some things are checked as it runs. That the notebook is well formed, with no plant its own ancestor
 and no id used twice, is checked at every change and every load, and the proofs about cards and
-pairings rely on the distinct ids. That every other plant has been summed out, that a fraction's
-terms divide exactly when it's reduced, that a chance isn't over one, and that some count makes a
-test convincing are checked on every call, which would panic and not give a wrong number.
+pairings rely on the distinct ids. Four things are checked on every call, which would panic and not
+give a wrong number: that a sum has taken in every plant, that a fraction divides exactly when it's
+reduced, that a chance isn't over one, and that some count makes a test convincing.
 
 ## How it decides
 
