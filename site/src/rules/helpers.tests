@@ -4,7 +4,15 @@ import ./records { Count, Family, Id, Origin, Parents, Plant }
 import ./traits { Look, Looks }
 
 pub fn add_plant(edit book: Notebook, looks: [Look], origin: Origin = :unknown) -> ignorable Id {
-  name = "P{book.records.plants.size + 1}"
+  add_named(edit book, "P{book.records.plants.size + 1}", looks, origin)
+}
+
+pub fn add_named(
+  edit book: Notebook,
+  name: Str,
+  looks: [Look],
+  origin: Origin = :unknown,
+) -> ignorable Id {
   book.save_plant(Plant { id: unsaved, name, origin, looks: Looks(looks) })
 }
 

@@ -1,9 +1,9 @@
 // The page's advice while the target must breed true.
 import test_tabs { BrowserTab, css }
 import ../rules/examples { Example }
-import ../rules/helpers { add_family, add_plant }
-import ../rules/notebook { Notebook, unsaved }
-import ../rules/records { Count, Id, Origin, Plant }
+import ../rules/helpers { add_family, add_named, add_plant }
+import ../rules/notebook { Notebook }
+import ../rules/records { Count, Id, Plant }
 import ../rules/seedlings { Room }
 import ../rules/traits { Look, Looks }
 import ./pages { open_to_breed_true, remarks, type_survival, verdict }
@@ -108,15 +108,6 @@ test "the pairing that's advised for looks alone can be picked to see it breed t
   expect tab.texts(css(".row-link[aria-current=true]")) == ["Amber × Pip"]
   tab.click("Back to the advice")
   expect verdict(tab)[2].contains(" is 79.4%, ") and is_for_looks_alone(tab)
-}
-
-fn add_named(
-  edit book: Notebook,
-  name: Str,
-  looks: [Look],
-  origin: Origin = :unknown,
-) -> ignorable Id {
-  book.save_plant(Plant { id: unsaved, name, looks: Looks(looks), origin })
 }
 
 fn id_of(book: Notebook, name: Str) -> Id {

@@ -53,3 +53,10 @@ pub fn describe(tab: BrowserTab, name: Str, looks: [Str]) {
   tab.type("What do you call it?", name)
   for look in looks { tab.click(css("dialog button", text: look)) }
 }
+
+// Types into the boxes of the count's form that's open, and saves it.
+pub fn save_count(tab: BrowserTab, counts: [(Str, Int)]) {
+  for (look, number) in counts { tab.type("Number {look}", "{number}") }
+  tab.click("Save")
+  settle()
+}
