@@ -4,12 +4,13 @@ import ./chance { Chance, nat }
 import ./findings { Belief, Pairing }
 import ./inference { Pair }
 import ./mendel {
-  Makeup, cells_showing, cells_with, punnett_square, pure_makeup, quarters,
-  sixteenths_after_selfing,
+  Makeup, cells_showing, cells_with, forty_eighths_after_selfing, punnett_square, pure_makeup,
+  quarters, sixteenths_after_selfing,
 }
 import ./odds { Odds, Outcome }
-import ./seedlings { Case, Prospect, all_miss }
-import ./traits { Aim, Look, Looks }
+import ./records { Family }
+import ./seedlings { Case, Cells, Prospect, all_miss }
+import ./traits { Aim, Look, Looks, Trait }
 
 part proofs/offspring
 
@@ -106,6 +107,55 @@ fn Route.share_counting(self, pair: Pair, is_hidden: Bool, aim: Aim) -> Size {
   }
 }
 
+// Where the seedlings come from. It's by a route that's still ahead, or else by selfing the
+// seedlings of a family that she has counted, and raising one seed from each.
+pub type Descent = ahead(Route) | selfing(Family)
+
+// A trait that a family didn't score goes as if the family were still to be sown.
+fn Descent.out_of(self, trait: Trait) -> Size {
+  match self {
+    :ahead(route) => route.out_of
+    :selfing(family) if family.scored(trait) > 0 => 48 * family.scored(trait)
+    :selfing(_) => Route.then_self.out_of
+  }
+}
+
+spec fn Descent.cells_counting(self, pair: Pair, hidden: Look, look: Look, aim: Aim) -> Int {
+  opaque
+
+  claim result >= 0
+
+  match self {
+    :ahead(route) => route.cells_counting(pair, look == hidden, aim)
+    :selfing(family) => share_from(family, pair, hidden, look, aim)
+  }
+}
+
+fn Descent.share_counting(self, pair: Pair, hidden: Look, look: Look, aim: Aim) -> Size {
+  claim result == @cells_counting(pair, hidden, look, aim)
+
+  match self {
+    :ahead(route) => route.share_counting(pair, look == hidden, aim)
+    :selfing(family) => share_from(family, pair, hidden, look, aim)
+  }
+}
+
+// Each seedling is taken separately, with each look as likely as its share of the count.
+fn share_from(family: Family, pair: Pair, hidden: Look, look: Look, aim: Aim) -> Size {
+  is_hidden = look == hidden
+  if family.scored(hidden.trait()) == 0 {
+    return Route.then_self.share_counting(pair, is_hidden, aim)
+  }
+
+  counts_carriers = not is_hidden and not aim.must_breed_true
+  hidden.trait().both_looks().sum(shown => {
+    pure =
+      forty_eighths_after_selfing(pair.mother, pair.father, shown == hidden, pure_makeup(is_hidden))
+    carriers = forty_eighths_after_selfing(pair.mother, pair.father, shown == hidden, :carrier)
+    family.count(shown) * if counts_carriers { pure + carriers } else { pure }
+  })
+}
+
 fn weighted(belief: Belief, share: fn(Pair) -> Size) -> Nat {
   claim result.value() == belief.pairs.sum(pair => pair.weight.value() * share(pair))
 
@@ -149,79 +199,87 @@ spec fn Bed.times(self, hits: Int) -> Bed { Bed { ..self, hits: @hits * hits } }
 
 // The ways that a whole bed can miss, for every makeup of the parents in each gene of the target.
 // The makeups are settled first, since all of the seedlings share them.
-spec fn ways_to_miss(beliefs: [Belief], route: Route, aim: Aim, bed: Bed) -> Int {
+spec fn ways_to_miss(beliefs: [Belief], descent: Descent, aim: Aim, bed: Bed) -> Int {
   decreases beliefs.size
 
   belief = beliefs.last() else return power(bed.out_of - bed.hits, bed.count)
   earlier = beliefs[..beliefs.size - 1]
-  look = aim.looks.of(belief.hidden.trait()) else return ways_to_miss(earlier, route, aim, bed)
+  look = aim.looks.of(belief.hidden.trait()) else return ways_to_miss(earlier, descent, aim, bed)
   belief.pairs.sum(pair => {
     pair.weight.value() * ways_to_miss(
       earlier,
-      route,
+      descent,
       aim,
-      bed.times(route.cells_counting(pair, look == belief.hidden, aim)),
+      bed.times(descent.cells_counting(pair, belief.hidden, look, aim)),
     )
   })
 }
 
-// Every case for the parents, with the share of its seedlings that count toward the aim.
+// How many equally likely seedlings there are, over all the genes of the target.
+spec fn cells_in_all(beliefs: [Belief], descent: Descent, aim: Aim) -> Int {
+  belief = beliefs.last() else return 1
+  trait = belief.hidden.trait()
+  cells_in_all(beliefs[..beliefs.size - 1], descent, aim)
+    * if aim.looks.of(trait) is none { 1 } else { descent.out_of(trait) }
+}
+
 pub fn prospect_of(pairing: Pairing, route: Route, aim: Aim) -> Prospect {
-  claim result.out_of
-    == power(route.out_of, pairing.beliefs.count(it => aim.looks.of(it.hidden.trait()) is not none))
+  prospect_by(:ahead(route), pairing, aim)
+}
+
+// Every case for the parents, with the share of its seedlings that count toward the aim.
+pub fn prospect_by(descent: Descent, pairing: Pairing, aim: Aim) -> Prospect {
+  claim result.out_of == cells_in_all(pairing.beliefs, descent, aim)
 
   // For a count of 0 this gives the total weight, so it settles both terms of the chance.
   claim every count: Size {
     bed = Bed { count, hits: 1, out_of: result.out_of }
-    all_miss(result.cases, result.out_of, count) == ways_to_miss(pairing.beliefs, route, aim, bed)
+    all_miss(result.cases, result.out_of, count) == ways_to_miss(pairing.beliefs, descent, aim, bed)
   }
 
-  var weights = Map<Size, Nat>(), out_of: Size = 1
+  var weights = Map<Cells, Nat>(), out_of: Cells = 1
   weights[1] = nat(1)
   for done, belief in pairing.beliefs {
-    invariant out_of == power(
-      route.out_of,
-      pairing.beliefs[..done].count(it => aim.looks.of(it.hidden.trait()) is not none),
-    )
+    invariant out_of == cells_in_all(pairing.beliefs[..done], descent, aim)
     invariant every bed: Bed {
-      misses(weights, bed) == ways_to_miss(pairing.beliefs[..done], route, aim, bed)
+      misses(weights, bed) == ways_to_miss(pairing.beliefs[..done], descent, aim, bed)
     }
 
     look = aim.looks.of(belief.hidden.trait()) else continue
-    weights = combined(weights_by_hits(belief, route, look, aim), weights)
-    out_of *= route.out_of
+    weights = combined(weights_by_hits(belief, descent, look, aim), weights)
+    out_of *= descent.out_of(look.trait())
   }
 
   // allow(slow-guard): Cases with equal hits are merged, which leaves a few dozen.
   Prospect { cases: weights.map((hits, weight) => Case { weight, hits }), out_of }
 }
 
-fn weights_by_hits(belief: Belief, route: Route, look: Look, aim: Aim) -> Map<Size, Nat> {
-  claim every others: Map<Size, Nat>, bed: Bed {
+fn weights_by_hits(belief: Belief, descent: Descent, look: Look, aim: Aim) -> Map<Cells, Nat> {
+  claim every others: Map<Cells, Nat>, bed: Bed {
     misses_of_both(result, others, bed) == belief.pairs.sum(pair => {
       pair.weight.value()
-        * misses(others, bed.times(route.cells_counting(pair, look == belief.hidden, aim)))
+        * misses(others, bed.times(descent.cells_counting(pair, belief.hidden, look, aim)))
     })
   }
 
-  var weights = Map<Size, Nat>()
+  var weights = Map<Cells, Nat>()
   for pair in belief.pairs {
-    add_weight(edit weights, route.share_counting(pair, look == belief.hidden, aim), pair.weight)
+    add_weight(edit weights, descent.share_counting(pair, belief.hidden, look, aim), pair.weight)
   }
 
   weights
 }
 
 // The genes are independent, so both the hits and the weights multiply.
-fn combined(first: Map<Size, Nat>, second: Map<Size, Nat>) -> Map<Size, Nat> {
+fn combined(first: Map<Cells, Nat>, second: Map<Cells, Nat>) -> Map<Cells, Nat> {
   claim every bed: Bed { misses(result, bed) == misses_of_both(first, second, bed) }
 
-  var weights = Map<Size, Nat>()
+  var weights = Map<Cells, Nat>()
   for hits, weight in first { add_multiples(edit weights, second, hits, weight) }
   weights
 }
 
-fn add_multiples(edit weights: Map<Size, Nat>, others: Map<Size, Nat>, hits: Size, weight: Nat) {
+fn add_multiples(edit weights: Map<Cells, Nat>, others: Map<Cells, Nat>, hits: Cells, weight: Nat) {
   claim every bed: Bed {
     misses(weights, bed)
       == misses(old weights, bed) + weight.value() * misses(others, bed.times(hits))
@@ -241,13 +299,13 @@ fn add_multiples(edit weights: Map<Size, Nat>, others: Map<Size, Nat>, hits: Siz
   }
 }
 
-fn add_weight(edit weights: Map<Size, Nat>, hits: Size, weight: Nat) {
+fn add_weight(edit weights: Map<Cells, Nat>, hits: Cells, weight: Nat) {
   claim every bed: Bed {
     misses(weights, bed)
       == misses(old weights, bed) + weight.value() * power(bed.out_of - bed.hits * hits, bed.count)
   }
 
-  claim every others: Map<Size, Nat>, bed: Bed {
+  claim every others: Map<Cells, Nat>, bed: Bed {
     misses_of_both(weights, others, bed)
       == misses_of_both(old weights, others, bed) + weight.value() * misses(others, bed.times(hits))
   }

@@ -164,3 +164,70 @@ fn pairs_from(drawn: [(Makeup, Makeup, Few)]) -> List<Pair> {
   [Pair { mother: :carrier, father: :carrier, weight: nat(1) }]
     + drawn.map(((mother, father, weight)) => Pair { mother, father, weight: nat(weight) })
 }
+
+// The chance that one seed of a selfed seedling counts, where `hidden` of `all` showed that look.
+fn rough_share(pair: Pair, hidden: Int, all: Int, counts: fn(Int) -> Bool) -> F64 {
+  seedlings = copies_by(:direct, pair)
+  var share = 0.0
+  for copies in seedlings {
+    alike = seedlings.count(it => (it == 2) == (copies == 2))
+    scored = if copies == 2 { hidden } else { all - hidden }
+    chance = if all == 0 { 0.25 } else { F64(scored) / F64(all * alike) }
+    share += chance * F64(copies_in_seedlings(copies, copies).count(it => counts(it))) / 4.0
+  }
+
+  share
+}
+
+test "the chance from selfing a counted family matches a sum over every case" (
+  height: List<(Makeup, Makeup, Few)>,
+  bristles: List<(Makeup, Makeup, Few)>,
+  counts: (records.Count, records.Count, records.Count, records.Count),
+  count: Few,
+) {
+  must_breed_true = each(false, true)
+  (short, tall, smooth, bristled) = counts
+  var found = 0.0, ways = 0.0
+  for first in pairs_from(height) {
+    for second in pairs_from(bristles) {
+      share = rough_share(first, short, short + tall, it => it == 2) * rough_share(
+        second,
+        smooth,
+        smooth + bristled,
+        it => it == 0 or (it == 1 and not must_breed_true),
+      )
+      weight = chance.ratio(first.weight.mul(second.weight), nat(1))
+      found += weight * (1.0 - (1.0 - share).pow(F64(count)))
+      ways += weight
+    }
+  }
+
+  family = Family {
+    id: 3,
+    parents: records.Parents { mother: 1, father: 2 },
+    counts: Map.of(
+      [(Look.short, short), (Look.tall, tall), (Look.smooth, smooth), (Look.bristled, bristled)],
+      it => it,
+    ),
+  }
+
+  beliefs = [
+    Belief { hidden: :short, pairs: pairs_from(height) },
+    Belief { hidden: :smooth, pairs: pairs_from(bristles) },
+  ]
+  aim = Aim { looks: Looks([:short, :bristled]), must_breed_true }
+  prospect = prospect_by(:selfing(family), Pairing { mother: 1, father: 2, beliefs }, aim)
+  expect (prospect.chance_with(count).to_float() - found / ways).abs() < 1e-12
+}
+
+test "the largest family is selfed exactly, in all four genes" {
+  var book = Notebook()
+  book.follow(Looks([:short, :early, :smooth, :gray]))
+  add_plant(edit book, [])
+  add_family(edit book, 1, 1, Look.all.map(look => (look, records.Count(2000))))
+
+  // Half show each hidden look, and two thirds of the rest carry it. 1/2 + 1/12 is 7/12.
+  descent = Descent.selfing(book.records.families[0])
+  prospect = prospect_by(descent, pairing(book, 1, 1), Aim { looks: book.records.genes })
+  expect prospect.chance_with(1).reduced().fraction_text() == "2401/20736"
+}

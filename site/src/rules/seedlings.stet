@@ -4,7 +4,7 @@
 // all miss together. Averaging the odds first would hide that, and advise too few. So each case for
 // the parents' makeups is kept apart, and the chances are averaged last.
 import big { Nat, power }
-import ./chance { Chance, nat, ratio }
+import ./chance { Chance, ratio }
 
 pub const max_room = 2000
 
@@ -17,10 +17,19 @@ pub type Room = Int where 1 <= it <= max_room, "Enter a whole number from 1 to 2
 // The chance that a seed gives a seedling that lives to be scored, in percent.
 pub type Survival = Int where 10 <= it <= 100, "Enter a whole number from 10 to 100."
 
-// One way that the parents might be, in which `hits` seedlings in every `out_of` are on target.
-pub data Case { weight: Nat, hits: Size }
+// A number of equally likely seedlings. For a counted family, four genes' worth outgrows an Int.
+pub type Cells = i128 where it >= 0
 
-pub data Prospect { cases: List<Case>, out_of: Size }
+fn nat_of(cells: Cells) -> Nat {
+  claim result.value() == cells
+
+  big.Integer.from_i128(cells).magnitude
+}
+
+// One way that the parents might be, in which `hits` seedlings in every `out_of` are on target.
+pub data Case { weight: Nat, hits: Cells }
+
+pub data Prospect { cases: List<Case>, out_of: Cells }
   where out_of > 0 and cases.all(case => case.hits <= out_of),
     cases.any(case => not case.weight.is_zero())
 
@@ -139,10 +148,10 @@ pub fn Prospect.chance_with(self, count: Size) -> Chance {
   proof only_hope_gives_a_chance(@cases, @out_of, count)
   var misses = Nat.zero()
   for case in @cases {
-    misses = misses.add(case.weight.mul(nat(@out_of - case.hits).pow(count)))
+    misses = misses.add(case.weight.mul(nat_of(@out_of - case.hits).pow(count)))
   }
 
-  ways = weight_of(@cases).mul(nat(@out_of).pow(count))
+  ways = weight_of(@cases).mul(nat_of(@out_of).pow(count))
   Chance(ways.checked_sub(misses) else panic("misses are among the ways"), ways)
 }
 

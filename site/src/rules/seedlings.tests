@@ -1,3 +1,5 @@
+import ./chance { nat }
+
 fn prospect(out_of: Size, cases: [(Size, Size)]) -> Prospect {
   Prospect { cases: cases.map(((weight, hits)) => Case { weight: nat(weight), hits }), out_of }
 }

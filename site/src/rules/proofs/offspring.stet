@@ -2,13 +2,13 @@
 part of offspring
 
 // The ways that a bed can miss, where `weights` has a weight for each number of hits.
-spec fn misses(weights: Map<Size, Nat>, bed: Bed) -> Int { misses_in(weights.entry_list(), bed) }
+spec fn misses(weights: Map<Cells, Nat>, bed: Bed) -> Int { misses_in(weights.entry_list(), bed) }
 
-spec fn misses_in(entries: [MapEntry<Size, Nat>], bed: Bed) -> Int {
+spec fn misses_in(entries: [MapEntry<Cells, Nat>], bed: Bed) -> Int {
   entries.sum(it => it.value.value() * power(bed.out_of - bed.hits * it.key, bed.count))
 }
 
-spec fn misses_of_both(first: Map<Size, Nat>, second: Map<Size, Nat>, bed: Bed) -> Int {
+spec fn misses_of_both(first: Map<Cells, Nat>, second: Map<Cells, Nat>, bed: Bed) -> Int {
   first.entry_list().sum(it => it.value.value() * misses(second, bed.times(it.key)))
 }
 
