@@ -1,7 +1,8 @@
-// Everything that's saved: the records, and the goal. A change that would leave the records
-// ill-formed is refused, and so is a saved notebook that has been damaged.
+// Everything that's saved: the records, the goal, and any second season that has begun. A change
+// that would leave the records ill-formed is refused, and so is a saved notebook that has been
+// damaged.
 import json { Json }
-import ./records { Family, Id, Plant, Problem, Records }
+import ./records { Family, Id, Parents, Plant, Problem, Records }
 import ./seedlings { Confidence, Room, Survival }
 import ./traits { Aim, Look, Looks, Trait }
 
@@ -19,11 +20,32 @@ pub fn Goal.for_looks_alone(self) -> Goal { Goal { ..self, must_breed_true: fals
 
 pub fn Goal.without_losses(self) -> Goal { Goal { ..self, survival: 100 } }
 
+// What's left of a plan for two seasons, once its first has been recorded as this family.
+pub data SecondSeason {
+  family: Id,
+  mother: Id,
+  father: Id,
+  aim: Aim,     // The plan's, which may be for a first step or for looks alone.
+  wanted: Aim,  // Her target and the switch, as they were then.
+} where wanted.looks.includes(aim.looks)
+
+// Whether its family is in the records, with the plan's two parents either way round.
+pub fn SecondSeason.fits(self, records: Records) -> Bool {
+  records.family(@family) is some(family)
+    and family.parents.is_same_pair(Parents { mother: @mother, father: @father })
+}
+
+// Otherwise it's set aside. Only a file that was written by hand can have one that doesn't fit.
+pub fn SecondSeason.applies(self, records: Records, goal: Goal) -> Bool {
+  @fits(records) and @wanted == goal.aim()
+}
+
 pub type Notebook {
   pub readonly records: Records,
   pub goal: Goal,
   next_id: Id,
   set_aside: Looks = Looks {},  // The hidden looks of traits that were followed once.
+  pub readonly second_season: SecondSeason? = none,
 } where records.problem() is none, records.ids().all(id => id < next_id)
 
 pub Notebook is Json
@@ -98,6 +120,16 @@ pub fn Notebook.save_family(edit self, take family: Family) -> ignorable Id {
   id
 }
 
+// Saves a plan's first season. That starts its second, unless she has named other parents.
+pub fn Notebook.save_first_season(edit self, take family: Family, season: SecondSeason) {
+  claim if fails { identical(self, old self) }
+
+  started = SecondSeason { ..season, family: @save_family(family) }
+  if started.fits(@records) { @second_season = started }
+}
+
+pub fn Notebook.end_second_season(edit self) { @second_season = none }
+
 pub fn Notebook.remove_plant(edit self, id: Id) {
   var records = @records
   records.remove_plant(id)
@@ -128,6 +160,12 @@ pub fn Notebook.hidden_look(self, trait: Trait) -> Look {
 fn Notebook.replace_records(edit self, take records: Records) {
   claim if fails { identical(self, old self) } else { identical(@records, old records) }
 
+  // A second season outlasts any change but the loss of its family, or of that family's parents.
+  claim if succeeds {
+    @second_season
+      == if (old @second_season)?.fits(@records) == true { old @second_season } else { none }
+  }
+
   if records.problem() is some(problem) { fail problem }
 
   // A saved notebook may already have too many kept. It has to open, and to be put right a step at
@@ -142,9 +180,10 @@ fn Notebook.replace_records(edit self, take records: Records) {
   }
 
   next_id = max(@next_id, (records.ids().max() else 0) + 1)
+  second_season = if @second_season?.fits(records) == true { @second_season } else { none }
 
   // allow(slow-guard): A notebook has forty ids at most.
-  self = Notebook { ..self, records, next_id }
+  self = Notebook { ..self, records, next_id, second_season }
 }
 
 // The goal, without the traits that aren't followed.

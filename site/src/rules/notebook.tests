@@ -162,3 +162,46 @@ test "a notebook that was saved before the switch to breed true opens with it of
   expect json.decode<Notebook>(saved).goal
     == Goal { target: Looks([:tall]), confidence: 90, room: 40, must_breed_true: false }
 }
+
+// The first season of a plan to cross plants 1 and 2 is recorded as coming from these parents.
+fn Notebook.record_first_season(edit self, mother: Id, father: Id?) {
+  aim = @goal.aim()
+  season = SecondSeason { family: unsaved, mother: 1, father: 2, aim, wanted: aim }
+  @save_first_season(family(mother, father, [(:tall, 3), (:short, 0)]), season)
+}
+
+// Family 4 is the first season of a plan to cross plants 1 and 2.
+fn with_a_second_season() -> Notebook {
+  var notebook = Notebook()
+  for name in ["A", "B", "C"] { notebook.save_plant(plant(name)) }
+  notebook.record_first_season(1, 2)
+  notebook
+}
+
+test "a first season takes the last one's place, but only if it has the plan's parents" {
+  (mother, father, started): (Id, Id?, Id) =
+    each((1, 2, 5), (2, 1, 5), (1, 1, 4), (1, 3, 4), (1, none, 4))
+  var notebook = with_a_second_season()
+  notebook.record_first_season(mother, father)
+  expect notebook.second_season?.family == started and notebook.records.families.size == 2
+}
+
+test "a second season lasts until its family is removed or given other parents" (
+  steps: List<Step>,
+) {
+  var notebook = with_a_second_season(), has_ended = false
+  for number, step in steps {
+    notebook.apply(step, "P{number}") catch _ { continue }
+    has_ended = has_ended or match step {
+      :remove_family(id) => id == 4
+      :remove_plant(id) => id == 1 or id == 2
+      :save_family(4, 1, some(2), _) | :save_family(4, 2, some(1), _) => false
+      :save_family(id, _, _, _) => id == 4
+      else => false
+    }
+
+    expect (notebook.second_season is none) == has_ended
+  }
+
+  expect json.try_decode<Notebook>(json.encode(notebook)) == notebook
+}
