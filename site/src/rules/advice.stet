@@ -5,6 +5,7 @@ import ./notebook { Goal }
 import ./offspring { Route }
 import ./plans { Plan, best_plan_for, can_give, can_reach, plan_for, ranked }
 import ./records { Records }
+import ./selfing { Selfing }
 import ./stage { Stage, stage_of }
 import ./traits { Aim, Look, Looks }
 
@@ -22,6 +23,7 @@ pub data Advice {
   plans: List<Plan>,     // There's one for each pairing, and the best is first.
   stage: Stage? = none,  // It's there if the target must breed true.
   pick: Pick?,
+  selfing: Selfing? = none,  // A second season, which is advised in place of a pick.
   look_first: Candidate? = none,  // This plant may well have a first step's looks already.
   missing: List<Look>,            // No available plant can have the gene for these.
   unlikely: List<Unlikely> = [],
@@ -31,7 +33,7 @@ pub data Advice {
 const worth_a_try = 50
 
 // Below this chance, in percent, that a plant has a gene, she's warned that she may need another.
-const worth_a_hope = 5
+pub const worth_a_hope = 5
 
 pub fn advise(records: Records, findings: Findings, goal: Goal) -> Advice {
   claim if not goal.target.all.is_empty() { is_table(result.plans, findings, goal) }
@@ -68,6 +70,7 @@ pub fn advise(records: Records, findings: Findings, goal: Goal) -> Advice {
   }
 
   claim if not result.plans.is_empty() { are_warned_of(result.unlikely, records, findings, goal) }
+  claim result.selfing is none
 
   if goal.target.all.is_empty() or findings.pairings.is_empty() {
     return Advice { plans: [], pick: none, missing: [] }

@@ -34,6 +34,7 @@ pub data Conflict { hidden: Look, suspects: List<Entry> }
 pub data Findings {
   readings: Map<Id, List<Reading>>,
   pairings: List<Pairing>,
+  begun: Pairing? = none,  // The parents of a plan that she has begun, who needn't be available.
   conflicts: List<Conflict>,
 }
 
@@ -97,7 +98,7 @@ spec fn are_paired(found: [Pairing], mother: Id, father: Id) -> Bool {
   any pairing in found { pairing.mother == mother and pairing.father == father }
 }
 
-pub fn infer(records: Records) -> Findings {
+pub fn infer(records: Records, begun: (Id, Id)? = none) -> Findings {
   // A notebook's ids are always distinct.
   claim if records.has_distinct_ids() {
     every id, readings in result.readings {
@@ -108,6 +109,12 @@ pub fn infer(records: Records) -> Findings {
   claim if records.has_distinct_ids() {
     every pairing in result.pairings { pairing.is_for(records, records.genes.all) }
   }
+
+  claim if records.has_distinct_ids() and result.begun is some(pairing) {
+    (pairing.mother, pairing.father) == begun and pairing.is_for(records, records.genes.all)
+  }
+
+  claim (result.begun is not none) == (begun is not none and result.conflicts.is_empty())
 
   // Without a conflict, no plant, gene or pairing is left out.
   claim if result.conflicts.is_empty() {
@@ -144,6 +151,11 @@ pub fn infer(records: Records) -> Findings {
   Findings {
     readings: Map.of(records.plants, plant => (plant.id, readings_of(records, genes, plant.id))),
     pairings: if conflicts.is_empty() { pairings(records, genes) } else { [] },
+    begun: if begun is some((mother, father)) and conflicts.is_empty() {
+      pairing_of(records, genes, mother, father)
+    } else {
+      none
+    },
     conflicts,
   }
 }
@@ -308,13 +320,14 @@ fn pairings(records: Records, genes: [Gene]) -> List<Pairing> {
   available = records.plants.filter(plant => plant.is_available).map(plant => plant.id)
   var found = List<Pairing>()
   for position, mother in available {
-    for father in available[position..] {
-      beliefs = genes.map(gene => belief_about(records, gene, mother, father))
-      found.push(Pairing { mother, father, beliefs })
-    }
+    for father in available[position..] { found.push(pairing_of(records, genes, mother, father)) }
   }
 
   found
+}
+
+fn pairing_of(records: Records, genes: [Gene], mother: Id, father: Id) -> Pairing {
+  Pairing { mother, father, beliefs: genes.map(gene => belief_about(records, gene, mother, father)) }
 }
 
 fn belief_about(records: Records, gene: Gene, mother: Id, father: Id) -> Belief {

@@ -73,6 +73,9 @@ pub fn Family.count(self, look: Look) -> Count { @counts.get(look) else 0 }
 
 pub fn Family.scored(self, trait: Trait) -> Int { trait.both_looks().sum(look => @count(look)) }
 
+// How many seedlings it has. Some may have died between scorings, so it's the largest total.
+pub fn Family.size(self) -> Int { Trait.all.map(trait => @scored(trait)).max() else 0 }
+
 pub fn Records.place_of(self, id: Id) -> Size? { @plants.find_where(plant => plant.id == id) }
 
 pub fn Records.plant(self, id: Id) -> Plant? { @plants.first_where(plant => plant.id == id) }

@@ -1,15 +1,21 @@
 // Everything that the page works out, together with the question that it answers.
-import ./advice { Advice, advise }
+import ./advice { Advice }
 import ./findings { Findings, infer }
-import ./notebook { Goal }
+import ./notebook { Goal, SecondSeason }
 import ./outlook { Outlook, outlook_for }
 import ./plans { Choice }
 import ./records { Id, Records }
 import ./seedlings { Survival }
 import ./seeds { seeds_for_test }
+import ./selfing { advise_during }
 
 // `compared` is a pairing to look at in place of the advised one.
-pub data Question { records: Records, goal: Goal, compared: (Id, Id)? = none }
+pub data Question {
+  records: Records,
+  goal: Goal,
+  second_season: SecondSeason? = none,
+  compared: (Id, Id)? = none,
+}
 
 pub data Report {
   question: Question,
@@ -46,12 +52,15 @@ pub fn report_on(question: Question, last: Report? = none) -> Report {
 
   // The advice goes by seedlings, so it's never told how many seeds survive.
   (records, goal) = (question.records, question.goal.without_losses())
-  same_records = last is some(it) and it.question.records == records
-  findings = if last is some(it) and same_records { it.findings } else { infer(records) }
+  season = question.second_season
+  begun = if season is some(it) and it.fits(records) { (it.mother, it.father) } else { none }
+  same_records =
+    last is some(it) and it.question.records == records and it.question.second_season == season
+  findings = if last is some(it) and same_records { it.findings } else { infer(records, begun) }
   advice = if last is some(it) and same_records and it.question.goal.without_losses() == goal {
     it.advice
   } else {
-    advise(records, findings, goal)
+    advise_during(season, records, findings, goal)
   }
 
   outlook = if choice_to_show(question, advice) is some(choice) {

@@ -1,6 +1,6 @@
 import ./helpers { add_family, add_plant, offspring }
-import ./notebook { Notebook }
-import ./records { Count, Plant }
+import ./notebook { Notebook, unsaved }
+import ./records { Count, Family, Parents, Plant }
 import ./seedlings { Confidence }
 import ./traits { Look, Looks }
 
@@ -11,6 +11,8 @@ type Bed = Int where 1 <= it <= 70
 type Step =
   | add(looks: Looks, is_pure: Bool)
   | count(mother: Few, father: Few?, look: Look, with_it: Few, without_it: Few)
+  | begin(mother: Few, father: Few, look: Look, with_it: Few, without_it: Few)
+  | mark_done
   | keep(family: Few, look: Look?)
   | give_parents(plant: Few, mother: Few, father: Few?)
   | rest_or_return(plant: Few)
@@ -35,6 +37,16 @@ fn apply(edit book: Notebook, step: Step) {
       (her, him) = (plant_at(book, mother).id, father.map(at => plant_at(book, at).id))
       add_family(edit book, her, him, [(look, Count(with_it)), (look.other(), Count(without_it))])
     }
+    :begin(her, him, look, with_it, without_it) => {
+      (mother, father, aim) =
+        (plant_at(book, her).id, plant_at(book, him).id, book.current_goal().aim())
+      counts = Map.of([(look, Count(with_it)), (look.other(), Count(without_it))], it => it)
+      book.save_first_season(
+        Family { id: unsaved, parents: Parents { mother, father }, counts },
+        SecondSeason { family: unsaved, mother, father, aim, wanted: aim },
+      )
+    }
+    :mark_done => book.end_second_season()
     :keep(at, look) if size < 5 and not families.is_empty() =>
       add_plant(edit book, [look].filter_map(it => it), :kept(families[at % families.size]))
     :give_parents(at, mother, father) => {
@@ -56,6 +68,10 @@ fn apply(edit book: Notebook, step: Step) {
   }
 }
 
+fn question_of(book: Notebook) -> Question {
+  Question { records: book.records, goal: book.current_goal(), second_season: book.second_season }
+}
+
 // The proofs are about calls that return, so this also looks for a notebook that gets no answer.
 test "after any change, a report that reuses the last is the same as a fresh one" (
   steps: List<Step>,
@@ -63,7 +79,7 @@ test "after any change, a report that reuses the last is the same as a fresh one
   var book = Notebook()
   add_plant(edit book, [:short, :early, :smooth], :pure_line)
   add_plant(edit book, [:tall, :bristled])
-  var last = report_on(Question { records: book.records, goal: book.current_goal() })
+  var last = report_on(question_of(book))
   for step in steps.first_items(8) {
     apply(edit book, step) catch _ { continue }
     compared = if step is :compare(a, b) {
@@ -72,7 +88,7 @@ test "after any change, a report that reuses the last is the same as a fresh one
       none
     }
 
-    question = Question { records: book.records, goal: book.current_goal(), compared }
+    question = Question { ..question_of(book), compared }
     last = report_on(question, last)
     expect last == report_on(question)
     expect last.advice.pick is none or last.outlook is not none
@@ -98,8 +114,8 @@ test "losses change no card and no advice, and never leave fewer seeds than seed
   }
 
   goal = book.current_goal()
-  whole = report_on(Question { records: book.records, goal: Goal { ..goal, survival: 100 } })
-  lossy = report_on(Question { records: book.records, goal: Goal { ..goal, survival } })
+  whole = report_on(Question { ..question_of(book), goal: Goal { ..goal, survival: 100 } })
+  lossy = report_on(Question { ..question_of(book), goal: Goal { ..goal, survival } })
   expect lossy.findings == whole.findings and lossy.advice == whole.advice
   expect lossy.outlook.map(it => Outlook { ..it, seeds: none }) == whole.outlook
   expect whole.test_seeds is none
