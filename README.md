@@ -25,9 +25,10 @@ The first visit opens an example, and **New** has three more and an empty notebo
 4. Read the advice. Below it are the offspring odds, a chart, a make-believe sowing and a table of
    every pairing. The table is for the whole target, so under a first step it names that step too.
 5. After the season, **Record what came up**, keep the best seedling, and the advice moves on. A plan
-   for two seasons has **Record the first season**. A count is only ever of its parents' own
-   seedlings, so for the second, keep the seedling that was selfed, and count its seed as its own
-   family. A test of whether a plant breeds true has its own button.
+   for two seasons has **Record the first season**. If it selfs each seedling, that starts its second
+   season, which lasts until you mark it done. A count is only ever of its parents' own seedlings, so
+   for the second, keep the seedling that was selfed, and count its seed as its own family. A test
+   of whether a plant breeds true has its own button.
 
 The notebook is saved in the browser, and can be downloaded and opened again. A form won't save over
 an entry that has changed since it was opened, as in another tab. A save that can't be read is
@@ -52,6 +53,18 @@ The brief leaves these open, and the owner has agreed to the answers.
   noting one's look may narrow the other's.
 - **What's a tie?** Chances are compared in tenths of a percent, and for plans that fall short, in
   whole percents.
+
+## Open questions
+
+The ticket for the second season left these to the programmer, and the owner hasn't seen them yet.
+
+- **A plan for a line that breeds true still counts those in its second season.** Counting only looks
+  would have her self far too few for what the plan promised. A one-season plan takes its place by
+  looks, as the ticket says, even if that plan is for looks alone.
+- **"A higher chance" goes by whole percents,** as for any plans that fall short. A tie goes to the
+  second season.
+- **Swapping a family's mother and pollen parent isn't a change of parents.** Naming other parents in
+  the first season's form saves the count, and starts nothing.
 
 ## The rules that it keeps
 
@@ -91,6 +104,18 @@ seedlings that she has room for. A *first step* is advice that aims for only som
 | The best pairing comes first. | The table has a plan for each pairing, and none beats one above it. No pairing beats the first, in one season or two. When she only asks for looks, the first is advised if any plan reaches her confidence, and a target goes without advice only if no pairing has any chance (plans.stet, advice.stet). Any plan in view is the advised one, unless she has picked another (report.stet). | The order of plans that fall short with the same whole percent and seasons. |
 | A first step is advised only if no pairing has a 50% chance of the whole target. | That, and that it's the best plan for two or more of the wanted looks, and reaches her confidence for them. No available plant is already known to have them all (advice.stet). | That a first step is found whenever there's one, and is the best of those with the most looks. |
 | She's asked to look at a plant before spending a season on looks that it very likely has. | Under a first step, she's asked just when an available plant's chance of having that step's looks reaches her confidence. The plant is the likeliest, or the first listed in a tie (advice.stet, likeliest.stet). | Finding the plants to compare, each with its own card's chance. |
+
+### A second season
+
+While one is the advice, the rules here about which plan is advised say what would be advised without
+it. That's the *usual advice*.
+
+| Rule | Proved | Only tested |
+|-|-|-|
+| While a second season applies and has any chance, she's never advised to start a plan for two seasons. | That. It's the advice just when it applies, has a chance and isn't outranked, and otherwise the advice is the usual one. The table is the same either way (selfing.stet). | Which advice outranks it, and that it's set aside while her goal differs. |
+| She selfs the fewest that reach her confidence, or else all that she has and has room for. | That, and that the chance is exact, given each seedling's share (selfing.stet, offspring.stet). What's believed of the parents is exact, available or not (findings.stet), and so is what selfing a seedling of each look gives (mendel.stet). | Weighing those looks by the count to get that share. The family's size. |
+| It lasts until she marks it done, starts another, or removes the family or changes its parents. | A change to the records ends it just when its family is gone or has other parents (notebook.stet). | Starting it, and marking it done. Telling whether the parents are the same. |
+| She isn't told to bring in a gene that its seedlings have. | It adds no warning to the usual ones (selfing.stet). | Which warnings it drops. |
 
 ### A line that breeds true
 
@@ -150,7 +175,7 @@ reduced, that a chance isn't over one, and that some count makes a test convinci
   and then the fewer seasons.
 - A plan for two seasons selfs each seedling and raises one seed from each. If the seedlings would
   all be alike, one is selfed for all the seed. Choosing among them by their looks can do better,
-  and the advice takes that up once they're recorded.
+  and the advice takes that up for the seedlings that she keeps.
 - If no pairing has a 50% chance even with a full bed, it aims first for as many of the wanted
   looks as it can bring together with confidence, if no available plant has them yet. Where there's
   no such step and no chance in two seasons, it blames the plants only if they lack a wanted gene.
@@ -163,6 +188,29 @@ reduced, that a chance isn't over one, and that some count makes a test convinci
   could be to blame. A family may be wrong in its parents as well as in its count.
 - Percentages are rounded down. Only the drawings and the make-believe sowing use floats for what
   they show.
+
+### When a first season has been recorded
+
+Saving **Record the first season**, for a plan that selfs each seedling, starts its second season. That
+lasts until she marks it done, starts another, or removes the family or changes its parents. She can
+mark it done from the advice, or at any time from the family's card. It's saved, downloaded and undone
+with the notebook, and it's set aside while her target or the switch differs from then.
+
+- It aims for the plan's looks. The parents needn't be available, and no seedling need be kept.
+- The family has as many seedlings as its largest total for a trait, followed or not. She selfs the
+  fewest that reach her confidence, or else all that the room allows, and raises one seedling from each.
+- The chance goes by today's records of the parents, whom the seedlings share. A trait that wasn't
+  scored has the parents' usual odds.
+- **The chance has a limit.** Each seedling is taken separately, with each scored look as likely as
+  its share of the count. So with 1 bristled among 10, each has one chance in ten of being bristled,
+  though in the bed there's exactly one. What's known of a kept seedling counts only for what it says
+  of the parents, and seed that she has already raised doesn't use up its seedling.
+- If it has any chance, it's the advice. The exceptions are where the usual advice is her line, tests,
+  or a one-season plan for at least those looks that reaches her confidence or has a higher chance.
+- While it's the advice, a gene isn't called missing if the family may have it, nor unlikely if the
+  family has a 5% chance of it.
+- It has no seeds, odds, chart or make-believe sowing. The table is as usual, and a pairing can be
+  picked from it.
 
 ### When it must breed true
 
@@ -225,7 +273,8 @@ are never fewer seeds than seedlings, and the room doesn't limit them.
 - **In a plan for two seasons,** the seeds are for the second if the first raises one seedling, and
   otherwise for the first. The other season is sown as a pinch and thinned, so it loses nothing.
 
-The ticket left these to the programmer, and the owner hasn't seen them yet.
+The owner has agreed to these too, and that a full bed's chance stays as its seedlings', and the fewest
+seeds stay however many they are.
 
 - **Only a full bed's seeds come from dividing by the share,** as she did by hand. Dividing gives the
   same number in each of the ticket's cases, but elsewhere it breaks the rule that the advised count
@@ -248,7 +297,8 @@ renamed plant's card comes with its answer. After that the page says that it's w
 answer is shown faded, unless it was for other plants. A warning about a gene is hidden then, if the
 records have changed.
 
-Doubt costs more than size. The examples take under 0.2 seconds. These times are for four genes and
+Doubt costs more than size, and the owner has agreed that very doubtful notebooks may be slow. The
+examples take under 0.2 seconds. These times are for four genes and
 room for 200, on the built site in Chromium. None held up the page for more than a third of a second,
 as its answer was drawn.
 
@@ -280,7 +330,8 @@ in pairs, took 18, or two and a half minutes with their parents' looks not noted
 - site/src/rules/ has the genetics, with no state or views. From the bottom up: `mendel` and
   `chance`; `weights`, `facts` and `inference`; `records`, `notebook` and `findings`; `odds`,
   `seedlings` and `offspring`; `plans` and `likeliest`; `purity`, `progeny` and `stage`, which are for
-  a line that breeds true; and `seeds`, `advice`, `outlook` and `report`.
+  a line that breeds true; and `seeds`, `advice`, `selfing` (a second season), `outlook` and
+  `report`.
 - rules/model.stet is only for proofs, and rules/proofs/ has the longer lemmas. A change to what a
   record means has to be made in both `model` and `findings`.
 - site/src/state.stet has the saved notebook, answer.stet what follows from it, and editing.stet the

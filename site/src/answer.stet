@@ -25,6 +25,7 @@ pub var is_late = false
 live question = Question {
   records: state.records,
   goal: state.goal,
+  second_season: state.second_season,
   compared: if @compared is some((for_records, pair)) and for_records == state.records {
     pair
   } else {

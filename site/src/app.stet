@@ -20,7 +20,7 @@ import ./views/goal { GoalBar }
 import ./views/masthead { Masthead }
 import ./views/plant_form { PlantForm }
 import ./views/plants { Plants }
-import ./views/verdict { Line, MissingGenes, NoVerdict, Testing, Verdict }
+import ./views/verdict { Line, MissingGenes, NoVerdict, SelfingFamily, Testing, Verdict }
 
 // Saved text that couldn't be read is only thrown away once she has said so. Nothing else
 // writes to storage but the notebook's slot, which sets such text aside before it saves.
@@ -90,6 +90,8 @@ view Counsel() {
   if answer.outlook is some(outlook) {
     <Verdict outlook={outlook}/>
     <Details outlook={outlook}/>
+  } else if answer.advice.selfing is some(selfing) {
+    <SelfingFamily selfing={selfing}/>
   } else if answer.advice.stage is some(:has_line(line)) {
     <Line line={line}/>
   } else if answer.advice.stage is some(:testing(tests)) {
@@ -105,7 +107,7 @@ view OpenForm() {
 
   match form {
     :plant(plant, child) => <PlantForm key={plant.id} plant={plant} child={child}/>
-    :family(id, parents) => <FamilyForm key={id} id={id} parents={parents}/>
+    :family(id, parents, starts) => <FamilyForm key={id} id={id} parents={parents} starts={starts}/>
     :genes => <GenesForm/>
   }
 }

@@ -2,12 +2,17 @@
 import widgets/dialog
 import widgets/toasts
 import ./answer
-import ./rules/notebook { Notebook, unsaved }
+import ./rules/notebook { Notebook, SecondSeason, unsaved }
+import ./rules/outlook { Outlook }
 import ./rules/records { Id, Origin, Parents, Plant, Records }
 import ./state
 
-// A plant's form has a `child` if the plant is being added as that one's parent.
-pub type Form = plant(Plant, child: Id?) | family(id: Id, parents: Parents?) | genes
+// A plant's form has a `child` if the plant is being added as that one's parent, and a family's
+// has the second season that saving it `starts`.
+pub type Form =
+  | plant(Plant, child: Id?)
+  | family(id: Id, parents: Parents?, starts: SecondSeason?)
+  | genes
 
 pub var form: Form? = none
 
@@ -17,7 +22,7 @@ var seen: Records = Notebook().records
 // Whether saving would write over a change that was made meanwhile, by another tab or by an undo.
 pub live is_outdated = match @form {
   some(:plant(plant, child)) => has_changed(child else plant.id, since: @seen)
-  some(:family(id, _)) => has_changed(id, since: @seen)
+  some(:family(id, _, _)) => has_changed(id, since: @seen)
   some(:genes) => state.records.genes != @seen.genes
   none => false
 }
@@ -49,10 +54,24 @@ pub fn edit_plant(id: Id) {
   open(:plant(state.records.plant(id) else return, child: none))
 }
 
-pub fn add_family(parents: Parents? = none) { open(:family(unsaved, parents)) }
+pub fn add_family(parents: Parents? = none) { open(:family(unsaved, parents, starts: none)) }
+
+// If the plan goes on to self each seedling, recording them starts its second season.
+pub fn record_plan(outlook: Outlook) {
+  choice = outlook.choice
+  (mother, father) = (choice.mother, choice.father)
+  starts = if choice.route == :then_self and not outlook.is_uniform {
+    SecondSeason { family: unsaved, mother, father, aim: choice.aim(), wanted: answer.goal.aim() }
+  } else {
+    none
+  }
+
+  open(:family(unsaved, Parents { mother, father }, starts))
+}
 
 pub fn edit_family(id: Id) {
-  open(:family(id, state.records.family(id)?.parents else return))
+  parents = state.records.family(id)?.parents else return
+  open(:family(id, parents, starts: none))
 }
 
 pub fn choose_genes() { open(:genes) }
@@ -66,6 +85,14 @@ pub fn remove_family(id: Id) {
   state.change(book => book.remove_family(id))
   Window.focus("add-family")
   offer_undo("Removed the count.", before)
+}
+
+// What's drawn may lag behind the notebook, where another second season may have begun.
+pub fn mark_done(season: SecondSeason) {
+  if state.second_season != season { return }
+  before = state.book
+  state.change(book => book.end_second_season())
+  offer_undo("Marked the second season done.", before)
 }
 
 pub action remove_plant(id: Id, name: Text) {

@@ -23,6 +23,7 @@ pub live can_redo = @history.can_redo()
 pub live book = @store.value
 pub live records = @book.records
 pub live goal = @book.current_goal()
+pub live second_season = @book.second_season
 
 pub fn change<E>(make_change: pure fn(edit Notebook) fails E) fails E {
   before = @book

@@ -23,7 +23,7 @@ pub data Advice {
   plans: List<Plan>,     // There's one for each pairing, and the best is first.
   stage: Stage? = none,  // It's there if the target must breed true.
   pick: Pick?,
-  selfing: Selfing? = none,  // A second season, which is advised in place of a pick.
+  selfing: Selfing? = none,       // A second season, which is advised in place of a pick.
   look_first: Candidate? = none,  // This plant may well have a first step's looks already.
   missing: List<Look>,            // No available plant can have the gene for these.
   unlikely: List<Unlikely> = [],

@@ -327,7 +327,11 @@ fn pairings(records: Records, genes: [Gene]) -> List<Pairing> {
 }
 
 fn pairing_of(records: Records, genes: [Gene], mother: Id, father: Id) -> Pairing {
-  Pairing { mother, father, beliefs: genes.map(gene => belief_about(records, gene, mother, father)) }
+  Pairing {
+    mother,
+    father,
+    beliefs: genes.map(gene => belief_about(records, gene, mother, father)),
+  }
 }
 
 fn belief_about(records: Records, gene: Gene, mother: Id, father: Id) -> Belief {

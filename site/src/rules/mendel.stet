@@ -100,14 +100,21 @@ pub fn sixteenths_after_selfing(mother: Makeup, father: Makeup, grandchild: Make
 }
 
 // The same out of forty-eight, for a seedling that shows the hidden form, or else the dominant one.
-pub fn forty_eighths_after_selfing(mother: Makeup, father: Makeup, is_hidden: Bool, grandchild: Makeup) -> Size {
+pub fn forty_eighths_after_selfing(
+  mother: Makeup,
+  father: Makeup,
+  is_hidden: Bool,
+  grandchild: Makeup,
+) -> Size {
   claim result * cells_showing(mother, father, is_hidden)
     == 12 * punnett_square(mother, father).sum(cell => {
       if (cell == :pure_hidden) == is_hidden { cells_with(cell, cell, grandchild) } else { 0 }
     })
 
   alike: List<Makeup> = if is_hidden { [:pure_hidden] } else { [:pure_dominant, :carrier] }
-  alike.sum(child => twelfths_of_its_look(mother, father, child) * quarters(child, child, grandchild))
+  alike.sum(
+    child => twelfths_of_its_look(mother, father, child) * quarters(child, child, grandchild)
+  )
 }
 
 pub proof fn a_punnett_square_is_whole(mother: Makeup, father: Makeup) {

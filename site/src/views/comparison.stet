@@ -51,6 +51,11 @@ pub view Comparison() {
         "The advised first step is {step_text(step)}."
       </p>
     }
+    if answer.advice.selfing is not none {
+      <p class="scope">
+        "These pairings would start afresh. The advice is to finish the plan that you've begun."
+      </p>
+    }
     <div class="rivals">
       <Rival title="Best cross" plan={@plans.first_where(plan => not plan.choice.is_selfing())}/>
       <Rival title="Best selfing" plan={@plans.first_where(plan => plan.choice.is_selfing())}/>

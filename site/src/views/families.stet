@@ -4,6 +4,7 @@ import ../answer
 import ../editing
 import ../rules/records { Family, Id }
 import ../rules/traits { Look, Trait, listed }
+import ../state
 import ../words
 
 pub view Families() {
@@ -64,6 +65,7 @@ view FamilyCard(family: Family) {
     for hidden in counted {
       if absence_remark(family, hidden) is some(remark) { <p class="absence">{remark}</p> }
     }
+    <UnderWay family={family.id} title={title}/>
     <button
       class="link"
       aria-label="Keep a seedling of {title}"
@@ -72,6 +74,31 @@ view FamilyCard(family: Family) {
       "Keep one of these seedlings"
     </button>
   </li>
+}
+
+// A second season can be marked done from here even while it isn't the advice.
+view UnderWay(family: Id, title: Str) {
+  season = state.second_season else return
+
+  if season.family != family { return }
+
+  <p class="under-way">
+    if season.applies(state.records, state.goal) {
+      "Their plan is in its second season. "
+    } else {
+      "Their plan's second season is set aside while your goal is different. "
+    }
+    <button
+      class="link"
+      aria-label="Mark it done, for {title}"
+      on.click={
+        editing.mark_done(season)
+        Window.focus("add-family")
+      }
+    >
+      "Mark it done"
+    </button>
+  </p>
 }
 
 fn tally_text(family: Family, trait: Trait) -> Text {

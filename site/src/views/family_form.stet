@@ -1,13 +1,13 @@
 // Asks how many seedlings of one pairing showed each look.
 import ../editing
-import ../rules/notebook { unsaved }
+import ../rules/notebook { SecondSeason, unsaved }
 import ../rules/records { Count, Family, Id, Parents }
 import ../rules/traits { Look, listed }
 import ../state
 import ../words
 import ./form { FormDialog, ParentFields }
 
-pub view FamilyForm(id: Id, parents: Parents?) {
+pub view FamilyForm(id: Id, parents: Parents?, starts: SecondSeason?) {
   var mother: Id? = parents?.mother
   var father: Id? = parents?.father
 
@@ -23,7 +23,7 @@ pub view FamilyForm(id: Id, parents: Parents?) {
       if @counts[Int(look)] is some(count) { family.counts[look] = count }
     }
 
-    store(family) catch refusal {
+    store(family, starts) catch refusal {
       @problem = words.problem_text(refusal)
       return
     }
@@ -63,8 +63,12 @@ pub view FamilyForm(id: Id, parents: Parents?) {
   </FormDialog>
 }
 
-fn store(family: Family) {
-  state.change(book => { book.save_family(family) })
+fn store(family: Family, starts: SecondSeason?) {
+  if starts is some(season) {
+    state.change(book => book.save_first_season(family, season))
+  } else {
+    state.change(book => { book.save_family(family) })
+  }
 }
 
 // A plant that's listed with these parents is evidence already, and would otherwise count twice.

@@ -7,7 +7,7 @@ import ../rules/offspring { is_uniform }
 import ../rules/report { Question, report_on }
 import ../rules/traits { Look, Looks }
 import ../rules/trial { sow }
-import ./pages { open_with, save_count, verdict }
+import ./pages { describe, open_with, remarks, save_count, type_survival, verdict }
 
 with test_tabs
 
@@ -45,7 +45,167 @@ fn after_the_first_season() -> BrowserTab {
 }
 
 test "once the first season is recorded, the advice is to self its seedlings" {
-  expect verdict(after_the_first_season()) == selfing
+  tab = after_the_first_season()
+  expect verdict(tab) == selfing
+  expect remarks(tab) == [
+    "That's the fewest to self that reach 95%, taken whatever their looks.",
+    "To record this season, keep the seedling that was selfed, and count its seed as its own family. Then mark it done.",
+  ]
+
+  expect tab.has_text(css(".comparison .scope"), "These pairings would start afresh.")
+  type_survival(tab, "50")
+  expect verdict(tab) == selfing and tab.count(css(".losses, [role=tablist]")) == 0
+  tab.click("Keep a seedling of Mopti × Giant")
+  describe(tab, "Reed", [])
+  tab.click("Save")
+  expect verdict(tab) == selfing
+  tab.reload()
+  expect verdict(tab) == selfing
+}
+
+fn make_unavailable(tab: BrowserTab, name: Str) {
+  tab.click("Edit {name}")
+  tab.click("It's available as a parent next season")
+  tab.click("Save")
+}
+
+test "its parents needn't be available, and she isn't told to bring in what the seedlings carry" {
+  tab = after_the_first_season()
+  for name in ["Mopti", "Giant"] {
+    make_unavailable(tab, name)
+    expect verdict(tab) == selfing and tab.count(css(".warning")) == 0
+  }
+}
+
+test "once it's done, a gene that only the seedlings had is missing" {
+  tab = after_the_first_season()
+  make_unavailable(tab, "Mopti")
+  expect verdict(tab) == selfing and tab.count(css(".warning")) == 0
+  tab.click("Mark the second season done")
+  pages.settle()
+  expect tab.texts(css(".warning"))
+    == ["No available plant carries short. You'll need to bring in one that does."]
+  expect tab.is_focused(css("#advice"))
+}
+
+test "it follows the count when that's edited" {
+  tab = after_the_first_season()
+  tab.click("Edit the count for Mopti × Giant")
+  save_count(tab, all_alike(30))
+  expect verdict(tab) == [
+    "Self-pollinate 30 seedlings of Mopti × Giant",
+    "Raise 1 seedling from each",
+    "The chance that at least one is short, early and bristled is 94.7%, which is short of your 95%.",
+  ]
+  expect remarks(tab)[0].starts_with("That's all that the family has, ")
+  tab.click("Edit the count for Mopti × Giant")
+  save_count(tab, all_alike(40))
+  expect verdict(tab) == selfing
+  tab.type("Room for seedlings", "30")
+  tab.press("enter")
+  expect remarks(tab)[0].starts_with("That's all you have room for, ")
+}
+
+test "it ends when it's marked done or its family goes, and Undo brings it back" {
+  tab = after_the_first_season()
+  tab.click(
+    each(
+      "Mark the second season done",
+      "Mark it done, for Mopti × Giant",
+      "Remove the count for Mopti × Giant",
+    )
+  )
+  expect verdict(tab) == crossing and tab.count(css(".under-way")) == 0
+  tab.click("Undo")
+  expect verdict(tab) == selfing
+  tab.click("Undo")
+  expect verdict(tab) == crossing and tab.count(css(".family-card")) == 1
+}
+
+test "it's set aside while the target or the switch is different" {
+  (away, back) = each(("It must breed true", "It must breed true"), ("Flowering: either", "early"))
+  tab = after_the_first_season()
+  expect tab.has_text(css(".under-way"), "is in its second season")
+  tab.click(away)
+  expect verdict(tab)[0] == "Cross Mopti × Giant"
+  expect tab.has_text(css(".under-way"), "set aside")
+  tab.click(back)
+  expect verdict(tab) == selfing
+}
+
+test "it's downloaded with the notebook" {
+  tab = after_the_first_season()
+  tab.click("Download")
+  other = test_tabs.open_tab("/", browser: "phone")
+  other.add_file("saved.json", "application/json", tab.downloads()[0].body)
+  other.type(css("input[type=file]"), "saved.json")
+  expect verdict(other) == selfing
+}
+
+test "a pairing can be looked at meanwhile, and recording its first season starts another" {
+  tab = after_the_first_season()
+  tab.click(css(".row-link", text: "Mopti × Giant"))
+  expect verdict(tab) == crossing and tab.texts(css(".kicker")) == ["For comparison"]
+  tab.click("Back to the advice")
+  expect verdict(tab) == selfing
+  tab.click(css(".row-link", text: "Mopti × Giant"))
+  pages.settle()
+  tab.click("Record the first season")
+  save_count(tab, all_alike(1))
+  expect verdict(tab)[..2]
+    == ["Self-pollinate 1 seedling of Mopti × Giant (sowing 2)", "Raise 1 seedling from it"]
+  expect tab.count(css(".under-way")) == 1
+}
+
+test "the same count starts no second season if it's just added" {
+  tab = open_with(mopti_and_giant())
+  tab.click("Add a count")
+  tab.type("Mother", "Mopti")
+  tab.type("Pollen from", "Giant")
+  save_count(tab, all_alike(31))
+  expect verdict(tab) == crossing and tab.count(css(".family-card")) == 2
+}
+
+test "nor does a plan that selfs just one seedling" {
+  tab = open_with(Example.two_lines.notebook())
+  tab.click("Record the first season")
+  save_count(tab, [("short", 0), ("tall", 1)])
+  expect tab.count(css(".family-card")) == 1 and tab.count(css(".under-way")) == 0
+}
+
+test "a first step's second season is for that step's looks, and says so" {
+  var book = mopti_and_giant()
+  book.goal = Goal { target: Looks([:short, :late, :bristled]), must_breed_true: true }
+  tab = open_with(book)
+  tab.click("Record the first season")
+  save_count(tab, all_alike(31))
+  expect verdict(tab)[2] == "The chance that at least one is short and bristled is 95.2%."
+  expect remarks(tab)[1..3] == [
+    "This is a first step, which leaves late for a later cross.",
+    "This is for looks alone, as its plan was.",
+  ]
+  expect tab.texts(css(".warning"))
+    == ["No available plant carries late. You'll need to bring in one that does."]
+}
+
+test "a plan for a line that breeds true keeps that promise in its second season" {
+  var book = mopti_and_giant()
+  book.goal.must_breed_true = true
+  tab = open_with(book)
+
+  // 1 - (31/32)^95 is 0.951.
+  promise = "The chance that at least one is short, early and bristled, and breeds true, is 95.1%."
+  expect verdict(tab)[1..] == ["Raise 95 seedlings in each of two seasons", promise]
+  tab.click("Record the first season")
+  save_count(tab, all_alike(95))
+  expect verdict(tab)[0] == "Self-pollinate 95 seedlings of Mopti × Giant"
+  expect verdict(tab)[2] == promise
+}
+
+test "the second season fits a phone" {
+  tab = after_the_first_season()
+  tab.resize(320, 800)
+  expect not tab.overflows_horizontally(css("html, .verdict, .verdict button, .family-card"))
 }
 
 type Bed = Int where 1 <= it <= 12

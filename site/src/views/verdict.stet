@@ -1,13 +1,15 @@
 // The advice itself: which plants to pair, and how many seeds to sow or seedlings to raise.
 import ../answer
 import ../editing
+import ../rules/notebook { SecondSeason }
 import ../rules/outlook { Outlook, Seeds }
 import ../rules/plans { Choice }
 import ../rules/progeny { Tests }
 import ../rules/purity { Hopeful }
-import ../rules/records { Id, Parents }
+import ../rules/records { Id }
 import ../rules/seeds { seeds_to_fill }
-import ../rules/traits { Looks, listed }
+import ../rules/selfing { Selfing }
+import ../rules/traits { Aim, Looks, listed }
 import ../state
 import ../words
 import ./millet { Millet }
@@ -36,9 +38,7 @@ pub view Verdict(outlook: Outlook) {
         <Parent id={choice.mother}/>
         if choice.is_selfing() { <b>"⊗"</b> } else { <b>"×"</b><Parent id={choice.father}/> }
         <b>"→"</b>
-        <figure class="aim">
-          <Millet looks={choice.target}/><figcaption>"Target"</figcaption>
-        </figure>
+        <Target looks={choice.target}/>
       </div>
     </div>
     if outlook.sowing != :hopeless and choice.route == :then_self {
@@ -48,10 +48,7 @@ pub view Verdict(outlook: Outlook) {
       for remark in remarks(outlook) { <li>{remark}</li> }
     </ul>
     <div class="row">
-      <button
-        class="primary"
-        on.click={editing.add_family(Parents { mother: choice.mother, father: choice.father })}
-      >
+      <button class="primary" on.click={editing.record_plan(outlook)}>
         if choice.route == :then_self { "Record the first season" } else { "Record what came up" }
       </button>
       if not is_advised {
@@ -101,12 +98,18 @@ view Parent(id: Id) {
   </figure>
 }
 
-view Count(outlook: Outlook) {
-  target = outlook.choice.target.text()
-  breeding = if outlook.choice.must_breed_true { ", and breeds true," } else { "" }
+view Target(looks: Looks) {
+  <figure class="aim"><Millet looks={looks}/><figcaption>"Target"</figcaption></figure>
+}
 
+// Such as "short and early, and breeds true,".
+fn aim_text(aim: Aim) -> Text {
+  "{aim.looks.text()}{if aim.must_breed_true { ", and breeds true," } else { "" }}"
+}
+
+view Count(outlook: Outlook) {
   if outlook.sowing == :hopeless {
-    <p class="promise">"No seedling can be {target} this way."</p>
+    <p class="promise">"No seedling can be {outlook.choice.target.text()} this way."</p>
     return
   }
 
@@ -124,7 +127,8 @@ view Count(outlook: Outlook) {
   </Amount>
   <p class="promise">
     if outlook.seeds is none { "The" } else { "With {words.seedlings_text(outlook.count)}, the" }
-    " chance that at least one is {target}{breeding} is " <b>{outlook.chance.percent_text()}</b>
+    " chance that at least one is {aim_text(outlook.choice.aim())} is "
+    <b>{outlook.chance.percent_text()}</b>
     if outlook.sowing is :enough(_) {
       "."
     } else {
@@ -221,9 +225,12 @@ fn remarks(outlook: Outlook) -> List<Text> {
 }
 
 fn stepping_stone_remark(choice: Choice) -> Text? {
-  left_out = Looks(answer.goal.target.all.filter(look => not choice.target.has(look)))
-  if left_out.all.is_empty() { return none }
-  "Even with a full bed, no pairing has a fifty-fifty chance of your whole target, so this one leaves {left_out.text()} for a later cross."
+  "Even with a full bed, no pairing has a fifty-fifty chance of your whole target, so this one leaves {try left_out_of(choice.target)} for a later cross."
+}
+
+fn left_out_of(step: Looks) -> Text? {
+  left_out = answer.goal.target.all.filter(look => not step.has(look))
+  if left_out.is_empty() { none } else { Looks(left_out).text() }
 }
 
 fn count_remark(outlook: Outlook) -> Text? {
@@ -294,6 +301,72 @@ fn untested_remark() -> Text? {
   } else {
     "The best of their own chances of breeding true is {chance}, so they get no test."
   }
+}
+
+// The second season of a plan that she has begun.
+pub view SelfingFamily(selfing: Selfing) {
+  season = selfing.season
+  family = answer.records.family(season.family) else return
+  is_enough = selfing.chance.is_at_least(answer.goal.confidence)
+
+  <section
+    class="panel verdict"
+    class.short-of-it={not is_enough}
+    id="advice"
+    tabindex="-1"
+    aria-label="Advice"
+  >
+    <div class="lead">
+      <div class="said">
+        <p class="kicker">"Next season, the second of two"</p>
+        <h2 aria-live="polite">
+          "Self-pollinate {words.seedlings_text(selfing.count)} of {words.family_text(answer.records, family)}"
+        </h2>
+        <Amount seedlings={1} seeds={none}>
+          if selfing.count == 1 { " from it" } else { " from each" }
+        </Amount>
+        <p class="promise">
+          "The chance that at least one is {aim_text(season.aim)} is "
+          <b>{selfing.chance.percent_text()}</b>
+          if is_enough { "." } else { ", which is short of your {answer.goal.confidence}%." }
+        </p>
+      </div>
+      <div class="scene" aria-hidden="true"><Target looks={season.aim.looks}/></div>
+    </div>
+    <ul class="remarks">
+      <li>
+        if is_enough {
+          "That's the fewest to self that reach {answer.goal.confidence}%"
+        } else if selfing.count == selfing.size {
+          "That's all that the family has"
+        } else {
+          "That's all you have room for"
+        }
+        ", taken whatever their looks."
+      </li>
+      if left_out_of(season.aim.looks) is some(looks) {
+        <li>"This is a first step, which leaves {looks} for a later cross."</li>
+      }
+      if season.aim.must_breed_true {
+        <li>"Keep every new seedling that looks right."</li>
+      } else if answer.goal.must_breed_true {
+        <li>"This is for looks alone, as its plan was."</li>
+      }
+      <li>"To record this season, {words.counting_selfed_seed} Then mark it done."</li>
+    </ul>
+    <div class="row">
+      <button class="primary" on.click={move_on_from(season)}>"Mark the second season done"</button>
+    </div>
+  </section>
+}
+
+// The button goes with its panel, so the focus moves to the next advice.
+action move_on_from(season: SecondSeason) {
+  restart if running
+
+  editing.mark_done(season)
+  await until not answer.is_stale
+  Window.focus("advice")
 }
 
 // What's shown in place of a sowing once she has a plant that breeds true.
@@ -391,7 +464,7 @@ pub view NoVerdict() {
     )
   }
 
-  <section class="panel verdict short-of-it" aria-label="Advice">
+  <section class="panel verdict short-of-it" id="advice" tabindex="-1" aria-label="Advice">
     <h2>{title}</h2>
     <p class="promise">{help}</p>
     <LooksAlone/>
