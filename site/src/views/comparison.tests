@@ -1,5 +1,6 @@
 import test_tabs { css }
 import ../rules/examples { Example }
+import ../rules/helpers { add_family, add_named }
 import ../rules/notebook { Notebook, unsaved }
 import ../rules/records { Plant }
 import ../rules/traits { Looks }
@@ -155,4 +156,29 @@ test "with the switch on, the table counts seedlings that breed true, and says s
     "1", "Amber selfed", "1", "1/64", "191", "95.0%",
     "2", "Amber × Pip", "2", "25/512", "60", "95.0%",
   ]
+}
+
+test "a plan that raises 1 and then 63 is advised over one that raises 63 twice" {
+  var book = Notebook()
+  add_named(edit book, "Dwarf", [:short, :late, :smooth], :pure_line)
+  kano = add_named(edit book, "Kano", [:tall, :early, :bristled])
+  add_named(edit book, "Giant", [:tall, :early, :bristled], :pure_line)
+  add_family(edit book, kano, kano, [(:tall, 40), (:early, 40), (:bristled, 40)])
+  tab = open_with(book)
+  expect verdict(tab)[0] == "Cross Dwarf × Giant" and verdict(tab)[2].ends_with(" is 95.1%.")
+  expect tab.texts(css("tbody tr:nth-child(-n+2) td:is(:nth-child(2), :nth-child(5))"))
+    == ["Dwarf × Giant", "1, then 63", "Dwarf × Kano", "63, then 63"]
+  expect tab.texts(css(".rival span"))[0] == "1 and then 63 seedlings, in two seasons"
+}
+
+test "64 seedlings in all are advised over 34 in each season, and are sorted before them" {
+  var book = Notebook()
+  add_named(edit book, "Dwarf", [:short, :late, :smooth], :pure_line)
+  add_named(edit book, "Giant", [:tall, :early, :bristled], :pure_line)
+  add_named(edit book, "Tiny", [:short, :late, :bristled])
+  tab = open_with(book)
+  expect verdict(tab)[0] == "Cross Dwarf × Giant"
+  tab.click(css("th button", text: "Seedlings"))
+  expect tab.texts(css("tbody tr:nth-child(-n+2) td:is(:nth-child(2), :nth-child(5))"))
+    == ["Dwarf × Giant", "1, then 63", "Giant × Tiny", "34, then 34"]
 }
