@@ -2,7 +2,7 @@
 import ./chance { Chance }
 import ./findings { Pairing }
 import ./notebook { Goal }
-import ./offspring { Route, prospect_of }
+import ./offspring { Route, is_uniform, prospect_of }
 import ./records { Id }
 import ./seedlings { Confidence, Prospect, Room, has_hope, is_chance_with, is_enough, is_smallest }
 import ./traits { Aim, Looks }
@@ -15,11 +15,18 @@ pub data Plan {
   count: Room?,    // It's none if a full bed doesn't reach the confidence.
   chance: Chance,  // With that count, or else with a full bed.
   per_seedling: Chance,
+  is_uniform: Bool,  // If its own seedlings would all be alike, one is enough to self.
 }
 
 pub fn Choice.aim(self) -> Aim { Aim { looks: @target, must_breed_true: @must_breed_true } }
 
 pub fn Choice.is_selfing(self) -> Bool { @mother == @father }
+
+// How many seedlings it raises over all of its seasons, if it reaches the confidence.
+pub spec fn Plan.raises(self) -> Int {
+  last = @count else return 0
+  if @choice.route == :direct { last } else if @is_uniform { 1 + last } else { 2 * last }
+}
 
 // Whether it names this pairing and aim, and has the right count and chances for its route.
 pub spec fn Plan.is_for(self, pairing: Pairing, goal: Goal) -> Bool {
@@ -30,6 +37,7 @@ pub spec fn Plan.is_for(self, pairing: Pairing, goal: Goal) -> Bool {
     and is_smallest(prospect, @count, goal.confidence, goal.room)
     and is_chance_with(prospect, @count else goal.room, @chance)
     and is_chance_with(prospect, 1, @per_seedling)
+    and @is_uniform == is_uniform(pairing, goal.target)
 }
 
 // To a proof, this is none where `prospect_of` doesn't return, so claims needn't suppose that it
@@ -68,6 +76,7 @@ pub fn plan_for(pairing: Pairing, route: Route, goal: Goal) -> Plan {
     count,
     chance: prospect.chance_with(count else goal.room),
     per_seedling: prospect.chance_with(1).reduced_if_short(),
+    is_uniform: is_uniform(pairing, goal.target),
   }
 }
 
@@ -122,6 +131,15 @@ pub fn ranked(take plans: List<Plan>) -> List<Plan> {
 
   claim every later in 0..result.size {
     every earlier in 0..later { not result[later].beats(result[earlier]) }
+  }
+
+  // Of those that reach her confidence as soon, none is above one that's less work.
+  claim every later, below in result {
+    every above in result[..later] {
+      below.count is none
+        or above.choice.route != below.choice.route
+        or above.raises() <= below.raises()
+    }
   }
 
   plans.sorted_by(plan => plan.rank())
