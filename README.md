@@ -102,6 +102,7 @@ seedlings that she has room for. A *first step* is advice that aims for only som
 | Offspring odds are exact fractions that sum to one. | Each kind of seedling is listed once, with the fraction that Punnett squares give, in one season or two. They sum to exactly one (odds.stet, offspring.stet). | The chance that a seedling which looks right breeds true. That a fraction is reduced as far as it should be. |
 | The advised count is the smallest that reaches her confidence. | In the advice and in the table, a count that's said to be enough is the smallest that is, and fits the room. Its chance is exact, and is said to fall short just when it does. The count that would be enough with more room, or if the parents have the genes, is the smallest too. A count that falls short and leaves room to spare comes with a full bed's exact chance (offspring.stet, plans.stet, outlook.stet). No count gets above the chance at which it's said to level off (seedlings.stet). | The chart and the make-believe sowing. |
 | The best pairing comes first. | The table has a plan for each pairing, and none beats one above it. No pairing beats the first, in one season or two. When she only asks for looks, the first is advised if any plan reaches her confidence, and a target goes without advice only if no pairing has any chance (plans.stet, advice.stet). Any plan in view is the advised one, unless she has picked another (report.stet). | The order of plans that fall short with the same whole percent and seasons. |
+| Among plans that reach her confidence in equally many seasons, none is above one that raises fewer seedlings in all. | That, in the table as it's first sorted. A first season counts as one seedling just when its seedlings would all be alike (plans.stet, advice.stet). | Sorting the table by its seedlings. |
 | A first step is advised only if no pairing has a 50% chance of the whole target. | That, and that it's the best plan for two or more of the wanted looks, and reaches her confidence for them. No available plant is already known to have them all (advice.stet). | That a first step is found whenever there's one, and is the best of those with the most looks. |
 | She's asked to look at a plant before spending a season on looks that it very likely has. | Under a first step, she's asked just when an available plant's chance of having that step's looks reaches her confidence. The plant is the likeliest, or the first listed in a tie (advice.stet, likeliest.stet). | Finding the plants to compare, each with its own card's chance. |
 
@@ -170,7 +171,8 @@ reduced, that a chance isn't over one, and that some count makes a test convinci
 - Seedlings share their parents, so if a parent lacks a gene then they all miss together. The count
   allows for that, and isn't worked out from the average odds.
 - A plan that reaches the confidence next season, within the room, beats any that takes two. Then
-  the fewest seedlings win, then the higher chance, to a tenth of a percent, and then selfing.
+  the fewest seedlings win, counting both seasons, then the higher chance, to a tenth of a percent, and then selfing.
+- Wherever plans are compared, one for two seasons shows both of its numbers, and sorts by their total.
 - Plans that fall short come after those. Any chance beats none, then the higher whole percent wins,
   and then the fewer seasons.
 - A plan for two seasons selfs each seedling and raises one seed from each. If the seedlings would

@@ -170,7 +170,8 @@ test "a first step has the most new looks that any sure plan has, and then is th
       for route in Route.all {
         plan = plan_for(pairing, route, Goal { target, room })
         count = plan.count else continue
-        steps.push(((-target.all.size, route.seasons, count), plan.choice))
+        first = if route == :direct { 0 } else if plan.is_uniform { 1 } else { count }
+        steps.push(((-target.all.size, route.seasons, first + count), plan.choice))
       }
     }
   }

@@ -28,6 +28,14 @@ pub spec fn Plan.raises(self) -> Int {
   if @choice.route == :direct { last } else if @is_uniform { 1 + last } else { 2 * last }
 }
 
+// The seedlings for each of its seasons, or none if it falls short.
+pub fn Plan.counts(self) -> List<Int>? {
+  claim if result is some(counts) { counts.sum() == @raises() and counts.last() == @count } else { @count is none }
+
+  count = try @count
+  if @choice.route == :direct { [count] } else { [if @is_uniform { 1 } else { count }, count] }
+}
+
 // Whether it names this pairing and aim, and has the right count and chances for its route.
 pub spec fn Plan.is_for(self, pairing: Pairing, goal: Goal) -> Bool {
   opaque
@@ -145,13 +153,13 @@ pub fn ranked(take plans: List<Plan>) -> List<Plan> {
   plans.sorted_by(plan => plan.rank())
 }
 
-// A plan that reaches the confidence beats one that doesn't, or takes longer, or needs more plants.
-// After that it's the higher chance as the page shows it, and then selfing.
+// A plan that reaches the confidence beats one that doesn't, or takes longer, or needs more plants
+// in all. After that it's the higher chance as the page shows it, and then selfing.
 pub spec fn Plan.beats(self, other: Plan) -> Bool {
-  count = @count else return other.count is none and @comes_closer_than(other)
-  other_count = other.count else return true
+  if @count is none { return other.count is none and @comes_closer_than(other) }
+  if other.count is none { return true }
   if @choice.route != other.choice.route { return @choice.route == :direct }
-  if count != other_count { return count < other_count }
+  if @raises() != other.raises() { return @raises() < other.raises() }
   (shown, other_shown) = (@chance.thousandths(), other.chance.thousandths())
   if shown != other_shown { return shown > other_shown }
   @choice.mother == @choice.father and other.choice.mother != other.choice.father
@@ -169,7 +177,7 @@ spec fn Plan.comes_closer_than(self, other: Plan) -> Bool {
 fn Plan.rank(self) -> (Int, Int, Int, Int, Bool) {
   seasons = @choice.route.seasons
   is_cross = not @choice.is_selfing()
-  if @count is some(count) { return (0, seasons, count, -@chance.per_mille(), is_cross) }
+  if @counts() is some(counts) { return (0, seasons, counts.sum(), -@chance.per_mille(), is_cross) }
   if @chance.is_impossible() { return (2, seasons, 0, 0, is_cross) }
 
   // Chances are compared in whole percents here, since a sliver isn't worth another season.

@@ -13,6 +13,9 @@
 .rival b { font: 600 1.1rem var(--font-heading); }
 .row-link { text-align: start; white-space: normal; overflow-wrap: anywhere; }
 
+/* Two seasons' seedlings may take two lines, so that they don't push the chance out of sight. */
+.comparison :global(td:nth-child(5)) { white-space: normal; }
+
 /* A phone has no room for the rank or for each seedling's odds, which a tap shows anyway. */
 @media (max-width: 36rem) {
   .comparison :global(tr > :is(:nth-child(1), :nth-child(4))) { display: none; }

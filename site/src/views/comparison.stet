@@ -89,8 +89,15 @@ fn first_step() -> Plan? {
 }
 
 fn step_text(step: Plan) -> Text {
-  count = step.count else panic("a first step reaches her confidence")
-  "{pairing_text(step.choice)}, for {step.choice.target.text()}, with {count.with_noun("seedling", "seedlings")} and a {step.chance.percent_text()} chance, {when_text(step)}"
+  seedlings = seedlings_text(step) else panic("a first step reaches her confidence")
+  "{pairing_text(step.choice)}, for {step.choice.target.text()}, with {seedlings} and a {step.chance.percent_text()} chance, {when_text(step)}"
+}
+
+// Such as "23 seedlings", or "1 and then 63 seedlings".
+fn seedlings_text(plan: Plan) -> Text? {
+  counts = try plan.counts()
+  last = words.seedlings_text(counts[counts.size - 1])
+  if counts is [first, _] { "{first.with_commas()} and then {last}" } else { last }
 }
 
 fn when_text(plan: Plan) -> Str {
@@ -104,7 +111,7 @@ fn row_for(position: Size, plan: Plan) -> Row {
     pairing: pairing_text(plan.choice),
     seasons: plan.choice.route.seasons,
     odds: plan.per_seedling.to_float(),
-    count: plan.count,
+    count: plan.counts()?.sum(),
     chance: plan.chance.to_float(),
   }
 }
@@ -118,7 +125,7 @@ fn cell_text(row: Row, plan: Plan, field: Str) -> Text {
     "rank" => "{row.rank}"
     "seasons" => if plan.chance.is_impossible() { "–" } else { "{row.seasons}" }
     "odds" => words.brief(plan.per_seedling)
-    "count" => plan.count?.with_commas() else "–"
+    "count" => plan.counts()?.map(count => count.with_commas()).join(", then ") else "–"
     else => plan.chance.percent_text()
   }
 }
@@ -151,6 +158,7 @@ view Rival(title: Str, plan: Plan?) {
 
 fn summary(plan: Plan) -> Text {
   when = when_text(plan)
-  count = plan.count else return "only {plan.chance.percent_text()} with a full bed, {when}"
-  "{count.with_noun("seedling", "seedlings")}, {when}"
+  seedlings =
+    seedlings_text(plan) else return "only {plan.chance.percent_text()} with a full bed, {when}"
+  "{seedlings}, {when}"
 }

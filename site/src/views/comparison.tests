@@ -62,11 +62,11 @@ test "the table can be searched for a plant" {
   expect tab.count(css("tbody .row-link")) == 5
 }
 
-test "the table can be sorted by the count" {
+test "the table can be sorted by the seedlings in all" {
   tab = open_page()
   tab.click(css("th button", text: "Seedlings"))
   expect tab.texts(css("tbody tr:nth-child(-n+5) td:nth-child(5)"))
-    == ["23", "30", "47", "59", "62"]
+    == ["23", "47", "30, then 30", "63", "59, then 59"]
 }
 
 test "there's a way back from a pairing to the reason that there's no advice" {
@@ -115,7 +115,7 @@ test "a hybrid that's named for its parents isn't mistaken for their cross" {
 test "under a first step, the table says that it's for the whole target, and names the step" {
   tab = open_with(Example.three_lines.notebook())
   said: List<Text> = [
-    "This table compares pairings for your whole target: short, early and bristled. The advised first step is Dwarf 23 × Awned Giant, for short and bristled, with 15 seedlings and a 95.5% chance, in two seasons.",
+    "This table compares pairings for your whole target: short, early and bristled. The advised first step is Dwarf 23 × Awned Giant, for short and bristled, with 1 and then 15 seedlings and a 95.5% chance, in two seasons.",
   ]
 
   expect tab.texts(css(".comparison .scope")) == said
@@ -140,7 +140,8 @@ test "the advised plan is always in the comparison, as its first row or as a fir
   [said] = tab.texts(css(".scope")) else panic("the comparison doesn't name the first step")
   looks = promise.cut_text("one is ").1?.cut_text(" is ").0 else ""
   expect said.contains(heading.cut(' ').1 else "")
-  expect said.contains("for {looks}, with {count} seedling") and said.contains(" {chance}% chance")
+  expect said.contains("for {looks}, with 1 and then {count} seedling")
+    and said.contains(" {chance}% chance")
   expect not tab.is_visible("None can give the target")
 }
 
@@ -154,7 +155,7 @@ test "with the switch on, the table counts seedlings that breed true, and says s
   // In two seasons, Amber × Pip gives 5/8 short, 5/8 early and 1/8 pure bristled.
   expect tab.texts(css("tbody tr:nth-child(-n+2) td")) == [
     "1", "Amber selfed", "1", "1/64", "191", "95.0%",
-    "2", "Amber × Pip", "2", "25/512", "60", "95.0%",
+    "2", "Amber × Pip", "2", "25/512", "60, then 60", "95.0%",
   ]
 }
 
@@ -181,4 +182,13 @@ test "64 seedlings in all are advised over 34 in each season, and are sorted bef
   tab.click(css("th button", text: "Seedlings"))
   expect tab.texts(css("tbody tr:nth-child(-n+2) td:is(:nth-child(2), :nth-child(5))"))
     == ["Dwarf × Giant", "1, then 63", "Giant × Tiny", "34, then 34"]
+}
+
+test "both seasons' numbers fit a phone" {
+  var book = Example.trial_plot.notebook()
+  book.goal = notebook.Goal { ..book.goal, confidence: 99, room: 2000, must_breed_true: true }
+  tab = open_with(book)
+  tab.resize(360, 800)  // Much narrower, and the headings alone make the table scroll.
+  expect tab.has_text(css("tbody"), ", then ")
+  expect not tab.overflows_horizontally(css("html, .comparison, .comparison div"))
 }
