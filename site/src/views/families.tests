@@ -1,11 +1,11 @@
 import json
 import test_tabs { BrowserTab, css, wait }
 import ../rules/examples { Example }
-import ../rules/helpers { add_family, add_plant, offspring }
+import ../rules/helpers { add_family, add_named, add_plant, offspring }
 import ../rules/notebook { Notebook, unsaved }
 import ../rules/records { Count, Id, Plant }
 import ../rules/traits { Looks }
-import ./pages { describe, open_page, open_with, readings, verdict }
+import ./pages { describe, open_page, open_to_breed_true, open_with, readings, verdict }
 
 with test_tabs
 
@@ -276,4 +276,61 @@ test "two seasons that are recorded as the plan says don't make Kano a certain c
   // Its short came from Pip. That it's tall halves the odds of 1 to 16 that Kano has one to give.
   expect readings(tab, "Selfed")[0] == "tall, carries short"
   expect readings(tab, "Kano")[0] == "tall, may carry short (1/33)"
+}
+
+// Only bristles are followed, and she wants a line that's bristled.
+fn ada_to_be_tested() -> BrowserTab {
+  var book = Notebook()
+  book.follow(Looks([:smooth]))
+  add_named(edit book, "Ada", [:bristled])
+  tab = open_to_breed_true(book)
+  expect verdict(tab)[..2] == ["Test whether Ada breeds true", "Raise 13 seedlings"]
+  tab.click("Record the test of Ada")
+  tab
+}
+
+test "a count with one box of a trait left blank is refused, and asks for the other" {
+  (smooth, reading) =
+    each(("0", "bristled, may carry smooth (4.5%)"), ("4", "bristled, carries smooth"))
+  tab = ada_to_be_tested()
+  before = tab.stored(:local, "notebook")
+  count(tab, [("bristled", "13")])
+  expect tab.texts(css("dialog .danger"))
+    == ["Enter the number of smooth seedlings too, even if it's 0."]
+  expect tab.stored(:local, "notebook") == before
+
+  count(tab, [("smooth", smooth)])
+  expect readings(tab, "Ada") == [reading]
+  expect (verdict(tab)[1] == "The chance that it breeds true for bristled is 95.4%.")
+    == (smooth == "0")
+}
+
+test "where the traits' totals differ, the form and the card give them, and it's still saved" {
+  (short, tall, said): (Text, Text, List<Text>) = each(
+    (
+      "0",
+      "120",
+      [
+        "The totals differ: 120 for height, 12 for flowering and 12 for bristles. That's fine if some died between scorings.",
+      ],
+    ),
+    ("0", "12", []),
+    ("", "", []),
+  )
+
+  tab = open_page()
+  tab.click("Counted offspring of Kano?")
+  typed = [
+    ("short", short),
+    ("tall", tall),
+    ("early", "12"),
+    ("late", "0"),
+    ("bristled", "9"),
+    ("smooth", "3"),
+  ]
+  for (look, number) in typed { tab.type("Number {look}", number) }
+  expect tab.texts(css("dialog .totals")) == said
+  count(tab, [])
+  expect tab.count(css("[data-family='Kano selfed']")) == 1
+  expect tab.texts(css(".family-card .totals")) == said
 }
