@@ -106,6 +106,17 @@ pub fn Notebook.save_family(edit self, take family: Family) -> ignorable Id {
     @records.families == old @records.families + [Family { ..old family, id: result }]
   }
 
+  // A blank is never saved as a count of none. An older notebook may have one for a trait that
+  // isn't followed, which she can't see to put right, so that may stay.
+  claim every look: Look {
+    if succeeds and (old family).counts.has(look.other()) and not (old family).counts.has(look) {
+      (old @records).genes.of(look.trait()) is none
+        and (old @records).family((old family).id) is some(saved)
+        and saved.counts.has(look.other())
+        and not saved.counts.has(look)
+    }
+  }
+
   var records = @records
   if records.families.find_where(it => it.id == family.id) is some(position) {
     id = family.id

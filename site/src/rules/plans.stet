@@ -30,10 +30,18 @@ pub spec fn Plan.raises(self) -> Int {
 
 // The seedlings for each of its seasons, or none if it falls short.
 pub fn Plan.counts(self) -> List<Int>? {
-  claim if result is some(counts) { counts.sum() == @raises() and counts.last() == @count } else { @count is none }
+  claim if result is some(counts) {
+    counts.sum() == @raises() and counts.last() == @count
+  } else {
+    @count is none
+  }
 
   count = try @count
-  if @choice.route == :direct { [count] } else { [if @is_uniform { 1 } else { count }, count] }
+  if @choice.route == :direct {
+    [count]
+  } else {
+    [if @is_uniform { 1 } else { count }, count]
+  }
 }
 
 // Whether it names this pairing and aim, and has the right count and chances for its route.
@@ -177,7 +185,10 @@ spec fn Plan.comes_closer_than(self, other: Plan) -> Bool {
 fn Plan.rank(self) -> (Int, Int, Int, Int, Bool) {
   seasons = @choice.route.seasons
   is_cross = not @choice.is_selfing()
-  if @counts() is some(counts) { return (0, seasons, counts.sum(), -@chance.per_mille(), is_cross) }
+  if @counts() is some(counts) {
+    return (0, seasons, counts.sum(), -@chance.per_mille(), is_cross)
+  }
+
   if @chance.is_impossible() { return (2, seasons, 0, 0, is_cross) }
 
   // Chances are compared in whole percents here, since a sliver isn't worth another season.
