@@ -21,7 +21,7 @@ The first visit opens an example, and **New** has three more and an empty notebo
    that survive** under 100%, and the advice says how many seeds to sow.
 2. Add your plants, with any parents or siblings that you know of. Each card shows what the plant
    carries, or may carry.
-3. Add any families of seedlings that you've counted.
+3. Add any families of seedlings that you've counted. Fill in both boxes for each trait that you scored.
 4. Read the advice. Below it are the offspring odds, a chart, a make-believe sowing and a table of
    every pairing. The table is for the whole target, so under a first step it names that step too.
 5. After the season, **Record what came up**, keep the best seedling, and the advice moves on. A plan
@@ -144,6 +144,7 @@ A plant is tested by raising its seedlings. The test is *clean* if none shows an
 | Rule | Proved | Only tested |
 |-|-|-|
 | Adding an entry loses none. | A new plant leaves the other plants as they were, and a new family leaves the other families. A save that's refused changes nothing (notebook.stet). | That the rest of the notebook is kept too. Adding a parent, editing, removing, and two tabs at once. |
+| A box that she left blank is never saved as a count of none. | No family is saved with a count for just one look of a trait, unless it already had that and the trait isn't followed (notebook.stet). | That the form passes on just the boxes that she filled in. The warning about totals. |
 | A save that can't be read is kept until she says so. | The page throws one away only after she has answered yes to a question. Otherwise it writes to storage only to save the notebook (site/src/app.stet). | That saving the notebook sets such text aside first, and that it's offered as it was. That the yes was to this question, and only the one she was asked about goes. |
 
 Some things are checked as it runs. That the notebook is well formed, with no plant its own ancestor
@@ -166,6 +167,10 @@ reduced, that a chance isn't over one, and that some count makes a test convinci
 - A look that the records leave no doubt of is drawn and advised on as if it were noted.
 - So keeping a seedling says nothing new about its parents, for a scored trait. But noting its look
   can narrow a sister's, and if she has offspring on record, they may then say more than they did.
+- A trait with just one box filled is refused, and she's asked for the other. An older notebook's
+  blanks still count as none, and she's asked for them when she next edits that count.
+- Where the totals differ among the traits that are followed and scored, the form and the family's card
+  give them. That still saves, since seedlings die between scorings.
 - A change that would leave more seedlings kept than were counted for a scored trait is refused. A
   saved notebook that already has too many opens, and shows a conflict while that trait is followed.
 - Seedlings share their parents, so if a parent lacks a gene then they all miss together. The count

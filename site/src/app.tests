@@ -128,7 +128,8 @@ test "no form or question changes an entry that another tab has changed since it
   (kano, family) = (book.records.plants[0], book.records.families[0])
   match asking {
     :plant | :parent | :removal => book.save_plant(Plant { ..kano, name: "Zinder" })
-    :family => book.save_family(Family { ..family, counts: Map.of([Look.tall], it => (it, 50)) })
+    :family =>
+      book.save_family(Family { ..family, counts: Map.of([Look.short, :tall], it => (it, 50)) })
     :genes => book.follow(Looks([:gray]))
   }
 

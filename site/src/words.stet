@@ -4,9 +4,9 @@ import ./rules/findings { Reading }
 import ./rules/mendel { Makeup }
 import ./rules/plans { Choice }
 import ./rules/records {
-  Family, Id, Parents, Plant, Problem, Records, max_families, max_name_length,
+  Count, Family, Id, Parents, Plant, Problem, Records, max_families, max_name_length,
 }
-import ./rules/traits { Trait }
+import ./rules/traits { Look, Looks, Trait, listed }
 import ./rules/weights { max_plants }
 
 // How to record the generation after a pairing's own seedlings.
@@ -37,6 +37,17 @@ pub fn family_text(records: Records, family: Family) -> Text {
   earlier = records.families.count(it => it.parents == family.parents and it.id < family.id)
   parents = parents_text(records, family.parents)
   if earlier == 0 { parents } else { "{parents} (sowing {earlier + 1})" }
+}
+
+// It may be a slip if a family's totals differ, among the traits that are followed and were scored.
+pub fn totals_warning(counts: Map<Look, Count>, genes: Looks) -> Text? {
+  totals = genes.all
+    .map(look => (look.trait(), (counts.get(look) else 0) + Int(counts.get(look.other()) else 0)))
+    .filter(((_, total)) => total > 0)
+
+  if totals.all(((_, total)) => total == totals[0].1) { return none }
+  each_total = totals.map(((trait, total)) => "{total.with_commas()} for {trait.name}")
+  "The totals differ: {listed(each_total)}. That's fine if some died between scorings."
 }
 
 pub fn choice_text(records: Records, choice: Choice) -> Text {

@@ -23,7 +23,14 @@ pub fn add_family(
   counts: [(Look, Count)],
 ) -> ignorable Id {
   parents = Parents { mother, father }
-  book.save_family(Family { id: unsaved, parents, counts: Map.of(counts, it => it) })
+  book.save_family(Family { id: unsaved, parents, counts: with_zeros(counts) })
+}
+
+// Where a count gives one look of a trait, the other has 0.
+pub fn with_zeros(counts: [(Look, Count)]) -> Map<Look, Count> {
+  var filled = Map.of(counts, it => it)
+  for (look, _) in counts { _ = filled.get_or_insert(look.other(), 0) }
+  filled
 }
 
 pub fn offspring(mother: Id, father: Id?) -> Origin { :offspring(Parents { mother, father }) }

@@ -99,6 +99,10 @@ pub fn Notebook.save_parent(edit self, take parent: Plant, child_id: Id) {
   self = changed
 }
 
+// A trait was counted for its other look, but not for this one. It isn't a Problem, since an older
+// notebook may have such counts, and has to open.
+pub data LeftBlank { look: Look }
+
 // Adds a family, or replaces the one that has its id. Returns its id.
 pub fn Notebook.save_family(edit self, take family: Family) -> ignorable Id {
   claim if fails { identical(self, old self) }
@@ -115,6 +119,12 @@ pub fn Notebook.save_family(edit self, take family: Family) -> ignorable Id {
         and saved.counts.has(look.other())
         and not saved.counts.has(look)
     }
+  }
+
+  for look in Look.all {
+    is_out_of_sight = @records.genes.of(look.trait()) is none
+      and @records.family(family.id)?.is_left_blank(look) == true
+    if family.is_left_blank(look) and not is_out_of_sight { fail LeftBlank { look } }
   }
 
   var records = @records

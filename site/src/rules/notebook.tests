@@ -1,3 +1,4 @@
+import ./helpers { with_zeros }
 import ./records { Count, Origin, Parents, Problem }
 import ./traits { Look, Trait }
 
@@ -6,7 +7,7 @@ fn plant(name: Str, origin: Origin = :unknown, looks: [Look] = []) -> Plant {
 }
 
 fn family(mother: Id, father: Id?, counts: [(Look, Count)]) -> Family {
-  Family { id: unsaved, parents: Parents { mother, father }, counts: Map.of(counts, it => it) }
+  Family { id: unsaved, parents: Parents { mother, father }, counts: with_zeros(counts) }
 }
 
 test "a plant needs a name of its own" {

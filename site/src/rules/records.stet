@@ -73,6 +73,11 @@ pub fn Family.count(self, look: Look) -> Count { @counts.get(look) else 0 }
 
 pub fn Family.scored(self, trait: Trait) -> Int { trait.both_looks().sum(look => @count(look)) }
 
+// Whether this look has no count, though the trait's other look has one.
+pub fn Family.is_left_blank(self, look: Look) -> Bool {
+  @counts.has(look.other()) and not @counts.has(look)
+}
+
 // How many seedlings it has. Some may have died between scorings, so it's the largest total.
 pub fn Family.size(self) -> Int { Trait.all.map(trait => @scored(trait)).max() else 0 }
 

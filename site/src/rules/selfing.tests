@@ -2,7 +2,7 @@ import json
 import ./advice { Pick }
 import ./chance { nat }
 import ./examples { Example }
-import ./helpers { add_family, add_named }
+import ./helpers { add_family, add_named, with_zeros }
 import ./notebook { Notebook, unsaved }
 import ./plans { Choice, Plan }
 import ./records { Count, Family, Id, Parents, Plant }
@@ -28,7 +28,7 @@ fn begin(edit book: Notebook, counts: [(Look, Count)]) -> ignorable Id {
   choice = advice_for(book).pick?.plan.choice else panic("there's no plan")
   (mother, father, wanted) = (choice.mother, choice.father, book.current_goal().aim())
   book.save_first_season(
-    Family { id: unsaved, parents: Parents { mother, father }, counts: Map.of(counts, it => it) },
+    Family { id: unsaved, parents: Parents { mother, father }, counts: with_zeros(counts) },
     SecondSeason { family: unsaved, mother, father, aim: choice.aim(), wanted },
   )
 

@@ -199,7 +199,7 @@ test "a first test that doesn't fit gets the whole bed, and is said to fall shor
   expect tab.count(css(".short-of-it")) == 1
 }
 
-fn after_testing_ada(bristled: Str, smooth: Str = "") -> BrowserTab {
+fn after_testing_ada(bristled: Str, smooth: Str = "0") -> BrowserTab {
   tab = open_to_breed_true(with_daughters())
   tab.click("Record the test of Ada")
   tab.type("Number bristled", bristled)
@@ -230,8 +230,7 @@ test "a clean test that's one short leaves Ada to be selfed, ahead of the others
   expect tests(tab) == selfed + crossed_with_dwarf("Bea") + crossed_with_dwarf("Cleo")
   expect verdict(tab)[..2] == ["Test which of 3 plants breed true", "Raise 13 seedlings in all"]
   tab.click("Record the test of Ada")
-  tab.type("Number bristled", "1")
-  tab.click("Save")
+  pages.save_count(tab, [("bristled", 1), ("smooth", 0)])
   expect verdict(tab)[1].ends_with(" is 95.5%.")
 }
 
@@ -258,8 +257,7 @@ test "at 95% surviving each test takes 7 seeds, and a line takes none" {
   ]
 
   tab.click("Record the test of Ada")
-  tab.type("Number bristled", "6")
-  tab.click("Save")
+  pages.save_count(tab, [("bristled", 6), ("smooth", 0)])
   expect verdict(tab)[0] == "Save the selfed seed of Ada"
   expect not tab.has_text(css(".verdict"), "seeds")
 }

@@ -62,6 +62,9 @@ view FamilyCard(family: Family) {
         <span class="tally">{tally_text(family, hidden.trait())}</span>
       }
     </p>
+    if words.totals_warning(family.counts, answer.listed.genes) is some(warning) {
+      <p class="totals">{warning}</p>
+    }
     for hidden in counted {
       if absence_remark(family, hidden) is some(remark) { <p class="absence">{remark}</p> }
     }

@@ -4,7 +4,7 @@ import ../rules/examples { Example }
 import ../rules/helpers { add_family, add_named, add_plant, offspring }
 import ../rules/notebook { Notebook, unsaved }
 import ../rules/records { Count, Id, Plant }
-import ../rules/traits { Looks }
+import ../rules/traits { Look, Looks }
 import ./pages { describe, open_page, open_to_breed_true, open_with, readings, verdict }
 
 with test_tabs
@@ -68,7 +68,7 @@ test "a count that's empty, isn't a number or is too few for its kept seedlings 
 test "a second sowing is numbered, and adds to the evidence" {
   tab = open_with(Example.doubtful_plant.notebook())
   tab.click("Counted offspring of Kano?")
-  count(tab, [("tall", "1")])
+  count(tab, [("short", "0"), ("tall", "1")])
   expect tab.texts(css(".family-card h3")) == ["Kano selfed", "Kano selfed (sowing 2)"]
   expect readings(tab, "Kano")[0] == "tall, may carry short (81/209)"
 }
@@ -92,7 +92,7 @@ test "an impossible count stops the advice until it's put right" {
   expect tab.texts(css(".suspect")) == ["The count for Mopti selfed", "How Mopti looks"]
   expect tab.texts(css("[data-plant=Pip] code")) == ["hh", "!", "bb"]
   tab.click("The count for Mopti selfed")
-  count(tab, [("late", "")])
+  count(tab, [("late", "0")])
   expect verdict(tab)[0] == "Cross Amber × Pip"
 }
 
@@ -265,7 +265,7 @@ test "two seasons that are recorded as the plan says don't make Kano a certain c
   tab.click("Kano × Pip")
   pages.settle()
   tab.click("Record the first season")
-  count(tab, [("early", "30")])
+  count(tab, [("early", "30"), ("late", "0")])
   tab.click("Keep a seedling of Kano × Pip")
   describe(tab, "Selfed", ["tall"])
   tab.click("Save")
@@ -333,4 +333,50 @@ test "where the traits' totals differ, the form and the card give them, and it's
   count(tab, [])
   expect tab.count(css("[data-family='Kano selfed']")) == 1
   expect tab.texts(css(".family-card .totals")) == said
+}
+
+// The page wrote this for "One doubtful plant" when it still took a blank as none.
+const with_blanks = [
+  `{"records":{"genes":{"all":["short","early","smooth"]},"plants":[`,
+  `{"id":1,"name":"Kano","looks":{"all":["tall","early","bristled"]},"origin":"unknown","is_available":true}],`,
+  `"families":[{"id":2,"parents":{"mother":1,"father":1},"counts":[["tall",3],["early",3],["bristled",3]]}]},`,
+  `"goal":{"target":{"all":["short","early","bristled"]},"confidence":95,"room":200},"next_id":3}`,
+].join("")
+
+test "a notebook that was saved with blanks opens as before, and an edit asks for those in sight" {
+  tab = open_with(Example.doubtful_plant.notebook())
+  as_before = tab.screen()
+  tab.store(:local, "notebook", with_blanks)
+  tab.reload()
+  pages.settle()
+  expect tab.screen() == as_before and tab.is_visible("start with your own plants")
+
+  tab.store(:local, "notebook", with_blanks.replace(`["short","early","smooth"]`, `["short"]`))
+  pages.settle()
+  tab.click("Edit the count for Kano selfed")
+  count(tab, [])
+  expect tab.texts(css("dialog .danger"))
+    == ["Enter the number of short seedlings too, even if it's 0."]
+  count(tab, [("short", "1")])
+  saved = json.decode<Notebook>(tab.stored(:local, "notebook") else "").records.families[0]
+  expect Look.all.map(look => saved.counts.get(look)) == [1, 3, 3, none, 3, none, none, none]
+}
+
+test "whichever boxes she fills in, just those are saved, and only if they're in pairs" (
+  boxes: (Bool, Bool, Bool, Bool),
+) {
+  tab = open_with(ash_selfed(1, 1))
+  tab.click("Add a count")
+  tab.type("Mother", "Ash")
+  filled = [
+    (Look.short, boxes.0),
+    (Look.tall, boxes.1),
+    (Look.bristled, boxes.2),
+    (Look.smooth, boxes.3),
+  ].filter_map(((look, is_filled)) => if is_filled { look } else { none })
+
+  pages.save_count(tab, filled.map(look => (look.name, 2)))
+  saved = json.decode<Notebook>(tab.stored(:local, "notebook") else "").records.families.get(1)
+  is_whole = boxes.0 == boxes.1 and boxes.2 == boxes.3 and not filled.is_empty()
+  expect saved?.counts.keys() == if is_whole { filled } else { none }
 }

@@ -1,7 +1,7 @@
 // Asks how many seedlings of one pairing showed each look.
 import ../editing
-import ../rules/notebook { SecondSeason, unsaved }
-import ../rules/records { Count, Family, Id, Parents }
+import ../rules/notebook { LeftBlank, SecondSeason, unsaved }
+import ../rules/records { Count, Family, Id, Parents, Problem }
 import ../rules/traits { Look, listed }
 import ../state
 import ../words
@@ -11,20 +11,30 @@ pub view FamilyForm(id: Id, parents: Parents?, starts: SecondSeason?) {
   var mother: Id? = parents?.mother
   var father: Id? = parents?.father
 
-  // There's one for each look, and a blank stands for none counted.
+  // There's one for each look, which is none while its box is blank.
   var counts: List<Count?> = Look.all.map(look => state.records.family(id)?.counts.get(look))
   var problem: Text? = none
 
   live chosen: Parents? = @mother.map(plant => Parents { mother: plant, father: @father })
 
-  fn save() {
-    var family = Family { id, parents: @chosen else return }
-    for look in Look.all {
-      if @counts[Int(look)] is some(count) { family.counts[look] = count }
-    }
+  // A trait that isn't followed has no boxes, and keeps what was saved.
+  live entered = Map.of(
+    Look.all.filter_map(look => {
+      is_shown = state.records.genes.of(look.trait()) is not none
+      count = if is_shown { @counts[Int(look)] } else { state.records.family(id)?.counts.get(look) }
+      (look, try count)
+    }),
+    it => it,
+  )
 
+  fn save() {
+    family = Family { id, parents: @chosen else return, counts: @entered }
     store(family, starts) catch refusal {
-      @problem = words.problem_text(refusal)
+      @problem = match refusal {
+        LeftBlank(blank) => "Enter the number of {blank.look.name} seedlings too, even if it's 0."
+        Problem(other) => words.problem_text(other)
+      }
+
       return
     }
 
@@ -57,8 +67,13 @@ pub view FamilyForm(id: Id, parents: Parents?, starts: SecondSeason?) {
           }
         }
       </div>
-      <p class="note">"Leave both blank for a trait that you didn't score."</p>
+      <p class="note">
+        "Fill in both boxes for a trait, or leave both blank if you didn't score it."
+      </p>
     </fieldset>
+    if words.totals_warning(@entered, state.records.genes) is some(warning) {
+      <p class="alert totals" role="status">{warning}</p>
+    }
     if @chosen is some(pair) { <AlreadyListed parents={pair}/> }
   </FormDialog>
 }

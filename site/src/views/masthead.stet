@@ -6,15 +6,13 @@ import uploads
 import widgets/dialog
 import widgets/menus { Menu, MenuItem }
 import widgets/toasts
-import ../rules/examples { Example }
+import ../rules/examples { Example, is_example }
 import ../rules/notebook { Notebook }
 import ../state
 import ../unread
 
 // A full notebook is about 10 KB, so a file much larger than that is something else.
 const max_file_size = 1_000_000
-
-const example_records = Example.all.map(example => example.notebook().records)
 
 pub view Masthead() {
   <header class="masthead">
@@ -58,7 +56,7 @@ pub view Masthead() {
   <div>
     for position, text in unread.texts key text { <Unread text={text} is_first={position == 0}/> }
   </div>
-  if not state.is_unreadable and example_records.has(state.records) {
+  if not state.is_unreadable and is_example(state.records) {
     <p class="banner">
       "This is an example notebook. Change anything in it, or "
       <button class="link" on.click={replace_notebook(Notebook())}>
@@ -75,7 +73,7 @@ view Unread(text: Text, is_first: Bool) {
     <p role="alert">
       if not is_first {
         "Another notebook that was saved in this browser couldn't be read either."
-      } else if state.is_unreadable and example_records.has(state.records) {
+      } else if state.is_unreadable and is_example(state.records) {
         "The notebook that was saved in this browser couldn't be read, so this is an example."
       } else {
         "A notebook that was saved in this browser couldn't be read."
@@ -119,7 +117,7 @@ view NewMenu() {
 action replace_notebook(book: Notebook) {
   queue if running
 
-  is_her_own = not state.records.plants.is_empty() and not example_records.has(state.records)
+  is_her_own = not state.records.plants.is_empty() and not is_example(state.records)
   if is_her_own {
     is_sure = await dialog.confirm(
       "Replace your notebook?",
