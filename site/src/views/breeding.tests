@@ -1,8 +1,8 @@
 // The page's advice while the target must breed true.
 import test_tabs { BrowserTab, css }
 import ../rules/examples { Example }
-import ../rules/helpers { add_family, add_named, add_plant }
-import ../rules/notebook { Notebook }
+import ../rules/helpers { add_family, add_named, add_plant, offspring }
+import ../rules/notebook { Notebook, unsaved }
 import ../rules/records { Count, Id, Plant }
 import ../rules/seedlings { Room }
 import ../rules/traits { Look, Looks }
@@ -370,4 +370,44 @@ test "each kind of advice for a line fits a phone, even with long names" {
       expect box.x >= 0.0 and box.x + box.width <= F64(width)
     }
   }
+}
+
+// Only bristles are followed. These bristled sisters are from a bristled plant that was selfed.
+fn sisters(names: [Str]) -> Notebook {
+  var book = Notebook()
+  book.follow(Looks([:smooth]))
+  parent = book.save_plant(Plant {
+    id: unsaved,
+    name: "Parent",
+    looks: Looks([:bristled]),
+    is_available: false,
+  })
+
+  for name in names {
+    add_named(edit book, name, [:bristled], offspring(parent, parent))
+  }
+
+  book
+}
+
+const for_that_test_alone = "Each figure is for that test alone. A relative's result can lower it."
+
+test "tests that are advised together warn that a relative's result can lower a promise" {
+  tab = open_to_breed_true(sisters(["Ada", "Bea"]))
+  expect tests(tab) == ["Ada", "Bea"].flat_map(
+    name => [
+      "Self-pollinate {name}",
+      "Raise 9 seedlings, and watch for smooth.",
+      "The chance that {name} breeds true is 64.7% now, and 96.0% if the test is clean.",
+    ].list()
+  )
+  expect tab.is_visible(for_that_test_alone)
+
+  tab.click("Record the test of Bea")
+  pages.save_count(tab, [("bristled", 8), ("smooth", 1)])
+  tab.click("Record the test of Ada")
+  pages.save_count(tab, [("bristled", 9), ("smooth", 0)])
+  expect verdict(tab)[0] == "Test whether Ada breeds true"
+  expect tests(tab)[2].starts_with("The chance that Ada breeds true is 86.9% now, ")
+  expect not tab.is_visible(for_that_test_alone)
 }
