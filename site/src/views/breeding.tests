@@ -1,12 +1,14 @@
 // The page's advice while the target must breed true.
 import test_tabs { BrowserTab, css }
+import ../rules/advice { advise }
 import ../rules/examples { Example }
+import ../rules/findings { infer }
 import ../rules/helpers { add_family, add_named, add_plant, offspring }
-import ../rules/notebook { Notebook, unsaved }
+import ../rules/notebook { Goal, Notebook, unsaved }
 import ../rules/records { Count, Id, Plant }
 import ../rules/seedlings { Room }
 import ../rules/traits { Look, Looks }
-import ./pages { open_to_breed_true, remarks, type_survival, verdict }
+import ./pages { open_to_breed_true, open_with, remarks, type_survival, verdict }
 
 with test_tabs
 
@@ -410,4 +412,25 @@ test "tests that are advised together warn that a relative's result can lower a 
   expect verdict(tab)[0] == "Test whether Ada breeds true"
   expect tests(tab)[2].starts_with("The chance that Ada breeds true is 86.9% now, ")
   expect not tab.is_visible(for_that_test_alone)
+}
+
+test "a promise is kept, whatever the other tests show, unless she was warned that it may not be" {
+  set_time_limit(120s)
+  var book = sisters(["Ada", "Bea", "Cleo"].first_items(each(1, 2, 3)))
+  book.goal = Goal { ..book.goal, room: each(5, 12, 200), must_breed_true: true }
+  smooth = each(0, 1)
+  (goal, was_warned) = (book.current_goal(), open_with(book).is_visible(for_that_test_alone))
+  some(:testing(advised)) =
+    advise(book.records, infer(book.records), goal).stage else panic("each of them is worth a test")
+
+  // The first is clean.
+  for at, test in advised.sown {
+    (plant, found) = (test.hopeful.plant, if at == 0 { 0 } else { smooth })
+    add_family(edit book, plant, plant, [(:bristled, test.count - found), (:smooth, found)])
+  }
+
+  first = advised.sown[0]
+  card = infer(book.records).reading(first.hopeful.plant, :smooth) else panic("it has a card")
+  expect was_warned or not first.if_clean.is_above(card.pure_dominant)
+  expect was_warned == (advised.sown.size > 1)
 }
