@@ -126,7 +126,7 @@ A plant is tested by raising its seedlings. The test is *clean* if none shows an
 |-|-|-|
 | The advice is the first of these that applies: she has her line, test some plants, get the looks first, or breed for it. | Which one applies, and to which plants. Those are just the available ones that are sure to look right, in order of their exact chances of breeding true (purity.stet, stage.stet). A line or a test comes with no other sowing. Getting the looks follows the rules above for looks, and breeding for it takes the table's first plan (advice.stet). | That the advice for looks is the very same as with **It must breed true** off. That a plan to breed for it has some chance. |
 | A test has the fewest seedlings that would bring the plant up to her confidence, if there's room. | No smaller count would do. Of selfing and crossing, the way with fewer seedlings wins, and a tie goes to selfing. The tests fit the room, and stop only at one that doesn't fit (progeny.stet). | Choosing the plant to cross with. |
-| A clean test gives exactly the chance that was promised, if nothing else is recorded with it. | For each gene by itself, the plant's card then has exactly the promised chance (progeny.stet). Another record, such as a sister's test, can raise it or lower it. | That the advised plants are as that proof supposes, so that it holds for all of the genes together. That the button records the test for those parents. |
+| A clean test gives exactly the chance that was promised, if nothing else is recorded with it. | For each gene by itself, the plant's card then has exactly the promised chance (progeny.stet). Another record, such as a sister's test, can raise it or lower it. | That the advised plants are as that proof supposes, so that it holds for all of the genes together. That the button records the test for those parents. That she's warned when several tests are advised. |
 | No clean test makes a plant certain to breed true. | For any count, the promised chance is certain only if the plant was certain before (progeny.stet). | That recording it gives that chance, as in the row above. |
 | With **It must breed true** off, only looks count. | None of those four kinds of advice is given, and the counts are for seedlings that look right (advice.stet). | That older notebooks and the examples open with it off. |
 
@@ -236,6 +236,8 @@ of breeding true, and then as listed. The advice is the first of these that appl
    - A test is *clean* if no seedling shows any of those looks. Its count is the smallest at which a
      clean one would bring the plant's chance up to her confidence, by today's records and that test
      alone. Recording it gives exactly the chance that was promised, which is never a certainty.
+     Where several are advised together, she's told that each figure is for that test alone, and that
+     a relative's result can lower it.
    - The tests share the room, in order, up to the first that doesn't fit. That one and the rest
      wait. If even the first doesn't fit, it gets the whole bed, with the lower chance that gives.
 3. **Get the looks first,** if no available plant is sure to have them, and no pairing has a 50%

@@ -418,6 +418,9 @@ pub view Testing(tests: Tests, seeds: List<Size>?) {
         if tests.sown.size > 1 { " in all" }
       </Amount>
       <p class="promise">"A test is clean if no seedling shows a look that you're watching for."</p>
+      if tests.sown.size > 1 {
+        <p>"Each figure is for that test alone. A relative's result can lower it."</p>
+      }
       if seeds is not none {
         <p class="losses">
           if is_cramped {
