@@ -1,6 +1,9 @@
 // What the page says of a number that it can't take.
+import json
 import test_tabs { BrowserTab, css }
-import ./pages { open_page }
+import ../rules/examples { Example }
+import ../rules/notebook { Notebook }
+import ./pages { open_page, open_with }
 
 with test_tabs
 
@@ -36,4 +39,34 @@ test "a refused number is told its range, where it can be read on a phone, and c
   message = tab.bounding_box(css("p[role=alert]"))
   expect message.x >= 0.0 and message.x + message.width <= 320.0
   expect message.y >= 0.0 and message.y + message.height <= 568.0
+}
+
+fn saved_number(tab: BrowserTab, box: Box) -> Int {
+  book = json.decode<Notebook>(tab.stored(:local, "notebook") else "")
+  match box {
+    :room => book.goal.room
+    :share => book.goal.survival
+    :count => book.records.families[0].count(:tall)
+  }
+}
+
+test "each box takes just the whole numbers in its range, and gives that range for anything else" {
+  set_time_limit(120s)
+  box = each(Box.all)
+  edges = [box.low - 1, box.low, box.high, box.high + 1].map(n => (Text("{n}"), some(n)))
+  others: List<(Text, Int?)> = [
+    ("1,500", 1500), (" +015 ", 15), ("１５", 15), ("١٥", 15),
+    ("15,00", none), ("1 5", none), ("15.5", none), ("15%", none), ("1e1", none), ("many", none),
+    ("99999999999999999999", none),
+  ]
+
+  (typed, meant) = each(edges + others)
+  tab = open_with(Example.trial_plot.notebook())
+  before = saved_number(tab, box)
+  enter(tab, box, typed)
+  if meant is some(number) and box.low <= number <= box.high {
+    expect saved_number(tab, box) == number and tab.count(css("[role=alert]")) == 0
+  } else {
+    expect saved_number(tab, box) == before and tab.texts(css("[role=alert]")) == [box.refusal]
+  }
 }
