@@ -193,6 +193,8 @@ reduced, that a chance isn't over one, and that some count makes a test convinci
   probably need to bring in another plant. The advice itself stays the same.
 - Records that can't all be true are kept, but stop the advice, and the page names the entries that
   could be to blame. A family may be wrong in its parents as well as in its count.
+- A room, a share or a count that isn't a whole number in its range changes nothing, and she's given
+  the range. For a count, she's told that a larger family can be recorded as two sowings.
 - Percentages are rounded down. Only the drawings and the make-believe sowing use floats for what
   they show.
 
@@ -344,8 +346,8 @@ in pairs, took 18, or two and a half minutes with their parents' looks not noted
 - rules/model.stet is only for proofs, and rules/proofs/ has the longer lemmas. A change to what a
   record means has to be made in both `model` and `findings`.
 - site/src/state.stet has the saved notebook, answer.stet what follows from it, and editing.stet the
-  form that's open. unread.stet has any saves that couldn't be read. The views are in
-  site/src/views/.
+  form that's open. unread.stet has any saves that couldn't be read, and typed.stet reads the numbers
+  that she types. The views are in site/src/views/.
 - Every answer comes from a worker, so a page test calls `settle` before it reads one.
 
 It uses Stet's look, data table, dialogs, menus, tabs, toasts, tooltips, shortcuts, file button,

@@ -2,8 +2,10 @@
 import ../editing
 import ../rules/notebook { LeftBlank, SecondSeason, unsaved }
 import ../rules/records { Count, Family, Id, Parents, Problem }
+import ../rules/seedlings { max_room }
 import ../rules/traits { Look, listed }
 import ../state
+import ../typed
 import ../words
 import ./form { FormDialog, ParentFields }
 
@@ -11,34 +13,49 @@ pub view FamilyForm(id: Id, parents: Parents?, starts: SecondSeason?) {
   var mother: Id? = parents?.mother
   var father: Id? = parents?.father
 
-  // There's one for each look, which is none while its box is blank.
-  var counts: List<Count?> = Look.all.map(look => state.records.family(id)?.counts.get(look))
+  // What's typed for each look.
+  var boxes: List<Text> =
+    Look.all.map(look => saved_count(id, look).map(count => "{count}") else "")
   var problem: Text? = none
 
   live chosen: Parents? = @mother.map(plant => Parents { mother: plant, father: @father })
+  live shown = state.records.genes.all.flat_map(hidden => hidden.trait().both_looks())
 
   // A trait that isn't followed has no boxes, and keeps what was saved.
   live entered = Map.of(
     Look.all.filter_map(look => {
-      is_shown = state.records.genes.of(look.trait()) is not none
-      count = if is_shown { @counts[Int(look)] } else { state.records.family(id)?.counts.get(look) }
-      (look, try count)
+      (
+        look,
+        try if @shown.has(look) { typed_count(@boxes[Int(look)]) } else { saved_count(id, look) },
+      )
     }),
     it => it,
   )
 
   fn save() {
+    misread =
+      @shown.first_where(look => not @entered.has(look) and not @boxes[Int(look)].is_blank())
+    if misread is some(look) {
+      return refuse(
+        "{typed.refusal(look.name, 0, max_room)} A larger family can be recorded as two sowings."
+      )
+    }
+
     family = Family { id, parents: @chosen else return, counts: @entered }
     store(family, starts) catch refusal {
-      @problem = match refusal {
+      return refuse(match refusal {
         LeftBlank(blank) => "Enter the number of {blank.look.name} seedlings too, even if it's 0."
         Problem(other) => words.problem_text(other)
-      }
-
-      return
+      })
     }
 
     editing.close()
+  }
+
+  // On a phone, the message may be below the part of the form that's in sight.
+  fn refuse(message: Str) {
+    @problem = message
+    Window.scroll_into_view("form-problem")
   }
 
   <FormDialog
@@ -60,7 +77,7 @@ pub view FamilyForm(id: Id, parents: Parents?, starts: SecondSeason?) {
                 aria-label="Number {look.name}"
                 inputmode="numeric"
                 autocomplete="off"
-                value={edit @counts[Int(look)]}
+                value={edit @boxes[Int(look)]}
               />
               {look.name}
             </label>
@@ -77,6 +94,10 @@ pub view FamilyForm(id: Id, parents: Parents?, starts: SecondSeason?) {
     if @chosen is some(pair) { <AlreadyListed parents={pair}/> }
   </FormDialog>
 }
+
+fn saved_count(family: Id, look: Look) -> Count? { state.records.family(family)?.counts.get(look) }
+
+fn typed_count(text: Str) -> Count? { Count.of(try typed.whole_number(text)) }
 
 fn store(family: Family, starts: SecondSeason?) {
   if starts is some(season) {

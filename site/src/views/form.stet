@@ -14,7 +14,7 @@ pub view FormDialog(title: Str, problem: Str?, on.save, children: view()) {
           "This has been changed since you opened it, perhaps in another tab. Cancel, and open it again."
         </p>
       } else if problem is some(message) {
-        <p class="alert danger" role="alert">{message}</p>
+        <p class="alert danger" id="form-problem" role="alert">{message}</p>
       }
       <footer>
         <button type="button" on.click={editing.close()}>"Cancel"</button>

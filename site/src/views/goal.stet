@@ -1,12 +1,32 @@
 // What the breeder is after, how sure she wants to be, her room, and how many seeds survive.
 import icons { Icon }
 import ../editing
-import ../rules/seedlings { Room, Survival }
+import ../rules/seedlings { Room, Survival, max_room }
 import ../rules/traits { Look, Trait }
 import ../state
+import ../typed
 import ./millet { Millet }
 
 pub view GoalBar() {
+  var refusal: Text? = none
+
+  fn set_room(text: Str) {
+    room = typed_room(text) else return refuse("the room", 1, max_room)
+    @refusal = none
+    state.change(book => book.goal.room = room)
+  }
+
+  fn set_survival(text: Str) {
+    survival = typed_survival(text) else return refuse("the seeds that survive", 10, 100)
+    @refusal = none
+    state.change(book => book.goal.survival = survival)
+  }
+
+  fn refuse(what: Str, low: Int, high: Int) {
+    @refusal = typed.refusal(what, low, high)
+    Window.scroll_into_view("goal-refusal")
+  }
+
   <section class="panel goal" aria-label="Your goal">
     <Millet looks={state.goal.target}/>
     <div class="wishes">
@@ -55,7 +75,7 @@ pub view GoalBar() {
           <input
             aria-label="Room for seedlings"
             inputmode="numeric"
-            value={state.goal.room}
+            value="{state.goal.room}"
             on.change={set_room(value)}
           />
           "seedlings"
@@ -67,13 +87,19 @@ pub view GoalBar() {
           <input
             aria-label="Seeds that survive"
             inputmode="numeric"
-            value={state.goal.survival}
+            value="{state.goal.survival}"
             on.change={set_survival(value)}
           />
           "%"
         </span>
       </label>
     </div>
+    if @refusal is some(message) {
+      <div class="alert danger refusal" id="goal-refusal">
+        <p role="alert">{message}</p>
+        <button class="ghost small" on.click={@refusal = none}>"Dismiss"</button>
+      </div>
+    }
   </section>
 }
 
@@ -81,9 +107,9 @@ fn want(trait: Trait, look: Look?) { state.change(book => book.goal.target.set(t
 
 fn ask_for_a_line(is_on: Bool) { state.change(book => book.goal.must_breed_true = is_on) }
 
-fn set_room(room: Room) { state.change(book => book.goal.room = room) }
+fn typed_room(text: Str) -> Room? { Room.of(try typed.whole_number(text)) }
 
-fn set_survival(survival: Survival) { state.change(book => book.goal.survival = survival) }
+fn typed_survival(text: Str) -> Survival? { Survival.of(try typed.whole_number(text)) }
 
 // A choice between a trait's two looks. `neither` names the choice of none.
 pub view LookPicker(trait: Trait, look: Look?, neither: Str, on.pick: Look?) {

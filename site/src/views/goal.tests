@@ -69,7 +69,6 @@ test "only a whole percent from 10 to 100 is taken as the share" {
   tab = open_page()
   type_survival(tab, "70")
   type_survival(tab, typed)
-  tab.click("Download")  // Text that is refused stays in the field until she leaves it.
   expect tab.value(share) == "{kept}"
   expect json.decode<Notebook>(tab.stored(:local, "notebook") else "").goal.survival == kept
 }

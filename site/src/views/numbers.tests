@@ -70,3 +70,20 @@ test "each box takes just the whole numbers in its range, and gives that range f
     expect saved_number(tab, box) == before and tab.texts(css("[role=alert]")) == [box.refusal]
   }
 }
+
+test "a refusal stays until she has put the number right, or dismissed it" {
+  tab = open_page()
+  tab.type(Box.room.label, "")
+  tab.click("tall")
+  expect tab.is_visible(Box.room.refusal) and tab.value(Box.room.label) == "200"
+  if each(true, false) { enter(tab, :room, "0200") } else { tab.click("Dismiss") }
+  expect not tab.is_visible(Box.room.refusal)
+}
+
+test "a limit can be typed as the message writes it, whatever her browser's language" {
+  tab = test_tabs.open_blank_tab()
+  tab.set_language("de")
+  tab.visit("/")
+  enter(tab, :room, "2,000")
+  expect saved_number(tab, :room) == 2000
+}
