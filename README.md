@@ -332,6 +332,9 @@ the table again. At 10% surviving, with room for 2,000, they added up to 1.5 sec
 seeds, and 0.4 for twenty tests. Where the chance that the genes are there is only a sliver above her
 confidence, it can take far more seeds: 26,309 for one seedling took 3 seconds.
 
+A second season with 2,000 seedlings to self, and four genes in doubt, took up to 4 seconds. Marking one
+done works out the whole notebook again.
+
 Kept seedlings are slower to weigh where their looks aren't noted and the count leaves both. With
 four genes, nineteen from one family took about 3 seconds. Nine from each of two families, crossed
 in pairs, took 18, or two and a half minutes with their parents' looks not noted either.
