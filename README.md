@@ -21,7 +21,7 @@ The first visit opens an example, and **New** has three more and an empty notebo
    that survive** under 100%, and the advice says how many seeds to sow.
 2. Add your plants, with any parents or siblings that you know of. Each card shows what the plant
    carries, or may carry.
-3. Add any families of seedlings that you've counted. Fill in both boxes for each trait that you scored.
+3. Add any families of seedlings that you've counted, with both looks of each trait that you scored.
 4. Read the advice. Below it are the offspring odds, a chart, a make-believe sowing and a table of
    every pairing. The table is for the whole target, so under a first step it names that step too.
 5. After the season, **Record what came up**, keep the best seedling, and the advice moves on. A plan
@@ -108,15 +108,15 @@ seedlings that she has room for. A *first step* is advice that aims for only som
 
 ### A second season
 
-While one is the advice, the rules here about which plan is advised say what would be advised without
-it. That's the *usual advice*.
+The other rules about what's advised or warned of describe the *usual advice*, which is what she'd get
+without a second season. These say when one takes its place.
 
 | Rule | Proved | Only tested |
 |-|-|-|
-| While a second season applies and has any chance, she's never advised to start a plan for two seasons. | That. It's the advice just when it applies, has a chance and isn't outranked, and otherwise the advice is the usual one. The table is the same either way (selfing.stet). | Which advice outranks it, and that it's set aside while her goal differs. |
+| While a second season applies and has any chance, she's never advised to start a plan for two seasons. | That. It's the advice just when it applies, has a chance and isn't outranked, and otherwise the advice is the usual one. The table is the same either way (selfing.stet). | Which advice outranks it. Telling whether it applies, and finding its parents for that chance. |
 | She selfs the fewest that reach her confidence, or else all that she has and has room for. | That, and that the chance is exact, given each seedling's share (selfing.stet, offspring.stet). What's believed of the parents is exact, available or not (findings.stet), and so is what selfing a seedling of each look gives (mendel.stet). | Weighing those looks by the count to get that share. The family's size. |
 | It lasts until she marks it done, starts another, or removes the family or changes its parents. | A change to the records ends it just when its family is gone or has other parents (notebook.stet). | Starting it, and marking it done. Telling whether the parents are the same. |
-| She isn't told to bring in a gene that its seedlings have. | It adds no warning to the usual ones (selfing.stet). | Which warnings it drops. |
+| While it's the advice, she isn't told to bring in a gene that its seedlings have. | It adds no warning to the usual ones (selfing.stet). | Which warnings it drops. |
 
 ### A line that breeds true
 
@@ -176,8 +176,8 @@ reduced, that a chance isn't over one, and that some count makes a test convinci
 - Seedlings share their parents, so if a parent lacks a gene then they all miss together. The count
   allows for that, and isn't worked out from the average odds.
 - A plan that reaches the confidence next season, within the room, beats any that takes two. Then
-  the fewest seedlings win, counting both seasons, then the higher chance, to a tenth of a percent, and then selfing.
-- Wherever plans are compared, one for two seasons shows both of its numbers, and sorts by their total.
+  the fewest seedlings win, counting both seasons, then the higher chance, to a tenth of a percent,
+  and then selfing. Wherever plans are compared, both numbers are shown, and sorted by their total.
 - Plans that fall short come after those. Any chance beats none, then the higher whole percent wins,
   and then the fewer seasons.
 - A plan for two seasons selfs each seedling and raises one seed from each. If the seedlings would
@@ -284,8 +284,8 @@ are never fewer seeds than seedlings, and the room doesn't limit them.
 - **In a plan for two seasons,** the seeds are for the second if the first raises one seedling, and
   otherwise for the first. The other season is sown as a pinch and thinned, so it loses nothing.
 
-The owner has agreed to these too, and that a full bed's chance stays as its seedlings', and the fewest
-seeds stay however many they are.
+The owner has agreed that a full bed's chance stays as its seedlings', that the fewest seeds stay
+however many they are, and to these four.
 
 - **Only a full bed's seeds come from dividing by the share,** as she did by hand. Dividing gives the
   same number in each of the ticket's cases, but elsewhere it breaks the rule that the advised count
@@ -309,9 +309,8 @@ answer is shown faded, unless it was for other plants. A warning about a gene is
 records have changed.
 
 Doubt costs more than size, and the owner has agreed that very doubtful notebooks may be slow. The
-examples take under 0.2 seconds. These times are for four genes and
-room for 200, on the built site in Chromium. None held up the page for more than a third of a second,
-as its answer was drawn.
+examples take under 0.2 seconds. These times are for four genes and room for 200, on the built site in
+Chromium. None held up the page for more than a third of a second, as its answer was drawn.
 
 | Notebook | Time |
 |-|-|

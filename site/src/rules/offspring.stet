@@ -224,6 +224,13 @@ spec fn cells_in_all(beliefs: [Belief], descent: Descent, aim: Aim) -> Int {
 }
 
 pub fn prospect_of(pairing: Pairing, route: Route, aim: Aim) -> Prospect {
+  claim result.out_of == cells_in_all(pairing.beliefs, :ahead(route), aim)
+  claim every count: Size {
+    bed = Bed { count, hits: 1, out_of: result.out_of }
+    all_miss(result.cases, result.out_of, count)
+      == ways_to_miss(pairing.beliefs, :ahead(route), aim, bed)
+  }
+
   prospect_by(:ahead(route), pairing, aim)
 }
 

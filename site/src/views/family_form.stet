@@ -20,17 +20,13 @@ pub view FamilyForm(id: Id, parents: Parents?, starts: SecondSeason?) {
 
   live chosen: Parents? = @mother.map(plant => Parents { mother: plant, father: @father })
   live shown = state.records.genes.all.flat_map(hidden => hidden.trait().both_looks())
+  live entered = Map.of(Look.all.filter_map(look => (look, try count_for(look))), it => it)
 
   // A trait that isn't followed has no boxes, and keeps what was saved.
-  live entered = Map.of(
-    Look.all.filter_map(look => {
-      (
-        look,
-        try if @shown.has(look) { typed_count(@boxes[Int(look)]) } else { saved_count(id, look) },
-      )
-    }),
-    it => it,
-  )
+  fn count_for(look: Look) -> Count? {
+    if not @shown.has(look) { return saved_count(id, look) }
+    Count.of(try typed.whole_number(@boxes[Int(look)]))
+  }
 
   fn save() {
     misread =
@@ -96,8 +92,6 @@ pub view FamilyForm(id: Id, parents: Parents?, starts: SecondSeason?) {
 }
 
 fn saved_count(family: Id, look: Look) -> Count? { state.records.family(family)?.counts.get(look) }
-
-fn typed_count(text: Str) -> Count? { Count.of(try typed.whole_number(text)) }
 
 fn store(family: Family, starts: SecondSeason?) {
   if starts is some(season) {
