@@ -17,16 +17,6 @@
 .limits .input { padding-inline-end: 0.6rem; font-weight: 400; }
 .room .input { width: 9rem; }
 .survival .input { width: 7rem; }
-
-.refusal {
-  flex-basis: 100%;
-  display: flex;
-  flex-wrap: wrap;
-  gap: 0.25rem 1rem;
-  align-items: center;
-  justify-content: space-between;
-}
-
 .picker { justify-items: start; }
 
 .picker button[aria-pressed="true"] {

@@ -1,5 +1,6 @@
 // What the breeder is after, how sure she wants to be, her room, and how many seeds survive.
 import icons { Icon }
+import widgets/toasts
 import ../editing
 import ../rules/seedlings { Room, Survival, max_room }
 import ../rules/traits { Look, Trait }
@@ -8,25 +9,6 @@ import ../typed
 import ./millet { Millet }
 
 pub view GoalBar() {
-  var refusal: Text? = none
-
-  fn set_room(text: Str) {
-    room = typed_room(text) else return refuse("the room", 1, max_room)
-    @refusal = none
-    state.change(book => book.goal.room = room)
-  }
-
-  fn set_survival(text: Str) {
-    survival = typed_survival(text) else return refuse("the seeds that survive", 10, 100)
-    @refusal = none
-    state.change(book => book.goal.survival = survival)
-  }
-
-  fn refuse(what: Str, low: Int, high: Int) {
-    @refusal = typed.refusal(what, low, high)
-    Window.scroll_into_view("goal-refusal")
-  }
-
   <section class="panel goal" aria-label="Your goal">
     <Millet looks={state.goal.target}/>
     <div class="wishes">
@@ -94,12 +76,6 @@ pub view GoalBar() {
         </span>
       </label>
     </div>
-    if @refusal is some(message) {
-      <div class="alert danger refusal" id="goal-refusal">
-        <p role="alert">{message}</p>
-        <button class="ghost small" on.click={@refusal = none}>"Dismiss"</button>
-      </div>
-    }
   </section>
 }
 
@@ -107,9 +83,26 @@ fn want(trait: Trait, look: Look?) { state.change(book => book.goal.target.set(t
 
 fn ask_for_a_line(is_on: Bool) { state.change(book => book.goal.must_breed_true = is_on) }
 
-fn typed_room(text: Str) -> Room? { Room.of(try typed.whole_number(text)) }
+fn set_room(text: Str) {
+  if typed.whole_number(text) is some(number) and Room.of(number) is some(room) {
+    state.change(book => book.goal.room = room)
+  } else {
+    refuse("the room", 1, max_room)
+  }
+}
 
-fn typed_survival(text: Str) -> Survival? { Survival.of(try typed.whole_number(text)) }
+fn set_survival(text: Str) {
+  if typed.whole_number(text) is some(number) and Survival.of(number) is some(survival) {
+    state.change(book => book.goal.survival = survival)
+  } else {
+    refuse("the seeds that survive", 10, 100)
+  }
+}
+
+// It may come as she presses something else, which a message in the page would move away.
+fn refuse(what: Str, low: Int, high: Int) {
+  toasts.show(typed.refusal(what, low, high), kind: :error, duration: 10s)
+}
 
 // A choice between a trait's two looks. `neither` names the choice of none.
 pub view LookPicker(trait: Trait, look: Look?, neither: Str, on.pick: Look?) {

@@ -13,6 +13,11 @@ table Box | label: Str           | low: Int | high: Int | refusal: Str {
   count   | "Number tall"        | 0        | 2000      | "For tall, enter a whole number from 0 to 2,000. A larger family can be recorded as two sowings."
 }
 
+const message = css(".toast, dialog .danger")
+
+// A toast's text ends with its button.
+fn refusals(tab: BrowserTab) -> List<Text> { tab.texts(message).map(it => it.replace(" ×", "")) }
+
 fn enter(tab: BrowserTab, box: Box, typed: Str) {
   if box == :count { tab.click("Edit the count for Kano × Dwarf 23") }
   tab.type(box.label, typed)
@@ -33,12 +38,13 @@ test "a refused number is told its range, where it can be read on a phone, and c
   tab = open_page()
   tab.resize(320, 568)
   enter(tab, box, typed)
-  expect tab.texts(css("[role=alert]")) == [box.refusal]
+  expect refusals(tab) == [box.refusal]
   expect tab.stored(:local, "notebook") is none
 
-  message = tab.bounding_box(css("p[role=alert]"))
-  expect message.x >= 0.0 and message.x + message.width <= 320.0
-  expect message.y >= 0.0 and message.y + message.height <= 568.0
+  test_tabs.wait(1s)
+  place = tab.bounding_box(message)
+  expect place.x >= 0.0 and place.x + place.width <= 320.0
+  expect place.y >= 0.0 and place.y + place.height <= 568.0
 }
 
 fn saved_number(tab: BrowserTab, box: Box) -> Int {
@@ -65,19 +71,19 @@ test "each box takes just the whole numbers in its range, and gives that range f
   before = saved_number(tab, box)
   enter(tab, box, typed)
   if meant is some(number) and box.low <= number <= box.high {
-    expect saved_number(tab, box) == number and tab.count(css("[role=alert]")) == 0
+    expect saved_number(tab, box) == number and tab.count(message) == 0
   } else {
-    expect saved_number(tab, box) == before and tab.texts(css("[role=alert]")) == [box.refusal]
+    expect saved_number(tab, box) == before and refusals(tab) == [box.refusal]
   }
 }
 
-test "a refusal stays until she has put the number right, or dismissed it" {
+test "a number that's refused as she clicks elsewhere doesn't make the click miss" {
   tab = open_page()
+  before = tab.bounding_box("Record what came up")
   tab.type(Box.room.label, "")
-  tab.click("tall")
-  expect tab.is_visible(Box.room.refusal) and tab.value(Box.room.label) == "200"
-  if each(true, false) { enter(tab, :room, "0200") } else { tab.click("Dismiss") }
-  expect not tab.is_visible(Box.room.refusal)
+  tab.click("Record what came up")
+  expect tab.count(css("dialog")) == 1 and tab.bounding_box(css(".verdict .primary")) == before
+  expect refusals(tab) == [Box.room.refusal] and tab.value(Box.room.label) == "200"
 }
 
 test "a limit can be typed as the message writes it, whatever her browser's language" {
