@@ -362,9 +362,8 @@ test "a notebook that was saved with blanks opens as before, and an edit asks fo
   expect Look.all.map(look => saved.counts.get(look)) == [1, 3, 3, none, 3, none, none, none]
 }
 
-test "whichever boxes she fills in, just those are saved, and only if they're in pairs" (
-  boxes: (Bool, Bool, Bool, Bool),
-) {
+test "whichever boxes she fills in, just those are saved, and only if they're in pairs" {
+  boxes = (each(false, true), each(false, true), each(false, true), each(false, true))
   tab = open_with(ash_selfed(1, 1))
   tab.click("Add a count")
   tab.type("Mother", "Ash")
