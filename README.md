@@ -54,18 +54,6 @@ The brief leaves these open, and the owner has agreed to the answers.
 - **What's a tie?** Chances are compared in tenths of a percent, and for plans that fall short, in
   whole percents.
 
-## Open questions
-
-The ticket for the second season left these to the programmer, and the owner hasn't seen them yet.
-
-- **A plan for a line that breeds true still counts those in its second season.** Counting only looks
-  would have her self far too few for what the plan promised. A one-season plan takes its place by
-  looks, as the ticket says, even if that plan is for looks alone.
-- **"A higher chance" goes by whole percents,** as for any plans that fall short. A tie goes to the
-  second season.
-- **Swapping a family's mother and pollen parent isn't a change of parents.** Naming other parents in
-  the first season's form saves the count, and starts nothing.
-
 ## The rules that it keeps
 
 The proofs hold the code to two plain definitions: a Punnett square (mendel.stet), and how likely the
@@ -194,7 +182,8 @@ reduced, that a chance isn't over one, and that some count makes a test convinci
 - Records that can't all be true are kept, but stop the advice, and the page names the entries that
   could be to blame. A family may be wrong in its parents as well as in its count.
 - A room, a share or a count that isn't a whole number in its range changes nothing, and she's given
-  the range. For a count, she's told that a larger family can be recorded as two sowings.
+  the range. For a room or a share that's in a toast. For a count, she's told that a larger family
+  can be recorded as two sowings.
 - Percentages are rounded down. Only the drawings and the make-believe sowing use floats for what
   they show.
 
@@ -205,7 +194,10 @@ lasts until she marks it done, starts another, or removes the family or changes 
 mark it done from the advice, or at any time from the family's card. It's saved, downloaded and undone
 with the notebook, and it's set aside while her target or the switch differs from then.
 
-- It aims for the plan's looks. The parents needn't be available, and no seedling need be kept.
+- It aims for the plan's looks, and counts seedlings that breed true if the plan did. The parents
+  needn't be available, and no seedling need be kept.
+- Swapping the family's mother and pollen parent isn't a change of parents. Naming other parents in
+  the first season's form saves the count, and starts nothing.
 - The family has as many seedlings as its largest total for a trait, followed or not. She selfs the
   fewest that reach her confidence, or else all that the room allows, and raises one seedling from each.
 - The chance goes by today's records of the parents, whom the seedlings share. A trait that wasn't
@@ -216,6 +208,8 @@ with the notebook, and it's set aside while her target or the switch differs fro
   of the parents, and seed that she has already raised doesn't use up its seedling.
 - If it has any chance, it's the advice. The exceptions are where the usual advice is her line, tests,
   or a one-season plan for at least those looks that reaches her confidence or has a higher chance.
+  That goes by whole percents, and a tie goes to the second season. The one-season plan may be for
+  looks alone.
 - While it's the advice, a gene isn't called missing if the family may have it, nor unlikely if the
   family has a 5% chance of it.
 - It has no seeds, odds, chart or make-believe sowing. The table is as usual, and a pairing can be
