@@ -335,6 +335,18 @@ test "where the traits' totals differ, the form and the card give them, and it's
   expect tab.texts(css(".family-card .totals")) == said
 }
 
+test "a total may be over 2,000, and one for a trait that isn't followed is left out" {
+  tab = open_page()
+  tab.click("Record what came up")
+  others = ["early", "late", "bristled", "smooth"].map(look => (look, 10))
+  pages.save_count(tab, [("short", 1500), ("tall", 1500)] + others)
+  expect tab.texts(css(".family-card .totals")) == [
+    "The totals differ: 3,000 for height, 20 for flowering and 20 for bristles. That's fine if some died between scorings.",
+  ]
+  pages.toggle_trait(tab, "Height")
+  expect tab.count(css(".totals")) == 0
+}
+
 // The page wrote this for "One doubtful plant" when it still took a blank as none.
 const with_blanks = [
   `{"records":{"genes":{"all":["short","early","smooth"]},"plants":[`,

@@ -1,8 +1,8 @@
 import json
-import test_tabs { BrowserTab, css }
+import test_tabs { css }
 import ../rules/examples { Example }
 import ../rules/traits { Look, Looks, Trait }
-import ./pages { describe, open_page, open_with, readings, verdict }
+import ./pages { describe, open_page, open_with, readings, toggle_trait, verdict }
 
 with test_tabs
 
@@ -51,22 +51,15 @@ test "one gene has to be followed, and the others' records come back when they a
   expect readings(tab, "Kano") == ["tall, may carry short (1/17)", "early, breeds true"]
 }
 
-fn toggle(tab: BrowserTab, trait: Str) {
-  tab.click("Genes")
-  tab.click(css("dialog label", text: trait))
-  tab.click("Save")
-  pages.settle()
-}
-
 test "which look is dominant is kept while a trait isn't followed" {
   tab = open_with(Example.two_lines.notebook())
   tab.click("Genes")
   tab.type("Bristles dominance", "smooth hides bristled")
   tab.click("Save")
-  toggle(tab, "Bristles")
+  toggle_trait(tab, "Bristles")
   tab.reload()
   pages.settle()
-  toggle(tab, "Bristles")
+  toggle_trait(tab, "Bristles")
   expect verdict(tab)[1] == "Raise 191 seedlings in the second season"
 }
 
@@ -82,7 +75,7 @@ test "leaving any trait and following it again changes nothing that's shown" {
     tab.store(:local, "notebook", json.encode(book))
     pages.settle()
     shown = tab.texts(css("main"))
-    for _ in 0..2 { toggle(tab, hidden.trait().label) }
+    for _ in 0..2 { toggle_trait(tab, hidden.trait().label) }
     expect tab.texts(css("main")) == shown
 
     // The same goes for a box that's cleared and ticked again before saving.

@@ -1,7 +1,7 @@
 // The page's advice while some seeds are lost.
 import test_tabs { BrowserTab, css }
 import ../rules/examples { Example }
-import ../rules/helpers { add_plant }
+import ../rules/helpers { add_named, add_plant }
 import ../rules/notebook { Goal, Notebook }
 import ../rules/seedlings { Survival }
 import ../rules/traits { Looks }
@@ -122,6 +122,25 @@ test "a test for a gene that may be missing has its seeds, and so has the full b
   expect remarks(tab)[0].starts_with("If the genes are there, 11 is the fewest seedlings that ")
   expect remarks(tab)[1]
     == "A full bed of 200 would have a 45.7% chance. It takes 400 seeds to fill it on average."
+}
+
+test "a test that takes two seasons has its seeds in the first" {
+  var book = Notebook()
+  add_named(edit book, "Mopti", [:tall, :early, :smooth])
+  add_named(edit book, "Giant", [:tall, :early, :bristled], :pure_line)
+  tab = open_with(book)
+  expect verdict(tab) == [
+    "Cross Mopti × Giant",
+    "Raise 31 seedlings as a test in each of two seasons",
+    "The chance that at least one is short, early and bristled is 63.5%, which is short of your 95%.",
+  ]
+  expect remarks(tab)[1] == "A full bed of 200 would have a 66.6% chance."
+
+  type_survival(tab, "80")
+  expect verdict(tab)[1] == "Sow 39 seeds as a test in the first season, for 31 seedlings"
+  expect losses(tab)[0].starts_with("With 39 seeds and 80% surviving, it's 63.4%. ")
+  expect remarks(tab)[1]
+    == "A full bed of 200 would have a 66.6% chance. It takes 250 seeds to fill it on average."
 }
 
 test "where a seedling reaches her confidence but no number of seeds does, the page says so" {

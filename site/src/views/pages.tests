@@ -60,3 +60,11 @@ pub fn save_count(tab: BrowserTab, counts: [(Str, Int)]) {
   tab.click("Save")
   settle()
 }
+
+// Starts or stops following a trait.
+pub fn toggle_trait(tab: BrowserTab, trait: Str) {
+  tab.click("Genes")
+  tab.click(css("dialog label", text: trait))
+  tab.click("Save")
+  settle()
+}

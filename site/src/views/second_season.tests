@@ -7,7 +7,7 @@ import ../rules/offspring { is_uniform }
 import ../rules/report { Question, report_on }
 import ../rules/traits { Look, Looks }
 import ../rules/trial { sow }
-import ./pages { describe, open_with, remarks, save_count, type_survival, verdict }
+import ./pages { describe, open_with, remarks, save_count, toggle_trait, type_survival, verdict }
 
 with test_tabs
 
@@ -61,6 +61,22 @@ test "once the first season is recorded, the advice is to self its seedlings" {
   expect verdict(tab) == selfing
   tab.reload()
   expect verdict(tab) == selfing
+}
+
+test "she selfs fewer of them to be less sure, and all of them to be surer" {
+  tab = after_the_first_season()
+  tab.type("Confidence", "50")
+  expect verdict(tab) == [
+    "Self-pollinate 8 seedlings of Mopti × Giant",
+    "Raise 1 seedling from each",
+    "The chance that at least one is short, early and bristled is 54.5%.",
+  ]
+  tab.type("Confidence", "99")
+  expect verdict(tab) == [
+    "Self-pollinate 31 seedlings of Mopti × Giant",
+    "Raise 1 seedling from each",
+    "The chance that at least one is short, early and bristled is 95.2%, which is short of your 99%.",
+  ]
 }
 
 fn make_unavailable(tab: BrowserTab, name: Str) {
@@ -133,6 +149,39 @@ test "it's set aside while the target or the switch is different" {
   expect verdict(tab) == selfing
 }
 
+test "it outlasts a new gene and a swap of its parents, but not other parents" {
+  tab = after_the_first_season()
+  toggle_trait(tab, "Grain")
+  expect verdict(tab) == selfing
+  tab.click("Edit the count for Mopti × Giant")
+  tab.type("Mother", "Giant")
+  tab.type("Pollen from", "Mopti")
+  tab.click("Save")
+  expect verdict(tab)[0] == "Self-pollinate 31 seedlings of Giant × Mopti"
+  expect tab.texts(css(".family-card h3")) == ["Mopti selfed", "Giant × Mopti"]
+
+  tab.click("Edit the count for Giant × Mopti")
+  tab.type("Pollen from", "The open field")
+  tab.click("Save")
+  expect verdict(tab)[0] == "Cross Mopti × Giant" and tab.count(css(".under-way")) == 0
+}
+
+test "it comes back once a trait is followed again, or a conflict is put right" {
+  tab = after_the_first_season()
+  toggle_trait(tab, "Flowering")
+  expect verdict(tab)[0] == "Cross Mopti × Giant" and tab.has_text(css(".under-way"), "set aside")
+  toggle_trait(tab, "Flowering")
+  expect verdict(tab) == selfing
+
+  tab.click("Edit the count for Mopti × Giant")
+  save_count(tab, [("short", 1), ("tall", 30)])
+  expect tab.is_visible("These records can't all be true") and verdict(tab).is_empty()
+  expect tab.texts(css(".under-way button")) == ["Mark it done"]
+  tab.click("Edit the count for Mopti × Giant")
+  save_count(tab, all_alike(31))
+  expect verdict(tab) == selfing
+}
+
 test "it's downloaded with the notebook" {
   tab = after_the_first_season()
   tab.click("Download")
@@ -200,6 +249,32 @@ test "a plan for a line that breeds true keeps that promise in its second season
   save_count(tab, all_alike(95))
   expect verdict(tab)[0] == "Self-pollinate 95 seedlings of Mopti × Giant"
   expect verdict(tab)[2] == promise
+}
+
+test "a smaller family for a line is all selfed, and she keeps what looks right" {
+  tab = open_with(mopti_and_giant())
+  tab.click("It must breed true")
+  expect verdict(tab)[1] == "Raise 95 seedlings in each of two seasons"
+  tab.click("Record the first season")
+  save_count(tab, all_alike(40))
+  expect verdict(tab) == [
+    "Self-pollinate 40 seedlings of Mopti × Giant",
+    "Raise 1 seedling from each",
+    "The chance that at least one is short, early and bristled, and breeds true, is 71.9%, which is short of your 95%.",
+  ]
+  expect remarks(tab)[1] == "Keep every new seedling that looks right."
+}
+
+test "a pairing that she looks at meanwhile still says why a plant that looks right gets no test" {
+  var book = Notebook()
+  book.goal = Goal { target: Looks([:tall, :late, :bristled]), room: 2, must_breed_true: true }
+  add_named(edit book, "Sana", [:tall, :late, :bristled])
+  tab = open_with(book)
+  tab.click("Record the first season")
+  save_count(tab, [("early", 1), ("late", 1)])
+  expect tab.texts(css(".kicker")) == ["Next season, the second of two"]
+  tab.click(css(".row-link"))
+  expect remarks(tab).last() == "Its own chance of breeding true is 0%, so it gets no test."
 }
 
 test "the second season fits a phone" {

@@ -1,7 +1,7 @@
 import json
 import test_tabs { BrowserTab, css, wait }
 import ../rules/examples { Example }
-import ../rules/helpers { add_family, add_plant, offspring }
+import ../rules/helpers { add_family, add_named, add_plant, offspring }
 import ../rules/notebook { Goal, Notebook, unsaved }
 import ../rules/records { Count, Plant }
 import ../rules/seedlings { Confidence, Room }
@@ -135,6 +135,25 @@ test "a plant that's no longer available isn't offered as being on target" {
   tab.click("It's available as a parent next season")
   tab.click("Save")
   expect not pages.remarks(tab).has("Pip already looks like your target.")
+}
+
+test "each available plant that looks like the target is named, and none leaves no advice" {
+  var book = Notebook()
+  for name in ["Ada", "Bea", "Cleo"] { add_named(edit book, name, [:short, :early, :bristled]) }
+  book.save_plant(Plant { ..book.records.plants[2], is_available: false })
+  tab = open_with(book)
+  expect verdict(tab) == [
+    "Cross Ada × Bea",
+    "Raise 2 seedlings",
+    "The chance that at least one is short, early and bristled is 97.2%.",
+  ]
+  expect pages.remarks(tab).last() == "Ada and Bea already look like your target."
+
+  for at in 0..2 {
+    book.save_plant(Plant { ..book.records.plants[at], is_available: false })
+  }
+
+  expect verdict(open_with(book))[0] == "No plant is available"
 }
 
 test "a first step isn't toward looks that a plant must have, though they aren't noted" {
