@@ -1,8 +1,10 @@
 import ./findings { infer }
-import ./helpers { add_family, add_plant, offspring }
+import ./helpers { add_family, add_plant }
 import ./notebook { Notebook }
-import ./plans { Choice }
+import ./offspring { Route }
+import ./plans { Choice, plan_for }
 import ./seedlings
+import ./traits { Looks }
 
 fn advice(book: Notebook) -> Advice {
   advise(book.records, infer(book.records), book.current_goal())
@@ -30,7 +32,7 @@ test "two pure lines take two seasons" {
 
 test "with their hybrid in hand, a backcross beats selfing it" {
   var book = two_lines()
-  add_plant(edit book, [], offspring(1, 2))
+  add_plant(edit book, [], helpers.offspring(1, 2))
   expect summary(book) == "reaches: 1 x 3 direct for short, early and bristled"
   expect advice(book).plans[..2].map(plan => (plan.choice.mother, plan.choice.father, plan.count))
     == [(1, 3, 23), (3, 3, 63)]

@@ -1,9 +1,9 @@
 import json
-import ./advice { Pick }
 import ./chance { nat }
 import ./examples { Example }
 import ./helpers { add_family, add_named, with_zeros }
 import ./notebook { Notebook, unsaved }
+import ./picks { Pick }
 import ./plans { Choice, Plan }
 import ./records { Count, Family, Id, Parents, Plant }
 import ./report { Question, report_on }
