@@ -108,7 +108,7 @@ pub BriefPatience is Patience {
 }
 
 pub fn compare(choice: Choice) {
-  is_advised = choice == @advice.pick?.plan.choice
+  is_advised = choice == @advice.pick()?.plan.choice
   @compared = if is_advised { none } else { (state.records, (choice.mother, choice.father)) }
 }
 

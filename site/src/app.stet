@@ -20,7 +20,7 @@ import ./views/goal { GoalBar }
 import ./views/masthead { Masthead }
 import ./views/plant_form { PlantForm }
 import ./views/plants { Plants }
-import ./views/verdict { Line, MissingGenes, NoVerdict, SelfingFamily, Testing, Verdict }
+import ./views/verdict { Line, MissingGenes, NoVerdict, SecondSeasonAdvice, Testing, Verdict }
 
 // Saved text that couldn't be read is only thrown away once she has said so. Nothing else
 // writes to storage but the notebook's slot, which sets such text aside before it saves.
@@ -90,11 +90,11 @@ view Counsel() {
   if answer.outlook is some(outlook) {
     <Verdict outlook={outlook}/>
     <Details outlook={outlook}/>
-  } else if answer.advice.selfing is some(selfing) {
-    <SelfingFamily selfing={selfing}/>
-  } else if answer.advice.stage is some(:has_line(line)) {
+  } else if answer.advice.next is :second_season(plan) {
+    <SecondSeasonAdvice plan={plan}/>
+  } else if answer.advice.next is :line(line) {
     <Line line={line}/>
-  } else if answer.advice.stage is some(:testing(tests)) {
+  } else if answer.advice.next is :tests(tests) {
     <Testing tests={tests} seeds={answer.test_seeds}/>
   } else {
     <NoVerdict/>

@@ -11,9 +11,15 @@ fn advice(book: Notebook) -> Advice {
 }
 
 fn summary(book: Notebook) -> Text {
-  Pick { kind, plan } = advice(book).pick else return "nothing"
+  Pick { kind, plan } = advice(book).pick() else return "nothing"
   choice = plan.choice
-  "{kind.name}: {choice.mother} x {choice.father} {choice.route.name} for {choice.target.text()}"
+  name = match kind {
+    :reaches => "reaches"
+    :stepping_stone(_) => "stepping_stone"
+    :long_shot => "long_shot"
+  }
+
+  "{name}: {choice.mother} x {choice.father} {choice.route.name} for {choice.target.text()}"
 }
 
 fn two_lines() -> Notebook {
@@ -178,7 +184,7 @@ test "a first step has the most new looks that any sure plan has, and then is th
     }
   }
 
-  advised = advice(book).pick?.plan.choice
+  advised = advice(book).pick()?.plan.choice
   expect (advised is none) == steps.is_empty()
   expect steps.first_where(it => it.1 == advised).map(it => it.0) == steps.map(it => it.0).min()
 }

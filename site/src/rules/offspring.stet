@@ -109,14 +109,14 @@ fn Route.share_counting(self, pair: Pair, is_hidden: Bool, aim: Aim) -> Size {
 
 // Where the seedlings come from. It's by a route that's still ahead, or else by selfing the
 // seedlings of a family that she has counted, and raising one seed from each.
-pub type Descent = ahead(Route) | selfing(Family)
+pub type Descent = ahead(Route) | counted(Family)
 
 // A trait that a family didn't score goes as if the family were still to be sown.
 fn Descent.out_of(self, trait: Trait) -> Size {
   match self {
     :ahead(route) => route.out_of
-    :selfing(family) if family.scored(trait) > 0 => 48 * family.scored(trait)
-    :selfing(_) => Route.then_self.out_of
+    :counted(family) if family.scored(trait) > 0 => 48 * family.scored(trait)
+    :counted(_) => Route.then_self.out_of
   }
 }
 
@@ -127,7 +127,7 @@ spec fn Descent.cells_counting(self, pair: Pair, hidden: Look, look: Look, aim: 
 
   match self {
     :ahead(route) => route.cells_counting(pair, look == hidden, aim)
-    :selfing(family) => share_from(family, pair, hidden, look, aim)
+    :counted(family) => share_from(family, pair, hidden, look, aim)
   }
 }
 
@@ -136,7 +136,7 @@ fn Descent.share_counting(self, pair: Pair, hidden: Look, look: Look, aim: Aim) 
 
   match self {
     :ahead(route) => route.share_counting(pair, look == hidden, aim)
-    :selfing(family) => share_from(family, pair, hidden, look, aim)
+    :counted(family) => share_from(family, pair, hidden, look, aim)
   }
 }
 

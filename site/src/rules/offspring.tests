@@ -216,7 +216,7 @@ test "the chance from selfing a counted family matches a sum over every case" (
     Belief { hidden: :smooth, pairs: pairs_from(bristles) },
   ]
   aim = Aim { looks: Looks([:short, :bristled]), must_breed_true }
-  prospect = prospect_by(:selfing(family), Pairing { mother: 1, father: 2, beliefs }, aim)
+  prospect = prospect_by(:counted(family), Pairing { mother: 1, father: 2, beliefs }, aim)
   expect (prospect.chance_with(count).to_float() - found / ways).abs() < 1e-12
 }
 
@@ -227,7 +227,7 @@ test "the largest family is selfed exactly, in all four genes" {
   add_family(edit book, 1, 1, Look.all.map(look => (look, records.Count(2000))))
 
   // Half show each hidden look, and two thirds of the rest carry it. 1/2 + 1/12 is 7/12.
-  descent = Descent.selfing(book.records.families[0])
+  descent = Descent.counted(book.records.families[0])
   prospect = prospect_by(descent, pairing(book, 1, 1), Aim { looks: book.records.genes })
   expect prospect.chance_with(1).reduced().fraction_text() == "2401/20736"
 }

@@ -8,9 +8,11 @@ import ./records { Records }
 import ./traits { Aim, Looks }
 
 pub type Kind =
-  | reaches         // It has the chosen chance of giving the target.
-  | stepping_stone  // The whole target is out of reach, so it aims for a part.
-  | long_shot       // It falls short of the confidence, but nothing does better.
+  | reaches    // It has the chosen chance of giving the target.
+  | long_shot  // It falls short of the confidence, but nothing does better.
+  // It's a first step: the whole target is out of reach, so it aims for a part. She's asked to look
+  // first at a plant that may well have that part already.
+  | stepping_stone(look_first: Candidate?)
 
 pub data Pick { kind: Kind, plan: Plan }
 
@@ -56,8 +58,9 @@ pub fn pick_for_looks(records: Records, findings: Findings, goal: Goal) -> Pick?
     is_best(best, findings, goal) and is_called_for(result, best, findings, goal)
   }
 
-  claim if result is some(Pick { kind: :stepping_stone, plan }) {
+  claim if result is some(Pick { kind: :stepping_stone(look_first), plan }) {
     is_new(plan.choice.target, records, findings)
+      and is_worth_a_look(look_first, plan.choice.target, records, findings, goal)
   }
 
   pick(plans_toward(findings, goal)[0], records, findings, goal)
@@ -66,14 +69,16 @@ pub fn pick_for_looks(records: Records, findings: Findings, goal: Goal) -> Pick?
 pub fn pick(best: Plan, records: Records, findings: Findings, goal: Goal) -> Pick? {
   proved require speaks_for_all(best, findings, goal)
   claim is_called_for(result, best, findings, goal)
-  claim if result is some(Pick { kind: :stepping_stone, plan }) {
+  claim if result is some(Pick { kind: :stepping_stone(look_first), plan }) {
     is_new(plan.choice.target, records, findings)
+      and is_worth_a_look(look_first, plan.choice.target, records, findings, goal)
   }
 
   if best.count is not none { return Pick { kind: :reaches, plan: best } }
   if not best.chance.is_at_least(worth_a_try)
       and stepping_stone(records, findings, goal) is some(stone) {
-    return Pick { kind: :stepping_stone, plan: stone }
+    look_first = plant_to_look_at(stone.choice.target, records, findings, goal)
+    return Pick { kind: :stepping_stone(look_first), plan: stone }
   }
 
   if best.chance.is_impossible() { none } else { Pick { kind: :long_shot, plan: best } }
@@ -119,16 +124,10 @@ fn parts_of(target: Looks) -> List<Looks> {
   parts
 }
 
-pub fn plant_to_look_at(
-  advised: Pick?,
-  records: Records,
-  findings: Findings,
-  goal: Goal,
-) -> Candidate? {
-  claim is_worth_a_look(result, advised, records, findings, goal)
+fn plant_to_look_at(looks: Looks, records: Records, findings: Findings, goal: Goal) -> Candidate? {
+  claim is_worth_a_look(result, looks, records, findings, goal)
 
-  some(Pick { kind: :stepping_stone, plan }) = advised else return none
-  best = try likeliest(chances_to_show(plan.choice.target, records, findings))
+  best = try likeliest(chances_to_show(looks, records, findings))
   if best.chance.is_at_least(goal.confidence) { best } else { none }
 }
 
@@ -162,7 +161,7 @@ pub spec fn is_called_for(advice: Pick?, best: Plan, findings: Findings, goal: G
   Pick { kind, plan } = advice else return not is_possible(findings, goal.aim())
   match kind {
     :reaches => false
-    :stepping_stone => not is_in_reach(findings, goal, 50) and is_sure_step(plan, findings, goal)
+    :stepping_stone(_) => not is_in_reach(findings, goal, 50) and is_sure_step(plan, findings, goal)
     :long_shot => is_possible(findings, goal.aim()) and plan == best
   }
 }
@@ -190,13 +189,12 @@ pub spec fn is_new(looks: Looks, records: Records, findings: Findings) -> Bool {
 // plant's chance of them reaches her confidence.
 pub spec fn is_worth_a_look(
   asked: Candidate?,
-  advice: Pick?,
+  looks: Looks,
   records: Records,
   findings: Findings,
   goal: Goal,
 ) -> Bool {
-  some(Pick { kind: :stepping_stone, plan }) = advice else return asked is none
-  candidates = chances_to_show(plan.choice.target, records, findings)
+  candidates = chances_to_show(looks, records, findings)
   best = asked else return candidates.all(it => not it.chance.reaches(goal.confidence))
   best.leads(candidates) and best.chance.reaches(goal.confidence)
 }

@@ -1,5 +1,5 @@
 // Everything that the page works out, together with the question that it answers.
-import ./advice { Advice }
+import ./advice { Advice, advise_during }
 import ./findings { Findings, infer }
 import ./notebook { Goal, SecondSeason }
 import ./outlook { Outlook, outlook_for }
@@ -7,7 +7,6 @@ import ./plans { Choice }
 import ./records { Id, Records }
 import ./seedlings { Survival }
 import ./seeds { seeds_for_test }
-import ./selfing { advise_during }
 
 // `compared` is a pairing to look at in place of the advised one.
 pub data Question {
@@ -31,7 +30,7 @@ pub fn report_on(question: Question, last: Report? = none) -> Report {
 
   // Unless she has asked to see another pairing, the plan that's shown is the one that's advised.
   claim if question.compared is none and result.outlook is some(shown) {
-    shown.choice == result.advice.pick?.plan.choice
+    shown.choice == result.advice.pick()?.plan.choice
   }
 
   claim if result.outlook is some(shown) {
@@ -40,7 +39,7 @@ pub fn report_on(question: Question, last: Report? = none) -> Report {
 
   // Each advised test has its own seeds just when some are lost, and never fewer than its
   // seedlings.
-  claim if result.advice.stage is some(:testing(tests)) and question.goal.survival < 100 {
+  claim if result.advice.next is :tests(tests) and question.goal.survival < 100 {
     result.test_seeds is some(counts)
       and counts.size == tests.sown.size
       and every at, test in tests.sown {
@@ -73,7 +72,7 @@ pub fn report_on(question: Question, last: Report? = none) -> Report {
 }
 
 fn test_seeds_for(advice: Advice, goal: Goal) -> List<Size>? {
-  some(:testing(tests)) = advice.stage else return none
+  :tests(tests) = advice.next else return none
   if goal.survival == 100 { none } else { tests.sown.map(test => seeds_for_test(test, goal)) }
 }
 
@@ -82,7 +81,7 @@ fn choice_to_show(question: Question, advice: Advice) -> Choice? {
     if (plan.choice.mother, plan.choice.father) == question.compared { return plan.choice }
   }
 
-  advice.pick?.plan.choice
+  advice.pick()?.plan.choice
 }
 
 // The share that survives changes no card and none of the advice, whatever is used again.

@@ -91,7 +91,7 @@ test "after any change, a report that reuses the last is the same as a fresh one
     question = Question { ..question_of(book), compared }
     last = report_on(question, last)
     expect last == report_on(question)
-    expect last.advice.pick is none or last.outlook is not none
+    expect last.advice.pick() is none or last.outlook is not none
 
     // The headline and the table are worked out apart, and have to agree.
     shown = last.outlook else continue
@@ -120,7 +120,7 @@ test "losses change no card and no advice, and never leave fewer seeds than seed
   expect lossy.outlook.map(it => Outlook { ..it, seeds: none }) == whole.outlook
   expect whole.test_seeds is none
   if lossy.outlook is some(it) and it.seeds is some(seeds) { expect seeds.count >= it.count }
-  if lossy.advice.stage is some(:testing(tests)) and lossy.test_seeds is some(seeds) {
+  if lossy.advice.next is :tests(tests) and lossy.test_seeds is some(seeds) {
     for at, test in tests.sown { expect seeds[at] >= test.count }
   }
 }

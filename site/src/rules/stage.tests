@@ -162,24 +162,26 @@ test "the advice is the first of the four that applies, and a clean test keeps i
   advice = advise(book.records, findings, book.goal)
   for_looks = advise(book.records, findings, Goal { ..book.goal, must_breed_true: false })
   expect (advice.missing, advice.unlikely) == (for_looks.missing, for_looks.unlikely)
-  expect for_looks.stage is none and advice.plans.all(plan => plan.choice.must_breed_true)
+  expect for_looks.next is :sow(_) | :nothing
+  expect advice.plans.all(plan => plan.choice.must_breed_true)
 
   plants = in_order(book, findings)
   promising = plants.filter(plant => true_chance(findings, plant).is_at_least(5))
   if findings.pairings.is_empty() {
     expect advice == for_looks
   } else if plants.first() is some(best) and true_chance(findings, best).is_at_least(confidence) {
-    some(:has_line(line)) = advice.stage else panic("she has her line")
+    :line(line) = advice.next else panic("she has her line")
     expect (line.plant, line.chance.reduced()) == (best, true_chance(findings, best))
-    expect line.may_carry().all == carried(findings, best) and advice.pick is none
+    expect line.may_carry().all == carried(findings, best)
   } else if not promising.is_empty() {
-    some(:testing(tests)) = advice.stage else panic("there are plants to test")
+    :tests(tests) = advice.next else panic("there are plants to test")
     expect_tests(book, findings, promising, tests)
-    expect advice.pick is none
   } else if plants.is_empty() and not advice.plans.any(plan => plan.chance.is_at_least(50)) {
-    expect advice == Advice { ..for_looks, stage: :looks_first, plans: advice.plans }
+    expect advice
+      == Advice { ..for_looks, next: :looks_first(for_looks.pick()), plans: advice.plans }
   } else {
-    expect advice.stage is some(:breeding(_)) and advice.pick?.plan == advice.plans[0]
+    expect advice.next is :sow(picked) and picked.plan == advice.plans[0]
+    expect advice.unpromising.map(it => it.plant) == plants
     expect not advice.plans[0].chance.is_impossible()
   }
 }
@@ -192,7 +194,7 @@ test "a plant is worth a test from 5%" {
   // One tall seedling brings it from 1/27 to 2/45, which is 4.4%, and a second to 8/153, or 5.2%.
   for is_tested in [false, true] {
     add_family(edit book, plant, plant, [(:tall, 1)])
-    stage = advise(book.records, infer(book.records), book.goal).stage
-    expect (stage is some(:testing(_))) == is_tested
+    next = advise(book.records, infer(book.records), book.goal).next
+    expect (next is :tests(_)) == is_tested
   }
 }

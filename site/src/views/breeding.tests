@@ -420,8 +420,8 @@ test "a promise is kept, whatever the other tests show, unless she was warned th
   book.goal = Goal { ..book.goal, room: each(5, 12, 200), must_breed_true: true }
   smooth = each(0, 1)
   (goal, was_warned) = (book.current_goal(), open_with(book).is_visible(for_that_test_alone))
-  some(:testing(advised)) =
-    advise(book.records, infer(book.records), goal).stage else panic("each of them is worth a test")
+  :tests(advised) =
+    advise(book.records, infer(book.records), goal).next else panic("each of them is worth a test")
 
   // The first is clean.
   for at, test in advised.sown {

@@ -40,7 +40,7 @@ pub view Comparison() {
     if answer.goal.must_breed_true {
       <p class="counted">
         "These odds and counts are for seedlings that breed true."
-        if answer.advice.stage == :looks_first and answer.advice.pick is some(pick) {
+        if answer.advice.next is :looks_first(some(pick)) {
           " The advice, {pairing_text(pick.plan.choice)}, is for looks alone."
         }
       </p>
@@ -51,7 +51,7 @@ pub view Comparison() {
         "The advised first step is {step_text(step)}."
       </p>
     }
-    if answer.advice.selfing is not none {
+    if answer.advice.next is :second_season(_) {
       <p class="scope">
         "These pairings would start afresh. The advice is to finish the plan that you've begun."
       </p>
@@ -84,8 +84,8 @@ pub view Comparison() {
 }
 
 fn first_step() -> Plan? {
-  pick = try answer.advice.pick
-  if pick.kind == :stepping_stone { pick.plan } else { none }
+  pick = try answer.advice.pick()
+  if pick.kind is :stepping_stone(_) { pick.plan } else { none }
 }
 
 fn step_text(step: Plan) -> Text {

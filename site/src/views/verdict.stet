@@ -7,8 +7,8 @@ import ../rules/plans { Choice }
 import ../rules/progeny { Tests }
 import ../rules/purity { Hopeful }
 import ../rules/records { Id }
+import ../rules/second_season { SecondSeasonPlan }
 import ../rules/seeds { seeds_to_fill }
-import ../rules/selfing { Selfing }
 import ../rules/traits { Aim, Looks, listed }
 import ../state
 import ../words
@@ -17,7 +17,7 @@ import ./test_cards { TestCards }
 
 pub view Verdict(outlook: Outlook) {
   choice = outlook.choice
-  is_advised = answer.advice.pick?.plan.choice == choice
+  is_advised = answer.advice.pick()?.plan.choice == choice
 
   <section
     class="panel verdict"
@@ -59,7 +59,7 @@ pub view Verdict(outlook: Outlook) {
 }
 
 view LookFirst(looks: Looks) {
-  asked = answer.advice.look_first else return
+  some(:stepping_stone(some(asked))) = answer.advice.pick()?.kind else return
   name = words.name_of(answer.records, asked.plant)
 
   <div class="look-first">
@@ -72,7 +72,7 @@ view LookFirst(looks: Looks) {
 }
 
 view LooksAlone() {
-  if answer.advice.stage != :looks_first { return }
+  if answer.advice.next is not :looks_first(_) { return }
   <p class="looks-alone">
     <b>"This is for looks alone. "</b>
     "No available plant is sure to have them yet, and even with a full bed, no pairing has a fifty-fifty chance of a seedling that breeds true."
@@ -80,11 +80,11 @@ view LooksAlone() {
 }
 
 fn kicker(choice: Choice) -> Str {
-  pick = answer.advice.pick else return "For comparison"
+  pick = answer.advice.pick() else return "For comparison"
   if pick.plan.choice != choice { return "For comparison" }
   match pick.kind {
     :reaches => "Next season"
-    :stepping_stone => "Next season, as a first step"
+    :stepping_stone(_) => "Next season, as a first step"
     :long_shot => "Next season, your best try"
   }
 }
@@ -294,7 +294,7 @@ fn already_there_remark() -> Text? {
 }
 
 fn untested_remark() -> Text? {
-  some(:breeding(plants)) = answer.advice.stage else return none
+  plants = answer.advice.unpromising
   chance = (try plants.first()).chance.percent_text()
   if plants.size == 1 {
     "Its own chance of breeding true is {chance}, so it gets no test."
@@ -304,10 +304,10 @@ fn untested_remark() -> Text? {
 }
 
 // The second season of a plan that she has begun.
-pub view SelfingFamily(selfing: Selfing) {
-  season = selfing.season
+pub view SecondSeasonAdvice(plan: SecondSeasonPlan) {
+  season = plan.season
   family = answer.records.family(season.family) else return
-  is_enough = selfing.chance.is_at_least(answer.goal.confidence)
+  is_enough = plan.chance.is_at_least(answer.goal.confidence)
 
   <section
     class="panel verdict"
@@ -320,14 +320,14 @@ pub view SelfingFamily(selfing: Selfing) {
       <div class="said">
         <p class="kicker">"Next season, the second of two"</p>
         <h2 aria-live="polite">
-          "Self-pollinate {words.seedlings_text(selfing.count)} of {words.family_text(answer.records, family)}"
+          "Self-pollinate {words.seedlings_text(plan.count)} of {words.family_text(answer.records, family)}"
         </h2>
         <Amount seedlings={1} seeds={none}>
-          if selfing.count == 1 { " from it" } else { " from each" }
+          if plan.count == 1 { " from it" } else { " from each" }
         </Amount>
         <p class="promise">
           "The chance that at least one is {aim_text(season.aim)} is "
-          <b>{selfing.chance.percent_text()}</b>
+          <b>{plan.chance.percent_text()}</b>
           if is_enough { "." } else { ", which is short of your {answer.goal.confidence}%." }
         </p>
       </div>
@@ -337,7 +337,7 @@ pub view SelfingFamily(selfing: Selfing) {
       <li>
         if is_enough {
           "That's the fewest to self that reach {answer.goal.confidence}%"
-        } else if selfing.count == selfing.size {
+        } else if plan.count == plan.size {
           "That's all that the family has"
         } else {
           "That's all you have room for"

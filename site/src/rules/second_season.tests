@@ -1,9 +1,9 @@
 import json
+import ./advice { Advice }
 import ./chance { nat }
 import ./examples { Example }
 import ./helpers { add_family, add_named, with_zeros }
 import ./notebook { Notebook, unsaved }
-import ./picks { Pick }
 import ./plans { Choice, Plan }
 import ./records { Count, Family, Id, Parents, Plant }
 import ./report { Question, report_on }
@@ -15,17 +15,17 @@ fn advice_for(book: Notebook) -> Advice {
 
 fn summary(book: Notebook) -> Text {
   advised = advice_for(book)
-  if advised.selfing is some(it) {
+  if advised.next is :second_season(it) {
     return "self {it.count} of {it.size}, for {it.chance.percent_text()}"
   }
 
-  plan = advised.pick?.plan else return "no sowing"
+  plan = advised.pick()?.plan else return "no sowing"
   "{plan.choice.mother} x {plan.choice.father} {plan.choice.route.name}, for {plan.chance.percent_text()}"
 }
 
 // Records the first season of the advised plan.
 fn begin(edit book: Notebook, counts: [(Look, Count)]) -> ignorable Id {
-  choice = advice_for(book).pick?.plan.choice else panic("there's no plan")
+  choice = advice_for(book).pick()?.plan.choice else panic("there's no plan")
   (mother, father, wanted) = (choice.mother, choice.father, book.current_goal().aim())
   book.save_first_season(
     Family { id: unsaved, parents: Parents { mother, father }, counts: with_zeros(counts) },
@@ -125,8 +125,7 @@ test "a plan for one season doesn't take over with a lower chance, or for fewer 
 test "a chance that's higher by less than a whole percent is a tie, which the second season wins" {
   (per_mille, takes_over) = each((799, false), (800, true))
   var book = small_plot()
-  usual = advice_for(book)
-  Pick { kind, plan } = usual.pick else panic("there's a plan")
+  plan = advice_for(book).pick()?.plan else panic("there's a plan")
   rival = Plan {
     ..plan,
     choice: Choice { ..plan.choice, route: :direct },
@@ -134,8 +133,8 @@ test "a chance that's higher by less than a whole percent is a tie, which the se
   }
 
   begin(edit book, with_bristled(5))
-  selfing = advice_for(book).selfing else panic("it has a 79.4% chance")
-  expect outranks(Advice { ..usual, pick: Pick { kind, plan: rival } }, selfing) == takes_over
+  :second_season(begun) = advice_for(book).next else panic("it has a 79.4% chance")
+  expect begun.gives_way_to(rival) == takes_over
 }
 
 test "a line or tests take over, and otherwise it counts what its plan counted" {
@@ -181,6 +180,6 @@ test "she's warned of a gene only if the seedlings are unlikely to have it too" 
   var doubtful = Example.doubtful_plant.notebook()
   doubtful.goal = Goal { target: Looks([:short]), room: 2 }
   begin(edit doubtful, [(:short, 0), (:tall, 10)])
-  expect advice_for(doubtful).selfing is not none
+  expect advice_for(doubtful).next is :second_season(_)
   expect advice_for(doubtful).unlikely.map(it => it.look) == [:short]
 }
