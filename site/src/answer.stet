@@ -59,8 +59,8 @@ pub live records = @shown.question.records
 pub live goal = @shown.question.goal
 pub live findings = @shown.findings
 pub live advice = @shown.advice
-pub live outlook = @shown.outlook
-pub live test_seeds = @shown.test_seeds
+pub live in_view = @shown.in_view
+pub live outlook = @shown.outlook()
 
 task keep_up {
   restart on @question, @is_stale

@@ -87,17 +87,15 @@ view Counsel() {
     return
   }
   <MissingGenes/>
-  if answer.outlook is some(outlook) {
-    <Verdict outlook={outlook}/>
-    <Details outlook={outlook}/>
-  } else if answer.advice.next is :second_season(plan) {
-    <SecondSeasonAdvice plan={plan}/>
-  } else if answer.advice.next is :line(line) {
-    <Line line={line}/>
-  } else if answer.advice.next is :tests(tests) {
-    <Testing tests={tests} seeds={answer.test_seeds}/>
-  } else {
-    <NoVerdict/>
+  match answer.in_view {
+    :plan(outlook) => {
+      <Verdict outlook={outlook}/>
+      <Details outlook={outlook}/>
+    }
+    :second_season(plan) => <SecondSeasonAdvice plan={plan}/>
+    :line(line) => <Line line={line}/>
+    :tests(sown, waiting) => <Testing tests={sown} waiting={waiting}/>
+    :nothing => <NoVerdict/>
   }
   if not answer.advice.plans.is_empty() { <Comparison/> }
 }

@@ -38,8 +38,6 @@ pub fn Test.parents(self) -> Parents {
   Parents { mother: @hopeful.plant, father: @tester else @hopeful.plant }
 }
 
-pub fn Tests.total(self) -> Int { @sown.sum(test => test.count) }
-
 // Bayes' rule for one gene, after `count` clean seedlings. A plant that looks right is either pure,
 // and then all of its seedlings look right too, or else a carrier.
 spec fn ways_as_pure(pure: Chance, count: Int) -> Int { pure.part.value() * power(4, count) }

@@ -4,7 +4,10 @@ import ./findings { Findings, infer }
 import ./notebook { Goal, SecondSeason }
 import ./outlook { Outlook, outlook_for }
 import ./plans { Choice }
+import ./progeny { Test }
+import ./purity { Hopeful }
 import ./records { Id, Records }
+import ./second_season { SecondSeasonPlan }
 import ./seedlings { Survival }
 import ./seeds { seeds_for_test }
 
@@ -16,37 +19,37 @@ pub data Question {
   compared: (Id, Id)? = none,
 }
 
-pub data Report {
-  question: Question,
-  findings: Findings,
-  advice: Advice,
-  outlook: Outlook?,
-  test_seeds: List<Size>?,  // The seeds for each advised test, if some seeds are lost.
+// It has seeds if some are lost.
+pub data SownTest { test: Test, seeds: Size? }
+
+// What's in view, which is the advice or else a pairing that she has picked. The advice goes by
+// seedlings, so this is where the seeds come in.
+pub type InView =
+  | plan(Outlook)
+  | second_season(SecondSeasonPlan)
+  | line(Hopeful)
+  | tests(sown: List<SownTest>, waiting: List<Id>)
+  | nothing
+
+pub data Report { question: Question, findings: Findings, advice: Advice, in_view: InView }
+
+pub fn Report.outlook(self) -> Outlook? {
+  if @in_view is :plan(outlook) { outlook } else { none }
 }
 
 // Whatever still holds in the last report is used again.
 pub fn report_on(question: Question, last: Report? = none) -> Report {
   claim identical(result.question, question)
 
-  // Unless she has asked to see another pairing, the plan that's shown is the one that's advised.
-  claim if question.compared is none and result.outlook is some(shown) {
-    shown.choice == result.advice.pick()?.plan.choice
-  }
+  // What's in view is what's advised, unless she has asked to see another plan from the table.
+  claim result.in_view.shows(result.advice, question.goal)
+    or (result.in_view is :plan(outlook) and any plan in result.advice.plans {
+      plan.choice == outlook.choice
+        and (plan.choice.mother, plan.choice.father) == question.compared
+    })
 
-  claim if result.outlook is some(shown) {
-    identical(some(shown), outlook_for(result.findings, shown.choice, question.goal))
-  }
-
-  // Each advised test has its own seeds just when some are lost, and never fewer than its
-  // seedlings.
-  claim if result.advice.next is :tests(tests) and question.goal.survival < 100 {
-    result.test_seeds is some(counts)
-      and counts.size == tests.sown.size
-      and every at, test in tests.sown {
-        counts[at] == seeds_for_test(test, question.goal) and counts[at] >= test.count
-      }
-  } else {
-    result.test_seeds is none
+  claim if result.in_view is :plan(outlook) {
+    identical(some(outlook), outlook_for(result.findings, outlook.choice, question.goal))
   }
 
   // The advice goes by seedlings, so it's never told how many seeds survive.
@@ -62,26 +65,56 @@ pub fn report_on(question: Question, last: Report? = none) -> Report {
     advise_during(season, records, findings, goal)
   }
 
-  outlook = if choice_to_show(question, advice) is some(choice) {
-    outlook_for(findings, choice, question.goal)
-  } else {
-    none
-  }
-
-  Report { question, findings, outlook, test_seeds: test_seeds_for(advice, question.goal), advice }
+  Report { question, in_view: in_view_for(question, findings, advice), findings, advice }
 }
 
-fn test_seeds_for(advice: Advice, goal: Goal) -> List<Size>? {
-  :tests(tests) = advice.next else return none
-  if goal.survival == 100 { none } else { tests.sown.map(test => seeds_for_test(test, goal)) }
-}
-
-fn choice_to_show(question: Question, advice: Advice) -> Choice? {
+fn in_view_for(question: Question, findings: Findings, advice: Advice) -> InView {
+  goal = question.goal
   for plan in advice.plans {
-    if (plan.choice.mother, plan.choice.father) == question.compared { return plan.choice }
+    if (plan.choice.mother, plan.choice.father) == question.compared {
+      return plan_in_view(plan.choice, findings, goal)
+    }
   }
 
-  advice.pick()?.plan.choice
+  match advice.next {
+    :sow(pick) | :looks_first(some(pick)) => plan_in_view(pick.plan.choice, findings, goal)
+    :second_season(plan) => :second_season(plan)
+    :line(line) => :line(line)
+    :tests(tests) => :tests(tests.sown.map(test => with_seeds(test, goal)), tests.waiting)
+    :looks_first(none) | :nothing => :nothing
+  }
+}
+
+fn plan_in_view(choice: Choice, findings: Findings, goal: Goal) -> InView {
+  :plan(outlook_for(findings, choice, goal) else panic("a plan's plants can be paired"))
+}
+
+fn with_seeds(test: Test, goal: Goal) -> SownTest {
+  SownTest { test, seeds: if goal.survival == 100 { none } else { seeds_for_test(test, goal) } }
+}
+
+// Whether it's the advice. Each test has its own seeds just when some are lost, and never fewer
+// than its seedlings.
+spec fn InView.shows(self, advice: Advice, goal: Goal) -> Bool {
+  match self {
+    :plan(outlook) => outlook.choice == advice.pick()?.plan.choice
+    :second_season(plan) => advice.next == :second_season(plan)
+    :line(line) => advice.next == :line(line)
+    :tests(sown, waiting) => advice.next is :tests(tests)
+      and waiting == tests.waiting
+      and sown.size == tests.sown.size
+      and every at, it in sown {
+        it.test == tests.sown[at]
+          and if it.seeds is some(seeds) {
+            goal.survival < 100
+              and seeds == seeds_for_test(tests.sown[at], goal)
+              and seeds >= it.test.count
+          } else {
+            goal.survival == 100
+          }
+      }
+    :nothing => advice.next is :nothing | :looks_first(none)
+  }
 }
 
 // The share that survives changes no card and none of the advice, whatever is used again.

@@ -91,10 +91,10 @@ test "after any change, a report that reuses the last is the same as a fresh one
     question = Question { ..question_of(book), compared }
     last = report_on(question, last)
     expect last == report_on(question)
-    expect last.advice.pick() is none or last.outlook is not none
+    expect last.advice.pick() is none or last.outlook() is not none
 
     // The headline and the table are worked out apart, and have to agree.
-    shown = last.outlook else continue
+    shown = last.outlook() else continue
     row = last.advice.plans.first_where(plan => plan.choice == shown.choice) else continue
     expect row.count == if shown.sowing is :enough(count) { count } else { none }
   }
@@ -117,10 +117,10 @@ test "losses change no card and no advice, and never leave fewer seeds than seed
   whole = report_on(Question { ..question_of(book), goal: Goal { ..goal, survival: 100 } })
   lossy = report_on(Question { ..question_of(book), goal: Goal { ..goal, survival } })
   expect lossy.findings == whole.findings and lossy.advice == whole.advice
-  expect lossy.outlook.map(it => Outlook { ..it, seeds: none }) == whole.outlook
-  expect whole.test_seeds is none
-  if lossy.outlook is some(it) and it.seeds is some(seeds) { expect seeds.count >= it.count }
-  if lossy.advice.next is :tests(tests) and lossy.test_seeds is some(seeds) {
-    for at, test in tests.sown { expect seeds[at] >= test.count }
+  expect lossy.outlook().map(it => Outlook { ..it, seeds: none }) == whole.outlook()
+  if whole.in_view is :tests(sown, _) { expect sown.all(it => it.seeds is none) }
+  if lossy.outlook() is some(it) and it.seeds is some(seeds) { expect seeds.count >= it.count }
+  if lossy.in_view is :tests(sown, _) and survival < 100 {
+    for it in sown { expect it.seeds is some(seeds) and seeds >= it.test.count }
   }
 }

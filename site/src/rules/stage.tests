@@ -145,7 +145,7 @@ fn expect_tests(book: Notebook, findings: Findings, plants: [Id], tests: Tests) 
   }
 
   expect tests.sown.size == max(fitting, 1) and tests.waiting == plants[tests.sown.size..]
-  expect tests.total() <= book.goal.room
+  expect tests.sown.sum(test => test.count) <= book.goal.room
 }
 
 test "the advice is the first of the four that applies, and a clean test keeps its promise" (

@@ -1,25 +1,24 @@
 // A card for each plant's test.
 import ../answer
 import ../editing
-import ../rules/progeny { Test }
+import ../rules/report { SownTest }
 import ../words
 
-pub view TestCards(tests: [Test], seeds: List<Size>?) {
+pub view TestCards(tests: [SownTest]) {
   <ol class="tests">
-    for at, test in tests key test.hopeful.plant {
-      <TestCard test={test} seeds={seeds?.get(at)}/>
-    }
+    for sown in tests key sown.test.hopeful.plant { <TestCard sown={sown}/> }
   </ol>
 }
 
-view TestCard(test: Test, seeds: Size?) {
+view TestCard(sown: SownTest) {
+  SownTest { test, seeds } = sown
   plant = test.hopeful.plant
   name = words.name_of(answer.records, plant)
   seedlings = words.seedlings_text(test.count)
 
   // Beside a number of seeds, a count has to say that it's of seedlings.
   fn counted(count: Int) -> Text {
-    if seeds is none { "{count}" } else { words.seedlings_text(count) }
+    if sown.seeds is none { "{count}" } else { words.seedlings_text(count) }
   }
 
   <li>

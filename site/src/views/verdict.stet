@@ -4,9 +4,9 @@ import ../editing
 import ../rules/notebook { SecondSeason }
 import ../rules/outlook { Outlook, Seeds }
 import ../rules/plans { Choice }
-import ../rules/progeny { Tests }
 import ../rules/purity { Hopeful }
 import ../rules/records { Id }
+import ../rules/report { SownTest }
 import ../rules/second_season { SecondSeasonPlan }
 import ../rules/seeds { seeds_to_fill }
 import ../rules/traits { Aim, Looks, listed }
@@ -394,9 +394,10 @@ pub view Line(line: Hopeful) {
 }
 
 // The same while some plants look right, and a test can show whether they breed true.
-pub view Testing(tests: Tests, seeds: List<Size>?) {
-  is_cramped = tests.sown.any(test => test.count < test.needed)
-  waiting = tests.waiting.map(plant => words.name_of(answer.records, plant))
+pub view Testing(tests: [SownTest], waiting: [Id]) {
+  is_cramped = tests.any(it => it.test.count < it.test.needed)
+  seeds = total_seeds(tests)
+  names = waiting.map(plant => words.name_of(answer.records, plant))
 
   <section
     class="panel verdict"
@@ -408,17 +409,17 @@ pub view Testing(tests: Tests, seeds: List<Size>?) {
     <div class="said">
       <p class="kicker">"Next season"</p>
       <h2 aria-live="polite">
-        if tests.sown is [only] {
-          "Test whether {words.name_of(answer.records, only.hopeful.plant)} breeds true"
+        if tests is [only] {
+          "Test whether {words.name_of(answer.records, only.test.hopeful.plant)} breeds true"
         } else {
-          "Test which of {tests.sown.size} plants breed true"
+          "Test which of {tests.size} plants breed true"
         }
       </h2>
-      <Amount seedlings={tests.total()} seeds={seeds?.sum()}>
-        if tests.sown.size > 1 { " in all" }
+      <Amount seedlings={tests.sum(it => it.test.count)} seeds={seeds}>
+        if tests.size > 1 { " in all" }
       </Amount>
       <p class="promise">"A test is clean if no seedling shows a look that you're watching for."</p>
-      if tests.sown.size > 1 {
+      if tests.size > 1 {
         <p>"Each figure is for that test alone. A relative's result can lower it."</p>
       }
       if seeds is not none {
@@ -432,16 +433,20 @@ pub view Testing(tests: Tests, seeds: List<Size>?) {
         </p>
       }
     </div>
-    <TestCards tests={tests.sown} seeds={seeds}/>
+    <TestCards tests={tests}/>
     <ul class="remarks">
       if not waiting.is_empty() {
-        <li>
-          "{listed(waiting)} {if waiting.size == 1 { "is" } else { "are" }} waiting for room."
-        </li>
+        <li>"{listed(names)} {if waiting.size == 1 { "is" } else { "are" }} waiting for room."</li>
       }
       <li>"When you record a test, count the seedlings for every trait that you watched."</li>
     </ul>
   </section>
+}
+
+fn total_seeds(tests: [SownTest]) -> Int? {
+  var total = 0
+  for test in tests { total += try test.seeds }
+  total
 }
 
 // What's shown in place of advice when there's none to give.
