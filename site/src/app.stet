@@ -9,6 +9,7 @@ import ./editing
 import ./state
 import ./unread
 import ./views/about { About }
+import ./views/breeding { Line, Testing }
 import ./views/comparison { Comparison }
 import ./views/conflicts { Conflicts }
 import ./views/details { Details }
@@ -18,9 +19,12 @@ import ./views/family_tree { FamilyTree }
 import ./views/genes_form { GenesForm }
 import ./views/goal { GoalBar }
 import ./views/masthead { Masthead }
+import ./views/no_verdict { NoVerdict }
 import ./views/plant_form { PlantForm }
 import ./views/plants { Plants }
-import ./views/verdict { Line, MissingGenes, NoVerdict, SecondSeasonAdvice, Testing, Verdict }
+import ./views/second_season { SecondSeasonAdvice }
+import ./views/verdict { Verdict }
+import ./views/warnings { GeneWarnings }
 
 // Saved text that couldn't be read is only thrown away once she has said so. Nothing else
 // writes to storage but the notebook's slot, which sets such text aside before it saves.
@@ -86,7 +90,7 @@ view Counsel() {
     <Conflicts/>
     return
   }
-  <MissingGenes/>
+  <GeneWarnings/>
   match answer.in_view {
     :plan(outlook) => {
       <Verdict outlook={outlook}/>

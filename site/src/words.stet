@@ -59,6 +59,12 @@ pub fn pollination_text(records: Records, mother: Id, father: Id) -> Text {
   if mother == father { "Self-pollinate {her}" } else { "Cross {her} × {him}" }
 }
 
+// The wanted looks that a first step doesn't aim for, if there are any.
+pub fn left_out_text(target: Looks, step: Looks) -> Text? {
+  left_out = target.all.filter(look => not step.has(look))
+  if left_out.is_empty() { none } else { Looks(left_out).text() }
+}
+
 pub fn seedlings_text(count: Int) -> Text { count.with_noun("seedling", "seedlings") }
 
 pub fn seeds_text(count: Int) -> Text { count.with_noun("seed", "seeds") }
