@@ -5,7 +5,7 @@ import ../rules/records { Id }
 import ../rules/report { SownTest }
 import ../rules/traits { listed }
 import ../words
-import ./amounts { Amount, Losses, filling_the_bed }
+import ./amounts { Headline, Losses, Wording, filling_the_bed }
 import ./panel { Lead, Panel, Parent, Remarks, Said }
 import ./test_cards { TestCards }
 
@@ -38,9 +38,9 @@ pub view Testing(tests: [SownTest], waiting: [Id]) {
 
   <Panel falls_short={is_cramped}>
     <Said kicker="Next season" title={title_of(tests)}>
-      <Amount seedlings={tests.sum(it => it.test.count)} seeds={seeds}>
+      <Headline wording={Wording(tests.sum(it => it.test.count), seeds)}>
         if tests.size > 1 { " in all" }
-      </Amount>
+      </Headline>
       <p class="promise">"A test is clean if no seedling shows a look that you're watching for."</p>
       if tests.size > 1 {
         <p>"Each figure is for that test alone. A relative's result can lower it."</p>

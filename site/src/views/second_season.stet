@@ -5,7 +5,7 @@ import ../rules/notebook { SecondSeason }
 import ../rules/second_season { SecondSeasonPlan }
 import ../rules/traits { Aim }
 import ../words
-import ./amounts { Amount }
+import ./amounts { Headline, Wording }
 import ./panel { Lead, Panel, Promise, Remarks, Target }
 
 pub view SecondSeasonAdvice(plan: SecondSeasonPlan) {
@@ -18,9 +18,9 @@ pub view SecondSeasonAdvice(plan: SecondSeasonPlan) {
       title="Self-pollinate {words.seedlings_text(plan.count)} of {words.family_text(answer.records, family)}"
     >
       view scene() { <Target looks={season.aim.looks}/> }
-      <Amount seedlings={1} seeds={none}>
+      <Headline wording={Wording(1)}>
         if plan.count == 1 { " from it" } else { " from each" }
-      </Amount>
+      </Headline>
       <Promise aim={season.aim} chance={plan.chance}/>
     </Lead>
     <Remarks remarks={remarks_on(plan)}/>

@@ -3,10 +3,9 @@ import ../answer
 import ../editing
 import ../rules/outlook { Outlook, Seeds }
 import ../rules/plans { Choice }
-import ../rules/seeds { seeds_to_fill }
 import ../rules/traits { Looks, listed }
 import ../words
-import ./amounts { Amount, Losses, filling_the_bed }
+import ./amounts { Headline, Losses, Wording, filling_the_bed }
 import ./panel { Lead, LooksAlone, Panel, Parent, Promise, Remarks, Target }
 
 pub view Verdict(outlook: Outlook) {
@@ -63,31 +62,23 @@ fn kicker(choice: Choice) -> Str {
   }
 }
 
+fn wording_of(outlook: Outlook) -> Wording { Wording(outlook.count, outlook.seeds?.count) }
+
 view Count(outlook: Outlook) {
   if outlook.sowing == :hopeless {
     <p class="promise">"No seedling can be {outlook.choice.target.text()} this way."</p>
     return
   }
 
-  <Amount seedlings={outlook.count} seeds={outlook.seeds?.count}>
+  wording = wording_of(outlook)
+
+  <Headline wording={wording}>
     if outlook.sowing is :test(_) { " as a test" }
     if outlook.choice.route == :then_self {
-      if outlook.is_uniform {
-        " in the second season"
-      } else if outlook.seeds is none {
-        " in each of two seasons"
-      } else {
-        " in the first season"
-      }
+      if outlook.is_uniform { " in the second season" } else { {wording.first_of_two} }
     }
-  </Amount>
-  <Promise
-    opening={
-      if outlook.seeds is none { "The" } else { "With {words.seedlings_text(outlook.count)}, the" }
-    }
-    aim={outlook.choice.aim()}
-    chance={outlook.chance}
-  />
+  </Headline>
+  <Promise opening={wording.before_chance} aim={outlook.choice.aim()} chance={outlook.chance}/>
   if outlook.seeds is some(seeds) { <ChanceOfSeeds seeds={seeds}/> }
 }
 
@@ -115,8 +106,7 @@ view ChanceOfSeeds(seeds: Seeds) {
 }
 
 view TwoSeasons(outlook: Outlook) {
-  seedlings = words.seedlings_text(outlook.count)
-  sown = outlook.seeds.map(seeds => "{words.seeds_text(seeds.count)}, for {seedlings}")
+  order = wording_of(outlook).order()
   recording = "To record that season, {words.counting_selfed_seed}"
 
   <ol class="seasons">
@@ -124,21 +114,9 @@ view TwoSeasons(outlook: Outlook) {
       <li>
         <b>"Next season. "</b>"Raise one seedling. They'd all have the same genes for your target."
       </li>
-      <li>
-        <b>"The season after. "</b>
-        if sown is some(seeds) {
-          "Self it, and sow {seeds}"
-        } else {
-          "Self it, and raise {seedlings}"
-        }
-        ". {recording}"
-      </li>
+      <li><b>"The season after. "</b>"Self it, and {order.lower_ascii()}. {recording}"</li>
     } else {
-      <li>
-        <b>"Next season. "</b>
-        if sown is some(seeds) { "Sow {seeds}" } else { "Raise {seedlings}" }
-        ", and keep them whatever their looks."
-      </li>
+      <li><b>"Next season. "</b>"{order}, and keep them whatever their looks."</li>
       <li><b>"The season after. "</b>"Self each, and raise one seedling from each. {recording}"</li>
     }
   </ol>
@@ -163,31 +141,22 @@ fn stepping_stone_remark(choice: Choice) -> Text? {
 
 fn count_remark(outlook: Outlook) -> Text? {
   confidence = answer.goal.confidence
-
-  // Beside a number of seeds, these have to say what they count.
-  (fewest, one, all) = if outlook.seeds is none {
-    ("fewest", "one", "all")
-  } else {
-    ("fewest seedlings", "one seedling", "all the seedlings")
-  }
-
+  Wording { unit, one, all, .. } = wording_of(outlook)
   match outlook.sowing {
     :enough(1) | :hopeless => none
-    :enough(count) => "That's the {fewest} that reach {confidence}%. With {(count - 1).with_commas()} it's {outlook.with_one_fewer.percent_text()}."
+    :enough(count) => "That's the fewest{unit} that reach {confidence}%. With {(count - 1).with_commas()} it's {outlook.with_one_fewer.percent_text()}."
     :cramped(needed) =>
       "That's {all} you have room for. It would take {needed.with_commas()} to reach {confidence}%."
     :test(1) => "If the genes are there, {one} is enough to reach {confidence}%."
-    :test(count) => "If the genes are there, {count.with_commas()} is the {fewest} that reach {confidence}%. Finding none would make that less likely, but wouldn't rule it out."
+    :test(count) => "If the genes are there, {count.with_commas()} is the fewest{unit} that reach {confidence}%. Finding none would make that less likely, but wouldn't rule it out."
     :thin => "That's {all} you have room for, and even 2,000 wouldn't reach {confidence}%."
   }
 }
 
 fn full_bed_remark(outlook: Outlook) -> Text? {
   chance = try outlook.with_full_bed
-  (room, survival) = (answer.goal.room, answer.goal.survival)
-  remark = "A full bed of {room.with_commas()} would have a {chance.percent_text()} chance."
-  if outlook.seeds is none { return remark }
-  "{remark} It takes {words.seeds_text(seeds_to_fill(room, survival))} to fill it on average."
+  to_fill = wording_of(outlook).to_fill_the_bed
+  "A full bed of {answer.goal.room.with_commas()} would have a {chance.percent_text()} chance.{to_fill}"
 }
 
 fn doubt_remark(outlook: Outlook) -> Text? {
