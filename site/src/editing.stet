@@ -3,7 +3,7 @@ import widgets/dialog
 import widgets/toasts
 import ./answer
 import ./rules/notebook { Notebook, SecondSeason, unsaved }
-import ./rules/outlook { Outlook }
+import ./rules/plans { Choice }
 import ./rules/records { Id, Origin, Parents, Plant, Records }
 import ./state
 
@@ -57,10 +57,9 @@ pub fn edit_plant(id: Id) {
 pub fn add_family(parents: Parents? = none) { open(:family(unsaved, parents, starts: none)) }
 
 // If the plan goes on to self each seedling, recording them starts its second season.
-pub fn record_plan(outlook: Outlook) {
-  choice = outlook.choice
+pub fn record_plan(choice: Choice) {
   (mother, father) = (choice.mother, choice.father)
-  starts = if choice.route == :then_self and not outlook.is_uniform {
+  starts = if choice.scheme == :self_each {
     SecondSeason { family: unsaved, mother, father, aim: choice.aim(), wanted: answer.goal.aim() }
   } else {
     none

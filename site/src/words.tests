@@ -42,7 +42,7 @@ test "no two pairings read alike, even of plants that are named for their parent
       as_advice.push(choice_text(records, Choice {
         mother,
         father,
-        route: :direct,
+        scheme: :one_season,
         target: records.genes,
         must_breed_true: false,
       }))

@@ -54,7 +54,7 @@ pub fn advise_during(
   spec is_live = season is some(begun) and has_a_chance(begun, records, findings, goal)
 
   // She's never told to start over while the plan that she has begun may still work.
-  claim if is_live { result.pick()?.plan.choice.route != :then_self }
+  claim if is_live { result.pick()?.plan.choice.route() != :then_self }
 
   claim if advise(records, findings, goal) returns usual {
     if result.next is :second_season(plan) {

@@ -1,7 +1,7 @@
 import ./findings { infer }
 import ./helpers { add_family, add_plant }
 import ./notebook { Notebook }
-import ./offspring { Route }
+import ./offspring { Route, is_uniform }
 import ./plans { Choice, plan_for }
 import ./seedlings
 import ./traits { Looks }
@@ -19,7 +19,7 @@ fn summary(book: Notebook) -> Text {
     :long_shot => "long_shot"
   }
 
-  "{name}: {choice.mother} x {choice.father} {choice.route.name} for {choice.target.text()}"
+  "{name}: {choice.mother} x {choice.father} {choice.route().name} for {choice.target.text()}"
 }
 
 fn two_lines() -> Notebook {
@@ -178,7 +178,7 @@ test "a first step has the most new looks that any sure plan has, and then is th
       for route in Route.all {
         plan = plan_for(pairing, route, Goal { target, room })
         count = plan.count else continue
-        first = if route == :direct { 0 } else if plan.is_uniform { 1 } else { count }
+        first = if route == :direct { 0 } else if is_uniform(pairing, target) { 1 } else { count }
         steps.push(((-target.all.size, route.seasons, first + count), plan.choice))
       }
     }

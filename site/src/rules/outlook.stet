@@ -3,7 +3,7 @@ import ./chance { Chance, nat }
 import ./findings { Findings }
 import ./notebook { Goal }
 import ./odds { Odds }
-import ./offspring { follows_mendel, is_uniform, odds_of, prospect_of, true_breeding }
+import ./offspring { follows_mendel, odds_of, prospect_of, true_breeding }
 import ./plans { Choice }
 import ./seedlings { Prospect, Room, is_chance_with, is_enough, is_fewest, is_smallest, max_room }
 import ./seeds { are_fewest_to_fill, are_fewest_to_raise, seeds_to_fill, seeds_to_raise }
@@ -36,8 +36,7 @@ pub data Outlook {
   odds: Odds,
   true_breeding: Chance?,  // That a seedling which looks right breeds true.
   true_share: Chance?,     // That any one seedling does. It's there if the plan counts those.
-  is_uniform: Bool,
-  seeds: Seeds?,  // It's there if some seeds are lost, unless the sowing is hopeless.
+  seeds: Seeds?,           // It's there if some seeds are lost, unless the sowing is hopeless.
 }
 
 spec fn Sowing.is_for(self, prospect: Prospect, goal: Goal) -> Bool {
@@ -100,9 +99,8 @@ pub fn outlook_for(findings: Findings, choice: Choice, goal: Goal) -> Outlook? {
   claim (result is none) == (paired is none)
   claim if result is some(shown) and paired is some(parents) {
     shown.choice == choice
-      and shown.is_for(prospect_of(parents, choice.route, choice.aim()), goal)
-      and follows_mendel(shown.odds, parents.beliefs, choice.route)
-      and shown.is_uniform == is_uniform(parents, choice.target)
+      and shown.is_for(prospect_of(parents, choice.route(), choice.aim()), goal)
+      and follows_mendel(shown.odds, parents.beliefs, choice.route())
   }
 
   // She's never told to raise more than she has room for, or one more than she needs. The page
@@ -124,12 +122,12 @@ pub fn outlook_for(findings: Findings, choice: Choice, goal: Goal) -> Outlook? {
     (shown.seeds is none) == (goal.survival == 100 or shown.sowing == :hopeless)
       and if shown.seeds is some(seeds) {
         seeds.count >= shown.count
-          and seeds.are_for(shown.sowing, prospect_of(parents, choice.route, choice.aim()), goal)
+          and seeds.are_for(shown.sowing, prospect_of(parents, choice.route(), choice.aim()), goal)
       }
   }
 
   pairing = try findings.pairing(choice.mother, choice.father)
-  prospect = prospect_of(pairing, choice.route, choice.aim())
+  prospect = prospect_of(pairing, choice.route(), choice.aim())
   sowing = sowing_for(prospect, goal)
   count = match sowing {
     :enough(fewest) | :test(fewest) => fewest
@@ -149,14 +147,13 @@ pub fn outlook_for(findings: Findings, choice: Choice, goal: Goal) -> Outlook? {
     },
     ceiling: prospect.ceiling(),
     curve: prospect.rough_chances(max(count * 2, 10)),
-    odds: odds_of(pairing, choice.route),
-    true_breeding: true_breeding(pairing, choice.route, choice.target),
+    odds: odds_of(pairing, choice.route()),
+    true_breeding: true_breeding(pairing, choice.route(), choice.target),
     true_share: if choice.must_breed_true {
       prospect.chance_with(1).reduced_if_short()
     } else {
       none
     },
-    is_uniform: is_uniform(pairing, choice.target),
     seeds: seeds_for(prospect, sowing, goal),
   }
 }

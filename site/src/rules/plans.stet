@@ -1,4 +1,4 @@
-// A plan is a pairing, a route and a number of seedlings. This sizes plans and puts them in order.
+// A plan is a pairing, a scheme and a number of seedlings. This sizes plans and puts them in order.
 import ./chance { Chance }
 import ./findings { Pairing }
 import ./notebook { Goal }
@@ -7,25 +7,38 @@ import ./records { Id }
 import ./seedlings { Confidence, Prospect, Room, has_hope, is_chance_with, is_enough, is_smallest }
 import ./traits { Aim, Looks }
 
+// What she does over a plan's seasons. If the first season's seedlings would all be alike, she
+// raises and selfs just one, and otherwise she selfs each of them.
+pub table Scheme | route: Route {
+  one_season     | :direct
+  self_one       | :then_self
+  self_each      | :then_self
+}
+
 // Says which plan is meant, apart from its numbers.
-pub data Choice { mother: Id, father: Id, route: Route, target: Looks, must_breed_true: Bool }
+pub data Choice { mother: Id, father: Id, scheme: Scheme, target: Looks, must_breed_true: Bool }
 
 pub data Plan {
   choice: Choice,
   count: Room?,    // It's none if a full bed doesn't reach the confidence.
   chance: Chance,  // With that count, or else with a full bed.
   per_seedling: Chance,
-  is_uniform: Bool,  // If its own seedlings would all be alike, one is enough to self.
 }
 
 pub fn Choice.aim(self) -> Aim { Aim { looks: @target, must_breed_true: @must_breed_true } }
+
+pub fn Choice.route(self) -> Route { @scheme.route }
 
 pub fn Choice.is_selfing(self) -> Bool { @mother == @father }
 
 // How many seedlings it raises over all of its seasons, if it reaches the confidence.
 pub spec fn Plan.raises(self) -> Int {
   last = @count else return 0
-  if @choice.route == :direct { last } else if @is_uniform { 1 + last } else { 2 * last }
+  match @choice.scheme {
+    :one_season => last
+    :self_one => 1 + last
+    :self_each => 2 * last
+  }
 }
 
 // The seedlings for each of its seasons, or none if it falls short.
@@ -37,23 +50,27 @@ pub fn Plan.counts(self) -> List<Int>? {
   }
 
   count = try @count
-  if @choice.route == :direct {
-    [count]
-  } else {
-    [if @is_uniform { 1 } else { count }, count]
+  match @choice.scheme {
+    :one_season => [count]
+    :self_one => [1, count]
+    :self_each => [count, count]
   }
 }
 
-// Whether it names this pairing and aim, and has the right count and chances for its route.
+// Whether it names this pairing and aim, and has the right scheme, count and chances for its route.
 pub spec fn Plan.is_for(self, pairing: Pairing, goal: Goal) -> Bool {
   opaque
 
-  prospect = known_prospect(pairing, @choice.route, goal.aim()) else return false
+  prospect = known_prospect(pairing, @choice.route(), goal.aim()) else return false
   (@choice.mother, @choice.father, @choice.aim()) == (pairing.mother, pairing.father, goal.aim())
     and is_smallest(prospect, @count, goal.confidence, goal.room)
     and is_chance_with(prospect, @count else goal.room, @chance)
     and is_chance_with(prospect, 1, @per_seedling)
-    and @is_uniform == is_uniform(pairing, goal.target)
+    and match @choice.scheme {
+      :one_season => true
+      :self_one => is_uniform(pairing, goal.target)
+      :self_each => not is_uniform(pairing, goal.target)
+    }
 }
 
 // To a proof, this is none where `prospect_of` doesn't return, so claims needn't suppose that it
@@ -63,7 +80,7 @@ fn known_prospect(pairing: Pairing, route: Route, aim: Aim) -> Prospect? {
 }
 
 pub fn plan_for(pairing: Pairing, route: Route, goal: Goal) -> Plan {
-  claim result.is_for(pairing, goal) and result.choice.route == route
+  claim result.is_for(pairing, goal) and result.choice.route() == route
 
   // The table never has a count beside a chance that's short of her confidence, nor lacks one
   // beside a chance that isn't.
@@ -85,15 +102,19 @@ pub fn plan_for(pairing: Pairing, route: Route, goal: Goal) -> Plan {
     choice: Choice {
       mother: pairing.mother,
       father: pairing.father,
-      route,
+      scheme: scheme_for(pairing, route, goal.target),
       target: goal.target,
       must_breed_true: goal.must_breed_true,
     },
     count,
     chance: prospect.chance_with(count else goal.room),
     per_seedling: prospect.chance_with(1).reduced_if_short(),
-    is_uniform: is_uniform(pairing, goal.target),
   }
+}
+
+fn scheme_for(pairing: Pairing, route: Route, target: Looks) -> Scheme {
+  if route == :direct { return :one_season }
+  if is_uniform(pairing, target) { :self_one } else { :self_each }
 }
 
 // The better of a pairing's two routes.
@@ -153,7 +174,7 @@ pub fn ranked(take plans: List<Plan>) -> List<Plan> {
   claim every later, below in result {
     every above in result[..later] {
       below.count is none
-        or above.choice.route != below.choice.route
+        or above.choice.route() != below.choice.route()
         or above.raises() <= below.raises()
     }
   }
@@ -166,7 +187,7 @@ pub fn ranked(take plans: List<Plan>) -> List<Plan> {
 pub spec fn Plan.beats(self, other: Plan) -> Bool {
   if @count is none { return other.count is none and @comes_closer_than(other) }
   if other.count is none { return true }
-  if @choice.route != other.choice.route { return @choice.route == :direct }
+  if @choice.route() != other.choice.route() { return @choice.route() == :direct }
   if @raises() != other.raises() { return @raises() < other.raises() }
   (shown, other_shown) = (@chance.thousandths(), other.chance.thousandths())
   if shown != other_shown { return shown > other_shown }
@@ -178,12 +199,12 @@ spec fn Plan.comes_closer_than(self, other: Plan) -> Bool {
   if @chance.part.value() == 0 or other.chance.part.value() == 0 { return @chance.part.value() > 0 }
   (percent, other_percent) = (@chance.thousandths() / 10, other.chance.thousandths() / 10)
   if percent != other_percent { return percent > other_percent }
-  @choice.route == :direct and other.choice.route == :then_self
+  @choice.route() == :direct and other.choice.route() == :then_self
 }
 
 // Lower is better. A tie goes to selfing, which is less work than crossing by hand.
 fn Plan.rank(self) -> (Int, Int, Int, Int, Bool) {
-  seasons = @choice.route.seasons
+  seasons = @choice.route().seasons
   is_cross = not @choice.is_selfing()
   if @counts() is some(counts) {
     return (0, seasons, counts.sum(), -@chance.per_mille(), is_cross)

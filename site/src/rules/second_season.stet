@@ -14,7 +14,7 @@ pub data SecondSeasonPlan { season: SecondSeason, size: Int, count: Room, chance
 // It gives way to a plan for one season and at least the same looks, if that reaches her confidence
 // or has a higher chance. As for any plan that falls short, that's in whole percents.
 pub fn SecondSeasonPlan.gives_way_to(self, other: Plan) -> Bool {
-  other.choice.route == :direct
+  other.choice.route() == :direct
     and other.choice.target.includes(@season.aim.looks)
     and (other.count is not none or other.chance.per_mille() / 10 > @chance.per_mille() / 10)
 }

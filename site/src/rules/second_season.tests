@@ -20,7 +20,7 @@ fn summary(book: Notebook) -> Text {
   }
 
   plan = advised.pick()?.plan else return "no sowing"
-  "{plan.choice.mother} x {plan.choice.father} {plan.choice.route.name}, for {plan.chance.percent_text()}"
+  "{plan.choice.mother} x {plan.choice.father} {plan.choice.route().name}, for {plan.chance.percent_text()}"
 }
 
 // Records the first season of the advised plan.
@@ -128,7 +128,7 @@ test "a chance that's higher by less than a whole percent is a tie, which the se
   plan = advice_for(book).pick()?.plan else panic("there's a plan")
   rival = Plan {
     ..plan,
-    choice: Choice { ..plan.choice, route: :direct },
+    choice: Choice { ..plan.choice, scheme: :one_season },
     chance: Chance(nat(per_mille), nat(1000)),
   }
 

@@ -101,7 +101,7 @@ fn seedlings_text(plan: Plan) -> Text? {
 }
 
 fn when_text(plan: Plan) -> Str {
-  if plan.choice.route == :direct { "next season" } else { "in two seasons" }
+  if plan.choice.route() == :direct { "next season" } else { "in two seasons" }
 }
 
 fn row_for(position: Size, plan: Plan) -> Row {
@@ -109,7 +109,7 @@ fn row_for(position: Size, plan: Plan) -> Row {
     id: "{plan.choice.mother} {plan.choice.father}",
     rank: position + 1,
     pairing: pairing_text(plan.choice),
-    seasons: plan.choice.route.seasons,
+    seasons: plan.choice.route().seasons,
     odds: plan.per_seedling.to_float(),
     count: plan.counts()?.sum(),
     chance: plan.chance.to_float(),

@@ -61,7 +61,7 @@ view OffspringOdds(outlook: Outlook) {
       }
     </ul>
     <p class="note">
-      if outlook.choice.route == :then_self {
+      if outlook.choice.route() == :then_self {
         "These are the odds for one seedling in the second season. "
       } else {
         "These are the odds for any one seedling. "

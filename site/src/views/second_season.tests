@@ -305,7 +305,7 @@ test "a first season that leaves some chance is never followed by another plan f
   report = report_on(Question { records: book.records, goal: book.goal })
   started = report.advice.plans[row].choice
   parents = report.findings.pairing(started.mother, started.father) else panic("it's in the table")
-  if started.route == :direct or is_uniform(parents, target) { return }
+  if started.route() == :direct or is_uniform(parents, target) { return }
 
   // There's some chance if one of the seedlings has a copy of each wanted gene.
   bed = sow(parents, :direct, room, u64(seed))

@@ -17,7 +17,7 @@ pub view Seedbed(outlook: Outlook) {
   fn sow_again() {
     choice = outlook.choice
     pairing = answer.findings.pairing(choice.mother, choice.father) else return
-    @bed = sow(pairing, choice.route, outlook.count, u64(Random.below(1_000_000_000)))
+    @bed = sow(pairing, choice.route(), outlook.count, u64(Random.below(1_000_000_000)))
     @seasons += 1
     if @hits > 0 { @successes += 1 }
   }

@@ -24,13 +24,11 @@ pub view Verdict(outlook: Outlook) {
       <Count outlook={outlook}/>
       if is_advised { <LooksAlone/> }
     </Lead>
-    if outlook.sowing != :hopeless and choice.route == :then_self {
-      <TwoSeasons outlook={outlook}/>
-    }
+    if outlook.sowing != :hopeless { <TwoSeasons outlook={outlook}/> }
     <Remarks remarks={remarks(outlook)}/>
     <div class="row">
-      <button class="primary" on.click={editing.record_plan(outlook)}>
-        if choice.route == :then_self { "Record the first season" } else { "Record what came up" }
+      <button class="primary" on.click={editing.record_plan(choice)}>
+        if choice.route() == :then_self { "Record the first season" } else { "Record what came up" }
       </button>
       if not is_advised {
         <button on.click={answer.return_to_advice()}>"Back to the advice"</button>
@@ -74,8 +72,10 @@ view Count(outlook: Outlook) {
 
   <Headline wording={wording}>
     if outlook.sowing is :test(_) { " as a test" }
-    if outlook.choice.route == :then_self {
-      if outlook.is_uniform { " in the second season" } else { {wording.first_of_two} }
+    match outlook.choice.scheme {
+      :one_season => {}
+      :self_one => " in the second season"
+      :self_each => { {wording.first_of_two} }
     }
   </Headline>
   <Promise opening={wording.before_chance} aim={outlook.choice.aim()} chance={outlook.chance}/>
@@ -107,18 +107,23 @@ view ChanceOfSeeds(seeds: Seeds) {
 
 view TwoSeasons(outlook: Outlook) {
   order = wording_of(outlook).order()
-  recording = "To record that season, {words.counting_selfed_seed}"
+  (first, second): (Text, Text) = match outlook.choice.scheme {
+    :one_season => return
+    :self_one => (
+      "Raise one seedling. They'd all have the same genes for your target.",
+      "Self it, and {order.lower_ascii()}.",
+    )
+    :self_each => (
+      "{order}, and keep them whatever their looks.",
+      "Self each, and raise one seedling from each.",
+    )
+  }
 
   <ol class="seasons">
-    if outlook.is_uniform {
-      <li>
-        <b>"Next season. "</b>"Raise one seedling. They'd all have the same genes for your target."
-      </li>
-      <li><b>"The season after. "</b>"Self it, and {order.lower_ascii()}. {recording}"</li>
-    } else {
-      <li><b>"Next season. "</b>"{order}, and keep them whatever their looks."</li>
-      <li><b>"The season after. "</b>"Self each, and raise one seedling from each. {recording}"</li>
-    }
+    <li><b>"Next season. "</b>{first}</li>
+    <li>
+      <b>"The season after. "</b>"{second} To record that season, {words.counting_selfed_seed}"
+    </li>
   </ol>
 }
 
@@ -173,7 +178,7 @@ fn true_breeding_remark(outlook: Outlook) -> Text? {
   }
 
   if outlook.choice.must_breed_true {
-    when = if outlook.choice.route == :then_self { " in the second season" } else { "" }
+    when = if outlook.choice.route() == :then_self { " in the second season" } else { "" }
     return "You can't tell by eye which breed true, so keep every seedling that looks right{when}. Each has a {chance.percent_text()} chance of breeding true."
   }
 
