@@ -99,7 +99,12 @@ pub fn sixteenths_after_selfing(mother: Makeup, father: Makeup, grandchild: Make
   Makeup.all.sum(child => quarters(mother, father, child) * quarters(child, child, grandchild))
 }
 
-// The same out of forty-eight, for a seedling that shows the hidden form, or else the dominant one.
+// From one to four cells of a square have a given look, so a seedling with that look has each
+// makeup in twelfths. Selfing it is another square of four cells.
+pub const cells_after_selfing = 12 * 4
+
+// The chance of a makeup out of those, from selfing a seedling that shows the hidden form, or else
+// the dominant one.
 pub fn forty_eighths_after_selfing(
   mother: Makeup,
   father: Makeup,

@@ -4,8 +4,8 @@ import ./chance { Chance, nat }
 import ./findings { Belief, Pairing }
 import ./inference { Pair }
 import ./mendel {
-  Makeup, cells_showing, cells_with, forty_eighths_after_selfing, punnett_square, pure_makeup,
-  quarters, sixteenths_after_selfing,
+  Makeup, cells_after_selfing, cells_showing, cells_with, forty_eighths_after_selfing,
+  punnett_square, pure_makeup, quarters, sixteenths_after_selfing,
 }
 import ./odds { Odds, Outcome }
 import ./records { Family }
@@ -97,26 +97,22 @@ fn Route.share_showing(self, pair: Pair, is_hidden: Bool) -> Size {
   @share(pair, :pure_dominant) + @share(pair, :carrier)
 }
 
-fn Route.share_counting(self, pair: Pair, is_hidden: Bool, aim: Aim) -> Size {
-  claim result == @cells_counting(pair, is_hidden, aim)
-
-  if aim.must_breed_true {
-    @share(pair, pure_makeup(is_hidden))
-  } else {
-    @share_showing(pair, is_hidden)
-  }
-}
-
 // Where the seedlings come from. It's by a route that's still ahead, or else by selfing the
 // seedlings of a family that she has counted, and raising one seed from each.
 pub type Descent = ahead(Route) | counted(Family)
 
 // A trait that a family didn't score goes as if the family were still to be sown.
+fn Descent.for_trait(self, trait: Trait) -> Descent {
+  claim if self is :ahead(_) { identical(result, self) }
+
+  if self is :counted(family) and family.scored(trait) == 0 { :ahead(:then_self) } else { self }
+}
+
+// For a counted family, each seedling that was scored has its own forty-eight cells.
 fn Descent.out_of(self, trait: Trait) -> Size {
-  match self {
+  match @for_trait(trait) {
     :ahead(route) => route.out_of
-    :counted(family) if family.scored(trait) > 0 => 48 * family.scored(trait)
-    :counted(_) => Route.then_self.out_of
+    :counted(family) => family.scored(trait) * cells_after_selfing
   }
 }
 
@@ -125,7 +121,7 @@ spec fn Descent.cells_counting(self, pair: Pair, hidden: Look, look: Look, aim: 
 
   claim result >= 0
 
-  match self {
+  match @for_trait(hidden.trait()) {
     :ahead(route) => route.cells_counting(pair, look == hidden, aim)
     :counted(family) => share_from(family, pair, hidden, look, aim)
   }
@@ -134,8 +130,9 @@ spec fn Descent.cells_counting(self, pair: Pair, hidden: Look, look: Look, aim: 
 fn Descent.share_counting(self, pair: Pair, hidden: Look, look: Look, aim: Aim) -> Size {
   claim result == @cells_counting(pair, hidden, look, aim)
 
-  match self {
-    :ahead(route) => route.share_counting(pair, look == hidden, aim)
+  match @for_trait(hidden.trait()) {
+    :ahead(route) if aim.must_breed_true => route.share(pair, pure_makeup(look == hidden))
+    :ahead(route) => route.share_showing(pair, look == hidden)
     :counted(family) => share_from(family, pair, hidden, look, aim)
   }
 }
@@ -143,10 +140,6 @@ fn Descent.share_counting(self, pair: Pair, hidden: Look, look: Look, aim: Aim) 
 // Each seedling is taken separately, with each look as likely as its share of the count.
 fn share_from(family: Family, pair: Pair, hidden: Look, look: Look, aim: Aim) -> Size {
   is_hidden = look == hidden
-  if family.scored(hidden.trait()) == 0 {
-    return Route.then_self.share_counting(pair, is_hidden, aim)
-  }
-
   counts_carriers = not is_hidden and not aim.must_breed_true
   hidden.trait().both_looks().sum(shown => {
     pure =
@@ -223,19 +216,8 @@ spec fn cells_in_all(beliefs: [Belief], descent: Descent, aim: Aim) -> Int {
     * if aim.looks.of(trait) is none { 1 } else { descent.out_of(trait) }
 }
 
-pub fn prospect_of(pairing: Pairing, route: Route, aim: Aim) -> Prospect {
-  claim result.out_of == cells_in_all(pairing.beliefs, :ahead(route), aim)
-  claim every count: Size {
-    bed = Bed { count, hits: 1, out_of: result.out_of }
-    all_miss(result.cases, result.out_of, count)
-      == ways_to_miss(pairing.beliefs, :ahead(route), aim, bed)
-  }
-
-  prospect_by(:ahead(route), pairing, aim)
-}
-
 // Every case for the parents, with the share of its seedlings that count toward the aim.
-pub fn prospect_by(descent: Descent, pairing: Pairing, aim: Aim) -> Prospect {
+pub fn prospect_of(pairing: Pairing, descent: Descent, aim: Aim) -> Prospect {
   claim result.out_of == cells_in_all(pairing.beliefs, descent, aim)
 
   // For a count of 0 this gives the total weight, so it settles both terms of the chance.

@@ -67,7 +67,7 @@ test "parents that have had a family are weighed together" {
   add_family(edit book, 1, 2, [(:tall, 2)])
 
   // Both are carriers with a weight of 4 x (3/4)^2, and the other cases weigh 5 in all.
-  expect prospect_of(pairing(book, 1, 2), :direct, Aim { looks: Looks([:short]) })
+  expect prospect_of(pairing(book, 1, 2), :ahead(:direct), Aim { looks: Looks([:short]) })
       .ceiling()
       .reduced()
       .fraction_text()
@@ -85,7 +85,8 @@ test "one seedling's chance is the same by the odds and by the prospect" (
   add_plant(edit book, mother.all)
   add_plant(edit book, father.all, offspring(1, none))
   by_odds = chance_of_all(odds_of(pairing(book, 1, 2), route), target.all)
-  by_prospect = prospect_of(pairing(book, 1, 2), route, Aim { looks: target }).chance_with(1)
+  by_prospect =
+    prospect_of(pairing(book, 1, 2), :ahead(route), Aim { looks: target }).chance_with(1)
   expect by_odds.reduced() == by_prospect.reduced()
 }
 
@@ -128,7 +129,7 @@ test "the chance of a short, bristled seedling, or a pure one, matches a sum ove
     Belief { hidden: :smooth, pairs: for_bristles },
   ]
   aim = Aim { looks: Looks([:short, :bristled]), must_breed_true }
-  prospect = prospect_of(Pairing { mother: 1, father: 2, beliefs }, route, aim)
+  prospect = prospect_of(Pairing { mother: 1, father: 2, beliefs }, :ahead(route), aim)
   chance = prospect.chance_with(count)
   expect chance.whole == ways and chance.part.add(misses) == ways
 }
@@ -216,7 +217,7 @@ test "the chance from selfing a counted family matches a sum over every case" (
     Belief { hidden: :smooth, pairs: pairs_from(bristles) },
   ]
   aim = Aim { looks: Looks([:short, :bristled]), must_breed_true }
-  prospect = prospect_by(:counted(family), Pairing { mother: 1, father: 2, beliefs }, aim)
+  prospect = prospect_of(Pairing { mother: 1, father: 2, beliefs }, :counted(family), aim)
   expect (prospect.chance_with(count).to_float() - found / ways).abs() < 1e-12
 }
 
@@ -228,6 +229,6 @@ test "the largest family is selfed exactly, in all four genes" {
 
   // Half show each hidden look, and two thirds of the rest carry it. 1/2 + 1/12 is 7/12.
   descent = Descent.counted(book.records.families[0])
-  prospect = prospect_by(descent, pairing(book, 1, 1), Aim { looks: book.records.genes })
+  prospect = prospect_of(pairing(book, 1, 1), descent, Aim { looks: book.records.genes })
   expect prospect.chance_with(1).reduced().fraction_text() == "2401/20736"
 }

@@ -99,7 +99,7 @@ pub fn outlook_for(findings: Findings, choice: Choice, goal: Goal) -> Outlook? {
   claim (result is none) == (paired is none)
   claim if result is some(shown) and paired is some(parents) {
     shown.choice == choice
-      and shown.is_for(prospect_of(parents, choice.route(), choice.aim()), goal)
+      and shown.is_for(prospect_of(parents, :ahead(choice.route()), choice.aim()), goal)
       and follows_mendel(shown.odds, parents.beliefs, choice.route())
   }
 
@@ -122,12 +122,16 @@ pub fn outlook_for(findings: Findings, choice: Choice, goal: Goal) -> Outlook? {
     (shown.seeds is none) == (goal.survival == 100 or shown.sowing == :hopeless)
       and if shown.seeds is some(seeds) {
         seeds.count >= shown.count
-          and seeds.are_for(shown.sowing, prospect_of(parents, choice.route(), choice.aim()), goal)
+          and seeds.are_for(
+            shown.sowing,
+            prospect_of(parents, :ahead(choice.route()), choice.aim()),
+            goal,
+          )
       }
   }
 
   pairing = try findings.pairing(choice.mother, choice.father)
-  prospect = prospect_of(pairing, choice.route(), choice.aim())
+  prospect = prospect_of(pairing, :ahead(choice.route()), choice.aim())
   sowing = sowing_for(prospect, goal)
   count = match sowing {
     :enough(fewest) | :test(fewest) => fewest

@@ -76,7 +76,7 @@ pub spec fn Plan.is_for(self, pairing: Pairing, goal: Goal) -> Bool {
 // To a proof, this is none where `prospect_of` doesn't return, so claims needn't suppose that it
 // does.
 fn known_prospect(pairing: Pairing, route: Route, aim: Aim) -> Prospect? {
-  prospect_of(pairing, route, aim)
+  prospect_of(pairing, :ahead(route), aim)
 }
 
 pub fn plan_for(pairing: Pairing, route: Route, goal: Goal) -> Plan {
@@ -86,7 +86,7 @@ pub fn plan_for(pairing: Pairing, route: Route, goal: Goal) -> Plan {
   // beside a chance that isn't.
   claim (result.count is not none) == result.chance.reaches(goal.confidence)
 
-  spec ahead = prospect_of(pairing, route, goal.aim())
+  spec ahead = prospect_of(pairing, :ahead(route), goal.aim())
   claim (result.chance.part.value() > 0) == has_hope(ahead)
   claim (result.count is not none) == is_enough(ahead, goal.room, goal.confidence)
   claim if result.count is not none { is_enough(ahead, goal.room, 50) }
@@ -96,7 +96,7 @@ pub fn plan_for(pairing: Pairing, route: Route, goal: Goal) -> Plan {
     }
   }
 
-  prospect = prospect_of(pairing, route, goal.aim())
+  prospect = prospect_of(pairing, :ahead(route), goal.aim())
   count = prospect.smallest_count(goal.confidence, goal.room)
   Plan {
     choice: Choice {
@@ -148,15 +148,16 @@ pub spec fn Plan.goes_as_far_as(self, pairing: Pairing, goal: Goal) -> Bool {
 pub spec fn can_reach(pairing: Pairing, goal: Goal, percent: Int) -> Bool {
   opaque
 
-  is_enough(prospect_of(pairing, :direct, goal.aim()), goal.room, percent)
-    or is_enough(prospect_of(pairing, :then_self, goal.aim()), goal.room, percent)
+  is_enough(prospect_of(pairing, :ahead(:direct), goal.aim()), goal.room, percent)
+    or is_enough(prospect_of(pairing, :ahead(:then_self), goal.aim()), goal.room, percent)
 }
 
 // Whether either route has any chance of it.
 pub spec fn can_give(pairing: Pairing, aim: Aim) -> Bool {
   opaque
 
-  has_hope(prospect_of(pairing, :direct, aim)) or has_hope(prospect_of(pairing, :then_self, aim))
+  has_hope(prospect_of(pairing, :ahead(:direct), aim))
+    or has_hope(prospect_of(pairing, :ahead(:then_self), aim))
 }
 
 // The best plan comes first.

@@ -2,7 +2,7 @@
 import ./chance { Chance }
 import ./findings { Findings }
 import ./notebook { Goal, SecondSeason }
-import ./offspring { prospect_by }
+import ./offspring { prospect_of }
 import ./plans { Plan }
 import ./records { Records }
 import ./seedlings { Prospect, Room, has_hope, is_chance_with, is_smallest }
@@ -63,7 +63,7 @@ pub fn plan_second_season(
 
 // Returns none while the records conflict.
 fn prospect_for(aim: Aim, season: SecondSeason, records: Records, findings: Findings) -> Prospect? {
-  prospect_by(:counted(try records.family(season.family)), try findings.begun, aim)
+  prospect_of(try findings.begun, :counted(try records.family(season.family)), aim)
 }
 
 // The chance that the family has the gene for this look at all.
