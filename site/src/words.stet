@@ -4,9 +4,9 @@ import ./rules/findings { Reading }
 import ./rules/mendel { Makeup }
 import ./rules/plans { Choice }
 import ./rules/records {
-  Count, Family, Id, Parents, Plant, Problem, Records, max_families, max_name_length,
+  Family, Id, Parents, Plant, Problem, Records, max_families, max_name_length,
 }
-import ./rules/traits { Look, Looks, Trait, listed }
+import ./rules/traits { Looks, Trait, listed }
 import ./rules/weights { max_plants }
 
 // How to record the generation after a pairing's own seedlings.
@@ -40,13 +40,10 @@ pub fn family_text(records: Records, family: Family) -> Text {
 }
 
 // It may be a slip if a family's totals differ, among the traits that are followed and were scored.
-pub fn totals_warning(counts: Map<Look, Count>, genes: Looks) -> Text? {
-  totals = genes.all
-    .map(look => (look.trait(), (counts.get(look) else 0) + Int(counts.get(look.other()) else 0)))
-    .filter(((_, total)) => total > 0)
-
-  if totals.all(((_, total)) => total == totals[0].1) { return none }
-  each_total = totals.map(((trait, total)) => "{total.with_commas()} for {trait.name}")
+pub fn totals_warning(family: Family, genes: Looks) -> Text? {
+  scored = genes.all.map(look => look.trait()).filter(trait => family.scored(trait) > 0)
+  if scored.all(trait => family.scored(trait) == family.scored(scored[0])) { return none }
+  each_total = scored.map(trait => "{family.scored(trait).with_commas()} for {trait.name}")
   "The totals differ: {listed(each_total)}. That's fine if some died between scorings."
 }
 

@@ -4,6 +4,7 @@ import ./likeliest { Candidate, chances_to_show, likeliest }
 import ./notebook { Goal }
 import ./offspring { Route }
 import ./plans { Plan, best_plan_for, can_give, can_reach, plan_for, ranked }
+import ./purity { plants_showing }
 import ./records { Records }
 import ./traits { Aim, Looks }
 
@@ -89,11 +90,8 @@ fn stepping_stone(records: Records, findings: Findings, goal: Goal) -> Plan? {
   claim if result is some(stone) { is_sure_step(stone, findings, goal) }
   claim if result is some(stone) { is_new(stone.choice.target, records, findings) }
 
-  new_parts = parts_of(goal.target).filter(part => {
-    not records.plants.any(
-      plant => plant.is_available and findings.looks_of(plant, records).includes(part)
-    )
-  })
+  new_parts =
+    parts_of(goal.target).filter(part => plants_showing(part, records, findings).is_empty())
 
   // The proof of the loop is slow without this step.
   prove every part in new_parts { is_new(part, records, findings) }

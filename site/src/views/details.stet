@@ -68,14 +68,20 @@ view OffspringOdds(outlook: Outlook) {
       }
       if is_short and odds.outcomes.size > 1 { <span class="sum">{sum_text(odds)}</span> }
     </p>
-    if not is_short { <LongFractions odds={odds}/> }
+    if not is_short {
+      <OnRequest title="The exact fractions, which sum to one">
+        for position, outcome in odds.outcomes key position {
+          <dt>{Looks(outcome.looks).text()}</dt>
+          <dd>{odds.chance_of(outcome).fraction_text()}</dd>
+        }
+      </OnRequest>
+    }
     if outlook.true_share is some(share) { <TrueShare share={share}/> }
   </div>
 }
 
 // It can be long where the odds are short, since a doubt about a carrier needn't show in the looks.
 view TrueShare(share: Chance) {
-  var is_asked_for = false
   is_short = share.whole.bit_length() <= most_bits
 
   <p class="true-share">
@@ -87,12 +93,9 @@ view TrueShare(share: Chance) {
     }
   </p>
   if not is_short {
-    <details>
-      <summary on.click={@is_asked_for = true}>"The exact fraction that breeds true"</summary>
-      <dl class="exact">
-        if @is_asked_for { <dt>"breeds true"</dt><dd>{share.fraction_text()}</dd> }
-      </dl>
-    </details>
+    <OnRequest title="The exact fraction that breeds true">
+      <dt>"breeds true"</dt><dd>{share.fraction_text()}</dd>
+    </OnRequest>
   }
 }
 
@@ -100,18 +103,15 @@ fn sum_text(odds: Odds) -> Text {
   "({odds.outcomes.map(outcome => outcome.part.decimal()).join(" + ")}) / {odds.whole} = 1"
 }
 
-// After large families, the exact fractions can run to hundreds of digits.
-view LongFractions(odds: Odds) {
-  // Writing out such numbers is slow, so it waits until they're asked for.
+// After large families, an exact fraction can run to hundreds of digits. Writing that out is slow,
+// so the children aren't drawn until they're asked for.
+view OnRequest(title: Str, children: view()) {
   var is_asked_for = false
 
   <details>
-    <summary on.click={@is_asked_for = true}>"The exact fractions, which sum to one"</summary>
+    <summary on.click={@is_asked_for = true}>{title}</summary>
     <dl class="exact">
-      for position, outcome in odds.outcomes if @is_asked_for key position {
-        <dt>{Looks(outcome.looks).text()}</dt>
-        <dd>{odds.chance_of(outcome).fraction_text()}</dd>
-      }
+      if @is_asked_for { children() }
     </dl>
   </details>
 }

@@ -62,7 +62,7 @@ view FamilyCard(family: Family) {
         <span class="tally">{tally_text(family, hidden.trait())}</span>
       }
     </p>
-    if words.totals_warning(family.counts, answer.listed.genes) is some(warning) {
+    if words.totals_warning(family, answer.listed.genes) is some(warning) {
       <p class="totals">{warning}</p>
     }
     for hidden in counted {

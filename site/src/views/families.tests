@@ -335,6 +335,13 @@ test "where the traits' totals differ, the form and the card give them, and it's
   expect tab.texts(css(".family-card .totals")) == said
 }
 
+test "the form gives the totals before she has chosen a mother" {
+  tab = open_page()
+  tab.click("Add a count")
+  for (look, number) in [("tall", "3"), ("late", "4")] { tab.type("Number {look}", number) }
+  expect tab.has_text(css("dialog .totals"), "3 for height and 4 for flowering")
+}
+
 test "a total may be over 2,000, and one for a trait that isn't followed is left out" {
   tab = open_page()
   tab.click("Record what came up")

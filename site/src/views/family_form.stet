@@ -22,6 +22,13 @@ pub view FamilyForm(id: Id, parents: Parents?, starts: SecondSeason?) {
   live shown = state.records.genes.all.flat_map(hidden => hidden.trait().both_looks())
   live entered = Map.of(Look.all.filter_map(look => (look, try count_for(look))), it => it)
 
+  // Its totals are checked as she types, which may be before she has chosen its mother.
+  live draft = Family {
+    id,
+    parents: @chosen else Parents { mother: unsaved, father: none },
+    counts: @entered,
+  }
+
   // A trait that isn't followed has no boxes, and keeps what was saved.
   fn count_for(look: Look) -> Count? {
     if not @shown.has(look) { return saved_count(id, look) }
@@ -37,8 +44,8 @@ pub view FamilyForm(id: Id, parents: Parents?, starts: SecondSeason?) {
       )
     }
 
-    family = Family { id, parents: @chosen else return, counts: @entered }
-    store(family, starts) catch refusal {
+    if @chosen is none { return }
+    store(@draft, starts) catch refusal {
       return refuse(match refusal {
         LeftBlank(blank) => "Enter the number of {blank.look.name} seedlings too, even if it's 0."
         Problem(other) => words.problem_text(other)
@@ -84,7 +91,7 @@ pub view FamilyForm(id: Id, parents: Parents?, starts: SecondSeason?) {
         "Fill in both boxes for a trait, or leave both blank if you didn't score it."
       </p>
     </fieldset>
-    if words.totals_warning(@entered, state.records.genes) is some(warning) {
+    if words.totals_warning(@draft, state.records.genes) is some(warning) {
       <p class="alert totals" role="status">{warning}</p>
     }
     if @chosen is some(pair) { <AlreadyListed parents={pair}/> }

@@ -3,6 +3,7 @@ import ../answer
 import ../editing
 import ../rules/outlook { Outlook, Seeds }
 import ../rules/plans { Choice }
+import ../rules/purity { plants_showing }
 import ../rules/traits { Looks, listed }
 import ../words
 import ./amounts { Headline, Losses, Wording, filling_the_bed }
@@ -186,10 +187,8 @@ fn true_breeding_remark(outlook: Outlook) -> Text? {
 }
 
 fn already_there_remark() -> Text? {
-  names = answer.records.plants
-    .filter(plant => plant.is_available)
-    .filter(plant => answer.findings.looks_of(plant, answer.records).includes(answer.goal.target))
-    .map(plant => plant.name)
+  names = plants_showing(answer.goal.target, answer.records, answer.findings)
+    .map(plant => words.name_of(answer.records, plant))
 
   if names.is_empty() { return none }
   "{listed(names)} already {if names.size == 1 { "looks" } else { "look" }} like your target."
