@@ -206,3 +206,17 @@ test "a second season lasts until its family is removed or given other parents" 
 
   expect json.try_decode<Notebook>(json.encode(notebook)) == notebook
 }
+
+test "a saved room, share or count opens just when it's in the range that it has always had" {
+  (field, low, high) = each(("room", 1, 2000), ("share", 10, 100), ("count", 0, 2000))
+  number = each(low - 1, low, high, high + 1)
+  saved = [
+    `{"records":{"genes":{"all":["short"]},"plants":[{"id":1,"name":"Ash"}],"families":[`,
+    `{"id":2,"parents":{"mother":1,"father":1},"counts":[["short",1],["tall",<count>]]}]},`,
+    `"goal":{"target":{"all":[]},"room":<room>,"survival":<share>},"next_id":3}`,
+  ].join("")
+
+  var text = saved.replace("<{field}>", "{number}")
+  for other in ["room", "share", "count"] { text = text.replace("<{other}>", "50") }
+  expect (json.try_decode<Notebook>(text) is not none) == (low <= number <= high)
+}

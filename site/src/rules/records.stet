@@ -8,10 +8,13 @@ import ./weights { Place, max_plants }
 pub const max_families = 20
 pub const max_name_length = 24
 
+// Any sowing that the page can advise can also be recorded.
+pub const min_count = 0
+pub const max_count = max_room
+
 pub type Id = Size
 
-// Any sowing that the page can advise can also be recorded.
-pub type Count = Int where 0 <= it <= max_room, "Enter a whole number from 0 to 2,000."
+pub type Count = Int where min_count <= it <= max_count
 
 // With no father, the pollen came from the open field. In a selfing, he's the mother.
 pub data Parents { mother: Id, father: Id? }

@@ -6,16 +6,19 @@
 import big { Nat, power }
 import ./chance { Chance, ratio }
 
+pub const min_room = 1
 pub const max_room = 2000
+pub const min_survival = 10
+pub const max_survival = 100
 
 // How sure the breeder wants to be, in percent.
 pub type Confidence = Int where 50 <= it <= 99
 
 // The most seedlings that she can raise.
-pub type Room = Int where 1 <= it <= max_room, "Enter a whole number from 1 to 2,000."
+pub type Room = Int where min_room <= it <= max_room
 
 // The chance that a seed gives a seedling that lives to be scored, in percent.
-pub type Survival = Int where 10 <= it <= 100, "Enter a whole number from 10 to 100."
+pub type Survival = Int where min_survival <= it <= max_survival
 
 // A number of equally likely seedlings. For a counted family, four genes' worth outgrows an Int.
 pub type Cells = i128 where it >= 0

@@ -1,8 +1,7 @@
 // Asks how many seedlings of one pairing showed each look.
 import ../editing
 import ../rules/notebook { LeftBlank, SecondSeason, unsaved }
-import ../rules/records { Count, Family, Id, Parents, Problem }
-import ../rules/seedlings { max_room }
+import ../rules/records { Count, Family, Id, Parents, Problem, max_count, min_count }
 import ../rules/traits { Look, listed }
 import ../state
 import ../typed
@@ -40,7 +39,7 @@ pub view FamilyForm(id: Id, parents: Parents?, starts: SecondSeason?) {
       @shown.first_where(look => not @entered.has(look) and not @boxes[Int(look)].is_blank())
     if misread is some(look) {
       return refuse(
-        "{typed.refusal(look.name, 0, max_room)} A larger family can be recorded as two sowings."
+        "{typed.refusal(look.name, min_count, max_count)} A larger family can be recorded as two sowings."
       )
     }
 

@@ -2,7 +2,7 @@
 import icons { Icon }
 import widgets/toasts
 import ../editing
-import ../rules/seedlings { Room, Survival, max_room }
+import ../rules/seedlings { Room, Survival, max_room, max_survival, min_room, min_survival }
 import ../rules/traits { Look, Trait }
 import ../state
 import ../typed
@@ -87,7 +87,7 @@ fn set_room(text: Str) {
   if typed.whole_number(text) is some(number) and Room.of(number) is some(room) {
     state.change(book => book.goal.room = room)
   } else {
-    refuse("the room", 1, max_room)
+    refuse("the room", min_room, max_room)
   }
 }
 
@@ -95,7 +95,7 @@ fn set_survival(text: Str) {
   if typed.whole_number(text) is some(number) and Survival.of(number) is some(survival) {
     state.change(book => book.goal.survival = survival)
   } else {
-    refuse("the seeds that survive", 10, 100)
+    refuse("the seeds that survive", min_survival, max_survival)
   }
 }
 
