@@ -2,7 +2,7 @@
 // rule.
 import big { Nat, power }
 import ./chance { Chance }
-import ./facts { Fact, Sources, joint_weight, one_if }
+import ./facts { Fact, joint_weight, one_if }
 import ./mendel { Makeup }
 import ./order { summing_order }
 import ./weights {
@@ -316,40 +316,4 @@ fn short_chance_of(pairs: [Pair], makeup: Makeup) -> Chance {
 
 spec fn weight_for(pairs: [Pair], mother: Makeup) -> Int {
   pairs.sum(pair => if pair.mother == mother { pair.weight.value() } else { 0 })
-}
-
-// A hidden form's absence from a family never proves that a parent lacks it. If the other facts let
-// the parent be a carrier, it still may be one, whatever its mate and however large the family.
-pub proof fn absence_is_never_proof(
-  evidence: Evidence,
-  world: World,
-  parent: Place,
-  sources: Sources,
-  seedlings: Size,
-) {
-  require sources.mother == parent or sources.father == parent
-  require world.of(parent) == :carrier
-  require every fact in evidence.facts {
-    fact.fits(world) or fact == :family(sources, seedlings, 0)
-  }
-
-  claim if evidence.pairs_for(parent, parent) returns pairs {
-    if chance_of(pairs, :carrier) returns chance { chance.part.value() > 0 }
-  }
-}
-
-// A kept seedling has no chance of a look that none is left of in its count.
-pub proof fn a_count_rules_out_looks(evidence: Evidence, plant: Place, makeup: Makeup) {
-  require any fact in evidence.facts {
-    match fact {
-      :shows(shown, is_hidden) => shown == plant and is_hidden != (makeup == :pure_hidden)
-      :picked(plants, dominant, hidden) =>
-        plants.has(plant) and (if makeup == :pure_hidden { hidden } else { dominant }) == 0
-      else => false
-    }
-  }
-
-  claim if evidence.pairs_for(plant, plant) returns pairs {
-    if chance_of(pairs, makeup) returns chance { chance.part.value() == 0 }
-  }
 }

@@ -1,4 +1,5 @@
 import ./chance { nat }
+import ./facts { Sources }
 
 fn founder(plant: Place) -> Fact { :born(plant, Sources { mother: none, father: none }) }
 
