@@ -3,7 +3,7 @@ import ./chance { Chance, nat }
 import ./findings { Findings }
 import ./notebook { Goal }
 import ./odds { Odds }
-import ./offspring { follows_mendel, odds_of, prospect_of, true_breeding }
+import ./offspring { Descent, follows_mendel, odds_of, prospect_of, true_breeding }
 import ./plans { Choice }
 import ./seedlings { Prospect, Room, is_chance_with, is_enough, is_fewest, is_smallest, max_room }
 import ./seeds { are_fewest_to_fill, are_fewest_to_raise, seeds_to_fill, seeds_to_raise }
@@ -96,10 +96,11 @@ spec fn Outlook.is_for(self, prospect: Prospect, goal: Goal) -> Bool {
 // Returns none if the plants can no longer be paired.
 pub fn outlook_for(findings: Findings, choice: Choice, goal: Goal) -> Outlook? {
   spec paired = findings.pairing(choice.mother, choice.father)
+  spec descent = Descent.ahead(choice.route())
   claim (result is none) == (paired is none)
   claim if result is some(shown) and paired is some(parents) {
     shown.choice == choice
-      and shown.is_for(prospect_of(parents, :ahead(choice.route()), choice.aim()), goal)
+      and shown.is_for(prospect_of(parents, descent, choice.aim()), goal)
       and follows_mendel(shown.odds, parents.beliefs, choice.route())
   }
 
@@ -122,11 +123,7 @@ pub fn outlook_for(findings: Findings, choice: Choice, goal: Goal) -> Outlook? {
     (shown.seeds is none) == (goal.survival == 100 or shown.sowing == :hopeless)
       and if shown.seeds is some(seeds) {
         seeds.count >= shown.count
-          and seeds.are_for(
-            shown.sowing,
-            prospect_of(parents, :ahead(choice.route()), choice.aim()),
-            goal,
-          )
+          and seeds.are_for(shown.sowing, prospect_of(parents, descent, choice.aim()), goal)
       }
   }
 

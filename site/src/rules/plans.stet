@@ -113,6 +113,8 @@ pub fn plan_for(pairing: Pairing, route: Route, goal: Goal) -> Plan {
 }
 
 fn scheme_for(pairing: Pairing, route: Route, target: Looks) -> Scheme {
+  claim result.route == route
+
   if route == :direct { return :one_season }
   if is_uniform(pairing, target) { :self_one } else { :self_each }
 }
