@@ -2,7 +2,7 @@ import json
 import test_tabs { BrowserTab, css, wait }
 import ./answer { Patience }
 import ./rules/examples { Example }
-import ./rules/helpers { add_family, add_plant, offspring }
+import ./rules/helpers { add_family, add_plant, make_unavailable, offspring }
 import ./rules/notebook { Notebook, unsaved }
 import ./rules/records { Family, Plant }
 import ./rules/traits { Look, Looks }
@@ -202,7 +202,7 @@ test "a lagging answer stays in view when a plant is added, corrected or removed
   wait(1s)
   match each(0..3) {
     0 => add_plant(edit book, [])
-    1 => book.save_plant(Plant { ..book.records.plants[0], is_available: false })
+    1 => make_unavailable(edit book, 1)
     else => book.remove_plant(3)
   }
 

@@ -1,5 +1,5 @@
 import ./findings { infer }
-import ./helpers { add_family, add_plant }
+import ./helpers { add_family, add_plant, make_unavailable }
 import ./notebook { Notebook }
 import ./offspring { Route, is_uniform }
 import ./plans { Choice, plan_for }
@@ -72,7 +72,7 @@ test "looks that are spread over three lines are gathered in steps" {
 
 test "a gene that no available plant has is named" {
   var book = two_lines()
-  book.save_plant(records.Plant { ..book.records.plants[1], is_available: false })
+  make_unavailable(edit book, 2)
   expect summary(book) == "nothing"
   expect advice(book).missing == [:bristled]
 }
@@ -114,7 +114,7 @@ test "a kept seedling gets the same advice whether or not the looks that it must
   book.follow(Looks([:short, :early, :smooth, :gray]))
   book.goal = Goal { target: Looks([:short, :early, :bristled, :gray]), room: 20 }
   parent = add_plant(edit book, [])
-  book.save_plant(records.Plant { ..book.records.plants[0], is_available: false })
+  make_unavailable(edit book, parent)
   for looks in others.first_items(2) { add_plant(edit book, looks.all, :pure_line) }
   family = add_family(
     edit book,
@@ -156,7 +156,7 @@ test "a first step gathers three looks if there's room, and else two that no pla
 test "looks that only a plant on record has are still worth a step" {
   var book = lines_with([[:short, :early], [:short], [:early]], 200)
   expect summary(book) == "nothing"
-  book.save_plant(records.Plant { ..book.records.plants[0], is_available: false })
+  make_unavailable(edit book, 1)
   expect summary(book) == "stepping_stone: 2 x 3 then_self for short and early"
 }
 

@@ -1,6 +1,6 @@
 import big { Nat }
 import ./chance { nat }
-import ./helpers { add_family, add_plant, offspring }
+import ./helpers { add_family, add_plant, make_unavailable, offspring }
 import ./notebook { Notebook }
 import ./records { Origin }
 import ./traits { Looks }
@@ -68,7 +68,7 @@ test "no family without short seedlings clears its parent" (
 test "only available plants are paired, with each other and with themselves" {
   var book = Notebook()
   for _ in 0..3 { add_plant(edit book, []) }
-  book.save_plant(Plant { ..book.records.plants[1], is_available: false })
+  make_unavailable(edit book, 2)
   expect infer(book.records).pairings.map(it => (it.mother, it.father)) == [(1, 1), (1, 3), (3, 3)]
 }
 

@@ -1,14 +1,13 @@
 import ./findings { infer }
-import ./helpers { add_plant }
+import ./helpers { add_plant, make_unavailable }
 import ./notebook { Notebook }
-import ./records { Plant }
 
 // The first plant has nothing noted, and the last isn't available.
 fn four_plants() -> Records {
   var book = Notebook()
   noted: List<List<Look>> = [[], [:tall], [:short, :late], [:short]]
   for looks in noted { add_plant(edit book, looks) }
-  book.save_plant(Plant { ..book.records.plants[3], is_available: false })
+  make_unavailable(edit book, 4)
   book.records
 }
 

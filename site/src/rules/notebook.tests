@@ -1,13 +1,9 @@
-import ./helpers { with_zeros }
+import ./helpers { family_of, record_first_season }
 import ./records { Count, Origin, Parents, Problem }
 import ./traits { Look, Trait }
 
 fn plant(name: Str, origin: Origin = :unknown, looks: [Look] = []) -> Plant {
   Plant { id: unsaved, name, origin, looks: Looks(looks) }
-}
-
-fn family(mother: Id, father: Id?, counts: [(Look, Count)]) -> Family {
-  Family { id: unsaved, parents: Parents { mother, father }, counts: with_zeros(counts) }
 }
 
 test "a plant needs a name of its own" {
@@ -22,7 +18,7 @@ test "a plant can't be its own ancestor, even by way of a counted family" {
   var notebook = Notebook()
   first = notebook.save_plant(plant("First"))
   second = notebook.save_plant(plant("Second", :offspring(Parents { mother: first, father: none })))
-  counted = notebook.save_family(family(second, second, [(:tall, 3)]))
+  counted = notebook.save_family(family_of(second, second, [(:tall, 3)]))
   expect notebook.records.generations() == [0, 1]
   expect notebook.save_plant(Plant {
     ..plant("First", :kept(counted)),
@@ -33,13 +29,13 @@ test "a plant can't be its own ancestor, even by way of a counted family" {
 test "no more seedlings can be kept than were counted" {
   var notebook = Notebook()
   parent = notebook.save_plant(plant("Parent"))
-  counted = notebook.save_family(family(parent, parent, [(:tall, 3), (:short, 1)]))
+  counted = notebook.save_family(family_of(parent, parent, [(:tall, 3), (:short, 1)]))
   notebook.save_plant(plant("A", :kept(counted), [:short, :early]))
   expect notebook.save_plant(plant("B", :kept(counted), [:short])) fails Problem.kept_too_many(
     :short
   )
   expect notebook.save_family(Family {
-    ..family(parent, parent, [(:tall, 3)]),
+    ..family_of(parent, parent, [(:tall, 3)]),
     id: counted,
   }) fails Problem.kept_too_many(:short)
 }
@@ -48,7 +44,7 @@ test "a removed plant takes its families, and its offspring keep their other par
   var notebook = Notebook()
   mother = notebook.save_plant(plant("Mother"))
   father = notebook.save_plant(plant("Father"))
-  counted = notebook.save_family(family(mother, father, [(:tall, 3)]))
+  counted = notebook.save_family(family_of(mother, father, [(:tall, 3)]))
   child = notebook.save_plant(plant("Child", :kept(counted)))
   notebook.remove_plant(mother)
   expect notebook.records.families.is_empty()
@@ -64,7 +60,7 @@ test "the notebook holds twenty plants" {
 
 test "a saved notebook that names a missing parent isn't read" {
   var notebook = Notebook()
-  notebook.save_family(family(notebook.save_plant(plant("Parent")), none, [(:tall, 3)]))
+  notebook.save_family(family_of(notebook.save_plant(plant("Parent")), none, [(:tall, 3)]))
   saved = json.encode(notebook)
   expect json.try_decode<Notebook>(saved) == notebook
   expect json.try_decode<Notebook>(saved.replace(`"mother":1`, `"mother":9`)) is none
@@ -87,7 +83,7 @@ fn Notebook.apply(edit self, step: Step, name: Str) {
       @save_plant(Plant { ..plant(name, :offspring(Parents { mother, father })), id })
     :save_kept(id, from, look) => @save_plant(Plant { ..plant(name, :kept(from), [look]), id })
     :save_family(id, mother, father, look) =>
-      @save_family(Family { ..family(mother, father, [(look, 1)]), id })
+      @save_family(Family { ..family_of(mother, father, [(look, 1)]), id })
     :remove_plant(id) => @remove_plant(id)
     :remove_family(id) => @remove_family(id)
   }
@@ -110,7 +106,7 @@ test "a change is refused just when the kept seedlings can't be among those coun
 ) {
   var notebook = Notebook()
   parent = notebook.save_plant(plant("Parent"))
-  id = notebook.save_family(family(parent, parent, [(:tall, 1), (:gray, 2)]))
+  id = notebook.save_family(family_of(parent, parent, [(:tall, 1), (:gray, 2)]))
   for number, step in steps.first_items(15) {
     var (counted, kept) = (notebook.records.families[0], notebook.records.plants[1..].list())
     var is_saved = true
@@ -121,7 +117,7 @@ test "a change is refused just when the kept seedlings can't be among those coun
       }
       :recount(counts) => {
         counted = Family {
-          ..family(parent, parent, counts.map(((look, n)) => (look, Count(n)))),
+          ..family_of(parent, parent, counts.map(((look, n)) => (look, Count(n)))),
           id,
         }
 
@@ -164,18 +160,11 @@ test "a notebook that was saved before the switch to breed true opens with it of
     == Goal { target: Looks([:tall]), confidence: 90, room: 40, must_breed_true: false }
 }
 
-// The first season of a plan to cross plants 1 and 2 is recorded as coming from these parents.
-fn Notebook.record_first_season(edit self, mother: Id, father: Id?) {
-  aim = @goal.aim()
-  season = SecondSeason { family: unsaved, mother: 1, father: 2, aim, wanted: aim }
-  @save_first_season(family(mother, father, [(:tall, 3), (:short, 0)]), season)
-}
-
 // Family 4 is the first season of a plan to cross plants 1 and 2.
 fn with_a_second_season() -> Notebook {
   var notebook = Notebook()
   for name in ["A", "B", "C"] { notebook.save_plant(plant(name)) }
-  notebook.record_first_season(1, 2)
+  record_first_season(edit notebook, 1, 2, family_of(1, 2, [(:tall, 3)]))
   notebook
 }
 
@@ -183,7 +172,7 @@ test "a first season takes the last one's place, but only if it has the plan's p
   (mother, father, started): (Id, Id?, Id) =
     each((1, 2, 5), (2, 1, 5), (1, 1, 4), (1, 3, 4), (1, none, 4))
   var notebook = with_a_second_season()
-  notebook.record_first_season(mother, father)
+  record_first_season(edit notebook, 1, 2, family_of(mother, father, [(:tall, 3)]))
   expect notebook.second_season?.family == started and notebook.records.families.size == 2
 }
 

@@ -1,16 +1,12 @@
-import ./seedlings { Case, Confidence, Survival }
+import ./helpers { prospect_with }
+import ./seedlings { Confidence, Survival }
 import ./traits { Looks }
 
-// Each case is a weight, and how many seedlings in 4,096 are on target.
-fn prospect_with(cases: [(Size, Size)]) -> Prospect {
-  Prospect {
-    cases: cases.map(((weight, hits)) => Case { weight: nat(weight), hits }),
-    out_of: 4096,
-  }
-}
+// Each case below is a weight, and how many seedlings in this many are on target.
+const out_of = 4096
 
 fn sowing(cases: [(Size, Size)], confidence: Confidence, room: Room) -> Sowing {
-  sowing_for(prospect_with(cases), Goal { target: Looks {}, confidence, room })
+  sowing_for(prospect_with(out_of, cases), Goal { target: Looks {}, confidence, room })
 }
 
 test "a bed is cramped once it's one short of the count" {
@@ -38,7 +34,8 @@ fn sown(
   confidence: Confidence = 95,
   room: Room = 200,
 ) -> Text {
-  (prospect, goal) = (prospect_with(cases), Goal { target: Looks {}, confidence, room, survival })
+  (prospect, goal) =
+    (prospect_with(out_of, cases), Goal { target: Looks {}, confidence, room, survival })
   Seeds { count, sizing } = seeds_for(prospect, sowing_for(prospect, goal), goal) else return "none"
   match sizing {
     :enough(chance) => "{count} reach {chance.percent_text()}"
@@ -119,7 +116,7 @@ test "the seeds and their chance agree with a model that counts the survivors" (
   confidence: Confidence,
 ) {
   cases = [makeups.0, makeups.1].map(((weight, eighths)) => (Size(weight), Size(512 * eighths)))
-  (prospect, goal) = (prospect_with(cases), Goal { target: Looks {}, confidence, survival })
+  (prospect, goal) = (prospect_with(out_of, cases), Goal { target: Looks {}, confidence, survival })
   seeds = seeds_for(prospect, sowing_for(prospect, goal), goal)
   expect (seeds is none) == (survival == 100 or cases.all(case => case.1 == 0))
   Seeds { count, sizing } = seeds else return

@@ -1,8 +1,7 @@
 import ./findings { infer }
-import ./helpers { add_family, add_plant }
+import ./helpers { add_family, add_plant, make_unavailable }
 import ./notebook { Notebook }
 import ./purity { Purity, hopefuls }
-import ./records { Plant }
 import ./traits { Looks }
 
 fn planned(book: Notebook) -> List<Text> {
@@ -24,7 +23,7 @@ test "a tester is the first available plant that's sure to show every look that 
   expect planned(book) == ["P1 x P1: 16 of 16 for 96.1%"]
   for _ in 0..2 { add_plant(edit book, [:short, :late, :smooth]) }
   expect planned(book) == ["P1 x P4: 7 of 7 for 96.9%"]
-  book.save_plant(Plant { ..book.records.plants[3], is_available: false })
+  make_unavailable(edit book, 4)
   expect planned(book) == ["P1 x P5: 7 of 7 for 96.9%"]
 }
 

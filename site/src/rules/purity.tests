@@ -1,7 +1,6 @@
 import ./findings { infer }
-import ./helpers { add_family, add_plant, offspring }
+import ./helpers { add_family, add_plant, make_unavailable, offspring }
 import ./notebook { Notebook }
-import ./records { Plant }
 
 fn listed(book: Notebook) -> List<Text> {
   hopefuls(book.goal.target, book.records, infer(book.records))
@@ -14,7 +13,7 @@ test "only available plants that are sure to look right are listed, the likelies
   add_plant(edit book, [:tall, :early, :bristled])
   add_plant(edit book, [:tall, :early])
   line = add_plant(edit book, [:tall, :early, :bristled], :pure_line)
-  book.save_plant(Plant { ..book.records.plants[2], is_available: false })
+  make_unavailable(edit book, line)
   add_plant(edit book, [:tall, :early, :bristled])
   add_plant(edit book, [], offspring(line, line))
   expect listed(book) == ["P5 1 ", "P1 1/9 short and smooth", "P4 1/9 short and smooth"]

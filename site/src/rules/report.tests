@@ -1,6 +1,6 @@
-import ./helpers { add_family, add_plant, offspring }
-import ./notebook { Notebook, unsaved }
-import ./records { Count, Family, Parents, Plant }
+import ./helpers { add_family, add_plant, family_of, offspring, record_first_season }
+import ./notebook { Notebook }
+import ./records { Count, Plant }
 import ./seedlings { Confidence }
 import ./traits { Look, Looks }
 
@@ -38,13 +38,10 @@ fn apply(edit book: Notebook, step: Step) {
       add_family(edit book, her, him, [(look, Count(with_it)), (look.other(), Count(without_it))])
     }
     :begin(her, him, look, with_it, without_it) => {
-      (mother, father, aim) =
-        (plant_at(book, her).id, plant_at(book, him).id, book.current_goal().aim())
-      counts = Map.of([(look, Count(with_it)), (look.other(), Count(without_it))], it => it)
-      book.save_first_season(
-        Family { id: unsaved, parents: Parents { mother, father }, counts },
-        SecondSeason { family: unsaved, mother, father, aim, wanted: aim },
-      )
+      (mother, father) = (plant_at(book, her).id, plant_at(book, him).id)
+      counted =
+        family_of(mother, father, [(look, Count(with_it)), (look.other(), Count(without_it))])
+      record_first_season(edit book, mother, father, counted)
     }
     :mark_done => book.end_second_season()
     :keep(at, look) if size < 5 and not families.is_empty() =>

@@ -2,10 +2,10 @@ import json
 import ./advice { Advice }
 import ./chance { nat }
 import ./examples { Example }
-import ./helpers { add_family, add_named, with_zeros }
-import ./notebook { Notebook, unsaved }
+import ./helpers { add_family, add_named, family_of, make_unavailable, record_first_season }
+import ./notebook { Notebook }
 import ./plans { Choice, Plan }
-import ./records { Count, Family, Id, Parents, Plant }
+import ./records { Count, Id }
 import ./report { Question, report_on }
 
 fn advice_for(book: Notebook) -> Advice {
@@ -26,19 +26,9 @@ fn summary(book: Notebook) -> Text {
 // Records the first season of the advised plan.
 fn begin(edit book: Notebook, counts: [(Look, Count)]) -> ignorable Id {
   choice = advice_for(book).pick()?.plan.choice else panic("there's no plan")
-  (mother, father, wanted) = (choice.mother, choice.father, book.current_goal().aim())
-  book.save_first_season(
-    Family { id: unsaved, parents: Parents { mother, father }, counts: with_zeros(counts) },
-    SecondSeason { family: unsaved, mother, father, aim: choice.aim(), wanted },
-  )
-
+  counted = family_of(choice.mother, choice.father, counts)
+  record_first_season(edit book, choice.mother, choice.father, counted, aim: choice.aim())
   book.second_season?.family else panic("it has begun")
-}
-
-fn rest(edit book: Notebook, ids: [Id]) {
-  for plant in book.records.plants.filter(it => ids.has(it.id)) {
-    book.save_plant(Plant { ..plant, is_available: false })
-  }
 }
 
 // In the trial plot, Amber is 6 and Pip is 7.
@@ -103,7 +93,7 @@ test "a plan for one season takes over if it reaches her confidence or has a hig
 test "a plan for one season doesn't take over with a lower chance, or for fewer looks" {
   var book = small_plot()
   begin(edit book, with_bristled(5))
-  rest(edit book, [1, 2, 3, 6, 7])
+  for id in [1, 2, 3, 6, 7] { make_unavailable(edit book, id) }
   expect summary(book) == "self 10 of 10, for 79.4%"
 
   // This pure line is as likely to be tall as short.
@@ -171,7 +161,7 @@ test "it has no advice while the records conflict, or if a file names a family t
 test "she's warned of a gene only if the seedlings are unlikely to have it too" {
   var book = small_plot()
   begin(edit book, with_bristled(5))
-  rest(edit book, [2, 3, 6, 7])
+  for id in [2, 3, 6, 7] { make_unavailable(edit book, id) }
   add_family(edit book, 1, 1, [(:short, 0), (:tall, 20)])
   expect advice_for(book).unlikely.is_empty()
   book.end_second_season()

@@ -2,10 +2,10 @@
 import ./advice { Advice, advise }
 import ./chance { Chance }
 import ./findings { infer }
-import ./helpers { add_family, add_plant }
+import ./helpers { add_family, add_plant, make_unavailable }
 import ./notebook { Notebook }
 import ./progeny { Test }
-import ./records { Count, Id, Plant }
+import ./records { Count, Id }
 import ./seedlings { Confidence }
 import ./traits { Look, Looks }
 
@@ -43,7 +43,7 @@ fn enter(edit book: Notebook, entry: Entry) {
       ])
       add_plant(edit book, kept.looks, :kept(family))
     }
-    :rest(at) => book.save_plant(Plant { ..plants[at % plants.size], is_available: false })
+    :rest(at) => make_unavailable(edit book, plants[at % plants.size].id)
   }
 }
 

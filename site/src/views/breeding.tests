@@ -3,8 +3,8 @@ import test_tabs { BrowserTab, css }
 import ../rules/advice { advise }
 import ../rules/examples { Example }
 import ../rules/findings { infer }
-import ../rules/helpers { add_family, add_named, add_plant, offspring }
-import ../rules/notebook { Goal, Notebook, unsaved }
+import ../rules/helpers { add_family, add_named, add_plant, make_unavailable, offspring }
+import ../rules/notebook { Goal, Notebook }
 import ../rules/records { Count, Id, Plant }
 import ../rules/seedlings { Room }
 import ../rules/traits { Look, Looks }
@@ -40,7 +40,7 @@ test "no plant is the line without a target, if it isn't available, or while the
 
   book.goal.target = Looks([:tall, :late, :bristled])
   var resting = copy book
-  resting.save_plant(Plant { ..book.records.plants[1], is_available: false })
+  make_unavailable(edit resting, 2)
   tab = open_to_breed_true(resting)
   expect verdict(tab)[0] == "These plants can't give your target"
   expect tab.is_visible(
@@ -313,7 +313,7 @@ test "a plant that may carry two looks is selfed, unless an available plant show
     "Selfing would take 16. The cross's seedlings aren't the line.",
   ]
 
-  book.save_plant(Plant { ..book.records.plants[2], is_available: false })
+  make_unavailable(edit book, 3)
   expect tests(open_to_breed_true(book)) == selfed
 }
 
@@ -378,13 +378,8 @@ test "each kind of advice for a line fits a phone, even with long names" {
 fn sisters(names: [Str]) -> Notebook {
   var book = Notebook()
   book.follow(Looks([:smooth]))
-  parent = book.save_plant(Plant {
-    id: unsaved,
-    name: "Parent",
-    looks: Looks([:bristled]),
-    is_available: false,
-  })
-
+  parent = add_named(edit book, "Parent", [:bristled])
+  make_unavailable(edit book, parent)
   for name in names {
     add_named(edit book, name, [:bristled], offspring(parent, parent))
   }

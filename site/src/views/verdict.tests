@@ -1,7 +1,7 @@
 import json
 import test_tabs { BrowserTab, css, wait }
 import ../rules/examples { Example }
-import ../rules/helpers { add_family, add_named, add_plant, offspring }
+import ../rules/helpers { add_family, add_named, add_plant, make_unavailable, offspring }
 import ../rules/notebook { Goal, Notebook, unsaved }
 import ../rules/records { Count, Plant }
 import ../rules/seedlings { Confidence, Room }
@@ -140,7 +140,7 @@ test "a plant that's no longer available isn't offered as being on target" {
 test "each available plant that looks like the target is named, and none leaves no advice" {
   var book = Notebook()
   for name in ["Ada", "Bea", "Cleo"] { add_named(edit book, name, [:short, :early, :bristled]) }
-  book.save_plant(Plant { ..book.records.plants[2], is_available: false })
+  make_unavailable(edit book, 3)
   tab = open_with(book)
   expect verdict(tab) == [
     "Cross Ada × Bea",
@@ -149,9 +149,7 @@ test "each available plant that looks like the target is named, and none leaves 
   ]
   expect pages.remarks(tab).last() == "Ada and Bea already look like your target."
 
-  for at in 0..2 {
-    book.save_plant(Plant { ..book.records.plants[at], is_available: false })
-  }
+  for id in [1, 2] { make_unavailable(edit book, id) }
 
   expect verdict(open_with(book))[0] == "No plant is available"
 }
@@ -159,7 +157,7 @@ test "each available plant that looks like the target is named, and none leaves 
 test "a first step isn't toward looks that a plant must have, though they aren't noted" {
   var book = Notebook()
   line = add_plant(edit book, [:short, :early, :smooth], :pure_line)
-  book.save_plant(Plant { ..book.records.plants[0], is_available: false })
+  make_unavailable(edit book, line)
   add_plant(edit book, [], offspring(line, line))
   tab = open_with(book)
   expect pages.readings(tab, "P2")[..2] == ["short, breeds true", "early, breeds true"]
@@ -444,12 +442,11 @@ test "a gene is called missing only if no plant can have it, and unlikely if non
   var name = "", best = (-1, 1)
   for plant in [plants.0, plants.1, plants.2] {
     id = add_plant(edit book, [], if plant.is_pure { :pure_line } else { :unknown })
-    saved = book.records.plant(id) else panic("it was just added")
-    book.save_plant(Plant { ..saved, is_available: plant.is_available })
+    if not plant.is_available { make_unavailable(edit book, id) }
     add_family(edit book, id, id, [(:tall, plant.tall(is_short_hidden))])
     (part, whole) = plant.fraction(is_short_hidden)
     if plant.is_available and part * best.1 > best.0 * whole {
-      (name, best) = (saved.name, (part, whole))
+      (name, best) = ("P{book.records.plants.size}", (part, whole))
     }
   }
 
@@ -505,7 +502,7 @@ test "two pure lines give one that breeds true in the second season" {
 test "where only hidden looks are wanted, she can tell by eye which breed true" {
   var book = Example.two_lines.notebook()
   book.goal.target = Looks([:short, :early])
-  book.save_plant(Plant { ..book.records.plants[0], is_available: false })
+  make_unavailable(edit book, 1)
   add_plant(edit book, [], offspring(1, 2))
   tab = open_to_breed_true(book)
   expect verdict(tab)[..2] == ["Self-pollinate P3", "Raise 47 seedlings"]
