@@ -5,7 +5,7 @@ import ./rules/helpers { add_family, add_plant }
 import ./rules/notebook { Goal, Notebook }
 import ./rules/records { Family, Parents, Plant }
 import ./rules/traits { Looks }
-import ./views/pages { describe, open_page, open_with, settle, verdict }
+import ./views/pages { describe, open_page, open_with, settle, store_notebook, verdict }
 
 with test_tabs
 
@@ -20,7 +20,7 @@ test "a small notebook with four genes in doubt takes input while it's worked ou
   }
 
   tab = open_page()
-  tab.store(:local, "notebook", json.encode(book))
+  store_notebook(tab, book)
   tab.click("Add a plant")
   describe(tab, "Meanwhile", [])
   expect not tab.is_visible("Cross P1 × P6")
@@ -75,7 +75,7 @@ test "no change is worked out on the spot, and until a quick answer nothing blin
   for change in Change.all {
     for next in [changed(book, change), book] {
       before = counsel(tab)
-      tab.store(:local, "notebook", json.encode(next))
+      store_notebook(tab, next)
       expect counsel(tab) == before
       expect tab.count(css(".stale, .working")) == 0 and not tab.texts(css("code")).has("…")
       settle()
@@ -110,7 +110,7 @@ test "a card that's drawn until a quick answer comes can't remove or restore any
     parents: Parents { mother: 1, father: none },
   })
 
-  tab.store(:local, "notebook", json.encode(book))
+  store_notebook(tab, book)
   for button in [
     "More for Pip",
     "Remove",

@@ -6,7 +6,7 @@ import ./rules/helpers { add_family, add_plant, make_unavailable, offspring }
 import ./rules/notebook { Notebook, unsaved }
 import ./rules/records { Family, Plant }
 import ./rules/traits { Look, Looks }
-import ./views/pages { open_page, open_with, readings, verdict }
+import ./views/pages { open_file, open_page, open_with, readings, store_notebook, verdict }
 
 with test_tabs
 
@@ -133,7 +133,7 @@ test "no form or question changes an entry that another tab has changed since it
     :genes => book.follow(Looks([:gray]))
   }
 
-  tab.store(:local, "notebook", json.encode(book))
+  store_notebook(tab, book)
   agree(tab)
   expect tab.stored(:local, "notebook") == json.encode(book)
   expect tab.screen().contains("changed since")
@@ -145,16 +145,11 @@ test "a form or a question still goes through after another tab has changed some
   tab = open_with(book)
   ask(tab, asking)
   book.save_plant(Plant { ..book.records.plants[2], name: "Zinder" })
-  tab.store(:local, "notebook", json.encode(book))
+  store_notebook(tab, book)
   agree(tab)
   pages.settle()
   expect tab.count(css("dialog")) == 0 and not tab.screen().contains("changed since")
   expect tab.texts(css(".plant-card h3")).has("Zinder")
-}
-
-fn choose_file(tab: BrowserTab, book: Notebook) {
-  tab.add_file("book.json", "application/json", json.encode(book).bytes)
-  tab.type(css("input[type=file]"), "book.json")
 }
 
 test "while an opened notebook is worked out, its plants don't get the last one's genes"
@@ -162,7 +157,7 @@ test "while an opened notebook is worked out, its plants don't get the last one'
   var book = Notebook()
   for _ in 0..7 { add_plant(edit book, [:short, :late, :smooth], :pure_line) }
   tab = open_page()
-  choose_file(tab, book)
+  open_file(tab, json.encode(book))
   expect is_working(tab)
   expect tab.texts(css("[data-plant=P1] code")) == ["…", "…", "…"]
   expect not tab.is_visible("Record what came up")
@@ -184,12 +179,12 @@ test "a lagging answer is never shown with another notebook, by whatever way tha
   tab = open_with(last.notebook())
   wait(1s)
   for next in Example.all.filter(it => it != last) {
-    choose_file(tab, next.notebook())
+    open_file(tab, json.encode(next.notebook()))
     expect_only_a_new_answer(tab)
     tab.click("Undo")
     expect_only_a_new_answer(tab)
     for example in [next, last] {
-      tab.store(:local, "notebook", json.encode(example.notebook()))
+      store_notebook(tab, example.notebook())
       expect_only_a_new_answer(tab)
     }
   }
@@ -206,7 +201,7 @@ test "a lagging answer stays in view when a plant is added, corrected or removed
     else => book.remove_plant(3)
   }
 
-  tab.store(:local, "notebook", json.encode(book))
+  store_notebook(tab, book)
   expect is_working(tab)
   expect tab.texts(css("[data-plant=Kano] .reading"))[0] == "tall, may carry short (1/17)"
 }
@@ -230,6 +225,6 @@ test "a lagging warning doesn't go on saying that a gene is missing once it's br
   expect is_working(tab) and tab.count(css(".missing")) == 1
   wait(1s)
   add_plant(edit book, [:bristled])
-  tab.store(:local, "notebook", json.encode(book))
+  store_notebook(tab, book)
   expect is_working(tab) and tab.count(css(".missing")) == 0
 }

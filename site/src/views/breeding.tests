@@ -8,7 +8,7 @@ import ../rules/notebook { Goal, Notebook }
 import ../rules/records { Count, Id, Plant }
 import ../rules/seedlings { Room }
 import ../rules/traits { Look, Looks }
-import ./pages { open_to_breed_true, open_with, remarks, type_survival, verdict }
+import ./pages { open_to_breed_true, open_with, remarks, save_count, type_survival, verdict }
 
 with test_tabs
 
@@ -201,17 +201,15 @@ test "a first test that doesn't fit gets the whole bed, and is said to fall shor
   expect tab.count(css(".short-of-it")) == 1
 }
 
-fn after_testing_ada(bristled: Str, smooth: Str = "0") -> BrowserTab {
+fn after_testing_ada(bristled: Int, smooth: Int = 0) -> BrowserTab {
   tab = open_to_breed_true(with_daughters())
   tab.click("Record the test of Ada")
-  tab.type("Number bristled", bristled)
-  tab.type("Number smooth", smooth)
-  tab.click("Save")
+  save_count(tab, [("bristled", bristled), ("smooth", smooth)])
   tab
 }
 
 test "a clean test makes Ada the line, but never for certain" {
-  (bristled, chance) = each(("6", "96.9%"), ("2000", "99.9%"))
+  (bristled, chance) = each((6, "96.9%"), (2000, "99.9%"))
   tab = after_testing_ada(bristled)
   expect verdict(tab) == [
     "Save the selfed seed of Ada",
@@ -222,7 +220,7 @@ test "a clean test makes Ada the line, but never for certain" {
 }
 
 test "a clean test that's one short leaves Ada to be selfed, ahead of the others" {
-  tab = after_testing_ada("5")
+  tab = after_testing_ada(5)
   selfed: List<Text> = [
     "Self-pollinate Ada",
     "Raise 1 seedling, and watch for smooth.",
@@ -232,12 +230,12 @@ test "a clean test that's one short leaves Ada to be selfed, ahead of the others
   expect tests(tab) == selfed + crossed_with_dwarf("Bea") + crossed_with_dwarf("Cleo")
   expect verdict(tab)[..2] == ["Test which of 3 plants breed true", "Raise 13 seedlings in all"]
   tab.click("Record the test of Ada")
-  pages.save_count(tab, [("bristled", 1), ("smooth", 0)])
+  save_count(tab, [("bristled", 1), ("smooth", 0)])
   expect verdict(tab)[1].ends_with(" is 95.5%.")
 }
 
 test "one smooth seedling leaves only Bea and Cleo to test" {
-  tab = after_testing_ada("5", smooth: "1")
+  tab = after_testing_ada(5, smooth: 1)
   expect tests(tab) == crossed_with_dwarf("Bea") + crossed_with_dwarf("Cleo")
   expect waiting(tab).is_empty()
 }
@@ -259,7 +257,7 @@ test "at 95% surviving each test takes 7 seeds, and a line takes none" {
   ]
 
   tab.click("Record the test of Ada")
-  pages.save_count(tab, [("bristled", 6), ("smooth", 0)])
+  save_count(tab, [("bristled", 6), ("smooth", 0)])
   expect verdict(tab)[0] == "Save the selfed seed of Ada"
   expect not tab.has_text(css(".verdict"), "seeds")
 }
@@ -267,7 +265,7 @@ test "at 95% surviving each test takes 7 seeds, and a line takes none" {
 fn sowings(tab: BrowserTab) -> List<Text> { tests(tab).filter(it => it.starts_with("Sow ")) }
 
 test "each test has its own seeds, and the total is their sum" {
-  tab = after_testing_ada("5")
+  tab = after_testing_ada(5)
   type_survival(tab, "80")
 
   // Dividing would give 8 seeds for 6 seedlings, which leave too few one time in five.
@@ -401,9 +399,9 @@ test "tests that are advised together warn that a relative's result can lower a 
   expect tab.is_visible(for_that_test_alone)
 
   tab.click("Record the test of Bea")
-  pages.save_count(tab, [("bristled", 8), ("smooth", 1)])
+  save_count(tab, [("bristled", 8), ("smooth", 1)])
   tab.click("Record the test of Ada")
-  pages.save_count(tab, [("bristled", 9), ("smooth", 0)])
+  save_count(tab, [("bristled", 9), ("smooth", 0)])
   expect verdict(tab)[0] == "Test whether Ada breeds true"
   expect tests(tab)[2].starts_with("The chance that Ada breeds true is 86.9% now, ")
   expect not tab.is_visible(for_that_test_alone)

@@ -1,19 +1,15 @@
-import json
 import test_tabs { BrowserTab, css, wait }
 import ../rules/examples { Example }
 import ../rules/helpers { add_family, add_named, add_plant, offspring }
 import ../rules/notebook { Notebook, unsaved }
 import ../rules/records { Count, Id, Plant }
 import ../rules/traits { Look, Looks }
-import ./pages { describe, open_page, open_to_breed_true, open_with, readings, verdict }
+import ./pages {
+  describe, keep, open_page, open_to_breed_true, open_with, readings, save_count, store_notebook,
+  stored_notebook, verdict,
+}
 
 with test_tabs
-
-fn count(tab: BrowserTab, counts: [(Str, Str)]) {
-  for (look, number) in counts { tab.type("Number {look}", number) }
-  tab.click("Save")
-  pages.settle()
-}
 
 test "a family shows its counts, and what a missing look leaves open" {
   tab = open_page()
@@ -26,13 +22,13 @@ test "a family shows its counts, and what a missing look leaves open" {
 test "the largest family without a short seedling leaves a doubt, and one short seedling ends it" {
   tab = open_page()
   tab.click("Edit the count for Kano × Dwarf 23")
-  count(tab, [("tall", "2000")])
+  save_count(tab, [("tall", 2000)])
   wait(1s)
   expect readings(tab, "Kano")[0] == "tall, may carry short (<0.1%)"
   expect tab.texts(css("[data-plant=Kano] code"))[0] == "H?"
   tab.click("Edit the count for Kano × Dwarf 23")
   expect tab.value("Number smooth") == "2"
-  count(tab, [("short", "1")])
+  save_count(tab, [("short", 1)])
   wait(1s)
   expect readings(tab, "Kano")[0] == "tall, carries short"
   expect tab.count(css(".absence")) == 0
@@ -41,11 +37,8 @@ test "the largest family without a short seedling leaves a doubt, and one short 
 test "a season is recorded from the advice, and the kept seedling becomes the next parent" {
   tab = open_page()
   tab.click("Record what came up")
-  count(tab, [("short", "12"), ("tall", "11"), ("bristled", "10"), ("smooth", "13")])
-  tab.click("Keep a seedling of Amber × Pip")
-  describe(tab, "Prize", ["short", "early", "bristled"])
-  tab.click("Save")
-  pages.settle()
+  save_count(tab, [("short", 12), ("tall", 11), ("bristled", 10), ("smooth", 13)])
+  keep(tab, "Amber × Pip", "Prize", ["short", "early", "bristled"])
   expect tab.texts(css("[data-plant=Prize] code")) == ["hh", "ff", "Bb"]
   expect verdict(tab)[..2] == ["Self-pollinate Prize", "Raise 3 seedlings"]
 }
@@ -53,14 +46,18 @@ test "a season is recorded from the advice, and the kept seedling becomes the ne
 test "a count that's empty, isn't a number or is too few for its kept seedlings isn't saved" {
   tab = open_page()
   tab.click("Counted offspring of Kano?")
-  count(tab, [])
+  save_count(tab, [])
   expect tab.texts(css("dialog .danger")) == ["Enter at least one count."]
-  for number in ["-1", "2001", "2.5", "many"] { count(tab, [("short", "1"), ("tall", number)]) }
+  for number in ["-1", "2001", "2.5", "many"] {
+    tab.type("Number tall", number)
+    save_count(tab, [("short", 1)])
+  }
+
   tab.click("Cancel")
   expect tab.count(css(".family-card")) == 2
 
   tab.click("Edit the count for Mopti selfed")
-  count(tab, [("short", "0")])
+  save_count(tab, [("short", 0)])
   expect tab.texts(css("dialog .danger"))
     == ["That would leave more short seedlings kept from the family than were counted in it."]
 }
@@ -68,7 +65,7 @@ test "a count that's empty, isn't a number or is too few for its kept seedlings 
 test "a second sowing is numbered, and adds to the evidence" {
   tab = open_with(Example.doubtful_plant.notebook())
   tab.click("Counted offspring of Kano?")
-  count(tab, [("short", "0"), ("tall", "1")])
+  save_count(tab, [("short", 0), ("tall", 1)])
   expect tab.texts(css(".family-card h3")) == ["Kano selfed", "Kano selfed (sowing 2)"]
   expect readings(tab, "Kano")[0] == "tall, may carry short (81/209)"
 }
@@ -87,20 +84,13 @@ test "a removed count leaves its kept seedling, which then mustn't be counted ag
 test "an impossible count stops the advice until it's put right" {
   tab = open_page()
   tab.click("Edit the count for Mopti selfed")
-  count(tab, [("late", "1")])
+  save_count(tab, [("late", 1)])
   expect verdict(tab).is_empty()
   expect tab.texts(css(".suspect")) == ["The count for Mopti selfed", "How Mopti looks"]
   expect tab.texts(css("[data-plant=Pip] code")) == ["hh", "!", "bb"]
   tab.click("The count for Mopti selfed")
-  count(tab, [("late", "0")])
+  save_count(tab, [("late", 0)])
   expect verdict(tab)[0] == "Cross Amber × Pip"
-}
-
-fn keep(tab: BrowserTab, family: Str, name: Str, looks: [Str] = []) {
-  tab.click("Keep a seedling of {family}")
-  describe(tab, name, looks)
-  tab.click("Save")
-  pages.settle()
 }
 
 // The target is short alone, and Ash's selfed family is scored only for height.
@@ -130,7 +120,7 @@ test "a kept seedling follows its count when that's corrected, but only for a sc
   expect readings(tab, "Reed")[0] == "short, breeds true"
 
   tab.click("Edit the count for Ash selfed")
-  count(tab, [("short", "0"), ("tall", "3")])
+  save_count(tab, [("short", 0), ("tall", 3)])
   expect readings(tab, "Reed") == [
     "tall, may carry short (18/59)",
     "early, breeds true",
@@ -192,7 +182,7 @@ test "a saved notebook with too many kept opens whole, as a conflict that can be
   expect tab.texts(css(".plant-card h3")) == ["Ash", "Rush", "Sedge"]
 
   tab.click("The count for Ash selfed")
-  count(tab, [("short", "2")])
+  save_count(tab, [("short", 2)])
   expect readings(tab, "Sedge")[0] == "short, breeds true"
 }
 
@@ -242,7 +232,7 @@ test "a plant and a count with the same parents get a warning, whichever is ente
       add_plant(edit book, [], offspring(first.0, first.1))
     }
 
-    tab.store(:local, "notebook", json.encode(book))
+    store_notebook(tab, book)
     tab.click(if is_count_first { "Add a plant" } else { "Add a count" })
     if is_count_first { tab.click("From plants in this notebook") }
     for second in pairs {
@@ -265,13 +255,11 @@ test "two seasons that are recorded as the plan says don't make Kano a certain c
   tab.click("Kano × Pip")
   pages.settle()
   tab.click("Record the first season")
-  count(tab, [("early", "30"), ("late", "0")])
-  tab.click("Keep a seedling of Kano × Pip")
-  describe(tab, "Selfed", ["tall"])
-  tab.click("Save")
+  save_count(tab, [("early", 30), ("late", 0)])
+  keep(tab, "Kano × Pip", "Selfed", ["tall"])
   tab.click("More for Selfed")
   tab.click("Count its offspring")
-  count(tab, [("short", "7"), ("tall", "23")])
+  save_count(tab, [("short", 7), ("tall", 23)])
 
   // Its short came from Pip. That it's tall halves the odds of 1 to 16 that Kano has one to give.
   expect readings(tab, "Selfed")[0] == "tall, carries short"
@@ -291,18 +279,18 @@ fn ada_to_be_tested() -> BrowserTab {
 
 test "a count with one box of a trait left blank is refused, and asks for the other" {
   (smooth, reading) =
-    each(("0", "bristled, may carry smooth (4.5%)"), ("4", "bristled, carries smooth"))
+    each((0, "bristled, may carry smooth (4.5%)"), (4, "bristled, carries smooth"))
   tab = ada_to_be_tested()
   before = tab.stored(:local, "notebook")
-  count(tab, [("bristled", "13")])
+  save_count(tab, [("bristled", 13)])
   expect tab.texts(css("dialog .danger"))
     == ["Enter the number of smooth seedlings too, even if it's 0."]
   expect tab.stored(:local, "notebook") == before
 
-  count(tab, [("smooth", smooth)])
+  save_count(tab, [("smooth", smooth)])
   expect readings(tab, "Ada") == [reading]
   expect (verdict(tab)[1] == "The chance that it breeds true for bristled is 95.4%.")
-    == (smooth == "0")
+    == (smooth == 0)
 }
 
 test "where the traits' totals differ, the form and the card give them, and it's still saved" {
@@ -330,7 +318,7 @@ test "where the traits' totals differ, the form and the card give them, and it's
   ]
   for (look, number) in typed { tab.type("Number {look}", number) }
   expect tab.texts(css("dialog .totals")) == said
-  count(tab, [])
+  save_count(tab, [])
   expect tab.count(css("[data-family='Kano selfed']")) == 1
   expect tab.texts(css(".family-card .totals")) == said
 }
@@ -346,7 +334,7 @@ test "a total may be over 2,000, and one for a trait that isn't followed is left
   tab = open_page()
   tab.click("Record what came up")
   others = ["early", "late", "bristled", "smooth"].map(look => (look, 10))
-  pages.save_count(tab, [("short", 1500), ("tall", 1500)] + others)
+  save_count(tab, [("short", 1500), ("tall", 1500)] + others)
   expect tab.texts(css(".family-card .totals")) == [
     "The totals differ: 3,000 for height, 20 for flowering and 20 for bristles. That's fine if some died between scorings.",
   ]
@@ -373,11 +361,11 @@ test "a notebook that was saved with blanks opens as before, and an edit asks fo
   tab.store(:local, "notebook", with_blanks.replace(`["short","early","smooth"]`, `["short"]`))
   pages.settle()
   tab.click("Edit the count for Kano selfed")
-  count(tab, [])
+  save_count(tab, [])
   expect tab.texts(css("dialog .danger"))
     == ["Enter the number of short seedlings too, even if it's 0."]
-  count(tab, [("short", "1")])
-  saved = json.decode<Notebook>(tab.stored(:local, "notebook") else "").records.families[0]
+  save_count(tab, [("short", 1)])
+  saved = stored_notebook(tab).records.families[0]
   expect Look.all.map(look => saved.counts.get(look)) == [1, 3, 3, none, 3, none, none, none]
 }
 
@@ -393,8 +381,8 @@ test "whichever boxes she fills in, just those are saved, and only if they're in
     (Look.smooth, boxes.3),
   ].filter_map(((look, is_filled)) => if is_filled { look } else { none })
 
-  pages.save_count(tab, filled.map(look => (look.name, 2)))
-  saved = json.decode<Notebook>(tab.stored(:local, "notebook") else "").records.families.get(1)
+  save_count(tab, filled.map(look => (look.name, 2)))
+  saved = stored_notebook(tab).records.families.get(1)
   is_whole = boxes.0 == boxes.1 and boxes.2 == boxes.3 and not filled.is_empty()
   expect saved?.counts.keys() == if is_whole { filled } else { none }
 }

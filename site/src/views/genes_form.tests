@@ -1,8 +1,7 @@
-import json
 import test_tabs { css }
 import ../rules/examples { Example }
 import ../rules/traits { Look, Looks, Trait }
-import ./pages { describe, open_page, open_with, readings, toggle_trait, verdict }
+import ./pages { describe, open_page, open_with, readings, store_notebook, toggle_trait, verdict }
 
 with test_tabs
 
@@ -72,7 +71,7 @@ test "leaving any trait and following it again changes nothing that's shown" {
     genes.set(hidden.trait(), hidden)
     book.follow(genes)
     book.goal.room = 20
-    tab.store(:local, "notebook", json.encode(book))
+    store_notebook(tab, book)
     pages.settle()
     shown = tab.texts(css("main"))
     for _ in 0..2 { toggle_trait(tab, hidden.trait().label) }

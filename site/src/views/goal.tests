@@ -1,8 +1,6 @@
-import json
-import test_tabs { css }
+import test_tabs
 import ../rules/examples { Example }
-import ../rules/notebook { Notebook }
-import ./pages { open_page, open_to_breed_true, type_survival, verdict }
+import ./pages { open_file, open_page, open_to_breed_true, stored_notebook, type_survival, verdict }
 
 with test_tabs
 
@@ -34,8 +32,7 @@ test "the switch is downloaded with the notebook, and is off in each example" {
   tab.click("New")
   tab.click("Example: {each(Example.all).title}")
   expect not tab.is_checked(switch)
-  tab.add_file("saved.json", "application/json", tab.downloads()[0].body)
-  tab.type(css("input[type=file]"), "saved.json")
+  open_file(tab, tab.downloads()[0].body)
   expect tab.is_checked(switch)
 }
 
@@ -59,8 +56,7 @@ test "the share is downloaded with the notebook, and is 100% in each example and
   tab.click("New")
   tab.click(each(Example.all.map(it => "Example: {it.title}") + ["An empty notebook"]))
   expect tab.value(share) == "100"
-  tab.add_file("saved.json", "application/json", tab.downloads()[0].body)
-  tab.type(css("input[type=file]"), "saved.json")
+  open_file(tab, tab.downloads()[0].body)
   expect tab.value(share) == "80"
 }
 
@@ -70,7 +66,7 @@ test "only a whole percent from 10 to 100 is taken as the share" {
   type_survival(tab, "70")
   type_survival(tab, typed)
   expect tab.value(share) == "{kept}"
-  expect json.decode<Notebook>(tab.stored(:local, "notebook") else "").goal.survival == kept
+  expect stored_notebook(tab).goal.survival == kept
 }
 
 test "a notebook that was saved before there was a share opens at 100%" {

@@ -1,6 +1,6 @@
 import random
 import test_tabs { BrowserTab, css, wait }
-import ./pages { describe, open_page, readings, verdict }
+import ./pages { describe, open_file, open_page, readings, verdict }
 
 with test_tabs
 
@@ -13,11 +13,6 @@ fn add_plant(tab: BrowserTab, name: Str) {
   tab.click("Add a plant")
   describe(tab, name, [])
   tab.click("Save")
-}
-
-fn choose_file(tab: BrowserTab, name: Str, bytes: [u8]) {
-  tab.add_file(name, "application/json", bytes)
-  tab.type(css("input[type=file]"), name)
 }
 
 test "changes are undone in order, and a drag of the slider is one change" {
@@ -75,9 +70,9 @@ test "a downloaded notebook opens again, and another file is turned down" {
   tab = open_page()
   tab.click("Download")
   tab.click("start with your own plants")
-  choose_file(tab, "other.json", `{"plants": 3}`)
+  open_file(tab, `{"plants": 3}`)
   expect tab.is_visible("That file isn't a notebook from this page.")
-  choose_file(tab, "saved.json", tab.downloads()[0].body)
+  open_file(tab, tab.downloads()[0].body)
   expect verdict(tab)[..2] == ["Cross Amber × Pip", "Raise 23 seedlings"]
 }
 

@@ -1,9 +1,7 @@
 // What the page says of a number that it can't take.
-import json
 import test_tabs { BrowserTab, css }
 import ../rules/examples { Example }
-import ../rules/notebook { Notebook }
-import ./pages { open_page, open_with }
+import ./pages { open_page, open_with, stored_notebook }
 
 with test_tabs
 
@@ -48,7 +46,7 @@ test "a refused number is told its range, where it can be read on a phone, and c
 }
 
 fn saved_number(tab: BrowserTab, box: Box) -> Int {
-  book = json.decode<Notebook>(tab.stored(:local, "notebook") else "")
+  book = stored_notebook(tab)
   match box {
     :room => book.goal.room
     :share => book.goal.survival

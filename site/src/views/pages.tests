@@ -14,9 +14,18 @@ pub fn open_page() -> BrowserTab {
   tab
 }
 
+// The page takes this as another tab's save.
+pub fn store_notebook(tab: BrowserTab, book: Notebook) {
+  tab.store(:local, "notebook", json.encode(book))
+}
+
+pub fn stored_notebook(tab: BrowserTab) -> Notebook {
+  json.decode<Notebook>(tab.stored(:local, "notebook") else "")
+}
+
 pub fn open_with(book: Notebook) -> BrowserTab {
   tab = open_tab("/")
-  tab.store(:local, "notebook", json.encode(book))
+  store_notebook(tab, book)
   tab.reload()
   settle()
   tab
@@ -25,6 +34,17 @@ pub fn open_with(book: Notebook) -> BrowserTab {
 pub fn open_to_breed_true(take book: Notebook) -> BrowserTab {
   book.goal.must_breed_true = true
   open_with(book)
+}
+
+// Chooses a file with the page's Open button.
+pub fn open_file(tab: BrowserTab, contents: [u8]) {
+  tab.add_file("notebook.json", "application/json", contents)
+  tab.type(css("input[type=file]"), "notebook.json")
+}
+
+pub fn type_room(tab: BrowserTab, seedlings: Str) {
+  tab.type("Room for seedlings", seedlings)
+  tab.press("enter")
 }
 
 pub fn type_survival(tab: BrowserTab, percent: Str) {
@@ -52,6 +72,20 @@ pub fn readings(tab: BrowserTab, name: Str) -> List<Text> {
 pub fn describe(tab: BrowserTab, name: Str, looks: [Str]) {
   tab.type("What do you call it?", name)
   for look in looks { tab.click(css("dialog button", text: look)) }
+}
+
+// Ticks or clears the box in a plant's form, and saves it.
+pub fn toggle_available(tab: BrowserTab, name: Str) {
+  tab.click("Edit {name}")
+  tab.click("It's available as a parent next season")
+  tab.click("Save")
+}
+
+pub fn keep(tab: BrowserTab, family: Str, name: Str, looks: [Str] = []) {
+  tab.click("Keep a seedling of {family}")
+  describe(tab, name, looks)
+  tab.click("Save")
+  settle()
 }
 
 // Types into the boxes of the count's form that's open, and saves it.

@@ -1,7 +1,7 @@
 import test_tabs { css }
 import ../rules/examples { Example }
 import ../rules/notebook { Notebook }
-import ./pages { describe, open_page, open_with, readings, verdict }
+import ./pages { describe, open_page, open_with, readings, toggle_available, verdict }
 
 with test_tabs
 
@@ -76,9 +76,7 @@ test "a plant can't be made its own ancestor, and canceling changes nothing" {
 test "a plant that isn't available is still evidence, but isn't paired" {
   tab = open_page()
   tab.click("Mopti × Amber")
-  tab.click("Edit Dwarf 23")
-  tab.click("It's available as a parent next season")
-  tab.click("Save")
+  toggle_available(tab, "Dwarf 23")
   expect verdict(tab)[0] == "Cross Amber × Pip"
   expect readings(tab, "Amber")[0] == "tall, carries short"
   expect tab.texts(css("tbody .row-link")).all(name => not name.contains("Dwarf"))

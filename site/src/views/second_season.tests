@@ -7,7 +7,10 @@ import ../rules/offspring { is_uniform }
 import ../rules/report { Question, report_on }
 import ../rules/traits { Look, Looks }
 import ../rules/trial { sow }
-import ./pages { describe, open_with, remarks, save_count, toggle_trait, type_survival, verdict }
+import ./pages {
+  keep, open_file, open_with, remarks, save_count, toggle_available, toggle_trait, type_room,
+  type_survival, verdict,
+}
 
 with test_tabs
 
@@ -55,9 +58,7 @@ test "once the first season is recorded, the advice is to self its seedlings" {
   expect tab.has_text(css(".comparison .scope"), "These pairings would start afresh.")
   type_survival(tab, "50")
   expect verdict(tab) == selfing and tab.count(css(".losses, [role=tablist]")) == 0
-  tab.click("Keep a seedling of Mopti × Giant")
-  describe(tab, "Reed", [])
-  tab.click("Save")
+  keep(tab, "Mopti × Giant", "Reed")
   expect verdict(tab) == selfing
   tab.reload()
   expect verdict(tab) == selfing
@@ -79,23 +80,17 @@ test "she selfs fewer of them to be less sure, and all of them to be surer" {
   ]
 }
 
-fn make_unavailable(tab: BrowserTab, name: Str) {
-  tab.click("Edit {name}")
-  tab.click("It's available as a parent next season")
-  tab.click("Save")
-}
-
 test "its parents needn't be available, and she isn't told to bring in what the seedlings carry" {
   tab = after_the_first_season()
   for name in ["Mopti", "Giant"] {
-    make_unavailable(tab, name)
+    toggle_available(tab, name)
     expect verdict(tab) == selfing and tab.count(css(".warning")) == 0
   }
 }
 
 test "once it's done, a gene that only the seedlings had is missing" {
   tab = after_the_first_season()
-  make_unavailable(tab, "Mopti")
+  toggle_available(tab, "Mopti")
   expect verdict(tab) == selfing and tab.count(css(".warning")) == 0
   tab.click("Mark the second season done")
   pages.settle()
@@ -117,8 +112,7 @@ test "it follows the count when that's edited" {
   tab.click("Edit the count for Mopti × Giant")
   save_count(tab, all_alike(40))
   expect verdict(tab) == selfing
-  tab.type("Room for seedlings", "30")
-  tab.press("enter")
+  type_room(tab, "30")
   expect remarks(tab)[0].starts_with("That's all you have room for, ")
 }
 
@@ -186,8 +180,7 @@ test "it's downloaded with the notebook" {
   tab = after_the_first_season()
   tab.click("Download")
   other = test_tabs.open_tab("/", browser: "phone")
-  other.add_file("saved.json", "application/json", tab.downloads()[0].body)
-  other.type(css("input[type=file]"), "saved.json")
+  open_file(other, tab.downloads()[0].body)
   expect verdict(other) == selfing
 }
 

@@ -1,4 +1,3 @@
-import json
 import test_tabs { BrowserTab, css, wait }
 import ../rules/examples { Example }
 import ../rules/helpers { add_family, add_named, add_plant, make_unavailable, offspring }
@@ -6,7 +5,9 @@ import ../rules/notebook { Goal, Notebook, unsaved }
 import ../rules/records { Count, Plant }
 import ../rules/seedlings { Confidence, Room }
 import ../rules/traits { Look, Looks }
-import ./pages { open_page, open_to_breed_true, open_with, verdict }
+import ./pages {
+  open_page, open_to_breed_true, open_with, store_notebook, toggle_available, type_room, verdict,
+}
 
 with test_tabs
 
@@ -55,8 +56,7 @@ test "two pure lines get a plan for two seasons" {
 test "a small bed is said to fall short, and a room that isn't a count is turned down" {
   tab = open_with(Example.two_lines.notebook())
   for room in ["40", "0", "2001", "lots", ""] {
-    tab.type("Room for seedlings", room)
-    tab.press("enter")
+    type_room(tab, room)
     expect verdict(tab)[1..] == [
       "Raise 40 seedlings in the second season",
       "The chance that at least one is short, early and bristled is 85.3%, which is short of your 95%.",
@@ -86,8 +86,7 @@ test "a plant that may lack the gene gets a test, and no promise" {
 test "a bed that's too small even for a test is filled, and is said to fall short" {
   tab = open_with(Example.doubtful_plant.notebook())
   tab.click("Bristles: either")
-  tab.type("Room for seedlings", "2")
-  tab.press("enter")
+  type_room(tab, "2")
 
   // Two seasons give 3/8 for each seedling of a carrier, and 27/59 x (1 - (5/8)^2) is 0.2788.
   expect verdict(tab)[1..] == [
@@ -122,8 +121,7 @@ test "the page says why it has no advice" {
 
 test "a bed that just holds the count is enough" {
   tab = open_page()
-  tab.type("Room for seedlings", "23")
-  tab.press("enter")
+  type_room(tab, "23")
   expect pages.remarks(tab)[0] == "That's the fewest that reach 95%. With 22 it's 94.7%."
 }
 
@@ -131,9 +129,7 @@ test "a plant that's no longer available isn't offered as being on target" {
   tab = open_page()
   tab.click("Bristles: either")
   expect pages.remarks(tab).has("Pip already looks like your target.")
-  tab.click("Edit Pip")
-  tab.click("It's available as a parent next season")
-  tab.click("Save")
+  toggle_available(tab, "Pip")
   expect not pages.remarks(tab).has("Pip already looks like your target.")
 }
 
@@ -176,8 +172,7 @@ test "a bed that's too small for a first step isn't blamed on the plants" {
     "No pairing can give short, early and bristled millet within two seasons, and no first step toward it reaches 95% with room for 14. More room, or a lower confidence, may allow one.",
   ]
 
-  tab.type("Room for seedlings", "15")
-  tab.press("enter")
+  type_room(tab, "15")
   pages.settle()
   expect tab.texts(css(".kicker")) == ["Next season, as a first step"]
 }
@@ -194,7 +189,7 @@ test "the plants are said to be unable to give the target just when a wanted loo
 
     for room in [1, 14, 15, 200] {
       book.goal.room = Room(room)
-      tab.store(:local, "notebook", json.encode(book))
+      store_notebook(tab, book)
       pages.settle()
       is_advised = tab.count(css(".kicker")) == 1
       expect (verdict(tab)[0] == "These plants can't give your target")
