@@ -52,6 +52,41 @@ test "no plant is the line without a target, if it isn't available, or while the
   expect verdict(conflicted).is_empty() and conflicted.count(css(".conflicts")) == 1
 }
 
+test "to breed true, the trial plot selfs Amber, and keeps all that look right" {
+  tab = open_to_breed_true(Example.trial_plot.notebook())
+
+  // 1 - (63/64)^191 is 0.9506, and 1 - (63/64)^190 is 0.9498.
+  expect verdict(tab) == [
+    "Self-pollinate Amber",
+    "Raise 191 seedlings",
+    "The chance that at least one is short, early and bristled, and breeds true, is 95.0%.",
+  ]
+  expect remarks(tab) == [
+    "That's the fewest that reach 95%. With 190 it's 94.9%.",
+    "You can't tell by eye which breed true, so keep every seedling that looks right. Each has a 33.3% chance of breeding true.",
+  ]
+}
+
+test "two pure lines give one that breeds true in the second season" {
+  tab = open_to_breed_true(Example.two_lines.notebook())
+  expect verdict(tab) == [
+    "Cross Dwarf 23 × Awned Giant",
+    "Raise 191 seedlings in the second season",
+    "The chance that at least one is short, early and bristled, and breeds true, is 95.0%.",
+  ]
+  expect remarks(tab)[1].contains("keep every seedling that looks right in the second season.")
+}
+
+test "where only hidden looks are wanted, she can tell by eye which breed true" {
+  var book = Example.two_lines.notebook()
+  book.goal.target = Looks([:short, :early])
+  make_unavailable(edit book, 1)
+  add_plant(edit book, [], offspring(1, 2))
+  tab = open_to_breed_true(book)
+  expect verdict(tab)[..2] == ["Self-pollinate P3", "Raise 47 seedlings"]
+  expect remarks(tab)[1..] == ["A seedling that's on target will breed true."]
+}
+
 fn with_room(example: Example, room: Room) -> Notebook {
   var book = example.notebook()
   book.goal.room = room
