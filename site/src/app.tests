@@ -10,6 +10,41 @@ import ./views/pages { open_file, open_page, open_with, readings, store_notebook
 
 with test_tabs
 
+test "the season in README.md runs as it's shown" {
+  tab = open_page()
+  tab.click("start with your own plants")
+  pages.settle()
+  tab.click("Add your first plant")
+  pages.describe(tab, "Kano", ["tall", "early", "bristled"])
+  tab.click("Save")
+  expect readings(tab, "Kano")[0] == "tall, may carry short (2/3)"
+
+  tab.click("Add a plant")
+  pages.describe(tab, "Pip", ["short", "early", "smooth"])
+  tab.click("Save")
+  expect verdict(tab)[..2] == ["Cross Kano × Pip", "Raise 17 seedlings in each of two seasons"]
+
+  // Half of the cross are short and half are bristled, and 1 - (3/4)^11 is 0.9578.
+  tab.click(css("[data-plant=Kano] button", text: "Counted offspring?"))
+  pages.save_count(tab, [("short", 2), ("tall", 6), ("bristled", 6), ("smooth", 2)])
+  expect readings(tab, "Kano")[0] == "tall, carries short"
+  expect verdict(tab) == [
+    "Cross Kano × Pip",
+    "Raise 11 seedlings",
+    "The chance that at least one is short, early and bristled is 95.7%.",
+  ]
+
+  tab.click("Record what came up")
+  pages.save_count(tab, [("short", 5), ("tall", 6), ("bristled", 6), ("smooth", 5)])
+  pages.keep(tab, "Kano × Pip", "Star", ["short", "early", "bristled"])
+  expect verdict(tab) == [
+    "Self-pollinate Star",
+    "Raise 3 seedlings",
+    "The chance that at least one is short, early and bristled is 98.4%.",
+  ]
+  expect pages.remarks(tab).has("Star already looks like your target.")
+}
+
 // To this, every answer is slow, since a test's worker takes 10 ms.
 data Impatient {}
 
