@@ -29,7 +29,7 @@ const crossing: List<Text> = [
 ]
 
 // Half of them carry short and all carry smooth, which gives 1/8 x 3/4. 1 - (29/32)^31 is 0.9527.
-const selfing: List<Text> = [
+const finishing: List<Text> = [
   "Self-pollinate 31 seedlings of Mopti × Giant",
   "Raise 1 seedling from each",
   "The chance that at least one is short, early and bristled is 95.2%.",
@@ -49,7 +49,7 @@ fn after_the_first_season() -> BrowserTab {
 
 test "once the first season is recorded, the advice is to self its seedlings" {
   tab = after_the_first_season()
-  expect verdict(tab) == selfing
+  expect verdict(tab) == finishing
   expect remarks(tab) == [
     "That's the fewest to self that reach 95%, taken whatever their looks.",
     "To record this season, keep the seedling that was selfed, and count its seed as its own family. Then mark it done.",
@@ -57,11 +57,11 @@ test "once the first season is recorded, the advice is to self its seedlings" {
 
   expect tab.has_text(css(".comparison .scope"), "These pairings would start afresh.")
   type_survival(tab, "50")
-  expect verdict(tab) == selfing and tab.count(css(".losses, [role=tablist]")) == 0
+  expect verdict(tab) == finishing and tab.count(css(".losses, [role=tablist]")) == 0
   keep(tab, "Mopti × Giant", "Reed")
-  expect verdict(tab) == selfing
+  expect verdict(tab) == finishing
   tab.reload()
-  expect verdict(tab) == selfing
+  expect verdict(tab) == finishing
 }
 
 test "she selfs fewer of them to be less sure, and all of them to be surer" {
@@ -84,14 +84,14 @@ test "its parents needn't be available, and she isn't told to bring in what the 
   tab = after_the_first_season()
   for name in ["Mopti", "Giant"] {
     toggle_available(tab, name)
-    expect verdict(tab) == selfing and tab.count(css(".warning")) == 0
+    expect verdict(tab) == finishing and tab.count(css(".warning")) == 0
   }
 }
 
 test "once it's done, a gene that only the seedlings had is missing" {
   tab = after_the_first_season()
   toggle_available(tab, "Mopti")
-  expect verdict(tab) == selfing and tab.count(css(".warning")) == 0
+  expect verdict(tab) == finishing and tab.count(css(".warning")) == 0
   tab.click("Mark the second season done")
   pages.settle()
   expect tab.texts(css(".warning"))
@@ -111,7 +111,7 @@ test "it follows the count when that's edited" {
   expect remarks(tab)[0].starts_with("That's all that the family has, ")
   tab.click("Edit the count for Mopti × Giant")
   save_count(tab, all_alike(40))
-  expect verdict(tab) == selfing
+  expect verdict(tab) == finishing
   type_room(tab, "30")
   expect remarks(tab)[0].starts_with("That's all you have room for, ")
 }
@@ -127,7 +127,7 @@ test "it ends when it's marked done or its family goes, and Undo brings it back"
   )
   expect verdict(tab) == crossing and tab.count(css(".under-way")) == 0
   tab.click("Undo")
-  expect verdict(tab) == selfing
+  expect verdict(tab) == finishing
   tab.click("Undo")
   expect verdict(tab) == crossing and tab.count(css(".family-card")) == 1
 }
@@ -140,13 +140,13 @@ test "it's set aside while the target or the switch is different" {
   expect verdict(tab)[0] == "Cross Mopti × Giant"
   expect tab.has_text(css(".under-way"), "set aside")
   tab.click(back)
-  expect verdict(tab) == selfing
+  expect verdict(tab) == finishing
 }
 
 test "it outlasts a new gene and a swap of its parents, but not other parents" {
   tab = after_the_first_season()
   toggle_trait(tab, "Grain")
-  expect verdict(tab) == selfing
+  expect verdict(tab) == finishing
   tab.click("Edit the count for Mopti × Giant")
   tab.type("Mother", "Giant")
   tab.type("Pollen from", "Mopti")
@@ -165,7 +165,7 @@ test "it comes back once a trait is followed again, or a conflict is put right" 
   toggle_trait(tab, "Flowering")
   expect verdict(tab)[0] == "Cross Mopti × Giant" and tab.has_text(css(".under-way"), "set aside")
   toggle_trait(tab, "Flowering")
-  expect verdict(tab) == selfing
+  expect verdict(tab) == finishing
 
   tab.click("Edit the count for Mopti × Giant")
   save_count(tab, [("short", 1), ("tall", 30)])
@@ -173,7 +173,7 @@ test "it comes back once a trait is followed again, or a conflict is put right" 
   expect tab.texts(css(".under-way button")) == ["Mark it done"]
   tab.click("Edit the count for Mopti × Giant")
   save_count(tab, all_alike(31))
-  expect verdict(tab) == selfing
+  expect verdict(tab) == finishing
 }
 
 test "it's downloaded with the notebook" {
@@ -181,7 +181,7 @@ test "it's downloaded with the notebook" {
   tab.click("Download")
   other = test_tabs.open_tab("/", browser: "phone")
   open_file(other, tab.downloads()[0].body)
-  expect verdict(other) == selfing
+  expect verdict(other) == finishing
 }
 
 test "a pairing can be looked at meanwhile, and recording its first season starts another" {
@@ -189,7 +189,7 @@ test "a pairing can be looked at meanwhile, and recording its first season start
   tab.click(css(".row-link", text: "Mopti × Giant"))
   expect verdict(tab) == crossing and tab.texts(css(".kicker")) == ["For comparison"]
   tab.click("Back to the advice")
-  expect verdict(tab) == selfing
+  expect verdict(tab) == finishing
   tab.click(css(".row-link", text: "Mopti × Giant"))
   pages.settle()
   tab.click("Record the first season")
